@@ -10,6 +10,7 @@ pub type Problem =
   | unknown_sound(Text)
   | not_a_vowel(Text)
   | not_a_consonant(Text)
+  | missing_stress(Text)
   | too_few_sounds
 
 ParseError is Shown {
@@ -21,6 +22,7 @@ ParseError is Shown {
       :unknown_sound(sound) => "{sound} hasn't been declared as a vowel or a consonant"
       :not_a_vowel(sound) => "{sound} isn't a vowel"
       :not_a_consonant(sound) => "{sound} isn't a consonant"
+      :missing_stress(sound) => "{sound} needs a stress of 0, 1 or 2 after it"
       :too_few_sounds => "there are too few sounds"
     }
 
