@@ -1,0 +1,108 @@
+// Finds the words of one line, and looks them up.
+
+import unicode
+import ./dictionary { Dictionary, Entry }
+import ./spelling { is_apostrophe, is_hyphen, is_invisible }
+
+// Byte offsets into the lyric's text, so that `text[start..end]` is what's meant.
+pub data Range { start: Size, end: Size }
+
+// `entry` is none if the list doesn't have the word.
+internal data Word { range: Range, key: Text, entry: read Entry? }
+
+// A stem is a run of letters and digits, with any single apostrophes and hyphens between them.
+// `wide` also takes in an apostrophe just before it, and one just after.
+data Stem { bare: Range, wide: Range }
+
+// The line's first apostrophe that could open a quotation, and the last that could close one.
+data Quotes { first_opening: Size? = none, last_closing: Size? = none }
+
+internal fn add_words(edit words: List<Word>, text: Str, line: Range, dictionary: Dictionary) {
+  from dictionary
+
+  (stems, quotes) = scan(text, line)
+  for stem in stems {
+    whole = look_up(text, stem, quotes, dictionary)
+    if whole.entry is not none {
+      words.push(whole)
+      continue
+    }
+
+    for part in split_at_hyphens(text, stem) { words.push(look_up(text, part, quotes, dictionary)) }
+  }
+}
+
+fn is_word_char(c: Char) -> Bool {
+  if Int(c) < 128 { return c is 'a'..='z' | 'A'..='Z' | '0'..='9' }
+  if is_apostrophe(c) { return false }
+
+  unicode.is_letter(c) or unicode.category(c) is :nonspacing_mark | :spacing_mark | :decimal_number
+}
+
+fn scan(text: Str, line: Range) -> (List<Stem>, Quotes) {
+  var stems = List<Stem>(), quotes = Quotes {}
+  var previous = ' ', previous_start = line.start
+  for (offset, c) in unicode.char_indices(text[line.start..line.end]) {
+    start = line.start + offset
+    end = start + c.utf8_size()
+    if is_word_char(c) {
+      is_joint = is_apostrophe(previous) or is_hyphen(previous) or is_invisible(previous)
+      joins_at = if is_joint { previous_start } else { start }
+      if edit stems.last() is some(stem) and stem.bare.end == joins_at {
+        stem.bare.end = end
+        stem.wide.end = end
+      } else {
+        wide_start = if is_apostrophe(previous) { previous_start } else { start }
+        if wide_start < start and quotes.first_opening is none { quotes.first_opening = wide_start }
+        stems.push(Stem { bare: Range { start, end }, wide: Range { start: wide_start, end } })
+      }
+    } else if is_apostrophe(c) {
+      if edit stems.last() is some(stem) and stem.bare.end == start { stem.wide.end = end }
+      is_before_word = text.bytes.decode_char(end) is some((next, _)) and is_word_char(next)
+      if not is_before_word { quotes.last_closing = start }
+    }
+
+    (previous, previous_start) = (c, start)
+  }
+
+  (stems, quotes)
+}
+
+// An apostrophe at a word's edge stands for missing letters, so dropping it would be a guess:
+// "thin'" isn't "thin". It's only left out if the list doesn't have the word with it, and it has a
+// partner on the line that makes it a quotation mark.
+fn look_up(text: Str, stem: Stem, quotes: Quotes, dictionary: Dictionary) -> Word {
+  if stem.wide == stem.bare { return word_at(text, stem.bare, dictionary) }
+
+  may_open = quotes.last_closing is some(at) and at >= stem.bare.end
+  may_close = quotes.first_opening is some(at) and at < stem.bare.start
+  start = if may_open { stem.bare.start } else { stem.wide.start }
+  end = if may_close { stem.bare.end } else { stem.wide.end }
+  for range in [stem.wide, Range { ..stem.wide, end }, Range { ..stem.wide, start }] {
+    word = word_at(text, range, dictionary)
+    if word.entry is not none { return word }
+  }
+
+  word_at(text, Range { start, end }, dictionary)
+}
+
+fn word_at(text: Str, range: Range, dictionary: Dictionary) -> Word {
+  key = spelling.key(text[range.start..range.end])
+  entry = dictionary.find(key)
+  Word { range, key, entry }
+}
+
+fn split_at_hyphens(text: Str, stem: Stem) -> List<Stem> {
+  var parts = List<Stem>(), rest = stem
+  for (offset, c) in unicode.char_indices(text[stem.bare.start..stem.bare.end]) {
+    if not is_hyphen(c) { continue }
+
+    end = stem.bare.start + offset
+    parts.push(Stem { bare: Range { ..rest.bare, end }, wide: Range { ..rest.wide, end } })
+    rest.bare.start = end + c.utf8_size()
+    rest.wide.start = rest.bare.start
+  }
+
+  parts.push(rest)
+  parts
+}

@@ -1,0 +1,65 @@
+import ./sounds { Sounds }
+
+const list = """
+  'cause K AH0 Z
+  'n' AH0 N
+  café K AE0 F EY1
+  cause K AA1 Z
+  don't D OW1 N T
+  ray R EY1
+  rock R AA1 K
+  runnin' R AH1 N IH0 N
+  thin TH IH1 N
+  x-ray EH1 K S R EY2
+  """
+
+fn words_of(line: Str, dictionary: Dictionary) -> List<Word> {
+  var words = List<Word>()
+  add_words(edit words, line, Range { start: 0, end: line.size }, dictionary)
+  words
+}
+
+// Shows the text of each word, with a ? after those that the list doesn't have.
+fn shown(line: Str) -> Text {
+  dictionary = Dictionary.parse(list, Sounds.english())
+  words = words_of(line, dictionary).map(word => {
+    "{line[word.range.start..word.range.end]}{if word.entry is none { "?" } else { "" }}"
+  })
+
+  words.join(" ")
+}
+
+test shown {
+  ""                            => ""
+  " -- ' … "                    => ""
+  "Rock, (rock)—ROCK!"          => "Rock rock ROCK"
+  "rocks 24 b4"                 => "rocks? 24? b4?"
+  "🎸 CAFE\u{301} cafe 歌"      => "CAFE\u{301} cafe? 歌?"
+  "Don’t donʼt ro\u{ad}ck"      => "Don’t donʼt ro\u{ad}ck"
+  "X-ray rock-ray rock-solid"   => "X-ray rock ray rock solid?"
+  "rock-'n'-rock--ray-"         => "rock 'n' rock ray"
+  "‘cause runnin’"              => "‘cause runnin’"
+  "thin' rock"                  => "thin'? rock"
+  "'thin rock"                  => "'thin? rock"
+  "thin' 'rock"                 => "thin'? 'rock?"
+  "'thin rock' ‘ray,’"          => "thin rock ray"
+  "'thin don't"                 => "'thin? don't"
+  "'runnin' 'rock-thin' 'blue'" => "runnin' rock thin blue?"
+}
+
+type Piece = letter | accent | apostrophe | curly | hyphen | soft_hyphen | space | emoji | word
+
+test "words are in order, apart, and cover every letter" (pieces: List<Piece>) {
+  texts: List<Str> = ["é", "\u{301}", "'", "’", "-", "\u{ad}", " ", "🎸", "rock"]
+  line = pieces.map(piece => "{texts[Int(piece)]}").join("")
+  dictionary = Dictionary.parse(list, Sounds.english())
+  var at = 0
+  for word in words_of(line, dictionary) {
+    expect at <= word.range.start < word.range.end
+    expect not line[at..word.range.start].char_list().any(unicode.is_letter)
+    expect spelling.key(line[word.range.start..word.range.end]) == word.key
+    at = word.range.end
+  }
+
+  expect not line[at..].char_list().any(unicode.is_letter)
+}
