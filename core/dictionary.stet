@@ -13,8 +13,8 @@ internal type Ending = u32
 // consonants before a word's first vowel play no part in a rhyme, and aren't kept.
 internal data Syllable { vowel: Phone, ending: Ending, stress: Stress }
 
-// A pronunciation has no syllables if it has no vowel, as in "hmm".
-internal data Entry { is_weak: Bool, pronunciations: List<List<Syllable>> = [] }
+// Each word has its own `id`. A pronunciation has no syllables if it has no vowel, as in "hmm".
+internal data Entry { id: Size, is_weak: Bool, pronunciations: List<List<Syllable>> = [] }
 
 pub type Dictionary {
   internal readonly sounds: Sounds,
@@ -66,8 +66,8 @@ fn Dictionary.add_line(edit self, line: Str) fails Problem {
 
   syllables = @cut_into_syllables(sounds)
   key = spelling.key(without_number(word))
-  is_weak = @sounds.is_weak(key)
-  @entries.get_or_insert(key, Entry { is_weak }).pronunciations.push(syllables)
+  new_entry = Entry { id: @entries.size, is_weak: @sounds.is_weak(key) }
+  @entries.get_or_insert(key, new_entry).pronunciations.push(syllables)
 }
 
 // Turns "read(2)" into "read".
