@@ -1,12 +1,34 @@
-// Finds the rhymes in a lyric.
+// Finds the rhymes in a lyric: at the ends of lines and inside them, perfect and near, and from one
+// syllable to long chains.
 
 pub module
 
 import ./core/dictionary
+import ./core/lyric
 import ./core/problems
+import ./core/rules
+import ./core/song
 import ./core/sounds
+import ./core/words
 
+// What goes in.
 pub type Sounds = sounds.Sounds
 pub type Dictionary = dictionary.Dictionary
 pub type ParseError = problems.ParseError
 pub type Problem = problems.Problem
+pub type Options = rules.Options
+pub type Threshold = rules.Threshold
+pub type ChainLength = rules.ChainLength
+
+// What comes out.
+pub type Song = song.Song
+pub type Rhyme = song.Rhyme
+pub type Phrase = song.Phrase
+pub type UnknownWord = song.UnknownWord
+pub type Range = words.Range
+pub type Indexes = lyric.Indexes
+
+// Finds the rhymes in a lyric. Any text is accepted. The time grows with the square of its length.
+pub fn highlight(text: Str, pronunciations: Dictionary, options: Options = Options {}) -> Song {
+  song.analyze(text, pronunciations, options)
+}

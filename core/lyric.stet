@@ -57,6 +57,11 @@ internal fn Lyric.parse(text: Str, dictionary: Dictionary) -> Lyric {
 // Returns the first line that has the same words as this one, which may be the line itself.
 internal fn Lyric.original(self, line: Size) -> Size { @lines[line].repeat_of else line }
 
+// Returns the text from the first of these words to the last.
+internal fn Lyric.range_of(self, words: Indexes) -> Range {
+  Range { start: @words[words.start].range.start, end: @words[words.end - 1].range.end }
+}
+
 // A line ends at LF, CR LF or CR.
 fn line_ranges(text: Str) -> List<Range> {
   var ranges = List<Range>(), start: Size = 0

@@ -1,7 +1,7 @@
 // Lays out the syllables that are to be compared, in the order that they're sung.
 
 import ./dictionary { Entry, Syllable }
-import ./lyric { Lyric }
+import ./lyric { Indexes, Lyric }
 
 // A syllable as it's sung, so a weak word's has lost its stress.
 internal data Beat {
@@ -54,6 +54,11 @@ internal fn Track.new(lyric: Lyric, choices: [Size]) -> Track {
   }
 
   track
+}
+
+// Returns the words that hold the `count` beats which end with `last`.
+internal fn Track.words_up_to(self, last: Size, count: Size) -> Indexes {
+  Indexes { start: @places[last + 1 - count].word, end: @places[last].word + 1 }
 }
 
 // Adds the beats of one pronunciation of a word.

@@ -1,0 +1,68 @@
+// What a caller gets back, and the steps that make it.
+
+import ./chains { Chain, find_chains }
+import ./dictionary { Dictionary }
+import ./grid { Grid }
+import ./lyric { Indexes, Lyric }
+import ./rules { Options }
+import ./track { Track }
+import ./words { Range }
+
+// Each list is in the order of the text. Rhymes go by where their later phrases end.
+pub data Song { rhymes: List<Rhyme>, unknown_words: List<UnknownWord> }
+
+// Two phrases whose last `syllables` syllables match, pair by pair. Both are in lines that aren't
+// repeats.
+pub data Rhyme {
+  earlier: Phrase,
+  later: Phrase,
+  syllables: Size,
+  // The sum of the pairs' scores, each of which is at most 100.
+  score: Size,
+  // Both phrases end their lines. Otherwise it's an internal rhyme.
+  is_end_rhyme: Bool,
+}
+
+// One or more whole words of one line.
+pub data Phrase { range: Range, words: Indexes }
+
+// A word that the pronunciation list doesn't have, in lower case, and everywhere that it occurs.
+pub data UnknownWord { word: Text, ranges: List<Range> }
+
+// Says whether every pair of syllables has the full score. Otherwise it's a near rhyme.
+pub fn Rhyme.is_perfect(self) -> Bool { @score == 100 * @syllables }
+
+pub fn analyze(text: Str, dictionary: Dictionary, options: Options) -> Song {
+  lyric = Lyric.parse(text, dictionary)
+  choices = List.filled(lyric.words.size, Size(0))
+  track = Track.new(lyric, choices)
+  grid = Grid.new(track.beats.map(beat => beat.syllable), dictionary)
+  found = find_chains(track, grid, options)
+  Song {
+    rhymes: found.map(chain => rhyme_of(chain, track, lyric)),
+    unknown_words: unknown_words(lyric),
+  }
+}
+
+fn rhyme_of(chain: Chain, track: Track, lyric: Lyric) -> Rhyme {
+  Rhyme {
+    earlier: phrase_of(track.words_up_to(chain.earlier, chain.syllables), lyric),
+    later: phrase_of(track.words_up_to(chain.later, chain.syllables), lyric),
+    syllables: chain.syllables,
+    score: chain.total,
+    is_end_rhyme: chain.ends_both_lines(track),
+  }
+}
+
+fn phrase_of(indexes: Indexes, lyric: Lyric) -> Phrase {
+  Phrase { range: lyric.range_of(indexes), words: indexes }
+}
+
+fn unknown_words(lyric: Lyric) -> List<UnknownWord> {
+  var places = Map<Text, List<Range>>()
+  for word in lyric.words {
+    if word.entry is none { places.get_or_insert(word.key, []).push(word.range) }
+  }
+
+  places.map((word, ranges) => UnknownWord { word, ranges })
+}

@@ -1,0 +1,81 @@
+const list: Str = embed "tests/words.dict"
+
+fn song_of(text: Str, options: Options = Options {}) -> Song {
+  highlight(text, Dictionary.parse(list, Sounds.english()), options)
+}
+
+fn text_at(text: Str, range: Range) -> Str { text[range.start..range.end] }
+
+fn rhymes_with(text: Str, options: Options) -> Text {
+  shown = song_of(text, options).rhymes.map(rhyme => {
+    "{text_at(text, rhyme.earlier.range)}/{text_at(text, rhyme.later.range)} {rhyme.score}"
+  })
+
+  shown.join(", ")
+}
+
+fn rhymes_in(text: Str) -> Text { rhymes_with(text, Options {}) }
+
+test rhymes_in {
+  ""                                 => ""
+  "cat dog"                          => ""
+  "Night, blue — “LIGHT”"            => "Night/LIGHT 100"
+  "tonight\nlight"                   => "tonight/light 100"
+  "time blue mine"                   => "time/mine 93"
+  "time blue night"                  => ""
+  "cat hat bat"                      => "cat/hat 100, cat/bat 100, hat/bat 100"
+  "palms are sweaty\narms are heavy" => "palms are sweaty/arms are heavy 363"
+  "cold night\ngold light"           => "cold night/gold light 200"
+  "cold\nnight\n\ngold light"        => "cold/gold 100, night/light 100"
+  "cold zzz night\ngold zzz light"   => "cold/gold 100, night/light 100"
+  "poet\nknow it"                    => "poet/know it 185"
+  "night blue night"                 => ""
+  "hold me\ntold me"                 => "hold me/told me 200"
+  "sea me dog"                       => ""
+  "running\nsinging"                 => "running/singing 173"
+  "running\nholding"                 => ""
+  "be\neternity"                     => "be/eternity 85"
+  "sea eternity dog"                 => ""
+  "low fellow mellow"                => "low/fellow 100, low/mellow 100, fellow/mellow 200"
+}
+
+// Returns lines of one unknown word each, all different.
+fn filler(lines: Int) -> Text { List.filled_by(lines, n => "x{n}\n").join("") }
+
+test "an internal rhyme is heard within its reach" {
+  expect rhymes_in("cat {"zzz ".repeat(15)}hat dog") == "cat/hat 100"
+  expect rhymes_in("cat {"zzz ".repeat(16)}hat dog") == ""
+  expect rhymes_with("cat {"zzz ".repeat(16)}hat dog", Options { word_reach: 17 }) == "cat/hat 100"
+}
+
+test "far apart, line ends have to rhyme perfectly, and only the nearest of the best is given" {
+  options = Options { word_reach: 0 }
+  expect rhymes_with("time\n{filler(3)}mine", options) == "time/mine 93"
+  expect rhymes_with("time\n{filler(4)}mine", options) == ""
+  expect rhymes_with("cat\nhat\n{filler(99)}bat", options) == "cat/hat 100, hat/bat 100"
+}
+
+test "a long chain is heard at any distance" {
+  text = "palms are sweaty dog\n{filler(99)}arms are heavy blue"
+  expect rhymes_in(text) == "palms are sweaty/arms are heavy 363"
+  expect rhymes_with(text, Options { long_chain: 5 }) == ""
+}
+
+test "a rhyme says what kind it is" {
+  rhymes = song_of("time cold night\nmine dog gold light").rhymes
+  expect rhymes.map(r => (Int(r.syllables), r.is_perfect(), r.is_end_rhyme))
+    == [(1, false, false), (2, true, true)]
+}
+
+test "a repeated line adds no rhyme" {
+  expect rhymes_in("cold night\nCold, night!") == ""
+  expect rhymes_in("cat hat\nday\n\ncat hat\nday") == "cat/hat 100"
+}
+
+test "unknown words are listed with all their places, and never guessed" {
+  song = song_of("Bright night\nnights bright\nnights bright")
+  expect song.rhymes.is_empty()
+  expect song.unknown_words.map(unknown => unknown.word) == ["bright", "nights"]
+  expect song.unknown_words[0].ranges.map(r => (Int(r.start), Int(r.end)))
+    == [(0, 6), (20, 26), (34, 40)]
+}
