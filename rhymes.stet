@@ -22,6 +22,7 @@ pub type ChainLength = rules.ChainLength
 
 // What comes out.
 pub type Song = song.Song
+pub type Word = song.Word
 pub type Rhyme = song.Rhyme
 pub type Phrase = song.Phrase
 pub type UnknownWord = song.UnknownWord

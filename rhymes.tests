@@ -79,3 +79,32 @@ test "unknown words are listed with all their places, and never guessed" {
   expect song.unknown_words[0].ranges.map(r => (Int(r.start), Int(r.end)))
     == [(0, 6), (20, 26), (34, 40)]
 }
+
+// Shows which pronunciation each word has. The first of "read" is "reed", and of "lead", "led".
+fn choices_in(text: Str) -> Text {
+  song_of(text).words.map(word => word.pronunciation.map(n => "{n}") else "?").join("")
+}
+
+test choices_in {
+  "read zzz hmm"                   => "0?0"
+  "read\nbed"                      => "10"
+  "bed\nread"                      => "01"
+  "read\nlead"                     => "01"
+  "lead\nread"                     => "01"
+  "need read\nbed"                 => "010"
+  "bed dog read need dog"          => "00000"
+  "bed read dog need dog"          => "01000"
+  "bed read dog dog read need dog" => "0100000"
+  "the sea a day"                  => "0000"
+  "read\nbed\n\nread\nneed"        => "1010"
+}
+
+test "a line's last word is heard as far as line ends reach" {
+  options = Options { word_reach: 0 }
+  expect song_of("read\n{filler(3)}bed", options).words[0].pronunciation == 1
+  expect song_of("read\n{filler(4)}bed", options).words[0].pronunciation == 0
+}
+
+test "one occurrence doesn't rhyme in two ways" {
+  expect rhymes_in("bed\nread\nneed") == "read/need 100"
+}

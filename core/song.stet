@@ -1,6 +1,7 @@
 // What a caller gets back, and the steps that make it.
 
 import ./chains { Chain, find_chains }
+import ./choices { choose_pronunciations }
 import ./dictionary { Dictionary }
 import ./grid { Grid }
 import ./lyric { Indexes, Lyric }
@@ -9,7 +10,11 @@ import ./track { Track }
 import ./words { Range }
 
 // Each list is in the order of the text. Rhymes go by where their later phrases end.
-pub data Song { rhymes: List<Rhyme>, unknown_words: List<UnknownWord> }
+pub data Song { words: List<Word>, rhymes: List<Rhyme>, unknown_words: List<UnknownWord> }
+
+// One occurrence of a word. `pronunciation` says which of the list's it has, counting from 0, and
+// is none if the list doesn't have the word.
+pub data Word { range: Range, pronunciation: Size? }
 
 // Two phrases whose last `syllables` syllables match, pair by pair. Both are in lines that aren't
 // repeats.
@@ -23,7 +28,7 @@ pub data Rhyme {
   is_end_rhyme: Bool,
 }
 
-// One or more whole words of one line.
+// One or more whole words of one line. `words` are indexes into the song's words.
 pub data Phrase { range: Range, words: Indexes }
 
 // A word that the pronunciation list doesn't have, in lower case, and everywhere that it occurs.
@@ -34,14 +39,22 @@ pub fn Rhyme.is_perfect(self) -> Bool { @score == 100 * @syllables }
 
 pub fn analyze(text: Str, dictionary: Dictionary, options: Options) -> Song {
   lyric = Lyric.parse(text, dictionary)
-  choices = List.filled(lyric.words.size, Size(0))
+  choices = choose_pronunciations(lyric, dictionary, options)
   track = Track.new(lyric, choices)
   grid = Grid.new(track.beats.map(beat => beat.syllable), dictionary)
   found = find_chains(track, grid, options)
   Song {
+    words: words_of(lyric, choices),
     rhymes: found.map(chain => rhyme_of(chain, track, lyric)),
     unknown_words: unknown_words(lyric),
   }
+}
+
+fn words_of(lyric: Lyric, choices: [Size]) -> List<Word> {
+  List.filled_by(lyric.words.size, at => {
+    word = lyric.words[at]
+    Word { range: word.range, pronunciation: word.entry.map(_ => choices[at]) }
+  })
 }
 
 fn rhyme_of(chain: Chain, track: Track, lyric: Lyric) -> Rhyme {
