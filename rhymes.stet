@@ -5,6 +5,8 @@ pub module
 
 import ./core/dictionary
 import ./core/lyric
+import ./core/painting
+import ./core/palette
 import ./core/problems
 import ./core/rules
 import ./core/song
@@ -22,14 +24,19 @@ pub type ChainLength = rules.ChainLength
 
 // What comes out.
 pub type Song = song.Song
+pub type Span = painting.Span
 pub type Word = song.Word
 pub type Rhyme = song.Rhyme
 pub type Phrase = song.Phrase
 pub type UnknownWord = song.UnknownWord
 pub type Range = words.Range
 pub type Indexes = lyric.Indexes
+pub type Rgb = palette.Rgb
 
 // Finds the rhymes in a lyric. Any text is accepted. The time grows with the square of its length.
 pub fn highlight(text: Str, pronunciations: Dictionary, options: Options = Options {}) -> Song {
   song.analyze(text, pronunciations, options)
 }
+
+// Returns a light background for a span's color number, if you have no palette of your own.
+pub fn rgb_of(color: Size) -> Rgb { palette.rgb_of(color) }

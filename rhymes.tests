@@ -108,3 +108,31 @@ test "a line's last word is heard as far as line ends reach" {
 test "one occurrence doesn't rhyme in two ways" {
   expect rhymes_in("bed\nread\nneed") == "read/need 100"
 }
+
+// Puts each span in brackets after its color, or in parentheses if it's in a repeated line.
+fn painted(text: Str) -> Text {
+  var out = "", at = 0
+  for span in song_of(text).spans {
+    inside = text_at(text, span.range)
+    out.add("{text[at..span.range.start]}{span.color}")
+    out.add(if span.is_repeat { "({inside})" } else { "[{inside}]" })
+    at = span.range.end
+  }
+
+  out + text[at..]
+}
+
+test painted {
+  "cat dog"                          => "cat dog"
+  "🎸 “Night” é cat,\r\nhat LIGHT!"  => "🎸 “0[Night]” é 1[cat],\r\n1[hat] 0[LIGHT]!"
+  "cat hat bat"                      => "0[cat] 0[hat] 0[bat]"
+  "cold, night\ngold  light"         => "0[cold, night]\n0[gold  light]"
+  "cold night\ngold light\ntold dog" => "0[cold] 1[night]\n0[gold] 1[light]\n0[told] dog"
+  "cat dog\nhat\n\n  Cat... dog!"    => "0[cat] dog\n0[hat]\n\n  0(Cat)... dog!"
+  "cat dog\ncat dog"                 => "cat dog\ncat dog"
+  "cold zzz night\ngold zzz light"   => "0[cold] zzz 1[night]\n0[gold] zzz 1[light]"
+}
+
+test "a rhyme has the color of its spans" {
+  expect song_of("night cat\nhat light").rhymes.map(rhyme => Int(rhyme.color)) == [1, 0]
+}

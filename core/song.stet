@@ -5,12 +5,18 @@ import ./choices { choose_pronunciations }
 import ./dictionary { Dictionary }
 import ./grid { Grid }
 import ./lyric { Indexes, Lyric }
+import ./painting { Link, Paint, Span, paint_words, spans_of }
 import ./rules { Options }
 import ./track { Track }
 import ./words { Range }
 
 // Each list is in the order of the text. Rhymes go by where their later phrases end.
-pub data Song { words: List<Word>, rhymes: List<Rhyme>, unknown_words: List<UnknownWord> }
+pub data Song {
+  spans: List<Span>,
+  words: List<Word>,
+  rhymes: List<Rhyme>,
+  unknown_words: List<UnknownWord>,
+}
 
 // One occurrence of a word. `pronunciation` says which of the list's it has, counting from 0, and
 // is none if the list doesn't have the word.
@@ -26,6 +32,8 @@ pub data Rhyme {
   score: Size,
   // Both phrases end their lines. Otherwise it's an internal rhyme.
   is_end_rhyme: Bool,
+  // The color of the last word of each phrase.
+  color: Size,
 }
 
 // One or more whole words of one line. `words` are indexes into the song's words.
@@ -43,9 +51,11 @@ pub fn analyze(text: Str, dictionary: Dictionary, options: Options) -> Song {
   track = Track.new(lyric, choices)
   grid = Grid.new(track.beats.map(beat => beat.syllable), dictionary)
   found = find_chains(track, grid, options)
+  paints = paint_words(lyric.words.size, found.map(chain => link_of(chain, track)))
   Song {
+    spans: spans_of(lyric, paints),
     words: words_of(lyric, choices),
-    rhymes: found.map(chain => rhyme_of(chain, track, lyric)),
+    rhymes: found.map(chain => rhyme_of(chain, track, lyric, paints)),
     unknown_words: unknown_words(lyric),
   }
 }
@@ -57,18 +67,24 @@ fn words_of(lyric: Lyric, choices: [Size]) -> List<Word> {
   })
 }
 
-fn rhyme_of(chain: Chain, track: Track, lyric: Lyric) -> Rhyme {
-  Rhyme {
-    earlier: phrase_of(track.words_up_to(chain.earlier, chain.syllables), lyric),
-    later: phrase_of(track.words_up_to(chain.later, chain.syllables), lyric),
-    syllables: chain.syllables,
+fn link_of(chain: Chain, track: Track) -> Link {
+  Link {
+    earlier: track.words_up_to(chain.earlier, chain.syllables),
+    later: track.words_up_to(chain.later, chain.syllables),
     score: chain.total,
-    is_end_rhyme: chain.ends_both_lines(track),
   }
 }
 
-fn phrase_of(indexes: Indexes, lyric: Lyric) -> Phrase {
-  Phrase { range: lyric.range_of(indexes), words: indexes }
+fn rhyme_of(chain: Chain, track: Track, lyric: Lyric, paints: [Paint?]) -> Rhyme {
+  link = link_of(chain, track)
+  Rhyme {
+    earlier: Phrase { range: lyric.range_of(link.earlier), words: link.earlier },
+    later: Phrase { range: lyric.range_of(link.later), words: link.later },
+    syllables: chain.syllables,
+    score: chain.total,
+    is_end_rhyme: chain.ends_both_lines(track),
+    color: paints[link.later.end - 1]?.color else panic("a rhyme's last word is always painted"),
+  }
 }
 
 fn unknown_words(lyric: Lyric) -> List<UnknownWord> {
