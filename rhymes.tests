@@ -136,3 +136,41 @@ test painted {
 test "a rhyme has the color of its spans" {
   expect song_of("night cat\nhat light").rhymes.map(rhyme => Int(rhyme.color)) == [1, 0]
 }
+
+fn schemes_in(text: Str) -> Text { song_of(text).verses.map(verse => verse.scheme).join(" ") }
+
+test schemes_in {
+  ""                                => ""
+  "cat\nnight\nhat\ntonight"        => "ABAB"
+  "cat\nhat\n\nnight\nbat\nlight"   => "AA ABA"
+  "time\nday\nmine\ndog"            => "ABAC"
+  "time\nline\nrhyme\nmine"         => "ABAB"
+  "time\nrhyme\nmine"               => "AAA"
+  "poet\nday\nknow it"              => "ABA"
+  "cat\nhat zzz\nzzz bat"           => "A?A"
+  "cat\nhmm\nhat hmm\nbat"          => "ABBA"
+  "cold night\nblue night"          => "AA"
+  "cat\nday\nCat!\nhat"             => "ABaA"
+  "bed\nread\nneed"                 => "ABB"
+  "time\ncat\n\nday\nmine\ntime"    => "AB ABB"
+  "time\ncat\nday\ndog\nsea\nmine"  => "ABCDEF"
+  "time\ncat\nday\ndog\nsea\nrhyme" => "ABCDEA"
+}
+
+test "a repeated chorus is a verse of its own, with the same scheme and no new rhymes" {
+  once = "[Chorus]\ncold night\ngold light\n\n[Verse]\ncat\nday\nhat\n"
+  text = "{once}[Chorus 2]\nCold night,\ngold light!"
+  song = song_of(text)
+  expect song.verses.map(verse => verse.scheme) == ["AA", "ABA", "AA"]
+  expect song.verses[0].repeat_of is none and song.verses[2].repeat_of == 0
+  expect song.verses[2].label is some(label) and text_at(text, label) == "Chorus 2"
+  expect song.lines[6].repeat_of == 1 and song.lines[6].letter == 0
+  expect text_at(text, song.lines[6].range) == "gold light!"
+  expect song.rhymes == song_of(once).rhymes
+}
+
+test "letters go on past Z" {
+  hums = Dictionary.parse(List.filled_by(28, n => "x{n} M\n").join(""), Sounds.english())
+  song = highlight("{filler(28)}x26", hums)
+  expect song.verses[0].scheme == "ABCDEFGHIJKLMNOPQRSTUVWXYZA1B1a1"
+}

@@ -37,8 +37,20 @@ internal fn find_chains(track: Track, grid: Grid, options: Options) -> List<Chai
   longest
 }
 
-// Returns the chain that ends at these beats, which may have no syllables. It picks up from the
-// last call's, which has to be on the same diagonal, so no pair is walked over again and again.
+// Returns the chain that ends at these beats, which may have no syllables.
+internal fn chain_between(
+  earlier: Size,
+  later: Size,
+  track: Track,
+  grid: Grid,
+  options: Options,
+) -> Chain {
+  var run = Run {}
+  run.follow(earlier, later, track, grid, options)
+}
+
+// Does the same, but picks up from the last call's chain, which has to be earlier on the same
+// diagonal. Otherwise a long line of matches would take cubic time.
 fn Run.follow(
   edit self,
   earlier: Size,

@@ -7,15 +7,42 @@ import ./grid { Grid }
 import ./lyric { Indexes, Lyric }
 import ./painting { Link, Paint, Span, paint_words, spans_of }
 import ./rules { Options }
+import ./scheme
 import ./track { Track }
 import ./words { Range }
 
 // Each list is in the order of the text. Rhymes go by where their later phrases end.
 pub data Song {
   spans: List<Span>,
+  verses: List<Verse>,
+  lines: List<Line>,
   words: List<Word>,
   rhymes: List<Rhyme>,
   unknown_words: List<UnknownWord>,
+}
+
+pub data Verse {
+  // What's between the brackets of a line such as "[Chorus]" above it.
+  label: Range?,
+  // Indexes into the song's lines.
+  lines: Indexes,
+  // Such as "ABAB". A line that repeats one of this verse is in lower case, and one whose last word
+  // is unknown is "?". After Z come A1, B1 and so on.
+  scheme: Text,
+  // The first verse with the same lines, if that's an earlier one.
+  repeat_of: Size?,
+}
+
+// A line that has words. Blank lines and labels aren't among a song's lines.
+pub data Line {
+  // All of it but its line break.
+  range: Range,
+  // Indexes into the song's words.
+  words: Indexes,
+  // Its letter in its verse's scheme, where 0 is A, or none if its last word is unknown.
+  letter: Size?,
+  // The first line with the same words, if that's an earlier one.
+  repeat_of: Size?,
 }
 
 // One occurrence of a word. `pronunciation` says which of the list's it has, counting from 0, and
@@ -52,12 +79,32 @@ pub fn analyze(text: Str, dictionary: Dictionary, options: Options) -> Song {
   grid = Grid.new(track.beats.map(beat => beat.syllable), dictionary)
   found = find_chains(track, grid, options)
   paints = paint_words(lyric.words.size, found.map(chain => link_of(chain, track)))
+  letters =
+    lyric.verses.flat_map(verse => scheme.letters_of(verse.lines, lyric, track, grid, options))
   Song {
     spans: spans_of(lyric, paints),
+    verses: verses_of(lyric, letters),
+    lines: lines_of(lyric, letters),
     words: words_of(lyric, choices),
     rhymes: found.map(chain => rhyme_of(chain, track, lyric, paints)),
     unknown_words: unknown_words(lyric),
   }
+}
+
+fn verses_of(lyric: Lyric, letters: [Size?]) -> List<Verse> {
+  lyric.verses.map(verse => Verse {
+    label: verse.label,
+    lines: verse.lines,
+    scheme: scheme.spell(letters[verse.lines.start..verse.lines.end], verse.lines, lyric),
+    repeat_of: verse.repeat_of,
+  })
+}
+
+fn lines_of(lyric: Lyric, letters: [Size?]) -> List<Line> {
+  List.filled_by(lyric.lines.size, at => {
+    line = lyric.lines[at]
+    Line { range: line.range, words: line.words, letter: letters[at], repeat_of: line.repeat_of }
+  })
 }
 
 fn words_of(lyric: Lyric, choices: [Size]) -> List<Word> {

@@ -61,6 +61,13 @@ internal fn Track.words_up_to(self, last: Size, count: Size) -> Indexes {
   Indexes { start: @places[last + 1 - count].word, end: @places[last].word + 1 }
 }
 
+internal fn Track.beats_of(self, word: Size) -> Indexes {
+  Indexes {
+    start: @places.partition_point(place => place.word < word),
+    end: @places.partition_point(place => place.word <= word),
+  }
+}
+
 // Adds the beats of one pronunciation of a word.
 internal fn add_beats(edit beats: List<Beat>, entry: Entry, choice: Size, is_last_word: Bool) {
   is_weak = entry.is_weak and not is_last_word
