@@ -32,7 +32,7 @@ internal fn Lyric.parse(text: Str, dictionary: Dictionary) -> Lyric {
     }
 
     start = words.size
-    add_words(edit words, text, range, dictionary)
+    add_words(edit words, text[range.start..range.end], range.start, dictionary)
     if words.size == start {
       is_in_verse = false
       continue

@@ -17,18 +17,24 @@ data Stem { bare: Range, wide: Range }
 // The line's first apostrophe that could open a quotation, and the last that could close one.
 data Quotes { first_opening: Size? = none, last_closing: Size? = none }
 
-internal fn add_words(edit words: List<Word>, text: Str, line: Range, dictionary: Dictionary) {
+// `offset` is where the line starts in the lyric's text.
+internal fn add_words(edit words: List<Word>, line: Str, offset: Size, dictionary: Dictionary) {
   from dictionary
 
-  (stems, quotes) = scan(text, line)
+  first = words.size
+  (stems, quotes) = scan(line)
   for stem in stems {
-    whole = look_up(text, stem, quotes, dictionary)
+    whole = look_up(line, stem, quotes, dictionary)
     if whole.entry is not none {
       words.push(whole)
       continue
     }
 
-    for part in split_at_hyphens(text, stem) { words.push(look_up(text, part, quotes, dictionary)) }
+    for part in split_at_hyphens(line, stem) { words.push(look_up(line, part, quotes, dictionary)) }
+  }
+
+  for edit word in words[first..] {
+    word.range = Range { start: offset + word.range.start, end: offset + word.range.end }
   }
 }
 
@@ -39,11 +45,10 @@ fn is_word_char(c: Char) -> Bool {
   unicode.is_letter(c) or unicode.category(c) is :nonspacing_mark | :spacing_mark | :decimal_number
 }
 
-fn scan(text: Str, line: Range) -> (List<Stem>, Quotes) {
+fn scan(line: Str) -> (List<Stem>, Quotes) {
   var stems = List<Stem>(), quotes = Quotes {}
-  var previous = ' ', previous_start = line.start
-  for (offset, c) in unicode.char_indices(text[line.start..line.end]) {
-    start = line.start + offset
+  var previous = ' ', previous_start: Size = 0
+  for (start, c) in unicode.char_indices(line) {
     end = start + c.utf8_size()
     if is_word_char(c) {
       is_joint = is_apostrophe(previous) or is_hyphen(previous) or is_invisible(previous)
@@ -58,7 +63,7 @@ fn scan(text: Str, line: Range) -> (List<Stem>, Quotes) {
       }
     } else if is_apostrophe(c) {
       if edit stems.last() is some(stem) and stem.bare.end == start { stem.wide.end = end }
-      is_before_word = text.bytes.decode_char(end) is some((next, _)) and is_word_char(next)
+      is_before_word = line.bytes.decode_char(end) is some((next, _)) and is_word_char(next)
       if not is_before_word { quotes.last_closing = start }
     }
 
@@ -71,30 +76,30 @@ fn scan(text: Str, line: Range) -> (List<Stem>, Quotes) {
 // An apostrophe at a word's edge stands for missing letters, so dropping it would be a guess:
 // "thin'" isn't "thin". It's only left out if the list doesn't have the word with it, and it has a
 // partner on the line that makes it a quotation mark.
-fn look_up(text: Str, stem: Stem, quotes: Quotes, dictionary: Dictionary) -> Word {
-  if stem.wide == stem.bare { return word_at(text, stem.bare, dictionary) }
+fn look_up(line: Str, stem: Stem, quotes: Quotes, dictionary: Dictionary) -> Word {
+  if stem.wide == stem.bare { return word_at(line, stem.bare, dictionary) }
 
   may_open = quotes.last_closing is some(at) and at >= stem.bare.end
   may_close = quotes.first_opening is some(at) and at < stem.bare.start
   start = if may_open { stem.bare.start } else { stem.wide.start }
   end = if may_close { stem.bare.end } else { stem.wide.end }
   for range in [stem.wide, Range { ..stem.wide, end }, Range { ..stem.wide, start }] {
-    word = word_at(text, range, dictionary)
+    word = word_at(line, range, dictionary)
     if word.entry is not none { return word }
   }
 
-  word_at(text, Range { start, end }, dictionary)
+  word_at(line, Range { start, end }, dictionary)
 }
 
-fn word_at(text: Str, range: Range, dictionary: Dictionary) -> Word {
-  key = spelling.key(text[range.start..range.end])
+fn word_at(line: Str, range: Range, dictionary: Dictionary) -> Word {
+  key = spelling.key(line[range.start..range.end])
   entry = dictionary.find(key)
   Word { range, key, entry }
 }
 
-fn split_at_hyphens(text: Str, stem: Stem) -> List<Stem> {
+fn split_at_hyphens(line: Str, stem: Stem) -> List<Stem> {
   var parts = List<Stem>(), rest = stem
-  for (offset, c) in unicode.char_indices(text[stem.bare.start..stem.bare.end]) {
+  for (offset, c) in unicode.char_indices(line[stem.bare.start..stem.bare.end]) {
     if not is_hyphen(c) { continue }
 
     end = stem.bare.start + offset

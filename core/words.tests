@@ -15,7 +15,7 @@ const list = """
 
 fn words_of(line: Str, dictionary: Dictionary) -> List<Word> {
   var words = List<Word>()
-  add_words(edit words, line, Range { start: 0, end: line.size }, dictionary)
+  add_words(edit words, line, 0, dictionary)
   words
 }
 
