@@ -1,0 +1,117 @@
+// Tries the rules in NOTES.md on generated lyrics. plain.tests has the one about scores.
+
+import random
+import rhymes { Song }
+import ./worlds { World, name_of }
+
+fn color_of(song: Song, word: Int) -> Int? {
+  range = song.words[word].range
+  span = try song.spans.first_where(s => s.range.start <= range.start and range.end <= s.range.end)
+  Int(span.color)
+}
+
+test "spans are in order, apart, and cover just the words that rhyme" (seed: u64) {
+  world = World.new(seed)
+  written = world.write(seed)
+  song = world.highlight(written.text)
+  expect song.words.map(word => word.range) == written.ranges
+
+  var at = 0
+  for span in song.spans {
+    expect at <= span.range.start < span.range.end
+    expect written.ranges.any(range => range.start == span.range.start)
+    expect written.ranges.any(range => range.end == span.range.end)
+    expect not written.text[span.range.start..span.range.end].has('\n')
+    at = span.range.end
+  }
+
+  var is_in_rhyme = List.filled(song.words.size, false)
+  for rhyme in song.rhymes {
+    for phrase in [rhyme.earlier, rhyme.later] {
+      expect phrase.range.start == written.ranges[phrase.words.start].start
+      expect phrase.range.end == written.ranges[phrase.words.end - 1].end
+      is_in_rhyme[phrase.words.start..phrase.words.end].fill(true)
+    }
+  }
+
+  for line in song.lines {
+    if line.repeat_of is not none { continue }
+    for word in line.words.start..line.words.end {
+      expect (color_of(song, word) is not none) == is_in_rhyme[word]
+    }
+  }
+}
+
+test "both sides of a rhyme end in its color" (seed: u64) {
+  world = World.new(seed)
+  song = world.highlight(world.write(seed).text)
+  colors = List.filled_by(song.words.size, word => color_of(song, word))
+  for rhyme in song.rhymes {
+    expect colors[rhyme.earlier.words.end - 1] == Int(rhyme.color)
+    expect colors[rhyme.later.words.end - 1] == Int(rhyme.color)
+  }
+}
+
+test "unknown words are all listed, and have no color or letter" (seed: u64) {
+  world = World.new(seed)
+  written = world.write(seed)
+  song = world.highlight(written.text)
+  var expected = Map<Text, List<rhymes.Range>>()
+  for at, spelling in world.lines.flatten() {
+    count = world.vocabulary[spelling].pronunciations.size
+    if song.words[at].pronunciation is some(choice) {
+      expect choice < count
+    } else {
+      expect count == 0 and color_of(song, at) is none
+      expected.get_or_insert(name_of(spelling), []).push(written.ranges[at])
+    }
+  }
+
+  expect song.unknown_words == expected.map((word, ranges) => rhymes.UnknownWord { word, ranges })
+  for line in song.lines {
+    expect (line.letter is none) == (song.words[line.words.end - 1].pronunciation is none)
+  }
+}
+
+// Names each phrase by its line's words and its place among them, which a repeat doesn't move.
+fn described(world: World, song: Song) -> List<Text> {
+  lines = world.lines.filter(line => not line.is_empty())
+  var names = List<Text>()
+  for line in lines { names.append(List.filled_by(line.size, at => "{line}@{at}")) }
+  song.rhymes.map(r => {
+    "{names[r.earlier.words.start]} {names[r.later.words.start]} {r.syllables} {r.score} {r.color}"
+  })
+}
+
+test "repeating lines anywhere after they're first sung changes no rhyme" (seed: u64) {
+  world = World.new(seed)
+  var rng = random.new(seed), lines = List<List<Int>>()
+  for line in world.lines {
+    lines.push(line)
+    for _ in 0..rng.below(3) { lines.push(lines[rng.below(lines.size)]) }
+  }
+
+  longer = World { ..world, lines }
+  before = described(world, world.highlight(world.write(seed).text))
+  expect described(longer, longer.highlight(longer.write(seed).text)) == before
+}
+
+test "repeated lines and verses are sung, colored and lettered as they first were" (seed: u64) {
+  once = World.new(seed)
+  world = World { ..once, lines: once.lines + [[]] + once.lines }
+  song = world.highlight(world.write(seed).text)
+  half = song.verses.size / 2
+  for at, verse in song.verses[half..] {
+    expect verse.repeat_of == (song.verses[at].repeat_of else at)
+    expect verse.scheme == song.verses[at].scheme
+  }
+
+  for line in song.lines {
+    original = song.lines[line.repeat_of else continue].words.start
+    for word in line.words.start..line.words.end {
+      same = original + word - line.words.start
+      expect song.words[word].pronunciation == song.words[same].pronunciation
+      expect color_of(song, word) == color_of(song, same)
+    }
+  }
+}
