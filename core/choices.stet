@@ -42,7 +42,8 @@ internal fn choose_pronunciations(
     partners = partners_of(at, line_ends, slots.size, options)
     choice = best_way(at, partners, slots, dictionary, options)
     choices[slots[at].word] = choice
-    slots[at].ways = [slots[at].ways[choice]]
+    slots[at].ways.swap(0, choice)
+    slots[at].ways.truncate(1)
   }
 
   copy_to_repeats(edit choices, lyric)
