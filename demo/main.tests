@@ -1,0 +1,26 @@
+import server/scenarios { CommandResult, run_command, write_file }
+
+const expected: Str = embed "expected.txt"
+
+test "the sample song" with scenarios {
+  scenarios.run(main, () => { expect run_command("") == CommandResult { stdout: expected } })
+}
+
+test "a lyric and a list of your own" with scenarios {
+  scenarios.run(main, () => {
+    write_file("song", "Cat\nmy hat!")
+    write_file("list", "cat K AE1 T\nhat HH AE1 T")
+    expect run_command("song list").stdout == """
+      AA
+        [Cat]0
+        my [hat]0!
+
+      Cat / hat: perfect end rhyme, scoring 100
+      no pronunciation: my
+
+      """
+
+    expect run_command("song song").exit_code == 1
+    expect run_command("song").exit_code == 2
+  })
+}
