@@ -16,4 +16,5 @@ SPEC.md is a brief, so these were decided without the owner.
 3. A word that isn't in my pronunciation list is reported, and is never part of a rhyme.
 4. Each occurrence of a word is pronounced one way, in all of its rhymes and in the scheme.
 5. Repeating a line or a chorus never adds a rhyme.
-6. The words that end the two sides of a rhyme have the same color.
+6. A perfect rhyme, a long chain or a rhyme that the scheme shows ends in one color on both sides,
+   and a word that ends a rhyme always shares its color with one that it rhymes with.

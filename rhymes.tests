@@ -133,8 +133,15 @@ test painted {
   "cold zzz night\ngold zzz light"   => "0[cold] zzz 1[night]\n0[gold] zzz 1[light]"
 }
 
+test "a near rhyme brings a word into a family, but only joins two if the scheme shows it" {
+  expect painted("time rhyme mine dog") == "0[time] 0[rhyme] 0[mine] dog"
+  expect painted("time\nline\nrhyme\nmine") == "0[time]\n1[line]\n0[rhyme]\n1[mine]"
+  expect painted("rhyme dog time\nline day mine") == "0[rhyme] dog 0[time]\n0[line] day 0[mine]"
+  expect painted("rhyme dog time\n\nline day mine") == "0[rhyme] dog 0[time]\n\n1[line] day 1[mine]"
+}
+
 test "a rhyme has the color of its spans" {
-  expect song_of("night cat\nhat light").rhymes.map(rhyme => Int(rhyme.color)) == [1, 0]
+  expect song_of("night cat\nhat light").rhymes.map(rhyme => Int(rhyme.later.color)) == [1, 0]
 }
 
 fn schemes_in(text: Str) -> Text { song_of(text).verses.map(verse => verse.scheme).join(" ") }

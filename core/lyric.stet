@@ -57,6 +57,14 @@ internal fn Lyric.parse(text: Str, dictionary: Dictionary) -> Lyric {
 // Returns the first line that has the same words as this one, which may be the line itself.
 internal fn Lyric.original(self, line: Size) -> Size { @lines[line].repeat_of else line }
 
+internal fn Lyric.line_of(self, word: Size) -> Size {
+  @lines.partition_point(line => line.words.end <= word)
+}
+
+internal fn Lyric.verse_of(self, line: Size) -> Size {
+  @verses.partition_point(verse => verse.lines.end <= line)
+}
+
 // Returns the text from the first of these words to the last.
 internal fn Lyric.range_of(self, words: Indexes) -> Range {
   Range { start: @words[words.start].range.start, end: @words[words.end - 1].range.end }

@@ -9,23 +9,23 @@ import ./words { Range }
 // colors.
 pub data Span { range: Range, color: Size, is_repeat: Bool }
 
-// The words of a rhyme's two sides.
-internal data Link { earlier: Indexes, later: Indexes, score: Size }
+// The words of a rhyme's two sides. A firm rhyme's sides have to end in one color.
+internal data Link { earlier: Indexes, later: Indexes, score: Size, is_firm: Bool }
 
 // `ends_rhyme` says that the word is the last of some rhyme's side, so its span stops there.
 internal data Paint { color: Size, ends_rhyme: Bool }
 
-// Returns each word's paint. Words that end the two sides of a rhyme are in one family. Any other
-// word of a chain joins the family of the highest-scoring chain that it's in.
+// Returns each word's paint. A word that ends a rhyme has its family's color. Any other word of a
+// chain has the color of the word that ends the highest-scoring chain that it's in.
 internal fn paint_words(word_count: Size, links: [Link]) -> List<Paint?> {
-  var families = UnionFind.new()
-  for link in links { _ = families.union(link.earlier.end - 1, link.later.end - 1) }
+  best_first = links.sorted_by(link => -link.score)
+  var families = families_of(word_count, best_first)
 
   // Until they're numbered, a color is the word that stands for its family.
   var paints = List<Paint?>.filled(word_count, none)
-  for link in links.sorted_by(link => -link.score) {
-    color = families.find(link.later.end - 1)
+  for link in best_first {
     for side in [link.earlier, link.later] {
+      color = families.find(side.end - 1)
       paints[side.end - 1] = Paint { color, ends_rhyme: true }
       for edit paint in paints[side.start..side.end - 1] {
         if paint is none { paint = Paint { color, ends_rhyme: false } }
@@ -41,6 +41,23 @@ internal fn paint_words(word_count: Size, links: [Link]) -> List<Paint?> {
   }
 
   paints
+}
+
+// Firm rhymes make the families. A looser one can bring in a word that's still alone, but doesn't
+// join two families, or "tide" would give "night, light" and "wind, behind" the same color.
+fn families_of(word_count: Size, best_first: [Link]) -> UnionFind {
+  var families = UnionFind.new(), is_alone = List.filled(word_count, true)
+  for is_firm in [true, false] {
+    for link in best_first {
+      (a, b) = (link.earlier.end - 1, link.later.end - 1)
+      if link.is_firm != is_firm or not (is_firm or is_alone[a] or is_alone[b]) { continue }
+      _ = families.union(a, b)
+      is_alone[a] = false
+      is_alone[b] = false
+    }
+  }
+
+  families
 }
 
 // The words of a chain make one span, as far as they have one color.

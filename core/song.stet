@@ -59,12 +59,12 @@ pub data Rhyme {
   score: Size,
   // Both phrases end their lines. Otherwise it's an internal rhyme.
   is_end_rhyme: Bool,
-  // The color of the last word of each phrase.
-  color: Size,
 }
 
-// One or more whole words of one line. `words` are indexes into the song's words.
-pub data Phrase { range: Range, words: Indexes }
+// One or more whole words of one line. `words` are indexes into the song's words, and `color`
+// is the last word's. A rhyme's two phrases have the same color, unless it's a short near rhyme
+// between two words that each have a family of their own.
+pub data Phrase { range: Range, words: Indexes, color: Size }
 
 // A word that the pronunciation list doesn't have, in lower case, and everywhere that it occurs.
 pub data UnknownWord { word: Text, ranges: List<Range> }
@@ -78,9 +78,10 @@ pub fn analyze(text: Str, dictionary: Dictionary, options: Options) -> Song {
   track = Track.new(lyric, choices)
   grid = Grid.new(track.beats.map(beat => beat.syllable), dictionary)
   found = find_chains(track, grid, options)
-  paints = paint_words(lyric.words.size, found.map(chain => link_of(chain, track)))
   letters =
     lyric.verses.flat_map(verse => scheme.letters_of(verse.lines, lyric, track, grid, options))
+  links = found.map(chain => link_of(chain, track, lyric, letters, options))
+  paints = paint_words(lyric.words.size, links)
   Song {
     spans: spans_of(lyric, paints),
     verses: verses_of(lyric, letters),
@@ -114,24 +115,35 @@ fn words_of(lyric: Lyric, choices: [Size]) -> List<Word> {
   })
 }
 
-fn link_of(chain: Chain, track: Track) -> Link {
-  Link {
-    earlier: track.words_up_to(chain.earlier, chain.syllables),
-    later: track.words_up_to(chain.later, chain.syllables),
-    score: chain.total,
-  }
+// A rhyme is firm if it's perfect or long, or its verse's scheme shows it.
+fn link_of(chain: Chain, track: Track, lyric: Lyric, letters: [Size?], options: Options) -> Link {
+  earlier = track.words_up_to(chain.earlier, chain.syllables)
+  later = track.words_up_to(chain.later, chain.syllables)
+  is_firm = chain.total == 100 * chain.syllables
+    or chain.syllables >= options.long_chain
+    or (chain.ends_both_lines(track) and share_a_letter(earlier.start, later.start, lyric, letters))
+
+  Link { earlier, later, score: chain.total, is_firm }
+}
+
+fn share_a_letter(word: Size, other_word: Size, lyric: Lyric, letters: [Size?]) -> Bool {
+  (a, b) = (lyric.line_of(word), lyric.line_of(other_word))
+  letters[a] == letters[b] and lyric.verse_of(a) == lyric.verse_of(b)
 }
 
 fn rhyme_of(chain: Chain, track: Track, lyric: Lyric, paints: [Paint?]) -> Rhyme {
-  link = link_of(chain, track)
   Rhyme {
-    earlier: Phrase { range: lyric.range_of(link.earlier), words: link.earlier },
-    later: Phrase { range: lyric.range_of(link.later), words: link.later },
+    earlier: phrase_of(track.words_up_to(chain.earlier, chain.syllables), lyric, paints),
+    later: phrase_of(track.words_up_to(chain.later, chain.syllables), lyric, paints),
     syllables: chain.syllables,
     score: chain.total,
     is_end_rhyme: chain.ends_both_lines(track),
-    color: paints[link.later.end - 1]?.color else panic("a rhyme's last word is always painted"),
   }
+}
+
+fn phrase_of(words: Indexes, lyric: Lyric, paints: [Paint?]) -> Phrase {
+  color = paints[words.end - 1]?.color else panic("a rhyme's last word is always painted")
+  Phrase { range: lyric.range_of(words), words, color }
 }
 
 fn unknown_words(lyric: Lyric) -> List<UnknownWord> {

@@ -7,20 +7,20 @@ Verse 1: AABB
 Chorus: AABB
   So [hold]6 me in the [cold]6 [night]7,
   you [told]6 me we were [gold]6 [light]7.
-  The [tide]7 will turn, the [road]6 will [wind]7,
-  and leave this town [behind]7.
+  The [tide]7 will turn, the [road]6 will [wind]8,
+  and leave this town [behind]8.
 
 Verse 2: AABB
-  I [kept the pages]8 that I never [read]9,
-  [paper cages]8 underneath my [bed]9.
-  Zoomba, says the radio, it's [keeping time]7,
-  a [broken]10 [token]10 on a [sleeping line]7.
+  I [kept the pages]9 that I never [read]10,
+  [paper cages]9 underneath my [bed]10.
+  Zoomba, says the radio, it's [keeping time]11,
+  a [broken]12 [token]12 on a [sleeping line]11.
 
 Chorus: AABB (a repeat)
   So [hold]6 me in the [cold]6 [night]7,
   you [told]6 me we were [gold]6 [light]7.
-  The [tide]7 will turn, the [road]6 will [wind]7,
-  and leave this town [behind]7.
+  The [tide]7 will turn, the [road]6 will [wind]8,
+  and leave this town [behind]8.
 
 last / past: perfect internal rhyme, scoring 100
 station / impatience: near end rhyme, scoring 195

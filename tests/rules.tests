@@ -42,14 +42,31 @@ test "spans are in order, apart, and cover just the words that rhyme" (seed: u64
   }
 }
 
-test "both sides of a rhyme end in its color" (seed: u64) {
+test "clear rhymes end in one color, and no word is alone in its color" (seed: u64) {
   world = World.new(seed)
   song = world.highlight(world.write(seed).text)
   colors = List.filled_by(song.words.size, word => color_of(song, word))
-  for rhyme in song.rhymes {
-    expect colors[rhyme.earlier.words.end - 1] == Int(rhyme.color)
-    expect colors[rhyme.later.words.end - 1] == Int(rhyme.color)
+  var letters = Map<Int, (Int, Size?)>()
+  for index, verse in song.verses {
+    for line in song.lines[verse.lines.start..verse.lines.end] {
+      letters[line.words.end - 1] = (index, line.letter)
+    }
   }
+
+  var matched = Set<Int>(), last_words = Set<Int>()
+  for rhyme in song.rhymes {
+    (a, b) = (rhyme.earlier.words.end - 1, rhyme.later.words.end - 1)
+    expect colors[a] == Int(rhyme.earlier.color) and colors[b] == Int(rhyme.later.color)
+    is_in_scheme = rhyme.is_end_rhyme and letters[a] == letters[b]
+    if rhyme.is_perfect() or rhyme.syllables >= world.options.long_chain or is_in_scheme {
+      expect colors[a] == colors[b]
+    }
+
+    last_words.extend([a, b])
+    if colors[a] == colors[b] { matched.extend([a, b]) }
+  }
+
+  expect matched == last_words
 }
 
 test "unknown words are all listed, and have no color or letter" (seed: u64) {
@@ -79,7 +96,7 @@ fn described(world: World, song: Song) -> List<Text> {
   var names = List<Text>()
   for line in lines { names.append(List.filled_by(line.size, at => "{line}@{at}")) }
   song.rhymes.map(r => {
-    "{names[r.earlier.words.start]} {names[r.later.words.start]} {r.syllables} {r.score} {r.color}"
+    "{names[r.earlier.words.start]} {names[r.later.words.start]} {r.syllables} {r.score}"
   })
 }
 
