@@ -1,0 +1,86 @@
+// Times the package on a list the size of CMU's, on lyrics from one song to a whole catalog, and on
+// lyrics where everything rhymes. It fails if a rhyme that was planted at both ends isn't found.
+
+import random { Rng }
+import rhymes { Dictionary, Sounds }
+
+const list_size = 135_000
+const vowels = "AH AH IH IH IY IY EH AE AY EY OW AA AO UW ER AW UH OY"
+const consonants = "N N T T D D S Z L L R R M K P B V F G NG TH DH SH CH JH"
+
+// The first line's rhyme with the last is longer than any that turns up by chance.
+const planted = """
+  first OY1 ZH OY1 CH AW1 JH UH1 TH OY1 ZH AW1 DH UH1 ZH OY1 CH
+  last B OY1 ZH OY1 CH AW1 JH UH1 TH OY1 ZH AW1 DH UH1 ZH OY1 CH
+  cat K AE1 T
+  hat HH AE1 T
+
+  """
+
+type Missed {}
+
+Missed is Shown {
+  fn text(self) -> Text { "the planted rhyme wasn't found" }
+}
+
+// The commonest words come first and are short. One word in ten has two pronunciations.
+fn any_list(edit rng: Rng) -> Text {
+  (some_vowels, some_consonants) = (vowels.words().list(), consonants.words().list())
+  var list: Text = planted
+  for word in 0..list_size {
+    for _ in 0..(if word % 10 == 0 { 2 } else { 1 }) {
+      list.add("w{word} B")
+      size = 1 + rng.below(if word < 200 { 1 } else if word < 5000 { 2 } else { 4 })
+      stressed = rng.below(size)
+      for at in 0..size {
+        list.add(" {some_vowels[rng.below(some_vowels.size)]}{Int(at == stressed)}")
+        for _ in 0..[0, 0, 1, 1, 1, 1, 1, 2][rng.below(8)] {
+          list.add(" {some_consonants[rng.below(some_consonants.size)]}")
+        }
+      }
+
+      list.add("\n")
+    }
+  }
+
+  list
+}
+
+// Lines have seven words, and verses eight lines.
+fn any_lyric(edit rng: Rng, lines: Int) -> Text {
+  var text = ""
+  for line in 1..=lines {
+    for _ in 0..7 { text.add("w{rng.below(2 << rng.below(16))} ") }
+    text.add(if line % 8 == 0 { "\n\n" } else { "\n" })
+  }
+
+  text
+}
+
+fn time(name: Str, middle: Str, dictionary: Dictionary, rounds: Int = 1) {
+  text = "first\n{middle}\nlast"
+  start = Clock.monotonic()
+  for _ in 0..rounds {
+    song = rhymes.highlight(text, dictionary)
+    rhyme = song.rhymes.last() else fail Missed {}
+    if rhyme.earlier.range.start != 0 or rhyme.later.range.end != text.size { fail Missed {} }
+  }
+
+  Console.print("{name}: {(Clock.monotonic() - start) / rounds}")
+}
+
+fn main() {
+  var rng = random.new(1)
+  list = any_list(edit rng)
+  start = Clock.monotonic()
+  dictionary = Dictionary.parse(list, Sounds.english())
+  Console.print("reading {list_size} words: {Clock.monotonic() - start}")
+
+  time("a song of 64 lines", any_lyric(edit rng, 64), dictionary, rounds: 200)
+  time("an album of 1,000 lines", any_lyric(edit rng, 1000), dictionary, rounds: 10)
+  time("a catalog of 10,000 lines", any_lyric(edit rng, 10_000), dictionary)
+  time("one line of 4,000 words that all rhyme", "cat hat ".repeat(2000), dictionary)
+  time("one word 4,000 times", "cat ".repeat(4000), dictionary)
+  same_ends = List.filled_by(4000, n => "w{n} {if n % 2 == 0 { "cat" } else { "hat" }}\n")
+  time("a verse of 4,000 lines that all rhyme", same_ends.join(""), dictionary)
+}
