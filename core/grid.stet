@@ -40,16 +40,34 @@ internal fn Grid.score(self, earlier: Size, later: Size) -> Points {
 // Scores one syllable against the first `blocks.size` blocks of syllables, and sets a bit for each
 // that reaches `minimum`.
 internal fn Grid.mark_matches(self, syllable: Size, minimum: Points, edit blocks: [u64]) {
+  claim every block in 0..blocks.size {
+    every k in 0..block_size {
+      has_bit(blocks[block], k) == (@score(block * block_size + k, syllable) >= minimum)
+    }
+  }
+
   size = blocks.size * block_size
   mark_sums(@nuclei.row(syllable)[..size], @endings.row(syllable)[..size], minimum, edit blocks)
 }
 
 simd fn mark_sums(a: [Points], b: [Points], minimum: Points, edit blocks: [u64]) {
   require a.size == blocks.size * block_size, b.size == a.size
+  claim every block in 0..blocks.size { is_marked(blocks[block], block, a, b, minimum) }
 
   for block in 0..blocks.size {
+    invariant every done in 0..block { is_marked(blocks[done], done, a, b, minimum) }
+
     at = block * block_size
     blocks[block] = masks.bitmask_x64(k => a[at + k] + b[at + k] >= minimum)
+  }
+}
+
+spec fn has_bit(bits: u64, k: Int) -> Bool { 0 <= k < 64 and ((bits >> k) & 1) == 1 }
+
+spec fn is_marked(bits: u64, block: Int, a: [Points], b: [Points], minimum: Points) -> Bool {
+  every k in 0..block_size {
+    at = block * block_size + k
+    0 <= at < min(a.size, b.size) and has_bit(bits, k) == (Int(a[at]) + Int(b[at]) >= minimum)
   }
 }
 

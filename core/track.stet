@@ -29,6 +29,9 @@ internal data Track { beats: List<Beat> = [], places: List<Place> = [] }
 // Repeated lines are left out, and so can't rhyme with anything. `choices` says which pronunciation
 // each of the lyric's words has.
 internal fn Track.new(lyric: Lyric, choices: [Size]) -> Track {
+  claim result.places.size == result.beats.size
+  claim every place in result.places { may_rhyme(lyric, place.word) }
+
   var track = Track {}, words_before: Size = 0, lines_before: Size = 0
   for line in lyric.lines {
     if line.repeat_of is not none { continue }
@@ -54,6 +57,13 @@ internal fn Track.new(lyric: Lyric, choices: [Size]) -> Track {
   }
 
   track
+}
+
+// The word is in the pronunciation list, and in a line that isn't a repeat.
+spec fn may_rhyme(lyric: Lyric, word: Int) -> Bool {
+  0 <= word < lyric.words.size and lyric.words[word].entry is not none and any line in lyric.lines {
+    line.repeat_of is none and line.words.start <= word < line.words.end
+  }
 }
 
 // Returns the words that hold the `count` beats which end with `last`.
