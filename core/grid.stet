@@ -55,8 +55,6 @@ simd fn mark_sums(a: [Points], b: [Points], minimum: Points, edit blocks: [u64])
   claim every block in 0..blocks.size { is_marked(blocks[block], block, a, b, minimum) }
 
   for block in 0..blocks.size {
-    invariant every done in 0..block { is_marked(blocks[done], done, a, b, minimum) }
-
     at = block * block_size
     blocks[block] = masks.bitmask_x64(k => a[at + k] + b[at + k] >= minimum)
   }
