@@ -40,9 +40,12 @@ internal fn add_words(edit words: List<Word>, line: Str, offset: Size, dictionar
 
 fn is_word_char(c: Char) -> Bool {
   if Int(c) < 128 { return c is 'a'..='z' | 'A'..='Z' | '0'..='9' }
-  if is_apostrophe(c) { return false }
+  not is_apostrophe(c) and (unicode.is_letter(c) or unicode.category(c) is :decimal_number)
+}
 
-  unicode.is_letter(c) or unicode.category(c) is :nonspacing_mark | :spacing_mark | :decimal_number
+// A mark, such as an accent, belongs to what it follows. So the one in a red heart isn't a word.
+fn is_mark(c: Char) -> Bool {
+  Int(c) >= 128 and unicode.category(c) is :nonspacing_mark | :spacing_mark
 }
 
 fn scan(line: Str) -> (List<Stem>, Quotes) {
@@ -50,7 +53,7 @@ fn scan(line: Str) -> (List<Stem>, Quotes) {
   var previous = ' ', previous_start: Size = 0
   for (start, c) in unicode.char_indices(line) {
     end = start + c.utf8_size()
-    if is_word_char(c) {
+    if is_word_char(c) or (is_mark(c) and stems.last()?.bare.end == start) {
       is_joint = is_apostrophe(previous) or is_hyphen(previous) or is_invisible(previous)
       joins_at = if is_joint { previous_start } else { start }
       if edit stems.last() is some(stem) and stem.bare.end == joins_at {

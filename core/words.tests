@@ -33,6 +33,7 @@ test shown {
   ""                            => ""
   " -- ' … "                    => ""
   "Rock, (rock)—ROCK!"          => "Rock rock ROCK"
+  "❤\u{fe0f}rock ray❤\u{fe0f}"  => "rock ray"
   "rocks 24 b4"                 => "rocks? 24? b4?"
   "🎸 CAFE\u{301} cafe 歌"      => "CAFE\u{301} cafe? 歌?"
   "Don’t donʼt ro\u{ad}ck"      => "Don’t donʼt ro\u{ad}ck"
