@@ -181,3 +181,5 @@ test "letters go on past Z" {
   song = highlight("{filler(28)}x26", hums)
   expect song.verses[0].scheme == "ABCDEFGHIJKLMNOPQRSTUVWXYZA1B1a1"
 }
+
+expect rgb_of(1) == Rgb { red: 150, green: 243, blue: 255 }
