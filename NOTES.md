@@ -18,3 +18,25 @@ SPEC.md is a brief, so these were decided without the owner.
 5. Repeating a line or a chorus never adds a rhyme.
 6. A perfect rhyme, a long chain or a rhyme that the scheme shows ends in one color on both sides,
    and a word that ends a rhyme always shares its color with one that it rhymes with.
+
+## Other rules
+- Two lines are the same if they have the same words in the same order, and two verses if they have
+  the same lines. A chorus with one line changed isn't a repeat, but its other lines are.
+- Repeated lines don't count toward the distance between two words or lines, except in a scheme. So a
+  scheme can show a near rhyme with a refrain whose first appearance is too far away to be colored.
+- A repeated line keeps the pronunciations of its first appearance, whatever is next to it.
+- Lines of a verse that end in the same sounds, from the last word's last stress on, share a letter,
+  even if it's the same word. Any other line takes the letter of its best rhyme within `line_reach`,
+  unless both sounds have a rhyme of their own: "time, line, rhyme, mine" is ABAB.
+- A looser near rhyme than those of rule 6 doesn't merge two colors. A word inside a chain keeps its
+  own color if it also ends a rhyme.
+- In choosing a pronunciation, an end rhyme beats an internal one. Then the higher mean score wins,
+  and then the nearer word. Only rhymes between single words are weighed.
+- A word is letters and digits, with single apostrophes or hyphens between them. Accents count. A
+  hyphenated word that isn't in the list is looked up by its parts. An entry with other punctuation,
+  such as "a.m.", is accepted and never matched.
+- An apostrophe at a word's edge is part of it, so "thin'" isn't read as "thin". It's a quotation
+  mark only if the list doesn't have the word with it, and it has a partner on the same line.
+- An unknown word, or one with no vowel such as "hmm", breaks a chain.
+- A label is a whole line in one pair of square brackets. One with no lines under it makes no verse.
+  Words in parentheses are sung like any others.
