@@ -1,0 +1,110 @@
+// Cuts a text into verses, lines and words, and finds the lines and verses that are repeats.
+
+import rhymes { Indexes, Range }
+import unicode
+import ./dictionary { Dictionary }
+import ./words { Word, add_words }
+
+const line_breaks = ascii_set("\r\n")
+
+// A line has at least one word. `repeat_of` is the first line with the same words, if that's an
+// earlier one.
+pub data Line { range: Range, words: Indexes, repeat_of: Size? }
+
+// A verse has at least one line.
+pub data Verse { label: Range?, lines: Indexes, repeat_of: Size? }
+
+pub data Lyric { words: List<Word> = [], lines: List<Line> = [], verses: List<Verse> = [] }
+
+// A verse ends at a line with no words, or at a label such as "[Chorus]", which names the next one.
+pub fn Lyric.parse(text: Str, dictionary: Dictionary) -> Lyric {
+  from dictionary
+
+  var words = List<Word>(), lines = List<Line>(), verses = List<Verse>()
+  var first_lines = Map<Text, Size>(), label: Range? = none, is_in_verse = false
+  for range in line_ranges(text) {
+    if label_in(text, range) is some(found) {
+      label = found
+      is_in_verse = false
+      continue
+    }
+
+    start = words.size
+    add_words(edit words, text[range.start..range.end], range.start, dictionary)
+    if words.size == start {
+      is_in_verse = false
+      continue
+    }
+
+    if not is_in_verse {
+      no_lines = Indexes { start: lines.size, end: lines.size }
+      verses.push(Verse { label: label.take(), lines: no_lines, repeat_of: none })
+      is_in_verse = true
+    }
+
+    first = first_lines.get_or_insert(wording(words[start..]), lines.size)
+    repeat_of: Size? = if first < lines.size { first } else { none }
+    lines.push(Line { range, words: Indexes { start, end: words.size }, repeat_of })
+    verses[verses.size - 1].lines.end = lines.size
+  }
+
+  mark_repeated_verses(edit verses, lines)
+  Lyric { words, lines, verses }
+}
+
+// Returns the first line that has the same words as this one, which may be the line itself.
+pub fn Lyric.original(self, line: Size) -> Size { @lines[line].repeat_of else line }
+
+pub fn Lyric.line_of(self, word: Size) -> Size {
+  @lines.partition_point(line => line.words.end <= word)
+}
+
+pub fn Lyric.verse_of(self, line: Size) -> Size {
+  @verses.partition_point(verse => verse.lines.end <= line)
+}
+
+// Returns the text from the first of these words to the last.
+pub fn Lyric.range_of(self, words: Indexes) -> Range {
+  Range { start: @words[words.start].range.start, end: @words[words.end - 1].range.end }
+}
+
+// A line ends at LF, CR LF or CR.
+fn line_ranges(text: Str) -> List<Range> {
+  var ranges = List<Range>(), start: Size = 0
+  while start < text.size {
+    end = start + (text.bytes[start..].find_in(line_breaks) else text.size - start)
+    ranges.push(Range { start, end })
+    start = end + if text.bytes[end..].starts_with("\r\n") { 2 } else { 1 }
+  }
+
+  ranges
+}
+
+// If the whole line is in one pair of square brackets, returns what's between them.
+fn label_in(text: Str, range: Range) -> Range? {
+  line = text[range.start..range.end]
+  inside = try (try unicode.trim(line.trim_prefix("\u{feff}")).strip_prefix("[")).strip_suffix("]")
+  if inside.has(']') { return none }
+
+  start = range.start + line.find_or_end('[') + 1
+  Range { start, end: start + inside.size }
+}
+
+fn wording(words: [Word]) -> Text {
+  var joined = ""
+  for word in words { joined.add("{word.key} ") }
+  joined
+}
+
+fn mark_repeated_verses(edit verses: [Verse], lines: [Line]) {
+  var first_verses = Map<List<Size>, Size>()
+  for index, edit verse in verses {
+    var originals = List<Size>()
+    for line in verse.lines.start..verse.lines.end {
+      originals.push(lines[line].repeat_of else line)
+    }
+
+    first = first_verses.get_or_insert(originals, index)
+    if first < index { verse.repeat_of = first }
+  }
+}

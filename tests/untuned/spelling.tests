@@ -1,0 +1,25 @@
+// Decides when two spellings are the same word.
+
+import unicode
+
+// Word processors turn a typed apostrophe into either curly quote.
+pub fn is_apostrophe(c: Char) -> Bool { c is '\'' | '\u{2018}' | '\u{2019}' | '\u{2bc}' }
+
+pub fn is_hyphen(c: Char) -> Bool { c is '-' | '\u{2010}' | '\u{2011}' }
+
+// A soft hyphen or a joiner, which can sit inside a word without showing.
+pub fn is_invisible(c: Char) -> Bool { c is '\u{ad}' | '\u{200c}' | '\u{200d}' | '\u{2060}' }
+
+// Returns the form that a word is looked up by. Accents count, but case doesn't, and nor does the
+// way that an accent, an apostrophe or a hyphen was typed.
+pub fn key(word: Str) -> Text {
+  if word.is_ascii() { return word.lower_ascii() }
+
+  var plain = ""
+  for c in word.chars {
+    if is_invisible(c) { continue }
+    plain.push_char(if is_apostrophe(c) { '\'' } else if is_hyphen(c) { '-' } else { c })
+  }
+
+  unicode.name_key(plain)
+}

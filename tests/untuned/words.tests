@@ -1,0 +1,114 @@
+// Finds the words of one line, and looks them up.
+
+import rhymes { Range }
+import unicode
+import ./dictionary { Dictionary, Entry }
+import ./spelling { is_apostrophe, is_hyphen, is_invisible }
+
+// `entry` is none if the list doesn't have the word.
+pub data Word { range: Range, key: Text, entry: read Entry? }
+
+// A stem is a run of letters and digits, with any single apostrophes and hyphens between them.
+// `wide` also takes in an apostrophe just before it, and one just after.
+data Stem { bare: Range, wide: Range }
+
+// The line's first apostrophe that could open a quotation, and the last that could close one.
+data Quotes { first_opening: Size? = none, last_closing: Size? = none }
+
+// `offset` is where the line starts in the lyric's text.
+pub fn add_words(edit words: List<Word>, line: Str, offset: Size, dictionary: Dictionary) {
+  from dictionary
+
+  first = words.size
+  (stems, quotes) = scan(line)
+  for stem in stems {
+    whole = look_up(line, stem, quotes, dictionary)
+    if whole.entry is not none {
+      words.push(whole)
+      continue
+    }
+
+    for part in split_at_hyphens(line, stem) { words.push(look_up(line, part, quotes, dictionary)) }
+  }
+
+  for edit word in words[first..] {
+    word.range = Range { start: offset + word.range.start, end: offset + word.range.end }
+  }
+}
+
+fn is_word_char(c: Char) -> Bool {
+  if Int(c) < 128 { return c is 'a'..='z' | 'A'..='Z' | '0'..='9' }
+  not is_apostrophe(c) and (unicode.is_letter(c) or unicode.category(c) is :decimal_number)
+}
+
+// A mark, such as an accent, belongs to what it follows. So the one in a red heart isn't a word.
+fn is_mark(c: Char) -> Bool {
+  Int(c) >= 128 and unicode.category(c) is :nonspacing_mark | :spacing_mark
+}
+
+fn scan(line: Str) -> (List<Stem>, Quotes) {
+  var stems = List<Stem>(), quotes = Quotes {}
+  var previous = ' ', previous_start: Size = 0
+  for (start, c) in unicode.char_indices(line) {
+    end = start + c.utf8_size()
+    if is_word_char(c) or (is_mark(c) and stems.last()?.bare.end == start) {
+      is_joint = is_apostrophe(previous) or is_hyphen(previous) or is_invisible(previous)
+      joins_at = if is_joint { previous_start } else { start }
+      if edit stems.last() is some(stem) and stem.bare.end == joins_at {
+        stem.bare.end = end
+        stem.wide.end = end
+      } else {
+        wide_start = if is_apostrophe(previous) { previous_start } else { start }
+        if wide_start < start and quotes.first_opening is none { quotes.first_opening = wide_start }
+        stems.push(Stem { bare: Range { start, end }, wide: Range { start: wide_start, end } })
+      }
+    } else if is_apostrophe(c) {
+      if edit stems.last() is some(stem) and stem.bare.end == start { stem.wide.end = end }
+      is_before_word = line.bytes.decode_char(end) is some((next, _)) and is_word_char(next)
+      if not is_before_word { quotes.last_closing = start }
+    }
+
+    (previous, previous_start) = (c, start)
+  }
+
+  (stems, quotes)
+}
+
+// An apostrophe at a word's edge stands for missing letters, so dropping it would be a guess:
+// "thin'" isn't "thin". It's only left out if the list doesn't have the word with it, and it has a
+// partner on the line that makes it a quotation mark.
+fn look_up(line: Str, stem: Stem, quotes: Quotes, dictionary: Dictionary) -> Word {
+  if stem.wide == stem.bare { return word_at(line, stem.bare, dictionary) }
+
+  may_open = quotes.last_closing is some(at) and at >= stem.bare.end
+  may_close = quotes.first_opening is some(at) and at < stem.bare.start
+  start = if may_open { stem.bare.start } else { stem.wide.start }
+  end = if may_close { stem.bare.end } else { stem.wide.end }
+  for range in [stem.wide, Range { ..stem.wide, end }, Range { ..stem.wide, start }] {
+    word = word_at(line, range, dictionary)
+    if word.entry is not none { return word }
+  }
+
+  word_at(line, Range { start, end }, dictionary)
+}
+
+fn word_at(line: Str, range: Range, dictionary: Dictionary) -> Word {
+  key = spelling.key(line[range.start..range.end])
+  entry = dictionary.find(key)
+  Word { range, key, entry }
+}
+
+fn split_at_hyphens(line: Str, stem: Stem) -> List<Stem> {
+  var parts = List<Stem>(), rest = stem
+  for (offset, c) in unicode.char_indices(line[stem.bare.start..stem.bare.end]) {
+    if not is_hyphen(c) { continue }
+
+    end = stem.bare.start + offset
+    parts.push(Stem { bare: Range { ..rest.bare, end }, wide: Range { ..rest.wide, end } })
+    rest.bare.start = end + c.utf8_size()
+    rest.wide.start = rest.bare.start
+  }
+
+  parts.push(rest)
+  parts
+}
