@@ -53,7 +53,7 @@ pub fn World.new(seed: u64) -> World {
 
 fn pick(edit rng: Rng, choices: [Int]) -> Int { choices[rng.below(choices.size)] }
 
-fn any_options(edit rng: Rng) -> Options {
+pub fn any_options(edit rng: Rng) -> Options {
   Options {
     min_pair_score: pick(edit rng, [1, 50, 65, 85, 100]),
     min_total_score: pick(edit rng, [0, 85, 100, 180]),
@@ -113,7 +113,7 @@ pub fn World.highlight(self, text: Str) -> Song {
   rhymes.highlight(text, Dictionary.parse(@list_text(), Sounds.parse(@table_text())), @options)
 }
 
-fn World.table_text(self) -> Text {
+pub fn World.table_text(self) -> Text {
   var text = "consonants onset\n"
   for a, row in @vowel_likeness {
     text.add("vowels v{a}_\n")
@@ -132,7 +132,7 @@ fn World.table_text(self) -> Text {
   text
 }
 
-fn World.list_text(self) -> Text {
+pub fn World.list_text(self) -> Text {
   var text = ""
   for index, word in @vocabulary {
     for syllables in word.pronunciations {

@@ -1,0 +1,84 @@
+// Compares everything in a song with what the package answered before it was tuned.
+
+import random { Rng }
+import rhymes { Dictionary, Options, Sounds }
+import ./reading { any_list, any_lyric }
+import ./untuned/dictionary as untuned_dictionary
+import ./untuned/song as untuned_song
+import ./untuned/sounds as untuned_sounds
+import ./worlds { World, any_options }
+
+const english: Str = embed "../core/english.txt"
+const real_list: Str = embed "../demo/words.dict"
+const real_lyric: Str = embed "../demo/lyric.txt"
+
+fn expect_same(text: Str, list: Str, table: Str, options: Options) {
+  untuned = untuned_dictionary.Dictionary.parse(list, untuned_sounds.Sounds.parse(table))
+  expected = untuned_song.analyze(text, untuned, options)
+  found = rhymes.highlight(text, Dictionary.parse(list, Sounds.parse(table)), options)
+  expect found.words == expected.words
+  expect found.rhymes == expected.rhymes
+  expect found == expected
+}
+
+test "a real song" { expect_same(real_lyric, real_list, english, Options {}) }
+
+test "small languages" (seed: u64) {
+  set_time_limit(120s)
+  world = World.new(seed)
+  expect_same(world.write(seed).text, world.list_text(), world.table_text(), world.options)
+}
+
+test "odd spellings" (seed: u64) {
+  set_time_limit(120s)
+  var rng = random.new(seed)
+  list = any_list(edit rng, 1 << 56)
+  expect_same(any_lyric(edit rng, rng.below(200)), list, english, Options {})
+}
+
+// Each sound is like the next few, and some consonants can be dropped.
+fn any_table(edit rng: Rng, vowels: Int, consonants: Int) -> Text {
+  var table = "weak w0 w1 w2\n"
+  for (keyword, letter, count) in [("vowels", "V", vowels), ("consonants", "C", consonants)] {
+    for at in 0..count {
+      table.add("{keyword} {letter}{at}_\n")
+      for other in max(0, at - 3)..at {
+        table.add("similar {min(100, rng.below(130))} {letter}{at}_ {letter}{other}_\n")
+      }
+    }
+  }
+
+  for at in 0..min(3, consonants) { table.add("droppable {min(100, rng.below(130))} C{at}_\n") }
+  table
+}
+
+// Returns one of the last four, most of the time, so that the late sounds of a large table rhyme.
+fn any_sound(edit rng: Rng, count: Int) -> Int {
+  count - 1 - rng.below(if rng.below(3) == 0 { count } else { min(4, count) })
+}
+
+test "languages with many vowels and endings, in long lyrics" (seed: u64) {
+  set_time_limit(120s)
+  var rng = random.new(seed), list = "", text = ""
+  vowels = [2, 15, 16, 17, 40][rng.below(5)]
+  consonants = [4, 24, 300][rng.below(3)]
+  for line in 0..200 {
+    list.add("w{if line < 150 { line } else { rng.below(150) }} C0_")
+    for _ in 0..[0, 1, 1, 1, 1, 1, 1, 2, 2, 2, 3, 3, 5, 9][rng.below(14)] {
+      list.add(" V{any_sound(edit rng, vowels)}_{[0, 1, 1, 2][rng.below(4)]}")
+      for _ in 0..[0, 0, 0, 1, 1, 1, 1, 2, 2, 2, 3, 9][rng.below(12)] {
+        list.add(" C{any_sound(edit rng, consonants)}_")
+      }
+    }
+
+    list.add("\n")
+  }
+
+  for _ in 0..rng.below(400) {
+    text.add("w{rng.below(1 + rng.below(160))}{if rng.below(5) == 0 { "\n" } else { " " }}")
+    if rng.below(100) == 0 { text.add("\n\n") }
+  }
+
+  options = if rng.below(2) == 0 { Options {} } else { any_options(edit rng) }
+  expect_same(text, list, any_table(edit rng, vowels, consonants), options)
+}

@@ -1,0 +1,95 @@
+// The package as it was before it was tuned, less its vector code. This folder uses the package's
+// public types, and none of its code.
+
+import rhymes { Indexes, Line, Options, Phrase, Range, Rhyme, Song, UnknownWord, Verse, Word }
+import ./chains { Chain, find_chains }
+import ./choices { choose_pronunciations }
+import ./dictionary { Dictionary }
+import ./grid { Grid }
+import ./lyric { Lyric }
+import ./painting { Link, Paint, paint_words, spans_of }
+import ./scheme
+import ./track { Track }
+
+pub fn analyze(text: Str, dictionary: Dictionary, options: Options) -> Song {
+  lyric = Lyric.parse(text, dictionary)
+  choices = choose_pronunciations(lyric, dictionary, options)
+  track = Track.new(lyric, choices)
+  grid = Grid.new(track.beats.map(beat => beat.syllable), dictionary)
+  found = find_chains(track, grid, options)
+  letters =
+    lyric.verses.flat_map(verse => scheme.letters_of(verse.lines, lyric, track, grid, options))
+  links = found.map(chain => link_of(chain, track, lyric, letters, options))
+  paints = paint_words(lyric.words.size, links)
+  Song {
+    spans: spans_of(lyric, paints),
+    verses: verses_of(lyric, letters),
+    lines: lines_of(lyric, letters),
+    words: words_of(lyric, choices),
+    rhymes: found.map(chain => rhyme_of(chain, track, lyric, paints)),
+    unknown_words: unknown_words(lyric),
+  }
+}
+
+fn verses_of(lyric: Lyric, letters: [Size?]) -> List<Verse> {
+  lyric.verses.map(verse => Verse {
+    label: verse.label,
+    lines: verse.lines,
+    scheme: scheme.spell(letters[verse.lines.start..verse.lines.end], verse.lines, lyric),
+    repeat_of: verse.repeat_of,
+  })
+}
+
+fn lines_of(lyric: Lyric, letters: [Size?]) -> List<Line> {
+  List.filled_by(lyric.lines.size, at => {
+    line = lyric.lines[at]
+    Line { range: line.range, words: line.words, letter: letters[at], repeat_of: line.repeat_of }
+  })
+}
+
+fn words_of(lyric: Lyric, choices: [Size]) -> List<Word> {
+  List.filled_by(lyric.words.size, at => {
+    word = lyric.words[at]
+    Word { range: word.range, pronunciation: word.entry.map(_ => choices[at]) }
+  })
+}
+
+// A rhyme is firm if it's perfect or long, or its verse's scheme shows it.
+fn link_of(chain: Chain, track: Track, lyric: Lyric, letters: [Size?], options: Options) -> Link {
+  earlier = track.words_up_to(chain.earlier, chain.syllables)
+  later = track.words_up_to(chain.later, chain.syllables)
+  is_firm = chain.total == 100 * chain.syllables
+    or chain.syllables >= options.long_chain
+    or (chain.ends_both_lines(track) and share_a_letter(earlier.start, later.start, lyric, letters))
+
+  Link { earlier, later, score: chain.total, is_firm }
+}
+
+fn share_a_letter(word: Size, other_word: Size, lyric: Lyric, letters: [Size?]) -> Bool {
+  (a, b) = (lyric.line_of(word), lyric.line_of(other_word))
+  letters[a] == letters[b] and lyric.verse_of(a) == lyric.verse_of(b)
+}
+
+fn rhyme_of(chain: Chain, track: Track, lyric: Lyric, paints: [Paint?]) -> Rhyme {
+  Rhyme {
+    earlier: phrase_of(track.words_up_to(chain.earlier, chain.syllables), lyric, paints),
+    later: phrase_of(track.words_up_to(chain.later, chain.syllables), lyric, paints),
+    syllables: chain.syllables,
+    score: chain.total,
+    is_end_rhyme: chain.ends_both_lines(track),
+  }
+}
+
+fn phrase_of(words: Indexes, lyric: Lyric, paints: [Paint?]) -> Phrase {
+  color = paints[words.end - 1]?.color else panic("a rhyme's last word is always painted")
+  Phrase { range: lyric.range_of(words), words, color }
+}
+
+fn unknown_words(lyric: Lyric) -> List<UnknownWord> {
+  var places = Map<Text, List<Range>>()
+  for word in lyric.words {
+    if word.entry is none { places.get_or_insert(word.key, []).push(word.range) }
+  }
+
+  places.map((word, ranges) => UnknownWord { word, ranges })
+}
