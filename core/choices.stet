@@ -29,7 +29,7 @@ internal fn choose_pronunciations(
   for line in lyric.lines {
     if line.repeat_of is not none { continue }
     for word in line.words.start..line.words.end {
-      slots.push(slot_for(word, word == line.words.end - 1, lyric))
+      slots.push(slot_for(word, word == line.words.end - 1, lyric, dictionary))
     }
 
     line_ends.push(slots.size - 1)
@@ -50,11 +50,11 @@ internal fn choose_pronunciations(
   choices
 }
 
-fn slot_for(word: Size, is_last_word: Bool, lyric: Lyric) -> Slot {
+fn slot_for(word: Size, is_last_word: Bool, lyric: Lyric, dictionary: Dictionary) -> Slot {
   entry = lyric.words[word].entry else return Slot { word, ways: [] }
-  ways = List.filled_by(entry.pronunciations.size, choice => {
+  ways = List.filled_by(dictionary.entries.pronunciations(entry).size, choice => {
     var beats = List<Beat>()
-    add_beats(edit beats, entry, choice, is_last_word)
+    add_beats(edit beats, dictionary.entries, entry, choice, is_last_word)
     beats
   })
 

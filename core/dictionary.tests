@@ -1,3 +1,6 @@
+import ./sounds { Phone }
+import ./syllables { Syllable, stress_of }
+
 const list = """
   ;;; In the styles of both editions of CMU's list.
   #HASH-MARK  HH AE1 M AA2 R K
@@ -15,8 +18,9 @@ const list = """
 fn sample() -> Dictionary { Dictionary.parse(list, Sounds.english()) }
 
 fn pronunciations_of(key: Str) -> List<List<Syllable>> {
-  dictionary = sample()
-  copy (dictionary.find(key) else panic("no entry for {key}")).pronunciations
+  entries = sample().entries
+  entry = entries.find(key) else panic("no entry for {key}")
+  entries.pronunciations(entry).map(way => entries.syllables(way))
 }
 
 fn count_of(word: Str) -> Int { sample().pronunciation_count(word) }
@@ -32,11 +36,12 @@ test count_of {
 
 test "a syllable ends with the consonants before the next vowel" {
   dictionary = sample()
+  inventory = dictionary.inventory
   [first, second] = pronunciations_of("water")[0] else panic("two syllables")
-  expect first.vowel == dictionary.sounds.find("AO") and first.stress == :primary
-  expect dictionary.consonants(first.ending).map(some_phone) == [dictionary.sounds.find("T")]
-  expect second.vowel == dictionary.sounds.find("ER") and second.stress == :unstressed
-  expect dictionary.consonants(second.ending).is_empty()
+  expect inventory.vowel_of(first) == dictionary.sounds.find("AO") and stress_of(first) == 1
+  expect inventory.consonants_of(first).map(some_phone) == [dictionary.sounds.find("T")]
+  expect inventory.vowel_of(second) == dictionary.sounds.find("ER") and stress_of(second) == 0
+  expect inventory.consonants_of(second).is_empty()
 }
 
 fn some_phone(phone: Phone) -> Phone? { phone }
@@ -51,8 +56,9 @@ test "a word without a vowel has no syllables" {
 }
 
 test "the table of sounds says which words are weak" {
-  dictionary = sample()
-  expect dictionary.find("the")?.is_weak == true and dictionary.find("red")?.is_weak == false
+  entries = sample().entries
+  expect entries.find("the").map(entry => entries.is_weak(entry)) == true
+  expect entries.find("red").map(entry => entries.is_weak(entry)) == false
 }
 
 fn refusal(line: Str) -> Text {

@@ -7,8 +7,9 @@
 // loop, so it works for any number of sounds.
 
 import masks
-import ./dictionary { Dictionary, Syllable }
+import ./dictionary { Dictionary }
 import ./scores { Points, ending_points, nucleus_points }
+import ./syllables { Syllable, ending_of, stress_of }
 
 // Syllables are scored in blocks of this many, and each block's result is the bits of one u64.
 internal const block_size = 64
@@ -22,14 +23,10 @@ internal fn Grid.new(syllables: [Syllable], dictionary: Dictionary) -> Grid {
   Grid {
     nuclei: Rows.new(
       syllables,
-      syllable => Int(syllable.vowel) * 3 + Int(syllable.stress),
+      syllable => Int(dictionary.inventory.vowel_of(syllable)) * 3 + stress_of(syllable),
       (a, b) => nucleus_points(a, b, dictionary),
     ),
-    endings: Rows.new(
-      syllables,
-      syllable => Int(syllable.ending),
-      (a, b) => ending_points(a, b, dictionary),
-    ),
+    endings: Rows.new(syllables, ending_of, (a, b) => ending_points(a, b, dictionary)),
   }
 }
 

@@ -20,7 +20,7 @@ fn random_word(size: Size, seed: u64) -> Dictionary {
 test "every pair gets its plain score, at the edges of blocks too" {
   size = each(0, 1, 63, 64, 65, 130)
   dictionary = random_word(size, u64(size))
-  syllables = (dictionary.find("word") else panic("listed")).pronunciations[0]
+  syllables = dictionary.entries.syllables(dictionary.entries.find("word") else panic("listed"))
   grid = Grid.new(syllables, dictionary)
   var blocks = List.filled(size.ceil_div(block_size), u64(0))
   for later, b in syllables {

@@ -20,8 +20,6 @@ internal data Lyric { words: List<Word> = [], lines: List<Line> = [], verses: Li
 
 // A verse ends at a line with no words, or at a label such as "[Chorus]", which names the next one.
 internal fn Lyric.parse(text: Str, dictionary: Dictionary) -> Lyric {
-  from dictionary
-
   var words = List<Word>(), lines = List<Line>(), verses = List<Verse>()
   var first_lines = Map<Text, Size>(), label: Range? = none, is_in_verse = false
   for range in line_ranges(text) {

@@ -4,13 +4,14 @@ import ./chains { chain_between }
 import ./grid { Grid }
 import ./lyric { Indexes, Lyric }
 import ./rules { Options }
+import ./syllables { Syllable, is_stressed, unstressed }
 import ./track { Track }
 
 // How a line ends. Lines with the same `sound` always share a letter.
 data LineEnd { entry_id: Size, sound: Sound, beat: Size? }
 
 // The vowels and endings of the last word from its last stress on, or the word if it has no vowel.
-type Sound = tail(List<(u32, u32)>) | hum(Size)
+type Sound = tail(List<Syllable>) | hum(Size)
 
 // Returns a number for each line's letter, where 0 is A, or none if its last word is unknown.
 //
@@ -77,15 +78,15 @@ internal fn spell(letters: [Size?], verse: Indexes, lyric: Lyric) -> Text {
 
 fn line_end(line: Size, lyric: Lyric, track: Track) -> LineEnd? {
   word = lyric.lines[lyric.original(line)].words.end - 1
-  entry_id = try lyric.words[word].entry?.id
+  entry_id = try lyric.words[word].entry
   own = track.beats_of(word)
   if own.start == own.end {
     return LineEnd { entry_id, sound: :hum(entry_id), beat: none }
   }
 
   syllables = track.beats[own.start..own.end].map(beat => beat.syllable)
-  stressed = syllables.find_last_where(syllable => syllable.stress != :unstressed) else 0
-  tail = syllables[stressed..].map(syllable => (syllable.vowel, syllable.ending))
+  stressed = syllables.find_last_where(is_stressed) else 0
+  tail = syllables[stressed..].map(unstressed)
   LineEnd { entry_id, sound: :tail(tail), beat: own.end - 1 }
 }
 

@@ -1,8 +1,9 @@
 // Says how well two syllables rhyme, from 0 to 100: up to 50 points for their vowels, 35 for their
 // endings and 15 for their stress.
 
-import ./dictionary { Dictionary, Stress, Syllable }
+import ./dictionary { Dictionary }
 import ./sounds { Percent }
+import ./syllables { Syllable, stress_of }
 
 // One byte, so that a vector has room for many.
 internal type Points = u8 where it <= 100
@@ -17,7 +18,8 @@ internal fn score(a: Syllable, b: Syllable, dictionary: Dictionary) -> Points {
 internal fn nucleus_points(a: Syllable, b: Syllable, dictionary: Dictionary) -> Points {
   claim result <= 65
 
-  share(50, dictionary.sounds.likeness(a.vowel, b.vowel)) + stress_points(a.stress, b.stress)
+  (x, y) = (dictionary.inventory.vowel_of(a), dictionary.inventory.vowel_of(b))
+  share(50, dictionary.sounds.likeness(x, y)) + stress_points(stress_of(a), stress_of(b))
 }
 
 // The part of the score that depends only on endings.
@@ -25,8 +27,8 @@ internal fn ending_points(a: Syllable, b: Syllable, dictionary: Dictionary) -> P
   claim result <= 35
 
   likeness = dictionary.sounds.ending_likeness(
-    dictionary.consonants(a.ending),
-    dictionary.consonants(b.ending),
+    dictionary.inventory.consonants_of(a),
+    dictionary.inventory.consonants_of(b),
   )
 
   share(35, likeness)
@@ -34,12 +36,13 @@ internal fn ending_points(a: Syllable, b: Syllable, dictionary: Dictionary) -> P
 
 fn share(most: Points, likeness: Percent) -> Points { Points(Int(most) * likeness / 100) }
 
-table stress_points(a: Stress, b: Stress) -> Points {
-  :primary    | :unstressed => 0
-  :unstressed | :primary    => 0
-  :secondary  | :unstressed => 5
-  :unstressed | :secondary  => 5
-  :primary    | :secondary  => 10
-  :secondary  | :primary    => 10
-  _           | _           => 15
+// A stress is 1 if it's primary, 2 if it's secondary, and otherwise 0.
+table stress_points(a: Int, b: Int) -> Points {
+  1 | 0 => 0
+  0 | 1 => 0
+  2 | 0 => 5
+  0 | 2 => 5
+  1 | 2 => 10
+  2 | 1 => 10
+  _ | _ => 15
 }

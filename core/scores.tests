@@ -2,8 +2,9 @@ import ./sounds { Sounds }
 
 fn english_score(a: Str, b: Str) -> Int {
   dictionary = Dictionary.parse("a {a}\nb {b}", Sounds.english())
-  [x, y] = ["a", "b"].map(key => (dictionary.find(key) else panic("listed")).pronunciations[0][0])
-    else panic("two words")
+  [x, y] = ["a", "b"].map(
+    key => dictionary.entries.syllable(dictionary.entries.find(key) else panic("listed"), 0)
+  ) else panic("two words")
 
   expect score(x, y, dictionary) == score(y, x, dictionary)
   score(x, y, dictionary)

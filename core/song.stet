@@ -75,7 +75,7 @@ pub fn Rhyme.is_perfect(self) -> Bool { @score == 100 * @syllables }
 pub fn analyze(text: Str, dictionary: Dictionary, options: Options) -> Song {
   lyric = Lyric.parse(text, dictionary)
   choices = choose_pronunciations(lyric, dictionary, options)
-  track = Track.new(lyric, choices)
+  track = Track.new(lyric, choices, dictionary.entries)
   grid = Grid.new(track.beats.map(beat => beat.syllable), dictionary)
   found = find_chains(track, grid, options)
   letters =

@@ -13,7 +13,7 @@ const english_table: Str = embed "english.txt"
 pub type Sounds {
   phones: Map<Text, Phone> = Map(),
   traits: List<Traits> = [],
-  weak_words: Set<Text> = Set(),
+  internal readonly weak_words: Set<Text> = Set(),
 }
 
 // `likeness` has an item for every phone.
@@ -98,7 +98,10 @@ internal fn Sounds.find(self, name: Str) -> Phone? { @phones.get(name) }
 
 internal fn Sounds.is_vowel(self, phone: Phone) -> Bool { @traits[phone].is_vowel }
 
-internal fn Sounds.is_weak(self, key: Str) -> Bool { @weak_words.has(key) }
+// Returns the vowels in the order that they were declared.
+internal fn Sounds.vowels(self) -> List<Phone> {
+  @phones.values().filter(phone => @is_vowel(phone))
+}
 
 internal fn Sounds.likeness(self, a: Phone, b: Phone) -> Percent { @traits[a].likeness[b] }
 

@@ -28,7 +28,7 @@ test "a pair is alike both ways round, and the higher figure counts" {
 
 test "weak words are kept by their keys" {
   sounds = Sounds.parse("weak The I’m")
-  expect sounds.is_weak("the") and sounds.is_weak("i'm") and not sounds.is_weak("night")
+  expect sounds.weak_words.keys() == ["the", "i'm"]
 }
 
 fn refusal(line: Str) -> Text {

@@ -1,7 +1,8 @@
 // Lays out the syllables that are to be compared, in the order that they're sung.
 
-import ./dictionary { Entry, Syllable }
+import ./entries { Entries, Entry }
 import ./lyric { Indexes, Lyric }
+import ./syllables { Syllable, unstressed }
 
 // A syllable as it's sung, so a weak word's has lost its stress.
 internal data Beat {
@@ -28,7 +29,7 @@ internal data Track { beats: List<Beat> = [], places: List<Place> = [] }
 
 // Repeated lines are left out, and so can't rhyme with anything. `choices` says which pronunciation
 // each of the lyric's words has.
-internal fn Track.new(lyric: Lyric, choices: [Size]) -> Track {
+internal fn Track.new(lyric: Lyric, choices: [Size], entries: Entries) -> Track {
   claim result.places.size == result.beats.size
   claim every place in result.places { may_rhyme(lyric, place.word) }
 
@@ -39,7 +40,7 @@ internal fn Track.new(lyric: Lyric, choices: [Size]) -> Track {
     var stretch_start: Size = track.beats.size
     for word in line.words.start..line.words.end {
       if lyric.words[word].entry is some(entry) {
-        add_beats(edit track.beats, entry, choices[word], word == line.words.end - 1)
+        add_beats(edit track.beats, entries, entry, choices[word], word == line.words.end - 1)
       }
 
       if track.places.size == track.beats.size { stretch_start = track.beats.size }
@@ -79,14 +80,20 @@ internal fn Track.beats_of(self, word: Size) -> Indexes {
 }
 
 // Adds the beats of one pronunciation of a word.
-internal fn add_beats(edit beats: List<Beat>, entry: Entry, choice: Size, is_last_word: Bool) {
-  is_weak = entry.is_weak and not is_last_word
-  syllables = entry.pronunciations[choice]
+internal fn add_beats(
+  edit beats: List<Beat>,
+  entries: Entries,
+  entry: Entry,
+  choice: Size,
+  is_last_word: Bool,
+) {
+  is_weak = entries.is_weak(entry) and not is_last_word
+  syllables = entries.syllables(entries.pronunciations(entry)[choice])
   for at, syllable in syllables {
     ends_word = at == syllables.size - 1
     beats.push(Beat {
-      syllable: if is_weak { Syllable { ..syllable, stress: :unstressed } } else { syllable },
-      entry_id: entry.id,
+      syllable: if is_weak { unstressed(syllable) } else { syllable },
+      entry_id: entry,
       can_close: ends_word and not is_weak,
       ends_line: ends_word and is_last_word,
     })

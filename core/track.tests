@@ -1,16 +1,17 @@
 import ./dictionary { Dictionary }
 import ./sounds { Sounds }
+import ./syllables
 
 fn track_of(text: Str) -> Track {
   list = "me M IY1\nwater W AO1 T ER0\nsea S IY1\nhmm HH M"
   dictionary = Dictionary.parse(list, Sounds.english())
   lyric = Lyric.parse(text, dictionary)
-  Track.new(lyric, List.filled(lyric.words.size, Size(0)))
+  Track.new(lyric, List.filled(lyric.words.size, Size(0)), dictionary.entries)
 }
 
 test "a weak word has no stress and ends no rhyme, unless it ends its line" {
   beats = track_of("me water me").beats
-  expect beats.map(beat => beat.syllable.stress) == [:unstressed, :primary, :unstressed, :primary]
+  expect beats.map(beat => syllables.stress_of(beat.syllable)) == [0, 1, 0, 1]
   expect beats.map(beat => beat.can_close) == [false, false, true, true]
   expect beats.map(beat => beat.ends_line) == [false, false, false, true]
 }

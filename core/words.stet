@@ -1,14 +1,15 @@
 // Finds the words of one line, and looks them up.
 
 import unicode
-import ./dictionary { Dictionary, Entry }
+import ./dictionary { Dictionary }
+import ./entries { Entry }
 import ./spelling { is_apostrophe, is_hyphen, is_invisible }
 
 // Byte offsets into the lyric's text, so that `text[start..end]` is what's meant.
 pub data Range { start: Size, end: Size }
 
 // `entry` is none if the list doesn't have the word.
-internal data Word { range: Range, key: Text, entry: read Entry? }
+internal data Word { range: Range, key: Text, entry: Entry? }
 
 // A stem is a run of letters and digits, with any single apostrophes and hyphens between them.
 // `wide` also takes in an apostrophe just before it, and one just after.
@@ -19,8 +20,6 @@ data Quotes { first_opening: Size? = none, last_closing: Size? = none }
 
 // `offset` is where the line starts in the lyric's text.
 internal fn add_words(edit words: List<Word>, line: Str, offset: Size, dictionary: Dictionary) {
-  from dictionary
-
   first = words.size
   (stems, quotes) = scan(line)
   for stem in stems {
@@ -96,7 +95,7 @@ fn look_up(line: Str, stem: Stem, quotes: Quotes, dictionary: Dictionary) -> Wor
 
 fn word_at(line: Str, range: Range, dictionary: Dictionary) -> Word {
   key = spelling.key(line[range.start..range.end])
-  entry = dictionary.find(key)
+  entry = dictionary.entries.find(key)
   Word { range, key, entry }
 }
 

@@ -1,0 +1,175 @@
+// Keeps a list's words and their syllables in one block of bytes, with a hash table to find them.
+//
+// A word's record is its key, and then each pronunciation as a header and its syllables, which are
+// all 4 bytes each. The key has from 1 to 4 bytes of padding before it, which text never contains.
+
+import ./syllables { Syllable }
+
+// Where a pronunciation's header is, in units of 4 bytes.
+internal type Pronunciation = u32
+
+// A word is known by its first pronunciation.
+internal type Entry = Pronunciation
+
+const padding: u8 = 0xff
+
+// A header is the number of syllables, above these two flags.
+const more_flag: u32 = 1
+const weak_flag: u32 = 2
+
+// `slots` is searched from a key's home onward. A slot is 0 if it's free, and otherwise has an
+// entry in `entry_bits`, with some of its key's hash in the others.
+internal type Entries { records: List<u8>, slots: List<u32>, home_count: u64, entry_bits: u32 }
+
+internal fn hash_of(key: [u8]) -> u64 {
+  var hash = hash_of_short(key.load_le64_padded(), key[min(8, key.size)..].load_le64_padded())
+  for at in 16..key.size by 8 { hash = hash_of_short(hash, key[at..].load_le64_padded()) }
+  hash
+}
+
+// Hashes a key of up to 16 bytes, which is padded with zeros.
+internal fn hash_of_short(low: u64, high: u64) -> u64 {
+  (a, b) = (low ^ 0x9e37_79b9_7f4a_7c15, high ^ 0xd6e8_feb8_6659_fd93)
+  ((a *% b) ^ a.mul_high(b)) *% 0xa076_1d64_78bd_642f
+}
+
+internal fn Entries.find(self, key: [u8]) -> Entry? {
+  slot = @slots[@position_of(key, hash_of(key))]
+  if slot == 0 { none } else { slot & @entry_bits }
+}
+
+// Returns the key's slot, or the free one where it would go.
+inline fn Entries.position_of(self, key: [u8], hash: u64) -> Size {
+  var at = @home_of(hash)
+  while @slots[at] != 0 {
+    marked = @slots[at] ^ @mark_of(hash)
+    if marked <= @entry_bits and @has_key(marked, key) { break }
+    at += 1
+  }
+
+  at
+}
+
+fn Entries.home_of(self, hash: u64) -> Size { Size(hash.mul_high(@home_count)) }
+
+fn Entries.mark_of(self, hash: u64) -> u32 { u32.wrap(hash) & ~@entry_bits }
+
+fn Entries.has_key(self, entry: Entry, key: [u8]) -> Bool {
+  start = 4 * Int(entry) - key.size
+  start > 0 and @records[start - 1] == padding and @records[start..start + key.size] == key
+}
+
+fn Entries.header(self, at: Pronunciation) -> u32 { @records.load_le32(4 * Int(at)) }
+
+internal fn Entries.is_weak(self, at: Pronunciation) -> Bool { (@header(at) & weak_flag) != 0 }
+
+// It's 0 if there's no vowel, as in "hmm".
+internal fn Entries.syllable_count(self, at: Pronunciation) -> Size { Int(@header(at) >> 2) }
+
+internal fn Entries.syllable(self, at: Pronunciation, index: Int) -> Syllable {
+  @records.load_le32(4 * (Int(at) + 1 + index))
+}
+
+// Returns the same word's next pronunciation.
+internal fn Entries.next(self, at: Pronunciation) -> Pronunciation? {
+  header = @header(at)
+  if (header & more_flag) == 0 { none } else { at + 1 + (header >> 2) }
+}
+
+internal fn Entries.pronunciations(self, entry: Entry) -> List<Pronunciation> {
+  var all: List<Pronunciation> = [entry]
+  while @next(all[all.size - 1]) is some(next) { all.push(next) }
+  all
+}
+
+internal fn Entries.syllables(self, at: Pronunciation) -> List<Syllable> {
+  List.filled_by(@syllable_count(at), index => @syllable(at, index))
+}
+
+// Only the last record can grow. So a pronunciation that isn't listed right after its word's others
+// waits in `late`, and the whole word is written again at the end.
+internal type Builder {
+  entries: Entries,
+  last_entry: Entry = 0,
+  last_pronunciation: Pronunciation = 0,
+  late: Map<Text, List<List<Syllable>>> = Map(),
+}
+
+// Makes room for what a list with this many lines and bytes could hold.
+internal fn Builder.new(lines: Size, bytes: Size) -> Builder {
+  home_count = lines + lines / 2 + 1
+  var records = List<u8>()
+  records.reserve(bytes + 64)
+
+  // A byte of the list makes less than a unit of a record, and a record is written at most twice.
+  entry_width = min(32, u64(2 * bytes + 64).bit_width())
+  Builder {
+    entries: Entries {
+      records,
+      slots: List.filled(home_count + 1, u32(0)),
+      home_count: u64(home_count),
+      entry_bits: u32((1 << entry_width) - 1),
+    },
+  }
+}
+
+internal fn Builder.add(edit self, key: Str, syllables: [Syllable]) {
+  hash = hash_of(key)
+  at = @entries.position_of(key, hash)
+  entry = @entries.slots[at] & @entries.entry_bits
+  if entry == 0 {
+    @start_record(at, hash, key, syllables)
+  } else if entry == @last_entry {
+    @add_to_last_record(syllables)
+  } else {
+    @late.get_or_insert(key, []).push(syllables)
+  }
+}
+
+internal fn Builder.finish(take self, weak_words: Set<Text>) -> Entries {
+  var builder = take self
+  for key, later in replace(edit builder.late, Map()) {
+    hash = hash_of(key)
+    at = builder.entries.position_of(key, hash)
+    entry = builder.entries.slots[at] & builder.entries.entry_bits
+    all = builder.entries.pronunciations(entry).map(way => builder.entries.syllables(way)) + later
+    builder.start_record(at, hash, key, all[0])
+    for syllables in all[1..] { builder.add_to_last_record(syllables) }
+  }
+
+  for key in weak_words {
+    entry = builder.entries.find(key) else continue
+    for way in builder.entries.pronunciations(entry) { builder.set_flag(way, weak_flag) }
+  }
+
+  take builder.entries
+}
+
+inline fn Builder.start_record(edit self, at: Size, hash: u64, key: [u8], syllables: [Syllable]) {
+  edit records = @entries.records
+  size = records.size
+  records.put_le32(0xffff_ffff)
+  records.truncate(size + 4 - key.size % 4)
+  records.extend(key)
+  @add_pronunciation(syllables)
+  @last_entry = @last_pronunciation
+  @entries.slots[at] = @entries.mark_of(hash) | @last_entry
+
+  // Every search has to end at a free slot.
+  @entries.slots.grow_to(at + 2, 0)
+}
+
+fn Builder.add_to_last_record(edit self, syllables: [Syllable]) {
+  @set_flag(@last_pronunciation, more_flag)
+  @add_pronunciation(syllables)
+}
+
+inline fn Builder.add_pronunciation(edit self, syllables: [Syllable]) {
+  @last_pronunciation = u32(@entries.records.size / 4)
+  @entries.records.put_le32(u32(syllables.size << 2))
+  @entries.records.put_le32s(syllables, syllable => syllable)
+}
+
+fn Builder.set_flag(edit self, at: Pronunciation, flag: u32) {
+  @entries.records.store_le32(4 * Int(at), @entries.header(at) | flag)
+}
