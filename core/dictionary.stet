@@ -22,14 +22,19 @@ pub type Dictionary {
 // A word's pronunciations keep the order of their lines, whatever numbers they have in brackets.
 pub fn Dictionary.parse(text: Str, take sounds: Sounds) -> Dictionary fails ParseError {
   var reader = Reader.new(text, sounds), builder = Builder.new(text.count("\n") + 1, text.size)
-  var line_number = 0
-  for line in text.split('\n') {
+  var line_number = 0, start: Size = 0, key = List<u8>()
+  while start < text.size {
     line_number += 1
-    word = reader.read(line, sounds) catch problem {
+    line = reader.read(text, start, sounds) catch problem {
       fail ParseError { line: line_number, problem }
     }
 
-    if word is some(written) { builder.add(spelling.key(written), reader.syllables) }
+    if line.word is some(word) {
+      spelling.write_key(word, edit key)
+      builder.add(key, reader.syllables)
+    }
+
+    start = line.next
   }
 
   Dictionary {

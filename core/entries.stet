@@ -92,7 +92,7 @@ internal type Builder {
   entries: Entries,
   last_entry: Entry = 0,
   last_pronunciation: Pronunciation = 0,
-  late: Map<Text, List<List<Syllable>>> = Map(),
+  late: Map<List<u8>, List<List<Syllable>>> = Map(),
 }
 
 // Makes room for what a list with this many lines and bytes could hold.
@@ -113,7 +113,7 @@ internal fn Builder.new(lines: Size, bytes: Size) -> Builder {
   }
 }
 
-internal fn Builder.add(edit self, key: Str, syllables: [Syllable]) {
+internal fn Builder.add(edit self, key: [u8], syllables: [Syllable]) {
   hash = hash_of(key)
   at = @entries.position_of(key, hash)
   entry = @entries.slots[at] & @entries.entry_bits

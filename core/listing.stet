@@ -1,52 +1,154 @@
 // Reads the lines of a pronunciation list.
 
+import masks
+import ./codes { Codes }
 import ./problems { Problem }
 import ./sounds { Phone, Sounds }
-import ./syllables { Ending, Inventory, Syllable, ending_of }
+import ./syllables { Inventory, Syllable, ending_of, ending_shift }
 
 // Enough lines to tell which endings are common.
 const sample_size = 2048
 
-// `syllables` are those of the last line that was read.
+// A usual line is shorter than this, so one mask shows where all its fields are.
+const window = 64
+
+// A usual syllable's code has a byte for its vowel and stress, with this flag, and below that a
+// byte for each of up to 6 consonants.
+const vowel_flag: u32 = 0x80
+const nucleus_bits: u32 = (1 << ending_shift) - 1
+
+// `symbols` maps a field such as "AE1" or "T" to its byte of a code, and `endings` maps a code
+// without its vowel and stress to a syllable without them.
 internal type Reader {
   internal inventory: Inventory,
+  symbols: Codes,
+  endings: Codes = Codes.new(),
+  codes: [u64; window] = [0; window],
+  // Those of the last line that was read.
   internal readonly syllables: List<Syllable> = [],
 }
 
+// A line has no word if it's blank or a comment. `next` is where the line after it starts.
+internal data Line { word: Str?, next: Size }
+
 // Numbers the endings by how common they are in a sample of the list. That only affects speed.
 internal fn Reader.new(list: Str, sounds: Sounds) -> Reader {
-  var sampler = Reader { inventory: Inventory.new(sounds, []) }, weights = Map<Size, Int>()
-  var start: Size = 0
+  inventory = Inventory.new(sounds, [])
+  symbols = symbols_of(sounds, inventory)
+  var sampler = Reader { inventory, symbols }, weights = List<Int>(), start: Size = 0
   while start < list.size {
-    end = start + list.bytes[start..].find_or_end('\n')
-
     // A mistake is reported when its line's turn comes.
-    _ = sampler.read(list[start..end], sounds) catch _ { none }
+    _ = sampler.read(list, start, sounds) catch _ { break }
 
     // Short words are sung far more often than long ones.
+    weight = 1 + (256 >> min(8, 2 * sampler.syllables.size))
     for syllable in sampler.syllables {
-      weights.get_or_insert(ending_of(syllable), 0) += 1
-        + (64 >> min(6, 2 * sampler.syllables.size - 2))
+      weights.grow_to(ending_of(syllable) + 1, 0)
+      weights[ending_of(syllable)] += weight
     }
 
-    skip_to = min(list.size, max(end, start + list.size / sample_size))
+    skip_to = min(list.size, start + list.size / sample_size)
     start = skip_to + list.bytes[skip_to..].find_or_end('\n') + 1
   }
 
-  best_first = weights.entry_list().sorted_by(entry => -entry.value)
-  Reader {
-    inventory: Inventory.new(
-      sounds,
-      best_first.map(entry => copy sampler.inventory.ending(entry.key)),
-    ),
-  }
+  var best_first = List.filled_by(weights.size, number => number)
+  best_first.retain(number => weights[number] > 0)
+  best_first.sort_by_int(number => -weights[number])
+  commonest = best_first.map(number => copy sampler.inventory.ending(number))
+  Reader { inventory: Inventory.new(sounds, commonest), symbols }
 }
 
-// Returns the line's word, or none if it's blank or a comment.
-internal fn Reader.read(edit self, line: Str, sounds: Sounds) -> Str? fails Problem {
-  from line
+fn symbols_of(sounds: Sounds, inventory: Inventory) -> Codes {
+  var symbols = Codes.new()
+  for name in sounds.names() {
+    for field in [name, "{name}0", "{name}1", "{name}2"] {
+      sound = parse_sound(sounds, field) catch _ { continue }
+      if field.size > 7 or field.has(0) { continue }
+
+      code = field.bytes.load_le64_padded()
+      if sound.stress is some(stress) {
+        vowel = inventory.vowels.find(sound.phone) else continue
+        symbols.add(code, vowel_flag | u32(vowel << 2) | u32(stress))
+      } else if sound.phone + 1 < vowel_flag {
+        symbols.add(code, sound.phone + 1)
+      }
+    }
+  }
+
+  symbols
+}
+
+// Reads the line that begins at `start`.
+internal simd fn Reader.read(edit self, list: Str, start: Size, sounds: Sounds) -> Line
+    fails Problem {
+  from list
 
   @syllables.clear()
+  if @read_usual(list, start) is some(line) { return line }
+
+  end = start + list.bytes[start..].find_or_end('\n')
+  Line { word: @read_any(list[start..end], sounds), next: end + 1 }
+}
+
+// Returns none unless the line is short, and is just a word and some of `symbols`.
+inline fn Reader.read_usual(edit self, list: Str, start: Size) -> Line? {
+  from list
+
+  if start + window + 8 > list.size { return none }
+
+  bytes = list.bytes[start..start + window + 8]
+  breaks = masks.bitmask_x64(k => bytes[k] == '\n')
+  spaces = masks.bitmask_x64(k => (bytes[k] == ' ') | (bytes[k] == '\t') | (bytes[k] == '\r'))
+  controls = masks.bitmask_x64(k => bytes[k] < ' ')
+  in_fields = (breaks -% 1) & ~breaks & ~spaces
+  if breaks == 0 or (in_fields & controls) != 0 or (in_fields & 1) == 0 { return none }
+  if bytes[0] is ';' | '#' { return none }
+
+  var starts = in_fields & ~(in_fields <<% 1), ends = ~in_fields & (in_fields <<% 1)
+  word = list[start..start + masks.first_set_bit(ends)]
+  starts = masks.clear_first_set_bit(starts)
+  if starts == 0 { return none }
+
+  // Vowels come too irregularly for a branch. `codes[0]` gets the consonants before the first.
+  var code: u64 = 0, count = 0, all_bits: u64 = 0
+  while starts != 0 {
+    ends = masks.clear_first_set_bit(ends)
+    at = masks.first_set_bit(starts)
+    size = masks.first_set_bit(ends) - at
+    if size > 7 { return none }
+
+    symbol = try @symbols.get(bytes.load_le64(at) & ((u64(1) << (8 * size)) - 1))
+    is_vowel = symbol >> 7
+    count += is_vowel
+    code = ((code <<% 8) & (u64(is_vowel) -% 1)) | u64(symbol)
+    all_bits |= code
+    @codes[count] = code
+    starts = masks.clear_first_set_bit(starts)
+  }
+
+  if (all_bits >> 56) != 0 { return none }
+
+  for at in 1..=count { @syllables.push(@syllable_of(@codes[at])) }
+  Line { word: without_number(word), next: start + masks.first_set_bit(breaks) + 1 }
+}
+
+inline fn Reader.syllable_of(edit self, code: u64) -> Syllable {
+  shift = (63 - (code | 1).leading_zeros()) & 56
+  key = code & ~(u64(nucleus_bits) << shift)
+  ending = @endings.get(key) else @add_ending(key, shift / 8)
+  ending | (u32.wrap(code >> shift) & nucleus_bits)
+}
+
+fn Reader.add_ending(edit self, key: u64, size: Int) -> Syllable {
+  consonants = key.be_bytes()[8 - size..].map(byte => Phone(byte - 1))
+  ending = @inventory.pack(@inventory.vowels[0], 0, consonants)
+  @endings.add(key, ending)
+  ending
+}
+
+fn Reader.read_any(edit self, line: Str, sounds: Sounds) -> Str? fails Problem {
+  from line
+
   var fields = line.words()
   word = try fields.next()
 

@@ -98,6 +98,8 @@ internal fn Sounds.find(self, name: Str) -> Phone? { @phones.get(name) }
 
 internal fn Sounds.is_vowel(self, phone: Phone) -> Bool { @traits[phone].is_vowel }
 
+internal fn Sounds.names(self) -> List<Text> { @phones.keys() }
+
 // Returns the vowels in the order that they were declared.
 internal fn Sounds.vowels(self) -> List<Phone> {
   @phones.values().filter(phone => @is_vowel(phone))

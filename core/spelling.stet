@@ -24,6 +24,19 @@ pub fn key(word: Str) -> Text {
   unicode.name_key(plain)
 }
 
+// Does the same without allocating, unless the word is unusual.
+pub inline fn write_key(word: Str, edit out: List<u8>) {
+  out.clear()
+  out.extend(word)
+  var all_bits: u8 = 0
+  for edit byte in out {
+    all_bits |= byte
+    byte = byte.lower_ascii()
+  }
+
+  if all_bits >= 128 { out = key(word).into_bytes() }
+}
+
 test key {
   "Night"         => "night"
   "DON’T"         => "don't"
