@@ -25,9 +25,9 @@ pub type ChainLength = rules.ChainLength
 // What comes out.
 pub type Song = song.Song
 pub type Span = painting.Span
-pub type Verse = song.Verse
-pub type Line = song.Line
-pub type Word = song.Word
+pub type Verse = lyric.Verse
+pub type Line = lyric.Line
+pub type Word = words.Word
 pub type Rhyme = song.Rhyme
 pub type Phrase = song.Phrase
 pub type UnknownWord = song.UnknownWord

@@ -35,7 +35,7 @@ internal fn choose_pronunciations(
     line_ends.push(slots.size - 1)
   }
 
-  var choices = List.filled(lyric.words.size, Size(0))
+  var choices = List.filled(lyric.words.all.size, Size(0))
   for at in 0..slots.size {
     if slots[at].ways.size < 2 { continue }
 
@@ -51,7 +51,7 @@ internal fn choose_pronunciations(
 }
 
 fn slot_for(word: Size, is_last_word: Bool, lyric: Lyric, dictionary: Dictionary) -> Slot {
-  entry = lyric.words[word].entry else return Slot { word, ways: [] }
+  entry = lyric.entry(word) else return Slot { word, ways: [] }
   ways = List.filled_by(dictionary.entries.pronunciations(entry).size, choice => {
     var beats = List<Beat>()
     add_beats(edit beats, dictionary.entries, entry, choice, is_last_word)

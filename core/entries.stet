@@ -3,6 +3,8 @@
 // A word's record is its key, and then each pronunciation as a header and its syllables, which are
 // all 4 bytes each. The key has from 1 to 4 bytes of padding before it, which text never contains.
 
+import masks
+import ./spelling { is_plain }
 import ./syllables { Syllable }
 
 // Where a pronunciation's header is, in units of 4 bytes.
@@ -11,7 +13,14 @@ internal type Pronunciation = u32
 // A word is known by its first pronunciation.
 internal type Entry = Pronunciation
 
-const padding: u8 = 0xff
+// The padding also says whether the key is a plain word.
+const plain_padding: u8 = 0xff
+const other_padding: u8 = 0xfe
+
+// There are this many zeros at each end of the records, and free slots at the end of the table, so
+// that a search can read a fixed amount.
+const record_margin = 20
+const slot_margin = 8
 
 // A header is the number of syllables, above these two flags.
 const more_flag: u32 = 1
@@ -38,6 +47,65 @@ internal fn Entries.find(self, key: [u8]) -> Entry? {
   if slot == 0 { none } else { slot & @entry_bits }
 }
 
+// Every entry is below this.
+internal fn Entries.limit(self) -> Entry { u32(@records.size / 4) }
+
+// Looks up many tokens at once, in passes that each fetch what the next will need. It only finds
+// plain words of up to 16 bytes, and not quite all of those. The rest get 0.
+internal simd fn Entries.find_plain_words(self, text: [u8], edges: [Size], edit found: [Entry]) {
+  require edges.size == 2 * found.size
+
+  // The last few tokens haven't 16 bytes to load.
+  var count = found.size
+  while count > 0 and edges[2 * count - 2] + 16 > text.size { count -= 1 }
+
+  var probes = List.filled_by(count, token => {
+    (start, size) = (edges[2 * token], edges[2 * token + 1] - edges[2 * token])
+    (low, high) = first_bytes[min(size, 16)]
+    bytes = text[start..start + 16]
+    hash = hash_of_short(
+      (bytes.load_le64(0) | lower_case) & low,
+      (bytes.load_le64(8) | lower_case) & high,
+    )
+    @slots.prefetch(@home_of(hash))
+    hash
+  })
+
+  for token, hash in probes {
+    home = @home_of(hash)
+    slots = @slots[home..home + slot_margin]
+    mark = @mark_of(hash)
+    var marked: u8 = 0
+    for k in 0..slot_margin {
+      marked |= if (slots[k] ^ mark) <= @entry_bits { u8(1) << k } else { 0 }
+    }
+
+    entry = slots[(marked | 0x80).trailing_zeros()] & @entry_bits
+    @records.prefetch(4 * Int(entry) - 8)
+    @records.prefetch(4 * Int(entry) + 8)
+    found[token] = entry
+  }
+
+  for token, edit entry in found[..count] {
+    (start, size) = (edges[2 * token], edges[2 * token + 1] - edges[2 * token])
+    at = max(0, 4 * Int(entry) - size - 1)
+    (record, bytes) = (@records[at..at + 17], text[start..start + 16])
+    same = masks.bitmask_x16(k => record[k + 1] == (bytes[k] | 0x20))
+    is_found = ((~same).trailing_zeros() >= size) & (record[0] == plain_padding)
+    entry *= u32(is_found)
+  }
+}
+
+// These bits put a plain word in lower case, since its other characters have them already.
+const lower_case: u64 = 0x2020_2020_2020_2020
+
+// Masks for the first n of 16 bytes.
+const first_bytes = List.filled_by(17, n => (low_bytes(min(n, 8)), low_bytes(max(n - 8, 0))))
+
+fn low_bytes(count: Int) -> u64 {
+  if count == 8 { u64.max_value() } else { (u64(1) << (8 * count)) - 1 }
+}
+
 // Returns the key's slot, or the free one where it would go.
 inline fn Entries.position_of(self, key: [u8], hash: u64) -> Size {
   var at = @home_of(hash)
@@ -56,7 +124,7 @@ fn Entries.mark_of(self, hash: u64) -> u32 { u32.wrap(hash) & ~@entry_bits }
 
 fn Entries.has_key(self, entry: Entry, key: [u8]) -> Bool {
   start = 4 * Int(entry) - key.size
-  start > 0 and @records[start - 1] == padding and @records[start..start + key.size] == key
+  start > 0 and @records[start - 1] >= other_padding and @records[start..start + key.size] == key
 }
 
 fn Entries.header(self, at: Pronunciation) -> u32 { @records.load_le32(4 * Int(at)) }
@@ -100,13 +168,14 @@ internal fn Builder.new(lines: Size, bytes: Size) -> Builder {
   home_count = lines + lines / 2 + 1
   var records = List<u8>()
   records.reserve(bytes + 64)
+  records.grow_by(record_margin, 0)
 
   // A byte of the list makes less than a unit of a record, and a record is written at most twice.
   entry_width = min(32, u64(2 * bytes + 64).bit_width())
   Builder {
     entries: Entries {
       records,
-      slots: List.filled(home_count + 1, u32(0)),
+      slots: List.filled(home_count + slot_margin, u32(0)),
       home_count: u64(home_count),
       entry_bits: u32((1 << entry_width) - 1),
     },
@@ -142,13 +211,14 @@ internal fn Builder.finish(take self, weak_words: Set<Text>) -> Entries {
     for way in builder.entries.pronunciations(entry) { builder.set_flag(way, weak_flag) }
   }
 
+  builder.entries.records.grow_by(record_margin, 0)
   take builder.entries
 }
 
 inline fn Builder.start_record(edit self, at: Size, hash: u64, key: [u8], syllables: [Syllable]) {
   edit records = @entries.records
   size = records.size
-  records.put_le32(0xffff_ffff)
+  records.put_le32(0x0101_0101 * u32(if is_plain(key) { plain_padding } else { other_padding }))
   records.truncate(size + 4 - key.size % 4)
   records.extend(key)
   @add_pronunciation(syllables)
@@ -156,7 +226,7 @@ inline fn Builder.start_record(edit self, at: Size, hash: u64, key: [u8], syllab
   @entries.slots[at] = @entries.mark_of(hash) | @last_entry
 
   // Every search has to end at a free slot.
-  @entries.slots.grow_to(at + 2, 0)
+  @entries.slots.grow_to(at + slot_margin, 0)
 }
 
 fn Builder.add_to_last_record(edit self, syllables: [Syllable]) {

@@ -1,55 +1,94 @@
 // Cuts a text into verses, lines and words, and finds the lines and verses that are repeats.
 
 import unicode
-import ./dictionary { Dictionary }
-import ./words { Range, Word, add_words }
-
-const line_breaks = ascii_set("\r\n")
+import ./entries { Entries, Entry }
+import ./originals { Originals, hash_of }
+import ./tokens { Batch }
+import ./words { Range, Words }
 
 // The items of a list from `start` up to, but not including, `end`.
 pub data Indexes { start: Size, end: Size }
 
-// A line has at least one word. `repeat_of` is the first line with the same words, if that's an
-// earlier one.
-internal data Line { range: Range, words: Indexes, repeat_of: Size? }
+pub data Verse {
+  // What's between the brackets of a line such as "[Chorus]" above it.
+  label: Range?,
+  // Indexes into the song's lines.
+  lines: Indexes,
+  // Such as "ABAB". A line that repeats one of this verse is in lower case, and one whose last word
+  // is unknown is "?". After Z come A1, B1 and so on.
+  scheme: Text,
+  // The first verse with the same lines, if that's an earlier one.
+  repeat_of: Size?,
+}
 
-// A verse has at least one line.
-internal data Verse { label: Range?, lines: Indexes, repeat_of: Size? }
+// A line that has words. Blank lines and labels aren't among a song's lines.
+pub data Line {
+  // All of it but its line break.
+  range: Range,
+  // Indexes into the song's words.
+  words: Indexes,
+  // Its letter in its verse's scheme, where 0 is A, or none if its last word is unknown.
+  letter: Size?,
+  // The first line with the same words, if that's an earlier one.
+  repeat_of: Size?,
+}
 
-internal data Lyric { words: List<Word> = [], lines: List<Line> = [], verses: List<Verse> = [] }
+// A verse has at least one line. Schemes, letters and the choice of pronunciation are filled in
+// later.
+internal data Lyric { words: Words = Words {}, lines: List<Line> = [], verses: List<Verse> = [] }
 
 // A verse ends at a line with no words, or at a label such as "[Chorus]", which names the next one.
-internal fn Lyric.parse(text: Str, dictionary: Dictionary) -> Lyric {
-  var words = List<Word>(), lines = List<Line>(), verses = List<Verse>()
-  var first_lines = Map<Text, Size>(), label: Range? = none, is_in_verse = false
-  for range in line_ranges(text) {
-    if label_in(text, range) is some(found) {
-      label = found
-      is_in_verse = false
-      continue
+internal fn Lyric.parse(text: Str, entries: Entries) -> Lyric {
+  var words = Words {}, lines = List<Line>(), verses = List<Verse>()
+  var batch = Batch.new(), start: Size = 0, label: Range? = none, is_in_verse = false
+  while start < text.size {
+    batch.read(text, start, entries)
+    if start == 0 {
+      words.all.reserve(batch.found.size + 16)
+      words.ids.reserve(batch.found.size + 16)
+      lines.reserve(batch.breaks.size)
     }
 
-    start = words.size
-    add_words(edit words, text[range.start..range.end], range.start, dictionary)
-    if words.size == start {
-      is_in_verse = false
-      continue
-    }
+    var first_token: Size = 0
+    for line_break in batch.breaks {
+      range = Range { start, end: line_break.at }
+      first = replace(edit first_token, line_break.tokens)
+      start = line_break.at + 1
+      if is_inside_cr_lf(text, range) { continue }
 
-    if not is_in_verse {
-      no_lines = Indexes { start: lines.size, end: lines.size }
-      verses.push(Verse { label: label.take(), lines: no_lines, repeat_of: none })
-      is_in_verse = true
-    }
+      if label_in(text, range) is some(found) {
+        label = found
+        is_in_verse = false
+        continue
+      }
 
-    first = first_lines.get_or_insert(wording(words[start..]), lines.size)
-    repeat_of: Size? = if first < lines.size { first } else { none }
-    lines.push(Line { range, words: Indexes { start, end: words.size }, repeat_of })
-    verses[verses.size - 1].lines.end = lines.size
+      first_word = words.all.size
+      words.add_line(text, range, batch, first, line_break.tokens, entries)
+      if words.all.size == first_word {
+        is_in_verse = false
+        continue
+      }
+
+      if not is_in_verse {
+        no_lines = Indexes { start: lines.size, end: lines.size }
+        verses.push(Verse { label: label.take(), lines: no_lines, scheme: "", repeat_of: none })
+        is_in_verse = true
+      }
+
+      own_words = Indexes { start: first_word, end: words.all.size }
+      lines.push(Line { range, words: own_words, letter: none, repeat_of: none })
+      verses[verses.size - 1].lines.end = lines.size
+    }
   }
 
+  mark_repeated_lines(edit lines, words.ids)
   mark_repeated_verses(edit verses, lines)
   Lyric { words, lines, verses }
+}
+
+// Returns none if the list doesn't have the word.
+internal fn Lyric.entry(self, word: Size) -> Entry? {
+  @words.all[word].pronunciation.map(_ => @words.ids[word])
 }
 
 // Returns the first line that has the same words as this one, which may be the line itself.
@@ -65,24 +104,19 @@ internal fn Lyric.verse_of(self, line: Size) -> Size {
 
 // Returns the text from the first of these words to the last.
 internal fn Lyric.range_of(self, words: Indexes) -> Range {
-  Range { start: @words[words.start].range.start, end: @words[words.end - 1].range.end }
+  Range { start: @words.all[words.start].range.start, end: @words.all[words.end - 1].range.end }
 }
 
-// A line ends at LF, CR LF or CR.
-fn line_ranges(text: Str) -> List<Range> {
-  var ranges = List<Range>(), start: Size = 0
-  while start < text.size {
-    end = start + (text.bytes[start..].find_in(line_breaks) else text.size - start)
-    ranges.push(Range { start, end })
-    start = end + if text.bytes[end..].starts_with("\r\n") { 2 } else { 1 }
-  }
-
-  ranges
+// A line ends at LF, CR LF or CR, so there's no line between a CR and an LF.
+fn is_inside_cr_lf(text: [u8], range: Range) -> Bool {
+  range.start == range.end and text.get(range.start - 1) == '\r' and text.get(range.start) == '\n'
 }
 
 // If the whole line is in one pair of square brackets, returns what's between them.
 fn label_in(text: Str, range: Range) -> Range? {
   line = text[range.start..range.end]
+  if line.is_empty() or line.bytes[0].is_letter() { return none }
+
   inside = try (try unicode.trim(line.trim_prefix("\u{feff}")).strip_prefix("[")).strip_suffix("]")
   if inside.has(']') { return none }
 
@@ -90,21 +124,27 @@ fn label_in(text: Str, range: Range) -> Range? {
   Range { start, end: start + inside.size }
 }
 
-fn wording(words: [Word]) -> Text {
-  var joined = ""
-  for word in words { joined.add("{word.key} ") }
-  joined
+fn mark_repeated_lines(edit lines: [Line], ids: [u32]) {
+  var originals = Originals.new(lines.size)
+  for index in 0..lines.size {
+    own = ids[lines[index].words.start..lines[index].words.end]
+    lines[index].repeat_of = originals.find_or_add(
+      index,
+      hash_of(own),
+      other => ids[lines[other].words.start..lines[other].words.end] == own,
+    )
+  }
 }
 
 fn mark_repeated_verses(edit verses: [Verse], lines: [Line]) {
-  var first_verses = Map<List<Size>, Size>()
-  for index, edit verse in verses {
-    var originals = List<Size>()
-    for line in verse.lines.start..verse.lines.end {
-      originals.push(lines[line].repeat_of else line)
-    }
-
-    first = first_verses.get_or_insert(originals, index)
-    if first < index { verse.repeat_of = first }
+  ids = List.filled_by(lines.size, line => u32(lines[line].repeat_of else line))
+  var originals = Originals.new(verses.size)
+  for index in 0..verses.size {
+    own = ids[verses[index].lines.start..verses[index].lines.end]
+    verses[index].repeat_of = originals.find_or_add(
+      index,
+      hash_of(own),
+      other => ids[verses[other].lines.start..verses[other].lines.end] == own,
+    )
   }
 }

@@ -1,9 +1,10 @@
+import ./dictionary { Dictionary }
 import ./sounds { Sounds }
 
 // Shows each verse as "label: line / line", with a | between verses and =N after a repeat.
 fn outline(text: Str) -> Text {
   dictionary = Dictionary.parse("", Sounds.english())
-  lyric = Lyric.parse(text, dictionary)
+  lyric = Lyric.parse(text, dictionary.entries)
   verses = lyric.verses.map(verse => {
     label = verse.label.map(range => "{text[range.start..range.end]}: ") else ""
     lines = lyric.lines[verse.lines.start..verse.lines.end].map(line => {

@@ -68,7 +68,7 @@ internal fn spans_of(lyric: Lyric, paints: [Paint?]) -> List<Span> {
     var previous: Paint? = none
     for offset, slot in paints[original.start..original.end] {
       if slot is some(paint) {
-        range = lyric.words[line.words.start + offset].range
+        range = lyric.words.all[line.words.start + offset].range
         if previous == Paint { color: paint.color, ends_rhyme: false } {
           spans[spans.size - 1].range.end = range.end
         } else {

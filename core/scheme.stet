@@ -78,7 +78,7 @@ internal fn spell(letters: [Size?], verse: Indexes, lyric: Lyric) -> Text {
 
 fn line_end(line: Size, lyric: Lyric, track: Track) -> LineEnd? {
   word = lyric.lines[lyric.original(line)].words.end - 1
-  entry_id = try lyric.words[word].entry
+  entry_id = try lyric.entry(word)
   own = track.beats_of(word)
   if own.start == own.end {
     return LineEnd { entry_id, sound: :hum(entry_id), beat: none }

@@ -4,12 +4,12 @@ import ./chains { Chain, find_chains }
 import ./choices { choose_pronunciations }
 import ./dictionary { Dictionary }
 import ./grid { Grid }
-import ./lyric { Indexes, Lyric }
+import ./lyric { Indexes, Line, Lyric, Verse }
 import ./painting { Link, Paint, Span, paint_words, spans_of }
 import ./rules { Options }
 import ./scheme
 import ./track { Track }
-import ./words { Range }
+import ./words { Range, Word }
 
 // Each list is in the order of the text. Rhymes go by where their later phrases end.
 pub data Song {
@@ -20,34 +20,6 @@ pub data Song {
   rhymes: List<Rhyme>,
   unknown_words: List<UnknownWord>,
 }
-
-pub data Verse {
-  // What's between the brackets of a line such as "[Chorus]" above it.
-  label: Range?,
-  // Indexes into the song's lines.
-  lines: Indexes,
-  // Such as "ABAB". A line that repeats one of this verse is in lower case, and one whose last word
-  // is unknown is "?". After Z come A1, B1 and so on.
-  scheme: Text,
-  // The first verse with the same lines, if that's an earlier one.
-  repeat_of: Size?,
-}
-
-// A line that has words. Blank lines and labels aren't among a song's lines.
-pub data Line {
-  // All of it but its line break.
-  range: Range,
-  // Indexes into the song's words.
-  words: Indexes,
-  // Its letter in its verse's scheme, where 0 is A, or none if its last word is unknown.
-  letter: Size?,
-  // The first line with the same words, if that's an earlier one.
-  repeat_of: Size?,
-}
-
-// One occurrence of a word. `pronunciation` says which of the list's it has, counting from 0, and
-// is none if the list doesn't have the word.
-pub data Word { range: Range, pronunciation: Size? }
 
 // Two phrases whose last `syllables` syllables match, pair by pair. Both are in lines that aren't
 // repeats.
@@ -73,7 +45,7 @@ pub data UnknownWord { word: Text, ranges: List<Range> }
 pub fn Rhyme.is_perfect(self) -> Bool { @score == 100 * @syllables }
 
 pub fn analyze(text: Str, dictionary: Dictionary, options: Options) -> Song {
-  lyric = Lyric.parse(text, dictionary)
+  var lyric = Lyric.parse(text, dictionary.entries)
   choices = choose_pronunciations(lyric, dictionary, options)
   track = Track.new(lyric, choices, dictionary.entries)
   grid = Grid.new(track.beats.map(beat => beat.syllable), dictionary)
@@ -81,38 +53,26 @@ pub fn analyze(text: Str, dictionary: Dictionary, options: Options) -> Song {
   letters =
     lyric.verses.flat_map(verse => scheme.letters_of(verse.lines, lyric, track, grid, options))
   links = found.map(chain => link_of(chain, track, lyric, letters, options))
-  paints = paint_words(lyric.words.size, links)
-  Song {
-    spans: spans_of(lyric, paints),
-    verses: verses_of(lyric, letters),
-    lines: lines_of(lyric, letters),
-    words: words_of(lyric, choices),
-    rhymes: found.map(chain => rhyme_of(chain, track, lyric, paints)),
-    unknown_words: unknown_words(lyric),
+  paints = paint_words(lyric.words.all.size, links)
+  spans = spans_of(lyric, paints)
+  rhymes = found.map(chain => rhyme_of(chain, track, lyric, paints))
+  for at in 0..lyric.verses.size {
+    lines = lyric.verses[at].lines
+    lyric.verses[at].scheme = scheme.spell(letters[lines.start..lines.end], lines, lyric)
   }
-}
 
-fn verses_of(lyric: Lyric, letters: [Size?]) -> List<Verse> {
-  lyric.verses.map(verse => Verse {
-    label: verse.label,
-    lines: verse.lines,
-    scheme: scheme.spell(letters[verse.lines.start..verse.lines.end], verse.lines, lyric),
-    repeat_of: verse.repeat_of,
-  })
-}
+  for at, edit line in lyric.lines { line.letter = letters[at] }
+  for at, edit word in lyric.words.all {
+    word.pronunciation = word.pronunciation.map(_ => choices[at])
+  }
 
-fn lines_of(lyric: Lyric, letters: [Size?]) -> List<Line> {
-  List.filled_by(lyric.lines.size, at => {
-    line = lyric.lines[at]
-    Line { range: line.range, words: line.words, letter: letters[at], repeat_of: line.repeat_of }
-  })
-}
+  Lyric { words, lines, verses } = take lyric
+  var unknown_words = List<UnknownWord>()
+  for (word, ranges) in take words.unknown.into_list() {
+    unknown_words.push(UnknownWord { word, ranges })
+  }
 
-fn words_of(lyric: Lyric, choices: [Size]) -> List<Word> {
-  List.filled_by(lyric.words.size, at => {
-    word = lyric.words[at]
-    Word { range: word.range, pronunciation: word.entry.map(_ => choices[at]) }
-  })
+  Song { spans, verses, lines, words: words.all, rhymes, unknown_words }
 }
 
 // A rhyme is firm if it's perfect or long, or its verse's scheme shows it.
@@ -144,13 +104,4 @@ fn rhyme_of(chain: Chain, track: Track, lyric: Lyric, paints: [Paint?]) -> Rhyme
 fn phrase_of(words: Indexes, lyric: Lyric, paints: [Paint?]) -> Phrase {
   color = paints[words.end - 1]?.color else panic("a rhyme's last word is always painted")
   Phrase { range: lyric.range_of(words), words, color }
-}
-
-fn unknown_words(lyric: Lyric) -> List<UnknownWord> {
-  var places = Map<Text, List<Range>>()
-  for word in lyric.words {
-    if word.entry is none { places.get_or_insert(word.key, []).push(word.range) }
-  }
-
-  places.map((word, ranges) => UnknownWord { word, ranges })
 }

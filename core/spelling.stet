@@ -24,7 +24,35 @@ pub fn key(word: Str) -> Text {
   unicode.name_key(plain)
 }
 
-// Does the same without allocating, unless the word is unusual.
+// Says whether a key is ASCII, and would be read as exactly one word wherever it stood by itself.
+// That's letters and digits, with single apostrophes or hyphens between them and perhaps an
+// apostrophe at each end.
+pub fn is_plain(key: [u8]) -> Bool {
+  var is_after_letter = false
+  for byte in key.strip_prefix("'") else key {
+    is_letter = byte is 'a'..='z' | '0'..='9'
+    if not is_letter and not (is_after_letter and byte is '\'' | '-') { return false }
+    is_after_letter = is_letter
+  }
+
+  is_after_letter or (key.size > 1 and key.last() == '\'')
+}
+
+test is_plain {
+  "rock'n'roll" => true
+  "x-ray"       => true
+  "'n'"         => true
+  ""            => false
+  "'"           => false
+  "''"          => false
+  "pre-"        => false
+  "-ish"        => false
+  "rock-'n'"    => false
+  "a.m."        => false
+  "café"        => false
+}
+
+// Does the same as `key` without allocating, unless the word is unusual.
 pub inline fn write_key(word: Str, edit out: List<u8>) {
   out.clear()
   out.extend(word)

@@ -39,7 +39,7 @@ internal fn Track.new(lyric: Lyric, choices: [Size], entries: Entries) -> Track 
 
     var stretch_start: Size = track.beats.size
     for word in line.words.start..line.words.end {
-      if lyric.words[word].entry is some(entry) {
+      if lyric.entry(word) is some(entry) {
         add_beats(edit track.beats, entries, entry, choices[word], word == line.words.end - 1)
       }
 
@@ -62,7 +62,7 @@ internal fn Track.new(lyric: Lyric, choices: [Size], entries: Entries) -> Track 
 
 // The word is in the pronunciation list, and in a line that isn't a repeat.
 spec fn may_rhyme(lyric: Lyric, word: Int) -> Bool {
-  0 <= word < lyric.words.size and lyric.words[word].entry is not none and any line in lyric.lines {
+  0 <= word < lyric.words.all.size and lyric.entry(word) is not none and any line in lyric.lines {
     line.repeat_of is none and line.words.start <= word < line.words.end
   }
 }

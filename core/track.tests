@@ -5,8 +5,8 @@ import ./syllables
 fn track_of(text: Str) -> Track {
   list = "me M IY1\nwater W AO1 T ER0\nsea S IY1\nhmm HH M"
   dictionary = Dictionary.parse(list, Sounds.english())
-  lyric = Lyric.parse(text, dictionary)
-  Track.new(lyric, List.filled(lyric.words.size, Size(0)), dictionary.entries)
+  lyric = Lyric.parse(text, dictionary.entries)
+  Track.new(lyric, List.filled(lyric.words.all.size, Size(0)), dictionary.entries)
 }
 
 test "a weak word has no stress and ends no rhyme, unless it ends its line" {

@@ -1,15 +1,31 @@
-// Finds the words of one line, and looks them up.
+// Finds the words of a line, and looks them up.
 
+import hint
 import unicode
-import ./dictionary { Dictionary }
-import ./entries { Entry }
+import ./entries { Entries, Entry }
 import ./spelling { is_apostrophe, is_hyphen, is_invisible }
+import ./tokens { Batch }
 
 // Byte offsets into the lyric's text, so that `text[start..end]` is what's meant.
 pub data Range { start: Size, end: Size }
 
-// `entry` is none if the list doesn't have the word.
-internal data Word { range: Range, key: Text, entry: Entry? }
+// One occurrence of a word. `pronunciation` says which of the list's it has, counting from 0, and
+// is none if the list doesn't have the word.
+pub data Word { range: Range, pronunciation: Size? }
+
+// Two words have the same id if they have the same key. It's the word's entry if the list has it,
+// and otherwise a number above all the entries.
+internal type WordId = u32
+
+// `ids` has an item for each word of `all`. `unknown` has the places of each key that isn't listed.
+internal data Words {
+  all: List<Word> = [],
+  ids: List<WordId> = [],
+  unknown: Map<Text, List<Range>> = Map(),
+}
+
+// What some text turned out to be. `entry` is none if the list doesn't have the key.
+data Reading { range: Range, key: Text, entry: Entry? }
 
 // A stem is a run of letters and digits, with any single apostrophes and hyphens between them.
 // `wide` also takes in an apostrophe just before it, and one just after.
@@ -18,23 +34,69 @@ data Stem { bare: Range, wide: Range }
 // The line's first apostrophe that could open a quotation, and the last that could close one.
 data Quotes { first_opening: Size? = none, last_closing: Size? = none }
 
-// `offset` is where the line starts in the lyric's text.
-internal fn add_words(edit words: List<Word>, line: Str, offset: Size, dictionary: Dictionary) {
-  first = words.size
-  (stems, quotes) = scan(line)
-  for stem in stems {
-    whole = look_up(line, stem, quotes, dictionary)
+const letters_and_digits = ascii_set_where(c => c is 'a'..='z' | 'A'..='Z' | '0'..='9')
+
+// Adds the words of a line, whose tokens are those of the batch from `first` up to `end`.
+internal inline fn Words.add_line(
+  edit self,
+  text: Str,
+  line: Range,
+  batch: Batch,
+  first: Size,
+  end: Size,
+  entries: Entries,
+) {
+  var quotes: Quotes? = none
+  for token in first..end {
+    range = Range { start: batch.edges[2 * token], end: batch.edges[2 * token + 1] }
+    entry = batch.found[token]
+    if entry == 0 {
+      @add_token(text, range, line, edit quotes, entries)
+    } else {
+      @all.push(Word { range, pronunciation: 0 })
+      @ids.push(entry)
+    }
+  }
+}
+
+// `quotes` are the line's, once they've been needed.
+fn Words.add_token(
+  edit self,
+  text: Str,
+  token: Range,
+  line: Range,
+  edit quotes: Quotes?,
+  entries: Entries,
+) {
+  hint.no_inline()
+  if text.bytes.skip(token.start, letters_and_digits) >= token.end {
+    @add(reading_at(text, token, entries), entries)
+    return
+  }
+
+  for stem in scan(text, token).0 {
+    whole = look_up(text, stem, line, edit quotes, entries)
     if whole.entry is not none {
-      words.push(whole)
+      @add(whole, entries)
       continue
     }
 
-    for part in split_at_hyphens(line, stem) { words.push(look_up(line, part, quotes, dictionary)) }
+    for part in split_at_hyphens(text, stem) {
+      @add(look_up(text, part, line, edit quotes, entries), entries)
+    }
+  }
+}
+
+fn Words.add(edit self, reading: Reading, entries: Entries) {
+  @all.push(Word { range: reading.range, pronunciation: reading.entry.map(_ => Size(0)) })
+  if reading.entry is some(entry) {
+    @ids.push(entry)
+    return
   }
 
-  for edit word in words[first..] {
-    word.range = Range { start: offset + word.range.start, end: offset + word.range.end }
-  }
+  number = @unknown.position_or_insert(reading.key, [])
+  @unknown.value_at(number).push(reading.range)
+  @ids.push(entries.limit() + u32(number))
 }
 
 fn is_word_char(c: Char) -> Bool {
@@ -47,10 +109,11 @@ fn is_mark(c: Char) -> Bool {
   Int(c) >= 128 and unicode.category(c) is :nonspacing_mark | :spacing_mark
 }
 
-fn scan(line: Str) -> (List<Stem>, Quotes) {
+fn scan(text: Str, range: Range) -> (List<Stem>, Quotes) {
   var stems = List<Stem>(), quotes = Quotes {}
   var previous = ' ', previous_start: Size = 0
-  for (start, c) in unicode.char_indices(line) {
+  for (offset, c) in unicode.char_indices(text[range.start..range.end]) {
+    start = range.start + offset
     end = start + c.utf8_size()
     if is_word_char(c) or (is_mark(c) and stems.last()?.bare.end == start) {
       is_joint = is_apostrophe(previous) or is_hyphen(previous) or is_invisible(previous)
@@ -65,7 +128,7 @@ fn scan(line: Str) -> (List<Stem>, Quotes) {
       }
     } else if is_apostrophe(c) {
       if edit stems.last() is some(stem) and stem.bare.end == start { stem.wide.end = end }
-      is_before_word = line.bytes.decode_char(end) is some((next, _)) and is_word_char(next)
+      is_before_word = text.bytes.decode_char(end) is some((next, _)) and is_word_char(next)
       if not is_before_word { quotes.last_closing = start }
     }
 
@@ -78,30 +141,32 @@ fn scan(line: Str) -> (List<Stem>, Quotes) {
 // An apostrophe at a word's edge stands for missing letters, so dropping it would be a guess:
 // "thin'" isn't "thin". It's only left out if the list doesn't have the word with it, and it has a
 // partner on the line that makes it a quotation mark.
-fn look_up(line: Str, stem: Stem, quotes: Quotes, dictionary: Dictionary) -> Word {
-  if stem.wide == stem.bare { return word_at(line, stem.bare, dictionary) }
+fn look_up(text: Str, stem: Stem, line: Range, edit known: Quotes?, entries: Entries) -> Reading {
+  if stem.wide == stem.bare { return reading_at(text, stem.bare, entries) }
 
+  quotes = known else scan(text, line).1
+  known = quotes
   may_open = quotes.last_closing is some(at) and at >= stem.bare.end
   may_close = quotes.first_opening is some(at) and at < stem.bare.start
   start = if may_open { stem.bare.start } else { stem.wide.start }
   end = if may_close { stem.bare.end } else { stem.wide.end }
   for range in [stem.wide, Range { ..stem.wide, end }, Range { ..stem.wide, start }] {
-    word = word_at(line, range, dictionary)
+    word = reading_at(text, range, entries)
     if word.entry is not none { return word }
   }
 
-  word_at(line, Range { start, end }, dictionary)
+  reading_at(text, Range { start, end }, entries)
 }
 
-fn word_at(line: Str, range: Range, dictionary: Dictionary) -> Word {
-  key = spelling.key(line[range.start..range.end])
-  entry = dictionary.entries.find(key)
-  Word { range, key, entry }
+fn reading_at(text: Str, range: Range, entries: Entries) -> Reading {
+  key = spelling.key(text[range.start..range.end])
+  entry = entries.find(key)
+  Reading { range, key, entry }
 }
 
-fn split_at_hyphens(line: Str, stem: Stem) -> List<Stem> {
+fn split_at_hyphens(text: Str, stem: Stem) -> List<Stem> {
   var parts = List<Stem>(), rest = stem
-  for (offset, c) in unicode.char_indices(line[stem.bare.start..stem.bare.end]) {
+  for (offset, c) in unicode.char_indices(text[stem.bare.start..stem.bare.end]) {
     if not is_hyphen(c) { continue }
 
     end = stem.bare.start + offset

@@ -1,3 +1,5 @@
+import ./dictionary { Dictionary }
+import ./lyric { Lyric }
 import ./sounds { Sounds }
 
 const list = """
@@ -13,17 +15,18 @@ const list = """
   x-ray EH1 K S R EY2
   """
 
-fn words_of(line: Str, dictionary: Dictionary) -> List<Word> {
-  var words = List<Word>()
-  add_words(edit words, line, 0, dictionary)
+// The spaces after the line let its last words be looked up in a batch too.
+fn words_of(line: Str, dictionary: Dictionary) -> Words {
+  words = Lyric.parse(line, dictionary.entries).words
+  expect Lyric.parse("{line}{" ".repeat(16)}", dictionary.entries).words == words
   words
 }
 
 // Shows the text of each word, with a ? after those that the list doesn't have.
 fn shown(line: Str) -> Text {
   dictionary = Dictionary.parse(list, Sounds.english())
-  words = words_of(line, dictionary).map(word => {
-    "{line[word.range.start..word.range.end]}{if word.entry is none { "?" } else { "" }}"
+  words = words_of(line, dictionary).all.map(word => {
+    "{line[word.range.start..word.range.end]}{if word.pronunciation is none { "?" } else { "" }}"
   })
 
   words.join(" ")
@@ -55,10 +58,17 @@ test "words are in order, apart, and cover every letter" (pieces: List<Piece>) {
   line = pieces.map(piece => "{texts[Int(piece)]}").join("")
   dictionary = Dictionary.parse(list, Sounds.english())
   var at = 0
-  for word in words_of(line, dictionary) {
+  words = words_of(line, dictionary)
+  for index, word in words.all {
     expect at <= word.range.start < word.range.end
     expect not line[at..word.range.start].char_list().any(unicode.is_letter)
-    expect spelling.key(line[word.range.start..word.range.end]) == word.key
+    key = spelling.key(line[word.range.start..word.range.end])
+    if word.pronunciation is none {
+      expect words.unknown[key].has(word.range)
+    } else {
+      expect dictionary.entries.find(key) == words.ids[index]
+    }
+
     at = word.range.end
   }
 

@@ -153,7 +153,7 @@ test "a list is refused for the same reason, or has the same words" (seed: u64) 
 test "a lyric has the same words, lines and verses" (seed: u64) {
   var rng = random.new(seed)
   list = any_list(edit rng, 1 << 56)
-  text = any_lyric(edit rng, rng.below(200))
+  text = any_lyric(edit rng, rng.below(if rng.below(4) == 0 { 2000 } else { 200 }))
   untuned = untuned_dictionary.Dictionary.parse(list, untuned_sounds.Sounds.parse(english))
   lyric = Lyric.parse(text, untuned)
   song = rhymes.highlight(text, Dictionary.parse(list, Sounds.english()))

@@ -1,0 +1,37 @@
+// Finds the first of several items that are the same, such as a line and its repeats.
+
+// A slot is free if it's 0. Otherwise it has an item's number plus one, below half of its hash.
+internal type Originals { slots: List<u64> }
+
+internal fn Originals.new(items: Size) -> Originals {
+  Originals { slots: List.filled(4 << u64(items).bit_width(), u64(0)) }
+}
+
+// Returns the earlier item that `is_same` accepts. If there's none, it remembers this one.
+internal inline fn Originals.find_or_add(
+  edit self,
+  item: Size,
+  hash: u64,
+  is_same: fn(Size) -> Bool,
+) -> Size? {
+  mark = hash >> 32
+  var at = Int(mark) & (@slots.size - 1)
+  while @slots[at] != 0 {
+    other = Int(u32.wrap(@slots[at])) - 1
+    if @slots[at] >> 32 == mark and is_same(other) { return other }
+    at = (at + 1) & (@slots.size - 1)
+  }
+
+  @slots[at] = (mark << 32) | u64(u32(item + 1))
+  none
+}
+
+internal inline fn mixed(hash: u64, number: u32) -> u64 {
+  (hash.rotate_left(26) ^ u64(number)) *% 0x9e37_79b9_7f4a_7c15
+}
+
+internal inline fn hash_of(numbers: [u32]) -> u64 {
+  var hash: u64 = 1
+  for number in numbers { hash = mixed(hash, number) }
+  hash
+}
