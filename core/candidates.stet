@@ -5,9 +5,9 @@
 // This only has to be generous, since `rules.hearing` decides on whatever it lets through.
 
 import masks
-import ./grid { Grid, block_size }
+import ./grid { Grid, Points, block_size }
 import ./rules { Options }
-import ./scores { Points, perfect }
+import ./scores { perfect }
 import ./track { Beat, Track }
 
 // Runs of four are rare enough that looking further back would cost more than it saves.

@@ -4,125 +4,159 @@
 // within reach, which is heard as it was settled if it's earlier, and in any of its ways if it's
 // later. With no rhyme to go by, it takes the first in the list.
 
+import masks
 import ./dictionary { Dictionary }
+import ./entries { Pronunciation }
 import ./lyric { Lyric }
-import ./rules { Options, can_open }
-import ./scores
-import ./track { Beat, add_beats }
+import ./rules { Options, has_opening_stress }
+import ./scores { nucleus_class }
+import ./slots { Slot, Slots }
+import ./syllables { Syllable, or_silence, silence }
+import ./tails { Minimums, Tails, bits_below, block_size }
 
-// A word in a line that isn't a repeat, with the beats of each pronunciation that it may still
-// have.
-data Slot { word: Size, ways: List<List<Beat>> }
+// One pronunciation of one slot's word.
+data Way { slot: u32, pronunciation: Pronunciation }
 
-// How good a reason a rhyme is. The fields are compared in order, so an end rhyme always wins.
-data Support { is_end_rhyme: Bool, mean_score: Int, nearness: Int }
+// Every slot's ways, in order. `firsts` says where each slot's begin, and where the last one's end.
+// A way that has been ruled out has silence for its tail.
+type Ways { all: List<Way>, firsts: List<u32>, tails: Tails, undecided: List<u32> }
 
-Support is Ordered
-
-// Returns an index into each word's pronunciations, or 0 if it has none.
-internal fn choose_pronunciations(
-  lyric: Lyric,
+// Settles each slot's pronunciation, and notes it on the lyric's word.
+internal simd fn choose_pronunciations(
+  edit slots: Slots,
+  edit lyric: Lyric,
   dictionary: Dictionary,
   options: Options,
-) -> List<Size> {
-  var slots = List<Slot>(), line_ends = List<Size>()
-  for line in lyric.lines {
-    if line.repeat_of is not none { continue }
-    for word in line.words.start..line.words.end {
-      slots.push(slot_for(word, word == line.words.end - 1, lyric, dictionary))
+) {
+  var ways = Ways.new(slots.all, dictionary), line: Size = 0
+  for at in ways.undecided {
+    while slots.line_ends[line] < at { line += 1 }
+
+    (first, end) = (Int(ways.firsts[at]), Int(ways.firsts[at + 1]))
+    var chosen = first, best = 0
+    for way in first..end {
+      support = ways.best_support(way, line, slots, dictionary, options)
+      chosen += (way - chosen) * Int(support > best)
+      best = max(best, support)
     }
 
-    line_ends.push(slots.size - 1)
+    kept = ways.tails.last.nuclei[chosen]
+    for way in first..end { ways.tails.last.nuclei[way] = nucleus_class(silence) }
+    ways.tails.last.nuclei[chosen] = kept
+    slots.all[at].way = ways.all[chosen].pronunciation
+    lyric.words.all[slots.all[at].word].pronunciation = chosen - first
   }
 
-  var choices = List.filled(lyric.words.all.size, Size(0))
-  for at in 0..slots.size {
-    if slots[at].ways.size < 2 { continue }
-
-    partners = partners_of(at, line_ends, slots.size, options)
-    choice = best_way(at, partners, slots, dictionary, options)
-    choices[slots[at].word] = choice
-    slots[at].ways.swap(0, choice)
-    slots[at].ways.truncate(1)
-  }
-
-  copy_to_repeats(edit choices, lyric)
-  choices
+  copy_to_repeats(edit lyric)
 }
 
-fn slot_for(word: Size, is_last_word: Bool, lyric: Lyric, dictionary: Dictionary) -> Slot {
-  entry = lyric.entry(word) else return Slot { word, ways: [] }
-  ways = List.filled_by(dictionary.entries.pronunciations(entry).size, choice => {
-    var beats = List<Beat>()
-    add_beats(edit beats, dictionary.entries, entry, choice, is_last_word)
-    beats
-  })
+fn Ways.new(slots: [Slot], dictionary: Dictionary) -> Ways {
+  entries = dictionary.entries
+  var all = List<Way>(), last = List<Syllable>(), before = List<Syllable>()
+  var firsts = List.filled(slots.size + 1, u32(0)), undecided = List<u32>()
+  usual_size = slots.size + slots.size / 4
+  all.reserve(usual_size)
+  last.reserve(usual_size)
+  before.reserve(usual_size)
+  undecided.reserve(slots.size / 4)
+  for at, slot in slots {
+    var way = slot.entry
+    loop {
+      count = entries.syllable_count(way)
+      can_close = (count > 0) & (slot.ends_line | (not entries.is_weak(way)))
+      all.push(Way { slot: u32(at), pronunciation: way })
+      last.push(or_silence(can_close, entries.syllable(way, count - 1)))
+      before.push(or_silence(count > 1, entries.syllable(way, max(count, 1) - 2)))
+      next = entries.next(way) else break
+      if way == slot.entry { undecided.push(u32(at)) }
+      way = next
+    }
 
-  Slot { word, ways }
-}
-
-// Returns the slots that are near enough to rhyme with this one. Some may be given twice.
-fn partners_of(at: Size, line_ends: [Size], slot_count: Size, options: Options) -> List<Size> {
-  var partners = List<Size>()
-  for other in max(0, at - options.word_reach)..min(slot_count, at + options.word_reach + 1) {
-    partners.push(other)
+    firsts[at + 1] = u32(all.size)
   }
 
-  line = line_ends.partition_point(end => end < at)
-  if line_ends[line] == at {
-    first = max(0, line - options.line_reach)
-    partners.extend(line_ends[first..min(line_ends.size, line + options.line_reach + 1)])
-  }
-
-  partners
+  Ways { all, firsts, tails: Tails.new(last, before), undecided }
 }
 
-fn best_way(
-  at: Size,
-  partners: [Size],
+// Returns the best reason to choose a way, or 0 if there's none. `line` is the one that it's in.
+inline fn Ways.best_support(
+  self,
+  own: Size,
+  line: Size,
+  slots: Slots,
+  dictionary: Dictionary,
+  options: Options,
+) -> Int {
+  at = Int(@all[own].slot)
+  ends_line = slots.all[at].ends_line
+  minimums = Minimums.new(options, options.min_pair_score)
+  end = Int(@firsts[min(slots.all.size, at + options.word_reach + 1)])
+  var best = 0
+  for start in Int(@firsts[max(0, at - options.word_reach)])..end by block_size {
+    hopes = @tails.hopes(own, start, end, ends_line, minimums, dictionary.scorer)
+    itself = bits_below(Int(@firsts[at + 1]) - start) & ~bits_below(Int(@firsts[at]) - start)
+    var others = (hopes.alone | hopes.longer) & ~itself
+    while others != 0 {
+      other = @all[start + masks.first_set_bit(others)]
+      best = max(best, support_of(@all[own], other, slots.all, dictionary, options))
+      others = masks.clear_first_set_bit(others)
+    }
+  }
+
+  if not ends_line or @is_silent(own) { return best }
+
+  end_line = min(slots.line_ends.size, line + options.line_reach + 1)
+  for slot in slots.line_ends[max(0, line - options.line_reach)..end_line] {
+    for other in Int(@firsts[slot])..Int(@firsts[slot + 1]) {
+      if @is_silent(other) { continue }
+      best = max(best, support_of(@all[own], @all[other], slots.all, dictionary, options))
+    }
+  }
+
+  best
+}
+
+fn Ways.is_silent(self, way: Size) -> Bool { @tails.last.nuclei[way] == nucleus_class(silence) }
+
+// Says how good a reason the shortest rhyme between the ends of two words is, or returns 0 if there
+// isn't one. An end rhyme always wins, then the higher mean score, and then the nearer word. The
+// mean is used so that a pronunciation gains nothing by having more syllables.
+inline fn support_of(
+  a: Way,
+  b: Way,
   slots: [Slot],
   dictionary: Dictionary,
   options: Options,
-) -> Size {
-  var choice: Size = 0, best: Support? = none
-  for way, beats in slots[at].ways {
-    for other in partners {
-      for other_beats in slots[other].ways {
-        mean_score = mean_rhyme_score(beats, other_beats, dictionary, options) else continue
-        is_end_rhyme =
-          beats[beats.size - 1].ends_line and other_beats[other_beats.size - 1].ends_line
-        support = Support { is_end_rhyme, mean_score, nearness: -(other - at).abs() }
-        if best is some(known) and support <= known { continue }
-        (choice, best) = (way, support)
-      }
+) -> Int {
+  if slots[a.slot].entry == slots[b.slot].entry { return 0 }
+
+  entries = dictionary.entries
+  is_end_rhyme = slots[a.slot].ends_line & slots[b.slot].ends_line
+  (size_a, size_b) =
+    (entries.syllable_count(a.pronunciation), entries.syllable_count(b.pronunciation))
+  var total = 0
+  for count in 1..=min(size_a, size_b) {
+    x = entries.syllable(a.pronunciation, size_a - count)
+    y = entries.syllable(b.pronunciation, size_b - count)
+    score = dictionary.scorer.score(x, y, options.min_pair_score)
+    if score < options.min_pair_score { return 0 }
+
+    total += score
+    if has_opening_stress(x, y, is_end_rhyme & (count == 1)) & (total >= options.min_total_score) {
+      return (Int(is_end_rhyme) << 48) + ((total / count) << 32) - (Int(a.slot) - b.slot).abs()
     }
   }
 
-  choice
-}
-
-// Scores the shortest rhyme between the ends of two words, or returns none if there isn't one. The
-// mean is used so that a pronunciation gains nothing by having more syllables.
-fn mean_rhyme_score(a: [Beat], b: [Beat], dictionary: Dictionary, options: Options) -> Int? {
-  (last_a, last_b) = (try a.last(), try b.last())
-  if not last_a.can_close or not last_b.can_close { return none }
-
-  var total = 0
-  for count in 1..=min(a.size, b.size) {
-    (x, y) = (a[a.size - count], b[b.size - count])
-    score = scores.score(x.syllable, y.syllable, dictionary)
-    if score < options.min_pair_score { return none }
-    total += score
-    if can_open(x, y) and total >= options.min_total_score { return total / count }
-  }
-
-  none
+  0
 }
 
 // A repeated line is sung as it was the first time.
-fn copy_to_repeats(edit choices: [Size], lyric: Lyric) {
+fn copy_to_repeats(edit lyric: Lyric) {
   for line in lyric.lines {
     original = lyric.lines[line.repeat_of else continue].words
-    choices.copy_items(original.start, line.words.start, original.end - original.start)
+    for offset in 0..original.end - original.start {
+      choice = lyric.words.all[original.start + offset].pronunciation
+      lyric.words.all[line.words.start + offset].pronunciation = choice
+    }
   }
 }

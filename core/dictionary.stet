@@ -3,15 +3,11 @@
 import ./entries { Builder, Entries }
 import ./listing { Reader }
 import ./problems { ParseError }
+import ./scores { Scorer }
 import ./sounds { Sounds }
 import ./spelling
-import ./syllables { Inventory }
 
-pub type Dictionary {
-  internal readonly entries: Entries,
-  internal readonly sounds: Sounds,
-  internal readonly inventory: Inventory,
-}
+pub type Dictionary { internal readonly entries: Entries, internal readonly scorer: Scorer }
 
 // Reads a list in the format of the CMU Pronouncing Dictionary, whose symbols `sounds` declares.
 //
@@ -37,11 +33,8 @@ pub fn Dictionary.parse(text: Str, take sounds: Sounds) -> Dictionary fails Pars
     start = line.next
   }
 
-  Dictionary {
-    entries: builder.finish(sounds.weak_words),
-    sounds,
-    inventory: take reader.inventory,
-  }
+  entries = builder.finish(sounds.weak_words)
+  Dictionary { entries, scorer: Scorer.new(sounds, take reader.inventory) }
 }
 
 // Says how many pronunciations the list gives for a word, which is 0 if it isn't there.

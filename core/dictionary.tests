@@ -36,11 +36,12 @@ test count_of {
 
 test "a syllable ends with the consonants before the next vowel" {
   dictionary = sample()
-  inventory = dictionary.inventory
+  inventory = dictionary.scorer.inventory
   [first, second] = pronunciations_of("water")[0] else panic("two syllables")
-  expect inventory.vowel_of(first) == dictionary.sounds.find("AO") and stress_of(first) == 1
-  expect inventory.consonants_of(first).map(some_phone) == [dictionary.sounds.find("T")]
-  expect inventory.vowel_of(second) == dictionary.sounds.find("ER") and stress_of(second) == 0
+  expect inventory.vowel_of(first) == dictionary.scorer.sounds.find("AO") and stress_of(first) == 1
+  expect inventory.consonants_of(first).map(some_phone) == [dictionary.scorer.sounds.find("T")]
+  expect inventory.vowel_of(second) == dictionary.scorer.sounds.find("ER")
+    and stress_of(second) == 0
   expect inventory.consonants_of(second).is_empty()
 }
 

@@ -8,11 +8,12 @@
 
 import masks
 import ./dictionary { Dictionary }
-import ./scores { Points, ending_points, nucleus_points }
 import ./syllables { Syllable, ending_of, stress_of }
 
 // Syllables are scored in blocks of this many, and each block's result is the bits of one u64.
 internal const block_size = 64
+
+internal type Points = u8 where it <= 100
 
 internal type Grid { nuclei: Rows, endings: Rows }
 
@@ -23,10 +24,14 @@ internal fn Grid.new(syllables: [Syllable], dictionary: Dictionary) -> Grid {
   Grid {
     nuclei: Rows.new(
       syllables,
-      syllable => Int(dictionary.inventory.vowel_of(syllable)) * 3 + stress_of(syllable),
-      (a, b) => nucleus_points(a, b, dictionary),
+      syllable => Int(dictionary.scorer.inventory.vowel_of(syllable)) * 3 + stress_of(syllable),
+      (a, b) => Points(dictionary.scorer.nucleus_points(a, b)),
     ),
-    endings: Rows.new(syllables, ending_of, (a, b) => ending_points(a, b, dictionary)),
+    endings: Rows.new(
+      syllables,
+      ending_of,
+      (a, b) => Points(dictionary.scorer.ending_points(ending_of(a), ending_of(b))),
+    ),
   }
 }
 

@@ -1,5 +1,4 @@
 import random
-import ./scores
 import ./sounds { Sounds }
 
 // Makes one word of random syllables, and returns a dictionary that has it as "word".
@@ -24,7 +23,7 @@ test "every pair gets its plain score, at the edges of blocks too" {
   grid = Grid.new(syllables, dictionary)
   var blocks = List.filled(size.ceil_div(block_size), u64(0))
   for later, b in syllables {
-    plain = syllables.map(a => scores.score(a, b, dictionary))
+    plain = syllables.map(a => Points(dictionary.scorer.score(a, b, 0)))
     expect List.filled_by(size, earlier => grid.score(earlier, later)) == plain
     for minimum in 1..=100 {
       var expected = List.filled(blocks.size, u64(0))

@@ -3,7 +3,7 @@
 // A chain is a run of syllables that matches an earlier run, pair by pair. Each side stays in one
 // line and stops at the end of a word, and the two don't overlap. It's as long as it can be.
 
-import ./syllables { is_stressed }
+import ./syllables { Syllable, is_stressed }
 import ./track { Beat }
 
 pub type Threshold = Int where 1 <= it <= 100
@@ -25,8 +25,12 @@ pub data Options {
 // A chain starts on a stress, though between line ends one side's is enough, as in "be" and
 // "eternity". A word doesn't rhyme with itself, but may carry a chain on: "hold me", "told me".
 internal fn can_open(a: Beat, b: Beat) -> Bool {
-  stresses = Int(is_stressed(a.syllable)) + Int(is_stressed(b.syllable))
-  a.entry_id != b.entry_id and (stresses == 2 or (stresses == 1 and a.ends_line and b.ends_line))
+  a.entry_id != b.entry_id
+    and has_opening_stress(a.syllable, b.syllable, a.ends_line and b.ends_line)
+}
+
+internal fn has_opening_stress(a: Syllable, b: Syllable, ends_both_lines: Bool) -> Bool {
+  Int(is_stressed(a)) + Int(is_stressed(b)) + Int(ends_both_lines) >= 2
 }
 
 // What decides whether a chain is heard.

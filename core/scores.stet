@@ -1,37 +1,88 @@
 // Says how well two syllables rhyme, from 0 to 100: up to 50 points for their vowels, 35 for their
 // endings and 15 for their stress.
 
-import ./dictionary { Dictionary }
-import ./sounds { Percent }
-import ./syllables { Syllable, stress_of }
+import hint
+import ./sounds { Percent, Sounds }
+import ./syllables {
+  Inventory, Syllable, ending_of, ending_shift, rare_ending, rare_vowel, silence, stress_of,
+}
 
 // One byte, so that a vector has room for many.
-internal type Points = u8 where it <= 100
+internal type Points = i8 where -100 <= it <= 65
 
-internal const perfect: Points = 100
+internal const perfect = 100
 
-internal fn score(a: Syllable, b: Syllable, dictionary: Dictionary) -> Points {
-  nucleus_points(a, b, dictionary) + ending_points(a, b, dictionary)
+// A score is the sum of two parts. One depends on the syllables' nuclei, which are their vowels and
+// stress, and the other on their endings. Each has 64 classes, so that a row of its table is one
+// vector. Rare vowels and rare endings share a class, which has the most that any could score.
+internal type Class = u8 where it < 64
+internal type Row = [Points; 64]
+
+internal fn nucleus_class(syllable: Syllable) -> Class { Class(syllable & 63) }
+
+internal fn ending_class(syllable: Syllable) -> Class {
+  Class(min(syllable >> ending_shift, rare_ending))
 }
 
-// The part of the score that depends only on vowels and stress.
-internal fn nucleus_points(a: Syllable, b: Syllable, dictionary: Dictionary) -> Points {
-  claim result <= 65
-
-  (x, y) = (dictionary.inventory.vowel_of(a), dictionary.inventory.vowel_of(b))
-  share(50, dictionary.sounds.likeness(x, y)) + stress_points(stress_of(a), stress_of(b))
+internal type Scorer {
+  internal readonly sounds: Sounds,
+  internal readonly inventory: Inventory,
+  internal readonly nuclei: [Row; 64] = [[-100; 64]; 64],
+  internal readonly endings: [Row; 64] = [[35; 64]; 64],
 }
 
-// The part of the score that depends only on endings.
-internal fn ending_points(a: Syllable, b: Syllable, dictionary: Dictionary) -> Points {
-  claim result <= 35
+internal fn Scorer.new(take sounds: Sounds, take inventory: Inventory) -> Scorer {
+  var scorer = Scorer { sounds, inventory }
+  vowels = scorer.inventory.vowels.size
+  classes = 4 * (vowels + Int(vowels == rare_vowel))
+  for a in 0..classes {
+    for b in 0..classes {
+      if a % 4 == silence or b % 4 == silence { continue }
 
-  likeness = dictionary.sounds.ending_likeness(
-    dictionary.inventory.consonants_of(a),
-    dictionary.inventory.consonants_of(b),
+      likeness: Percent = if max(a, b) / 4 == rare_vowel {
+        100
+      } else {
+        scorer.sounds.likeness(scorer.inventory.vowels[a / 4], scorer.inventory.vowels[b / 4])
+      }
+
+      scorer.nuclei[a][b] = share(50, likeness) + stress_points(a % 4, b % 4)
+    }
+  }
+
+  for a in 0..scorer.inventory.common_count {
+    for b in 0..a {
+      points = scorer.ending_points(a, b)
+      scorer.endings[a][b] = points
+      scorer.endings[b][a] = points
+    }
+  }
+
+  scorer
+}
+
+// Returns the score if it's at least `minimum`, and otherwise some number below that. Silence is
+// below any minimum.
+internal inline fn Scorer.score(self, a: Syllable, b: Syllable, minimum: Int) -> Int {
+  most =
+    Int(@nuclei[nucleus_class(a)][nucleus_class(b)]) + @endings[ending_class(a)][ending_class(b)]
+  if (most >= minimum) & (ending_of(max(a, b)) >= rare_ending) { @rare_score(a, b) } else { most }
+}
+
+fn Scorer.rare_score(self, a: Syllable, b: Syllable) -> Int {
+  hint.no_inline()
+  Int(@nucleus_points(a, b)) + @ending_points(ending_of(a), ending_of(b))
+}
+
+internal fn Scorer.nucleus_points(self, a: Syllable, b: Syllable) -> Points {
+  likeness = @sounds.likeness(@inventory.vowel_of(a), @inventory.vowel_of(b))
+  share(50, likeness) + stress_points(stress_of(a), stress_of(b))
+}
+
+internal fn Scorer.ending_points(self, a: Size, b: Size) -> Points {
+  share(
+    35,
+    @sounds.ending_likeness(@inventory.ending(a).consonants, @inventory.ending(b).consonants),
   )
-
-  share(35, likeness)
 }
 
 fn share(most: Points, likeness: Percent) -> Points { Points(Int(most) * likeness / 100) }

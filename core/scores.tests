@@ -1,3 +1,4 @@
+import ./dictionary { Dictionary }
 import ./sounds { Sounds }
 
 fn english_score(a: Str, b: Str) -> Int {
@@ -6,8 +7,8 @@ fn english_score(a: Str, b: Str) -> Int {
     key => dictionary.entries.syllable(dictionary.entries.find(key) else panic("listed"), 0)
   ) else panic("two words")
 
-  expect score(x, y, dictionary) == score(y, x, dictionary)
-  score(x, y, dictionary)
+  expect dictionary.scorer.score(x, y, 0) == dictionary.scorer.score(y, x, 0)
+  dictionary.scorer.score(x, y, 0)
 }
 
 test english_score {

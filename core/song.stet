@@ -8,6 +8,7 @@ import ./lyric { Indexes, Line, Lyric, Verse }
 import ./painting { Link, Paint, Span, paint_words, spans_of }
 import ./rules { Options }
 import ./scheme
+import ./slots { Slots }
 import ./track { Track }
 import ./words { Range, Word }
 
@@ -46,7 +47,9 @@ pub fn Rhyme.is_perfect(self) -> Bool { @score == 100 * @syllables }
 
 pub fn analyze(text: Str, dictionary: Dictionary, options: Options) -> Song {
   var lyric = Lyric.parse(text, dictionary.entries)
-  choices = choose_pronunciations(lyric, dictionary, options)
+  var slots = Slots.new(lyric, dictionary.entries)
+  choose_pronunciations(edit slots, edit lyric, dictionary, options)
+  choices: List<Size> = lyric.words.all.map(word => word.pronunciation else 0)
   track = Track.new(lyric, choices, dictionary.entries)
   grid = Grid.new(track.beats.map(beat => beat.syllable), dictionary)
   found = find_chains(track, grid, options)
@@ -62,10 +65,6 @@ pub fn analyze(text: Str, dictionary: Dictionary, options: Options) -> Song {
   }
 
   for at, edit line in lyric.lines { line.letter = letters[at] }
-  for at, edit word in lyric.words.all {
-    word.pronunciation = word.pronunciation.map(_ => choices[at])
-  }
-
   Lyric { words, lines, verses } = take lyric
   var unknown_words = List<UnknownWord>()
   for (word, ranges) in take words.unknown.into_list() {

@@ -113,8 +113,11 @@ internal fn Sounds.likeness(self, a: Phone, b: Phone) -> Percent { @traits[a].li
 internal fn Sounds.ending_likeness(self, a: [Phone], b: [Phone]) -> Percent {
   if a == b { return 100 }
 
+  var short = [0; 8], long = List<Int>()
+  if b.size >= short.size { long.grow_to(b.size + 1, 0) }
+
   // best[k] is the most that b[..k] and the part of a that's been read can earn.
-  var best = List.filled(b.size + 1, 0)
+  edit best = if b.size < short.size { short[..b.size + 1] } else { long[..] }
   for k, y in b { best[k + 1] = best[k] + @traits[y].if_dropped }
   for x in a {
     traits = @traits[x]

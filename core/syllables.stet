@@ -13,6 +13,9 @@ internal type Syllable = u32
 internal const stress_bits: Syllable = 3
 internal const ending_shift = 6
 
+// Stands where there's no syllable. It has a stress that no syllable has.
+internal const silence: Syllable = 3
+
 // A table's first 15 vowels have numbers of their own. The others share this one.
 internal const rare_vowel = 15
 
@@ -24,6 +27,11 @@ internal fn stress_of(syllable: Syllable) -> Int { Int(syllable & stress_bits) }
 internal fn is_stressed(syllable: Syllable) -> Bool { (syllable & stress_bits) != 0 }
 
 internal fn unstressed(syllable: Syllable) -> Syllable { syllable & ~stress_bits }
+
+// Doesn't branch, since `is_sung` is seldom predictable.
+internal fn or_silence(is_sung: Bool, syllable: Syllable) -> Syllable {
+  silence ^ ((syllable ^ silence) & (u32(0) -% u32(is_sung)))
+}
 
 internal fn ending_of(syllable: Syllable) -> Size { Int(syllable >> ending_shift) }
 

@@ -1,0 +1,92 @@
+// Scores the last two syllables of a word against those of 64 others at once, to find the few that
+// it may rhyme with.
+
+import masks
+import ./rules { Options }
+import ./scores { Class, Points, Row, Scorer, ending_class, nucleus_class }
+import ./syllables { Syllable, silence }
+
+// Syllables are scored in blocks of this many, and each block's result is the bits of one u64.
+internal const block_size = 64
+
+// The classes of some syllables, and then of a block of silence.
+internal data Classes { nuclei: List<Class>, endings: List<Class> }
+
+internal simd fn Classes.new(syllables: [Syllable]) -> Classes {
+  var nuclei = List.filled(syllables.size + block_size, nucleus_class(silence))
+  var endings = List.filled(syllables.size + block_size, ending_class(silence))
+  for at, syllable in syllables {
+    nuclei[at] = nucleus_class(syllable)
+    endings[at] = ending_class(syllable)
+  }
+
+  Classes { nuclei, endings }
+}
+
+// Returns a row's points against each of a block of classes.
+internal inline fn spread(row: Row, classes: [Class], start: Size) -> Row {
+  block = classes[start..start + block_size]
+  var points: Row = [0; block_size]
+  for k in 0..block_size { points[k] = row[block[k]] }
+  points
+}
+
+// Scores the syllable at `own` against a block of the others.
+inline fn Classes.scores(self, own: Size, start: Size, scorer: Scorer) -> [i8; block_size] {
+  a = spread(scorer.nuclei[@nuclei[own]], @nuclei, start)
+  b = spread(scorer.endings[@endings[own]], @endings, start)
+  var sums = [i8(0); block_size]
+  for k in 0..block_size { sums[k] = a[k] +% b[k] }
+  sums
+}
+
+// `last` is silence for a word that can't end a rhyme, and `before` if nothing leads into its last.
+internal data Tails { last: Classes, before: Classes }
+
+internal fn Tails.new(last: [Syllable], before: [Syllable]) -> Tails {
+  Tails { last: Classes.new(last), before: Classes.new(before) }
+}
+
+// What the last pair of syllables has to score, if a rhyme has more than that pair and if it
+// hasn't.
+internal data Minimums { pair: i8, last: i8, alone: i8 }
+
+internal fn Minimums.new(options: Options, last: Int) -> Minimums {
+  // No pair scores 101.
+  alone = max(last, min(options.min_total_score, 101))
+  Minimums { pair: i8(options.min_pair_score), last: i8(last), alone: i8(alone) }
+}
+
+// A bit for each word that may rhyme by its last syllable alone, or by more than that.
+internal data Hopes { alone: u64, longer: u64 }
+
+// Compares the word at `own` with those from `start` up to `end`, or the first 64 of them.
+internal inline fn Tails.hopes(
+  self,
+  own: Size,
+  start: Size,
+  end: Size,
+  ends_line: Bool,
+  minimums: Minimums,
+  scorer: Scorer,
+) -> Hopes {
+  last = @last.scores(own, start, scorer)
+  before = @before.scores(own, start, scorer)
+  others = @last.nuclei[start..start + block_size]
+
+  // A rhyme starts on two stresses, or perhaps on one if it ends a line.
+  own_stress = u64(0) -% u64((@last.nuclei[own] & 3) != 0)
+  stresses = masks.bitmask_x64(k => (others[k] & 3) != 0)
+  may_open = (own_stress & stresses) | ((u64(0) -% u64(ends_line)) & (own_stress | stresses))
+  in_range = bits_below(end - start)
+  Hopes {
+    alone: masks.bitmask_x64(k => last[k] >= minimums.alone) & may_open & in_range,
+    longer: masks.bitmask_x64(k => (last[k] >= minimums.last) & (before[k] >= minimums.pair))
+      & in_range,
+  }
+}
+
+// Returns the bits whose positions are below `count`, which may be any number.
+internal inline fn bits_below(count: Int) -> u64 {
+  ((u64(1) << count.clamp(0, 63)) - 1) | (u64(0) -% u64(count > 63))
+}
