@@ -103,20 +103,18 @@ inline fn Ways.best_support(
     }
   }
 
-  if not ends_line or @is_silent(own) { return best }
+  if not (ends_line and @tails.can_close(own)) { return best }
 
   end_line = min(slots.line_ends.size, line + options.line_reach + 1)
   for slot in slots.line_ends[max(0, line - options.line_reach)..end_line] {
     for other in Int(@firsts[slot])..Int(@firsts[slot + 1]) {
-      if @is_silent(other) { continue }
+      if not @tails.can_close(other) { continue }
       best = max(best, support_of(@all[own], @all[other], slots.all, dictionary, options))
     }
   }
 
   best
 }
-
-fn Ways.is_silent(self, way: Size) -> Bool { @tails.last.nuclei[way] == nucleus_class(silence) }
 
 // Says how good a reason the shortest rhyme between the ends of two words is, or returns 0 if there
 // isn't one. An end rhyme always wins, then the higher mean score, and then the nearer word. The

@@ -138,6 +138,14 @@ internal fn Entries.syllable(self, at: Pronunciation, index: Int) -> Syllable {
   @records.load_le32(4 * (Int(at) + 1 + index))
 }
 
+// Returns four syllables, of which those past the pronunciation's last mean nothing.
+internal inline fn Entries.first_syllables(self, at: Pronunciation) -> [Syllable; 4] {
+  bytes = @records[4 * Int(at) + 4..4 * Int(at) + 20]
+  var four = [u32(0); 4]
+  for k in 0..4 { four[k] = bytes.load_le32(4 * k) }
+  four
+}
+
 // Returns the same word's next pronunciation.
 internal fn Entries.next(self, at: Pronunciation) -> Pronunciation? {
   header = @header(at)

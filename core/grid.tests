@@ -1,38 +1,75 @@
 import random
+import ./dictionary { Dictionary }
+import ./lyric { Lyric }
+import ./slots { Slots }
 import ./sounds { Sounds }
+import ./syllables { ending_of, rare_ending }
 
-// Makes one word of random syllables, and returns a dictionary that has it as "word".
-fn random_word(size: Size, seed: u64) -> Dictionary {
-  var rng = random.new(seed), list = "word HH"
+// Makes a line of different words, each of one random syllable with up to `most` consonants.
+fn random_track(size: Size, most: Int) -> (Track, Scorer) {
+  var rng = random.new(u64(size)), list = "", text = ""
   vowels = "AA AO AH IH IY EH UW AY".words().list()
-  consonants = "M N T D S Z K R".words().list()
-  for _ in 0..size {
-    list.add(" {vowels[rng.below(vowels.size)]}{rng.below(3)}")
-    for _ in 0..rng.below(3) { list.add(" {consonants[rng.below(consonants.size)]}") }
+  consonants = "M N T D S Z K".words().list()
+  for word in 0..size {
+    list.add("\nw{word} {vowels[rng.below(vowels.size)]}{rng.below(3)}")
+    for _ in 0..rng.below(most + 1) { list.add(" {consonants[rng.below(consonants.size)]}") }
+    text.add("w{word} ")
   }
 
-  Dictionary.parse(list, Sounds.english())
+  dictionary = Dictionary.parse(list, Sounds.english())
+  slots = Slots.new(Lyric.parse(text, dictionary.entries), dictionary.entries)
+  (Track.new(slots.all, dictionary.entries), dictionary.scorer)
+}
+
+// Returns the pairs of beats that the grid says end a run of this size.
+fn found_runs(track: Track, scorer: Scorer, minimum: Int, size: Int) -> List<(Int, Int)> {
+  var found = List<(Int, Int)>()
+  Grid.new(track, Options { word_reach: 0, long_chain: size })
+    .find_runs(scorer, i8(minimum), runs => {
+      for run in runs { found.push((track.last_beats[run.slot], run.beat)) }
+    })
+
+  found.sorted()
+}
+
+fn plain_runs(track: Track, scorer: Scorer, minimum: Int, size: Int) -> List<(Int, Int)> {
+  var found = List<(Int, Int)>()
+  for later in track.last_beats {
+    for earlier in lead_in..Int(later) {
+      var back = 0
+      while back < size
+          and scorer.score(track.beats[earlier - back], track.beats[later - back], minimum)
+            >= minimum {
+        back += 1
+      }
+
+      if back == size { found.push((later, earlier)) }
+    }
+  }
+
+  found
 }
 
 // A pair's bit is set at its own score and clear at one more, so trying every minimum shows that
 // the vector code has each score exactly.
 test "every pair gets its plain score, at the edges of blocks too" {
-  size = each(0, 1, 63, 64, 65, 130)
-  dictionary = random_word(size, u64(size))
-  syllables = dictionary.entries.syllables(dictionary.entries.find("word") else panic("listed"))
-  grid = Grid.new(syllables, dictionary)
-  var blocks = List.filled(size.ceil_div(block_size), u64(0))
-  for later, b in syllables {
-    plain = syllables.map(a => Points(dictionary.scorer.score(a, b, 0)))
-    expect List.filled_by(size, earlier => grid.score(earlier, later)) == plain
-    for minimum in 1..=100 {
-      var expected = List.filled(blocks.size, u64(0))
-      for earlier, score in plain {
-        if score >= minimum { expected[earlier / 64] |= u64(1) << (earlier % 64) }
-      }
-
-      grid.mark_matches(later, Points(minimum), edit blocks)
-      expect blocks == expected
-    }
+  set_time_limit(120s)
+  (track, scorer) = random_track(each(0, 1, 61, 62, 63, 64, 65, 130), 2)
+  for minimum in 1..=100 {
+    expect found_runs(track, scorer, minimum, 1) == plain_runs(track, scorer, minimum, 1)
   }
+}
+
+test "runs are found across the edges of blocks and tiles" {
+  (track, scorer) = random_track(600, 2)
+  size = each(2, 3, 4)
+  expect found_runs(track, scorer, 50, size) == plain_runs(track, scorer, 50, size)
+}
+
+test "no pair with a rare ending is missed" {
+  (track, scorer) = random_track(200, 4)
+  minimum = each(30, 65, 80, 100)
+  expect track.beats.any(beat => ending_of(beat) >= rare_ending)
+  expect Set.of(found_runs(track, scorer, minimum, 1))
+    .has_all(Set.of(plain_runs(track, scorer, minimum, 1)))
 }

@@ -4,7 +4,6 @@
 // line and stops at the end of a word, and the two don't overlap. It's as long as it can be.
 
 import ./syllables { Syllable, is_stressed }
-import ./track { Beat }
 
 pub type Threshold = Int where 1 <= it <= 100
 pub type ChainLength = Int where it >= 1
@@ -23,33 +22,7 @@ pub data Options {
 }
 
 // A chain starts on a stress, though between line ends one side's is enough, as in "be" and
-// "eternity". A word doesn't rhyme with itself, but may carry a chain on: "hold me", "told me".
-internal fn can_open(a: Beat, b: Beat) -> Bool {
-  a.entry_id != b.entry_id
-    and has_opening_stress(a.syllable, b.syllable, a.ends_line and b.ends_line)
-}
-
+// "eternity". It also takes two different words, which is for the caller to check.
 internal fn has_opening_stress(a: Syllable, b: Syllable, ends_both_lines: Bool) -> Bool {
   Int(is_stressed(a)) + Int(is_stressed(b)) + Int(ends_both_lines) >= 2
-}
-
-// What decides whether a chain is heard.
-internal data Facts {
-  syllables: Size,
-  total: Size,
-  words_apart: Size,
-  lines_apart: Size,
-  ends_both_lines: Bool,
-  is_last_pair_perfect: Bool,
-}
-
-// Every nearby rhyme is reported, but of a word's distant rhymes only the best one is.
-internal type Hearing = unheard | nearby | distant
-
-internal fn hearing(chain: Facts, options: Options) -> Hearing {
-  if chain.syllables == 0 or chain.total < options.min_total_score { return :unheard }
-  if chain.words_apart <= options.word_reach { return :nearby }
-  if chain.ends_both_lines and chain.lines_apart <= options.line_reach { return :nearby }
-  if chain.ends_both_lines and chain.is_last_pair_perfect { return :distant }
-  if chain.syllables >= options.long_chain { :distant } else { :unheard }
 }

@@ -1,14 +1,11 @@
 // Gives each line of a verse its letter. Every verse starts again from A.
 
-import ./chains { chain_between }
-import ./grid { Grid }
 import ./lyric { Indexes, Lyric }
-import ./rules { Options }
+import ./runs { Follower, Stage }
 import ./syllables { Syllable, is_stressed, unstressed }
-import ./track { Track }
 
 // How a line ends. Lines with the same `sound` always share a letter.
-data LineEnd { entry_id: Size, sound: Sound, beat: Size? }
+data LineEnd { entry_id: Size, sound: Sound, slot: Size? }
 
 // The vowels and endings of the last word from its last stress on, or the word if it has no vowel.
 type Sound = tail(List<Syllable>) | hum(Size)
@@ -18,14 +15,8 @@ type Sound = tail(List<Syllable>) | hum(Size)
 // A line takes the letter of the first that ends in the same sound. Failing that, it takes the
 // letter of its best rhyme within reach. But two sounds that each make a rhyme of their own are
 // kept apart, so that "time, line, rhyme, mine" is ABAB.
-internal fn letters_of(
-  verse: Indexes,
-  lyric: Lyric,
-  track: Track,
-  grid: Grid,
-  options: Options,
-) -> List<Size?> {
-  ends = List.filled_by(verse.end - verse.start, at => line_end(verse.start + at, lyric, track))
+internal fn letters_of(verse: Indexes, lyric: Lyric, stage: Stage) -> List<Size?> {
+  ends = List.filled_by(verse.end - verse.start, at => line_end(verse.start + at, lyric, stage))
   var words_with = Map<Sound, Set<Size>>()
   for slot in ends {
     if slot is some(end) { words_with.get_or_insert(end.sound, Set()).add(end.entry_id) }
@@ -41,9 +32,9 @@ internal fn letters_of(
 
     var letter = letter_of.get(end.sound).map(known => known), best = 0
     if letter is none {
-      for other in max(0, at - options.line_reach)..at {
+      for other in max(0, at - stage.options.line_reach)..at {
         if has_own_rhyme[at] and has_own_rhyme[other] { continue }
-        total = rhyme_total(ends[other]?.beat, end.beat, track, grid, options) else continue
+        total = rhyme_total(ends[other]?.slot, end.slot, stage) else continue
         if total >= best { (letter, best) = (letters[other], total) }
       }
     }
@@ -76,23 +67,29 @@ internal fn spell(letters: [Size?], verse: Indexes, lyric: Lyric) -> Text {
   scheme
 }
 
-fn line_end(line: Size, lyric: Lyric, track: Track) -> LineEnd? {
+fn line_end(line: Size, lyric: Lyric, stage: Stage) -> LineEnd? {
   word = lyric.lines[lyric.original(line)].words.end - 1
   entry_id = try lyric.entry(word)
-  own = track.beats_of(word)
-  if own.start == own.end {
-    return LineEnd { entry_id, sound: :hum(entry_id), beat: none }
+  slot = stage.slots.partition_point(other => other.word < word)
+  if not stage.track.tails.can_close(slot) {
+    return LineEnd { entry_id, sound: :hum(entry_id), slot: none }
   }
 
-  syllables = track.beats[own.start..own.end].map(beat => beat.syllable)
-  stressed = syllables.find_last_where(is_stressed) else 0
-  tail = syllables[stressed..].map(unstressed)
-  LineEnd { entry_id, sound: :tail(tail), beat: own.end - 1 }
+  last = Int(stage.track.last_beats[slot])
+  var first = last
+  while not is_stressed(stage.track.beats[first])
+      and stage.track.owners[first - 1] == slot
+      and stage.track.beats[first - 1] != syllables.silence {
+    first -= 1
+  }
+
+  LineEnd { entry_id, sound: :tail(stage.track.beats[first..last + 1].map(unstressed)), slot }
 }
 
-// A repeated line's beats are its original's, so either beat may be the earlier one.
-fn rhyme_total(a: Size?, b: Size?, track: Track, grid: Grid, options: Options) -> Size? {
+// A repeated line's slots are its original's, so either slot may be the earlier one.
+fn rhyme_total(a: Size?, b: Size?, stage: Stage) -> Size? {
   (x, y) = (try a, try b)
-  chain = chain_between(min(x, y), max(x, y), track, grid, options)
-  if chain.syllables > 0 and chain.total >= options.min_total_score { chain.total } else { none }
+  var follower = Follower.new()
+  chain = follower.follow(min(x, y), max(x, y), stage)
+  if chain.syllables > 0 { chain.total } else { none }
 }

@@ -70,15 +70,12 @@ internal inline fn Scorer.score(self, a: Syllable, b: Syllable, minimum: Int) ->
 
 fn Scorer.rare_score(self, a: Syllable, b: Syllable) -> Int {
   hint.no_inline()
-  Int(@nucleus_points(a, b)) + @ending_points(ending_of(a), ending_of(b))
-}
-
-internal fn Scorer.nucleus_points(self, a: Syllable, b: Syllable) -> Points {
   likeness = @sounds.likeness(@inventory.vowel_of(a), @inventory.vowel_of(b))
-  share(50, likeness) + stress_points(stress_of(a), stress_of(b))
+  nucleus_points = share(50, likeness) + stress_points(stress_of(a), stress_of(b))
+  Int(nucleus_points) + @ending_points(ending_of(a), ending_of(b))
 }
 
-internal fn Scorer.ending_points(self, a: Size, b: Size) -> Points {
+fn Scorer.ending_points(self, a: Size, b: Size) -> Points {
   share(
     35,
     @sounds.ending_likeness(@inventory.ending(a).consonants, @inventory.ending(b).consonants),

@@ -1,12 +1,12 @@
 // What a caller gets back, and the steps that make it.
 
-import ./chains { Chain, find_chains }
+import ./chains { find_chains }
 import ./choices { choose_pronunciations }
 import ./dictionary { Dictionary }
-import ./grid { Grid }
 import ./lyric { Indexes, Line, Lyric, Verse }
 import ./painting { Link, Paint, Span, paint_words, spans_of }
 import ./rules { Options }
+import ./runs { Chain, Stage }
 import ./scheme
 import ./slots { Slots }
 import ./track { Track }
@@ -49,16 +49,14 @@ pub fn analyze(text: Str, dictionary: Dictionary, options: Options) -> Song {
   var lyric = Lyric.parse(text, dictionary.entries)
   var slots = Slots.new(lyric, dictionary.entries)
   choose_pronunciations(edit slots, edit lyric, dictionary, options)
-  choices: List<Size> = lyric.words.all.map(word => word.pronunciation else 0)
-  track = Track.new(lyric, choices, dictionary.entries)
-  grid = Grid.new(track.beats.map(beat => beat.syllable), dictionary)
-  found = find_chains(track, grid, options)
-  letters =
-    lyric.verses.flat_map(verse => scheme.letters_of(verse.lines, lyric, track, grid, options))
-  links = found.map(chain => link_of(chain, track, lyric, letters, options))
+  track = Track.new(slots.all, dictionary.entries)
+  stage = Stage { slots: slots.all, track, scorer: dictionary.scorer, options }
+  found = find_chains(stage, slots.line_ends)
+  letters = lyric.verses.flat_map(verse => scheme.letters_of(verse.lines, lyric, stage))
+  links = found.map(chain => link_of(chain, stage, lyric, letters))
   paints = paint_words(lyric.words.all.size, links)
   spans = spans_of(lyric, paints)
-  rhymes = found.map(chain => rhyme_of(chain, track, lyric, paints))
+  rhymes = found.map(chain => rhyme_of(chain, stage, lyric, paints))
   for at in 0..lyric.verses.size {
     lines = lyric.verses[at].lines
     lyric.verses[at].scheme = scheme.spell(letters[lines.start..lines.end], lines, lyric)
@@ -75,14 +73,21 @@ pub fn analyze(text: Str, dictionary: Dictionary, options: Options) -> Song {
 }
 
 // A rhyme is firm if it's perfect or long, or its verse's scheme shows it.
-fn link_of(chain: Chain, track: Track, lyric: Lyric, letters: [Size?], options: Options) -> Link {
-  earlier = track.words_up_to(chain.earlier, chain.syllables)
-  later = track.words_up_to(chain.later, chain.syllables)
-  is_firm = chain.total == 100 * chain.syllables
-    or chain.syllables >= options.long_chain
-    or (chain.ends_both_lines(track) and share_a_letter(earlier.start, later.start, lyric, letters))
+fn link_of(chain: Chain, stage: Stage, lyric: Lyric, letters: [Size?]) -> Link {
+  earlier = side_of(chain, chain.earlier, stage)
+  later = side_of(chain, chain.later, stage)
+  is_firm = chain.total == 100 * Int(chain.syllables)
+    or chain.syllables >= stage.options.long_chain
+    or (stage.ends_both_lines(chain) and share_a_letter(earlier.start, later.start, lyric, letters))
 
   Link { earlier, later, score: chain.total, is_firm }
+}
+
+fn side_of(chain: Chain, last_slot: u32, stage: Stage) -> Indexes {
+  Indexes {
+    start: stage.slots[stage.first_slot(chain, last_slot)].word,
+    end: stage.slots[last_slot].word + 1,
+  }
 }
 
 fn share_a_letter(word: Size, other_word: Size, lyric: Lyric, letters: [Size?]) -> Bool {
@@ -90,13 +95,13 @@ fn share_a_letter(word: Size, other_word: Size, lyric: Lyric, letters: [Size?]) 
   letters[a] == letters[b] and lyric.verse_of(a) == lyric.verse_of(b)
 }
 
-fn rhyme_of(chain: Chain, track: Track, lyric: Lyric, paints: [Paint?]) -> Rhyme {
+fn rhyme_of(chain: Chain, stage: Stage, lyric: Lyric, paints: [Paint?]) -> Rhyme {
   Rhyme {
-    earlier: phrase_of(track.words_up_to(chain.earlier, chain.syllables), lyric, paints),
-    later: phrase_of(track.words_up_to(chain.later, chain.syllables), lyric, paints),
+    earlier: phrase_of(side_of(chain, chain.earlier, stage), lyric, paints),
+    later: phrase_of(side_of(chain, chain.later, stage), lyric, paints),
     syllables: chain.syllables,
     score: chain.total,
-    is_end_rhyme: chain.ends_both_lines(track),
+    is_end_rhyme: stage.ends_both_lines(chain),
   }
 }
 

@@ -31,6 +31,11 @@ internal inline fn spread(row: Row, classes: [Class], start: Size) -> Row {
   points
 }
 
+// Sets a bit for each pair whose two parts add up to `minimum`.
+internal inline fn mark_sums(a: Row, b: Row, minimum: i8) -> u64 {
+  masks.bitmask_x64(k => a[k] +% b[k] >= minimum)
+}
+
 // Scores the syllable at `own` against a block of the others.
 inline fn Classes.scores(self, own: Size, start: Size, scorer: Scorer) -> [i8; block_size] {
   a = spread(scorer.nuclei[@nuclei[own]], @nuclei, start)
@@ -45,6 +50,26 @@ internal data Tails { last: Classes, before: Classes }
 
 internal fn Tails.new(last: [Syllable], before: [Syllable]) -> Tails {
   Tails { last: Classes.new(last), before: Classes.new(before) }
+}
+
+internal fn Tails.can_close(self, word: Size) -> Bool {
+  @last.nuclei[word] != nucleus_class(silence)
+}
+
+// Returns the tails of just these words.
+internal fn Tails.select(self, words: [u32]) -> Tails {
+  Tails { last: @last.select(words), before: @before.select(words) }
+}
+
+fn Classes.select(self, indexes: [u32]) -> Classes {
+  var nuclei = List.filled(indexes.size + block_size, nucleus_class(silence))
+  var endings = List.filled(indexes.size + block_size, ending_class(silence))
+  for at, index in indexes {
+    nuclei[at] = @nuclei[index]
+    endings[at] = @endings[index]
+  }
+
+  Classes { nuclei, endings }
 }
 
 // What the last pair of syllables has to score, if a rhyme has more than that pair and if it

@@ -1,101 +1,58 @@
 // Lays out the syllables that are to be compared, in the order that they're sung.
 
-import ./entries { Entries, Entry }
-import ./lyric { Indexes, Lyric }
-import ./syllables { Syllable, unstressed }
+import ./entries { Entries }
+import ./slots { Slot }
+import ./syllables { Syllable, or_silence, silence, stress_bits }
+import ./tails { Tails }
 
-// A syllable as it's sung, so a weak word's has lost its stress.
-internal data Beat {
-  syllable: Syllable,
-  entry_id: Size,
-  // It's the last syllable of a word that isn't sung weakly, so a rhyme may end here.
-  can_close: Bool,
-  // It's the last syllable of its line's last word.
-  ends_line: Bool,
+// The track starts with this much silence, so that the three beats before any word can be read.
+internal const lead_in = 3
+
+// A beat is a syllable as it's sung, so a weak word's has lost its stress. A line break or a word
+// with no syllables is a beat of silence, which matches nothing, and so brings any chain to an end.
+internal data Track {
+  beats: List<Syllable>,
+  // Each beat's slot.
+  owners: List<u32>,
+  // Each slot's last syllable, or its silence if it has none.
+  last_beats: List<u32>,
+  // Each slot's last two beats. A word that's sung weakly can't end a rhyme.
+  tails: Tails,
 }
 
-// Where a beat is. `word` is an index into the lyric's words. The two counts leave out repeated
-// lines, so that a repeat doesn't move other lines apart.
-internal data Place {
-  word: Size,
-  words_before: Size,
-  lines_before: Size,
-  // The first beat of its stretch, which a line break or a word with no syllables brings to an end.
-  stretch_start: Size,
-}
+internal simd fn Track.new(slots: [Slot], entries: Entries) -> Track {
+  var size = lead_in
+  for slot in slots {
+    count = entries.syllable_count(slot.way)
+    size += count + Int((count == 0) | slot.ends_line)
+  }
 
-// `places` has an item for each beat.
-internal data Track { beats: List<Beat> = [], places: List<Place> = [] }
-
-// Repeated lines are left out, and so can't rhyme with anything. `choices` says which pronunciation
-// each of the lyric's words has.
-internal fn Track.new(lyric: Lyric, choices: [Size], entries: Entries) -> Track {
-  claim result.places.size == result.beats.size
-  claim every place in result.places { may_rhyme(lyric, place.word) }
-
-  var track = Track {}, words_before: Size = 0, lines_before: Size = 0
-  for line in lyric.lines {
-    if line.repeat_of is not none { continue }
-
-    var stretch_start: Size = track.beats.size
-    for word in line.words.start..line.words.end {
-      if lyric.entry(word) is some(entry) {
-        add_beats(edit track.beats, entries, entry, choices[word], word == line.words.end - 1)
-      }
-
-      if track.places.size == track.beats.size { stretch_start = track.beats.size }
-      track.places.grow_to(track.beats.size, Place {
-        word,
-        words_before,
-        lines_before,
-        stretch_start,
-      })
-
-      words_before += 1
+  // Four beats are written for each word, and the next word overwrites those that it didn't have.
+  var beats = List.filled(size + 4, silence), owners = List.filled(size + 4, u32(0))
+  var last_beats = List.filled(slots.size, u32(0)), last = List.filled(slots.size, silence)
+  var at: Size = lead_in
+  for index, slot in slots {
+    count = entries.syllable_count(slot.way)
+    is_weak = entries.is_weak(slot.way) & (not slot.ends_line)
+    kept_bits = ~(stress_bits * u32(is_weak))
+    first_four = entries.first_syllables(slot.way)
+    edit four_beats = beats[at..at + 4]
+    edit four_owners = owners[at..at + 4]
+    for k in 0..4 { four_beats[k] = first_four[k] & kept_bits }
+    for k in 0..4 { four_owners[k] = u32(index) }
+    for k in 4..count {
+      beats[at + k] = entries.syllable(slot.way, k) & kept_bits
+      owners[at + k] = u32(index)
     }
 
-    lines_before += 1
+    beats[at + count] = silence
+    last_beats[index] = u32(at + max(count, 1) - 1)
+    last[index] = or_silence((count > 0) & (not is_weak), entries.syllable(slot.way, count - 1))
+    at += count + Int((count == 0) | slot.ends_line)
   }
 
-  track
-}
-
-// The word is in the pronunciation list, and in a line that isn't a repeat.
-spec fn may_rhyme(lyric: Lyric, word: Int) -> Bool {
-  0 <= word < lyric.words.all.size and lyric.entry(word) is not none and any line in lyric.lines {
-    line.repeat_of is none and line.words.start <= word < line.words.end
-  }
-}
-
-// Returns the words that hold the `count` beats which end with `last`.
-internal fn Track.words_up_to(self, last: Size, count: Size) -> Indexes {
-  Indexes { start: @places[last + 1 - count].word, end: @places[last].word + 1 }
-}
-
-internal fn Track.beats_of(self, word: Size) -> Indexes {
-  Indexes {
-    start: @places.partition_point(place => place.word < word),
-    end: @places.partition_point(place => place.word <= word),
-  }
-}
-
-// Adds the beats of one pronunciation of a word.
-internal fn add_beats(
-  edit beats: List<Beat>,
-  entries: Entries,
-  entry: Entry,
-  choice: Size,
-  is_last_word: Bool,
-) {
-  is_weak = entries.is_weak(entry) and not is_last_word
-  syllables = entries.syllables(entries.pronunciations(entry)[choice])
-  for at, syllable in syllables {
-    ends_word = at == syllables.size - 1
-    beats.push(Beat {
-      syllable: if is_weak { unstressed(syllable) } else { syllable },
-      entry_id: entry,
-      can_close: ends_word and not is_weak,
-      ends_line: ends_word and is_last_word,
-    })
-  }
+  beats.truncate(size)
+  owners.truncate(size)
+  tails = Tails.new(last, last_beats.map(beat => beats[beat - 1]))
+  Track { beats, owners, last_beats, tails }
 }

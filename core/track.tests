@@ -1,30 +1,44 @@
 import ./dictionary { Dictionary }
+import ./lyric { Lyric }
+import ./slots { Slots }
 import ./sounds { Sounds }
-import ./syllables
+import ./syllables { stress_of }
 
-fn track_of(text: Str) -> Track {
-  list = "me M IY1\nwater W AO1 T ER0\nsea S IY1\nhmm HH M"
-  dictionary = Dictionary.parse(list, Sounds.english())
-  lyric = Lyric.parse(text, dictionary.entries)
-  Track.new(lyric, List.filled(lyric.words.all.size, Size(0)), dictionary.entries)
+fn laid_out(text: Str) -> (Slots, Track) {
+  list = "me M IY1\nwater W AO1 T ER0\nsea S IY1\nhmm HH M\nlong AA1 AA0 AA2 AA0 AA2 AA0"
+  entries = Dictionary.parse(list, Sounds.english()).entries
+  slots = Slots.new(Lyric.parse(text, entries), entries)
+  (slots, Track.new(slots.all, entries))
+}
+
+// Shows each beat's stress, or a dot for silence.
+fn beats_in(text: Str) -> Text {
+  laid_out(text).1.beats[lead_in..]
+    .map(beat => if beat == silence { "." } else { "{stress_of(beat)}" })
+    .join("")
 }
 
 test "a weak word has no stress and ends no rhyme, unless it ends its line" {
-  beats = track_of("me water me").beats
-  expect beats.map(beat => syllables.stress_of(beat.syllable)) == [0, 1, 0, 1]
-  expect beats.map(beat => beat.can_close) == [false, false, true, true]
-  expect beats.map(beat => beat.ends_line) == [false, false, false, true]
+  (slots, track) = laid_out("me water me")
+  expect beats_in("me water me") == "0101."
+  expect track.last_beats.map(beat => Int(beat) - lead_in) == [0, 2, 3]
+  expect List.filled_by(3, slot => track.tails.can_close(slot)) == [false, true, true]
+  expect slots.all.map(slot => slot.ends_line) == [false, false, true]
 }
 
-test "a stretch ends at a line break, an unknown word or a word with no vowel" {
-  track = track_of("sea water\nsea zzz sea me hmm sea zzz")
-  expect track.places.map(place => Int(place.stretch_start)) == [0, 0, 0, 3, 4, 4, 6]
-  expect track.beats.count(beat => beat.ends_line) == 1
+test "there's silence at a line break, an unknown word or a word with no vowel" {
+  text = "sea water\nsea zzz sea me hmm sea zzz"
+  expect beats_in(text) == "110.1.10.1."
+  (slots, track) = laid_out(text)
+  expect slots.line_ends.map(slot => track.tails.can_close(slot)) == [true, false]
 }
+
+expect beats_in("long sea\nlong") == "1020201.102020."
 
 test "a repeated line has no beats, and takes up no room" {
-  places = track_of("sea me\nSea, me!\nzzz sea").places
-  expect places.map(place => Int(place.word)) == [0, 1, 5]
-  expect places.map(place => Int(place.words_before)) == [0, 1, 3]
-  expect places.map(place => Int(place.lines_before)) == [0, 0, 1]
+  text = "sea me\nSea, me!\nzzz sea"
+  slots = laid_out(text).0
+  expect beats_in(text) == "11..1."
+  expect slots.all.map(slot => Int(slot.word)) == [0, 1, 4, 5]
+  expect slots.line_ends == [1, 3]
 }
