@@ -1,7 +1,7 @@
 // Cuts a text into verses, lines and words, and finds the lines and verses that are repeats.
 
 import unicode
-import ./entries { Entries, Entry }
+import ./entries { Entries }
 import ./originals { Originals, hash_of }
 import ./tokens { Batch }
 import ./words { Range, Words }
@@ -86,21 +86,8 @@ internal fn Lyric.parse(text: Str, entries: Entries) -> Lyric {
   Lyric { words, lines, verses }
 }
 
-// Returns none if the list doesn't have the word.
-internal fn Lyric.entry(self, word: Size) -> Entry? {
-  @words.all[word].pronunciation.map(_ => @words.ids[word])
-}
-
 // Returns the first line that has the same words as this one, which may be the line itself.
 internal fn Lyric.original(self, line: Size) -> Size { @lines[line].repeat_of else line }
-
-internal fn Lyric.line_of(self, word: Size) -> Size {
-  @lines.partition_point(line => line.words.end <= word)
-}
-
-internal fn Lyric.verse_of(self, line: Size) -> Size {
-  @verses.partition_point(verse => verse.lines.end <= line)
-}
 
 // Returns the text from the first of these words to the last.
 internal fn Lyric.range_of(self, words: Indexes) -> Range {

@@ -31,7 +31,7 @@ internal type Follower { runs: List<Run> }
 internal fn Follower.new() -> Follower { Follower { runs: [] } }
 
 // Returns the chain that ends with these slots, which has no syllables if it isn't a rhyme. Neither
-// slot may be sung weakly.
+// word may be sung weakly.
 internal inline fn Follower.follow(edit self, earlier: Size, later: Size, stage: Stage) -> Chain {
   track = stage.track
   last = Int(track.last_beats[later])

@@ -1,95 +1,144 @@
 // Gives each line of a verse its letter. Every verse starts again from A.
 
-import ./lyric { Indexes, Lyric }
+import ./lyric { Line, Lyric }
+import ./originals { Originals, mixed }
 import ./runs { Follower, Stage }
-import ./syllables { Syllable, is_stressed, unstressed }
+import ./syllables { Syllable, is_stressed, silence, unstressed }
 
-// How a line ends. Lines with the same `sound` always share a letter.
-data LineEnd { entry_id: Size, sound: Sound, slot: Size? }
+// How a line ends. Its `sound` is the first line that ends in the same one, and such lines always
+// share a letter. `entry` is 0 if the last word is unknown.
+data LineEnd { slot: u32, entry: u32, sound: u32 }
 
-// The vowels and endings of the last word from its last stress on, or the word if it has no vowel.
-type Sound = tail(List<Syllable>) | hum(Size)
+// What's known of a sound in the verse that's being lettered. It has its own rhyme if two different
+// words end in it.
+data Sound { entry: u32 = 0, has_own_rhyme: Bool = false, letter: Size? = none }
 
-// Returns a number for each line's letter, where 0 is A, or none if its last word is unknown.
-//
-// A line takes the letter of the first that ends in the same sound. Failing that, it takes the
-// letter of its best rhyme within reach. But two sounds that each make a rhyme of their own are
-// kept apart, so that "time, line, rhyme, mine" is ABAB.
-internal fn letters_of(verse: Indexes, lyric: Lyric, stage: Stage) -> List<Size?> {
-  ends = List.filled_by(verse.end - verse.start, at => line_end(verse.start + at, lyric, stage))
-  var words_with = Map<Sound, Set<Size>>()
-  for slot in ends {
-    if slot is some(end) { words_with.get_or_insert(end.sound, Set()).add(end.entry_id) }
-  }
+// Fills in the lyric's letters and schemes. Returns a number for each slot, which is the same for
+// line ends that share a verse and a letter, and 0 for any other.
+internal fn add_schemes(edit lyric: Lyric, line_ends: [u32], stage: Stage) -> List<u32> {
+  ends = ends_of(lyric.lines, line_ends, stage)
+  var sounds = List.filled(ends.size, Sound {}), last_sung_in = List.filled(ends.size, -1)
+  var groups = List.filled(stage.slots.size, u32(0))
+  for index in 0..lyric.verses.size {
+    (start, end) = (lyric.verses[index].lines.start, lyric.verses[index].lines.end)
+    if lyric.verses[index].repeat_of is some(original) {
+      lyric.verses[index].scheme = copy lyric.verses[original].scheme
+      first = lyric.verses[original].lines.start
+      for at in 0..end - start {
+        lyric.lines[start + at].letter = lyric.lines[first + at].letter
+      }
 
-  has_own_rhyme = ends.map(slot => slot is some(end) and words_with[end.sound].size > 1)
-  var letters = List<Size?>(), letter_of = Map<Sound, Size>(), letter_count: Size = 0
-  for at, slot in ends {
-    end = slot else {
-      letters.push(none)
       continue
     }
 
-    var letter = letter_of.get(end.sound).map(known => known), best = 0
+    add_letters(edit lyric.lines[start..end], ends[start..end], edit sounds, stage)
+    edit scheme = lyric.verses[index].scheme
+    scheme.reserve(end - start)
+    for at in start..end {
+      line = lyric.lines[at]
+      spell(
+        edit scheme,
+        line.letter,
+        replace(edit last_sung_in[line.repeat_of else at], index) != index,
+      )
+      if line.repeat_of is none and line.letter is some(letter) {
+        groups[ends[at].slot] = u32(start + letter + 1)
+      }
+    }
+  }
+
+  groups
+}
+
+// A line takes the letter of the first that ends in the same sound. Failing that, it takes the
+// letter of its best rhyme within reach. But two sounds that each make a rhyme of their own are
+// kept apart, so that "time, line, rhyme, mine" is ABAB.
+fn add_letters(edit lines: [Line], ends: [LineEnd], edit sounds: [Sound], stage: Stage) {
+  for end in ends { sounds[end.sound] = Sound { entry: end.entry } }
+  for end in ends {
+    sounds[end.sound].has_own_rhyme |= end.entry != sounds[end.sound].entry
+  }
+
+  var letter_count: Size = 0, follower = Follower.new()
+  for at, end in ends {
+    if end.entry == 0 { continue }
+
+    sound = sounds[end.sound]
+    var letter = sound.letter, best = 1
     if letter is none {
       for other in max(0, at - stage.options.line_reach)..at {
-        if has_own_rhyme[at] and has_own_rhyme[other] { continue }
-        total = rhyme_total(ends[other]?.slot, end.slot, stage) else continue
-        if total >= best { (letter, best) = (letters[other], total) }
+        // A repeated line's slot is its original's, so either slot may be the earlier one.
+        (a, b) = (min(end.slot, ends[other].slot), max(end.slot, ends[other].slot))
+        total = follower.follow(a, b, stage).total
+        if total < best or (sound.has_own_rhyme and sounds[ends[other].sound].has_own_rhyme) {
+          continue
+        }
+
+        (letter, best) = (lines[other].letter, total)
       }
     }
 
     chosen = letter else letter_count
     letter_count = max(letter_count, chosen + 1)
-    letter_of[end.sound] = chosen
-    letters.push(chosen)
+    sounds[end.sound].letter = chosen
+    lines[at].letter = chosen
   }
-
-  letters
 }
 
-// Spells out a verse's letters, as in "ABAB". After Z come A1, B1 and so on. A line that has
-// already been sung in this verse is in lower case, and one whose last word is unknown is a
-// question mark.
-internal fn spell(letters: [Size?], verse: Indexes, lyric: Lyric) -> Text {
-  var scheme = "", seen = Set<Size>()
-  for at, slot in letters {
-    is_new = seen.add(lyric.original(verse.start + at))
-    letter = slot else {
-      scheme.add("?")
+// Adds a letter to a scheme such as "ABAB". After Z come A1, B1 and so on. A line that has already
+// been sung in this verse is in lower case, and one whose last word is unknown is a question mark.
+fn spell(edit scheme: Text, slot: Size?, is_new: Bool) {
+  letter = slot else return scheme.push('?')
+  scheme.push(u8(Int(if is_new { 'A' } else { 'a' }) + letter % 26))
+  if letter >= 26 { scheme.add_int(letter / 26) }
+}
+
+fn ends_of(lines: [Line], line_ends: [u32], stage: Stage) -> List<LineEnd> {
+  var ends = List<LineEnd>(), originals = Originals.new(line_ends.size), heard: Size = 0
+  ends.reserve(lines.size)
+  for at, line in lines {
+    if line.repeat_of is some(original) {
+      ends.push(ends[original])
       continue
     }
 
-    scheme.add("{Char(u8(Int(if is_new { 'A' } else { 'a' }) + letter % 26))}")
-    if letter >= 26 { scheme.add_int(letter / 26) }
+    slot = line_ends[heard]
+    heard += 1
+    entry = stage.slots[slot].entry
+    tail = tail_of(slot, stage)
+
+    // A word with no vowel only sounds like itself.
+    var hash = mixed(1, if tail.is_empty() { entry } else { 0 })
+    for syllable in tail { hash = mixed(hash, unstressed(syllable)) }
+    same = originals.find_or_add(at, hash, other => {
+      sound_alike(tail, tail_of(ends[other].slot, stage))
+        and (entry == ends[other].entry or not tail.is_empty())
+    })
+
+    ends.push(LineEnd { slot, entry, sound: u32(same else at) })
   }
 
-  scheme
+  ends
 }
 
-fn line_end(line: Size, lyric: Lyric, stage: Stage) -> LineEnd? {
-  word = lyric.lines[lyric.original(line)].words.end - 1
-  entry_id = try lyric.entry(word)
-  slot = stage.slots.partition_point(other => other.word < word)
-  if not stage.track.tails.can_close(slot) {
-    return LineEnd { entry_id, sound: :hum(entry_id), slot: none }
+// Returns a word's syllables from its last stress on, or all of them if it has none.
+fn tail_of(slot: u32, stage: Stage) -> [Syllable] {
+  (beats, owners) = (stage.track.beats[..], stage.track.owners[..])
+  end = Int(stage.track.last_beats[slot]) + 1
+  var start = end
+  while beats[start - 1] != silence and owners[start - 1] == slot {
+    start -= 1
+    if is_stressed(beats[start]) { break }
   }
 
-  last = Int(stage.track.last_beats[slot])
-  var first = last
-  while not is_stressed(stage.track.beats[first])
-      and stage.track.owners[first - 1] == slot
-      and stage.track.beats[first - 1] != syllables.silence {
-    first -= 1
-  }
-
-  LineEnd { entry_id, sound: :tail(stage.track.beats[first..last + 1].map(unstressed)), slot }
+  beats[start..end]
 }
 
-// A repeated line's slots are its original's, so either slot may be the earlier one.
-fn rhyme_total(a: Size?, b: Size?, stage: Stage) -> Size? {
-  (x, y) = (try a, try b)
-  var follower = Follower.new()
-  chain = follower.follow(min(x, y), max(x, y), stage)
-  if chain.syllables > 0 { chain.total } else { none }
+fn sound_alike(a: [Syllable], b: [Syllable]) -> Bool {
+  if a.size != b.size { return false }
+  for at, syllable in a {
+    if unstressed(syllable) != unstressed(b[at]) { return false }
+  }
+
+  true
 }

@@ -7,7 +7,7 @@ import ./lyric { Indexes, Line, Lyric, Verse }
 import ./painting { Link, Paint, Span, paint_words, spans_of }
 import ./rules { Options }
 import ./runs { Chain, Stage }
-import ./scheme
+import ./scheme { add_schemes }
 import ./slots { Slots }
 import ./track { Track }
 import ./words { Range, Word }
@@ -52,17 +52,11 @@ pub fn analyze(text: Str, dictionary: Dictionary, options: Options) -> Song {
   track = Track.new(slots.all, dictionary.entries)
   stage = Stage { slots: slots.all, track, scorer: dictionary.scorer, options }
   found = find_chains(stage, slots.line_ends)
-  letters = lyric.verses.flat_map(verse => scheme.letters_of(verse.lines, lyric, stage))
-  links = found.map(chain => link_of(chain, stage, lyric, letters))
+  groups = add_schemes(edit lyric, slots.line_ends, stage)
+  links = found.map(chain => link_of(chain, stage, groups))
   paints = paint_words(lyric.words.all.size, links)
   spans = spans_of(lyric, paints)
   rhymes = found.map(chain => rhyme_of(chain, stage, lyric, paints))
-  for at in 0..lyric.verses.size {
-    lines = lyric.verses[at].lines
-    lyric.verses[at].scheme = scheme.spell(letters[lines.start..lines.end], lines, lyric)
-  }
-
-  for at, edit line in lyric.lines { line.letter = letters[at] }
   Lyric { words, lines, verses } = take lyric
   var unknown_words = List<UnknownWord>()
   for (word, ranges) in take words.unknown.into_list() {
@@ -73,12 +67,12 @@ pub fn analyze(text: Str, dictionary: Dictionary, options: Options) -> Song {
 }
 
 // A rhyme is firm if it's perfect or long, or its verse's scheme shows it.
-fn link_of(chain: Chain, stage: Stage, lyric: Lyric, letters: [Size?]) -> Link {
+fn link_of(chain: Chain, stage: Stage, groups: [u32]) -> Link {
   earlier = side_of(chain, chain.earlier, stage)
   later = side_of(chain, chain.later, stage)
   is_firm = chain.total == 100 * Int(chain.syllables)
     or chain.syllables >= stage.options.long_chain
-    or (stage.ends_both_lines(chain) and share_a_letter(earlier.start, later.start, lyric, letters))
+    or (groups[chain.earlier] != 0 and groups[chain.earlier] == groups[chain.later])
 
   Link { earlier, later, score: chain.total, is_firm }
 }
@@ -88,11 +82,6 @@ fn side_of(chain: Chain, last_slot: u32, stage: Stage) -> Indexes {
     start: stage.slots[stage.first_slot(chain, last_slot)].word,
     end: stage.slots[last_slot].word + 1,
   }
-}
-
-fn share_a_letter(word: Size, other_word: Size, lyric: Lyric, letters: [Size?]) -> Bool {
-  (a, b) = (lyric.line_of(word), lyric.line_of(other_word))
-  letters[a] == letters[b] and lyric.verse_of(a) == lyric.verse_of(b)
 }
 
 fn rhyme_of(chain: Chain, stage: Stage, lyric: Lyric, paints: [Paint?]) -> Rhyme {
