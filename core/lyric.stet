@@ -86,9 +86,6 @@ internal fn Lyric.parse(text: Str, entries: Entries) -> Lyric {
   Lyric { words, lines, verses }
 }
 
-// Returns the first line that has the same words as this one, which may be the line itself.
-internal fn Lyric.original(self, line: Size) -> Size { @lines[line].repeat_of else line }
-
 // Returns the text from the first of these words to the last.
 internal fn Lyric.range_of(self, words: Indexes) -> Range {
   Range { start: @words.all[words.start].range.start, end: @words.all[words.end - 1].range.end }

@@ -4,10 +4,11 @@ import ./chains { find_chains }
 import ./choices { choose_pronunciations }
 import ./dictionary { Dictionary }
 import ./lyric { Indexes, Line, Lyric, Verse }
-import ./painting { Link, Paint, Span, paint_words, spans_of }
+import ./painting { Link, Paint, Side, Span, color_of, paint_words, spans_of }
 import ./rules { Options }
 import ./runs { Chain, Stage }
 import ./scheme { add_schemes }
+import ./scores { perfect }
 import ./slots { Slots }
 import ./track { Track }
 import ./words { Range, Word }
@@ -47,18 +48,20 @@ pub fn Rhyme.is_perfect(self) -> Bool { @score == 100 * @syllables }
 
 pub fn analyze(text: Str, dictionary: Dictionary, options: Options) -> Song {
   var lyric = Lyric.parse(text, dictionary.entries)
-  var slots = Slots.new(lyric, dictionary.entries)
-  choose_pronunciations(edit slots, edit lyric, dictionary, options)
-  track = Track.new(slots.all, dictionary.entries)
-  stage = Stage { slots: slots.all, track, scorer: dictionary.scorer, options }
-  found = find_chains(stage, slots.line_ends)
-  groups = add_schemes(edit lyric, slots.line_ends, stage)
-  links = found.map(chain => link_of(chain, stage, groups))
-  paints = paint_words(lyric.words.all.size, links)
+  links = find_links(edit lyric, dictionary, options)
+  paints = paint_words(lyric.words.all.size, links, lyric.lines)
   spans = spans_of(lyric, paints)
-  rhymes = found.map(chain => rhyme_of(chain, stage, lyric, paints))
+  rhymes = links.map(link => Rhyme {
+    earlier: phrase_of(link.earlier, lyric, paints),
+    later: phrase_of(link.later, lyric, paints),
+    syllables: link.syllables,
+    score: link.score,
+    is_end_rhyme: link.is_end_rhyme,
+  })
+
   Lyric { words, lines, verses } = take lyric
   var unknown_words = List<UnknownWord>()
+  unknown_words.reserve(words.unknown.size)
   for (word, ranges) in take words.unknown.into_list() {
     unknown_words.push(UnknownWord { word, ranges })
   }
@@ -66,35 +69,38 @@ pub fn analyze(text: Str, dictionary: Dictionary, options: Options) -> Song {
   Song { spans, verses, lines, words: words.all, rhymes, unknown_words }
 }
 
+// Also fills in the lyric's pronunciations, letters and schemes.
+fn find_links(edit lyric: Lyric, dictionary: Dictionary, options: Options) -> List<Link> {
+  var slots = Slots.new(lyric, dictionary.entries)
+  choose_pronunciations(edit slots, edit lyric, dictionary, options)
+  track = Track.new(slots.all, dictionary.entries)
+  stage = Stage { slots: slots.all, track, scorer: dictionary.scorer, options }
+  groups = add_schemes(edit lyric, slots.line_ends, stage)
+  find_chains(stage, slots.line_ends).map(chain => link_of(chain, stage, groups))
+}
+
 // A rhyme is firm if it's perfect or long, or its verse's scheme shows it.
-fn link_of(chain: Chain, stage: Stage, groups: [u32]) -> Link {
-  earlier = side_of(chain, chain.earlier, stage)
-  later = side_of(chain, chain.later, stage)
-  is_firm = chain.total == 100 * Int(chain.syllables)
-    or chain.syllables >= stage.options.long_chain
-    or (groups[chain.earlier] != 0 and groups[chain.earlier] == groups[chain.later])
-
-  Link { earlier, later, score: chain.total, is_firm }
-}
-
-fn side_of(chain: Chain, last_slot: u32, stage: Stage) -> Indexes {
-  Indexes {
-    start: stage.slots[stage.first_slot(chain, last_slot)].word,
-    end: stage.slots[last_slot].word + 1,
-  }
-}
-
-fn rhyme_of(chain: Chain, stage: Stage, lyric: Lyric, paints: [Paint?]) -> Rhyme {
-  Rhyme {
-    earlier: phrase_of(side_of(chain, chain.earlier, stage), lyric, paints),
-    later: phrase_of(side_of(chain, chain.later, stage), lyric, paints),
+inline fn link_of(chain: Chain, stage: Stage, groups: [u32]) -> Link {
+  is_in_scheme = (groups[chain.earlier] != 0) & (groups[chain.earlier] == groups[chain.later])
+  is_perfect = chain.total == perfect * Int(chain.syllables)
+  Link {
+    earlier: side_of(chain, chain.earlier, stage),
+    later: side_of(chain, chain.later, stage),
     syllables: chain.syllables,
     score: chain.total,
     is_end_rhyme: stage.ends_both_lines(chain),
+    is_firm: is_perfect | (chain.syllables >= stage.options.long_chain) | is_in_scheme,
   }
 }
 
-fn phrase_of(words: Indexes, lyric: Lyric, paints: [Paint?]) -> Phrase {
-  color = paints[words.end - 1]?.color else panic("a rhyme's last word is always painted")
-  Phrase { range: lyric.range_of(words), words, color }
+inline fn side_of(chain: Chain, last_slot: u32, stage: Stage) -> Side {
+  Side {
+    first: stage.slots[stage.first_slot(chain, last_slot)].word,
+    last: stage.slots[last_slot].word,
+  }
+}
+
+inline fn phrase_of(side: Side, lyric: Lyric, paints: [Paint]) -> Phrase {
+  words = Indexes { start: side.first, end: Int(side.last) + 1 }
+  Phrase { range: lyric.range_of(words), words, color: color_of(paints[side.last]) }
 }
