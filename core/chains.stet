@@ -151,8 +151,7 @@ inline fn Search.add_end_rhymes(
     while others != 0 {
       bit = 63 - others.leading_zeros()
       earlier = line_ends[block * block_size + bit]
-      if stage.scorer.score(stage.track.beats[stage.track.last_beats[earlier]], last, perfect)
-          == perfect {
+      if stage.scorer.score(stage.track.beats[stage.track.last_beats[earlier]], last) == perfect {
         chain = @follower.follow(earlier, later, stage)
         if chain.is_better_than(@distant) { @distant = chain }
         if chain.syllables > 0 { alone_bits = 0 }

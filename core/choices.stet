@@ -136,7 +136,7 @@ inline fn support_of(
   for count in 1..=min(size_a, size_b) {
     x = entries.syllable(a.pronunciation, size_a - count)
     y = entries.syllable(b.pronunciation, size_b - count)
-    score = dictionary.scorer.score(x, y, options.min_pair_score)
+    score = dictionary.scorer.score(x, y)
     if score < options.min_pair_score { return 0 }
 
     total += score

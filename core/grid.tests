@@ -38,8 +38,7 @@ fn plain_runs(track: Track, scorer: Scorer, minimum: Int, size: Int) -> List<(In
     for earlier in lead_in..Int(later) {
       var back = 0
       while back < size
-          and scorer.score(track.beats[earlier - back], track.beats[later - back], minimum)
-            >= minimum {
+          and scorer.score(track.beats[earlier - back], track.beats[later - back]) >= minimum {
         back += 1
       }
 

@@ -64,7 +64,7 @@ internal inline fn Follower.follow(edit self, earlier: Size, later: Size, stage:
 
 // Scores a beat against the one that's `gap` before it.
 inline fn Stage.score(self, beat: Int, gap: Int) -> Int {
-  @scorer.score(@track.beats[beat - gap], @track.beats[beat], @options.min_pair_score)
+  @scorer.score(@track.beats[beat - gap], @track.beats[beat])
 }
 
 // A word doesn't rhyme with itself, but may carry a chain on: "hold me", "told me".

@@ -2,7 +2,7 @@
 // endings and 15 for their stress.
 
 import hint
-import ./sounds { Percent, Sounds }
+import ./sounds { Percent, Phone, Sounds }
 import ./syllables {
   Inventory, Syllable, ending_of, ending_shift, rare_ending, rare_vowel, silence, stress_of,
 }
@@ -24,17 +24,56 @@ internal fn ending_class(syllable: Syllable) -> Class {
   Class(min(syllable >> ending_shift, rare_ending))
 }
 
+// One pair of syllables at a time is scored from a larger table, of this many endings. That's
+// nearly all that are ever sung, in a quarter of a megabyte.
+const tabled_endings = 512
+
+// `ending_pairs` is a square table, `side` wide, and has the endings of all syllables below
+// `tabled`.
 internal type Scorer {
   internal readonly sounds: Sounds,
   internal readonly inventory: Inventory,
-  internal readonly nuclei: [Row; 64] = [[-100; 64]; 64],
-  internal readonly endings: [Row; 64] = [[35; 64]; 64],
+  internal readonly nuclei: [Row; 64],
+  internal readonly endings: [Row; 64],
+  ending_pairs: List<Points>,
+  side: u16,
+  tabled: Syllable,
 }
 
 internal fn Scorer.new(take sounds: Sounds, take inventory: Inventory) -> Scorer {
-  var scorer = Scorer { sounds, inventory }
-  vowels = scorer.inventory.vowels.size
-  classes = 4 * (vowels + Int(vowels == rare_vowel))
+  // Past the common endings, a syllable may have a rare vowel, which `nuclei` can't score exactly.
+  has_rare_vowels = sounds.vowels().size > rare_vowel
+  side = min(inventory.ending_count(), if has_rare_vowels { rare_ending } else { tabled_endings })
+  var ending_pairs = List<Points>.filled(side * side, 35)
+  for a in 0..side {
+    if inventory.common_count <= a < rare_ending { continue }
+    for b in 0..a {
+      points = ending_points(a, b, sounds, inventory)
+      ending_pairs[a * side + b] = points
+      ending_pairs[b * side + a] = points
+    }
+  }
+
+  var endings: [Row; 64] = [[35; 64]; 64]
+  for a in 0..rare_ending {
+    endings[a][..rare_ending].copy_from(ending_pairs[a * side..a * side + rare_ending])
+  }
+
+  nuclei = nucleus_table(sounds, inventory.vowels)
+  Scorer {
+    sounds,
+    inventory,
+    nuclei,
+    endings,
+    ending_pairs,
+    side: u16(side),
+    tabled: u32(side << ending_shift),
+  }
+}
+
+fn nucleus_table(sounds: Sounds, vowels: [Phone]) -> [Row; 64] {
+  var table: [Row; 64] = [[-100; 64]; 64]
+  classes = 4 * (vowels.size + Int(vowels.size == rare_vowel))
   for a in 0..classes {
     for b in 0..classes {
       if a % 4 == silence or b % 4 == silence { continue }
@@ -42,44 +81,38 @@ internal fn Scorer.new(take sounds: Sounds, take inventory: Inventory) -> Scorer
       likeness: Percent = if max(a, b) / 4 == rare_vowel {
         100
       } else {
-        scorer.sounds.likeness(scorer.inventory.vowels[a / 4], scorer.inventory.vowels[b / 4])
+        sounds.likeness(vowels[a / 4], vowels[b / 4])
       }
 
-      scorer.nuclei[a][b] = share(50, likeness) + stress_points(a % 4, b % 4)
+      table[a][b] = share(50, likeness) + stress_points(a % 4, b % 4)
     }
   }
 
-  for a in 0..scorer.inventory.common_count {
-    for b in 0..a {
-      points = scorer.ending_points(a, b)
-      scorer.endings[a][b] = points
-      scorer.endings[b][a] = points
-    }
+  table
+}
+
+// Anything scores below 0 against silence.
+internal inline fn Scorer.score(self, a: Syllable, b: Syllable) -> Int {
+  if max(a, b) >= @tabled {
+    hint.cold_path()
+    return @untabled_score(a, b)
   }
 
-  scorer
+  Int(@nuclei[nucleus_class(a)][nucleus_class(b)])
+    + @ending_pairs[ending_of(a) * @side + ending_of(b)]
 }
 
-// Returns the score if it's at least `minimum`, and otherwise some number below that. Silence is
-// below any minimum.
-internal inline fn Scorer.score(self, a: Syllable, b: Syllable, minimum: Int) -> Int {
-  most =
-    Int(@nuclei[nucleus_class(a)][nucleus_class(b)]) + @endings[ending_class(a)][ending_class(b)]
-  if (most >= minimum) & (ending_of(max(a, b)) >= rare_ending) { @rare_score(a, b) } else { most }
-}
-
-fn Scorer.rare_score(self, a: Syllable, b: Syllable) -> Int {
+fn Scorer.untabled_score(self, a: Syllable, b: Syllable) -> Int {
   hint.no_inline()
+  if a == silence or b == silence { return -100 }
+
   likeness = @sounds.likeness(@inventory.vowel_of(a), @inventory.vowel_of(b))
   nucleus_points = share(50, likeness) + stress_points(stress_of(a), stress_of(b))
-  Int(nucleus_points) + @ending_points(ending_of(a), ending_of(b))
+  Int(nucleus_points) + ending_points(ending_of(a), ending_of(b), @sounds, @inventory)
 }
 
-fn Scorer.ending_points(self, a: Size, b: Size) -> Points {
-  share(
-    35,
-    @sounds.ending_likeness(@inventory.ending(a).consonants, @inventory.ending(b).consonants),
-  )
+fn ending_points(a: Size, b: Size, sounds: Sounds, inventory: Inventory) -> Points {
+  share(35, sounds.ending_likeness(inventory.ending(a).consonants, inventory.ending(b).consonants))
 }
 
 fn share(most: Points, likeness: Percent) -> Points { Points(Int(most) * likeness / 100) }

@@ -7,8 +7,8 @@ fn english_score(a: Str, b: Str) -> Int {
     key => dictionary.entries.syllable(dictionary.entries.find(key) else panic("listed"), 0)
   ) else panic("two words")
 
-  expect dictionary.scorer.score(x, y, 0) == dictionary.scorer.score(y, x, 0)
-  dictionary.scorer.score(x, y, 0)
+  expect dictionary.scorer.score(x, y) == dictionary.scorer.score(y, x)
+  dictionary.scorer.score(x, y)
 }
 
 test english_score {
@@ -26,4 +26,22 @@ test english_score {
   "K AE1 T", "B UW1 T"  => 50
   "K AE1 T", "M UW0 N"  => 5
   "B AE1 K", "M UW0 N"  => 0
+}
+
+test "an ending that the table has no room for is scored all the same" {
+  consonants = "B D F G K L M N P R S T Z".words().list()
+  var list = ""
+  for n in 0..1000 {
+    list.add("w{n} AE1 {consonants[n % 13]} {consonants[n / 13 % 13]} {consonants[n / 169]}\n")
+  }
+
+  dictionary = Dictionary.parse(list, Sounds.english())
+  (entries, scorer) = (dictionary.entries, dictionary.scorer)
+  all = List.filled_by(1000, n => entries.syllable(entries.find("w{n}") else panic("listed"), 0))
+  a = all[each(0, 100, 999)]
+  expect all.any(b => b >= scorer.tabled) and scorer.score(a, silence) < 0
+  for b in all {
+    (x, y) = (scorer.inventory.consonants_of(a), scorer.inventory.consonants_of(b))
+    expect scorer.score(a, b) == 65 + 35 * scorer.sounds.ending_likeness(x, y) / 100
+  }
 }

@@ -66,6 +66,8 @@ internal fn Inventory.pack(edit self, vowel: Phone, stress: Int, consonants: [Ph
   (number << ending_shift) | u32(vowel_number << 2) | u32(stress)
 }
 
+internal fn Inventory.ending_count(self) -> Size { @endings.size }
+
 internal fn Inventory.ending(self, number: Size) -> read Ending { @endings[number] }
 
 internal fn Inventory.vowel_of(self, syllable: Syllable) -> Phone {
