@@ -21,7 +21,7 @@ internal simd fn find_chains(stage: Stage, line_ends: [u32]) -> List<Chain> {
   long_chains = find_long_chains(stage, line_ends)
   line_tails = stage.track.tails.select(line_ends)
   var search = Search {}, line: Size = 0, next_long: Size = 0
-  search.chains.reserve(stage.slots.size / 2)
+  search.chains.reserve(stage.slots.words.size / 2)
   for later in hopeful_slots(stage, long_chains) {
     first = search.chains.size
     search.distant = Chain {}
@@ -30,7 +30,7 @@ internal simd fn find_chains(stage: Stage, line_ends: [u32]) -> List<Chain> {
       next_long += 1
     }
 
-    if stage.slots[later].ends_line {
+    if stage.slots.ends_line[later] {
       search.add_end_rhymes(line, line_ends, line_tails, stage)
       line += 1
     }
@@ -50,7 +50,7 @@ internal simd fn find_chains(stage: Stage, line_ends: [u32]) -> List<Chain> {
 fn find_long_chains(stage: Stage, line_ends: [u32]) -> List<Chain> {
   options = stage.options
   var best = List<Chain>()
-  var positions = List.filled(stage.slots.size, u32(0))
+  var positions = List.filled(stage.slots.words.size, u32(0))
   var follower = Follower.new()
   Grid.new(stage.track, options).find_runs(stage.scorer, i8(options.min_pair_score), runs => {
     for run in runs {
@@ -83,15 +83,19 @@ fn lines_apart(chain: Chain, line_ends: [u32]) -> Int {
 inline fn hopeful_slots(stage: Stage, long_chains: [Chain]) -> List<u32> {
   reach = stage.options.word_reach
   minimums = Minimums.new(stage.options, stage.options.min_pair_score)
-  var is_hopeful = List.filled_by(stage.slots.size, later => {
-    hopes =
-      stage.track.tails.hopes(later, max(0, later - reach), later, false, minimums, stage.scorer)
-    ((hopes.alone | hopes.longer) != 0) | stage.slots[later].ends_line | (reach > block_size)
-  })
+  tails = stage.track.tails
+  var is_hopeful = List.filled(stage.slots.words.size, true)
+  if reach <= block_size {
+    for later in reach..is_hopeful.size {
+      hopes = tails.hopes(tails.tail(later), later - reach, later, false, minimums, stage.scorer)
+      is_hopeful[later] = (hopes.alone | hopes.longer) != 0
+    }
+  }
 
+  for slot in stage.slots.line_ends { is_hopeful[slot] = true }
   for chain in long_chains { is_hopeful[chain.later] = true }
 
-  var slots = List.filled(stage.slots.size, u32(0)), count: Size = 0
+  var slots = List.filled(stage.slots.words.size, u32(0)), count: Size = 0
   for slot, is_wanted in is_hopeful {
     slots[count] = u32(slot)
     count += Int(is_wanted)
@@ -104,9 +108,16 @@ inline fn hopeful_slots(stage: Stage, long_chains: [Chain]) -> List<u32> {
 // Adds the rhymes that are within `word_reach`.
 inline fn Search.add_nearby_rhymes(edit self, later: Size, stage: Stage) {
   minimums = Minimums.new(stage.options, stage.options.min_pair_score)
-  ends_line = stage.slots[later].ends_line
+  ends_line = stage.slots.ends_line[later]
   for start in max(0, later - stage.options.word_reach)..later by block_size {
-    hopes = stage.track.tails.hopes(later, start, later, ends_line, minimums, stage.scorer)
+    hopes = stage.track.tails.hopes(
+      stage.track.tails.tail(later),
+      start,
+      later,
+      ends_line,
+      minimums,
+      stage.scorer,
+    )
     var others = hopes.alone | hopes.longer
     while others != 0 {
       chain = @follower.follow(start + masks.first_set_bit(others), later, stage)
@@ -132,7 +143,7 @@ inline fn Search.add_end_rhymes(
   far_end = min(end, max(0, line - stage.options.line_reach))
   nearby = Minimums.new(stage.options, stage.options.min_pair_score)
   for start in far_end..end by block_size {
-    hopes = tails.hopes(line, start, end, true, nearby, stage.scorer)
+    hopes = tails.hopes(tails.tail(line), start, end, true, nearby, stage.scorer)
     var others = hopes.alone | hopes.longer
     while others != 0 {
       chain = @follower.follow(line_ends[start + masks.first_set_bit(others)], later, stage)
@@ -146,7 +157,7 @@ inline fn Search.add_end_rhymes(
   last = stage.track.beats[stage.track.last_beats[later]]
   var alone_bits = u64.max_value()
   for block in reverse 0..far_end.ceil_div(block_size) {
-    hopes = tails.hopes(line, block * block_size, far_end, true, distant, stage.scorer)
+    hopes = tails.hopes(tails.tail(line), block * block_size, far_end, true, distant, stage.scorer)
     var others = (hopes.alone & alone_bits) | hopes.longer
     while others != 0 {
       bit = 63 - others.leading_zeros()

@@ -6,20 +6,17 @@
 
 import masks
 import ./dictionary { Dictionary }
-import ./entries { Pronunciation }
+import ./entries { Entries, Pronunciation, more_flag, syllable_count }
 import ./lyric { Lyric }
 import ./rules { Options, has_opening_stress }
-import ./scores { nucleus_class }
-import ./slots { Slot, Slots }
-import ./syllables { Syllable, or_silence, silence }
-import ./tails { Minimums, Tails, bits_below, block_size }
+import ./slots { Slots, Ways }
+import ./tails { Minimums, Tail, block_size }
+
+// The pronunciations that aren't their word's first, in order. `slots` says whose each one is.
+type Others { slots: List<u32>, ways: Ways }
 
 // One pronunciation of one slot's word.
-data Way { slot: u32, pronunciation: Pronunciation }
-
-// Every slot's ways, in order. `firsts` says where each slot's begin, and where the last one's end.
-// A way that has been ruled out has silence for its tail.
-type Ways { all: List<Way>, firsts: List<u32>, tails: Tails, undecided: List<u32> }
+data Way { slot: Size, pronunciation: Pronunciation, size: Size }
 
 // Settles each slot's pronunciation, and notes it on the lyric's word.
 internal simd fn choose_pronunciations(
@@ -28,89 +25,143 @@ internal simd fn choose_pronunciations(
   dictionary: Dictionary,
   options: Options,
 ) {
-  var ways = Ways.new(slots.all, dictionary), line: Size = 0
-  for at in ways.undecided {
-    while slots.line_ends[line] < at { line += 1 }
+  others = Others.new(slots, dictionary.entries)
+  minimums = Minimums.new(options, options.min_pair_score)
+  var first: Size = 0
+  while first < others.slots.size {
+    at = Int(others.slots[first])
+    var next = first + 1
+    while others.slots.get(next) == others.slots[first] { next += 1 }
 
-    (first, end) = (Int(ways.firsts[at]), Int(ways.firsts[at + 1]))
-    var chosen = first, best = 0
-    for way in first..end {
-      support = ways.best_support(way, line, slots, dictionary, options)
-      chosen += (way - chosen) * Int(support > best)
+    var choice: Size = 0, best = 0
+    for number in 0..next - first + 1 {
+      ways = if number == 0 { slots.ways } else { others.ways }
+      index = if number == 0 { at } else { first + number - 1 }
+      support = best_support(
+        way_in(ways, index, at),
+        ways.tails.tail(index),
+        slots,
+        others,
+        next,
+        minimums,
+        dictionary,
+        options,
+      )
+      choice += (number - choice) * Int(support > best)
       best = max(best, support)
     }
 
-    kept = ways.tails.last.nuclei[chosen]
-    for way in first..end { ways.tails.last.nuclei[way] = nucleus_class(silence) }
-    ways.tails.last.nuclei[chosen] = kept
-    slots.all[at].way = ways.all[chosen].pronunciation
-    lyric.words.all[slots.all[at].word].pronunciation = chosen - first
+    if choice > 0 {
+      slots.ways.set(at, others.ways, first + choice - 1)
+      lyric.words.all[slots.words[at]].pronunciation = choice
+    }
+
+    first = next
   }
 
   copy_to_repeats(edit lyric)
 }
 
-fn Ways.new(slots: [Slot], dictionary: Dictionary) -> Ways {
-  entries = dictionary.entries
-  var all = List<Way>(), last = List<Syllable>(), before = List<Syllable>()
-  var firsts = List.filled(slots.size + 1, u32(0)), undecided = List<u32>()
-  usual_size = slots.size + slots.size / 4
-  all.reserve(usual_size)
-  last.reserve(usual_size)
-  before.reserve(usual_size)
-  undecided.reserve(slots.size / 4)
-  for at, slot in slots {
-    var way = slot.entry
-    loop {
-      count = entries.syllable_count(way)
-      can_close = (count > 0) & (slot.ends_line | (not entries.is_weak(way)))
-      all.push(Way { slot: u32(at), pronunciation: way })
-      last.push(or_silence(can_close, entries.syllable(way, count - 1)))
-      before.push(or_silence(count > 1, entries.syllable(way, max(count, 1) - 2)))
-      next = entries.next(way) else break
-      if way == slot.entry { undecided.push(u32(at)) }
-      way = next
-    }
-
-    firsts[at + 1] = u32(all.size)
+inline fn Others.new(slots: Slots, entries: Entries) -> Others {
+  headers = slots.ways.headers[..]
+  var undecided = List.filled(headers.size, u32(0)), count: Size = 0
+  for slot, header in headers {
+    undecided[count] = u32(slot)
+    count += header & more_flag
   }
 
-  Ways { all, firsts, tails: Tails.new(last, before), undecided }
+  var owners = List<u32>(), pronunciations = List<Pronunciation>()
+  owners.reserve(count + 8)
+  pronunciations.reserve(count + 8)
+  for slot in undecided[..count] {
+    var way = slots.entries[slot]
+    while entries.next(way) is some(next) {
+      owners.push(slot)
+      pronunciations.push(next)
+      way = next
+    }
+  }
+
+  Others {
+    ways: Ways.new(pronunciations, owners.map(slot => slots.ends_line[slot]), entries),
+    slots: owners,
+  }
 }
 
-// Returns the best reason to choose a way, or 0 if there's none. `line` is the one that it's in.
-inline fn Ways.best_support(
-  self,
-  own: Size,
-  line: Size,
+inline fn way_in(ways: Ways, index: Size, slot: Size) -> Way {
+  Way { slot, pronunciation: ways.pronunciations[index], size: syllable_count(ways.headers[index]) }
+}
+
+// Returns the first and last slots that may be near enough to rhyme with this one.
+inline fn partners_of(at: Size, slots: Slots, options: Options) -> (Size, Size) {
+  (first, last) =
+    (max(0, at - options.word_reach), min(slots.words.size - 1, at + options.word_reach))
+  if not slots.ends_line[at] { return (first, last) }
+
+  ends = slots.line_ends[..]
+  line = ends.partition_point(end => end < at)
+  (
+    min(first, ends[max(0, line - options.line_reach)]),
+    max(last, ends[min(ends.size - 1, line + options.line_reach)]),
+  )
+}
+
+// Returns the best reason to choose a way, or 0 if there's none. The others from `next_other` on
+// are those of later words.
+inline fn best_support(
+  own: Way,
+  tail: Tail,
   slots: Slots,
+  others: Others,
+  next_other: Size,
+  minimums: Minimums,
   dictionary: Dictionary,
   options: Options,
 ) -> Int {
-  at = Int(@all[own].slot)
-  ends_line = slots.all[at].ends_line
-  minimums = Minimums.new(options, options.min_pair_score)
-  end = Int(@firsts[min(slots.all.size, at + options.word_reach + 1)])
-  var best = 0
-  for start in Int(@firsts[max(0, at - options.word_reach)])..end by block_size {
-    hopes = @tails.hopes(own, start, end, ends_line, minimums, dictionary.scorer)
-    itself = bits_below(Int(@firsts[at + 1]) - start) & ~bits_below(Int(@firsts[at]) - start)
-    var others = (hopes.alone | hopes.longer) & ~itself
-    while others != 0 {
-      other = @all[start + masks.first_set_bit(others)]
-      best = max(best, support_of(@all[own], other, slots.all, dictionary, options))
-      others = masks.clear_first_set_bit(others)
+  (first, last) = partners_of(own.slot, slots, options)
+  ends_line = slots.ends_line[own.slot]
+  var best = 0, start = first
+  while start <= last {
+    hopes = slots.ways.tails.hopes(tail, start, last + 1, ends_line, minimums, dictionary.scorer)
+    itself = u64(u64.wrap(own.slot - start) < 64) << ((own.slot - start) & 63)
+    var found = (hopes.alone | hopes.longer) & ~itself
+    while found != 0 {
+      slot = start + masks.first_set_bit(found)
+      best = max(best, support_of(own, way_in(slots.ways, slot, slot), slots, dictionary, options))
+      found = masks.clear_first_set_bit(found)
     }
+
+    start += block_size
   }
 
-  if not (ends_line and @tails.can_close(own)) { return best }
-
-  end_line = min(slots.line_ends.size, line + options.line_reach + 1)
-  for slot in slots.line_ends[max(0, line - options.line_reach)..end_line] {
-    for other in Int(@firsts[slot])..Int(@firsts[slot + 1]) {
-      if not @tails.can_close(other) { continue }
-      best = max(best, support_of(@all[own], @all[other], slots.all, dictionary, options))
+  start = next_other
+  while others.slots.get(start) is some(nearest) and nearest <= last {
+    hopes = others.ways.tails.hopes(
+      tail,
+      start,
+      start + block_size,
+      ends_line,
+      minimums,
+      dictionary.scorer,
+    )
+    var found = hopes.alone | hopes.longer
+    while found != 0 {
+      other = start + masks.first_set_bit(found)
+      if others.slots[other] > last { break }
+      best = max(
+        best,
+        support_of(
+          own,
+          way_in(others.ways, other, others.slots[other]),
+          slots,
+          dictionary,
+          options,
+        ),
+      )
+      found = masks.clear_first_set_bit(found)
     }
+
+    start += block_size
   }
 
   best
@@ -119,29 +170,22 @@ inline fn Ways.best_support(
 // Says how good a reason the shortest rhyme between the ends of two words is, or returns 0 if there
 // isn't one. An end rhyme always wins, then the higher mean score, and then the nearer word. The
 // mean is used so that a pronunciation gains nothing by having more syllables.
-inline fn support_of(
-  a: Way,
-  b: Way,
-  slots: [Slot],
-  dictionary: Dictionary,
-  options: Options,
-) -> Int {
-  if slots[a.slot].entry == slots[b.slot].entry { return 0 }
+fn support_of(a: Way, b: Way, slots: Slots, dictionary: Dictionary, options: Options) -> Int {
+  distance = (a.slot - b.slot).abs()
+  is_end_rhyme = slots.ends_line[a.slot] & slots.ends_line[b.slot]
+  if slots.entries[a.slot] == slots.entries[b.slot] { return 0 }
+  if distance > options.word_reach and not is_end_rhyme { return 0 }
 
-  entries = dictionary.entries
-  is_end_rhyme = slots[a.slot].ends_line & slots[b.slot].ends_line
-  (size_a, size_b) =
-    (entries.syllable_count(a.pronunciation), entries.syllable_count(b.pronunciation))
   var total = 0
-  for count in 1..=min(size_a, size_b) {
-    x = entries.syllable(a.pronunciation, size_a - count)
-    y = entries.syllable(b.pronunciation, size_b - count)
+  for count in 1..=min(a.size, b.size) {
+    x = dictionary.entries.syllable(a.pronunciation, a.size - count)
+    y = dictionary.entries.syllable(b.pronunciation, b.size - count)
     score = dictionary.scorer.score(x, y)
     if score < options.min_pair_score { return 0 }
 
     total += score
     if has_opening_stress(x, y, is_end_rhyme & (count == 1)) & (total >= options.min_total_score) {
-      return (Int(is_end_rhyme) << 48) + ((total / count) << 32) - (Int(a.slot) - b.slot).abs()
+      return (Int(is_end_rhyme) << 48) + ((total / count) << 32) - distance
     }
   }
 

@@ -1,3 +1,4 @@
+import ./entries { weak_flag }
 import ./sounds { Phone }
 import ./syllables { Syllable, stress_of }
 
@@ -58,8 +59,8 @@ test "a word without a vowel has no syllables" {
 
 test "the table of sounds says which words are weak" {
   entries = sample().entries
-  expect entries.find("the").map(entry => entries.is_weak(entry)) == true
-  expect entries.find("red").map(entry => entries.is_weak(entry)) == false
+  expect entries.find("the").map(entry => (entries.header(entry) & weak_flag) != 0) == true
+  expect entries.find("red").map(entry => (entries.header(entry) & weak_flag) != 0) == false
 }
 
 fn refusal(line: Str) -> Text {

@@ -23,8 +23,12 @@ const record_margin = 20
 const slot_margin = 8
 
 // A header is the number of syllables, above these two flags.
-const more_flag: u32 = 1
-const weak_flag: u32 = 2
+internal type Header = u32
+internal const more_flag: Header = 1
+internal const weak_flag: Header = 2
+
+// It's 0 if there's no vowel, as in "hmm".
+internal fn syllable_count(header: Header) -> u32 { header >> 2 }
 
 // `slots` is searched from a key's home onward. A slot is 0 if it's free, and otherwise has an
 // entry in `entry_bits`, with some of its key's hash in the others.
@@ -127,12 +131,7 @@ fn Entries.has_key(self, entry: Entry, key: [u8]) -> Bool {
   start > 0 and @records[start - 1] >= other_padding and @records[start..start + key.size] == key
 }
 
-fn Entries.header(self, at: Pronunciation) -> u32 { @records.load_le32(4 * Int(at)) }
-
-internal fn Entries.is_weak(self, at: Pronunciation) -> Bool { (@header(at) & weak_flag) != 0 }
-
-// It's 0 if there's no vowel, as in "hmm".
-internal fn Entries.syllable_count(self, at: Pronunciation) -> Size { Int(@header(at) >> 2) }
+internal fn Entries.header(self, at: Pronunciation) -> Header { @records.load_le32(4 * Int(at)) }
 
 internal fn Entries.syllable(self, at: Pronunciation, index: Int) -> Syllable {
   @records.load_le32(4 * (Int(at) + 1 + index))
@@ -146,10 +145,20 @@ internal inline fn Entries.first_syllables(self, at: Pronunciation) -> [Syllable
   four
 }
 
+// Returns the last two syllables, in order. Any that the pronunciation doesn't have mean nothing.
+internal inline fn Entries.last_syllables(
+  self,
+  at: Pronunciation,
+  header: Header,
+) -> (Syllable, Syllable) {
+  both = @records.load_le64(4 * max(0, Int(at) + syllable_count(header) - 1))
+  (u32.wrap(both), u32(both >> 32))
+}
+
 // Returns the same word's next pronunciation.
 internal fn Entries.next(self, at: Pronunciation) -> Pronunciation? {
   header = @header(at)
-  if (header & more_flag) == 0 { none } else { at + 1 + (header >> 2) }
+  if (header & more_flag) == 0 { none } else { at + 1 + syllable_count(header) }
 }
 
 internal fn Entries.pronunciations(self, entry: Entry) -> List<Pronunciation> {
@@ -159,7 +168,7 @@ internal fn Entries.pronunciations(self, entry: Entry) -> List<Pronunciation> {
 }
 
 internal fn Entries.syllables(self, at: Pronunciation) -> List<Syllable> {
-  List.filled_by(@syllable_count(at), index => @syllable(at, index))
+  List.filled_by(syllable_count(@header(at)), index => @syllable(at, index))
 }
 
 // Only the last record can grow. So a pronunciation that isn't listed right after its word's others

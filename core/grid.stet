@@ -10,9 +10,9 @@
 
 import masks
 import ./rules { Options }
-import ./scores { Class, Row, Scorer }
+import ./scores { Row, Scorer }
 import ./syllables { silence }
-import ./tails { Classes, block_size, mark_sums, spread }
+import ./tails { Classes, Kind, block_size, mark_sums, spread }
 import ./track { Track, lead_in }
 
 // Runs of four are rare enough that looking further back would cost more than it saves.
@@ -27,9 +27,6 @@ const block_step = block_size - lead_in
 const batch_size = 512
 
 type TileRow = [u64; tile_blocks]
-
-// The syllables that share a row.
-data Kind { nucleus: Class, ending: Class }
 
 // A word that could end a long chain. `rows` are those of its last beats, latest first, and the
 // words that aren't nearby are in the columns below `far_end`.
@@ -53,7 +50,7 @@ internal simd fn Grid.new(track: Track, options: Options) -> Grid {
   var numbers = [u16(0); 64 * 64], count: u16 = 1
   for block in reverse 0..block_count {
     for beat in block * block_step..min((block + 1) * block_step, track.beats.size) {
-      kind = Kind { nucleus: columns.nuclei[beat], ending: columns.endings[beat] }
+      kind = columns.kind(beat)
       edit number = numbers[Int(kind.ending) * 64 + kind.nucleus]
       is_new = u16(number == 0)
       number += count * is_new

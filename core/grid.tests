@@ -18,7 +18,7 @@ fn random_track(size: Size, most: Int) -> (Track, Scorer) {
 
   dictionary = Dictionary.parse(list, Sounds.english())
   slots = Slots.new(Lyric.parse(text, dictionary.entries), dictionary.entries)
-  (Track.new(slots.all, dictionary.entries), dictionary.scorer)
+  (Track.new(slots, dictionary.entries), dictionary.scorer)
 }
 
 // Returns the pairs of beats that the grid says end a run of this size.

@@ -3,7 +3,7 @@
 import hint
 import ./rules { Options, has_opening_stress }
 import ./scores { Scorer }
-import ./slots { Slot }
+import ./slots { Slots }
 import ./track { Track }
 
 // Almost every run is shorter than this, and is simply walked.
@@ -18,7 +18,7 @@ internal fn Chain.is_better_than(self, other: Chain) -> Bool {
 }
 
 // Everything that chains are made from.
-internal data Stage { slots: [Slot], track: read Track, scorer: read Scorer, options: Options }
+internal data Stage { slots: read Slots, track: read Track, scorer: read Scorer, options: Options }
 
 // The last long run that was followed on one diagonal. Its chain has the later side's beats
 // `start..end`.
@@ -33,31 +33,30 @@ internal fn Follower.new() -> Follower { Follower { runs: [] } }
 // Returns the chain that ends with these slots, which has no syllables if it isn't a rhyme. Neither
 // word may be sung weakly.
 internal inline fn Follower.follow(edit self, earlier: Size, later: Size, stage: Stage) -> Chain {
-  track = stage.track
-  last = Int(track.last_beats[later])
-  gap = last - track.last_beats[earlier]
-  var ends_both_lines = stage.slots[earlier].ends_line & stage.slots[later].ends_line
-  var syllables = 0, total = 0, sum = 0
-  for back in 0..gap {
-    score = stage.score(last - back, gap)
+  last = Int(stage.track.last_beats[later])
+  gap = last - stage.track.last_beats[earlier]
+  longest = min(gap, short_run)
+  var start = last + 1, total = 0
+  while last + 1 - start < longest {
+    score = stage.score(start - 1, gap)
     if score < stage.options.min_pair_score { break }
-    if back == short_run {
-      (syllables, total) = @follow_long_run(last, gap, stage)
-      break
-    }
+    total += score
+    start -= 1
+  }
 
-    sum += score
-    opens = Int(stage.can_open(last - back, gap, ends_both_lines))
-    syllables = max(syllables, opens * (back + 1))
-    total = max(total, opens * sum)
-    ends_both_lines = false
+  if last + 1 - start == short_run { (start, total) = @follow_long_run(last, gap, stage) }
+
+  ends_both_lines = stage.slots.ends_line[earlier] & stage.slots.ends_line[later]
+  while start <= last and not stage.can_open(start, gap, ends_both_lines & (start == last)) {
+    total -= stage.score(start, gap)
+    start += 1
   }
 
   is_rhyme = Int(total >= stage.options.min_total_score)
   Chain {
     earlier: u32(earlier),
     later: u32(later),
-    syllables: u32(syllables * is_rhyme),
+    syllables: u32((last + 1 - start) * is_rhyme),
     total: total * is_rhyme,
   }
 }
@@ -69,12 +68,11 @@ inline fn Stage.score(self, beat: Int, gap: Int) -> Int {
 
 // A word doesn't rhyme with itself, but may carry a chain on: "hold me", "told me".
 inline fn Stage.can_open(self, beat: Int, gap: Int, ends_both_lines: Bool) -> Bool {
-  is_same_word = @slots[@track.owners[beat - gap]].entry == @slots[@track.owners[beat]].entry
   has_opening_stress(@track.beats[beat - gap], @track.beats[beat], ends_both_lines)
-    & (not is_same_word)
+    and @slots.entries[@track.owners[beat - gap]] != @slots.entries[@track.owners[beat]]
 }
 
-// Returns the chain's syllables and total.
+// Returns the first beat that can open the run's chain, or else its last, and the total from there.
 fn Follower.follow_long_run(edit self, last: Size, gap: Size, stage: Stage) -> (Int, Int) {
   hint.no_inline()
   @runs.grow_to(gap + 1, Run {})
@@ -89,16 +87,13 @@ fn Follower.follow_long_run(edit self, last: Size, gap: Size, stage: Stage) -> (
   }
 
   if start == known.end { (start, total) = (known.start, total + known.total) }
-  (owners, slots) = (stage.track.owners[..], stage.slots)
-  ends_both_lines = slots[owners[last - gap]].ends_line and slots[owners[last]].ends_line
-  while start <= last {
-    if start >= earliest and stage.can_open(start, gap, ends_both_lines and start == last) { break }
+  while start < last and (start < earliest or not stage.can_open(start, gap, false)) {
     total -= stage.score(start, gap)
     start += 1
   }
 
   @runs[gap] = Run { start, end: last + 1, total }
-  (last + 1 - start, total)
+  (start, total)
 }
 
 // Returns the slot that a side of a chain starts in, given the one that it ends with.
@@ -107,5 +102,5 @@ internal fn Stage.first_slot(self, chain: Chain, last_slot: u32) -> u32 {
 }
 
 internal fn Stage.ends_both_lines(self, chain: Chain) -> Bool {
-  @slots[chain.earlier].ends_line & @slots[chain.later].ends_line
+  @slots.ends_line[chain.earlier] & @slots.ends_line[chain.later]
 }

@@ -18,7 +18,7 @@ data Sound { entry: u32 = 0, has_own_rhyme: Bool = false, letter: Size? = none }
 internal fn add_schemes(edit lyric: Lyric, line_ends: [u32], stage: Stage) -> List<u32> {
   ends = ends_of(lyric.lines, line_ends, stage)
   var sounds = List.filled(ends.size, Sound {}), last_sung_in = List.filled(ends.size, -1)
-  var groups = List.filled(stage.slots.size, u32(0))
+  var groups = List.filled(stage.slots.words.size, u32(0))
   for index in 0..lyric.verses.size {
     (start, end) = (lyric.verses[index].lines.start, lyric.verses[index].lines.end)
     if lyric.verses[index].repeat_of is some(original) {
@@ -104,7 +104,7 @@ fn ends_of(lines: [Line], line_ends: [u32], stage: Stage) -> List<LineEnd> {
 
     slot = line_ends[heard]
     heard += 1
-    entry = stage.slots[slot].entry
+    entry = stage.slots.entries[slot]
     tail = tail_of(slot, stage)
 
     // A word with no vowel only sounds like itself.

@@ -73,8 +73,8 @@ pub fn analyze(text: Str, dictionary: Dictionary, options: Options) -> Song {
 fn find_links(edit lyric: Lyric, dictionary: Dictionary, options: Options) -> List<Link> {
   var slots = Slots.new(lyric, dictionary.entries)
   choose_pronunciations(edit slots, edit lyric, dictionary, options)
-  track = Track.new(slots.all, dictionary.entries)
-  stage = Stage { slots: slots.all, track, scorer: dictionary.scorer, options }
+  track = Track.new(slots, dictionary.entries)
+  stage = Stage { slots, track, scorer: dictionary.scorer, options }
   groups = add_schemes(edit lyric, slots.line_ends, stage)
   find_chains(stage, slots.line_ends).map(chain => link_of(chain, stage, groups))
 }
@@ -95,8 +95,8 @@ inline fn link_of(chain: Chain, stage: Stage, groups: [u32]) -> Link {
 
 inline fn side_of(chain: Chain, last_slot: u32, stage: Stage) -> Side {
   Side {
-    first: stage.slots[stage.first_slot(chain, last_slot)].word,
-    last: stage.slots[last_slot].word,
+    first: stage.slots.words[stage.first_slot(chain, last_slot)],
+    last: stage.slots.words[last_slot],
   }
 }
 

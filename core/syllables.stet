@@ -28,11 +28,6 @@ internal fn is_stressed(syllable: Syllable) -> Bool { (syllable & stress_bits) !
 
 internal fn unstressed(syllable: Syllable) -> Syllable { syllable & ~stress_bits }
 
-// Doesn't branch, since `is_sung` is seldom predictable.
-internal fn or_silence(is_sung: Bool, syllable: Syllable) -> Syllable {
-  silence ^ ((syllable ^ silence) & (u32(0) -% u32(is_sung)))
-}
-
 internal fn ending_of(syllable: Syllable) -> Size { Int(syllable >> ending_shift) }
 
 // `after` is the vowel before it, if that's a rare one, which the syllable has no room for.

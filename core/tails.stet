@@ -11,6 +11,7 @@ internal const block_size = 64
 
 // The classes of some syllables, and then of a block of silence.
 internal data Classes { nuclei: List<Class>, endings: List<Class> }
+  where nuclei.size == endings.size
 
 internal simd fn Classes.new(syllables: [Syllable]) -> Classes {
   var nuclei = List.filled(syllables.size + block_size, nucleus_class(silence))
@@ -21,6 +22,29 @@ internal simd fn Classes.new(syllables: [Syllable]) -> Classes {
   }
 
   Classes { nuclei, endings }
+}
+
+fn Classes.select(self, indexes: [u32]) -> Classes {
+  var nuclei = List.filled(indexes.size + block_size, nucleus_class(silence))
+  var endings = List.filled(indexes.size + block_size, ending_class(silence))
+  for at, index in indexes {
+    nuclei[at] = @nuclei[index]
+    endings[at] = @endings[index]
+  }
+
+  Classes { nuclei, endings }
+}
+
+// What the vector code knows of a syllable.
+internal data Kind { nucleus: Class, ending: Class }
+
+internal fn Classes.kind(self, at: Size) -> Kind {
+  Kind { nucleus: @nuclei[at], ending: @endings[at] }
+}
+
+inline fn Classes.set(edit self, at: Size, kind: Kind) {
+  @nuclei[at] = kind.nucleus
+  @endings[at] = kind.ending
 }
 
 // Returns a row's points against each of a block of classes.
@@ -36,20 +60,27 @@ internal inline fn mark_sums(a: Row, b: Row, minimum: i8) -> u64 {
   masks.bitmask_x64(k => a[k] +% b[k] >= minimum)
 }
 
-// Scores the syllable at `own` against a block of the others.
-inline fn Classes.scores(self, own: Size, start: Size, scorer: Scorer) -> [i8; block_size] {
-  a = spread(scorer.nuclei[@nuclei[own]], @nuclei, start)
-  b = spread(scorer.endings[@endings[own]], @endings, start)
+// Scores a syllable against a block of these.
+inline fn Classes.scores(self, own: Kind, start: Size, scorer: Scorer) -> [i8; block_size] {
+  a = spread(scorer.nuclei[own.nucleus], @nuclei, start)
+  b = spread(scorer.endings[own.ending], @endings, start)
   var sums = [i8(0); block_size]
   for k in 0..block_size { sums[k] = a[k] +% b[k] }
   sums
 }
 
 // `last` is silence for a word that can't end a rhyme, and `before` if nothing leads into its last.
-internal data Tails { last: Classes, before: Classes }
+internal data Tail { last: Kind, before: Kind }
 
-internal fn Tails.new(last: [Syllable], before: [Syllable]) -> Tails {
-  Tails { last: Classes.new(last), before: Classes.new(before) }
+internal data Tails { last: Classes, before: Classes } where last.nuclei.size == before.nuclei.size
+
+internal inline fn Tails.tail(self, word: Size) -> Tail {
+  Tail { last: @last.kind(word), before: @before.kind(word) }
+}
+
+internal inline fn Tails.set(edit self, word: Size, tail: Tail) {
+  @last.set(word, tail.last)
+  @before.set(word, tail.before)
 }
 
 internal fn Tails.can_close(self, word: Size) -> Bool {
@@ -59,17 +90,6 @@ internal fn Tails.can_close(self, word: Size) -> Bool {
 // Returns the tails of just these words.
 internal fn Tails.select(self, words: [u32]) -> Tails {
   Tails { last: @last.select(words), before: @before.select(words) }
-}
-
-fn Classes.select(self, indexes: [u32]) -> Classes {
-  var nuclei = List.filled(indexes.size + block_size, nucleus_class(silence))
-  var endings = List.filled(indexes.size + block_size, ending_class(silence))
-  for at, index in indexes {
-    nuclei[at] = @nuclei[index]
-    endings[at] = @endings[index]
-  }
-
-  Classes { nuclei, endings }
 }
 
 // What the last pair of syllables has to score, if a rhyme has more than that pair and if it
@@ -85,22 +105,22 @@ internal fn Minimums.new(options: Options, last: Int) -> Minimums {
 // A bit for each word that may rhyme by its last syllable alone, or by more than that.
 internal data Hopes { alone: u64, longer: u64 }
 
-// Compares the word at `own` with those from `start` up to `end`, or the first 64 of them.
+// Compares a word with those from `start` up to `end`, or the first 64 of them.
 internal inline fn Tails.hopes(
   self,
-  own: Size,
+  own: Tail,
   start: Size,
   end: Size,
   ends_line: Bool,
   minimums: Minimums,
   scorer: Scorer,
 ) -> Hopes {
-  last = @last.scores(own, start, scorer)
-  before = @before.scores(own, start, scorer)
+  last = @last.scores(own.last, start, scorer)
+  before = @before.scores(own.before, start, scorer)
   others = @last.nuclei[start..start + block_size]
 
   // A rhyme starts on two stresses, or perhaps on one if it ends a line.
-  own_stress = u64(0) -% u64((@last.nuclei[own] & 3) != 0)
+  own_stress = u64(0) -% u64((own.last.nucleus & 3) != 0)
   stresses = masks.bitmask_x64(k => (others[k] & 3) != 0)
   may_open = (own_stress & stresses) | ((u64(0) -% u64(ends_line)) & (own_stress | stresses))
   in_range = bits_below(end - start)

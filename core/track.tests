@@ -8,7 +8,7 @@ fn laid_out(text: Str) -> (Slots, Track) {
   list = "me M IY1\nwater W AO1 T ER0\nsea S IY1\nhmm HH M\nlong AA1 AA0 AA2 AA0 AA2 AA0"
   entries = Dictionary.parse(list, Sounds.english()).entries
   slots = Slots.new(Lyric.parse(text, entries), entries)
-  (slots, Track.new(slots.all, entries))
+  (slots, Track.new(slots, entries))
 }
 
 // Shows each beat's stress, or a dot for silence.
@@ -23,7 +23,7 @@ test "a weak word has no stress and ends no rhyme, unless it ends its line" {
   expect beats_in("me water me") == "0101."
   expect track.last_beats.map(beat => Int(beat) - lead_in) == [0, 2, 3]
   expect List.filled_by(3, slot => track.tails.can_close(slot)) == [false, true, true]
-  expect slots.all.map(slot => slot.ends_line) == [false, false, true]
+  expect slots.ends_line == [false, false, true]
 }
 
 test "there's silence at a line break, an unknown word or a word with no vowel" {
@@ -39,6 +39,6 @@ test "a repeated line has no beats, and takes up no room" {
   text = "sea me\nSea, me!\nzzz sea"
   slots = laid_out(text).0
   expect beats_in(text) == "11..1."
-  expect slots.all.map(slot => Int(slot.word)) == [0, 1, 4, 5]
+  expect slots.words == [0, 1, 4, 5]
   expect slots.line_ends == [1, 3]
 }
