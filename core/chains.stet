@@ -52,15 +52,15 @@ fn find_long_chains(stage: Stage, line_ends: [u32]) -> List<Chain> {
   var best = List<Chain>()
   var positions = List.filled(stage.slots.words.size, u32(0))
   var follower = Follower.new()
-  Grid.new(stage.track, options).find_runs(stage.scorer, i8(options.min_pair_score), runs => {
+  Grid.new(stage.track, options).find_runs(0, stage.track.beats.size, stage.scorer, runs => {
     for run in runs {
-      chain = follower.follow(stage.track.owners[run.beat], run.slot, stage)
+      chain = follower.follow(stage.track.owners[run.earlier], stage.track.owners[run.later], stage)
       if chain.syllables < options.long_chain { continue }
       if stage.ends_both_lines(chain) and lines_apart(chain, line_ends) <= options.line_reach {
         continue
       }
 
-      edit position = positions[run.slot]
+      edit position = positions[chain.later]
       if position == 0 {
         best.push(chain)
         position = u32(best.size)

@@ -10,15 +10,15 @@
 
 import masks
 import ./rules { Options }
-import ./scores { Row, Scorer }
-import ./syllables { silence }
-import ./tails { Classes, Kind, block_size, mark_sums, spread }
-import ./track { Track, lead_in }
+import ./scores { Points, Scorer }
+import ./syllables { is_stressed, silence }
+import ./tails { Classes, block_size, spread }
+import ./track { Track, lead_in, lead_out, no_owner }
 
 // Runs of four are rare enough that looking further back would cost more than it saves.
-const run_size = lead_in + 1
+const run_size = 4
 
-// A tile has 8 blocks of columns. Each block starts with the last three columns of the one before,
+// A tile has 8 blocks of columns. Each block starts with the last four columns of the one before,
 // so that no run has to be carried between them.
 const tile_blocks = 8
 const block_step = block_size - lead_in
@@ -28,101 +28,123 @@ const batch_size = 512
 
 type TileRow = [u64; tile_blocks]
 
-// A word that could end a long chain. `rows` are those of its last beats, latest first, and the
-// words that aren't nearby are in the columns below `far_end`.
-data End { rows: [u16; run_size], far_end: u32, slot: u32 }
+// A nucleus class, above an ending class. The syllables of one kind share a row.
+type Kind = u16 where it < 64 * 64
+
+// A beat that could end a long chain. `rows` are those of the run's beats, and the words that
+// aren't nearby are in the columns below `far_end`.
+data End { rows: [u16; run_size], beat: u32, far_end: u32 }
+
+// `closers` has a bit for each column where a rhyme may end. The block is only compared with the
+// beats after its start, whose rows are all below `rows_needed`.
+data Block { closers: u64, stresses: u64, rows_needed: u16 }
 
 // Row 0 matches everything, and stands in for the beats that a shorter run doesn't need. The others
-// are numbered from the end of the track, so a block only needs as many as `rows_needed` says.
+// are numbered from the end of the track.
 internal type Grid {
   columns: Classes,
-  closers: List<u64>,
+  blocks: List<Block>,
   kinds: List<Kind>,
-  rows_needed: List<u16>,
+  row_of: List<u16>,
   ends: List<End>,
+  minimum: u8,
+  wants_short_runs: Bool,
 }
 
 internal simd fn Grid.new(track: Track, options: Options) -> Grid {
   columns = Classes.new(track.beats)
-  block_count = track.beats.size.ceil_div(block_step)
-  var kinds = List.filled(min(track.beats.size, 64 * 64) + 2, Kind { nucleus: 0, ending: 0 })
-  var row_of = List.filled(track.beats.size, u16(0)), rows_needed = List.filled(block_count, u16(0))
+  var blocks = List<Block>(), ends = List<End>()
+  blocks.reserve(track.beats.size / block_step)
+  ends.reserve(track.last_beats.size)
+  var row_of =
+    List.filled_by(track.beats.size, beat => u16(columns.nuclei[beat]) * 64 + columns.endings[beat])
+  var kinds = List.filled(min(track.beats.size, 64 * 64) + 2, Kind(0))
   var numbers = [u16(0); 64 * 64], count: u16 = 1
-  for block in reverse 0..block_count {
-    for beat in block * block_step..min((block + 1) * block_step, track.beats.size) {
-      kind = columns.kind(beat)
-      edit number = numbers[Int(kind.ending) * 64 + kind.nucleus]
-      is_new = u16(number == 0)
-      number += count * is_new
-      row_of[beat] = number
+  for block in reverse 0..(track.beats.size - lead_out).ceil_div(block_step) {
+    for edit row in row_of[block * block_step..(block + 1) * block_step] {
+      kind = Kind(row)
+      is_new = u16(numbers[kind] == 0)
+      row = max(numbers[kind], count * is_new)
+      numbers[kind] = row
       kinds[count] = kind
       count += is_new
     }
 
-    rows_needed[block] = count
+    blocks.push(Block.new(track, block * block_step, count))
   }
 
+  blocks.reverse()
   kinds.truncate(count)
+  for at, block in blocks {
+    add_ends(edit ends, track, at * block_step, block.closers, row_of, options)
+  }
+
   Grid {
     columns,
-    closers: closers_of(track, block_count),
+    blocks,
     kinds,
-    rows_needed,
-    ends: ends_of(track, row_of, options),
+    row_of,
+    ends,
+    minimum: u8(options.min_pair_score),
+    wants_short_runs: options.long_chain < run_size,
   }
 }
 
-// Has a bit for each column where a rhyme may end.
-inline fn closers_of(track: Track, block_count: Size) -> List<u64> {
-  var is_closer = List.filled(track.beats.size + block_size, false)
-  for slot, beat in track.last_beats { is_closer[beat] = track.tails.can_close(slot) }
-  List.filled_by(block_count, block => {
-    flags = is_closer[block * block_step..block * block_step + block_size]
-    masks.bitmask_x64(k => flags[k])
-  })
+inline fn Block.new(track: Track, start: Size, rows_needed: u16) -> Block {
+  (beats, owners) =
+    (track.beats[start..start + block_size + 1], track.owners[start..start + block_size + 1])
+  sung = masks.bitmask_x64(k => (beats[k] != silence) & (owners[k] != no_owner))
+  word_ends = masks.bitmask_x64(k => (beats[k + 1] == silence) | (owners[k + 1] != owners[k]))
+  closers = sung & word_ends & (u64.max_value() <<% lead_in)
+  Block { closers, stresses: masks.bitmask_x64(k => is_stressed(beats[k])), rows_needed }
 }
 
-inline fn ends_of(track: Track, row_of: [u16], options: Options) -> List<End> {
-  first = min(options.word_reach + 1, track.last_beats.size)
-  var ends =
-    List.filled(track.last_beats.size - first, End { rows: [0; run_size], far_end: 0, slot: 0 })
-  var count: Size = 0
-  is_needed: [u16; run_size] = [
-    1,
-    u16(options.long_chain > 1),
-    u16(options.long_chain > 2),
-    u16(options.long_chain > 3),
-  ]
-  for slot in first..track.last_beats.size {
-    beat = Int(track.last_beats[slot])
-    (beats, own_rows) = (track.beats[beat - lead_in..beat + 1], row_of[beat - lead_in..beat + 1])
-    var rows = [u16(0); run_size], silences: u16 = 0
-    for back in 0..run_size {
-      rows[back] = own_rows[lead_in - back] * is_needed[back]
-      silences |= u16(beats[lead_in - back] == silence) & is_needed[back]
-    }
-
-    ends[count] = End { rows, far_end: track.last_beats[slot - first] + 1, slot: u32(slot) }
-    count += Int(track.tails.can_close(slot) & (silences == 0))
+// Adds those of a block's closers that have enough beats before them, and words that aren't nearby.
+inline fn add_ends(
+  edit ends: List<End>,
+  track: Track,
+  start: Size,
+  closers: u64,
+  row_of: [u16],
+  options: Options,
+) {
+  beats = track.beats[start..start + block_size]
+  silences = masks.bitmask_x64(k => beats[k] == silence)
+  var bits = closers, needed = [u16(0); run_size]
+  for back in 0..min(run_size, options.long_chain) {
+    bits &= ~(silences <<% back)
+    needed[run_size - 1 - back] = u16.max_value()
   }
 
-  ends.truncate(count)
-  ends
+  while bits != 0 {
+    beat = start + masks.first_set_bit(bits)
+    bits = masks.clear_first_set_bit(bits)
+    far_slot = Int(track.owners[beat]) - options.word_reach - 1
+    if far_slot < 0 { continue }
+
+    own = row_of[beat + 1 - run_size..beat + 1]
+    var rows = [u16(0); run_size]
+    for k in 0..run_size { rows[k] = own[k] & needed[k] }
+    ends.push(End { rows, beat: u32(beat), far_end: track.last_beats[far_slot] + 1 })
+  }
 }
 
-// A beat, and a later slot that isn't nearby, which may end a long chain together.
-internal data RunEnd { beat: u32, slot: u32 }
+// Two beats that aren't nearby, and may end a long chain together.
+internal data RunEnd { earlier: u32, later: u32 }
 
-// Calls `visit` with the runs that end in each tile, some at a time.
-internal fn Grid.find_runs(self, scorer: Scorer, minimum: i8, visit: fn([RunEnd])) {
-  var rows = List.filled(@kinds.size, [u64.max_value(); tile_blocks])
-  var found = List<RunEnd>(), first: Size = 0
-  for tile in 0..@closers.size by tile_blocks {
-    while first < @ends.size and @ends[first].far_end <= tile * block_step { first += 1 }
-    if first == @ends.size { return }
+// Calls `visit` with the runs whose later beats are from `start` up to `end`, some at a time.
+internal fn Grid.find_runs(self, start: Size, end: Size, scorer: Scorer, visit: fn([RunEnd])) {
+  var first = @ends.partition_point(other => other.beat < start)
+  last = @ends.partition_point(other => other.beat < end)
+  if first == last { return }
 
-    @score_tile(tile, scorer, minimum, edit rows)
-    for ends in @ends[first..].chunks(batch_size) {
+  var rows = List.filled(@kinds.size, [u64.max_value(); tile_blocks]), found = List<RunEnd>()
+  for tile in 0..@blocks.size by tile_blocks {
+    first += @ends[first..last].partition_point(other => other.far_end <= tile * block_step)
+    if first == last { return }
+
+    @score_tile(tile, scorer, edit rows)
+    for ends in @ends[first..last].chunks(batch_size) {
       found.clear()
       @follow_diagonals(tile, rows, ends, edit found)
       visit(found)
@@ -130,22 +152,46 @@ internal fn Grid.find_runs(self, scorer: Scorer, minimum: i8, visit: fn([RunEnd]
   }
 }
 
-// `tile` is the number of its first block.
-simd fn Grid.score_tile(self, tile: Size, scorer: Scorer, minimum: i8, edit rows: [TileRow]) {
-  var nuclei: [Row; 64] = [[0; 64]; 64], endings: [Row; 64] = [[0; 64]; 64]
-  for lane in 0..min(tile_blocks, @closers.size - tile) {
-    start = (tile + lane) * block_step
-    for class in 0..64 {
-      nuclei[class] = spread(scorer.nuclei[class], @columns.nuclei, start)
-      endings[class] = spread(scorer.endings[class], @columns.endings, start)
+// The points that one syllable's ending has against a block of others, or those that it needs.
+type Parts = [u8; block_size]
+
+// `tile` is the number of its first block. A score is the sum of two parts, which each depend on a
+// class, so each class is first scored against the block. That's done for two blocks at once.
+simd fn Grid.score_tile(self, tile: Size, scorer: Scorer, edit rows: [TileRow]) {
+  var needs: [[Parts; 2]; 64] = [[[0; block_size]; 2]; 64]
+  var endings: [[Parts; 2]; 64] = [[[0; block_size]; 2]; 64]
+  for pair in 0..tile_blocks / 2 {
+    block = @blocks.get(tile + 2 * pair) else return
+    for half in 0..2 {
+      start = (tile + 2 * pair + half) * block_step
+      (own_nuclei, own_endings) = @columns.block(start)
+      for class in 0..64 {
+        (nucleus_points, ending_points) =
+          (spread(scorer.nuclei[class], own_nuclei), spread(scorer.endings[class], own_endings))
+        for k in 0..block_size {
+          needs[class][half][k] = need_for(nucleus_points[k], @minimum)
+        }
+
+        for k in 0..block_size { endings[class][half][k] = u8.wrap(ending_points[k]) }
+      }
     }
 
-    count = Int(@rows_needed[tile + lane])
-    edit needed = rows[1..count]
-    for at, kind in @kinds[1..count] {
-      needed[at][lane] = mark_sums(nuclei[kind.nucleus], endings[kind.ending], minimum)
+    edit needed = rows[1..block.rows_needed]
+    for at, kind in @kinds[1..block.rows_needed] {
+      for half in 0..2 {
+        needed[at][2 * pair + half] = mark_matches(endings[kind % 64][half], needs[kind / 64][half])
+      }
     }
   }
+}
+
+// Returns the points that an ending needs, if the nucleus has these.
+inline fn need_for(points: Points, minimum: u8) -> u8 {
+  u8.wrap(i8.wrap(minimum) -% min(points, i8.wrap(minimum)))
+}
+
+inline fn mark_matches(points: Parts, needs: Parts) -> u64 {
+  masks.bitmask_x64(k => points[k] >= needs[k])
 }
 
 simd fn Grid.follow_diagonals(
@@ -155,30 +201,49 @@ simd fn Grid.follow_diagonals(
   ends: [End],
   edit found: List<RunEnd>,
 ) {
-  require ends.size <= batch_size
+  require 0 < ends.size <= batch_size
 
-  var closers = [u64(0); tile_blocks], starts = [0; tile_blocks]
-  for lane in 0..min(tile_blocks, @closers.size - tile) { closers[lane] = @closers[tile + lane] }
-  for lane in 0..tile_blocks { starts[lane] = (tile + lane) * block_step }
-
-  // The first pass only lists the words that have a run, which takes no branches.
-  var hits = [u16(0); batch_size], count = 0
-  for at, end in ends {
-    runs = runs_of(end, rows, closers, starts)
-    hits[count] = u16(at)
-    count += Int(lanes_with_bits(runs) != 0)
+  var closers = [u64(0); tile_blocks], stresses = [u64(0); tile_blocks], starts = [0; tile_blocks]
+  for lane, block in @blocks[tile..].first_items(tile_blocks) {
+    (closers[lane], stresses[lane]) = (block.closers, block.stresses)
   }
 
-  for hit in hits[..count] {
-    runs = runs_of(ends[hit], rows, closers, starts)
+  for lane in 0..tile_blocks { starts[lane] = (tile + lane) * block_step }
+
+  // The first passes only narrow down the words that have a run, which takes no branches.
+  var hits = [u16(0); batch_size], count = 0
+  if ends[0].far_end >= (tile + tile_blocks) * block_step + lead_in {
+    for at, end in ends {
+      hits[count] = u16(at)
+      count += Int(lanes_with_bits(runs_of(end, rows, closers)) != 0)
+    }
+  } else {
+    for at, end in ends {
+      hits[count] = u16(at)
+      count += Int(lanes_with_bits(runs_of(end, rows, far_closers(end, closers, starts))) != 0)
+    }
+  }
+
+  var kept = 0
+  for at in 0..count {
+    end = ends[hits[at]]
+    hits[kept] = hits[at]
+    kept += Int(
+      lanes_with_bits(@chain_runs(end, rows, far_closers(end, closers, starts), stresses)) != 0
+    )
+  }
+
+  for hit in hits[..kept] {
+    end = ends[hit]
+    runs = @chain_runs(end, rows, far_closers(end, closers, starts), stresses)
     var lanes = u64(lanes_with_bits(runs))
     while lanes != 0 {
       lane = masks.first_set_bit(lanes)
       var bits = runs[lane]
       while bits != 0 {
         found.push(RunEnd {
-          beat: u32(starts[lane] + masks.first_set_bit(bits)),
-          slot: ends[hit].slot,
+          earlier: u32((tile + lane) * block_step + masks.first_set_bit(bits)),
+          later: end.beat,
         })
 
         bits = masks.clear_first_set_bit(bits)
@@ -189,18 +254,40 @@ simd fn Grid.follow_diagonals(
   }
 }
 
-inline fn runs_of(
-  end: End,
-  rows: [TileRow],
-  closers: TileRow,
-  starts: [Int; tile_blocks],
-) -> TileRow {
+inline fn far_closers(end: End, closers: TileRow, starts: [Int; tile_blocks]) -> TileRow {
+  var far = [u64(0); tile_blocks]
+  for k in 0..tile_blocks {
+    count = Int(end.far_end) -% starts[k]
+    far[k] = if count > 63 { closers[k] } else { closers[k] & ~(u64.max_value() <<% max(count, 0)) }
+  }
+
+  far
+}
+
+inline fn runs_of(end: End, rows: [TileRow], closers: TileRow) -> TileRow {
   (a, b, c, d) = (rows[end.rows[0]], rows[end.rows[1]], rows[end.rows[2]], rows[end.rows[3]])
   var runs = [u64(0); tile_blocks]
   for k in 0..tile_blocks {
-    far = Int(end.far_end) -% starts[k]
-    allowed = if far > 63 { closers[k] } else { closers[k] & ~(u64.max_value() <<% max(far, 0)) }
-    runs[k] = a[k] & (b[k] <<% 1) & (c[k] <<% 2) & (d[k] <<% 3) & allowed
+    runs[k] = (a[k] <<% 3) & (b[k] <<% 2) & (c[k] <<% 1) & d[k] & closers[k]
+  }
+
+  runs
+}
+
+// A run of four is only a long chain if it starts on two stresses, or goes further back.
+inline fn Grid.chain_runs(
+  self,
+  end: End,
+  rows: [TileRow],
+  closers: TileRow,
+  stresses: TileRow,
+) -> TileRow {
+  before = rows[@row_of[Int(end.beat) - run_size]]
+  own_stress = u64(0) -% u64((@columns.nuclei[Int(end.beat) + 1 - run_size] & 3) != 0)
+  any_start = u64(0) -% u64(@wants_short_runs)
+  var runs = runs_of(end, rows, closers)
+  for k in 0..tile_blocks {
+    runs[k] &= ((stresses[k] <<% 3) & own_stress) | (before[k] <<% 4) | any_start
   }
 
   runs

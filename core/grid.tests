@@ -24,10 +24,10 @@ fn random_track(size: Size, most: Int) -> (Track, Scorer) {
 // Returns the pairs of beats that the grid says end a run of this size.
 fn found_runs(track: Track, scorer: Scorer, minimum: Int, size: Int) -> List<(Int, Int)> {
   var found = List<(Int, Int)>()
-  Grid.new(track, Options { word_reach: 0, long_chain: size })
-    .find_runs(scorer, i8(minimum), runs => {
-      for run in runs { found.push((track.last_beats[run.slot], run.beat)) }
-    })
+  grid = Grid.new(track, Options { min_pair_score: minimum, word_reach: 0, long_chain: size })
+  grid.find_runs(0, track.beats.size, scorer, runs => {
+    for run in runs { found.push((run.later, run.earlier)) }
+  })
 
   found.sorted()
 }
@@ -37,12 +37,13 @@ fn plain_runs(track: Track, scorer: Scorer, minimum: Int, size: Int) -> List<(In
   for later in track.last_beats {
     for earlier in lead_in..Int(later) {
       var back = 0
-      while back < size
+      while back <= size
           and scorer.score(track.beats[earlier - back], track.beats[later - back]) >= minimum {
         back += 1
       }
 
-      if back == size { found.push((later, earlier)) }
+      opens = is_stressed(track.beats[earlier - 3]) and is_stressed(track.beats[later - 3])
+      if back > size or (back == size and (size < 4 or opens)) { found.push((later, earlier)) }
     }
   }
 

@@ -47,23 +47,29 @@ inline fn Classes.set(edit self, at: Size, kind: Kind) {
   @endings[at] = kind.ending
 }
 
-// Returns a row's points against each of a block of classes.
-internal inline fn spread(row: Row, classes: [Class], start: Size) -> Row {
-  block = classes[start..start + block_size]
-  var points: Row = [0; block_size]
-  for k in 0..block_size { points[k] = row[block[k]] }
-  points
+// Returns the nuclei and the endings of the block that begins at `start`.
+internal inline fn Classes.block(self, start: Size) -> (ClassBlock, ClassBlock) {
+  (nuclei, endings) = (@nuclei[start..start + block_size], @endings[start..start + block_size])
+  var a: ClassBlock = [0; block_size], b: ClassBlock = [0; block_size]
+  for k in 0..block_size { a[k] = nuclei[k] }
+  for k in 0..block_size { b[k] = endings[k] }
+  (a, b)
 }
 
-// Sets a bit for each pair whose two parts add up to `minimum`.
-internal inline fn mark_sums(a: Row, b: Row, minimum: i8) -> u64 {
-  masks.bitmask_x64(k => a[k] +% b[k] >= minimum)
+internal type ClassBlock = [Class; block_size]
+
+// Returns a row's points against each of a block of classes.
+internal inline fn spread(row: Row, classes: ClassBlock) -> Row {
+  var points: Row = [0; block_size]
+  for k in 0..block_size { points[k] = row[classes[k]] }
+  points
 }
 
 // Scores a syllable against a block of these.
 inline fn Classes.scores(self, own: Kind, start: Size, scorer: Scorer) -> [i8; block_size] {
-  a = spread(scorer.nuclei[own.nucleus], @nuclei, start)
-  b = spread(scorer.endings[own.ending], @endings, start)
+  (nuclei, endings) = @block(start)
+  a = spread(scorer.nuclei[own.nucleus], nuclei)
+  b = spread(scorer.endings[own.ending], endings)
   var sums = [i8(0); block_size]
   for k in 0..block_size { sums[k] = a[k] +% b[k] }
   sums

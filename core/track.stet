@@ -5,8 +5,11 @@ import ./slots { Slots }
 import ./syllables { Syllable, silence, stress_bits }
 import ./tails { Classes, Tails }
 
-// The track starts with this much silence, so that the three beats before any word can be read.
-internal const lead_in = 3
+// The track starts with this much silence, so that the four beats before any word can be read.
+internal const lead_in = 4
+
+// It ends with enough for two blocks to be read from any beat.
+internal const lead_out = 128
 
 // The owner of a weak word's beats, which can neither start a chain nor end one.
 internal const no_owner = u32.max_value()
@@ -36,7 +39,7 @@ internal simd fn Track.new(slots: Slots, entries: Entries) -> Track {
   size = lead_in + steps.sum(step => Int(step))
 
   // Four beats are written for each word, and the next word overwrites those that it didn't have.
-  var beats = List.filled(size + 4, silence), owners = List.filled(size + 4, u32(0))
+  var beats = List.filled(size + lead_out, silence), owners = List.filled(size + lead_out, u32(0))
   var last_beats = List.filled(count, u32(0)), at = u32(lead_in)
   for slot, way in slots.ways.pronunciations[..count] {
     own = syllable_count(headers[slot])
@@ -58,8 +61,7 @@ internal simd fn Track.new(slots: Slots, entries: Entries) -> Track {
     at += steps[slot]
   }
 
-  beats.truncate(size)
-  owners.truncate(size)
+  beats[size..size + 4].fill(silence)
   before = Classes.new(last_beats.map(beat => beats[Int(beat) - 1]))
   Track { beats, owners, last_beats, tails: Tails { last: copy slots.ways.tails.last, before } }
 }

@@ -13,7 +13,8 @@ fn laid_out(text: Str) -> (Slots, Track) {
 
 // Shows each beat's stress, or a dot for silence.
 fn beats_in(text: Str) -> Text {
-  laid_out(text).1.beats[lead_in..]
+  beats = laid_out(text).1.beats
+  beats[lead_in..beats.size - lead_out]
     .map(beat => if beat == silence { "." } else { "{stress_of(beat)}" })
     .join("")
 }
