@@ -1,175 +1,67 @@
-// Finds the chains that are heard as rhymes.
-//
-// Every nearby rhyme is reported, but of a word's distant rhymes only the best one is. Each way of
-// being heard has its own search, and each search scores in vectors before it follows a chain.
+// Finds the chains that are heard as rhymes. Those within `word_reach` are found here, and the
+// others in far.stet. Each search scores in vectors before it follows a chain.
 
 import masks
-import ./grid { Grid }
+import ./far { find_far_chains }
 import ./runs { Chain, Follower, Stage }
-import ./scores { perfect }
-import ./tails { Minimums, Tails, block_size }
+import ./tails { Minimums, bits_below, block_size }
 
-// `distant` is the best so far for the word that's being looked at.
-type Search {
-  follower: Follower = Follower.new(),
-  chains: List<Chain> = [],
-  distant: Chain = Chain {},
-}
+// `others` has a bit for each slot of a block that `later` may rhyme with.
+data Hope { later: Size = 0, others: u64 = 0 }
 
 // Returns the rhymes in the order that their later sides end, and then their earlier sides.
-internal simd fn find_chains(stage: Stage, line_ends: [u32]) -> List<Chain> {
-  long_chains = find_long_chains(stage, line_ends)
-  line_tails = stage.track.tails.select(line_ends)
-  var search = Search {}, line: Size = 0, next_long: Size = 0
-  search.chains.reserve(stage.slots.words.size / 2)
-  for later in hopeful_slots(stage, long_chains) {
-    first = search.chains.size
-    search.distant = Chain {}
-    if long_chains.get(next_long) is some(chain) and chain.later == later {
-      search.distant = chain
-      next_long += 1
-    }
+internal fn find_chains(stage: Stage) -> List<Chain> {
+  far = find_far_chains(stage)
+  var chains = List<Chain>(), follower = Follower.new()
+  chains.reserve(stage.slots.words.size / 4 + far.size)
 
-    if stage.slots.ends_line[later] {
-      search.add_end_rhymes(line, line_ends, line_tails, stage)
-      line += 1
-    }
-
-    search.add_nearby_rhymes(later, stage)
-    if search.distant.syllables > 0 {
-      before = search.chains[first..].count(chain => chain.earlier < search.distant.earlier)
-      search.chains.insert(first + before, search.distant)
+  // A band is the 64 slots that start this far before each word.
+  reach = min(stage.options.word_reach, stage.slots.words.size)
+  for band in block_size..reach + block_size by block_size {
+    for hope in hopes_in(band, reach, stage) {
+      var others = hope.others
+      while others != 0 {
+        chain = follower.follow(hope.later - band + masks.first_set_bit(others), hope.later, stage)
+        if chain.syllables > 0 { chains.push(chain) }
+        others = masks.clear_first_set_bit(others)
+      }
     }
   }
 
-  remove_prefixes(edit search.chains, stage)
-  take search.chains
+  if reach > block_size { chains.sort_by(chain => chain.order()) }
+  merge(edit chains, far)
+  remove_prefixes(edit chains, stage)
+  chains
 }
 
-// Returns the best long chain that isn't nearby, for each word that has one, in order.
-fn find_long_chains(stage: Stage, line_ends: [u32]) -> List<Chain> {
-  options = stage.options
-  var best = List<Chain>()
-  var positions = List.filled(stage.slots.words.size, u32(0))
-  var follower = Follower.new()
-  Grid.new(stage.track, options).find_runs(0, stage.track.beats.size, stage.scorer, runs => {
-    for run in runs {
-      chain = follower.follow(stage.track.owners[run.earlier], stage.track.owners[run.later], stage)
-      if chain.syllables < options.long_chain { continue }
-      if stage.ends_both_lines(chain) and lines_apart(chain, line_ends) <= options.line_reach {
-        continue
-      }
-
-      edit position = positions[chain.later]
-      if position == 0 {
-        best.push(chain)
-        position = u32(best.size)
-      } else if chain.is_better_than(best[position - 1]) {
-        best[position - 1] = chain
-      }
-    }
-  })
-
-  best.sort_by_int(chain => chain.later)
-  best
-}
-
-fn lines_apart(chain: Chain, line_ends: [u32]) -> Int {
-  line_ends.partition_point(end => end < chain.later)
-    - line_ends.partition_point(end => end < chain.earlier)
-}
-
-// Lists the slots that end a line or a long chain, or that may have a nearby rhyme.
-inline fn hopeful_slots(stage: Stage, long_chains: [Chain]) -> List<u32> {
-  reach = stage.options.word_reach
-  minimums = Minimums.new(stage.options, stage.options.min_pair_score)
+simd fn hopes_in(band: Size, reach: Size, stage: Stage) -> List<Hope> {
   tails = stage.track.tails
-  var is_hopeful = List.filled(stage.slots.words.size, true)
-  if reach <= block_size {
-    for later in reach..is_hopeful.size {
-      hopes = tails.hopes(tails.tail(later), later - reach, later, false, minimums, stage.scorer)
-      is_hopeful[later] = (hopes.alone | hopes.longer) != 0
-    }
-  }
-
-  for slot in stage.slots.line_ends { is_hopeful[slot] = true }
-  for chain in long_chains { is_hopeful[chain.later] = true }
-
-  var slots = List.filled(stage.slots.words.size, u32(0)), count: Size = 0
-  for slot, is_wanted in is_hopeful {
-    slots[count] = u32(slot)
-    count += Int(is_wanted)
-  }
-
-  slots.truncate(count)
-  slots
-}
-
-// Adds the rhymes that are within `word_reach`.
-inline fn Search.add_nearby_rhymes(edit self, later: Size, stage: Stage) {
+  ends_line = stage.slots.ends_line[..]
   minimums = Minimums.new(stage.options, stage.options.min_pair_score)
-  ends_line = stage.slots.ends_line[later]
-  for start in max(0, later - stage.options.word_reach)..later by block_size {
-    hopes = stage.track.tails.hopes(
-      stage.track.tails.tail(later),
-      start,
-      later,
-      ends_line,
-      minimums,
-      stage.scorer,
-    )
-    var others = hopes.alone | hopes.longer
-    while others != 0 {
-      chain = @follower.follow(start + masks.first_set_bit(others), later, stage)
-      if chain.syllables > 0 { @chains.push(chain) }
-      others = masks.clear_first_set_bit(others)
-    }
+  in_reach = ~bits_below(band - reach)
+  var hopes = List.filled(ends_line.size, Hope {}), count: Size = 0
+  for later in band - block_size..ends_line.size {
+    found = tails.hopes(tails.tail(later), later - band, ends_line[later], minimums, stage.scorer)
+    others = (found.alone | found.longer) & in_reach
+    hopes[count] = Hope { later, others }
+    count += Int(others != 0)
   }
+
+  hopes.truncate(count)
+  hopes
 }
 
-// Adds the rhymes with other lines' ends that are within `line_reach` but not `word_reach`, and
-// looks for a distant one that ends on a perfect pair.
-inline fn Search.add_end_rhymes(
-  edit self,
-  line: Size,
-  line_ends: [u32],
-  tails: Tails,
-  stage: Stage,
-) {
-  later = Int(line_ends[line])
-  var end = line
-  while end > 0 and later - line_ends[end - 1] <= stage.options.word_reach { end -= 1 }
-
-  far_end = min(end, max(0, line - stage.options.line_reach))
-  nearby = Minimums.new(stage.options, stage.options.min_pair_score)
-  for start in far_end..end by block_size {
-    hopes = tails.hopes(tails.tail(line), start, end, true, nearby, stage.scorer)
-    var others = hopes.alone | hopes.longer
-    while others != 0 {
-      chain = @follower.follow(line_ends[start + masks.first_set_bit(others)], later, stage)
-      if chain.syllables > 0 { @chains.push(chain) }
-      others = masks.clear_first_set_bit(others)
+// Both lists are in order.
+fn merge(edit chains: List<Chain>, more: [Chain]) {
+  var unmoved = chains.size
+  chains.grow_by(more.size, Chain {})
+  for at, chain in reverse more {
+    while unmoved > 0 and chains[unmoved - 1].order() > chain.order() {
+      chains[unmoved + at] = chains[unmoved - 1]
+      unmoved -= 1
     }
-  }
 
-  // These go from near to far. So once there's a rhyme, no single syllable can beat it.
-  distant = Minimums.new(stage.options, perfect)
-  last = stage.track.beats[stage.track.last_beats[later]]
-  var alone_bits = u64.max_value()
-  for block in reverse 0..far_end.ceil_div(block_size) {
-    hopes = tails.hopes(tails.tail(line), block * block_size, far_end, true, distant, stage.scorer)
-    var others = (hopes.alone & alone_bits) | hopes.longer
-    while others != 0 {
-      bit = 63 - others.leading_zeros()
-      earlier = line_ends[block * block_size + bit]
-      if stage.scorer.score(stage.track.beats[stage.track.last_beats[earlier]], last) == perfect {
-        chain = @follower.follow(earlier, later, stage)
-        if chain.is_better_than(@distant) { @distant = chain }
-        if chain.syllables > 0 { alone_bits = 0 }
-      }
-
-      others &= (alone_bits | hopes.longer) & ~(u64(1) << bit)
-    }
+    chains[unmoved + at] = chain
   }
 }
 

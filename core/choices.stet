@@ -10,7 +10,7 @@ import ./entries { Entries, Pronunciation, more_flag, syllable_count }
 import ./lyric { Lyric }
 import ./rules { Options, has_opening_stress }
 import ./slots { Slots, Ways }
-import ./tails { Minimums, Tail, block_size }
+import ./tails { Minimums, Tail, bits_below, block_size }
 
 // The pronunciations that aren't their word's first, in order. `slots` says whose each one is.
 type Others { slots: List<u32>, ways: Ways }
@@ -122,9 +122,9 @@ inline fn best_support(
   ends_line = slots.ends_line[own.slot]
   var best = 0, start = first
   while start <= last {
-    hopes = slots.ways.tails.hopes(tail, start, last + 1, ends_line, minimums, dictionary.scorer)
+    hopes = slots.ways.tails.hopes(tail, start, ends_line, minimums, dictionary.scorer)
     itself = u64(u64.wrap(own.slot - start) < 64) << ((own.slot - start) & 63)
-    var found = (hopes.alone | hopes.longer) & ~itself
+    var found = (hopes.alone | hopes.longer) & bits_below(last + 1 - start) & ~itself
     while found != 0 {
       slot = start + masks.first_set_bit(found)
       best = max(best, support_of(own, way_in(slots.ways, slot, slot), slots, dictionary, options))
@@ -136,14 +136,7 @@ inline fn best_support(
 
   start = next_other
   while others.slots.get(start) is some(nearest) and nearest <= last {
-    hopes = others.ways.tails.hopes(
-      tail,
-      start,
-      start + block_size,
-      ends_line,
-      minimums,
-      dictionary.scorer,
-    )
+    hopes = others.ways.tails.hopes(tail, start, ends_line, minimums, dictionary.scorer)
     var found = hopes.alone | hopes.longer
     while found != 0 {
       other = start + masks.first_set_bit(found)

@@ -56,8 +56,7 @@ internal simd fn Grid.new(track: Track, options: Options) -> Grid {
   var blocks = List<Block>(), ends = List<End>()
   blocks.reserve(track.beats.size / block_step)
   ends.reserve(track.last_beats.size)
-  var row_of =
-    List.filled_by(track.beats.size, beat => u16(columns.nuclei[beat]) * 64 + columns.endings[beat])
+  var row_of = columns.codes()
   var kinds = List.filled(min(track.beats.size, 64 * 64) + 2, Kind(0))
   var numbers = [u16(0); 64 * 64], count: u16 = 1
   for block in reverse 0..(track.beats.size - lead_out).ceil_div(block_step) {
@@ -283,7 +282,7 @@ inline fn Grid.chain_runs(
   stresses: TileRow,
 ) -> TileRow {
   before = rows[@row_of[Int(end.beat) - run_size]]
-  own_stress = u64(0) -% u64((@columns.nuclei[Int(end.beat) + 1 - run_size] & 3) != 0)
+  own_stress = u64(0) -% u64((@columns.kind(Int(end.beat) + 1 - run_size).nucleus & 3) != 0)
   any_start = u64(0) -% u64(@wants_short_runs)
   var runs = runs_of(end, rows, closers)
   for k in 0..tile_blocks {

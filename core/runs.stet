@@ -12,6 +12,9 @@ const short_run = 8
 // `earlier` and `later` are the slots that end the two sides.
 internal data Chain { earlier: u32 = 0, later: u32 = 0, syllables: u32 = 0, total: Size = 0 }
 
+// Chains are in the order of these numbers.
+internal fn Chain.order(self) -> u64 { (u64(@later) << 32) | u64(@earlier) }
+
 // Of two distant rhymes with the same score, the nearer is better.
 internal fn Chain.is_better_than(self, other: Chain) -> Bool {
   @syllables > 0 and (@total, @earlier) > (other.total, other.earlier)
@@ -33,8 +36,24 @@ internal fn Follower.new() -> Follower { Follower { runs: [] } }
 // Returns the chain that ends with these slots, which has no syllables if it isn't a rhyme. Neither
 // word may be sung weakly.
 internal inline fn Follower.follow(edit self, earlier: Size, later: Size, stage: Stage) -> Chain {
-  last = Int(stage.track.last_beats[later])
-  gap = last - stage.track.last_beats[earlier]
+  (other, last) = (stage.track.last_beats[earlier], stage.track.last_beats[later])
+  @follow_from(u32(earlier), u32(later), other, last, stage)
+}
+
+// Does the same, given the two words' last beats.
+internal inline fn Follower.follow_beats(edit self, other: u32, last: u32, stage: Stage) -> Chain {
+  @follow_from(stage.track.owners[other], stage.track.owners[last], other, last, stage)
+}
+
+inline fn Follower.follow_from(
+  edit self,
+  earlier: u32,
+  later: u32,
+  other: Size,
+  last: Size,
+  stage: Stage,
+) -> Chain {
+  gap = last - other
   longest = min(gap, short_run)
   var start = last + 1, total = 0
   while last + 1 - start < longest {
@@ -53,12 +72,7 @@ internal inline fn Follower.follow(edit self, earlier: Size, later: Size, stage:
   }
 
   is_rhyme = Int(total >= stage.options.min_total_score)
-  Chain {
-    earlier: u32(earlier),
-    later: u32(later),
-    syllables: u32((last + 1 - start) * is_rhyme),
-    total: total * is_rhyme,
-  }
+  Chain { earlier, later, syllables: u32((last + 1 - start) * is_rhyme), total: total * is_rhyme }
 }
 
 // Scores a beat against the one that's `gap` before it.

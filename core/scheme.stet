@@ -15,8 +15,8 @@ data Sound { entry: u32 = 0, has_own_rhyme: Bool = false, letter: Size? = none }
 
 // Fills in the lyric's letters and schemes. Returns a number for each slot, which is the same for
 // line ends that share a verse and a letter, and 0 for any other.
-internal fn add_schemes(edit lyric: Lyric, line_ends: [u32], stage: Stage) -> List<u32> {
-  ends = ends_of(lyric.lines, line_ends, stage)
+internal fn add_schemes(edit lyric: Lyric, stage: Stage) -> List<u32> {
+  ends = ends_of(lyric.lines, stage.slots.line_ends, stage)
   var sounds = List.filled(ends.size, Sound {}), last_sung_in = List.filled(ends.size, -1)
   var groups = List.filled(stage.slots.words.size, u32(0))
   for index in 0..lyric.verses.size {

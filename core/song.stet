@@ -75,8 +75,8 @@ fn find_links(edit lyric: Lyric, dictionary: Dictionary, options: Options) -> Li
   choose_pronunciations(edit slots, edit lyric, dictionary, options)
   track = Track.new(slots, dictionary.entries)
   stage = Stage { slots, track, scorer: dictionary.scorer, options }
-  groups = add_schemes(edit lyric, slots.line_ends, stage)
-  find_chains(stage, slots.line_ends).map(chain => link_of(chain, stage, groups))
+  groups = add_schemes(edit lyric, stage)
+  find_chains(stage).map(chain => link_of(chain, stage, groups))
 }
 
 // A rhyme is firm if it's perfect or long, or its verse's scheme shows it.

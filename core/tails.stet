@@ -9,27 +9,27 @@ import ./syllables { Syllable, silence }
 // Syllables are scored in blocks of this many, and each block's result is the bits of one u64.
 internal const block_size = 64
 
-// The classes of some syllables, and then of a block of silence.
-internal data Classes { nuclei: List<Class>, endings: List<Class> }
+// The classes of some syllables, with a block of silence before them and another after.
+internal type Classes { nuclei: List<Class>, endings: List<Class> }
   where nuclei.size == endings.size
 
 internal simd fn Classes.new(syllables: [Syllable]) -> Classes {
-  var nuclei = List.filled(syllables.size + block_size, nucleus_class(silence))
-  var endings = List.filled(syllables.size + block_size, ending_class(silence))
+  var nuclei = List.filled(syllables.size + 2 * block_size, nucleus_class(silence))
+  var endings = List.filled(syllables.size + 2 * block_size, ending_class(silence))
   for at, syllable in syllables {
-    nuclei[at] = nucleus_class(syllable)
-    endings[at] = ending_class(syllable)
+    nuclei[block_size + at] = nucleus_class(syllable)
+    endings[block_size + at] = ending_class(syllable)
   }
 
   Classes { nuclei, endings }
 }
 
 fn Classes.select(self, indexes: [u32]) -> Classes {
-  var nuclei = List.filled(indexes.size + block_size, nucleus_class(silence))
-  var endings = List.filled(indexes.size + block_size, ending_class(silence))
+  var nuclei = List.filled(indexes.size + 2 * block_size, nucleus_class(silence))
+  var endings = List.filled(indexes.size + 2 * block_size, ending_class(silence))
   for at, index in indexes {
-    nuclei[at] = @nuclei[index]
-    endings[at] = @endings[index]
+    nuclei[block_size + at] = @kind(index).nucleus
+    endings[block_size + at] = @kind(index).ending
   }
 
   Classes { nuclei, endings }
@@ -39,17 +39,24 @@ fn Classes.select(self, indexes: [u32]) -> Classes {
 internal data Kind { nucleus: Class, ending: Class }
 
 internal fn Classes.kind(self, at: Size) -> Kind {
-  Kind { nucleus: @nuclei[at], ending: @endings[at] }
+  Kind { nucleus: @nuclei[block_size + at], ending: @endings[block_size + at] }
 }
 
 inline fn Classes.set(edit self, at: Size, kind: Kind) {
-  @nuclei[at] = kind.nucleus
-  @endings[at] = kind.ending
+  @nuclei[block_size + at] = kind.nucleus
+  @endings[block_size + at] = kind.ending
+}
+
+// Returns each syllable's kind as one number.
+internal inline fn Classes.codes(self) -> List<u16> {
+  (nuclei, endings) = (@nuclei[block_size..], @endings[block_size..])
+  List.filled_by(nuclei.size - block_size, at => u16(nuclei[at]) * 64 + endings[at])
 }
 
 // Returns the nuclei and the endings of the block that begins at `start`.
-internal inline fn Classes.block(self, start: Size) -> (ClassBlock, ClassBlock) {
-  (nuclei, endings) = (@nuclei[start..start + block_size], @endings[start..start + block_size])
+internal inline fn Classes.block(self, start: Int) -> (ClassBlock, ClassBlock) {
+  at = block_size + start
+  (nuclei, endings) = (@nuclei[at..at + block_size], @endings[at..at + block_size])
   var a: ClassBlock = [0; block_size], b: ClassBlock = [0; block_size]
   for k in 0..block_size { a[k] = nuclei[k] }
   for k in 0..block_size { b[k] = endings[k] }
@@ -66,7 +73,7 @@ internal inline fn spread(row: Row, classes: ClassBlock) -> Row {
 }
 
 // Scores a syllable against a block of these.
-inline fn Classes.scores(self, own: Kind, start: Size, scorer: Scorer) -> [i8; block_size] {
+inline fn Classes.scores(self, own: Kind, start: Int, scorer: Scorer) -> [i8; block_size] {
   (nuclei, endings) = @block(start)
   a = spread(scorer.nuclei[own.nucleus], nuclei)
   b = spread(scorer.endings[own.ending], endings)
@@ -90,7 +97,7 @@ internal inline fn Tails.set(edit self, word: Size, tail: Tail) {
 }
 
 internal fn Tails.can_close(self, word: Size) -> Bool {
-  @last.nuclei[word] != nucleus_class(silence)
+  @last.kind(word).nucleus != nucleus_class(silence)
 }
 
 // Returns the tails of just these words.
@@ -111,29 +118,26 @@ internal fn Minimums.new(options: Options, last: Int) -> Minimums {
 // A bit for each word that may rhyme by its last syllable alone, or by more than that.
 internal data Hopes { alone: u64, longer: u64 }
 
-// Compares a word with those from `start` up to `end`, or the first 64 of them.
+// Compares a word with the 64 from `start` on.
 internal inline fn Tails.hopes(
   self,
   own: Tail,
-  start: Size,
-  end: Size,
+  start: Int,
   ends_line: Bool,
   minimums: Minimums,
   scorer: Scorer,
 ) -> Hopes {
   last = @last.scores(own.last, start, scorer)
   before = @before.scores(own.before, start, scorer)
-  others = @last.nuclei[start..start + block_size]
+  others = @last.block(start).0
 
   // A rhyme starts on two stresses, or perhaps on one if it ends a line.
   own_stress = u64(0) -% u64((own.last.nucleus & 3) != 0)
   stresses = masks.bitmask_x64(k => (others[k] & 3) != 0)
   may_open = (own_stress & stresses) | ((u64(0) -% u64(ends_line)) & (own_stress | stresses))
-  in_range = bits_below(end - start)
   Hopes {
-    alone: masks.bitmask_x64(k => last[k] >= minimums.alone) & may_open & in_range,
-    longer: masks.bitmask_x64(k => (last[k] >= minimums.last) & (before[k] >= minimums.pair))
-      & in_range,
+    alone: masks.bitmask_x64(k => last[k] >= minimums.alone) & may_open,
+    longer: masks.bitmask_x64(k => (last[k] >= minimums.last) & (before[k] >= minimums.pair)),
   }
 }
 
