@@ -33,8 +33,9 @@ internal simd fn choose_pronunciations(
     var next = first + 1
     while others.slots.get(next) == others.slots[first] { next += 1 }
 
-    var choice: Size = 0, best = 0
-    for number in 0..next - first + 1 {
+    // The first way only has to be weighed if another has any reason to be chosen, so it goes last.
+    var choice: Size = 0, best = 1, number = next - first
+    while number > 0 or (number == 0 and choice > 0) {
       ways = if number == 0 { slots.ways } else { others.ways }
       index = if number == 0 { at } else { first + number - 1 }
       support = best_support(
@@ -47,8 +48,8 @@ internal simd fn choose_pronunciations(
         dictionary,
         options,
       )
-      choice += (number - choice) * Int(support > best)
-      best = max(best, support)
+      if support >= best { (choice, best) = (number, support) }
+      number -= 1
     }
 
     if choice > 0 {

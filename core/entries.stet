@@ -32,18 +32,26 @@ internal fn syllable_count(header: Header) -> u32 { header >> 2 }
 
 // `slots` is searched from a key's home onward. A slot is 0 if it's free, and otherwise has an
 // entry in `entry_bits`, with some of its key's hash in the others.
-internal type Entries { records: List<u8>, slots: List<u32>, home_count: u64, entry_bits: u32 }
+internal type Entries { records: List<u8>, slots: List<u32>, home_count: u32, entry_bits: u32 }
 
-internal fn hash_of(key: [u8]) -> u64 {
-  var hash = hash_of_short(key.load_le64_padded(), key[min(8, key.size)..].load_le64_padded())
-  for at in 16..key.size by 8 { hash = hash_of_short(hash, key[at..].load_le64_padded()) }
+// These bits are left out of a hash, so that a word in capitals needn't be changed first.
+const case_bits: u64 = 0x2020_2020_2020_2020
+
+inline fn hash_of(key: [u8]) -> u64 {
+  var hash = hash_of_short(chunk_at(key, 0), chunk_at(key, min(8, key.size)))
+  for at in 16..key.size by 8 {
+    hash = hash_of_short(hash.rotate_left(29), chunk_at(key, at))
+  }
+
   hash
 }
 
-// Hashes a key of up to 16 bytes, which is padded with zeros.
-internal fn hash_of_short(low: u64, high: u64) -> u64 {
-  (a, b) = (low ^ 0x9e37_79b9_7f4a_7c15, high ^ 0xd6e8_feb8_6659_fd93)
-  ((a *% b) ^ a.mul_high(b)) *% 0xa076_1d64_78bd_642f
+inline fn chunk_at(key: [u8], at: Size) -> u64 { key[at..].load_le64_padded() & ~case_bits }
+
+// Hashes a key of up to 16 bytes, which is padded with zeros. The high bits are the best.
+fn hash_of_short(low: u64, high: u64) -> u64 {
+  sum = low +% high *% 0xd6e8_feb8_6659_fd93
+  (sum ^ (sum >> 32)) *% 0x9e37_79b9_7f4a_7c15
 }
 
 internal fn Entries.find(self, key: [u8]) -> Entry? {
@@ -54,7 +62,7 @@ internal fn Entries.find(self, key: [u8]) -> Entry? {
 // Every entry is below this.
 internal fn Entries.limit(self) -> Entry { u32(@records.size / 4) }
 
-// Looks up many tokens at once, in passes that each fetch what the next will need. It only finds
+// Looks up many tokens at once, in stages that each fetch what the next will need. It only finds
 // plain words of up to 16 bytes, and not quite all of those. The rest get 0.
 internal simd fn Entries.find_plain_words(self, text: [u8], edges: [Size], edit found: [Entry]) {
   require edges.size == 2 * found.size
@@ -63,48 +71,67 @@ internal simd fn Entries.find_plain_words(self, text: [u8], edges: [Size], edit 
   var count = found.size
   while count > 0 and edges[2 * count - 2] + 16 > text.size { count -= 1 }
 
-  var probes = List.filled_by(count, token => {
-    (start, size) = (edges[2 * token], edges[2 * token + 1] - edges[2 * token])
-    (low, high) = first_bytes[min(size, 16)]
-    bytes = text[start..start + 16]
-    hash = hash_of_short(
-      (bytes.load_le64(0) | lower_case) & low,
-      (bytes.load_le64(8) | lower_case) & high,
-    )
-    @slots.prefetch(@home_of(hash))
-    hash
-  })
-
-  for token, hash in probes {
-    home = @home_of(hash)
-    slots = @slots[home..home + slot_margin]
-    mark = @mark_of(hash)
-    var marked: u8 = 0
-    for k in 0..slot_margin {
-      marked |= if (slots[k] ^ mark) <= @entry_bits { u8(1) << k } else { 0 }
+  // A token is hashed, gets its likely entry `lag` turns later, and is compared after as many
+  // again.
+  var hashes = [u64(0); 2 * lag]
+  for turn in 0..count + 2 * lag {
+    if turn < count {
+      hashes[turn % (2 * lag)] = @start_search(text, edges[2 * turn], edges[2 * turn + 1])
     }
 
-    entry = slots[(marked | 0x80).trailing_zeros()] & @entry_bits
-    @records.prefetch(4 * Int(entry) - 8)
-    @records.prefetch(4 * Int(entry) + 8)
-    found[token] = entry
-  }
+    if lag <= turn < count + lag {
+      found[turn - lag] = @likely_entry(hashes[(turn - lag) % (2 * lag)])
+    }
 
-  for token, edit entry in found[..count] {
-    (start, size) = (edges[2 * token], edges[2 * token + 1] - edges[2 * token])
-    at = max(0, 4 * Int(entry) - size - 1)
-    (record, bytes) = (@records[at..at + 17], text[start..start + 16])
-    same = masks.bitmask_x16(k => record[k + 1] == (bytes[k] | 0x20))
-    is_found = ((~same).trailing_zeros() >= size) & (record[0] == plain_padding)
-    entry *= u32(is_found)
+    if turn >= 2 * lag {
+      token = turn - 2 * lag
+      found[token] *= u32(
+        @has_plain_key(found[token], text, edges[2 * token], edges[2 * token + 1])
+      )
+    }
   }
 }
 
-// These bits put a plain word in lower case, since its other characters have them already.
-const lower_case: u64 = 0x2020_2020_2020_2020
+const lag = 16
+
+inline fn Entries.start_search(self, text: [u8], start: Size, end: Size) -> u64 {
+  (low, high) = hashed_bits[min(u64.wrap(end - start), 16)]
+  bytes = text[start..start + 16]
+  hash = hash_of_short(bytes.load_le64(0) & low, bytes.load_le64(8) & high)
+  @slots.prefetch(@home_of(hash))
+  @slots.prefetch(@home_of(hash) + slot_margin - 1)
+  hash
+}
+
+// Returns the first entry near the hash's home that has its mark. If none has, it could be any.
+inline fn Entries.likely_entry(self, hash: u64) -> Entry {
+  slots = @slots[@home_of(hash)..@home_of(hash) + slot_margin]
+  mark = @mark_of(hash)
+  var marked: u8 = 0
+  for k in 0..slot_margin {
+    marked |= if (slots[k] ^ mark) <= @entry_bits { u8(1) << k } else { 0 }
+  }
+
+  entry = slots[(marked | 0x80).trailing_zeros()] & @entry_bits
+  @records.prefetch(4 * Int(entry) - 12)
+  @records.prefetch(4 * Int(entry) + 19)
+  entry
+}
+
+// Setting one bit puts a token in lower case, since a plain word's other characters have it
+// already.
+inline fn Entries.has_plain_key(self, entry: Entry, text: [u8], start: Size, end: Size) -> Bool {
+  at = max(0, 4 * Int(entry) - (end - start) - 1)
+  (record, bytes) = (@records[at..at + 17], text[start..start + 16])
+  same = masks.bitmask_x16(k => record[k + 1] == (bytes[k] | 0x20))
+  ((~same).trailing_zeros() >= end - start) & (record[0] == plain_padding)
+}
 
 // Masks for the first n of 16 bytes.
-const first_bytes = List.filled_by(17, n => (low_bytes(min(n, 8)), low_bytes(max(n - 8, 0))))
+const hashed_bits = List.filled_by(
+  17,
+  n => (low_bytes(min(n, 8)) & ~case_bits, low_bytes(max(n - 8, 0)) & ~case_bits),
+)
 
 fn low_bytes(count: Int) -> u64 {
   if count == 8 { u64.max_value() } else { (u64(1) << (8 * count)) - 1 }
@@ -122,9 +149,9 @@ inline fn Entries.position_of(self, key: [u8], hash: u64) -> Size {
   at
 }
 
-fn Entries.home_of(self, hash: u64) -> Size { Size(hash.mul_high(@home_count)) }
+fn Entries.home_of(self, hash: u64) -> Size { Int(((hash >> 32) * u64(@home_count)) >> 32) }
 
-fn Entries.mark_of(self, hash: u64) -> u32 { u32.wrap(hash) & ~@entry_bits }
+fn Entries.mark_of(self, hash: u64) -> u32 { u32.wrap(hash >> 8) & ~@entry_bits }
 
 fn Entries.has_key(self, entry: Entry, key: [u8]) -> Bool {
   start = 4 * Int(entry) - key.size
@@ -182,7 +209,7 @@ internal type Builder {
 
 // Makes room for what a list with this many lines and bytes could hold.
 internal fn Builder.new(lines: Size, bytes: Size) -> Builder {
-  home_count = lines + lines / 2 + 1
+  home_count = min(lines + lines / 2 + 1, u32.max_value())
   var records = List<u8>()
   records.reserve(bytes + 64)
   records.grow_by(record_margin, 0)
@@ -193,7 +220,7 @@ internal fn Builder.new(lines: Size, bytes: Size) -> Builder {
     entries: Entries {
       records,
       slots: List.filled(home_count + slot_margin, u32(0)),
-      home_count: u64(home_count),
+      home_count: u32(home_count),
       entry_bits: u32((1 << entry_width) - 1),
     },
   }

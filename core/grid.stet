@@ -12,7 +12,7 @@ import masks
 import ./rules { Options }
 import ./scores { Points, Scorer }
 import ./syllables { is_stressed, silence }
-import ./tails { Classes, block_size, spread }
+import ./tails { Classes, Code, block_size, spread }
 import ./track { Track, lead_in, lead_out, no_owner }
 
 // Runs of four are rare enough that looking further back would cost more than it saves.
@@ -28,9 +28,6 @@ const batch_size = 512
 
 type TileRow = [u64; tile_blocks]
 
-// A nucleus class, above an ending class. The syllables of one kind share a row.
-type Kind = u16 where it < 64 * 64
-
 // A beat that could end a long chain. `rows` are those of the run's beats, and the words that
 // aren't nearby are in the columns below `far_end`.
 data End { rows: [u16; run_size], beat: u32, far_end: u32 }
@@ -39,12 +36,12 @@ data End { rows: [u16; run_size], beat: u32, far_end: u32 }
 // beats after its start, whose rows are all below `rows_needed`.
 data Block { closers: u64, stresses: u64, rows_needed: u16 }
 
-// Row 0 matches everything, and stands in for the beats that a shorter run doesn't need. The others
-// are numbered from the end of the track.
+// The syllables of one kind share a row. Row 0 matches everything, and stands in for the beats that
+// a shorter run doesn't need. The others are numbered from the end of the track.
 internal type Grid {
   columns: Classes,
   blocks: List<Block>,
-  kinds: List<Kind>,
+  kinds: List<Code>,
   row_of: List<u16>,
   ends: List<End>,
   minimum: u8,
@@ -56,22 +53,20 @@ internal simd fn Grid.new(track: Track, options: Options) -> Grid {
   var blocks = List<Block>(), ends = List<End>()
   blocks.reserve(track.beats.size / block_step)
   ends.reserve(track.last_beats.size)
-  var row_of = columns.codes()
-  var kinds = List.filled(min(track.beats.size, 64 * 64) + 2, Kind(0))
-  var numbers = [u16(0); 64 * 64], count: u16 = 1
+  codes = columns.codes()
+  var kinds = List.filled(min(track.beats.size, 64 * 64) + 2, Code(0))
+  var numbers = [u16(0); 64 * 64], count: Size = 1
   for block in reverse 0..(track.beats.size - lead_out).ceil_div(block_step) {
-    for edit row in row_of[block * block_step..(block + 1) * block_step] {
-      kind = Kind(row)
-      is_new = u16(numbers[kind] == 0)
-      row = max(numbers[kind], count * is_new)
-      numbers[kind] = row
+    for kind in codes[block * block_step..(block + 1) * block_step] {
       kinds[count] = kind
-      count += is_new
+      count += Int(replace(edit numbers[kind], 1) == 0)
     }
 
-    blocks.push(Block.new(track, block * block_step, count))
+    blocks.push(Block.new(track, block * block_step, u16(count)))
   }
 
+  for row in 1..count { numbers[kinds[row]] = u16(row) }
+  row_of = codes.map(kind => numbers[kind])
   blocks.reverse()
   kinds.truncate(count)
   for at, block in blocks {

@@ -4,7 +4,7 @@ import unicode
 import ./entries { Entries }
 import ./originals { Originals, hash_of }
 import ./tokens { Batch }
-import ./words { Range, Words }
+import ./words { Progress, Range, Words }
 
 // The items of a list from `start` up to, but not including, `end`.
 pub data Indexes { start: Size, end: Size }
@@ -49,7 +49,7 @@ internal fn Lyric.parse(text: Str, entries: Entries) -> Lyric {
       lines.reserve(batch.breaks.size)
     }
 
-    var first_token: Size = 0
+    var first_token: Size = 0, progress = Progress.at(0, batch)
     for line_break in batch.breaks {
       range = Range { start, end: line_break.at }
       first = replace(edit first_token, line_break.tokens)
@@ -57,14 +57,16 @@ internal fn Lyric.parse(text: Str, entries: Entries) -> Lyric {
       if is_inside_cr_lf(text, range) { continue }
 
       if label_in(text, range) is some(found) {
+        words.add_found(batch, progress.next, first)
+        progress = Progress.at(line_break.tokens, batch)
         label = found
         is_in_verse = false
         continue
       }
 
-      first_word = words.all.size
-      words.add_line(text, range, batch, first, line_break.tokens, entries)
-      if words.all.size == first_word {
+      first_word = words.all.size + first - progress.next
+      end_word = words.add_line(text, range, line_break.tokens, batch, edit progress, entries)
+      if end_word == first_word {
         is_in_verse = false
         continue
       }
@@ -75,10 +77,12 @@ internal fn Lyric.parse(text: Str, entries: Entries) -> Lyric {
         is_in_verse = true
       }
 
-      own_words = Indexes { start: first_word, end: words.all.size }
+      own_words = Indexes { start: first_word, end: end_word }
       lines.push(Line { range, words: own_words, letter: none, repeat_of: none })
       verses[verses.size - 1].lines.end = lines.size
     }
+
+    words.add_found(batch, progress.next, batch.found.size)
   }
 
   mark_repeated_lines(edit lines, words.ids)

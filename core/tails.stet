@@ -47,10 +47,12 @@ inline fn Classes.set(edit self, at: Size, kind: Kind) {
   @endings[block_size + at] = kind.ending
 }
 
-// Returns each syllable's kind as one number.
-internal inline fn Classes.codes(self) -> List<u16> {
+// A kind as one number, with its nucleus above its ending.
+internal type Code = u16 where it < 64 * 64
+
+internal inline fn Classes.codes(self) -> List<Code> {
   (nuclei, endings) = (@nuclei[block_size..], @endings[block_size..])
-  List.filled_by(nuclei.size - block_size, at => u16(nuclei[at]) * 64 + endings[at])
+  List.filled_by(nuclei.size - block_size, at => Code(u16(nuclei[at]) * 64 + endings[at]))
 }
 
 // Returns the nuclei and the endings of the block that begins at `start`.

@@ -40,11 +40,12 @@ const line_breaks = ascii_set("\r\n")
 simd fn Batch.cut(edit self, text: [u8], start: Size, end: Size) -> Size {
   @breaks.clear()
   @breaks.reserve((end - start) / 32)
-  @edges.reserve((end - start) / 2 + 64 - @edges.size)
+  @edges.grow_to(min(end - start, 2 * batch_size) * 2 / 5 + 64, 0)
   var count: Size = 0, carry: u64 = 0, last_block = [u8(0); 64]
   whole_end = end - (end - start) % 64
   last_block[..end - whole_end].copy_from(text[whole_end..end])
   for at in start..=end by 64 {
+    text.prefetch(at + 1024)
     block = if at < whole_end { text[at..at + 64] } else { last_block[..] }
     inside = masks.bitmask_x64(k => is_in_token(block[k]))
     var edges = inside ^ ((inside <<% 1) | carry)
@@ -61,19 +62,21 @@ simd fn Batch.cut(edit self, text: [u8], start: Size, end: Size) -> Size {
     if @edges.size < count + 64 { @edges.grow_to(count + 256, 0) }
     edit out = @edges[count..count + 64]
     count += edges.count_ones()
-    for k in 0..32 {
-      out[k] = at + masks.first_set_bit(edges)
-      edges = masks.clear_first_set_bit(edges)
-    }
-
+    write_positions(edit out[..28], edit edges, at)
     if edges == 0 { continue }
-    for k in 32..64 {
-      out[k] = at + masks.first_set_bit(edges)
-      edges = masks.clear_first_set_bit(edges)
-    }
+    write_positions(edit out[28..40], edit edges, at)
+    if edges != 0 { write_positions(edit out[40..], edit edges, at) }
   }
 
   count / 2
+}
+
+// Takes the first bits of a mask. Any that it hasn't got come out as `offset + 64`.
+inline fn write_positions(edit out: [Size], edit bits: u64, offset: Size) {
+  for k in 0..out.size {
+    out[k] = offset + masks.first_set_bit(bits)
+    bits = masks.clear_first_set_bit(bits)
+  }
 }
 
 inline fn is_in_token(byte: u8) -> Bool {

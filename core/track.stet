@@ -1,6 +1,7 @@
 // Lays out the syllables that are to be compared, in the order that they're sung.
 
-import ./entries { Entries, syllable_count, weak_flag }
+import hint
+import ./entries { Entries, Pronunciation, syllable_count, weak_flag }
 import ./slots { Slots }
 import ./syllables { Syllable, silence, stress_bits }
 import ./tails { Classes, Tails }
@@ -38,7 +39,8 @@ internal simd fn Track.new(slots: Slots, entries: Entries) -> Track {
   )
   size = lead_in + steps.sum(step => Int(step))
 
-  // Four beats are written for each word, and the next word overwrites those that it didn't have.
+  // Four beats are written for each word, and the next word overwrites the silence that it doesn't
+  // need.
   var beats = List.filled(size + lead_out, silence), owners = List.filled(size + lead_out, u32(0))
   var last_beats = List.filled(count, u32(0)), at = u32(lead_in)
   for slot, way in slots.ways.pronunciations[..count] {
@@ -46,22 +48,34 @@ internal simd fn Track.new(slots: Slots, entries: Entries) -> Track {
     weak_bits = u32(0) -% ((headers[slot] & weak_flag) / weak_flag)
     kept_bits = ~(stress_bits & weak_bits)
     owner = u32(slot) | weak_bits
-    first_four = entries.first_syllables(way)
-    edit four_beats = beats[at..Int(at) + 4]
-    edit four_owners = owners[at..Int(at) + 4]
-    for k in 0..4 { four_beats[k] = first_four[k] & kept_bits }
-    for k in 0..4 { four_owners[k] = owner }
-    for k in 4..Int(own) {
-      beats[at + k] = entries.syllable(way, k) & kept_bits
-      owners[at + k] = owner
+    first = entries.first_syllables(way)
+    var sung = [silence; 4]
+    for k in 0..4 {
+      sung[k] = if i32(k) < i32(own) { first[k] & kept_bits } else { silence }
     }
 
-    beats[Int(at) + own] = silence
+    beats[at..Int(at) + 4].copy_from(sung)
+    owners[at..Int(at) + 4].copy_from([owner; 4])
+    if own > 4 {
+      add_long_word(edit beats[at..at + own], edit owners[at..at + own], way, kept_bits, entries)
+    }
+
     last_beats[slot] = at + max(own, 1) - 1
     at += steps[slot]
   }
 
-  beats[size..size + 4].fill(silence)
   before = Classes.new(last_beats.map(beat => beats[Int(beat) - 1]))
   Track { beats, owners, last_beats, tails: Tails { last: copy slots.ways.tails.last, before } }
+}
+
+fn add_long_word(
+  edit beats: [Syllable],
+  edit owners: [u32],
+  way: Pronunciation,
+  kept_bits: u32,
+  entries: Entries,
+) {
+  hint.no_inline()
+  for at, edit beat in beats { beat = entries.syllable(way, at) & kept_bits }
+  owners.fill(owners[0])
 }

@@ -5,7 +5,8 @@ import ./sounds { Sounds }
 import ./syllables { stress_of }
 
 fn laid_out(text: Str) -> (Slots, Track) {
-  list = "me M IY1\nwater W AO1 T ER0\nsea S IY1\nhmm HH M\nlong AA1 AA0 AA2 AA0 AA2 AA0"
+  list =
+    "me M IY1\nwater W AO1 T ER0\nsea S IY1\nhmm HH M\nlong AA1 AA0 AA2 AA0 AA2 AA0 AA2 AA0 AA2"
   entries = Dictionary.parse(list, Sounds.english()).entries
   slots = Slots.new(Lyric.parse(text, entries), entries)
   (slots, Track.new(slots, entries))
@@ -34,7 +35,7 @@ test "there's silence at a line break, an unknown word or a word with no vowel" 
   expect slots.line_ends.map(slot => track.tails.can_close(slot)) == [true, false]
 }
 
-expect beats_in("long sea\nlong") == "1020201.102020."
+expect beats_in("long sea\nlong") == "1020202021.102020202."
 
 test "a repeated line has no beats, and takes up no room" {
   text = "sea me\nSea, me!\nzzz sea"

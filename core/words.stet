@@ -36,27 +36,57 @@ data Quotes { first_opening: Size? = none, last_closing: Size? = none }
 
 const letters_and_digits = ascii_set_where(c => c is 'a'..='z' | 'A'..='Z' | '0'..='9')
 
-// Adds the words of a line, whose tokens are those of the batch from `first` up to `end`.
+// How far a batch has been added. The tokens from `next` up to `unfound` were all found.
+internal data Progress { next: Size, unfound: Size }
+
+internal inline fn Progress.at(token: Size, batch: Batch) -> Progress {
+  Progress {
+    next: token,
+    unfound: token + (batch.found[token..].find(0) else batch.found.size - token),
+  }
+}
+
+// Goes on to the end of a line, which is at token `end`, and returns how many words there are by
+// then. Those that were found may be left for `add_found`, which is quicker with many at once.
 internal inline fn Words.add_line(
   edit self,
   text: Str,
   line: Range,
-  batch: Batch,
-  first: Size,
   end: Size,
+  batch: Batch,
+  edit progress: Progress,
   entries: Entries,
-) {
+) -> Size {
   var quotes: Quotes? = none
-  for token in first..end {
-    range = Range { start: batch.edges[2 * token], end: batch.edges[2 * token + 1] }
-    entry = batch.found[token]
-    if entry == 0 {
-      @add_token(text, range, line, edit quotes, entries)
-    } else {
-      @all.push(Word { range, pronunciation: 0 })
-      @ids.push(entry)
-    }
+  while progress.unfound < end {
+    token = progress.unfound
+    @add_found(batch, progress.next, token)
+    @add_token(
+      text,
+      Range { start: batch.edges[2 * token], end: batch.edges[2 * token + 1] },
+      line,
+      edit quotes,
+      entries,
+    )
+    progress = Progress.at(token + 1, batch)
   }
+
+  @all.size + end - progress.next
+}
+
+internal fn Words.add_found(edit self, batch: Batch, start: Size, end: Size) {
+  hint.no_inline()
+  @ids.extend(batch.found[start..end])
+  edges = batch.edges[2 * start..2 * end]
+  var all = @all.take()
+  for at in 0..edges.size / 2 {
+    all.push(Word {
+      range: Range { start: edges[2 * at], end: edges[2 * at + 1] },
+      pronunciation: 0,
+    })
+  }
+
+  @all = all
 }
 
 // `quotes` are the line's, once they've been needed.
