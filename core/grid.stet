@@ -10,9 +10,9 @@
 
 import masks
 import ./rules { Options }
-import ./scores { Points, Scorer }
+import ./scores { Class, Points, Scorer }
 import ./syllables { is_stressed, silence }
-import ./tails { Classes, Code, block_size, spread }
+import ./tails { Classes, Code, block_size }
 import ./track { Track, lead_in, lead_out, no_owner }
 
 // Runs of four are rare enough that looking further back would cost more than it saves.
@@ -42,6 +42,8 @@ internal type Grid {
   columns: Classes,
   blocks: List<Block>,
   kinds: List<Code>,
+  nuclei_used: List<Class>,
+  endings_used: List<Class>,
   row_of: List<u16>,
   ends: List<End>,
   minimum: u8,
@@ -65,7 +67,13 @@ internal simd fn Grid.new(track: Track, options: Options) -> Grid {
     blocks.push(Block.new(track, block * block_step, u16(count)))
   }
 
-  for row in 1..count { numbers[kinds[row]] = u16(row) }
+  var nuclei: u64 = 0, endings: u64 = 0
+  for row in 1..count {
+    numbers[kinds[row]] = u16(row)
+    nuclei |= u64(1) << (kinds[row] / 64)
+    endings |= u64(1) << (kinds[row] % 64)
+  }
+
   row_of = codes.map(kind => numbers[kind])
   blocks.reverse()
   kinds.truncate(count)
@@ -77,11 +85,22 @@ internal simd fn Grid.new(track: Track, options: Options) -> Grid {
     columns,
     blocks,
     kinds,
+    nuclei_used: classes_in(nuclei),
+    endings_used: classes_in(endings),
     row_of,
     ends,
     minimum: u8(options.min_pair_score),
     wants_short_runs: options.long_chain < run_size,
   }
+}
+
+inline fn classes_in(set: u64) -> List<Class> {
+  var bits = set
+  List.filled_by(set.count_ones(), _ => {
+    class = Class(masks.first_set_bit(bits))
+    bits = masks.clear_first_set_bit(bits)
+    class
+  })
 }
 
 inline fn Block.new(track: Track, start: Size, rows_needed: u16) -> Block {
@@ -154,22 +173,23 @@ type Parts = [u8; block_size]
 simd fn Grid.score_tile(self, tile: Size, scorer: Scorer, edit rows: [TileRow]) {
   var needs: [[Parts; 2]; 64] = [[[0; block_size]; 2]; 64]
   var endings: [[Parts; 2]; 64] = [[[0; block_size]; 2]; 64]
-  for pair in 0..tile_blocks / 2 {
-    block = @blocks.get(tile + 2 * pair) else return
-    for half in 0..2 {
-      start = (tile + 2 * pair + half) * block_step
-      (own_nuclei, own_endings) = @columns.block(start)
-      for class in 0..64 {
-        (nucleus_points, ending_points) =
-          (spread(scorer.nuclei[class], own_nuclei), spread(scorer.endings[class], own_endings))
-        for k in 0..block_size {
-          needs[class][half][k] = need_for(nucleus_points[k], @minimum)
-        }
-
-        for k in 0..block_size { endings[class][half][k] = u8.wrap(ending_points[k]) }
-      }
+  for pair in 0..(min(tile_blocks, @blocks.size - tile) + 1) / 2 {
+    start = (tile + 2 * pair) * block_step
+    (first, second) = (@columns.block(start), @columns.block(start + block_step))
+    for class in @nuclei_used {
+      var row = [u8(0); block_size]
+      for k in 0..block_size { row[k] = need_for(scorer.nuclei[class][k], @minimum) }
+      for k in 0..block_size { needs[class][0][k] = row[first.0[k]] }
+      for k in 0..block_size { needs[class][1][k] = row[second.0[k]] }
     }
 
+    for class in @endings_used {
+      row = scorer.endings[class]
+      for k in 0..block_size { endings[class][0][k] = u8.wrap(row[first.1[k]]) }
+      for k in 0..block_size { endings[class][1][k] = u8.wrap(row[second.1[k]]) }
+    }
+
+    block = @blocks[tile + 2 * pair]
     edit needed = rows[1..block.rows_needed]
     for at, kind in @kinds[1..block.rows_needed] {
       for half in 0..2 {

@@ -68,7 +68,7 @@ internal inline fn Classes.block(self, start: Int) -> (ClassBlock, ClassBlock) {
 internal type ClassBlock = [Class; block_size]
 
 // Returns a row's points against each of a block of classes.
-internal inline fn spread(row: Row, classes: ClassBlock) -> Row {
+inline fn spread(row: Row, classes: ClassBlock) -> Row {
   var points: Row = [0; block_size]
   for k in 0..block_size { points[k] = row[classes[k]] }
   points
