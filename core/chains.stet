@@ -6,24 +6,30 @@ import ./far { find_far_chains }
 import ./runs { Chain, Follower, Stage }
 import ./tails { Minimums, bits_below, block_size }
 
+// This many slots are scored before their chains are followed, so that the scoring has no branches.
+const batch_size = 128
+
 // `others` has a bit for each slot of a block that `later` may rhyme with.
 data Hope { later: Size = 0, others: u64 = 0 }
 
 // Returns the rhymes in the order that their later sides end, and then their earlier sides.
 internal fn find_chains(stage: Stage) -> List<Chain> {
   far = find_far_chains(stage)
-  var chains = List<Chain>(), follower = Follower.new()
-  chains.reserve(stage.slots.words.size / 4 + far.size)
+  var chains = List<Chain>(), follower = Follower.new(), hopes = [Hope {}; batch_size]
+  chains.reserve_exact(stage.slots.words.size / 4 + far.size)
 
   // A band is the 64 slots that start this far before each word.
   reach = min(stage.options.word_reach, stage.slots.words.size)
   for band in block_size..reach + block_size by block_size {
-    for hope in hopes_in(band, reach, stage) {
-      var others = hope.others
-      while others != 0 {
-        chain = follower.follow(hope.later - band + masks.first_set_bit(others), hope.later, stage)
-        if chain.syllables > 0 { chains.push(chain) }
-        others = masks.clear_first_set_bit(others)
+    for first in band - block_size..stage.slots.words.size by batch_size {
+      for hope in hopes[..find_hopes(first, band, reach, stage, edit hopes)] {
+        var others = hope.others
+        while others != 0 {
+          chain =
+            follower.follow(hope.later - band + masks.first_set_bit(others), hope.later, stage)
+          if chain.syllables > 0 { chains.push(chain) }
+          others = masks.clear_first_set_bit(others)
+        }
       }
     }
   }
@@ -34,21 +40,27 @@ internal fn find_chains(stage: Stage) -> List<Chain> {
   chains
 }
 
-simd fn hopes_in(band: Size, reach: Size, stage: Stage) -> List<Hope> {
+// Looks at a batch of slots from `first` on, and returns how many had any hope.
+simd fn find_hopes(
+  first: Size,
+  band: Size,
+  reach: Size,
+  stage: Stage,
+  edit hopes: [Hope; batch_size],
+) -> Size {
   tails = stage.track.tails
   ends_line = stage.slots.ends_line[..]
   minimums = Minimums.new(stage.options, stage.options.min_pair_score)
   in_reach = ~bits_below(band - reach)
-  var hopes = List.filled(ends_line.size, Hope {}), count: Size = 0
-  for later in band - block_size..ends_line.size {
+  var count: Size = 0
+  for later in first..min(first + batch_size, ends_line.size) {
     found = tails.hopes(tails.tail(later), later - band, ends_line[later], minimums, stage.scorer)
     others = (found.alone | found.longer) & in_reach
     hopes[count] = Hope { later, others }
     count += Int(others != 0)
   }
 
-  hopes.truncate(count)
-  hopes
+  count
 }
 
 // Both lists are in order.

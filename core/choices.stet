@@ -6,11 +6,12 @@
 
 import masks
 import ./dictionary { Dictionary }
-import ./entries { Entries, Pronunciation, more_flag, syllable_count }
+import ./entries { Entries, Header, Pronunciation, more_flag, syllable_count }
 import ./lyric { Lyric }
 import ./rules { Options, has_opening_stress }
-import ./slots { Slots, Ways }
+import ./slots { Slots }
 import ./tails { Minimums, Tail, bits_below, block_size }
+import ./ways { Ways }
 
 // The pronunciations that aren't their word's first, in order. `slots` says whose each one is.
 type Others { slots: List<u32>, ways: Ways }
@@ -18,53 +19,61 @@ type Others { slots: List<u32>, ways: Ways }
 // One pronunciation of one slot's word.
 data Way { slot: Size, pronunciation: Pronunciation, size: Size }
 
-// Settles each slot's pronunciation, and notes it on the lyric's word.
+// `ways` has each slot's choice if it's settled, and otherwise its first way.
+type Chooser {
+  slots: read Slots,
+  dictionary: read Dictionary,
+  options: Options,
+  minimums: Minimums,
+  ways: Ways,
+  others: Others,
+}
+
+// Returns each slot's pronunciation, and notes it on the lyric's word.
 internal simd fn choose_pronunciations(
-  edit slots: Slots,
+  slots: Slots,
   edit lyric: Lyric,
   dictionary: Dictionary,
   options: Options,
-) {
-  others = Others.new(slots, dictionary.entries)
+) -> Ways {
+  ways = Ways.new(copy slots.entries, slots.ends_line, dictionary.entries)
+  others = Others.new(slots, ways.headers, dictionary.entries)
   minimums = Minimums.new(options, options.min_pair_score)
-  var first: Size = 0
-  while first < others.slots.size {
-    at = Int(others.slots[first])
+  var chooser = Chooser { slots, dictionary, options, minimums, ways, others }, first: Size = 0
+  while first < chooser.others.slots.size {
+    slot = chooser.others.slots[first]
     var next = first + 1
-    while others.slots.get(next) == others.slots[first] { next += 1 }
+    while chooser.others.slots.get(next) == slot { next += 1 }
 
-    // The first way only has to be weighed if another has any reason to be chosen, so it goes last.
-    var choice: Size = 0, best = 1, number = next - first
-    while number > 0 or (number == 0 and choice > 0) {
-      ways = if number == 0 { slots.ways } else { others.ways }
-      index = if number == 0 { at } else { first + number - 1 }
-      support = best_support(
-        way_in(ways, index, at),
-        ways.tails.tail(index),
-        slots,
-        others,
-        next,
-        minimums,
-        dictionary,
-        options,
-      )
-      if support >= best { (choice, best) = (number, support) }
-      number -= 1
-    }
-
+    choice = chooser.best_way(slot, first, next)
     if choice > 0 {
-      slots.ways.set(at, others.ways, first + choice - 1)
-      lyric.words.all[slots.words[at]].pronunciation = choice
+      chooser.ways.set(slot, chooser.others.ways, first + choice - 1)
+      lyric.words.all[slots.words[slot]].pronunciation = choice
     }
 
     first = next
   }
 
   copy_to_repeats(edit lyric)
+  take chooser.ways
 }
 
-inline fn Others.new(slots: Slots, entries: Entries) -> Others {
-  headers = slots.ways.headers[..]
+// Chooses between a slot's first way, which is 0, and the others from `first` up to `next`.
+inline fn Chooser.best_way(self, slot: Size, first: Size, next: Size) -> Size {
+  // The first way only has to be weighed if another has any reason to be chosen, so it goes last.
+  var choice: Size = 0, best = 1, number = next - first
+  while number > 0 or (number == 0 and choice > 0) {
+    ways = if number == 0 { @ways } else { @others.ways }
+    index = if number == 0 { slot } else { first + number - 1 }
+    support = @best_support(way_in(ways, index, slot), ways.tails.tail(index), next)
+    if support >= best { (choice, best) = (number, support) }
+    number -= 1
+  }
+
+  choice
+}
+
+inline fn Others.new(slots: Slots, headers: [Header], entries: Entries) -> Others {
   var undecided = List.filled(headers.size, u32(0)), count: Size = 0
   for slot, header in headers {
     undecided[count] = u32(slot)
@@ -109,26 +118,17 @@ inline fn partners_of(at: Size, slots: Slots, options: Options) -> (Size, Size) 
 
 // Returns the best reason to choose a way, or 0 if there's none. The others from `next_other` on
 // are those of later words.
-inline fn best_support(
-  own: Way,
-  tail: Tail,
-  slots: Slots,
-  others: Others,
-  next_other: Size,
-  minimums: Minimums,
-  dictionary: Dictionary,
-  options: Options,
-) -> Int {
-  (first, last) = partners_of(own.slot, slots, options)
-  ends_line = slots.ends_line[own.slot]
+inline fn Chooser.best_support(self, own: Way, tail: Tail, next_other: Size) -> Int {
+  (first, last) = partners_of(own.slot, @slots, @options)
+  ends_line = @slots.ends_line[own.slot]
   var best = 0, start = first
   while start <= last {
-    hopes = slots.ways.tails.hopes(tail, start, ends_line, minimums, dictionary.scorer)
+    hopes = @ways.tails.hopes(tail, start, ends_line, @minimums, @dictionary.scorer)
     itself = u64(u64.wrap(own.slot - start) < 64) << ((own.slot - start) & 63)
     var found = (hopes.alone | hopes.longer) & bits_below(last + 1 - start) & ~itself
     while found != 0 {
       slot = start + masks.first_set_bit(found)
-      best = max(best, support_of(own, way_in(slots.ways, slot, slot), slots, dictionary, options))
+      best = max(best, @support_of(own, way_in(@ways, slot, slot)))
       found = masks.clear_first_set_bit(found)
     }
 
@@ -136,22 +136,13 @@ inline fn best_support(
   }
 
   start = next_other
-  while others.slots.get(start) is some(nearest) and nearest <= last {
-    hopes = others.ways.tails.hopes(tail, start, ends_line, minimums, dictionary.scorer)
+  while @others.slots.get(start) is some(nearest) and nearest <= last {
+    hopes = @others.ways.tails.hopes(tail, start, ends_line, @minimums, @dictionary.scorer)
     var found = hopes.alone | hopes.longer
     while found != 0 {
       other = start + masks.first_set_bit(found)
-      if others.slots[other] > last { break }
-      best = max(
-        best,
-        support_of(
-          own,
-          way_in(others.ways, other, others.slots[other]),
-          slots,
-          dictionary,
-          options,
-        ),
-      )
+      if @others.slots[other] > last { break }
+      best = max(best, @support_of(own, way_in(@others.ways, other, @others.slots[other])))
       found = masks.clear_first_set_bit(found)
     }
 
@@ -164,21 +155,23 @@ inline fn best_support(
 // Says how good a reason the shortest rhyme between the ends of two words is, or returns 0 if there
 // isn't one. An end rhyme always wins, then the higher mean score, and then the nearer word. The
 // mean is used so that a pronunciation gains nothing by having more syllables.
-fn support_of(a: Way, b: Way, slots: Slots, dictionary: Dictionary, options: Options) -> Int {
+fn Chooser.support_of(self, a: Way, b: Way) -> Int {
   distance = (a.slot - b.slot).abs()
-  is_end_rhyme = slots.ends_line[a.slot] & slots.ends_line[b.slot]
-  if slots.entries[a.slot] == slots.entries[b.slot] { return 0 }
-  if distance > options.word_reach and not is_end_rhyme { return 0 }
+  is_end_rhyme = @slots.ends_line[a.slot] & @slots.ends_line[b.slot]
+  if @slots.entries[a.slot] == @slots.entries[b.slot] { return 0 }
+
+  // Any line end among the partners is within one reach or the other.
+  if distance > @options.word_reach and not is_end_rhyme { return 0 }
 
   var total = 0
   for count in 1..=min(a.size, b.size) {
-    x = dictionary.entries.syllable(a.pronunciation, a.size - count)
-    y = dictionary.entries.syllable(b.pronunciation, b.size - count)
-    score = dictionary.scorer.score(x, y)
-    if score < options.min_pair_score { return 0 }
+    x = @dictionary.entries.syllable(a.pronunciation, a.size - count)
+    y = @dictionary.entries.syllable(b.pronunciation, b.size - count)
+    score = @dictionary.scorer.score(x, y)
+    if score < @options.min_pair_score { return 0 }
 
     total += score
-    if has_opening_stress(x, y, is_end_rhyme & (count == 1)) & (total >= options.min_total_score) {
+    if has_opening_stress(x, y, is_end_rhyme & (count == 1)) & (total >= @options.min_total_score) {
       return (Int(is_end_rhyme) << 48) + ((total / count) << 32) - distance
     }
   }

@@ -54,7 +54,6 @@ internal simd fn Grid.new(track: Track, options: Options) -> Grid {
   columns = Classes.new(track.beats)
   var blocks = List<Block>(), ends = List<End>()
   blocks.reserve(track.beats.size / block_step)
-  ends.reserve(track.last_beats.size)
   codes = columns.codes()
   var kinds = List.filled(min(track.beats.size, 64 * 64) + 2, Code(0))
   var numbers = [u16(0); 64 * 64], count: Size = 1
@@ -76,6 +75,7 @@ internal simd fn Grid.new(track: Track, options: Options) -> Grid {
 
   row_of = codes.map(kind => numbers[kind])
   blocks.reverse()
+  ends.reserve_exact(blocks.sum(block => block.closers.count_ones()))
   kinds.truncate(count)
   for at, block in blocks {
     add_ends(edit ends, track, at * block_step, block.closers, row_of, options)

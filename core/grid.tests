@@ -4,6 +4,7 @@ import ./lyric { Lyric }
 import ./slots { Slots }
 import ./sounds { Sounds }
 import ./syllables { ending_of, rare_ending }
+import ./ways { Ways }
 
 // Makes a line of different words, each of one random syllable with up to `most` consonants.
 fn random_track(size: Size, most: Int) -> (Track, Scorer) {
@@ -18,7 +19,14 @@ fn random_track(size: Size, most: Int) -> (Track, Scorer) {
 
   dictionary = Dictionary.parse(list, Sounds.english())
   slots = Slots.new(Lyric.parse(text, dictionary.entries), dictionary.entries)
-  (Track.new(slots, dictionary.entries), dictionary.scorer)
+  (
+    Track.new(
+      slots,
+      Ways.new(slots.entries, slots.ends_line, dictionary.entries),
+      dictionary.entries,
+    ),
+    dictionary.scorer,
+  )
 }
 
 // Returns the pairs of beats that the grid says end a run of this size.

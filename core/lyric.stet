@@ -44,9 +44,9 @@ internal fn Lyric.parse(text: Str, entries: Entries) -> Lyric {
   while start < text.size {
     batch.read(text, start, entries)
     if start == 0 {
-      words.all.reserve(batch.found.size + 16)
-      words.ids.reserve(batch.found.size + 16)
-      lines.reserve(batch.breaks.size)
+      words.all.reserve_exact(batch.expected_in(text, batch.found.size))
+      words.ids.reserve_exact(batch.expected_in(text, batch.found.size))
+      lines.reserve_exact(batch.expected_in(text, batch.breaks.size))
     }
 
     var first_token: Size = 0, progress = Progress.at(0, batch)

@@ -4,7 +4,7 @@
 internal type Originals { slots: List<u64> }
 
 internal fn Originals.new(items: Size) -> Originals {
-  Originals { slots: List.filled(4 << u64(items).bit_width(), u64(0)) }
+  Originals { slots: List.filled(2 << u64(items).bit_width(), u64(0)) }
 }
 
 // Returns the earlier item that `is_same` accepts. If there's none, it remembers this one.

@@ -50,7 +50,6 @@ pub fn analyze(text: Str, dictionary: Dictionary, options: Options) -> Song {
   var lyric = Lyric.parse(text, dictionary.entries)
   links = find_links(edit lyric, dictionary, options)
   paints = paint_words(lyric.words.all.size, links, lyric.lines)
-  spans = spans_of(lyric, paints)
   rhymes = links.map(link => Rhyme {
     earlier: phrase_of(link.earlier, lyric, paints),
     later: phrase_of(link.later, lyric, paints),
@@ -59,6 +58,8 @@ pub fn analyze(text: Str, dictionary: Dictionary, options: Options) -> Song {
     is_end_rhyme: link.is_end_rhyme,
   })
 
+  drop(links)
+  spans = spans_of(lyric, paints)
   Lyric { words, lines, verses } = take lyric
   var unknown_words = List<UnknownWord>()
   unknown_words.reserve(words.unknown.size)
@@ -71,12 +72,14 @@ pub fn analyze(text: Str, dictionary: Dictionary, options: Options) -> Song {
 
 // Also fills in the lyric's pronunciations, letters and schemes.
 fn find_links(edit lyric: Lyric, dictionary: Dictionary, options: Options) -> List<Link> {
-  var slots = Slots.new(lyric, dictionary.entries)
-  choose_pronunciations(edit slots, edit lyric, dictionary, options)
-  track = Track.new(slots, dictionary.entries)
+  slots = Slots.new(lyric, dictionary.entries)
+  drop(lyric.words.ids.take())
+  ways = choose_pronunciations(slots, edit lyric, dictionary, options)
+  track = Track.new(slots, ways, dictionary.entries)
   stage = Stage { slots, track, scorer: dictionary.scorer, options }
+  chains = find_chains(stage)
   groups = add_schemes(edit lyric, stage)
-  find_chains(stage).map(chain => link_of(chain, stage, groups))
+  chains.map(chain => link_of(chain, stage, groups))
 }
 
 // A rhyme is firm if it's perfect or long, or its verse's scheme shows it.

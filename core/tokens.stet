@@ -34,6 +34,12 @@ internal fn Batch.read(edit self, text: [u8], start: Size, entries: Entries) {
   entries.find_plain_words(text, @edges[..2 * count], edit @found)
 }
 
+// Guesses generously how many of something the text has, if its first batch has `count`.
+internal fn Batch.expected_in(self, text: [u8], count: Size) -> Size {
+  size = @breaks[@breaks.size - 1].at
+  if size == text.size { count + 16 } else { (count + count / 8) * text.size.ceil_div(size) }
+}
+
 const line_breaks = ascii_set("\r\n")
 
 // Returns the number of tokens.

@@ -5,6 +5,7 @@ import ./entries { Entries, Pronunciation, syllable_count, weak_flag }
 import ./slots { Slots }
 import ./syllables { Syllable, silence, stress_bits }
 import ./tails { Classes, Tails }
+import ./ways { Ways }
 
 // The track starts with this much silence, so that the four beats before any word can be read.
 internal const lead_in = 4
@@ -27,11 +28,11 @@ internal data Track {
   tails: Tails,
 } where owners.size == beats.size
 
-internal simd fn Track.new(slots: Slots, entries: Entries) -> Track {
+internal simd fn Track.new(slots: Slots, take ways: Ways, entries: Entries) -> Track {
   require slots.words.size < no_owner
 
   count = slots.words.size
-  (headers, ends_line) = (slots.ways.headers[..count], slots.ends_line[..count])
+  (headers, ends_line) = (ways.headers[..count], slots.ends_line[..count])
   steps = List.filled_by(
     count,
     slot => syllable_count(headers[slot])
@@ -43,7 +44,7 @@ internal simd fn Track.new(slots: Slots, entries: Entries) -> Track {
   // need.
   var beats = List.filled(size + lead_out, silence), owners = List.filled(size + lead_out, u32(0))
   var last_beats = List.filled(count, u32(0)), at = u32(lead_in)
-  for slot, way in slots.ways.pronunciations[..count] {
+  for slot, way in ways.pronunciations[..count] {
     own = syllable_count(headers[slot])
     weak_bits = u32(0) -% ((headers[slot] & weak_flag) / weak_flag)
     kept_bits = ~(stress_bits & weak_bits)
@@ -65,7 +66,7 @@ internal simd fn Track.new(slots: Slots, entries: Entries) -> Track {
   }
 
   before = Classes.new(last_beats.map(beat => beats[Int(beat) - 1]))
-  Track { beats, owners, last_beats, tails: Tails { last: copy slots.ways.tails.last, before } }
+  Track { beats, owners, last_beats, tails: Tails { last: ways.tails.last, before } }
 }
 
 fn add_long_word(

@@ -9,7 +9,7 @@ fn laid_out(text: Str) -> (Slots, Track) {
     "me M IY1\nwater W AO1 T ER0\nsea S IY1\nhmm HH M\nlong AA1 AA0 AA2 AA0 AA2 AA0 AA2 AA0 AA2"
   entries = Dictionary.parse(list, Sounds.english()).entries
   slots = Slots.new(Lyric.parse(text, entries), entries)
-  (slots, Track.new(slots, entries))
+  (slots, Track.new(slots, Ways.new(slots.entries, slots.ends_line, entries), entries))
 }
 
 // Shows each beat's stress, or a dot for silence.
