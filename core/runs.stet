@@ -7,7 +7,7 @@ import ./slots { Slots }
 import ./track { Track }
 
 // Almost every run is shorter than this, and is simply walked.
-const short_run = 8
+const short_run = 12
 
 // `earlier` and `later` are the slots that end the two sides.
 internal data Chain { earlier: u32 = 0, later: u32 = 0, syllables: u32 = 0, total: Size = 0 }
@@ -25,13 +25,13 @@ internal data Stage { slots: read Slots, track: read Track, scorer: read Scorer,
 
 // The last long run that was followed on one diagonal. Its chain has the later side's beats
 // `start..end`.
-data Run { start: Size = 0, end: Size = 0, total: Size = 0 }
+data Run { start: u32 = 0, end: u32 = 0, total: Size = 0 }
 
 // Picks up each long run from the last on its diagonal. Otherwise a long line of matches would take
-// cubic time.
-internal type Follower { runs: List<Run> }
+// cubic time. After one long run, the next is expected to be long too.
+internal type Follower { runs: List<Run>, was_long: Bool }
 
-internal fn Follower.new() -> Follower { Follower { runs: [] } }
+internal fn Follower.new() -> Follower { Follower { runs: [], was_long: false } }
 
 // Returns the chain that ends with these slots, which has no syllables if it isn't a rhyme. Neither
 // word may be sung weakly.
@@ -54,7 +54,7 @@ inline fn Follower.follow_from(
   stage: Stage,
 ) -> Chain {
   gap = last - other
-  longest = min(gap, short_run)
+  longest = if @was_long { 0 } else { min(gap, short_run) }
   var start = last + 1, total = 0
   while last + 1 - start < longest {
     score = stage.score(start - 1, gap)
@@ -63,7 +63,9 @@ inline fn Follower.follow_from(
     start -= 1
   }
 
-  if last + 1 - start == short_run { (start, total) = @follow_long_run(last, gap, stage) }
+  if @was_long or last + 1 - start == short_run {
+    (start, total) = @follow_long_run(last, gap, stage)
+  }
 
   ends_both_lines = stage.slots.ends_line[earlier] & stage.slots.ends_line[later]
   while start <= last and not stage.can_open(start, gap, ends_both_lines & (start == last)) {
@@ -100,13 +102,14 @@ fn Follower.follow_long_run(edit self, last: Size, gap: Size, stage: Stage) -> (
     start -= 1
   }
 
+  @was_long = start == known.end or last - start >= short_run
   if start == known.end { (start, total) = (known.start, total + known.total) }
   while start < last and (start < earliest or not stage.can_open(start, gap, false)) {
     total -= stage.score(start, gap)
     start += 1
   }
 
-  @runs[gap] = Run { start, end: last + 1, total }
+  @runs[gap] = Run { start: u32(start), end: u32(last + 1), total }
   (start, total)
 }
 

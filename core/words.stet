@@ -106,7 +106,7 @@ fn Words.add_token(
 
   for stem in scan(text, token).0 {
     whole = look_up(text, stem, line, edit quotes, entries)
-    if whole.entry is not none {
+    if whole.entry is not none or not has_hyphen(text[stem.bare.start..stem.bare.end]) {
       @add(whole, entries)
       continue
     }
@@ -192,6 +192,14 @@ fn reading_at(text: Str, range: Range, entries: Entries) -> Reading {
   key = spelling.key(text[range.start..range.end])
   entry = entries.find(key)
   Reading { range, key, entry }
+}
+
+fn has_hyphen(stem: Str) -> Bool {
+  for c in stem.chars {
+    if is_hyphen(c) { return true }
+  }
+
+  false
 }
 
 fn split_at_hyphens(text: Str, stem: Stem) -> List<Stem> {

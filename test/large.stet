@@ -2,7 +2,7 @@
 // lyrics where everything rhymes. It fails if a rhyme that was planted at both ends isn't found.
 
 import random { Rng }
-import rhymes { Dictionary, Sounds }
+import rhymes { Dictionary, Options, Sounds }
 
 const list_size = 135_000
 const vowels = "AH AH IH IH IY IY EH AE AY EY OW AA AO UW ER AW UH OY"
@@ -57,16 +57,27 @@ fn any_lyric(edit rng: Rng, lines: Int) -> Text {
   text
 }
 
-fn time(name: Str, middle: Str, dictionary: Dictionary, rounds: Int = 1) {
+fn time(
+  name: Str,
+  middle: Str,
+  dictionary: Dictionary,
+  rounds: Int = 1,
+  options: Options = Options {},
+) {
   text = "first\n{middle}\nlast"
   start = Clock.monotonic()
   for _ in 0..rounds {
-    song = rhymes.highlight(text, dictionary)
-    rhyme = song.rhymes.last() else fail Missed {}
+    song = rhymes.highlight(text, dictionary, options)
+
+    // With other options, the last word may also rhyme with nearer ones.
+    rhyme = song.rhymes.last_where(r => options == Options {} or r.earlier.range.start == 0)
+      else fail Missed {}
     if rhyme.earlier.range.start != 0 or rhyme.later.range.end != text.size { fail Missed {} }
   }
 
-  Console.print("{name}: {(Clock.monotonic() - start) / rounds}")
+  Console.print(
+    "{name}: {(F64((Clock.monotonic() - start).micros()) / F64(rounds)).to_fixed(1)} us"
+  )
 }
 
 fn main() {
@@ -76,6 +87,7 @@ fn main() {
   dictionary = Dictionary.parse(list, Sounds.english())
   Console.print("reading {list_size} words: {Clock.monotonic() - start}")
 
+  time("two words", "", dictionary, rounds: 10_000)
   time("a song of 64 lines", any_lyric(edit rng, 64), dictionary, rounds: 200)
   time("an album of 1,000 lines", any_lyric(edit rng, 1000), dictionary, rounds: 10)
   time("a catalog of 10,000 lines", any_lyric(edit rng, 10_000), dictionary)
@@ -83,4 +95,28 @@ fn main() {
   time("one word 4,000 times", "cat ".repeat(4000), dictionary)
   same_ends = List.filled_by(4000, n => "w{n} {if n % 2 == 0 { "cat" } else { "hat" }}\n")
   time("a verse of 4,000 lines that all rhyme", same_ends.join(""), dictionary)
+
+  // These miss the usual fast paths.
+  song = any_lyric(edit rng, 64)
+  time(
+    "a song with every word in curly quotes",
+    song.replace("w", "‘w").replace(" ", "’ "),
+    dictionary,
+    rounds: 200,
+  )
+  time("a song with no word in the list", song.replace("w", "я"), dictionary, rounds: 200)
+  time("a song where every word is in reach", song, dictionary, 200, Options { word_reach: 1000 })
+  time("a song where any syllable is a long chain", song, dictionary, 200, Options {
+    long_chain: 1,
+  })
+
+  time(
+    "1,000 lines of 12 words that all rhyme",
+    List.filled_by(1000, n => "w{n} {"cat hat ".repeat(6)}\n").join(""),
+    dictionary,
+  )
+
+  small_start = Clock.monotonic()
+  for _ in 0..1000 { _ = Dictionary.parse(planted, Sounds.english()) }
+  Console.print("reading a list of 4 words: {(Clock.monotonic() - small_start) / 1000}")
 }
