@@ -22,6 +22,9 @@ const other_padding: u8 = 0xfe
 const record_margin = 20
 const slot_margin = 8
 
+// How many tokens are looked at while one waits for memory.
+const lag = 32
+
 // A header is the number of syllables, above these two flags.
 internal type Header = u32
 internal const more_flag: Header = 1
@@ -85,14 +88,11 @@ internal simd fn Entries.find_plain_words(self, text: [u8], edges: [Size], edit 
 
     if turn >= 2 * lag {
       token = turn - 2 * lag
-      found[token] *= u32(
-        @has_plain_key(found[token], text, edges[2 * token], edges[2 * token + 1])
-      )
+      is_found = @has_plain_key(found[token], text, edges[2 * token], edges[2 * token + 1])
+      found[token] *= u32(is_found)
     }
   }
 }
-
-const lag = 16
 
 inline fn Entries.start_search(self, text: [u8], start: Size, end: Size) -> u64 {
   (low, high) = hashed_bits[min(u64.wrap(end - start), 16)]

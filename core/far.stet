@@ -1,6 +1,7 @@
 // Finds the rhymes that are further apart than `word_reach`. Those are the ones between line ends
 // within `line_reach`, and each word's best distant one.
 
+import hint
 import masks
 import parallel
 import ./grid { Grid }
@@ -31,7 +32,7 @@ fn find_in_parts(parts: Size, stage: Stage) -> List<Chain> {
 }
 
 // Returns the chains whose later sides are in these lines.
-fn far_chains_in(
+simd fn far_chains_in(
   first_line: Size,
   end_line: Size,
   grid: Grid,
@@ -60,6 +61,7 @@ fn far_chains_in(
 
 // Returns the best long chain that isn't nearby, for each of these slots that has one, in order.
 fn best_long_chains(first_slot: Size, last_slot: Size, grid: Grid, stage: Stage) -> List<Chain> {
+  hint.no_inline()
   last_beats = stage.track.last_beats[..]
   var best = List<Chain>(), follower = Follower.new()
 
@@ -96,7 +98,7 @@ fn is_nearby_end_rhyme(chain: Chain, stage: Stage) -> Bool {
 
 // Adds the rhymes of a line's last word. `long_chain` is its best so far, which may have no
 // syllables.
-simd fn add_end_rhymes(
+inline fn add_end_rhymes(
   edit chains: List<Chain>,
   line: Size,
   long_chain: Chain,

@@ -7,7 +7,7 @@ import ./syllables { Syllable, is_stressed, silence, unstressed }
 
 // How a line ends. Its `sound` is the first line that ends in the same one, and such lines always
 // share a letter. `entry` is 0 if the last word is unknown.
-data LineEnd { slot: u32, entry: u32, sound: u32 }
+data LineEnd { slot: u32, entry: u32, last: Syllable, sound: u32 }
 
 // What's known of a sound in the verse that's being lettered. It has its own rhyme if two different
 // words end in it.
@@ -67,6 +67,10 @@ fn add_letters(edit lines: [Line], ends: [LineEnd], edit sounds: [Sound], stage:
     var letter = sound.letter, best = 1
     if letter is none {
       for other in max(0, at - stage.options.line_reach)..at {
+        if stage.scorer.score(ends[other].last, end.last) < stage.options.min_pair_score {
+          continue
+        }
+
         // A repeated line's slot is its original's, so either slot may be the earlier one.
         (a, b) = (min(end.slot, ends[other].slot), max(end.slot, ends[other].slot))
         total = follower.follow(a, b, stage).total
@@ -115,7 +119,7 @@ fn ends_of(lines: [Line], line_ends: [u32], stage: Stage) -> List<LineEnd> {
         and (entry == ends[other].entry or not tail.is_empty())
     })
 
-    ends.push(LineEnd { slot, entry, sound: u32(same else at) })
+    ends.push(LineEnd { slot, entry, last: tail.last() else silence, sound: u32(same else at) })
   }
 
   ends
