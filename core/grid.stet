@@ -26,6 +26,7 @@ const block_step = block_size - lead_in
 // How many words are tried against a tile before their runs are handed over.
 const batch_size = 512
 
+type Minimum = u8 where 1 <= it <= 100
 type TileRow = [u64; tile_blocks]
 
 // A beat that could end a long chain. `rows` are those of the run's beats, and the words that
@@ -46,7 +47,7 @@ internal type Grid {
   endings_used: List<Class>,
   row_of: List<u16>,
   ends: List<End>,
-  minimum: u8,
+  minimum: Minimum,
   wants_short_runs: Bool,
 }
 
@@ -89,7 +90,7 @@ internal simd fn Grid.new(track: Track, options: Options) -> Grid {
     endings_used: classes_in(endings),
     row_of,
     ends,
-    minimum: u8(options.min_pair_score),
+    minimum: Minimum(options.min_pair_score),
     wants_short_runs: options.long_chain < run_size,
   }
 }
@@ -200,13 +201,21 @@ simd fn Grid.score_tile(self, tile: Size, scorer: Scorer, edit rows: [TileRow]) 
 }
 
 // Returns the points that an ending needs, if the nucleus has these.
-inline fn need_for(points: Points, minimum: u8) -> u8 {
-  u8.wrap(i8.wrap(minimum) -% min(points, i8.wrap(minimum)))
+inline fn need_for(points: Points, minimum: Minimum) -> u8 {
+  claim every ending in 0..=35 {
+    (ending >= Int(result)) == (Int(points) + ending >= Int(minimum))
+  }
+
+  u8.wrap(i8(minimum) -% min(points, i8(minimum)))
 }
 
 inline fn mark_matches(points: Parts, needs: Parts) -> u64 {
+  claim every k in 0..block_size { has_bit(result, k) == (points[k] >= needs[k]) }
+
   masks.bitmask_x64(k => points[k] >= needs[k])
 }
+
+spec fn has_bit(bits: u64, k: Int) -> Bool { 0 <= k < 64 and ((bits >> k) & 1) == 1 }
 
 simd fn Grid.follow_diagonals(
   self,

@@ -4,7 +4,7 @@ import ./sounds { Sounds }
 fn english_score(a: Str, b: Str) -> Int {
   dictionary = Dictionary.parse("a {a}\nb {b}", Sounds.english())
   [x, y] = ["a", "b"].map(
-    key => dictionary.entries.syllable(dictionary.entries.find(key) else panic("listed"), 0)
+    key => dictionary.entries.syllables(dictionary.entries.find(key) else panic("listed"))[0]
   ) else panic("two words")
 
   expect dictionary.scorer.score(x, y) == dictionary.scorer.score(y, x)

@@ -1,12 +1,14 @@
+import sim
 import ./dictionary { Dictionary }
 import ./lyric { Lyric }
 import ./slots { Slots }
 import ./sounds { Sounds }
 import ./syllables { stress_of }
 
+const list =
+  "me M IY1\nwater W AO1 T ER0\nsea S IY1\nhmm HH M\nlong AA1 AA0 AA2 AA0 AA2 AA0 AA2 AA0 AA2"
+
 fn laid_out(text: Str) -> (Slots, Track) {
-  list =
-    "me M IY1\nwater W AO1 T ER0\nsea S IY1\nhmm HH M\nlong AA1 AA0 AA2 AA0 AA2 AA0 AA2 AA0 AA2"
   entries = Dictionary.parse(list, Sounds.english()).entries
   slots = Slots.new(Lyric.parse(text, entries), entries)
   (slots, Track.new(slots, Ways.new(slots.entries, slots.ends_line, entries), entries))
@@ -43,4 +45,33 @@ test "a repeated line has no beats, and takes up no room" {
   expect beats_in(text) == "11..1."
   expect slots.words == [0, 1, 4, 5]
   expect slots.line_ends == [1, 3]
+}
+
+test "every syllable belongs to a word that's listed, in a line that isn't a repeat" (size: u8) {
+  pieces: List<Str> = ["me ", "sea ", "long ", "hmm ", "zzz ", "\n", "\n", "\n[sea]\n"]
+  text = List.filled_by(size, _ => "{pieces[Sim.below(pieces.size)]}").join("")
+  entries = Dictionary.parse(list, Sounds.english()).entries
+  lyric = Lyric.parse(text, entries)
+  (slots, track) = laid_out(text)
+  var expected = List<u32>()
+  for line in lyric.lines {
+    if line.repeat_of is not none { continue }
+    for word in line.words.start..line.words.end {
+      if lyric.words.all[word].pronunciation is none { continue }
+
+      // "Me" is weak, and is filed under no word unless it ends its line.
+      id = lyric.words.ids[word]
+      is_weak = entries.find("me") == id and word < line.words.end - 1
+      expected.grow_by(entries.syllables(id).size, if is_weak { no_owner } else { u32(word) })
+    }
+  }
+
+  var found = List<u32>()
+  for at, owner in track.owners {
+    if track.beats[at] != silence {
+      found.push(if owner == no_owner { owner } else { slots.words[owner] })
+    }
+  }
+
+  expect found == expected
 }
