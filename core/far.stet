@@ -1,7 +1,6 @@
 // Finds the rhymes that are further apart than `word_reach`. Those are the ones between line ends
 // within `line_reach`, and each word's best distant one.
 
-import hint
 import masks
 import parallel
 import ./grid { Grid }
@@ -61,7 +60,6 @@ simd fn far_chains_in(
 
 // Returns the best long chain that isn't nearby, for each of these slots that has one, in order.
 fn best_long_chains(first_slot: Size, last_slot: Size, grid: Grid, stage: Stage) -> List<Chain> {
-  hint.no_inline()
   last_beats = stage.track.last_beats[..]
   var best = List<Chain>(), follower = Follower.new()
 

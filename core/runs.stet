@@ -1,6 +1,5 @@
 // Follows one diagonal back from the ends of two words, to find their chain.
 
-import hint
 import ./rules { Options, has_opening_stress }
 import ./scores { Scorer }
 import ./slots { Slots }
@@ -90,7 +89,6 @@ inline fn Stage.can_open(self, beat: Int, gap: Int, ends_both_lines: Bool) -> Bo
 
 // Returns the first beat that can open the run's chain, or else its last, and the total from there.
 fn Follower.follow_long_run(edit self, last: Size, gap: Size, stage: Stage) -> (Int, Int) {
-  hint.no_inline()
   @runs.grow_to(gap + 1, Run {})
   known = if @runs[gap].end <= last { @runs[gap] } else { Run {} }
   earliest = last + 1 - gap

@@ -1,7 +1,6 @@
 // Says how well two syllables rhyme, from 0 to 100: up to 50 points for their vowels, 35 for their
 // endings and 15 for their stress.
 
-import hint
 import ./sounds { Percent, Phone, Sounds }
 import ./syllables {
   Inventory, Syllable, ending_of, ending_shift, rare_ending, rare_vowel, silence, stress_of,
@@ -93,17 +92,13 @@ fn nucleus_table(sounds: Sounds, vowels: [Phone]) -> [Row; 64] {
 
 // Anything scores below 0 against silence.
 internal inline fn Scorer.score(self, a: Syllable, b: Syllable) -> Int {
-  if max(a, b) >= @tabled {
-    hint.cold_path()
-    return @untabled_score(a, b)
-  }
+  if max(a, b) >= @tabled { return @untabled_score(a, b) }
 
   Int(@nuclei[nucleus_class(a)][nucleus_class(b)])
     + @ending_pairs[ending_of(a) * @side + ending_of(b)]
 }
 
 fn Scorer.untabled_score(self, a: Syllable, b: Syllable) -> Int {
-  hint.no_inline()
   if a == silence or b == silence { return -100 }
 
   likeness = @sounds.likeness(@inventory.vowel_of(a), @inventory.vowel_of(b))

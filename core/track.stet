@@ -1,6 +1,5 @@
 // Lays out the syllables that are to be compared, in the order that they're sung.
 
-import hint
 import ./entries { Entries, Pronunciation, syllable_count, weak_flag }
 import ./slots { Slots }
 import ./syllables { Syllable, silence, stress_bits }
@@ -76,7 +75,6 @@ fn add_long_word(
   kept_bits: u32,
   entries: Entries,
 ) {
-  hint.no_inline()
   for at, edit beat in beats { beat = entries.syllable(way, at) & kept_bits }
   owners.fill(owners[0])
 }

@@ -1,6 +1,5 @@
 // Finds the words of a line, and looks them up.
 
-import hint
 import unicode
 import ./entries { Entries, Entry }
 import ./spelling { is_apostrophe, is_hyphen, is_invisible }
@@ -75,7 +74,6 @@ internal inline fn Words.add_line(
 }
 
 internal fn Words.add_found(edit self, batch: Batch, start: Size, end: Size) {
-  hint.no_inline()
   @ids.extend(batch.found[start..end])
   edges = batch.edges[2 * start..2 * end]
   var all = @all.take()
@@ -98,7 +96,6 @@ fn Words.add_token(
   edit quotes: Quotes?,
   entries: Entries,
 ) {
-  hint.no_inline()
   if text.bytes.skip(token.start, letters_and_digits) >= token.end {
     @add(reading_at(text, token, entries), entries)
     return
