@@ -235,6 +235,8 @@ simd fn Grid.follow_diagonals(
 
   // The first passes only narrow down the words that have a run, which takes no branches.
   var hits = [u16(0); batch_size], count = 0
+
+  // Most words are far from the whole tile.
   if ends[0].far_end >= (tile + tile_blocks) * block_step + lead_in {
     for at, end in ends {
       hits[count] = u16(at)
@@ -251,9 +253,8 @@ simd fn Grid.follow_diagonals(
   for at in 0..count {
     end = ends[hits[at]]
     hits[kept] = hits[at]
-    kept += Int(
-      lanes_with_bits(@chain_runs(end, rows, far_closers(end, closers, starts), stresses)) != 0
-    )
+    runs = @chain_runs(end, rows, far_closers(end, closers, starts), stresses)
+    kept += Int(lanes_with_bits(runs) != 0)
   }
 
   for hit in hits[..kept] {
@@ -277,6 +278,7 @@ simd fn Grid.follow_diagonals(
   }
 }
 
+// Leaves out the columns that are nearby, or that come later.
 inline fn far_closers(end: End, closers: TileRow, starts: [Int; tile_blocks]) -> TileRow {
   var far = [u64(0); tile_blocks]
   for k in 0..tile_blocks {

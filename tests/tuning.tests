@@ -82,3 +82,9 @@ test "languages with many vowels and endings, in long lyrics" (seed: u64) {
   options = if rng.below(2) == 0 { Options {} } else { any_options(edit rng) }
   expect_same(text, list, any_table(edit rng, vowels, consonants), options)
 }
+
+test "as many words as a block can hold, and a symbol too long for the quick reader" {
+  table = "vowels A LONGVOWEL\nconsonants T LONGCONSONANT\ndroppable 50 T LONGCONSONANT"
+  list = "a A1 T\nb A1 LONGCONSONANT\nc LONGVOWEL1\nd T LONGVOWEL2 T\n{";;; padding\n".repeat(8)}"
+  expect_same("{each("", " ")}{"a b c d e ".repeat(20)}\nb a", list, table, Options {})
+}
