@@ -1,5 +1,5 @@
 // Scores the last two syllables of a word against those of 64 others at once, to find the few that
-// it may rhyme with.
+// it may rhyme with. A rare class is scored generously, so each of those still has to be followed.
 
 import masks
 import ./rules { Options }
