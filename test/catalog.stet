@@ -1,8 +1,8 @@
 // Times the package on a lyrics team's catalog: a list of 135,000 words, 10,000 songs, and five
 // songbooks of 140 songs each. Everything is made up from a fixed seed.
 //
-//     catalog         also checks a digest of every answer, which takes longer than the timed part
-//     catalog time    leaves that out, for a profiler or to measure memory
+//     catalog         checks a digest of every answer
+//     catalog time    prints the times instead, which only mean something after `stet build`
 
 import random { Rng }
 import rhymes { Dictionary, Range, Song, Sounds }
@@ -199,26 +199,30 @@ fn main() {
   (language, list) = any_language(edit rng)
   start = Clock.monotonic()
   dictionary = Dictionary.parse(list, Sounds.english())
-  Console.print("reading the list: {Clock.monotonic() - start}")
+  reading_time = Clock.monotonic() - start
 
   // Songs are written a book's worth at a time, so that they don't hide the package's memory.
   var songs = Tally {}, books = List<Text>()
   for first in 0..song_count by songs_per_book {
     count = min(songs_per_book, song_count - first)
     texts = List.filled_by(count, _ => language.any_song(edit rng))
-    songs.highlight(texts, dictionary)
     if books.size < book_count { books.push(texts.join("")) }
     if is_checking {
       for text in texts { digest.add_song(rhymes.highlight(text, dictionary)) }
+    } else {
+      songs.highlight(texts, dictionary)
     }
   }
 
-  Console.print("{song_count} songs: {songs.time}, with {songs.rhymes} rhymes")
+  if is_checking {
+    for book in books { digest.add_song(rhymes.highlight(book, dictionary)) }
+    if digest.value != expected_digest { fail WrongAnswers { digest: digest.value } }
+    return
+  }
+
   var whole = Tally {}
   whole.highlight(books, dictionary)
+  Console.print("reading the list: {reading_time}")
+  Console.print("{song_count} songs: {songs.time}, with {songs.rhymes} rhymes")
   Console.print("{book_count} songbooks: {whole.time}, with {whole.rhymes} rhymes")
-  if not is_checking { return }
-
-  for book in books { digest.add_song(rhymes.highlight(book, dictionary)) }
-  if digest.value != expected_digest { fail WrongAnswers { digest: digest.value } }
 }
