@@ -2,7 +2,7 @@
 
 import random
 import rhymes { Song }
-import ./worlds { World, name_of }
+import ./worlds { World }
 
 fn color_of(song: Song, word: Int) -> Int? {
   range = song.words[word].range
@@ -80,7 +80,7 @@ test "unknown words are all listed, and have no color or letter" (seed: u64) {
       expect choice < count
     } else {
       expect count == 0 and color_of(song, at) is none
-      expected.get_or_insert(name_of(spelling), []).push(written.ranges[at])
+      expected.get_or_insert(world.vocabulary[spelling].spelling, []).push(written.ranges[at])
     }
   }
 
@@ -88,6 +88,20 @@ test "unknown words are all listed, and have no color or letter" (seed: u64) {
   for line in song.lines {
     expect (line.letter is none) == (song.words[line.words.end - 1].pronunciation is none)
   }
+}
+
+test "verses, labels and repeats are found where they were written" (seed: u64) {
+  world = World.new(seed)
+  written = world.write(seed)
+  song = world.highlight(written.text)
+  (verses, lines) = (world.verses(), world.verses().flatten())
+  expect song.verses.map(verse => verse.label) == written.labels
+  expect song.verses.map(verse => verse.lines.end - verse.lines.start)
+    == verses.map(v => Int(v.size))
+  expect song.lines.map(line => line.words.end - line.words.start)
+    == lines.map(line => Int(line.size))
+  for at, verse in song.verses { expect verse.repeat_of == verses[..at].find(verses[at]) }
+  for at, line in song.lines { expect line.repeat_of == lines[..at].find(lines[at]) }
 }
 
 // Names each phrase by its line's words and its place among them, which a repeat doesn't move.
