@@ -31,7 +31,10 @@ SPEC.md is a brief, so these were decided without the owner.
 - A looser near rhyme than those of rule 6 doesn't merge two colors. A word inside a chain keeps its
   own color if it also ends a rhyme.
 - In choosing a pronunciation, an end rhyme beats an internal one. Then the higher mean score wins,
-  and then the nearer word. Only rhymes between single words are weighed.
+  then the nearer word, and then the pronunciation that's listed first. Only rhymes between single
+  words are weighed, each by the fewest syllables that make it a rhyme.
+- Pronunciations are settled from the first word to the last. An earlier word is heard as it was
+  settled, and a later one in any of its ways.
 - A word is letters and digits, with single apostrophes or hyphens between them. Accents count. A
   hyphenated word that isn't in the list is looked up by its parts. An entry with other punctuation,
   such as "a.m.", is accepted and never matched.

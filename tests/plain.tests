@@ -1,6 +1,7 @@
 // The plain version: README.md's rules, tried on every pair of syllables, one at a time. It calls
-// nothing of the package's, and has to stay that way.
+// nothing of the package's, and has to stay that way. So do the other plain_ files.
 
+import ./plain_choices { plain_choices }
 import ./worlds { Syllable, World }
 
 // A rhyme, with each phrase as the indexes of its first and last words.
@@ -126,7 +127,7 @@ fn longest_chain(sung: [Sung], scores: [List<Int>], i: Int, j: Int, least: Int) 
 
 fn leads_to(a: Sung, next: Sung) -> Bool { a.line == next.line and next.word - a.word <= 1 }
 
-fn plain_score(world: World, a: Syllable, b: Syllable) -> Int {
+pub fn plain_score(world: World, a: Syllable, b: Syllable) -> Int {
   consonants = a.ending.size + b.ending.size
   ending = if consonants == 0 { 100 } else { best_pairing(world, a.ending, b.ending) / consonants }
   stress = [[15, 0, 5], [0, 15, 10], [5, 10, 15]][a.stress][b.stress]
@@ -157,5 +158,5 @@ test "the rhymes and their scores are the plain version's" (seed: u64) {
     is_end_rhyme: rhyme.is_end_rhyme,
   })
 
-  expect found == plain_rhymes(world, song.words.map(word => word.pronunciation.map(n => Int(n))))
+  expect found == plain_rhymes(world, plain_choices(world))
 }
