@@ -26,8 +26,9 @@ SPEC.md is a brief, so these were decided without the owner.
   scheme can show a near rhyme with a refrain whose first appearance is too far away to be colored.
 - A repeated line keeps the pronunciations of its first appearance, whatever is next to it.
 - Lines of a verse that end in the same sounds, from the last word's last stress on, share a letter,
-  even if it's the same word. Any other line takes the letter of its best rhyme within `line_reach`,
-  unless both sounds have a rhyme of their own: "time, line, rhyme, mine" is ABAB.
+  even if it's the same word. Any other line takes the letter of its best rhyme within `line_reach`
+  before it, and the nearest if there's a tie. That leaves out a rhyme whose two sounds each end two
+  different words of the verse: "time, line, rhyme, mine" is ABAB.
 - A looser near rhyme than those of rule 6 doesn't merge two colors. A word inside a chain keeps its
   own color if it also ends a rhyme.
 - In choosing a pronunciation, an end rhyme beats an internal one. Then the higher mean score wins,
