@@ -23,6 +23,16 @@ internal fn ending_class(syllable: Syllable) -> Class {
   Class(min(syllable >> ending_shift, rare_ending))
 }
 
+// What the vector code knows of a syllable.
+internal data Kind { nucleus: Class, ending: Class }
+
+internal spec fn kind_of(syllable: Syllable) -> Kind {
+  Kind { nucleus: nucleus_class(syllable), ending: ending_class(syllable) }
+}
+
+// A rare vowel is always kept with a rare ending, so this is false for both.
+internal spec fn is_common(syllable: Syllable) -> Bool { ending_of(syllable) < rare_ending }
+
 // One pair of syllables at a time is scored from a larger table, of this many endings. That's
 // nearly all that are ever sung, in a quarter of a megabyte.
 const tabled_endings = 512
@@ -38,6 +48,42 @@ internal type Scorer {
   side: u16,
   tabled: Syllable,
 }
+  claim @side >= rare_ending and @tabled == Int(@side) * 64
+  claim @ending_pairs.size == Int(@side) * Int(@side)
+  claim every points in @ending_pairs { 0 <= points <= 35 }
+  claim every a in 0..64 {
+    every b in 0..64 {
+      @nuclei[a][b] == nucleus_points(a, b, @sounds, @inventory.vowels)
+    }
+  }
+  claim every a in 0..64 {
+    every b in 0..64 {
+      0 <= @endings[a][b] <= 35 and @endings[a][b] == class_points(a, b, @ending_pairs, @side)
+    }
+  }
+
+// The score that the vectors give two syllables.
+internal spec fn Scorer.kind_score(self, a: Kind, b: Kind) -> Int {
+  Int(@nuclei[a.nucleus][b.nucleus]) + Int(@endings[a.ending][b.ending])
+}
+
+// The points for two classes of nucleus, in README.md's figures. A rare vowel is like any other.
+spec fn nucleus_points(a: Int, b: Int, sounds: Sounds, vowels: [Phone]) -> Int {
+  if not is_nucleus(a, vowels) or not is_nucleus(b, vowels) { return -100 }
+
+  stress = if a % 4 == b % 4 { 15 } else { [0, 0, 5, 10, 0][a % 4 + b % 4] }
+  if max(a, b) / 4 == rare_vowel { return 50 + stress }
+  sounds.stated_likeness(vowels[a / 4], vowels[b / 4]) / 2 + stress
+}
+
+spec fn is_nucleus(class: Int, vowels: [Phone]) -> Bool {
+  0 <= class < 64 and class % 4 != silence and (class / 4 < vowels.size or class / 4 == rare_vowel)
+}
+
+// The points for two classes of ending. A rare ending has them all.
+spec fn class_points(a: Int, b: Int, pairs: [Points], side: Int) -> Int {
+  if max(a, b) == rare_ending { 35 } else { pairs.get(a * side + b) else -1 }
+}
 
 internal fn Scorer.new(take sounds: Sounds, take inventory: Inventory) -> Scorer {
   // Past the common endings, a syllable may have a rare vowel, which `nuclei` can't score exactly.
@@ -45,8 +91,12 @@ internal fn Scorer.new(take sounds: Sounds, take inventory: Inventory) -> Scorer
   side = min(inventory.ending_count(), if has_rare_vowels { rare_ending } else { tabled_endings })
   var ending_pairs = List<Points>.filled(side * side, 35)
   for a in 0..side {
+    invariant every points in ending_pairs { 0 <= points <= 35 }
+
     if inventory.common_count <= a < rare_ending { continue }
     for b in 0..a {
+      invariant every points in ending_pairs { 0 <= points <= 35 }
+
       points = ending_points(a, b, sounds, inventory)
       ending_pairs[a * side + b] = points
       ending_pairs[b * side + a] = points
@@ -55,6 +105,13 @@ internal fn Scorer.new(take sounds: Sounds, take inventory: Inventory) -> Scorer
 
   var endings: [Row; 64] = [[35; 64]; 64]
   for a in 0..rare_ending {
+    invariant every x in 0..64 {
+      every y in 0..64 {
+        0 <= endings[x][y] <= 35
+          and endings[x][y] == if x < a { class_points(x, y, ending_pairs, side) } else { 35 }
+      }
+    }
+
     endings[a][..rare_ending].copy_from(ending_pairs[a * side..a * side + rare_ending])
   }
 
@@ -71,11 +128,28 @@ internal fn Scorer.new(take sounds: Sounds, take inventory: Inventory) -> Scorer
 }
 
 fn nucleus_table(sounds: Sounds, vowels: [Phone]) -> [Row; 64] {
+  claim every a in 0..64 {
+    every b in 0..64 { result[a][b] == nucleus_points(a, b, sounds, vowels) }
+  }
+
   var table: [Row; 64] = [[-100; 64]; 64]
-  classes = 4 * (vowels.size + Int(vowels.size == rare_vowel))
-  for a in 0..classes {
-    for b in 0..classes {
-      if a % 4 == silence or b % 4 == silence { continue }
+  for a in 0..64 {
+    invariant every x in 0..64 {
+      every y in 0..64 {
+        table[x][y] == if x < a { nucleus_points(x, y, sounds, vowels) } else { -100 }
+      }
+    }
+
+    if a % 4 == silence or vowels.size <= a / 4 < rare_vowel { continue }
+    for b in 0..64 {
+      invariant every x in 0..64 {
+        every y in 0..64 {
+          table[x][y]
+            == if x < a or (x == a and y < b) { nucleus_points(x, y, sounds, vowels) } else { -100 }
+        }
+      }
+
+      if b % 4 == silence or vowels.size <= b / 4 < rare_vowel { continue }
 
       likeness: Percent = if max(a, b) / 4 == rare_vowel {
         100
@@ -92,6 +166,11 @@ fn nucleus_table(sounds: Sounds, vowels: [Phone]) -> [Row; 64] {
 
 // Anything scores below 0 against silence.
 internal inline fn Scorer.score(self, a: Syllable, b: Syllable) -> Int {
+  // The vectors never score a pair too low, and score it exactly unless it has a rare sound.
+  claim result <= @kind_score(kind_of(a), kind_of(b))
+  claim if is_common(a) and is_common(b) { result == @kind_score(kind_of(a), kind_of(b)) }
+  claim if a == silence or b == silence { result < 0 }
+
   if max(a, b) >= @tabled { return @untabled_score(a, b) }
 
   Int(@nuclei[nucleus_class(a)][nucleus_class(b)])
@@ -99,14 +178,18 @@ internal inline fn Scorer.score(self, a: Syllable, b: Syllable) -> Int {
 }
 
 fn Scorer.untabled_score(self, a: Syllable, b: Syllable) -> Int {
-  if a == silence or b == silence { return -100 }
+  claim result <= Int(@nuclei[nucleus_class(a)][nucleus_class(b)]) + 35
+
+  if stress_of(a) == silence or stress_of(b) == silence { return -100 }
 
   likeness = @sounds.likeness(@inventory.vowel_of(a), @inventory.vowel_of(b))
-  nucleus_points = share(50, likeness) + stress_points(stress_of(a), stress_of(b))
-  Int(nucleus_points) + ending_points(ending_of(a), ending_of(b), @sounds, @inventory)
+  nucleus = share(50, likeness) + stress_points(stress_of(a), stress_of(b))
+  Int(nucleus) + ending_points(ending_of(a), ending_of(b), @sounds, @inventory)
 }
 
 fn ending_points(a: Size, b: Size, sounds: Sounds, inventory: Inventory) -> Points {
+  claim 0 <= result <= 35
+
   share(35, sounds.ending_likeness(inventory.ending(a).consonants, inventory.ending(b).consonants))
 }
 

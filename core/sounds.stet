@@ -107,6 +107,11 @@ internal fn Sounds.vowels(self) -> List<Phone> {
 
 internal fn Sounds.likeness(self, a: Phone, b: Phone) -> Percent { @traits[a].likeness[b] }
 
+// The same for claims, which need an answer for any two numbers.
+internal spec fn Sounds.stated_likeness(self, a: Phone, b: Phone) -> Int {
+  if a < @traits.size and b < @traits[a].likeness.size { @traits[a].likeness[b] } else { 0 }
+}
+
 // Says how alike two runs of consonants are. They're paired off in order, in the best way. Each
 // consonant earns its likeness to its partner, or its droppable figure if it has none, and the
 // result is the mean, rounded down.

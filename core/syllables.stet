@@ -41,6 +41,7 @@ internal type Inventory {
   endings: List<Ending>,
   numbers: Map<Ending, u32>,
 }
+  claim @endings.size >= rare_ending and @vowels.size <= rare_vowel
 
 // `commonest` has the endings that deserve a low number, best first.
 internal fn Inventory.new(sounds: Sounds, commonest: [Ending]) -> Inventory {
@@ -66,7 +67,9 @@ internal fn Inventory.ending_count(self) -> Size { @endings.size }
 internal fn Inventory.ending(self, number: Size) -> read Ending { @endings[number] }
 
 internal fn Inventory.vowel_of(self, syllable: Syllable) -> Phone {
-  @endings[ending_of(syllable)].after else @vowels[(syllable >> 2) & 15]
+  number = (syllable >> 2) & 15
+  if number != rare_vowel { return @vowels[number] }
+  @endings[ending_of(syllable)].after else panic("a rare vowel is kept with its ending")
 }
 
 internal fn Inventory.consonants_of(self, syllable: Syllable) -> [Phone] {

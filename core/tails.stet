@@ -3,7 +3,7 @@
 
 import masks
 import ./rules { Options }
-import ./scores { Class, Points, Row, Scorer, ending_class, nucleus_class }
+import ./scores { Class, Kind, Points, Row, Scorer, ending_class, nucleus_class }
 import ./syllables { Syllable, silence }
 
 // Syllables are scored in blocks of this many, and each block's result is the bits of one u64.
@@ -34,9 +34,6 @@ fn Classes.select(self, indexes: [u32]) -> Classes {
 
   Classes { nuclei, endings }
 }
-
-// What the vector code knows of a syllable.
-internal data Kind { nucleus: Class, ending: Class }
 
 internal fn Classes.kind(self, at: Size) -> Kind {
   Kind { nucleus: @nuclei[block_size + at], ending: @endings[block_size + at] }
