@@ -134,7 +134,7 @@ inline fn add_end_rhymes(
     while others != 0 {
       bit = 63 - others.leading_zeros()
       other = stage.track.last_beats[line_ends[start + bit]]
-      if stage.scorer.score(stage.track.beats[other], stage.track.beats[last]) == perfect {
+      if stage.scorer.score(stage.track.beats[last], stage.track.beats[other]) == perfect {
         chain = follower.follow_beats(other, last, stage)
         if chain.is_better_than(best) { best = chain }
         if chain.syllables > 0 { alone_bits = 0 }

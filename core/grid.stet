@@ -8,11 +8,12 @@
 // A rare ending is scored as the best that it could be. So this never misses a run, but the caller
 // has to follow each one that it's given.
 
+import arrays
 import masks
 import ./rules { Options }
-import ./scores { Class, Points, Scorer }
-import ./syllables { is_stressed, silence }
-import ./tails { Classes, Code, block_size }
+import ./scores { Class, Points, Row, Scorer, is_common, kind_of }
+import ./syllables { Syllable, is_stressed, silence }
+import ./tails { ClassBlock, Classes, Code, block_size, decoded }
 import ./track { Track, lead_in, lead_out, no_owner }
 
 // Runs of four are rare enough that looking further back would cost more than it saves.
@@ -49,17 +50,64 @@ internal type Grid {
   ends: List<End>,
   minimum: Minimum,
   wants_short_runs: Bool,
+  beats: ProofOnly<List<Syllable>>,
 }
+  claim @columns.are_of(@beats) and @row_of.size == @beats.size
+  claim @blocks.size * block_step <= max(0, @beats.size - block_size)
+  claim every row in 1..@kinds.size {
+    @nuclei_used.has(decoded(@kinds[row]).nucleus)
+      and @endings_used.has(decoded(@kinds[row]).ending)
+  }
+  claim every block in 0..@blocks.size {
+    every beat in block * block_step..@blocks.size * block_step {
+      1 <= @row_of[beat] < @blocks[block].rows_needed
+    }
+  }
+  claim every beat in 0..@blocks.size * block_step {
+    @row_of[beat] < @kinds.size and decoded(@kinds[@row_of[beat]]) == kind_of(@beats[beat])
+  }
 
 internal simd fn Grid.new(track: Track, options: Options) -> Grid {
+  claim result.beats == track.beats and result.minimum == options.min_pair_score
+
+  // The blocks reach every beat but the silence at the end.
+  claim result.blocks.size * block_step >= track.beats.size - lead_out
+
   columns = Classes.new(track.beats)
   var blocks = List<Block>(), ends = List<End>()
   blocks.reserve(track.beats.size / block_step)
   codes = columns.codes()
   var kinds = List.filled(min(track.beats.size, 64 * 64) + 2, Code(0))
   var numbers = [u16(0); 64 * 64], count: Size = 1
-  for block in reverse 0..(track.beats.size - lead_out).ceil_div(block_step) {
-    for kind in codes[block * block_step..(block + 1) * block_step] {
+  block_count = (track.beats.size - lead_out).ceil_div(block_step)
+
+  // The row that each kind will have.
+  spec var rows = List.filled(64 * 64, 0)
+  for block in reverse 0..block_count {
+    invariant blocks.size == max(0, block_count - block)
+      and are_numbered(rows, numbers, kinds, count)
+    invariant every beat in block * block_step..block_count * block_step {
+      numbers[codes[beat]] != 0
+    }
+
+    invariant every done in block..block_count {
+      every beat in done * block_step..block_count * block_step {
+        rows[codes[beat]] < blocks[block_count - 1 - done].rows_needed
+      }
+    }
+
+    spec earlier_rows = rows
+    for at, kind in codes[block * block_step..(block + 1) * block_step] {
+      invariant are_numbered(rows, numbers, kinds, count)
+      invariant every beat in block * block_step..block * block_step + at {
+        numbers[codes[beat]] != 0
+      }
+
+      invariant every beat in (block + 1) * block_step..block_count * block_step {
+        numbers[codes[beat]] != 0 and rows[codes[beat]] == earlier_rows[codes[beat]]
+      }
+
+      spec rows[kind] = if numbers[kind] == 0 { count } else { rows[kind] }
       kinds[count] = kind
       count += Int(replace(edit numbers[kind], 1) == 0)
     }
@@ -69,6 +117,12 @@ internal simd fn Grid.new(track: Track, options: Options) -> Grid {
 
   var nuclei: u64 = 0, endings: u64 = 0
   for row in 1..count {
+    invariant every done in 1..row {
+      numbers[kinds[done]] == done
+        and has_bit(nuclei, kinds[done] / 64)
+        and has_bit(endings, kinds[done] % 64)
+    }
+
     numbers[kinds[row]] = u16(row)
     nuclei |= u64(1) << (kinds[row] / 64)
     endings |= u64(1) << (kinds[row] % 64)
@@ -92,16 +146,40 @@ internal simd fn Grid.new(track: Track, options: Options) -> Grid {
     ends,
     minimum: Minimum(options.min_pair_score),
     wants_short_runs: options.long_chain < run_size,
+    beats: proof_only(track.beats),
   }
 }
 
+// The kinds that have been seen are in the rows from 1 up to `count`, once each.
+spec fn are_numbered(rows: [Int], seen: [u16], kinds: [Code], count: Int) -> Bool {
+  rows.size == 64 * 64
+    and seen.size == 64 * 64
+    and 1 <= count <= kinds.size + 1
+    and (every row in 1..count {
+      row < kinds.size and seen[kinds[row]] != 0 and rows[kinds[row]] == row
+    })
+    and every kind in 0..64 * 64 {
+      seen[kind] == 0 or (1 <= rows[kind] < count and kinds[rows[kind]] == kind)
+    }
+}
+
 inline fn classes_in(set: u64) -> List<Class> {
-  var bits = set
-  List.filled_by(set.count_ones(), _ => {
-    class = Class(masks.first_set_bit(bits))
+  claim every class in 0..64 {
+    if has_bit(set, class) { result.has(Class(class)) }
+  }
+
+  var classes = List<Class>(), bits = set
+  classes.reserve_exact(set.count_ones())
+  while bits != 0 {
+    invariant every class in 0..64 {
+      if has_bit(set, class) { has_bit(bits, class) or classes.has(Class(class)) }
+    }
+
+    classes.push(Class(masks.first_set_bit(bits)))
     bits = masks.clear_first_set_bit(bits)
-    class
-  })
+  }
+
+  classes
 }
 
 inline fn Block.new(track: Track, start: Size, rows_needed: u16) -> Block {
@@ -169,39 +247,190 @@ internal fn Grid.find_runs(self, start: Size, end: Size, scorer: Scorer, visit: 
 // The points that one syllable's ending has against a block of others, or those that it needs.
 type Parts = [u8; block_size]
 
+// Those of each class, against two blocks.
+type ClassParts = [[Parts; 2]; 64]
+
 // `tile` is the number of its first block. A score is the sum of two parts, which each depend on a
 // class, so each class is first scored against the block. That's done for two blocks at once.
 simd fn Grid.score_tile(self, tile: Size, scorer: Scorer, edit rows: [TileRow]) {
-  var needs: [[Parts; 2]; 64] = [[[0; block_size]; 2]; 64]
-  var endings: [[Parts; 2]; 64] = [[[0; block_size]; 2]; 64]
-  for pair in 0..(min(tile_blocks, @blocks.size - tile) + 1) / 2 {
-    start = (tile + 2 * pair) * block_step
-    (first, second) = (@columns.block(start), @columns.block(start + block_step))
-    for class in @nuclei_used {
-      var row = [u8(0); block_size]
-      for k in 0..block_size { row[k] = need_for(scorer.nuclei[class][k], @minimum) }
-      for k in 0..block_size { needs[class][0][k] = row[first.0[k]] }
-      for k in 0..block_size { needs[class][1][k] = row[second.0[k]] }
-    }
-
-    for class in @endings_used {
-      row = scorer.endings[class]
-      for k in 0..block_size { endings[class][0][k] = u8.wrap(row[first.1[k]]) }
-      for k in 0..block_size { endings[class][1][k] = u8.wrap(row[second.1[k]]) }
-    }
-
-    block = @blocks[tile + 2 * pair]
-    edit needed = rows[1..block.rows_needed]
-    for at, kind in @kinds[1..block.rows_needed] {
-      for half in 0..2 {
-        needed[at][2 * pair + half] = mark_matches(endings[kind % 64][half], needs[kind / 64][half])
+  // A pair that reaches the minimum is always marked. Any other is only if it has a rare sound.
+  claim every block in tile..min(tile + tile_blocks, @blocks.size) {
+    every later in block * block_step..@blocks.size * block_step {
+      every k in 0..block_size {
+        (own, other) = (@beats[later], @beats[block * block_step + k])
+        is_marked = has_bit(rows[@row_of[later]][block - tile], k)
+        if scorer.score(own, other) returns score {
+          if score >= @minimum {
+            is_marked
+          } else {
+            not is_marked or not is_common(own) or not is_common(other)
+          }
+        }
       }
     }
+  }
+
+  var needs: ClassParts = [[[0; block_size]; 2]; 64]
+  var endings: ClassParts = [[[0; block_size]; 2]; 64]
+  for pair in 0..(min(tile_blocks, @blocks.size - tile) + 1) / 2 {
+    invariant every lane in 0..2 * pair { @is_lane_scored(rows, tile, lane, scorer) }
+
+    start = (tile + 2 * pair) * block_step
+    (first, second) = (@columns.block(start), @columns.block(start + block_step))
+    fill_needs(edit needs, @nuclei_used, first.0, second.0, @minimum, scorer)
+    fill_endings(edit endings, @endings_used, first.1, second.1, scorer)
+    count = @blocks[tile + 2 * pair].rows_needed
+    mark_rows(edit rows, @kinds[..count], pair, endings, needs)
+    prove every row in 1..count {
+      @are_marks(rows[row][2 * pair], @kinds[row], tile + 2 * pair, scorer)
+        and @are_marks(rows[row][2 * pair + 1], @kinds[row], tile + 2 * pair + 1, scorer)
+    } by {
+      kind = decoded(@kinds[row])
+      prove are_needs(needs[kind.nucleus], scorer.nuclei[kind.nucleus], first.0, second.0, @minimum)
+      prove are_points(endings[kind.ending], scorer.endings[kind.ending], first.1, second.1)
+      prove are_matches(rows[row][2 * pair], endings[kind.ending][0], needs[kind.nucleus][0])
+      prove are_matches(rows[row][2 * pair + 1], endings[kind.ending][1], needs[kind.nucleus][1])
+    }
+
+    prove every lane in 0..2 * pair { @is_lane_scored(rows, tile, lane, scorer) }
+    prove @is_lane_scored(rows, tile, 2 * pair, scorer)
+    prove @is_lane_scored(rows, tile, 2 * pair + 1, scorer)
+  }
+
+  prove every block in tile..min(tile + tile_blocks, @blocks.size) {
+    every later in block * block_step..@blocks.size * block_step {
+      @row_of[later] < rows.size
+        and @are_marks(rows[@row_of[later]][block - tile], @kinds[@row_of[later]], block, scorer)
+    }
+  } by {
+    prove @is_lane_scored(rows, tile, block - tile, scorer)
+  }
+}
+
+inline fn fill_needs(
+  edit needs: ClassParts,
+  classes: [Class],
+  first: ClassBlock,
+  second: ClassBlock,
+  minimum: Minimum,
+  scorer: Scorer,
+) {
+  claim every class in classes {
+    are_needs(needs[class], scorer.nuclei[class], first, second, minimum)
+  }
+
+  for at, class in classes {
+    invariant every done in classes[..at] {
+      are_needs(needs[done], scorer.nuclei[done], first, second, minimum)
+    }
+
+    row = arrays.map(scorer.nuclei[class], points => need_for(points, minimum))
+    needs[class] = [look_up(row, first), look_up(row, second)]
+  }
+}
+
+inline fn look_up(row: Parts, classes: ClassBlock) -> Parts {
+  claim every k in 0..block_size { result[k] == row[classes[k]] }
+
+  var parts = [u8(0); block_size]
+  for k in 0..block_size { parts[k] = row[classes[k]] }
+  parts
+}
+
+spec fn are_needs(
+  needs: [Parts; 2],
+  row: Row,
+  first: ClassBlock,
+  second: ClassBlock,
+  minimum: Int,
+) -> Bool {
+  every k in 0..block_size {
+    needs[0][k] == max(0, minimum - row[first[k]])
+      and needs[1][k] == max(0, minimum - row[second[k]])
+  }
+}
+
+inline fn fill_endings(
+  edit endings: ClassParts,
+  classes: [Class],
+  first: ClassBlock,
+  second: ClassBlock,
+  scorer: Scorer,
+) {
+  claim every class in classes {
+    are_points(endings[class], scorer.endings[class], first, second)
+  }
+
+  for at, class in classes {
+    invariant every done in classes[..at] {
+      are_points(endings[done], scorer.endings[done], first, second)
+    }
+
+    row = arrays.map(scorer.endings[class], points => u8.wrap(points))
+    endings[class] = [look_up(row, first), look_up(row, second)]
+  }
+}
+
+spec fn are_points(points: [Parts; 2], row: Row, first: ClassBlock, second: ClassBlock) -> Bool {
+  every k in 0..block_size {
+    points[0][k] == row[first[k]] and points[1][k] == row[second[k]]
+  }
+}
+
+// Fills in one pair of blocks, in each of these kinds' rows but row 0.
+inline fn mark_rows(
+  edit rows: [TileRow],
+  kinds: [Code],
+  pair: Size,
+  endings: ClassParts,
+  needs: ClassParts,
+) {
+  require pair < tile_blocks / 2
+  claim kinds.size <= rows.size
+  claim every row in 1..kinds.size {
+    every half in 0..2 {
+      are_matches(
+        rows[row][2 * pair + half],
+        endings[kinds[row] % 64][half],
+        needs[kinds[row] / 64][half],
+      )
+    }
+  }
+
+  claim every row in 0..rows.size {
+    every lane in 0..2 * pair { rows[row][lane] == (old rows)[row][lane] }
+  }
+
+  edit needed = rows[1..kinds.size]
+  for at, kind in kinds[1..] {
+    needed[at][2 * pair] = mark_matches(endings[kind % 64][0], needs[kind / 64][0])
+    needed[at][2 * pair + 1] = mark_matches(endings[kind % 64][1], needs[kind / 64][1])
+  }
+}
+
+spec fn are_matches(bits: u64, points: Parts, needs: Parts) -> Bool {
+  every k in 0..block_size { has_bit(bits, k) == (points[k] >= needs[k]) }
+}
+
+spec fn Grid.is_lane_scored(self, rows: [TileRow], tile: Int, lane: Int, scorer: Scorer) -> Bool {
+  0 <= lane < tile_blocks
+    and 0 <= tile + lane - lane % 2 < @blocks.size
+    and every row in 1..@blocks[tile + lane - lane % 2].rows_needed {
+      row < min(rows.size, @kinds.size)
+        and @are_marks(rows[row][lane], @kinds[row], tile + lane, scorer)
+    }
+}
+
+spec fn Grid.are_marks(self, bits: u64, kind: Code, block: Int, scorer: Scorer) -> Bool {
+  every k in 0..block_size {
+    has_bit(bits, k)
+      == (scorer.kind_score(decoded(kind), @columns.kind_at(block * block_step + k)) >= @minimum)
   }
 }
 
 // Returns the points that an ending needs, if the nucleus has these.
 inline fn need_for(points: Points, minimum: Minimum) -> u8 {
+  claim result == max(0, Int(minimum) - points)
   claim every ending in 0..=35 {
     (ending >= Int(result)) == (Int(points) + ending >= Int(minimum))
   }
@@ -210,12 +439,10 @@ inline fn need_for(points: Points, minimum: Minimum) -> u8 {
 }
 
 inline fn mark_matches(points: Parts, needs: Parts) -> u64 {
-  claim every k in 0..block_size { has_bit(result, k) == (points[k] >= needs[k]) }
+  claim are_matches(result, points, needs)
 
   masks.bitmask_x64(k => points[k] >= needs[k])
 }
-
-spec fn has_bit(bits: u64, k: Int) -> Bool { 0 <= k < 64 and ((bits >> k) & 1) == 1 }
 
 simd fn Grid.follow_diagonals(
   self,

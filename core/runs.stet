@@ -76,9 +76,9 @@ inline fn Follower.follow_from(
   Chain { earlier, later, syllables: u32((last + 1 - start) * is_rhyme), total: total * is_rhyme }
 }
 
-// Scores a beat against the one that's `gap` before it.
+// Scores a beat against the one that's `gap` before it, in the order that the vectors do.
 inline fn Stage.score(self, beat: Int, gap: Int) -> Int {
-  @scorer.score(@track.beats[beat - gap], @track.beats[beat])
+  @scorer.score(@track.beats[beat], @track.beats[beat - gap])
 }
 
 // A word doesn't rhyme with itself, but may carry a chain on: "hold me", "told me".

@@ -3,7 +3,7 @@
 
 import masks
 import ./rules { Options }
-import ./scores { Class, Kind, Points, Row, Scorer, ending_class, nucleus_class }
+import ./scores { Class, Kind, Points, Row, Scorer, ending_class, kind_of, nucleus_class }
 import ./syllables { Syllable, silence }
 
 // Syllables are scored in blocks of this many, and each block's result is the bits of one u64.
@@ -13,10 +13,30 @@ internal const block_size = 64
 internal type Classes { nuclei: List<Class>, endings: List<Class> }
   where nuclei.size == endings.size
 
+// Returns the kind at any position, which is silence's outside the lists.
+internal spec fn Classes.kind_at(self, at: Int) -> Kind {
+  if not (0 <= block_size + at < @nuclei.size) { return kind_of(silence) }
+  Kind { nucleus: @nuclei[block_size + at], ending: @endings[block_size + at] }
+}
+
+internal spec fn Classes.size(self) -> Int { @nuclei.size - 2 * block_size }
+
+internal spec fn Classes.are_of(self, syllables: [Syllable]) -> Bool {
+  @size() == syllables.size
+    and every at, syllable in syllables { @kind_at(at) == kind_of(syllable) }
+}
+
 internal simd fn Classes.new(syllables: [Syllable]) -> Classes {
+  claim result.are_of(syllables)
+
   var nuclei = List.filled(syllables.size + 2 * block_size, nucleus_class(silence))
   var endings = List.filled(syllables.size + 2 * block_size, ending_class(silence))
   for at, syllable in syllables {
+    invariant every done in 0..at {
+      nuclei[block_size + done] == nucleus_class(syllables[done])
+        and endings[block_size + done] == ending_class(syllables[done])
+    }
+
     nuclei[block_size + at] = nucleus_class(syllable)
     endings[block_size + at] = ending_class(syllable)
   }
@@ -47,13 +67,24 @@ inline fn Classes.set(edit self, at: Size, kind: Kind) {
 // A kind as one number, with its nucleus above its ending.
 internal type Code = u16 where it < 64 * 64
 
+internal spec fn decoded(code: Code) -> Kind {
+  Kind { nucleus: Class(code / 64), ending: Class(code % 64) }
+}
+
 internal inline fn Classes.codes(self) -> List<Code> {
+  claim result.size == @size()
+  claim every at, code in result { decoded(code) == @kind_at(at) }
+
   (nuclei, endings) = (@nuclei[block_size..], @endings[block_size..])
   List.filled_by(nuclei.size - block_size, at => Code(u16(nuclei[at]) * 64 + endings[at]))
 }
 
 // Returns the nuclei and the endings of the block that begins at `start`.
 internal inline fn Classes.block(self, start: Int) -> (ClassBlock, ClassBlock) {
+  claim every k in 0..block_size {
+    result.0[k] == @kind_at(start + k).nucleus and result.1[k] == @kind_at(start + k).ending
+  }
+
   at = block_size + start
   (nuclei, endings) = (@nuclei[at..at + block_size], @endings[at..at + block_size])
   var a: ClassBlock = [0; block_size], b: ClassBlock = [0; block_size]
