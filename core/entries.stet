@@ -65,6 +65,9 @@ internal fn Entries.find(self, key: [u8]) -> Entry? {
 // Every entry is below this.
 internal fn Entries.limit(self) -> Entry { u32(@records.size / 4) }
 
+// The same for claims, which need an answer for any size.
+internal spec fn Entries.id_limit(self) -> Int { @records.size / 4 }
+
 // Looks up many tokens at once, in stages that each fetch what the next will need. It only finds
 // plain words of up to 16 bytes, and not quite all of those. The rest get 0.
 internal simd fn Entries.find_plain_words(self, text: [u8], edges: [Size], edit found: [Entry]) {

@@ -37,11 +37,27 @@ pub data Line {
 // later.
 internal data Lyric { words: Words = Words {}, lines: List<Line> = [], verses: List<Verse> = [] }
 
+// Each of `count` words is in exactly one line, and the lines are in order and not empty.
+internal spec fn share_out(lines: [Line], count: Int) -> Bool {
+  words_before(lines, lines.size) == count and every at, line in lines {
+    words_before(lines, at) == line.words.start < line.words.end <= count
+  }
+}
+
+internal spec fn words_before(lines: [Line], at: Int) -> Int {
+  if 0 < at <= lines.size { lines[at - 1].words.end } else { 0 }
+}
+
 // A verse ends at a line with no words, or at a label such as "[Chorus]", which names the next one.
 internal fn Lyric.parse(text: Str, entries: Entries) -> Lyric {
+  claim result.words.are_read_to(text.size, entries)
+  claim share_out(result.lines, result.words.all.size)
+
   var words = Words {}, lines = List<Line>(), verses = List<Verse>()
   var batch = Batch.new(), start: Size = 0, label: Range? = none, is_in_verse = false
   while start < text.size {
+    invariant words.are_read_to(min(start, text.size), entries) and share_out(lines, words.all.size)
+
     batch.read(text, start, entries)
     if start == 0 {
       words.all.reserve_exact(batch.expected_in(text, batch.found.size))
@@ -50,12 +66,16 @@ internal fn Lyric.parse(text: Str, entries: Entries) -> Lyric {
     }
 
     var first_token: Size = 0, progress = Progress.at(0, batch)
-    for line_break in batch.breaks {
+    for at, line_break in batch.breaks {
+      invariant first_token == (if at == 0 { 0 } else { batch.breaks[at - 1].tokens })
+      invariant at == 0 or start == batch.breaks[at - 1].at + 1
+      invariant progress.next <= first_token <= progress.unfound
+      invariant words.are_read_to(batch.start_of(progress.next), entries)
+      invariant share_out(lines, words.all.size + first_token - progress.next)
+
       range = Range { start, end: line_break.at }
       first = replace(edit first_token, line_break.tokens)
       start = line_break.at + 1
-      if is_inside_cr_lf(text, range) { continue }
-
       if label_in(text, range) is some(found) {
         words.add_found(batch, progress.next, first)
         progress = Progress.at(line_break.tokens, batch)
@@ -67,7 +87,7 @@ internal fn Lyric.parse(text: Str, entries: Entries) -> Lyric {
       first_word = words.all.size + first - progress.next
       end_word = words.add_line(text, range, line_break.tokens, batch, edit progress, entries)
       if end_word == first_word {
-        is_in_verse = false
+        if not is_inside_cr_lf(text, range) { is_in_verse = false }
         continue
       }
 
@@ -113,6 +133,8 @@ fn label_in(text: Str, range: Range) -> Range? {
 }
 
 fn mark_repeated_lines(edit lines: [Line], ids: [u32]) {
+  claim every at, line in lines { line.words == (old lines)[at].words }
+
   var originals = Originals.new(lines.size)
   for index in 0..lines.size {
     own = ids[lines[index].words.start..lines[index].words.end]

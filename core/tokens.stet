@@ -5,6 +5,7 @@
 // ASCII. No word crosses a token's edge, and most tokens are exactly one word.
 
 import masks
+import ./bits { a_part_has_fewer, bits_come_in_order, nth_bit, what_is_left, without_first }
 import ./entries { Entries, Entry }
 
 // Tokens are looked up in batches of about this many bytes, so that their cache misses overlap.
@@ -22,9 +23,40 @@ internal type Batch {
 
 internal fn Batch.new() -> Batch { Batch {} }
 
+// The batch's tokens and breaks are in order, and the last break is after them all.
+internal spec fn Batch.is_in_order(self) -> Bool {
+  @breaks.size > 0
+    and @breaks[@breaks.size - 1].tokens == @found.size
+    and are_rising(@edges, 2 * @found.size, 0, @end() + 1)
+    and are_counted(@breaks, @found.size)
+}
+
+internal spec fn Batch.end(self) -> Int { @breaks.last()?.at else 0 }
+
+// Returns where a token starts, or where the batch ends if there are no more.
+internal spec fn Batch.start_of(self, token: Int) -> Int {
+  if 0 <= token < @found.size and 2 * token < @edges.size { @edges[2 * token] } else { @end() }
+}
+
+// The first `count` edges go up, from `low` to below `high`.
+spec fn are_rising(edges: [Size], count: Int, low: Int, high: Int) -> Bool {
+  0 <= count <= edges.size and every i in 0..count {
+    low <= edges[i] < high and (i == 0 or edges[i - 1] < edges[i])
+  }
+}
+
+spec fn are_counted(breaks: [Break], most: Int) -> Bool {
+  every i in 0..breaks.size {
+    breaks[i].tokens <= most and (i == 0 or breaks[i - 1].tokens <= breaks[i].tokens)
+  }
+}
+
 // Reads whole lines from `start` on. The end of the text counts as a break, and so do both bytes of
 // a CR LF.
 internal fn Batch.read(edit self, text: [u8], start: Size, entries: Entries) {
+  proved require start <= text.size
+  claim @is_in_order() and start <= @start_of(0) and @end() <= text.size
+
   from_here = min(text.size, start + batch_size)
   end = from_here + text[from_here..].find_in_or_end(line_breaks)
   count = @cut(text, start, end)
@@ -44,45 +76,135 @@ const line_breaks = ascii_set("\r\n")
 
 // Returns the number of tokens.
 simd fn Batch.cut(edit self, text: [u8], start: Size, end: Size) -> Size {
+  proved require start <= end
+  claim are_rising(@edges, 2 * result, start, end + 1) and are_counted(@breaks, result)
+
   @breaks.clear()
   @breaks.reserve((end - start) / 32)
   @edges.grow_to(min(end - start, 2 * batch_size) * 2 / 5 + 64, 0)
   var count: Size = 0, carry: u64 = 0, last_block = [u8(0); 64]
   whole_end = end - (end - start) % 64
   last_block[..end - whole_end].copy_from(text[whole_end..end])
+  prove every k in end - whole_end..64 { last_block[k] == 0 }
   for at in start..=end by 64 {
+    invariant are_rising(@edges, count, start, min(at, end + 1))
+      and are_counted(@breaks, count / 2)
+      and carry <= 1
+
+    prove (at - start) % 64 == 0 and (whole_end - start) % 64 == 0
+    prove at + 64 <= whole_end or at == whole_end
     text.prefetch(at + 1024)
     block = if at < whole_end { text[at..at + 64] } else { last_block[..] }
     inside = masks.bitmask_x64(k => is_in_token(block[k]))
-    var edges = inside ^ ((inside <<% 1) | carry)
+    edges = inside ^ ((inside <<% 1) | carry)
     carry = inside >> 63
-
-    var breaks = masks.bitmask_x64(k => (block[k] == '\n') | (block[k] == '\r'))
-    while breaks != 0 {
-      before = (edges & (breaks ^ (breaks -% 1))).count_ones()
-      @breaks.push(Break { at: at + masks.first_set_bit(breaks), tokens: (count + before) / 2 })
-      breaks = masks.clear_first_set_bit(breaks)
+    prove every k in 0..64 {
+      if at + k >= end { not has_bit(inside, k) }
     }
 
-    // Writing some edges too many costs less than a mispredicted branch.
-    if @edges.size < count + 64 { @edges.grow_to(count + 256, 0) }
-    edit out = @edges[count..count + 64]
+    prove every k in 0..64 {
+      if at + k > end { not has_bit(edges, k) }
+    }
+
+    breaks = masks.bitmask_x64(k => (block[k] == '\n') | (block[k] == '\r'))
+    add_breaks(edit @breaks, breaks, edges, count, at)
+    add_edges(edit @edges, count, edges, at, proof_only(start), proof_only(min(at + 64, end + 1)))
     count += edges.count_ones()
-    write_positions(edit out[..28], edit edges, at)
-    if edges == 0 { continue }
-    write_positions(edit out[28..40], edit edges, at)
-    if edges != 0 { write_positions(edit out[40..], edit edges, at) }
   }
 
   count / 2
 }
 
-// Takes the first bits of a mask. Any that it hasn't got come out as `offset + 64`.
-inline fn write_positions(edit out: [Size], edit bits: u64, offset: Size) {
-  for k in 0..out.size {
-    out[k] = offset + masks.first_set_bit(bits)
-    bits = masks.clear_first_set_bit(bits)
+// Adds a block's breaks. There were `count` edges before the block.
+inline fn add_breaks(edit breaks: List<Break>, mask: u64, edges: u64, count: Size, at: Size) {
+  proved require are_counted(breaks, count / 2)
+  claim are_counted(breaks, (count + edges.count_ones()) / 2)
+
+  var left = mask
+  spec var passed: u64 = 0
+  while left != 0 {
+    invariant are_counted(breaks, (count + passed.count_ones()) / 2)
+    invariant (passed & edges & (left ^ (left -% 1))) == passed
+
+    before = edges & (left ^ (left -% 1))
+    proof a_part_has_fewer(passed, before)
+    breaks.push(Break {
+      at: at + masks.first_set_bit(left),
+      tokens: (count + before.count_ones()) / 2,
+    })
+
+    spec passed = before
+    left = masks.clear_first_set_bit(left)
   }
+
+  proof a_part_has_fewer(passed, edges)
+}
+
+// Writes a block's edges after the first `count`.
+inline fn add_edges(
+  edit edges: List<Size>,
+  count: Size,
+  mask: u64,
+  at: Size,
+  low: ProofOnly<Int>,
+  high: ProofOnly<Int>,
+) {
+  proved require low <= at <= high and are_rising(edges, count, low, at)
+  proved require every k in 0..64 {
+    if has_bit(mask, k) { at + k < high }
+  }
+
+  claim are_rising(edges, count + mask.count_ones(), low, high)
+
+  // Writing some edges too many costs less than a mispredicted branch.
+  if edges.size < count + 64 { edges.grow_to(count + 256, 0) }
+  write_bits(edit edges[count..count + 64], mask, at)
+  prove every n in 0..mask.count_ones() {
+    has_bit(mask, nth_bit(mask, n)) and nth_bit(mask, n) < nth_bit(mask, n + 1)
+  } by {
+    bits_come_in_order(mask, n)
+  }
+
+  prove every i in count..count + mask.count_ones() { edges[i] == at + nth_bit(mask, i - count) }
+}
+
+inline fn write_bits(edit out: [Size], mask: u64, at: Size) {
+  require out.size == 64
+  claim every n in 0..mask.count_ones() { out[n] == at + nth_bit(mask, n) }
+
+  var left = mask
+  write_positions(edit out, 0, 28, edit left, at, proof_only(mask))
+  if left == 0 { return }
+  write_positions(edit out, 28, 40, edit left, at, proof_only(mask))
+  if left != 0 {
+    write_positions(edit out, 40, 64, edit left, at, proof_only(mask))
+  }
+}
+
+// Takes the next bits of a mask. Any that it hasn't got come out as `offset + 64`.
+inline fn write_positions(
+  edit out: [Size],
+  start: Size,
+  end: Size,
+  edit left: u64,
+  offset: Size,
+  mask: ProofOnly<u64>,
+) {
+  require start <= end <= out.size
+  proved require left == without_first(mask, start)
+  proved require every n in 0..start { out[n] == offset + nth_bit(mask, n) }
+  claim left == without_first(mask, end) and (left == 0) == (end >= mask.count_ones())
+  claim every n in 0..end { out[n] == offset + nth_bit(mask, n) }
+
+  for k in start..end {
+    invariant left == without_first(mask, k)
+      and every n in 0..k { out[n] == offset + nth_bit(mask, n) }
+
+    out[k] = offset + masks.first_set_bit(left)
+    left = masks.clear_first_set_bit(left)
+  }
+
+  proof what_is_left(mask, end)
 }
 
 inline fn is_in_token(byte: u8) -> Bool {

@@ -23,6 +23,25 @@ internal data Words {
   unknown: Map<Text, List<Range>> = Map(),
 }
 
+// No word is empty, each ends before the next one starts, and none goes past `end`.
+internal spec fn are_in_order(words: [Word], end: Int) -> Bool {
+  every at, word in words {
+    word.range.start < word.range.end <= end
+      and (at == 0 or words[at - 1].range.end <= word.range.start)
+  }
+}
+
+// Only a word that's listed has an id that could be taken for an entry.
+internal spec fn Words.have_ids(self, entries: Entries) -> Bool {
+  @ids.size == @all.size and every at, id in @ids {
+    id >= entries.id_limit() or @all[at].pronunciation is not none
+  }
+}
+
+internal spec fn Words.are_read_to(self, end: Int, entries: Entries) -> Bool {
+  are_in_order(@all, end) and @have_ids(entries)
+}
+
 // What some text turned out to be. `entry` is none if the list doesn't have the key.
 data Reading { range: Range, key: Text, entry: Entry? }
 
@@ -39,6 +58,8 @@ const letters_and_digits = ascii_set_where(c => c is 'a'..='z' | 'A'..='Z' | '0'
 internal data Progress { next: Size, unfound: Size }
 
 internal inline fn Progress.at(token: Size, batch: Batch) -> Progress {
+  claim result.next == token <= result.unfound
+
   Progress {
     next: token,
     unfound: token + (batch.found[token..].find(0) else batch.found.size - token),
@@ -56,8 +77,21 @@ internal inline fn Words.add_line(
   edit progress: Progress,
   entries: Entries,
 ) -> Size {
+  proved require batch.is_in_order()
+    and progress.next <= min(progress.unfound, end)
+    and end <= batch.found.size
+  proved require @are_read_to(batch.start_of(progress.next), entries)
+  claim @are_read_to(batch.start_of(progress.next), entries)
+  claim progress.next <= end <= progress.unfound and result == @all.size + end - progress.next
+  claim result >= (old self).all.size + min(end, old progress.unfound) - old progress.next
+
   var quotes: Quotes? = none
   while progress.unfound < end {
+    invariant @are_read_to(batch.start_of(progress.next), entries)
+      and progress.next <= min(progress.unfound, end)
+    invariant @all.size + min(end, progress.unfound) - progress.next
+      >= (old self).all.size + min(end, old progress.unfound) - old progress.next
+
     token = progress.unfound
     @add_found(batch, progress.next, token)
     @add_token(
@@ -74,10 +108,28 @@ internal inline fn Words.add_line(
 }
 
 internal fn Words.add_found(edit self, batch: Batch, start: Size, end: Size) {
+  proved require batch.is_in_order()
+    and are_in_order(@all, batch.start_of(start))
+    and @ids.size == @all.size
+  claim are_in_order(@all, batch.start_of(end))
+  claim @all.size == (old self).all.size + end - start
+  claim every entries: Entries {
+    if (old self).have_ids(entries) { @have_ids(entries) }
+  }
+
   @ids.extend(batch.found[start..end])
   edges = batch.edges[2 * start..2 * end]
   var all = @all.take()
   for at in 0..edges.size / 2 {
+    invariant all.size == (old self).all.size + at and are_in_order(all, batch.start_of(start + at))
+    invariant every word in 0..all.size {
+      if word < (old self).all.size {
+        all[word] == (old self).all[word]
+      } else {
+        all[word].pronunciation is not none
+      }
+    }
+
     all.push(Word {
       range: Range { start: edges[2 * at], end: edges[2 * at + 1] },
       pronunciation: 0,
@@ -96,25 +148,56 @@ fn Words.add_token(
   edit quotes: Quotes?,
   entries: Entries,
 ) {
+  proved require @are_read_to(token.start, entries) and token.start <= token.end
+  claim @are_read_to(token.end, entries) and @all.size >= (old self).all.size
+
   if text.bytes.skip(token.start, letters_and_digits) >= token.end {
     @add(reading_at(text, token, entries), entries)
     return
   }
 
-  for stem in scan(text, token).0 {
+  stems = scan(text, token).0
+  for at, stem in stems {
+    invariant @are_read_to(end_before(stems, at, token.start), entries)
+      and @all.size >= (old self).all.size
+
     whole = look_up(text, stem, line, edit quotes, entries)
     if whole.entry is not none or not has_hyphen(text[stem.bare.start..stem.bare.end]) {
       @add(whole, entries)
       continue
     }
 
-    for part in split_at_hyphens(text, stem) {
+    parts = split_at_hyphens(text, stem)
+    for number, part in parts {
+      invariant @are_read_to(end_before(parts, number, stem.wide.start), entries)
+        and @all.size >= (old self).all.size
+
       @add(look_up(text, part, line, edit quotes, entries), entries)
     }
   }
 }
 
+// The stems are in order between these positions, and no two share an apostrophe.
+spec fn are_apart(stems: [Stem], start: Int, end: Int) -> Bool {
+  start <= end and every at, stem in stems {
+    end_before(stems, at, start)
+      <= stem.wide.start
+      <= stem.bare.start
+      <= stem.bare.end
+      <= stem.wide.end
+      <= end
+  }
+}
+
+spec fn end_before(stems: [Stem], at: Int, start: Int) -> Int {
+  if 0 < at <= stems.size { stems[at - 1].wide.end } else { start }
+}
+
 fn Words.add(edit self, reading: Reading, entries: Entries) {
+  require reading.range.start < reading.range.end
+  proved require @are_read_to(reading.range.start, entries)
+  claim @are_read_to(reading.range.end, entries) and @all.size == (old self).all.size + 1
+
   @all.push(Word { range: reading.range, pronunciation: reading.entry.map(_ => Size(0)) })
   if reading.entry is some(entry) {
     @ids.push(entry)
@@ -137,11 +220,21 @@ fn is_mark(c: Char) -> Bool {
 }
 
 fn scan(text: Str, range: Range) -> (List<Stem>, Quotes) {
+  claim are_apart(result.0, range.start, range.end)
+
   var stems = List<Stem>(), quotes = Quotes {}
   var previous = ' ', previous_start: Size = 0
-  for (offset, c) in unicode.char_indices(text[range.start..range.end]) {
-    start = range.start + offset
-    end = start + c.utf8_size()
+  var end = range.start
+  for c in text[range.start..range.end].chars {
+    invariant end + _rest.size == range.end and are_apart(stems, range.start, end)
+    invariant if is_apostrophe(previous) {
+      range.start <= previous_start <= end
+        and (end_before(stems, stems.size, range.start) <= previous_start
+          or stems.last()?.bare.end == previous_start)
+    }
+
+    start = end
+    end += c.utf8_size()
     if is_word_char(c) or (is_mark(c) and stems.last()?.bare.end == start) {
       is_joint = is_apostrophe(previous) or is_hyphen(previous) or is_invisible(previous)
       joins_at = if is_joint { previous_start } else { start }
@@ -169,6 +262,9 @@ fn scan(text: Str, range: Range) -> (List<Stem>, Quotes) {
 // "thin'" isn't "thin". It's only left out if the list doesn't have the word with it, and it has a
 // partner on the line that makes it a quotation mark.
 fn look_up(text: Str, stem: Stem, line: Range, edit known: Quotes?, entries: Entries) -> Reading {
+  claim result.range.start == stem.wide.start or result.range.start == stem.bare.start
+  claim result.range.end == stem.wide.end or result.range.end == stem.bare.end
+
   if stem.wide == stem.bare { return reading_at(text, stem.bare, entries) }
 
   quotes = known else scan(text, line).1
@@ -186,6 +282,8 @@ fn look_up(text: Str, stem: Stem, line: Range, edit known: Quotes?, entries: Ent
 }
 
 fn reading_at(text: Str, range: Range, entries: Entries) -> Reading {
+  claim result.range == range
+
   key = spelling.key(text[range.start..range.end])
   entry = entries.find(key)
   Reading { range, key, entry }
@@ -200,14 +298,24 @@ fn has_hyphen(stem: Str) -> Bool {
 }
 
 fn split_at_hyphens(text: Str, stem: Stem) -> List<Stem> {
-  var parts = List<Stem>(), rest = stem
-  for (offset, c) in unicode.char_indices(text[stem.bare.start..stem.bare.end]) {
+  proved require stem.wide.start <= stem.bare.start <= stem.bare.end <= stem.wide.end
+  claim are_apart(result, stem.wide.start, stem.wide.end)
+
+  var parts = List<Stem>(), rest = stem, next = stem.bare.start
+  for c in text[stem.bare.start..stem.bare.end].chars {
+    invariant next + _rest.size == stem.bare.end
+      and are_apart(parts, stem.wide.start, rest.wide.start)
+    invariant rest.wide.start <= rest.bare.start <= next
+      and rest.bare.end == stem.bare.end
+      and rest.wide.end == stem.wide.end
+
+    end = next
+    next += c.utf8_size()
     if not is_hyphen(c) { continue }
 
-    end = stem.bare.start + offset
     parts.push(Stem { bare: Range { ..rest.bare, end }, wide: Range { ..rest.wide, end } })
-    rest.bare.start = end + c.utf8_size()
-    rest.wide.start = rest.bare.start
+    rest.bare.start = next
+    rest.wide.start = next
   }
 
   parts.push(rest)
