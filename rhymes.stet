@@ -3,6 +3,7 @@
 
 pub module
 
+import ./core/coverage { is_whole_words, never_overlap }
 import ./core/dictionary
 import ./core/lyric
 import ./core/painting
@@ -37,6 +38,10 @@ pub type Rgb = palette.Rgb
 
 // Finds the rhymes in a lyric. Any text is accepted. The time grows with the square of its length.
 pub fn highlight(text: Str, pronunciations: Dictionary, options: Options = Options {}) -> Song {
+  claim never_overlap(result.spans, text.size)
+  claim every span in result.spans { is_whole_words(span, result.words) }
+  claim result.colors_just_its_rhymes() and result.has_exact_phrases()
+
   song.analyze(text, pronunciations, options)
 }
 

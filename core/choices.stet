@@ -36,6 +36,8 @@ internal simd fn choose_pronunciations(
   dictionary: Dictionary,
   options: Options,
 ) -> Ways {
+  claim lyric.is_cut_like(old lyric)
+
   ways = Ways.new(copy slots.entries, slots.ends_line, dictionary.entries)
   others = Others.new(slots, ways.headers, dictionary.entries)
   minimums = Minimums.new(options, options.min_pair_score)
@@ -181,6 +183,8 @@ fn Chooser.support_of(self, a: Way, b: Way) -> Int {
 
 // A repeated line is sung as it was the first time.
 fn copy_to_repeats(edit lyric: Lyric) {
+  claim lyric.is_cut_like(old lyric)
+
   for line in lyric.lines {
     original = lyric.lines[line.repeat_of else continue].words
     for offset in 0..original.end - original.start {

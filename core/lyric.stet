@@ -48,10 +48,46 @@ internal spec fn words_before(lines: [Line], at: Int) -> Int {
   if 0 < at <= lines.size { lines[at - 1].words.end } else { 0 }
 }
 
+internal proof fn lines_are_apart(lines: [Line], count: Int) {
+  require share_out(lines, count)
+  claim every later in 0..lines.size {
+    every at in 0..later { lines[at].words.end <= lines[later].words.start }
+  }
+}
+
+// A repeat points to an earlier line of as many words, which isn't a repeat itself.
+internal spec fn is_well_marked(lines: [Line], at: Int) -> Bool {
+  if not (0 <= at < lines.size) { return false }
+
+  first = lines[at].repeat_of else return true
+  first < at
+    and lines[first].repeat_of is none
+    and word_count(lines[first]) == word_count(lines[at])
+}
+
+spec fn word_count(line: Line) -> Int { line.words.end - line.words.start }
+
+internal spec fn lines_are_sound(lines: [Line], count: Int) -> Bool {
+  share_out(lines, count) and every at in 0..lines.size { is_well_marked(lines, at) }
+}
+
+// The later steps fill in a lyric, but leave its words and lines where they are.
+internal spec fn Lyric.is_cut_like(self, other: Lyric) -> Bool {
+  @words.all.size == other.words.all.size
+    and (every at, word in @words.all { word.range == other.words.all[at].range })
+    and are_cut_like(@lines, other.lines)
+}
+
+internal spec fn are_cut_like(lines: [Line], others: [Line]) -> Bool {
+  lines.size == others.size and every at, line in lines {
+    line.words == others[at].words and line.repeat_of == others[at].repeat_of
+  }
+}
+
 // A verse ends at a line with no words, or at a label such as "[Chorus]", which names the next one.
 internal fn Lyric.parse(text: Str, entries: Entries) -> Lyric {
   claim result.words.are_read_to(text.size, entries)
-  claim share_out(result.lines, result.words.all.size)
+  claim lines_are_sound(result.lines, result.words.all.size)
 
   var words = Words {}, lines = List<Line>(), verses = List<Verse>()
   var batch = Batch.new(), start: Size = 0, label: Range? = none, is_in_verse = false
@@ -134,9 +170,15 @@ fn label_in(text: Str, range: Range) -> Range? {
 
 fn mark_repeated_lines(edit lines: [Line], ids: [u32]) {
   claim every at, line in lines { line.words == (old lines)[at].words }
+  claim every at in 0..lines.size { is_well_marked(lines, at) }
 
   var originals = Originals.new(lines.size)
   for index in 0..lines.size {
+    invariant every at in 0..index { is_well_marked(lines, at) }
+    invariant every other: Int {
+      if originals.has(other) { 0 <= other < index and lines[other].repeat_of is none }
+    }
+
     own = ids[lines[index].words.start..lines[index].words.end]
     lines[index].repeat_of = originals.find_or_add(
       index,

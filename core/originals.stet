@@ -3,7 +3,14 @@
 // A slot is free if it's 0. Otherwise it has an item's number plus one, below half of its hash.
 internal type Originals { slots: List<u64> }
 
+// Says whether an item could be returned as another's original.
+internal spec fn Originals.has(self, item: Int) -> Bool {
+  any slot in @slots { slot != 0 and u32.wrap(slot) == item + 1 }
+}
+
 internal fn Originals.new(items: Size) -> Originals {
+  claim every item: Int { not result.has(item) }
+
   Originals { slots: List.filled(2 << u64(items).bit_width(), u64(0)) }
 }
 
@@ -14,6 +21,11 @@ internal inline fn Originals.find_or_add(
   hash: u64,
   is_same: fn(Size) -> Bool,
 ) -> Size? {
+  claim if result is some(found) { (old self).has(found) and is_same(found) }
+  claim every other: Int {
+    if @has(other) { (old self).has(other) or (other == item and result is none) }
+  }
+
   mark = hash >> 32
   var at = Int(mark) & (@slots.size - 1)
   while @slots[at] != 0 {

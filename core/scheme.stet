@@ -1,6 +1,6 @@
 // Gives each line of a verse its letter. Every verse starts again from A.
 
-import ./lyric { Line, Lyric }
+import ./lyric { Line, Lyric, are_cut_like }
 import ./originals { Originals, mixed }
 import ./runs { Follower, Stage }
 import ./syllables { Syllable, is_stressed, silence, unstressed }
@@ -16,6 +16,8 @@ data Sound { entry: u32 = 0, has_own_rhyme: Bool = false, letter: Size? = none }
 // Fills in the lyric's letters and schemes. Returns a number for each slot, which is the same for
 // line ends that share a verse and a letter, and 0 for any other.
 internal fn add_schemes(edit lyric: Lyric, stage: Stage) -> List<u32> {
+  claim lyric.is_cut_like(old lyric)
+
   ends = ends_of(lyric.lines, stage.slots.line_ends, stage)
   var sounds = List.filled(ends.size, Sound {}), last_sung_in = List.filled(ends.size, -1)
   var groups = List.filled(stage.slots.words.size, u32(0))
@@ -54,6 +56,8 @@ internal fn add_schemes(edit lyric: Lyric, stage: Stage) -> List<u32> {
 // letter of its best rhyme within reach. But two sounds that each make a rhyme of their own are
 // kept apart, so that "time, line, rhyme, mine" is ABAB.
 fn add_letters(edit lines: [Line], ends: [LineEnd], edit sounds: [Sound], stage: Stage) {
+  claim are_cut_like(lines, old lines)
+
   for end in ends { sounds[end.sound] = Sound { entry: end.entry } }
   for end in ends {
     sounds[end.sound].has_own_rhyme |= end.entry != sounds[end.sound].entry

@@ -2,16 +2,19 @@
 
 import ./chains { find_chains }
 import ./choices { choose_pronunciations }
+import ./coverage { covers, is_covered, is_whole_words, never_overlap }
 import ./dictionary { Dictionary }
-import ./lyric { Indexes, Line, Lyric, Verse }
-import ./painting { Link, Paint, Side, Span, color_of, paint_words, spans_of }
+import ./lyric { Indexes, Line, Lyric, Verse, is_well_marked, lines_are_sound }
+import ./painting {
+  Link, Paint, Side, Span, color_of, has_paint, is_line_painted, is_linked, paint_words, spans_of,
+}
 import ./rules { Options }
 import ./runs { Chain, Stage }
 import ./scheme { add_schemes }
 import ./scores { perfect }
 import ./slots { Slots }
 import ./track { Track }
-import ./words { Range, Word }
+import ./words { Range, Word, are_in_order }
 
 // Each list is in the order of the text. Rhymes go by where their later phrases end.
 pub data Song {
@@ -46,9 +49,63 @@ pub data UnknownWord { word: Text, ranges: List<Range> }
 // Says whether every pair of syllables has the full score. Otherwise it's a near rhyme.
 pub fn Rhyme.is_perfect(self) -> Bool { @score == 100 * @syllables }
 
+// Every word is in one line. If that isn't a repeat, the word is in a span exactly when it's in a
+// rhyme. Otherwise it has the color of the word that it repeats, or like that one has none.
+pub spec fn Song.colors_just_its_rhymes(self) -> Bool {
+  lines_are_sound(@lines, @words.size) and every line in @lines {
+    every word in line.words.start..line.words.end {
+      if line.repeat_of is some(first) {
+        @are_colored_alike(word, (@lines.get(first)?.words.start else -1) + word - line.words.start)
+      } else {
+        word < @words.size and is_covered(@words[word], @spans) == is_in_rhyme(word, @rhymes)
+      }
+    }
+  }
+}
+
+spec fn Song.are_colored_alike(self, a: Int, b: Int) -> Bool {
+  0 <= a < @words.size
+    and 0 <= b < @words.size
+    and is_covered(@words[a], @spans) == is_covered(@words[b], @spans)
+    and every x in @spans {
+      every y in @spans {
+        if covers(x, @words[a]) and covers(y, @words[b]) { x.color == y.color }
+      }
+    }
+}
+
+spec fn is_in_rhyme(word: Int, rhymes: [Rhyme]) -> Bool {
+  any rhyme in rhymes {
+    rhyme.earlier.words.start <= word < rhyme.earlier.words.end
+      or rhyme.later.words.start <= word < rhyme.later.words.end
+  }
+}
+
+// A phrase runs from its first word to its last, and has the color of the span that it ends in.
+pub spec fn Song.has_exact_phrases(self) -> Bool {
+  every rhyme in @rhymes { @is_exact(rhyme.earlier) and @is_exact(rhyme.later) }
+}
+
+spec fn Song.is_exact(self, phrase: Phrase) -> Bool {
+  (first, last) = (phrase.words.start, phrase.words.end - 1)
+  first < @words.size
+    and 0 <= last < @words.size
+    and phrase.range.start == @words[first].range.start
+    and phrase.range.end == @words[last].range.end
+    and every span in @spans {
+      if covers(span, @words[last]) { span.color == phrase.color }
+    }
+}
+
 pub fn analyze(text: Str, dictionary: Dictionary, options: Options) -> Song {
+  claim never_overlap(result.spans, text.size)
+  claim every span in result.spans { is_whole_words(span, result.words) }
+  claim result.colors_just_its_rhymes() and result.has_exact_phrases()
+
   var lyric = Lyric.parse(text, dictionary.entries)
   links = find_links(edit lyric, dictionary, options)
+  prove are_in_order(lyric.words.all, text.size)
+    and lines_are_sound(lyric.lines, lyric.words.all.size)
   paints = paint_words(lyric.words.all.size, links, lyric.lines)
   rhymes = links.map(link => Rhyme {
     earlier: phrase_of(link.earlier, lyric, paints),
@@ -58,8 +115,12 @@ pub fn analyze(text: Str, dictionary: Dictionary, options: Options) -> Song {
     is_end_rhyme: link.is_end_rhyme,
   })
 
+  prove every word in 0..lyric.words.all.size {
+    is_in_rhyme(word, rhymes) == is_linked(word, links)
+  }
+
   drop(links)
-  spans = spans_of(lyric, paints)
+  spans = spans_of(lyric.words.all, paints, proof_only(text.size))
   Lyric { words, lines, verses } = take lyric
   var unknown_words = List<UnknownWord>()
   unknown_words.reserve(words.unknown.size)
@@ -72,6 +133,8 @@ pub fn analyze(text: Str, dictionary: Dictionary, options: Options) -> Song {
 
 // Also fills in the lyric's pronunciations, letters and schemes.
 fn find_links(edit lyric: Lyric, dictionary: Dictionary, options: Options) -> List<Link> {
+  claim lyric.is_cut_like(old lyric)
+
   slots = Slots.new(lyric, dictionary.entries)
   drop(lyric.words.ids.take())
   ways = choose_pronunciations(slots, edit lyric, dictionary, options)

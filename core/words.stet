@@ -31,6 +31,13 @@ internal spec fn are_in_order(words: [Word], end: Int) -> Bool {
   }
 }
 
+internal proof fn words_are_apart(words: [Word], end: Int) {
+  require are_in_order(words, end)
+  claim every later in 0..words.size {
+    every at in 0..later { words[at].range.end <= words[later].range.start }
+  }
+}
+
 // Only a word that's listed has an id that could be taken for an entry.
 internal spec fn Words.have_ids(self, entries: Entries) -> Bool {
   @ids.size == @all.size and every at, id in @ids {
