@@ -7,7 +7,7 @@
 import masks
 import ./dictionary { Dictionary }
 import ./entries { Entries, Header, Pronunciation, more_flag, syllable_count }
-import ./lyric { Lyric }
+import ./lyric { Lyric, is_heard, lines_are_apart, lines_are_sound, is_well_marked }
 import ./rules { Options, has_opening_stress }
 import ./slots { Slots }
 import ./tails { Minimums, Tail, bits_below, block_size }
@@ -29,6 +29,24 @@ type Chooser {
   others: Others,
 }
 
+// The slot has the pronunciation that its word reports, or no syllables if the word is unknown.
+internal spec fn is_reported(
+  slot: Int,
+  ways: Ways,
+  slots: Slots,
+  lyric: Lyric,
+  entries: Entries,
+) -> Bool {
+  0 <= slot < min(slots.words.size, min(slots.entries.size, ways.pronunciations.size))
+    and slots.words[slot] < lyric.words.all.size
+    and if slots.entries[slot] == 0 {
+      ways.pronunciations[slot] == 0
+    } else {
+      lyric.words.all[slots.words[slot]].pronunciation is some(n)
+        and ways.pronunciations[slot] == entries.nth_way(slots.entries[slot], n)
+    }
+}
+
 // Returns each slot's pronunciation, and notes it on the lyric's word.
 internal simd fn choose_pronunciations(
   slots: Slots,
@@ -36,16 +54,40 @@ internal simd fn choose_pronunciations(
   dictionary: Dictionary,
   options: Options,
 ) -> Ways {
-  claim lyric.is_cut_like(old lyric)
+  proved require slots.are_for(lyric) and lines_are_sound(lyric.lines, lyric.words.all.size)
+  proved require every slot, word in slots.words {
+    slots.entries[slot] == 0 or lyric.words.all[word].pronunciation == 0
+  }
+
+  claim lyric.is_cut_like(old lyric) and result.are_looked_up(slots.ends_line, dictionary.entries)
+  claim every slot in 0..slots.words.size {
+    is_reported(slot, result, slots, lyric, dictionary.entries)
+  }
 
   ways = Ways.new(copy slots.entries, slots.ends_line, dictionary.entries)
   others = Others.new(slots, ways.headers, dictionary.entries)
   minimums = Minimums.new(options, options.min_pair_score)
   var chooser = Chooser { slots, dictionary, options, minimums, ways, others }, first: Size = 0
   while first < chooser.others.slots.size {
+    invariant lyric.is_cut_like(old lyric)
+      and chooser.ways.are_looked_up(slots.ends_line, dictionary.entries)
+    invariant every slot in 0..slots.words.size {
+      is_reported(slot, chooser.ways, slots, lyric, dictionary.entries)
+    }
+
+    invariant first == 0 or chooser.others.slots.get(first) != chooser.others.slots[first - 1]
+
     slot = chooser.others.slots[first]
     var next = first + 1
-    while chooser.others.slots.get(next) == slot { next += 1 }
+    while chooser.others.slots.get(next) == slot {
+      invariant next <= chooser.others.slots.size and every other in first..next {
+        chooser.others.slots[other] == slot
+          and chooser.others.ways.pronunciations[other]
+            == dictionary.entries.nth_way(slots.entries[slot], other - first + 1)
+      }
+
+      next += 1
+    }
 
     choice = chooser.best_way(slot, first, next)
     if choice > 0 {
@@ -62,6 +104,8 @@ internal simd fn choose_pronunciations(
 
 // Chooses between a slot's first way, which is 0, and the others from `first` up to `next`.
 inline fn Chooser.best_way(self, slot: Size, first: Size, next: Size) -> Size {
+  claim result <= max(0, next - first)
+
   // The first way only has to be weighed if another has any reason to be chosen, so it goes last.
   var choice: Size = 0, best = 1, number = next - first
   while number > 0 or (number == 0 and choice > 0) {
@@ -75,9 +119,30 @@ inline fn Chooser.best_way(self, slot: Size, first: Size, next: Size) -> Size {
   choice
 }
 
+// Each is the pronunciation after the one before it, or after its word's first.
+spec fn follow_on(owners: [u32], ways: [Pronunciation], slots: Slots, entries: Entries) -> Bool {
+  owners.size == ways.size and every at, slot in owners {
+    slot < slots.entries.size
+      and slots.entries[slot] != 0
+      and ways[at] == entries.way_after(
+        if at > 0 and owners[at - 1] == slot { ways[at - 1] } else { slots.entries[slot] }
+      )
+  }
+}
+
 inline fn Others.new(slots: Slots, headers: [Header], entries: Entries) -> Others {
+  claim follow_on(result.slots, result.ways.pronunciations, slots, entries)
+  claim result.ways.are_looked_up(
+    result.slots.map(slot => slots.ends_line.get(slot) else false),
+    entries,
+  )
+
   var undecided = List.filled(headers.size, u32(0)), count: Size = 0
   for slot, header in headers {
+    invariant count <= slot and every at in 0..count {
+      undecided[at] < slot and (at == 0 or undecided[at - 1] < undecided[at])
+    }
+
     undecided[count] = u32(slot)
     count += header & more_flag
   }
@@ -85,9 +150,16 @@ inline fn Others.new(slots: Slots, headers: [Header], entries: Entries) -> Other
   var owners = List<u32>(), pronunciations = List<Pronunciation>()
   owners.reserve(count + 8)
   pronunciations.reserve(count + 8)
-  for slot in undecided[..count] {
+  for at, slot in undecided[..count] {
+    invariant follow_on(owners, pronunciations, slots, entries)
+    invariant owners.last() is none or (at > 0 and owners[owners.size - 1] <= undecided[at - 1])
+
     var way = slots.entries[slot]
     while entries.next(way) is some(next) {
+      invariant follow_on(owners, pronunciations, slots, entries) and (owners.last() else 0) <= slot
+      invariant way
+        == if owners.last() == slot { pronunciations[owners.size - 1] } else { slots.entries[slot] }
+
       owners.push(slot)
       pronunciations.push(next)
       way = next
@@ -183,11 +255,18 @@ fn Chooser.support_of(self, a: Way, b: Way) -> Int {
 
 // A repeated line is sung as it was the first time.
 fn copy_to_repeats(edit lyric: Lyric) {
+  proved require lines_are_sound(lyric.lines, lyric.words.all.size)
   claim lyric.is_cut_like(old lyric)
+  claim every at, word in lyric.words.all {
+    if is_heard(at, lyric.lines) { word == (old lyric).words.all[at] }
+  }
 
-  for line in lyric.lines {
+  proof lines_are_apart(lyric.lines, lyric.words.all.size)
+  for at, line in lyric.lines {
+    prove is_well_marked(lyric.lines, at)
     original = lyric.lines[line.repeat_of else continue].words
     for offset in 0..original.end - original.start {
+      prove not is_heard(line.words.start + offset, lyric.lines)
       choice = lyric.words.all[original.start + offset].pronunciation
       lyric.words.all[line.words.start + offset].pronunciation = choice
     }

@@ -36,6 +36,22 @@ internal fn syllable_count(header: Header) -> u32 { header >> 2 }
 // `slots` is searched from a key's home onward. A slot is 0 if it's free, and otherwise has an
 // entry in `entry_bits`, with some of its key's hash in the others.
 internal type Entries { records: List<u8>, slots: List<u32>, home_count: u32, entry_bits: u32 }
+  // Entry 0 stands for an unknown word, so it has no syllables and no other pronunciation.
+  claim @records.size >= 4 and every at in 0..4 { @records[at] == 0 }
+
+// Returns the header or syllable at any position, for claims.
+internal spec fn Entries.unit(self, at: Int) -> u32 {
+  if 0 <= 4 * at <= @records.size - 4 { @records.load_le32(4 * at) } else { 0 }
+}
+
+// Returns where a word's nth pronunciation is, counting from 0.
+internal spec fn Entries.nth_way(self, entry: Entry, n: Int) -> Int {
+  decreases n
+
+  if n <= 0 { entry } else { @way_after(@nth_way(entry, n - 1)) }
+}
+
+internal spec fn Entries.way_after(self, at: Int) -> Int { at + 1 + syllable_count(@unit(at)) }
 
 // These bits are left out of a hash, so that a word in capitals needn't be changed first.
 const case_bits: u64 = 0x2020_2020_2020_2020
@@ -161,14 +177,22 @@ fn Entries.has_key(self, entry: Entry, key: [u8]) -> Bool {
   start > 0 and @records[start - 1] >= other_padding and @records[start..start + key.size] == key
 }
 
-internal fn Entries.header(self, at: Pronunciation) -> Header { @records.load_le32(4 * Int(at)) }
+internal fn Entries.header(self, at: Pronunciation) -> Header {
+  claim result == @unit(at) and (at != 0 or result == 0)
+
+  @records.load_le32(4 * Int(at))
+}
 
 internal fn Entries.syllable(self, at: Pronunciation, index: Int) -> Syllable {
+  claim result == @unit(at + 1 + index)
+
   @records.load_le32(4 * (Int(at) + 1 + index))
 }
 
 // Returns four syllables, of which those past the pronunciation's last mean nothing.
 internal inline fn Entries.first_syllables(self, at: Pronunciation) -> [Syllable; 4] {
+  claim every k in 0..4 { result[k] == @unit(at + 1 + k) }
+
   bytes = @records[4 * Int(at) + 4..4 * Int(at) + 20]
   var four = [u32(0); 4]
   for k in 0..4 { four[k] = bytes.load_le32(4 * k) }
@@ -181,6 +205,8 @@ internal inline fn Entries.last_syllables(
   at: Pronunciation,
   header: Header,
 ) -> (Syllable, Syllable) {
+  claim if syllable_count(header) > 0 { result.1 == @unit(at + syllable_count(header)) }
+
   both = @records.load_le64(4 * max(0, Int(at) + syllable_count(header) - 1))
   (u32.wrap(both), u32(both >> 32))
 }
@@ -288,5 +314,7 @@ inline fn Builder.add_pronunciation(edit self, syllables: [Syllable]) {
 }
 
 fn Builder.set_flag(edit self, at: Pronunciation, flag: u32) {
+  require at != 0
+
   @entries.records.store_le32(4 * Int(at), @entries.header(at) | flag)
 }

@@ -71,6 +71,13 @@ internal spec fn lines_are_sound(lines: [Line], count: Int) -> Bool {
   share_out(lines, count) and every at in 0..lines.size { is_well_marked(lines, at) }
 }
 
+// The word is in a line that isn't a repeat.
+internal spec fn is_heard(word: Int, lines: [Line]) -> Bool {
+  any line in lines {
+    line.repeat_of is none and line.words.start <= word < line.words.end
+  }
+}
+
 // The later steps fill in a lyric, but leave its words and lines where they are.
 internal spec fn Lyric.is_cut_like(self, other: Lyric) -> Bool {
   @words.all.size == other.words.all.size

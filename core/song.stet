@@ -1,9 +1,9 @@
 // What a caller gets back, and the steps that make it.
 
 import ./chains { find_chains }
-import ./choices { choose_pronunciations }
 import ./coverage { covers, is_covered, is_whole_words, never_overlap }
 import ./dictionary { Dictionary }
+import ./layout { lay_out }
 import ./lyric { Indexes, Line, Lyric, Verse, is_well_marked, lines_are_sound }
 import ./painting {
   Link, Paint, Side, Span, color_of, has_paint, is_line_painted, is_linked, paint_words, spans_of,
@@ -12,8 +12,6 @@ import ./rules { Options }
 import ./runs { Chain, Stage }
 import ./scheme { add_schemes }
 import ./scores { perfect }
-import ./slots { Slots }
-import ./track { Track }
 import ./words { Range, Word, are_in_order }
 
 // Each list is in the order of the text. Rhymes go by where their later phrases end.
@@ -133,12 +131,11 @@ pub fn analyze(text: Str, dictionary: Dictionary, options: Options) -> Song {
 
 // Also fills in the lyric's pronunciations, letters and schemes.
 fn find_links(edit lyric: Lyric, dictionary: Dictionary, options: Options) -> List<Link> {
+  proved require lyric.words.have_ids(dictionary.entries)
+    and lines_are_sound(lyric.lines, lyric.words.all.size)
   claim lyric.is_cut_like(old lyric)
 
-  slots = Slots.new(lyric, dictionary.entries)
-  drop(lyric.words.ids.take())
-  ways = choose_pronunciations(slots, edit lyric, dictionary, options)
-  track = Track.new(slots, ways, dictionary.entries)
+  (slots, track) = lay_out(edit lyric, dictionary, options)
   stage = Stage { slots, track, scorer: dictionary.scorer, options }
   chains = find_chains(stage)
   groups = add_schemes(edit lyric, stage)

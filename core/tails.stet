@@ -60,6 +60,11 @@ internal fn Classes.kind(self, at: Size) -> Kind {
 }
 
 inline fn Classes.set(edit self, at: Size, kind: Kind) {
+  claim @size() == (old self).size()
+  claim every other: Int {
+    @kind_at(other) == if other == at { kind } else { (old self).kind_at(other) }
+  }
+
   @nuclei[block_size + at] = kind.nucleus
   @endings[block_size + at] = kind.ending
 }

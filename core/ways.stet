@@ -1,6 +1,7 @@
 // Looks up what the vector code needs to know of some words, each pronounced one way.
 
 import ./entries { Entries, Header, Pronunciation, syllable_count, weak_flag }
+import ./scores { kind_of }
 import ./syllables { silence }
 import ./tails { Classes, Tails }
 
@@ -12,23 +13,63 @@ internal data Ways {
   tails: Tails,
 }
 
+// Each word's header and last syllable are those of its pronunciation.
+internal spec fn Ways.are_looked_up(self, ends_line: [Bool], entries: Entries) -> Bool {
+  size = @pronunciations.size
+  @headers.size == size
+    and ends_line.size == size
+    and @tails.last.size() == size
+    and every at, way in @pronunciations {
+      @headers[at] == sung_header(entries.unit(way), ends_line[at])
+        and @tails.last.kind_at(at) == kind_of(closing_syllable(way, @headers[at], entries))
+    }
+}
+
+internal spec fn sung_header(listed: Header, ends_line: Bool) -> Header {
+  if ends_line { listed & ~weak_flag } else { listed }
+}
+
+// Returns the syllable that a rhyme with this word ends on, or silence if it can't end one.
+spec fn closing_syllable(way: Pronunciation, header: Header, entries: Entries) -> u32 {
+  if syllable_count(header) == 0 or (header & weak_flag) != 0 { return silence }
+  entries.unit(way + syllable_count(header))
+}
+
 internal simd fn Ways.new(
   take pronunciations: List<Pronunciation>,
   ends_line: [Bool],
   entries: Entries,
 ) -> Ways {
   require ends_line.size == pronunciations.size
+  claim result.pronunciations == old pronunciations and result.are_looked_up(ends_line, entries)
 
   size = pronunciations.size
   var headers = List.filled(size, Header(0))
   var last = List.filled(size, u32(0)), before = List.filled(size, u32(0))
   for at, pronunciation in pronunciations {
+    invariant every done in 0..at {
+      headers[done] == entries.unit(pronunciations[done])
+        and (syllable_count(headers[done]) == 0
+          or last[done] == entries.unit(pronunciations[done] + syllable_count(headers[done])))
+    }
+
     header = entries.header(pronunciation)
     headers[at] = header
     (before[at], last[at]) = entries.last_syllables(pronunciation, header)
   }
 
+  spec listed_headers = headers
+  spec listed_last = last
   for at in 0..size {
+    invariant every left in at..size {
+      headers[left] == listed_headers[left] and last[left] == listed_last[left]
+    }
+
+    invariant every done in 0..at {
+      headers[done] == sung_header(listed_headers[done], ends_line[done])
+        and last[done] == closing_syllable(pronunciations[done], headers[done], entries)
+    }
+
     header = if ends_line[at] { headers[at] & ~weak_flag } else { headers[at] }
     headers[at] = header
     last[at] = if (syllable_count(header) > 0) & ((header & weak_flag) == 0) {
@@ -49,6 +90,18 @@ internal simd fn Ways.new(
 
 // Gives a word the way that another has.
 internal inline fn Ways.set(edit self, at: Size, others: Ways, other: Size) {
+  claim @pronunciations == (old self).pronunciations.with_item_at(at, others.pronunciations[other])
+  claim @headers == (old self).headers.with_item_at(at, others.headers[other])
+  claim @tails.last.size() == (old self).tails.last.size()
+  claim every word in 0..@headers.size {
+    @tails.last.kind_at(word)
+      == if word == at {
+        others.tails.last.kind_at(other)
+      } else {
+        (old self).tails.last.kind_at(word)
+      }
+  }
+
   @pronunciations[at] = others.pronunciations[other]
   @headers[at] = others.headers[other]
   @tails.set(at, others.tails.tail(other))

@@ -40,9 +40,8 @@ internal proof fn words_are_apart(words: [Word], end: Int) {
 
 // Only a word that's listed has an id that could be taken for an entry.
 internal spec fn Words.have_ids(self, entries: Entries) -> Bool {
-  @ids.size == @all.size and every at, id in @ids {
-    id >= entries.id_limit() or @all[at].pronunciation is not none
-  }
+  @ids.size == @all.size
+    and every at, id in @ids { id >= entries.id_limit() or @all[at].pronunciation == 0 }
 }
 
 internal spec fn Words.are_read_to(self, end: Int, entries: Entries) -> Bool {
@@ -133,7 +132,7 @@ internal fn Words.add_found(edit self, batch: Batch, start: Size, end: Size) {
       if word < (old self).all.size {
         all[word] == (old self).all[word]
       } else {
-        all[word].pronunciation is not none
+        all[word].pronunciation == 0
       }
     }
 

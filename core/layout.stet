@@ -1,0 +1,56 @@
+// Takes a lyric to the track that every search compares, and claims what's on it.
+
+import ./choices { choose_pronunciations, is_reported }
+import ./dictionary { Dictionary }
+import ./lyric { Lyric, is_heard, lines_are_sound }
+import ./rules { Options }
+import ./slots { Slots }
+import ./syllables { silence }
+import ./track { Track, no_owner }
+
+// Also fills in the lyric's pronunciations, and uses up its ids.
+internal fn lay_out(edit lyric: Lyric, dictionary: Dictionary, options: Options) -> (Slots, Track) {
+  proved require lyric.words.have_ids(dictionary.entries)
+    and lines_are_sound(lyric.lines, lyric.words.all.size)
+  claim lyric.is_cut_like(old lyric) and result.0.are_for(lyric)
+
+  // Only listed words, in lines that aren't repeats, have syllables on the track.
+  claim every at, beat in result.1.beats {
+    beat == silence or any slot, word in result.0.words {
+      result.1.is_in_slot(at, slot)
+        and may_rhyme(old lyric, word)
+        and (result.1.owners[at] == slot or result.1.owners[at] == no_owner)
+    }
+  }
+
+  // Each such word is there in the one pronunciation that it reports.
+  claim every slot, word in result.0.words {
+    id = (old lyric).words.ids[word]
+    if 0 < id < dictionary.entries.id_limit() {
+      lyric.words.all[word].pronunciation is some(n)
+        and result.1.sings(
+          slot,
+          dictionary.entries.nth_way(id, n),
+          result.0.ends_line[slot],
+          dictionary.entries,
+        )
+    }
+  }
+
+  slots = Slots.new(lyric, dictionary.entries)
+  drop(lyric.words.ids.take())
+  ways = choose_pronunciations(slots, edit lyric, dictionary, options)
+  prove every slot in 0..slots.words.size {
+    is_reported(slot, ways, slots, lyric, dictionary.entries)
+  }
+
+  track = Track.new(slots, ways, dictionary.entries)
+  (slots, track)
+}
+
+// The word is in the pronunciation list, and in a line that isn't a repeat.
+spec fn may_rhyme(lyric: Lyric, word: Int) -> Bool {
+  0 <= word < lyric.words.all.size
+    and lyric.words.all[word].pronunciation is not none
+    and is_heard(word, lyric.lines)
+}
