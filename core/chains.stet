@@ -3,7 +3,7 @@
 
 import masks
 import ./far { find_far_chains }
-import ./runs { Chain, Follower, Stage }
+import ./runs { Chain, Follower, Stage, rhymes_have_hope }
 import ./tails { Minimums, bits_below, block_size }
 
 // This many slots are scored before their chains are followed, so that the scoring has no branches.
@@ -48,19 +48,44 @@ simd fn find_hopes(
   stage: Stage,
   edit hopes: [Hope; batch_size],
 ) -> Size {
+  // No rhyme that's in the band and within reach is missed.
+  claim result <= batch_size and every later in first..first + batch_size {
+    is_hoped_for(later, hopes[..result], band, reach, stage)
+  }
+
   tails = stage.track.tails
   ends_line = stage.slots.ends_line[..]
   minimums = Minimums.new(stage.options, stage.options.min_pair_score)
   in_reach = ~bits_below(band - reach)
   var count: Size = 0
   for later in first..min(first + batch_size, ends_line.size) {
+    invariant count <= later - first
+      and every done in first..later { is_hoped_for(done, hopes[..count], band, reach, stage) }
+
     found = tails.hopes(tails.tail(later), later - band, ends_line[later], minimums, stage.scorer)
     others = (found.alone | found.longer) & in_reach
+    proof rhymes_have_hope(stage, later, ends_line[later], minimums)
+    prove every k in max(0, band - reach)..block_size {
+      every size: Int {
+        if stage.is_rhyme(later - band + k, later, size) { has_bit(others, k) }
+      }
+    }
+
     hopes[count] = Hope { later, others }
     count += Int(others != 0)
   }
 
   count
+}
+
+spec fn is_hoped_for(later: Int, hopes: [Hope], band: Int, reach: Int, stage: Stage) -> Bool {
+  every k in max(0, band - reach)..block_size {
+    every size: Int {
+      if stage.is_rhyme(later - band + k, later, size) {
+        any hope in hopes { hope.later == later and has_bit(hope.others, k) }
+      }
+    }
+  }
 }
 
 // Both lists are in order.

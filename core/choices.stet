@@ -6,18 +6,19 @@
 
 import masks
 import ./dictionary { Dictionary }
-import ./entries { Entries, Header, Pronunciation, more_flag, syllable_count }
+import ./entries { Entries, Header, Pronunciation, more_flag, syllable_count, weak_flag }
 import ./lyric { Lyric, is_heard, lines_are_apart, lines_are_sound, is_well_marked }
 import ./rules { Options, has_opening_stress }
+import ./scores { kind_of }
 import ./slots { Slots }
-import ./tails { Minimums, Tail, bits_below, block_size }
-import ./ways { Ways }
+import ./tails { Minimums, Tail, bits_below, block_size, may_rhyme_alone, may_rhyme_longer }
+import ./ways { Ways, tail_of }
 
 // The pronunciations that aren't their word's first, in order. `slots` says whose each one is.
 type Others { slots: List<u32>, ways: Ways }
 
 // One pronunciation of one slot's word.
-data Way { slot: Size, pronunciation: Pronunciation, size: Size }
+data Way { slot: Size, pronunciation: Pronunciation, header: Header }
 
 // `ways` has each slot's choice if it's settled, and otherwise its first way.
 type Chooser {
@@ -27,6 +28,12 @@ type Chooser {
   minimums: Minimums,
   ways: Ways,
   others: Others,
+}
+
+spec fn Chooser.is_ready(self) -> Bool {
+  @ways.have_tails(@dictionary.entries)
+    and @others.ways.have_tails(@dictionary.entries)
+    and @minimums == Minimums.new(@options, @options.min_pair_score)
 }
 
 // The slot has the pronunciation that its word reports, or no syllables if the word is unknown.
@@ -104,6 +111,7 @@ internal simd fn choose_pronunciations(
 
 // Chooses between a slot's first way, which is 0, and the others from `first` up to `next`.
 inline fn Chooser.best_way(self, slot: Size, first: Size, next: Size) -> Size {
+  proved require @is_ready()
   claim result <= max(0, next - first)
 
   // The first way only has to be weighed if another has any reason to be chosen, so it goes last.
@@ -173,7 +181,7 @@ inline fn Others.new(slots: Slots, headers: [Header], entries: Entries) -> Other
 }
 
 inline fn way_in(ways: Ways, index: Size, slot: Size) -> Way {
-  Way { slot, pronunciation: ways.pronunciations[index], size: syllable_count(ways.headers[index]) }
+  Way { slot, pronunciation: ways.pronunciations[index], header: ways.headers[index] }
 }
 
 // Returns the first and last slots that may be near enough to rhyme with this one.
@@ -193,13 +201,13 @@ inline fn partners_of(at: Size, slots: Slots, options: Options) -> (Size, Size) 
 // Returns the best reason to choose a way, or 0 if there's none. The others from `next_other` on
 // are those of later words.
 inline fn Chooser.best_support(self, own: Way, tail: Tail, next_other: Size) -> Int {
+  proved require @is_ready() and tail == tail_of(own.pronunciation, own.header, @dictionary.entries)
+
   (first, last) = partners_of(own.slot, @slots, @options)
-  ends_line = @slots.ends_line[own.slot]
   var best = 0, start = first
   while start <= last {
-    hopes = @ways.tails.hopes(tail, start, ends_line, @minimums, @dictionary.scorer)
     itself = u64(u64.wrap(own.slot - start) < 64) << ((own.slot - start) & 63)
-    var found = (hopes.alone | hopes.longer) & bits_below(last + 1 - start) & ~itself
+    var found = @hopes_in(@ways, start, own, tail) & bits_below(last + 1 - start) & ~itself
     while found != 0 {
       slot = start + masks.first_set_bit(found)
       best = max(best, @support_of(own, way_in(@ways, slot, slot)))
@@ -211,8 +219,7 @@ inline fn Chooser.best_support(self, own: Way, tail: Tail, next_other: Size) -> 
 
   start = next_other
   while @others.slots.get(start) is some(nearest) and nearest <= last {
-    hopes = @others.ways.tails.hopes(tail, start, ends_line, @minimums, @dictionary.scorer)
-    var found = hopes.alone | hopes.longer
+    var found = @hopes_in(@others.ways, start, own, tail)
     while found != 0 {
       other = start + masks.first_set_bit(found)
       if @others.slots[other] > last { break }
@@ -226,10 +233,46 @@ inline fn Chooser.best_support(self, own: Way, tail: Tail, next_other: Size) -> 
   best
 }
 
+// Compares a way with 64 of these from `start` on.
+inline fn Chooser.hopes_in(self, ways: Ways, start: Size, own: Way, tail: Tail) -> u64 {
+  proved require @is_ready() and ways.have_tails(@dictionary.entries)
+  proved require tail == tail_of(own.pronunciation, own.header, @dictionary.entries)
+
+  // None that could be a reason to choose it is missed, unless one of the two is sung weakly.
+  claim every index in start..min(start + block_size, ways.headers.size) {
+    every slot: Size {
+      if @support_of(own, way_in(ways, index, slot)) returns support {
+        support == 0
+          or has_bit(result, index - start)
+          or is_weak(own)
+          or is_weak(way_in(ways, index, slot))
+      }
+    }
+  }
+
+  hopes = ways.tails.hopes(tail, start, @slots.ends_line[own.slot], @minimums, @dictionary.scorer)
+  hopes.alone | hopes.longer
+}
+
+spec fn is_weak(way: Way) -> Bool { (way.header & weak_flag) != 0 }
+
+// The vectors' test passes for these two, or one of them is sung weakly.
+spec fn Chooser.has_hope(self, a: Way, b: Way) -> Bool {
+  (entries, scorer) = (@dictionary.entries, @dictionary.scorer)
+  (own, other) =
+    (tail_of(a.pronunciation, a.header, entries), tail_of(b.pronunciation, b.header, entries))
+  is_weak(a)
+    or is_weak(b)
+    or may_rhyme_alone(own, other, @slots.ends_line.get(a.slot) == true, @minimums, scorer)
+    or may_rhyme_longer(own, other, @minimums, scorer)
+}
+
 // Says how good a reason the shortest rhyme between the ends of two words is, or returns 0 if there
 // isn't one. An end rhyme always wins, then the higher mean score, and then the nearer word. The
 // mean is used so that a pronunciation gains nothing by having more syllables.
 fn Chooser.support_of(self, a: Way, b: Way) -> Int {
+  claim if result != 0 and @is_ready() { @has_hope(a, b) }
+
   distance = (a.slot - b.slot).abs()
   is_end_rhyme = @slots.ends_line[a.slot] & @slots.ends_line[b.slot]
   if @slots.entries[a.slot] == @slots.entries[b.slot] { return 0 }
@@ -237,10 +280,21 @@ fn Chooser.support_of(self, a: Way, b: Way) -> Int {
   // Any line end among the partners is within one reach or the other.
   if distance > @options.word_reach and not is_end_rhyme { return 0 }
 
+  (a_size, b_size) = (Int(syllable_count(a.header)), Int(syllable_count(b.header)))
   var total = 0
-  for count in 1..=min(a.size, b.size) {
-    x = @dictionary.entries.syllable(a.pronunciation, a.size - count)
-    y = @dictionary.entries.syllable(b.pronunciation, b.size - count)
+  for count in 1..=min(a_size, b_size) {
+    invariant count > 1 or total == 0
+    invariant if count > 1 {
+      @dictionary.scorer.kind_score(
+        kind_of(@dictionary.entries.unit(a.pronunciation + a_size)),
+        kind_of(@dictionary.entries.unit(b.pronunciation + b_size)),
+      ) >= @options.min_pair_score
+    }
+
+    invariant if count > 2 and @is_ready() { @has_hope(a, b) }
+
+    x = @dictionary.entries.syllable(a.pronunciation, a_size - count)
+    y = @dictionary.entries.syllable(b.pronunciation, b_size - count)
     score = @dictionary.scorer.score(x, y)
     if score < @options.min_pair_score { return 0 }
 

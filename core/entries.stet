@@ -206,6 +206,7 @@ internal inline fn Entries.last_syllables(
   header: Header,
 ) -> (Syllable, Syllable) {
   claim if syllable_count(header) > 0 { result.1 == @unit(at + syllable_count(header)) }
+  claim if syllable_count(header) > 1 { result.0 == @unit(at + syllable_count(header) - 1) }
 
   both = @records.load_le64(4 * max(0, Int(at) + syllable_count(header) - 1))
   (u32.wrap(both), u32(both >> 32))

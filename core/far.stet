@@ -4,9 +4,10 @@
 import masks
 import parallel
 import ./grid { Grid }
-import ./runs { Chain, Follower, Stage }
+import ./rules { Threshold }
+import ./runs { Chain, Follower, Stage, rhymes_have_hope }
 import ./scores { perfect }
-import ./tails { Minimums, Tails, bits_below, block_size }
+import ./tails { Hopes, Minimums, Tails, bits_below, block_size }
 
 // A shorter lyric is done before another core could help.
 const slots_per_part = 4096
@@ -38,6 +39,8 @@ simd fn far_chains_in(
   end_tails: Tails,
   stage: Stage,
 ) -> List<Chain> {
+  proved require are_end_tails(end_tails, stage)
+
   line_ends = stage.slots.line_ends[..]
   if first_line == end_line { return [] }
 
@@ -104,16 +107,17 @@ inline fn add_end_rhymes(
   edit follower: Follower,
   stage: Stage,
 ) {
+  proved require are_end_tails(tails, stage)
+
   line_ends = stage.slots.line_ends[..]
-  (later, tail) = (Int(line_ends[line]), tails.tail(line))
+  later = Int(line_ends[line])
   var end = line
   while end > 0 and later - line_ends[end - 1] <= stage.options.word_reach { end -= 1 }
 
   far_end = min(end, max(0, line - stage.options.line_reach))
-  nearby = Minimums.new(stage.options, stage.options.min_pair_score)
   first = chains.size
   for start in far_end..end by block_size {
-    hopes = tails.hopes(tail, start, true, nearby, stage.scorer)
+    hopes = end_hopes(line, start, stage.options.min_pair_score, tails, stage)
     var others = (hopes.alone | hopes.longer) & bits_below(end - start)
     while others != 0 {
       chain = follower.follow(line_ends[start + masks.first_set_bit(others)], later, stage)
@@ -124,12 +128,11 @@ inline fn add_end_rhymes(
 
   // A distant one has to end on a perfect pair. These go from near to far, so once there's a rhyme,
   // no single syllable can beat it.
-  distant = Minimums.new(stage.options, perfect)
   last = stage.track.last_beats[later]
   var best = long_chain, alone_bits = u64.max_value(), start = far_end
   while start > 0 {
     start -= block_size
-    hopes = tails.hopes(tail, start, true, distant, stage.scorer)
+    hopes = end_hopes(line, start, perfect, tails, stage)
     var others = (hopes.alone & alone_bits) | hopes.longer
     while others != 0 {
       bit = 63 - others.leading_zeros()
@@ -152,4 +155,32 @@ inline fn add_end_rhymes(
     chains.swap(at - 1, at)
     at -= 1
   }
+}
+
+spec fn are_end_tails(tails: Tails, stage: Stage) -> Bool {
+  every line, slot in stage.slots.line_ends {
+    tails.tail_at(line) == stage.track.tails.tail_at(slot)
+  }
+}
+
+// Compares a line's end with those of the 64 lines from `start` on.
+inline fn end_hopes(line: Size, start: Int, least: Threshold, tails: Tails, stage: Stage) -> Hopes {
+  proved require are_end_tails(tails, stage) and line < stage.slots.line_ends.size
+
+  // No rhyme whose last pair scores `least` is missed.
+  claim every other in max(0, start)..min(start + block_size, line) {
+    (earlier, later) = (stage.slots.line_ends[other], stage.slots.line_ends[line])
+    every size: Int {
+      if stage.is_rhyme(earlier, later, size) and stage.last_points(earlier, later) >= least {
+        has_bit(if size == 1 { result.alone } else { result.longer }, other - start)
+      }
+    }
+  }
+
+  minimums = Minimums.new(stage.options, least)
+  proof if stage.slots.line_ends[line] < stage.slots.ends_line.size {
+    rhymes_have_hope(stage, stage.slots.line_ends[line], true, minimums)
+  }
+
+  tails.hopes(tails.tail(line), start, true, minimums, stage.scorer)
 }

@@ -3,7 +3,8 @@
 import ./rules { Options, has_opening_stress }
 import ./scores { Scorer }
 import ./slots { Slots }
-import ./track { Track }
+import ./tails { Minimums, may_rhyme_alone, may_rhyme_longer }
+import ./track { Track, no_owner }
 
 // Almost every run is shorter than this, and is simply walked.
 const short_run = 12
@@ -21,6 +22,93 @@ internal fn Chain.is_better_than(self, other: Chain) -> Bool {
 
 // Everything that chains are made from.
 internal data Stage { slots: read Slots, track: read Track, scorer: read Scorer, options: Options }
+
+// The exact score of a beat against the one that's `gap` before it.
+internal spec fn Stage.points(self, beat: Int, gap: Int) -> Int {
+  if not (0 <= beat < @track.beats.size and 0 <= beat - gap < @track.beats.size) { return -100 }
+  @scorer.stated_score(@track.beats[beat], @track.beats[beat - gap])
+}
+
+// Every pair of this part of a diagonal reaches the minimum.
+spec fn Stage.is_run(self, start: Int, end: Int, gap: Int) -> Bool {
+  every beat in start..end { @points(beat, gap) >= @options.min_pair_score }
+}
+
+spec fn Stage.total(self, start: Int, end: Int, gap: Int) -> Int {
+  range_list(start, end).sum(beat => @points(beat, gap))
+}
+
+// README.md's rule for a rhyme of `size` syllables that ends on these beats, but for what it says
+// of distance, of weak words and of a word against itself.
+spec fn Stage.is_rhyme_at(self, other: Int, last: Int, size: Int, ends_both_lines: Bool) -> Bool {
+  (start, gap) = (last + 1 - size, last - other)
+  1 <= size <= gap
+    and 0 <= start - gap
+    and last < @track.beats.size
+    and @is_run(start, last + 1, gap)
+    and @total(start, last + 1, gap) >= @options.min_total_score
+    and has_opening_stress(
+      @track.beats[start - gap],
+      @track.beats[start],
+      ends_both_lines and size == 1,
+    )
+}
+
+// The same for two slots, neither of which is sung weakly.
+internal spec fn Stage.is_rhyme(self, earlier: Int, later: Int, size: Int) -> Bool {
+  earlier < later
+    and @can_close(earlier)
+    and @can_close(later)
+    and @is_rhyme_at(
+      @track.last_beats[earlier],
+      @track.last_beats[later],
+      size,
+      @slots.ends_line[earlier] and @slots.ends_line[later],
+    )
+}
+
+spec fn Stage.can_close(self, slot: Int) -> Bool {
+  0 <= slot < min(@track.last_beats.size, @slots.ends_line.size)
+    and @track.owners[@track.last_beats[slot]] != no_owner
+}
+
+// The exact score of two slots' last syllables.
+internal spec fn Stage.last_points(self, earlier: Int, later: Int) -> Int {
+  last = @track.last_beats.get(later) else 0
+  @points(last, last - (@track.last_beats.get(earlier) else 0))
+}
+
+// The two slots' tails pass the vectors' test for a rhyme of this size.
+internal spec fn Stage.has_hope(
+  self,
+  earlier: Int,
+  later: Int,
+  size: Int,
+  ends_line: Bool,
+  minimums: Minimums,
+) -> Bool {
+  (own, other) = (@track.tails.tail_at(later), @track.tails.tail_at(earlier))
+  if size == 1 {
+    may_rhyme_alone(own, other, ends_line, minimums, @scorer)
+  } else {
+    may_rhyme_longer(own, other, minimums, @scorer)
+  }
+}
+
+internal proof fn rhymes_have_hope(stage: Stage, later: Int, ends_line: Bool, minimums: Minimums) {
+  require 0 <= later < stage.slots.ends_line.size
+    and (ends_line or not stage.slots.ends_line[later])
+  require minimums.pair == stage.options.min_pair_score
+  require minimums.alone <= max(minimums.last, stage.options.min_total_score)
+  claim every earlier in 0..later {
+    every size: Int {
+      if stage.is_rhyme(earlier, later, size)
+          and stage.last_points(earlier, later) >= minimums.last {
+        stage.has_hope(earlier, later, size, ends_line, minimums)
+      }
+    }
+  }
+}
 
 // The last long run that was followed on one diagonal. Its chain has the later side's beats
 // `start..end`.

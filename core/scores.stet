@@ -177,6 +177,17 @@ internal inline fn Scorer.score(self, a: Syllable, b: Syllable) -> Int {
     + @ending_pairs[ending_of(a) * @side + ending_of(b)]
 }
 
+// The same for claims, which need an answer for any two numbers.
+internal spec fn Scorer.stated_score(self, a: Syllable, b: Syllable) -> Int {
+  claim result <= @kind_score(kind_of(a), kind_of(b))
+  claim if a == silence or b == silence { result < 0 }
+
+  @returned_score(a, b) else -100
+}
+
+// To a proof, this is none if the call panics.
+fn Scorer.returned_score(self, a: Syllable, b: Syllable) -> Int? { @score(a, b) }
+
 fn Scorer.untabled_score(self, a: Syllable, b: Syllable) -> Int {
   claim result <= Int(@nuclei[nucleus_class(a)][nucleus_class(b)]) + 35
 

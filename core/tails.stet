@@ -45,9 +45,16 @@ internal simd fn Classes.new(syllables: [Syllable]) -> Classes {
 }
 
 fn Classes.select(self, indexes: [u32]) -> Classes {
+  claim every at, index in indexes { result.kind_at(at) == @kind_at(index) }
+
   var nuclei = List.filled(indexes.size + 2 * block_size, nucleus_class(silence))
   var endings = List.filled(indexes.size + 2 * block_size, ending_class(silence))
   for at, index in indexes {
+    invariant every done in 0..at {
+      nuclei[block_size + done] == @kind_at(indexes[done]).nucleus
+        and endings[block_size + done] == @kind_at(indexes[done]).ending
+    }
+
     nuclei[block_size + at] = @kind(index).nucleus
     endings[block_size + at] = @kind(index).ending
   }
@@ -102,6 +109,8 @@ internal type ClassBlock = [Class; block_size]
 
 // Returns a row's points against each of a block of classes.
 inline fn spread(row: Row, classes: ClassBlock) -> Row {
+  claim every k in 0..block_size { result[k] == row[classes[k]] }
+
   var points: Row = [0; block_size]
   for k in 0..block_size { points[k] = row[classes[k]] }
   points
@@ -109,6 +118,8 @@ inline fn spread(row: Row, classes: ClassBlock) -> Row {
 
 // Scores a syllable against a block of these.
 inline fn Classes.scores(self, own: Kind, start: Int, scorer: Scorer) -> [i8; block_size] {
+  claim every k in 0..block_size { result[k] == scorer.kind_score(own, @kind_at(start + k)) }
+
   (nuclei, endings) = @block(start)
   a = spread(scorer.nuclei[own.nucleus], nuclei)
   b = spread(scorer.endings[own.ending], endings)
@@ -121,6 +132,10 @@ inline fn Classes.scores(self, own: Kind, start: Int, scorer: Scorer) -> [i8; bl
 internal data Tail { last: Kind, before: Kind }
 
 internal data Tails { last: Classes, before: Classes } where last.nuclei.size == before.nuclei.size
+
+internal spec fn Tails.tail_at(self, word: Int) -> Tail {
+  Tail { last: @last.kind_at(word), before: @before.kind_at(word) }
+}
 
 internal inline fn Tails.tail(self, word: Size) -> Tail {
   Tail { last: @last.kind(word), before: @before.kind(word) }
@@ -137,6 +152,8 @@ internal fn Tails.can_close(self, word: Size) -> Bool {
 
 // Returns the tails of just these words.
 internal fn Tails.select(self, words: [u32]) -> Tails {
+  claim every at, word in words { result.tail_at(at) == @tail_at(word) }
+
   Tails { last: @last.select(words), before: @before.select(words) }
 }
 
@@ -153,6 +170,30 @@ internal fn Minimums.new(options: Options, last: Int) -> Minimums {
 // A bit for each word that may rhyme by its last syllable alone, or by more than that.
 internal data Hopes { alone: u64, longer: u64 }
 
+// Two words may rhyme by their last syllables alone, going by the vectors' scores.
+internal spec fn may_rhyme_alone(
+  own: Tail,
+  other: Tail,
+  ends_line: Bool,
+  minimums: Minimums,
+  scorer: Scorer,
+) -> Bool {
+  stresses = Int(own.last.nucleus % 4 != 0) + Int(other.last.nucleus % 4 != 0)
+  scorer.kind_score(own.last, other.last) >= minimums.alone
+    and stresses >= if ends_line { 1 } else { 2 }
+}
+
+// They may rhyme by two syllables or more.
+internal spec fn may_rhyme_longer(
+  own: Tail,
+  other: Tail,
+  minimums: Minimums,
+  scorer: Scorer,
+) -> Bool {
+  scorer.kind_score(own.last, other.last) >= minimums.last
+    and scorer.kind_score(own.before, other.before) >= minimums.pair
+}
+
 // Compares a word with the 64 from `start` on.
 internal inline fn Tails.hopes(
   self,
@@ -162,6 +203,15 @@ internal inline fn Tails.hopes(
   minimums: Minimums,
   scorer: Scorer,
 ) -> Hopes {
+  claim every k in 0..block_size {
+    has_bit(result.alone, k)
+      == may_rhyme_alone(own, @tail_at(start + k), ends_line, minimums, scorer)
+  }
+
+  claim every k in 0..block_size {
+    has_bit(result.longer, k) == may_rhyme_longer(own, @tail_at(start + k), minimums, scorer)
+  }
+
   last = @last.scores(own.last, start, scorer)
   before = @before.scores(own.before, start, scorer)
   others = @last.block(start).0
@@ -178,5 +228,7 @@ internal inline fn Tails.hopes(
 
 // Returns the bits whose positions are below `count`, which may be any number.
 internal inline fn bits_below(count: Int) -> u64 {
+  claim every k in 0..64 { has_bit(result, k) == (k < count) }
+
   ((u64(1) << count.clamp(0, 63)) - 1) | (u64(0) -% u64(count > 63))
 }

@@ -3,7 +3,7 @@
 import ./entries { Entries, Header, Pronunciation, syllable_count, weak_flag }
 import ./scores { kind_of }
 import ./syllables { silence }
-import ./tails { Classes, Tails }
+import ./tails { Classes, Tail, Tails }
 
 // Every list has an item for each word.
 internal data Ways {
@@ -13,16 +13,34 @@ internal data Ways {
   tails: Tails,
 }
 
-// Each word's header and last syllable are those of its pronunciation.
+// Each word's header and tail are those of its pronunciation.
 internal spec fn Ways.are_looked_up(self, ends_line: [Bool], entries: Entries) -> Bool {
   size = @pronunciations.size
   @headers.size == size
     and ends_line.size == size
     and @tails.last.size() == size
-    and every at, way in @pronunciations {
+    and (every at, way in @pronunciations {
       @headers[at] == sung_header(entries.unit(way), ends_line[at])
-        and @tails.last.kind_at(at) == kind_of(closing_syllable(way, @headers[at], entries))
-    }
+    })
+    and @have_tails(entries)
+}
+
+internal spec fn Ways.have_tails(self, entries: Entries) -> Bool {
+  @headers.size == @pronunciations.size and every at, way in @pronunciations {
+    @tails.tail_at(at) == tail_of(way, @headers[at], entries)
+  }
+}
+
+internal spec fn tail_of(way: Pronunciation, header: Header, entries: Entries) -> Tail {
+  Tail {
+    last: kind_of(closing_syllable(way, header, entries)),
+    before: kind_of(leading_syllable(way, header, entries)),
+  }
+}
+
+// Returns the syllable before a word's last, or silence if it has none.
+spec fn leading_syllable(way: Pronunciation, header: Header, entries: Entries) -> u32 {
+  if syllable_count(header) > 1 { entries.unit(way + syllable_count(header) - 1) } else { silence }
 }
 
 internal spec fn sung_header(listed: Header, ends_line: Bool) -> Header {
@@ -51,6 +69,8 @@ internal simd fn Ways.new(
       headers[done] == entries.unit(pronunciations[done])
         and (syllable_count(headers[done]) == 0
           or last[done] == entries.unit(pronunciations[done] + syllable_count(headers[done])))
+        and (syllable_count(headers[done]) <= 1
+          or before[done] == entries.unit(pronunciations[done] + syllable_count(headers[done]) - 1))
     }
 
     header = entries.header(pronunciation)
@@ -60,14 +80,18 @@ internal simd fn Ways.new(
 
   spec listed_headers = headers
   spec listed_last = last
+  spec listed_before = before
   for at in 0..size {
     invariant every left in at..size {
-      headers[left] == listed_headers[left] and last[left] == listed_last[left]
+      headers[left] == listed_headers[left]
+        and last[left] == listed_last[left]
+        and before[left] == listed_before[left]
     }
 
     invariant every done in 0..at {
       headers[done] == sung_header(listed_headers[done], ends_line[done])
         and last[done] == closing_syllable(pronunciations[done], headers[done], entries)
+        and before[done] == leading_syllable(pronunciations[done], headers[done], entries)
     }
 
     header = if ends_line[at] { headers[at] & ~weak_flag } else { headers[at] }
@@ -94,12 +118,8 @@ internal inline fn Ways.set(edit self, at: Size, others: Ways, other: Size) {
   claim @headers == (old self).headers.with_item_at(at, others.headers[other])
   claim @tails.last.size() == (old self).tails.last.size()
   claim every word in 0..@headers.size {
-    @tails.last.kind_at(word)
-      == if word == at {
-        others.tails.last.kind_at(other)
-      } else {
-        (old self).tails.last.kind_at(word)
-      }
+    @tails.tail_at(word)
+      == if word == at { others.tails.tail_at(other) } else { (old self).tails.tail_at(word) }
   }
 
   @pronunciations[at] = others.pronunciations[other]
