@@ -107,7 +107,8 @@ inline fn add_end_rhymes(
   edit follower: Follower,
   stage: Stage,
 ) {
-  proved require are_end_tails(tails, stage)
+  proved require are_end_tails(tails, stage) and follower.is_for(stage)
+  claim follower.is_for(stage)
 
   line_ends = stage.slots.line_ends[..]
   later = Int(line_ends[line])

@@ -118,17 +118,32 @@ data Run { start: u32 = 0, end: u32 = 0, total: Size = 0 }
 // cubic time. After one long run, the next is expected to be long too.
 internal type Follower { runs: List<Run>, was_long: Bool }
 
+// Every run that it remembers is a run of this stage, with the right total.
+internal spec fn Follower.is_for(self, stage: Stage) -> Bool {
+  every gap, run in @runs { stage.is_run_of(run.start, run.end, gap, run.total) }
+}
+
+spec fn Stage.is_run_of(self, start: Int, end: Int, gap: Int, total: Int) -> Bool {
+  start <= end and @is_run(start, end, gap) and total == @total(start, end, gap)
+}
+
 internal fn Follower.new() -> Follower { Follower { runs: [], was_long: false } }
 
 // Returns the chain that ends with these slots, which has no syllables if it isn't a rhyme. Neither
 // word may be sung weakly.
 internal inline fn Follower.follow(edit self, earlier: Size, later: Size, stage: Stage) -> Chain {
+  proved require @is_for(stage)
+  claim @is_for(stage)
+
   (other, last) = (stage.track.last_beats[earlier], stage.track.last_beats[later])
   @follow_from(u32(earlier), u32(later), other, last, stage)
 }
 
 // Does the same, given the two words' last beats.
 internal inline fn Follower.follow_beats(edit self, other: u32, last: u32, stage: Stage) -> Chain {
+  proved require @is_for(stage)
+  claim @is_for(stage)
+
   @follow_from(stage.track.owners[other], stage.track.owners[last], other, last, stage)
 }
 
@@ -140,10 +155,21 @@ inline fn Follower.follow_from(
   last: Size,
   stage: Stage,
 ) -> Chain {
+  proved require @is_for(stage)
+  claim @is_for(stage)
+
+  // A chain is a rhyme, and its total is the sum of its pairs' exact scores.
+  claim if result.syllables > 0 {
+    stage.is_rhyme_at(other, last, result.syllables, stage.ends_both_lines(result))
+      and result.total == stage.total(last + 1 - result.syllables, last + 1, last - other)
+  }
+
   gap = last - other
   longest = if @was_long { 0 } else { min(gap, short_run) }
   var start = last + 1, total = 0
   while last + 1 - start < longest {
+    invariant stage.is_run_of(start, last + 1, gap, total) and last + 1 - start <= max(0, longest)
+
     score = stage.score(start - 1, gap)
     if score < stage.options.min_pair_score { break }
     total += score
@@ -156,6 +182,8 @@ inline fn Follower.follow_from(
 
   ends_both_lines = stage.slots.ends_line[earlier] & stage.slots.ends_line[later]
   while start <= last and not stage.can_open(start, gap, ends_both_lines & (start == last)) {
+    invariant stage.is_run_of(start, last + 1, gap, total) and last + 1 - start <= max(0, gap)
+
     total -= stage.score(start, gap)
     start += 1
   }
@@ -166,6 +194,8 @@ inline fn Follower.follow_from(
 
 // Scores a beat against the one that's `gap` before it, in the order that the vectors do.
 inline fn Stage.score(self, beat: Int, gap: Int) -> Int {
+  claim result == @points(beat, gap)
+
   @scorer.score(@track.beats[beat], @track.beats[beat - gap])
 }
 
@@ -177,11 +207,18 @@ inline fn Stage.can_open(self, beat: Int, gap: Int, ends_both_lines: Bool) -> Bo
 
 // Returns the first beat that can open the run's chain, or else its last, and the total from there.
 fn Follower.follow_long_run(edit self, last: Size, gap: Size, stage: Stage) -> (Int, Int) {
+  proved require @is_for(stage)
+  claim @is_for(stage)
+    and stage.is_run_of(result.0, last + 1, gap, result.1)
+    and last + 1 - result.0 <= gap
+
   @runs.grow_to(gap + 1, Run {})
   known = if @runs[gap].end <= last { @runs[gap] } else { Run {} }
   earliest = last + 1 - gap
   var start = last + 1, total = 0
   while start > max(earliest, known.end) {
+    invariant stage.is_run_of(start, last + 1, gap, total) and start >= earliest
+
     score = stage.score(start - 1, gap)
     if score < stage.options.min_pair_score { break }
     total += score
@@ -191,6 +228,8 @@ fn Follower.follow_long_run(edit self, last: Size, gap: Size, stage: Stage) -> (
   @was_long = start == known.end or last - start >= short_run
   if start == known.end { (start, total) = (known.start, total + known.total) }
   while start < last and (start < earliest or not stage.can_open(start, gap, false)) {
+    invariant stage.is_run_of(start, last + 1, gap, total)
+
     total -= stage.score(start, gap)
     start += 1
   }
