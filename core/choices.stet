@@ -7,7 +7,7 @@
 import masks
 import ./dictionary { Dictionary }
 import ./entries { Entries, Header, Pronunciation, more_flag, syllable_count, weak_flag }
-import ./lyric { Lyric, is_heard, lines_are_apart, lines_are_sound, is_well_marked }
+import ./lyric { Lyric, is_heard, lines_are_apart, lines_are_sound }
 import ./rules { Options, has_opening_stress }
 import ./scores { kind_of }
 import ./slots { Slots }
@@ -37,13 +37,7 @@ spec fn Chooser.is_ready(self) -> Bool {
 }
 
 // The slot has the pronunciation that its word reports, or no syllables if the word is unknown.
-internal spec fn is_reported(
-  slot: Int,
-  ways: Ways,
-  slots: Slots,
-  lyric: Lyric,
-  entries: Entries,
-) -> Bool {
+spec fn is_reported(slot: Int, ways: Ways, slots: Slots, lyric: Lyric, entries: Entries) -> Bool {
   0 <= slot < min(slots.words.size, min(slots.entries.size, ways.pronunciations.size))
     and slots.words[slot] < lyric.words.all.size
     and if slots.entries[slot] == 0 {
@@ -159,7 +153,6 @@ inline fn Others.new(slots: Slots, headers: [Header], entries: Entries) -> Other
   owners.reserve(count + 8)
   pronunciations.reserve(count + 8)
   for at, slot in undecided[..count] {
-    invariant follow_on(owners, pronunciations, slots, entries)
     invariant owners.last() is none or (at > 0 and owners[owners.size - 1] <= undecided[at - 1])
 
     var way = slots.entries[slot]
@@ -316,11 +309,9 @@ fn copy_to_repeats(edit lyric: Lyric) {
   }
 
   proof lines_are_apart(lyric.lines, lyric.words.all.size)
-  for at, line in lyric.lines {
-    prove is_well_marked(lyric.lines, at)
+  for line in lyric.lines {
     original = lyric.lines[line.repeat_of else continue].words
     for offset in 0..original.end - original.start {
-      prove not is_heard(line.words.start + offset, lyric.lines)
       choice = lyric.words.all[original.start + offset].pronunciation
       lyric.words.all[line.words.start + offset].pronunciation = choice
     }

@@ -50,19 +50,23 @@ internal type Grid {
   ends: List<End>,
   minimum: Minimum,
   wants_short_runs: Bool,
+  // The track's, for claims.
   beats: ProofOnly<List<Syllable>>,
 }
   claim @columns.are_of(@beats) and @row_of.size == @beats.size
   claim @blocks.size * block_step <= max(0, @beats.size - block_size)
+  // Every row's two classes are scored against each block.
   claim every row in 1..@kinds.size {
     @nuclei_used.has(decoded(@kinds[row]).nucleus)
       and @endings_used.has(decoded(@kinds[row]).ending)
   }
+  // A block fills in the rows of all the beats from its start on.
   claim every block in 0..@blocks.size {
     every beat in block * block_step..@blocks.size * block_step {
       1 <= @row_of[beat] < @blocks[block].rows_needed
     }
   }
+  // A beat's row is for its own kind.
   claim every beat in 0..@blocks.size * block_step {
     @row_of[beat] < @kinds.size and decoded(@kinds[@row_of[beat]]) == kind_of(@beats[beat])
   }
@@ -98,7 +102,6 @@ internal simd fn Grid.new(track: Track, options: Options) -> Grid {
 
     spec earlier_rows = rows
     for at, kind in codes[block * block_step..(block + 1) * block_step] {
-      invariant are_numbered(rows, numbers, kinds, count)
       invariant every beat in block * block_step..block * block_step + at {
         numbers[codes[beat]] != 0
       }
@@ -291,10 +294,6 @@ simd fn Grid.score_tile(self, tile: Size, scorer: Scorer, edit rows: [TileRow]) 
       prove are_matches(rows[row][2 * pair], endings[kind.ending][0], needs[kind.nucleus][0])
       prove are_matches(rows[row][2 * pair + 1], endings[kind.ending][1], needs[kind.nucleus][1])
     }
-
-    prove every lane in 0..2 * pair { @is_lane_scored(rows, tile, lane, scorer) }
-    prove @is_lane_scored(rows, tile, 2 * pair, scorer)
-    prove @is_lane_scored(rows, tile, 2 * pair + 1, scorer)
   }
 
   prove every block in tile..min(tile + tile_blocks, @blocks.size) {
@@ -319,11 +318,7 @@ inline fn fill_needs(
     are_needs(needs[class], scorer.nuclei[class], first, second, minimum)
   }
 
-  for at, class in classes {
-    invariant every done in classes[..at] {
-      are_needs(needs[done], scorer.nuclei[done], first, second, minimum)
-    }
-
+  for class in classes {
     row = arrays.map(scorer.nuclei[class], points => need_for(points, minimum))
     needs[class] = [look_up(row, first), look_up(row, second)]
   }
@@ -361,11 +356,7 @@ inline fn fill_endings(
     are_points(endings[class], scorer.endings[class], first, second)
   }
 
-  for at, class in classes {
-    invariant every done in classes[..at] {
-      are_points(endings[done], scorer.endings[done], first, second)
-    }
-
+  for class in classes {
     row = arrays.map(scorer.endings[class], points => u8.wrap(points))
     endings[class] = [look_up(row, first), look_up(row, second)]
   }

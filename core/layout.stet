@@ -1,6 +1,6 @@
 // Takes a lyric to the track that every search compares, and claims what's on it.
 
-import ./choices { choose_pronunciations, is_reported }
+import ./choices { choose_pronunciations }
 import ./dictionary { Dictionary }
 import ./lyric { Lyric, is_heard, lines_are_sound }
 import ./rules { Options }
@@ -40,10 +40,6 @@ internal fn lay_out(edit lyric: Lyric, dictionary: Dictionary, options: Options)
   slots = Slots.new(lyric, dictionary.entries)
   drop(lyric.words.ids.take())
   ways = choose_pronunciations(slots, edit lyric, dictionary, options)
-  prove every slot in 0..slots.words.size {
-    is_reported(slot, ways, slots, lyric, dictionary.entries)
-  }
-
   track = Track.new(slots, ways, dictionary.entries)
   (slots, track)
 }

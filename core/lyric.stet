@@ -56,7 +56,7 @@ internal proof fn lines_are_apart(lines: [Line], count: Int) {
 }
 
 // A repeat points to an earlier line of as many words, which isn't a repeat itself.
-internal spec fn is_well_marked(lines: [Line], at: Int) -> Bool {
+spec fn is_well_marked(lines: [Line], at: Int) -> Bool {
   if not (0 <= at < lines.size) { return false }
 
   first = lines[at].repeat_of else return true
@@ -181,7 +181,6 @@ fn mark_repeated_lines(edit lines: [Line], ids: [u32]) {
 
   var originals = Originals.new(lines.size)
   for index in 0..lines.size {
-    invariant every at in 0..index { is_well_marked(lines, at) }
     invariant every other: Int {
       if originals.has(other) { 0 <= other < index and lines[other].repeat_of is none }
     }

@@ -4,7 +4,7 @@ part proofs/painting
 
 import masks
 import ./coverage { covers, is_covered, is_whole_words, never_overlap }
-import ./lyric { Line, is_well_marked, lines_are_apart, lines_are_sound, words_before }
+import ./lyric { Line, lines_are_apart, lines_are_sound, words_before }
 import ./tails { block_size }
 import ./words { Range, Word, are_in_order, words_are_apart }
 
@@ -38,9 +38,9 @@ const flag_count = 3
 
 internal fn color_of(paint: Paint) -> Size { Int(paint >> flag_count) }
 
-internal spec fn has_paint(paint: Paint) -> Bool { (paint & is_painted) != 0 }
+spec fn has_paint(paint: Paint) -> Bool { (paint & is_painted) != 0 }
 
-internal spec fn is_in_link(word: Int, link: Link) -> Bool {
+spec fn is_in_link(word: Int, link: Link) -> Bool {
   link.earlier.first <= word <= link.earlier.last or link.later.first <= word <= link.later.last
 }
 
@@ -49,7 +49,7 @@ internal spec fn is_linked(word: Int, links: [Link]) -> Bool {
 }
 
 // A repeat's words are painted like its original's. Any other word is painted if it's in a rhyme.
-internal spec fn is_line_painted(paints: [Paint], at: Int, lines: [Line], links: [Link]) -> Bool {
+spec fn is_line_painted(paints: [Paint], at: Int, lines: [Line], links: [Link]) -> Bool {
   0 <= at < lines.size and every word in lines[at].words.start..lines[at].words.end {
     word < paints.size
       and if lines[at].repeat_of is some(first) {
@@ -63,7 +63,7 @@ internal spec fn is_line_painted(paints: [Paint], at: Int, lines: [Line], links:
   }
 }
 
-internal spec fn is_blank_from(paints: [Paint], start: Int) -> Bool {
+spec fn is_blank_from(paints: [Paint], start: Int) -> Bool {
   every word in max(0, start)..paints.size { paints[word] == 0 }
 }
 
@@ -107,7 +107,6 @@ internal simd fn paint_words(word_count: Size, links: [Link], lines: [Line]) -> 
   var numbers = List.filled(word_count, u32(0))
   var color_count: u32 = 0
   for at, word in painted {
-    invariant is_blank_from(paints, word_count)
     invariant every other in 0..word_count { has_paint(paints[other]) == painted[..at].has(other) }
 
     edit number = numbers[families.parents[bids[word].anchor]]
@@ -127,9 +126,7 @@ inline fn bids_of(word_count: Size, links: [Link]) -> List<Bid> {
   claim every word, bid in result { (bid.rank > 0) == is_linked(word, links) }
 
   var bids = List.filled(word_count, Bid {})
-  for at, link in links {
-    invariant every word, bid in bids { (bid.rank > 0) == is_linked(word, links[..at]) }
-
+  for link in links {
     rank = link.score + loose_rank + (firm_rank - loose_rank) * Int(link.is_firm)
     bid_for(edit bids, link.earlier, link.score + 1, rank, link.later.last)
     bid_for(edit bids, link.later, link.score + 1, rank, link.earlier.last)
@@ -157,12 +154,6 @@ inline fn words_with(bids: [Bid]) -> List<u32> {
 
   var words = List.filled(bids.size, u32(0)), count: Size = 0
   for word, bid in bids {
-    invariant count <= word
-      and every found in words[..count] { found < word and bids[found].rank > 0 }
-    invariant every done in 0..word {
-      if bids[done].rank > 0 { words[..count].has(done) }
-    }
-
     words[count] = u32(word)
     count += Int(bid.rank > 0)
   }
@@ -191,7 +182,6 @@ inline fn paint_repeats(
       paints[word] == (old paints)[word]
     }
 
-    prove is_well_marked(lines, at)
     original = lines[line.repeat_of else continue].words
     spec before = paints
     for offset in 0..original.end - original.start {
@@ -210,12 +200,6 @@ inline fn paint_repeats(
     prove every paint in before {
       has_paint(paint | in_repeat) == has_paint(paint)
         and color_of(paint | in_repeat) == color_of(paint)
-    }
-
-    prove original.end <= line.words.start and is_line_painted(paints, at, lines, links)
-    prove every done in 0..at { is_line_painted(paints, done, lines, links) } by {
-      prove is_line_painted(before, done, lines, links)
-        and lines[done].words.end <= line.words.start
     }
   }
 }
@@ -271,6 +255,7 @@ internal simd fn spans_of(words: [Word], paints: [Paint], text_size: ProofOnly<I
     Span { range, color: color_of(paint), is_repeat: (paint & in_repeat) != 0 }
   })
 
+  // The words are in order, so a span covers just those from its first to its last.
   prove every at, span in spans {
     every number, word in words { covers(span, word) == (starts[at] <= number <= ends[at]) }
   }
@@ -295,10 +280,6 @@ inline fn edges_of(word_count: Size, paints: [Paint]) -> (List<u32>, List<u32>) 
     painted = masks.bitmask_x64(k => (block[k] & is_painted) != 0)
     joins = masks.bitmask_x64(k => block[k] == (block[k + 1] | goes_on))
     (opens, closes) = (painted & ~((joins <<% 1) | carry), painted & ~joins)
-    prove every k in 0..64 {
-      has_bit(painted, k) == has_paint_at(paints, at + k)
-        and has_bit(joins, k) == joins_next(paints, at + k)
-    }
 
     prove every k in 0..65 {
       edges_before(at + k, paints, true) == starts + bits_before(k, opens, at)

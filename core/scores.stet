@@ -67,7 +67,7 @@ internal spec fn Scorer.kind_score(self, a: Kind, b: Kind) -> Int {
   Int(@nuclei[a.nucleus][b.nucleus]) + Int(@endings[a.ending][b.ending])
 }
 
-// The points for two classes of nucleus, in README.md's figures. A rare vowel is like any other.
+// The points for two classes of nucleus, in README.md's figures. A rare vowel matches every vowel.
 spec fn nucleus_points(a: Int, b: Int, sounds: Sounds, vowels: [Phone]) -> Int {
   if not is_nucleus(a, vowels) or not is_nucleus(b, vowels) { return -100 }
 
@@ -95,8 +95,6 @@ internal fn Scorer.new(take sounds: Sounds, take inventory: Inventory) -> Scorer
 
     if inventory.common_count <= a < rare_ending { continue }
     for b in 0..a {
-      invariant every points in ending_pairs { 0 <= points <= 35 }
-
       points = ending_points(a, b, sounds, inventory)
       ending_pairs[a * side + b] = points
       ending_pairs[b * side + a] = points
@@ -105,13 +103,6 @@ internal fn Scorer.new(take sounds: Sounds, take inventory: Inventory) -> Scorer
 
   var endings: [Row; 64] = [[35; 64]; 64]
   for a in 0..rare_ending {
-    invariant every x in 0..64 {
-      every y in 0..64 {
-        0 <= endings[x][y] <= 35
-          and endings[x][y] == if x < a { class_points(x, y, ending_pairs, side) } else { 35 }
-      }
-    }
-
     endings[a][..rare_ending].copy_from(ending_pairs[a * side..a * side + rare_ending])
   }
 
@@ -134,12 +125,6 @@ fn nucleus_table(sounds: Sounds, vowels: [Phone]) -> [Row; 64] {
 
   var table: [Row; 64] = [[-100; 64]; 64]
   for a in 0..64 {
-    invariant every x in 0..64 {
-      every y in 0..64 {
-        table[x][y] == if x < a { nucleus_points(x, y, sounds, vowels) } else { -100 }
-      }
-    }
-
     if a % 4 == silence or vowels.size <= a / 4 < rare_vowel { continue }
     for b in 0..64 {
       invariant every x in 0..64 {

@@ -2,7 +2,7 @@
 // counted in these lists, so that a repeat doesn't move other lines apart.
 
 import ./entries { Entries, Entry }
-import ./lyric { Line, Lyric, is_heard, lines_are_apart, share_out, words_before }
+import ./lyric { Line, Lyric, is_heard, share_out, words_before }
 
 // Each heard word has a slot, which is an index into these lists.
 internal data Slots {
@@ -53,7 +53,6 @@ internal simd fn Slots.new(lyric: Lyric, listed: Entries) -> Slots {
 
   // Words are copied from `start` on, when a repeat or the end of the lyric is reached.
   var start: Size = 0
-  proof lines_are_apart(lyric.lines, lyric.words.ids.size)
   for at, line in lyric.lines {
     invariant start <= words_before(lyric.lines, at) and are_the_heard(words, start, lyric.lines)
     invariant every word in start..words_before(lyric.lines, at) { is_heard(word, lyric.lines) }

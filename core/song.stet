@@ -4,10 +4,8 @@ import ./chains { find_chains }
 import ./coverage { covers, is_covered, is_whole_words, never_overlap }
 import ./dictionary { Dictionary }
 import ./layout { lay_out }
-import ./lyric { Indexes, Line, Lyric, Verse, is_well_marked, lines_are_sound }
-import ./painting {
-  Link, Paint, Side, Span, color_of, has_paint, is_line_painted, is_linked, paint_words, spans_of,
-}
+import ./lyric { Indexes, Line, Lyric, Verse, lines_are_sound }
+import ./painting { Link, Paint, Side, Span, color_of, is_linked, paint_words, spans_of }
 import ./rules { Options }
 import ./runs { Chain, Stage }
 import ./scheme { add_schemes }

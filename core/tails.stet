@@ -3,7 +3,7 @@
 
 import masks
 import ./rules { Options }
-import ./scores { Class, Kind, Points, Row, Scorer, ending_class, kind_of, nucleus_class }
+import ./scores { Class, Kind, Row, Scorer, ending_class, kind_of, nucleus_class }
 import ./syllables { Syllable, silence }
 
 // Syllables are scored in blocks of this many, and each block's result is the bits of one u64.
@@ -32,11 +32,6 @@ internal simd fn Classes.new(syllables: [Syllable]) -> Classes {
   var nuclei = List.filled(syllables.size + 2 * block_size, nucleus_class(silence))
   var endings = List.filled(syllables.size + 2 * block_size, ending_class(silence))
   for at, syllable in syllables {
-    invariant every done in 0..at {
-      nuclei[block_size + done] == nucleus_class(syllables[done])
-        and endings[block_size + done] == ending_class(syllables[done])
-    }
-
     nuclei[block_size + at] = nucleus_class(syllable)
     endings[block_size + at] = ending_class(syllable)
   }
@@ -50,11 +45,6 @@ fn Classes.select(self, indexes: [u32]) -> Classes {
   var nuclei = List.filled(indexes.size + 2 * block_size, nucleus_class(silence))
   var endings = List.filled(indexes.size + 2 * block_size, ending_class(silence))
   for at, index in indexes {
-    invariant every done in 0..at {
-      nuclei[block_size + done] == @kind_at(indexes[done]).nucleus
-        and endings[block_size + done] == @kind_at(indexes[done]).ending
-    }
-
     nuclei[block_size + at] = @kind(index).nucleus
     endings[block_size + at] = @kind(index).ending
   }

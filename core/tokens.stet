@@ -85,22 +85,17 @@ simd fn Batch.cut(edit self, text: [u8], start: Size, end: Size) -> Size {
   var count: Size = 0, carry: u64 = 0, last_block = [u8(0); 64]
   whole_end = end - (end - start) % 64
   last_block[..end - whole_end].copy_from(text[whole_end..end])
-  prove every k in end - whole_end..64 { last_block[k] == 0 }
   for at in start..=end by 64 {
     invariant are_rising(@edges, count, start, min(at, end + 1))
       and are_counted(@breaks, count / 2)
       and carry <= 1
 
     prove (at - start) % 64 == 0 and (whole_end - start) % 64 == 0
-    prove at + 64 <= whole_end or at == whole_end
     text.prefetch(at + 1024)
     block = if at < whole_end { text[at..at + 64] } else { last_block[..] }
     inside = masks.bitmask_x64(k => is_in_token(block[k]))
     edges = inside ^ ((inside <<% 1) | carry)
     carry = inside >> 63
-    prove every k in 0..64 {
-      if at + k >= end { not has_bit(inside, k) }
-    }
 
     prove every k in 0..64 {
       if at + k > end { not has_bit(edges, k) }
@@ -124,7 +119,6 @@ inline fn add_breaks(edit breaks: List<Break>, mask: u64, edges: u64, count: Siz
   spec var passed: u64 = 0
   while left != 0 {
     invariant are_counted(breaks, (count + passed.count_ones()) / 2)
-    invariant (passed & edges & (left ^ (left -% 1))) == passed
 
     before = edges & (left ^ (left -% 1))
     proof a_part_has_fewer(passed, before)
@@ -164,10 +158,9 @@ inline fn add_edges(
   } by {
     bits_come_in_order(mask, n)
   }
-
-  prove every i in count..count + mask.count_ones() { edges[i] == at + nth_bit(mask, i - count) }
 }
 
+// Writes the positions of a mask's bits, in as few of three stages as will do.
 inline fn write_bits(edit out: [Size], mask: u64, at: Size) {
   require out.size == 64
   claim every n in 0..mask.count_ones() { out[n] == at + nth_bit(mask, n) }
@@ -181,7 +174,8 @@ inline fn write_bits(edit out: [Size], mask: u64, at: Size) {
   }
 }
 
-// Takes the next bits of a mask. Any that it hasn't got come out as `offset + 64`.
+// Fills `out[start..end]` with the next bits that are `left` of a mask. Any that it hasn't got come
+// out as `offset + 64`.
 inline fn write_positions(
   edit out: [Size],
   start: Size,

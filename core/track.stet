@@ -134,7 +134,6 @@ internal simd fn Track.new(slots: Slots, take ways: Ways, entries: Entries) -> T
   var beats = List.filled(size + lead_out, silence), owners = List.filled(size + lead_out, u32(0))
   var last_beats = List.filled(count, u32(0)), at = u32(lead_in)
   for slot, way in ways.pronunciations[..count] {
-    invariant at >= lead_in and every beat in at..beats.size { beats[beat] == silence }
     invariant every done in 0..slot {
       last_beats[done] < at and is_placed(done, beats, owners, last_beats, ways, entries)
     }

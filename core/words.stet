@@ -93,8 +93,6 @@ internal inline fn Words.add_line(
 
   var quotes: Quotes? = none
   while progress.unfound < end {
-    invariant @are_read_to(batch.start_of(progress.next), entries)
-      and progress.next <= min(progress.unfound, end)
     invariant @all.size + min(end, progress.unfound) - progress.next
       >= (old self).all.size + min(end, old progress.unfound) - old progress.next
 
@@ -128,13 +126,6 @@ internal fn Words.add_found(edit self, batch: Batch, start: Size, end: Size) {
   var all = @all.take()
   for at in 0..edges.size / 2 {
     invariant all.size == (old self).all.size + at and are_in_order(all, batch.start_of(start + at))
-    invariant every word in 0..all.size {
-      if word < (old self).all.size {
-        all[word] == (old self).all[word]
-      } else {
-        all[word].pronunciation == 0
-      }
-    }
 
     all.push(Word {
       range: Range { start: edges[2 * at], end: edges[2 * at + 1] },
