@@ -24,5 +24,7 @@ pub data Options {
 // A chain starts on a stress, though between line ends one side's is enough, as in "be" and
 // "eternity". It also takes two different words, which is for the caller to check.
 internal fn has_opening_stress(a: Syllable, b: Syllable, ends_both_lines: Bool) -> Bool {
+  claim result == if ends_both_lines { a % 4 != 0 or b % 4 != 0 } else { a % 4 != 0 and b % 4 != 0 }
+
   Int(is_stressed(a)) + Int(is_stressed(b)) + Int(ends_both_lines) >= 2
 }

@@ -160,8 +160,12 @@ inline fn Follower.follow_from(
 
   // A chain is a rhyme, and its total is the sum of its pairs' exact scores.
   claim if result.syllables > 0 {
-    stage.is_rhyme_at(other, last, result.syllables, stage.ends_both_lines(result))
-      and result.total == stage.total(last + 1 - result.syllables, last + 1, last - other)
+    stage.is_rhyme_at(
+      other,
+      last,
+      result.syllables,
+      stage.slots.ends_line[earlier] and stage.slots.ends_line[later],
+    ) and result.total == stage.total(last + 1 - result.syllables, last + 1, last - other)
   }
 
   gap = last - other

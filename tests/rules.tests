@@ -42,6 +42,22 @@ test "spans are in order, apart, and cover just the words that rhyme" (seed: u64
   }
 }
 
+test "a span or a phrase stays in one line, and no phrase is in a repeat" (seed: u64) {
+  world = World.new(seed)
+  song = world.highlight(world.write(seed).text)
+  for span in song.spans { expect is_in_repeat(song, span.range) == span.is_repeat }
+  for rhyme in song.rhymes {
+    expect is_in_repeat(song, rhyme.earlier.range) == false
+    expect is_in_repeat(song, rhyme.later.range) == false
+  }
+}
+
+// Returns none unless the range is inside one line.
+fn is_in_repeat(song: Song, range: rhymes.Range) -> Bool? {
+  line = try song.lines.first_where(l => l.range.start <= range.start and range.end <= l.range.end)
+  line.repeat_of is not none
+}
+
 test "clear rhymes end in one color, and no word is alone in its color" (seed: u64) {
   world = World.new(seed)
   song = world.highlight(world.write(seed).text)
