@@ -8,7 +8,6 @@
 // A rare ending is scored as the best that it could be. So this never misses a run, but the caller
 // has to follow each one that it's given.
 
-import arrays
 import masks
 import ./rules { Options }
 import ./scores { Class, Points, Row, Scorer, is_common, kind_of }
@@ -319,7 +318,8 @@ inline fn fill_needs(
   }
 
   for class in classes {
-    row = arrays.map(scorer.nuclei[class], points => need_for(points, minimum))
+    var row = [u8(0); block_size]
+    for k in 0..block_size { row[k] = need_for(scorer.nuclei[class][k], minimum) }
     needs[class] = [look_up(row, first), look_up(row, second)]
   }
 }
@@ -357,7 +357,8 @@ inline fn fill_endings(
   }
 
   for class in classes {
-    row = arrays.map(scorer.endings[class], points => u8.wrap(points))
+    var row = [u8(0); block_size]
+    for k in 0..block_size { row[k] = u8.wrap(scorer.endings[class][k]) }
     endings[class] = [look_up(row, first), look_up(row, second)]
   }
 }
