@@ -77,3 +77,9 @@ test refusal {
   "cat K Æ1 T"   => "line 2: Æ hasn't been declared as a vowel or a consonant"
   "cat K1 AE1 T" => "line 2: K isn't a vowel"
 }
+
+test "a list may begin with a byte order mark" {
+  first_line = each("", ";;; A comment.\n")
+  dictionary = Dictionary.parse("\u{feff}{first_line}cat K AE1 T", Sounds.english())
+  expect dictionary.pronunciation_count("cat") == 1
+}
