@@ -1,7 +1,7 @@
 // Tries the rules in NOTES.md on generated lyrics. plain.tests has the one about scores.
 
 import random
-import rhymes { Song }
+import rhymes { Dictionary, Song, Sounds }
 import ./worlds { World }
 
 fn color_of(song: Song, word: Int) -> Int? {
@@ -161,4 +161,22 @@ test "repeated lines and verses are sung, colored and lettered as they first wer
       expect color_of(song, word) == color_of(song, same)
     }
   }
+}
+
+// Returns a file as some editor would have saved it.
+fn as_saved(text: Str, edit rng: random.Rng) -> Text {
+  var saved: Text = if rng.below(2) == 0 { text } else { "# A heading.\n\n{text}" }
+  if rng.below(2) == 0 { saved = saved.trim_end() }
+  if rng.below(2) == 0 { saved = saved.replace(" ", "\t") }
+  if rng.below(2) == 0 { saved = saved.replace("\n", "\r\n") }
+  if rng.below(2) == 0 { "\u{feff}{saved}" } else { saved }
+}
+
+test "a list and a table mean the same however an editor saved them" (seed: u64) {
+  world = World.new(seed)
+  var rng = random.new(seed)
+  sounds = Sounds.parse(as_saved(world.table_text(), edit rng))
+  dictionary = Dictionary.parse(as_saved(world.list_text(), edit rng), sounds)
+  text = world.write(seed).text
+  expect rhymes.highlight(text, dictionary, world.options) == world.highlight(text)
 }
