@@ -17,11 +17,12 @@ pub type Dictionary { internal readonly entries: Entries, internal readonly scor
 //
 // A word's pronunciations keep the order of their lines, whatever numbers they have in brackets.
 pub fn Dictionary.parse(text: Str, take sounds: Sounds) -> Dictionary fails ParseError {
-  var reader = Reader.new(text, sounds), builder = Builder.new(text.count("\n") + 1, text.size)
+  list = text.trim_prefix("\u{feff}")
+  var reader = Reader.new(list, sounds), builder = Builder.new(list.count("\n") + 1, list.size)
   var line_number = 0, start: Size = 0, key = List<u8>()
-  while start < text.size {
+  while start < list.size {
     line_number += 1
-    line = reader.read(text, start, sounds) catch problem {
+    line = reader.read(list, start, sounds) catch problem {
       fail ParseError { line: line_number, problem }
     }
 
