@@ -140,6 +140,12 @@ test "a near rhyme brings a word into a family, but only joins two if the scheme
   expect painted("rhyme dog time\n\nline day mine") == "0[rhyme] dog 0[time]\n\n1[line] day 1[mine]"
 }
 
+test "a scheme joins two families even if one of its lines is a refrain" {
+  text = "rhyme\ntime\n\nline dog mine\ntime"
+  expect schemes_in(text) == "AA AA"
+  expect painted(text) == "0[rhyme]\n0[time]\n\n0[line] dog 0[mine]\n0(time)"
+}
+
 test "a rhyme has the color of its spans" {
   expect song_of("night cat\nhat light").rhymes.map(rhyme => Int(rhyme.later.color)) == [1, 0]
 }
