@@ -62,19 +62,11 @@ test "clear rhymes end in one color, and no word is alone in its color" (seed: u
   world = World.new(seed)
   song = world.highlight(world.write(seed).text)
   colors = List.filled_by(song.words.size, word => color_of(song, word))
-  var letters = Map<Int, (Int, Size?)>()
-  for index, verse in song.verses {
-    for line in song.lines[verse.lines.start..verse.lines.end] {
-      letters[line.words.end - 1] = (index, line.letter)
-    }
-  }
-
   var matched = Set<Int>(), last_words = Set<Int>()
   for rhyme in song.rhymes {
     (a, b) = (rhyme.earlier.words.end - 1, rhyme.later.words.end - 1)
     expect colors[a] == Int(rhyme.earlier.color) and colors[b] == Int(rhyme.later.color)
-    is_in_scheme = rhyme.is_end_rhyme and letters[a] == letters[b]
-    if rhyme.is_perfect() or rhyme.syllables >= world.options.long_chain or is_in_scheme {
+    if rhyme.is_perfect() or rhyme.syllables >= world.options.long_chain {
       expect colors[a] == colors[b]
     }
 
@@ -83,6 +75,40 @@ test "clear rhymes end in one color, and no word is alone in its color" (seed: u
   }
 
   expect matched == last_words
+}
+
+// Goes by what a reader sees, so a repeated line counts like any other.
+fn expect_schemes_in_color(song: Song) {
+  rhyming = Set.of(song.rhymes.map(rhyme => (rhyme.earlier.words.end, rhyme.later.words.end)))
+  for verse in song.verses {
+    lines = song.lines[verse.lines.start..verse.lines.end]
+    first_sung =
+      lines.map(line => line.repeat_of.map(at => song.lines[at].words.end) else line.words.end)
+    for i, a in lines {
+      for j, b in lines {
+        if a.letter == b.letter and rhyming.has((first_sung[i], first_sung[j])) {
+          expect color_of(song, a.words.end - 1) == color_of(song, b.words.end - 1)
+        }
+      }
+    }
+  }
+}
+
+test "lines that rhyme and share a letter end in one color, wherever they're sung" (seed: u64) {
+  world = World.new(seed)
+  expect_schemes_in_color(world.highlight(world.write(seed).text))
+
+  // Short verses of a few short lines, which come back as refrains.
+  var rng = random.new(seed)
+  pairs = world.lines.flatten().first_items(40).chunks(2).map(pair => copy pair)
+  lines = List.filled_by(2 * pairs.size, _ => if rng.below(4) == 0 {
+    List<Int>()
+  } else {
+    pairs[rng.below(pairs.size)]
+  })
+
+  refrains = World { ..world, lines }
+  expect_schemes_in_color(refrains.highlight(refrains.write(seed).text))
 }
 
 test "unknown words are all listed, and have no color or letter" (seed: u64) {
