@@ -13,14 +13,43 @@ data LineEnd { slot: u32, entry: u32, last: Syllable, sound: u32 }
 // words end in it.
 data Sound { entry: u32 = 0, has_own_rhyme: Bool = false, letter: Size? = none }
 
-// Fills in the lyric's letters and schemes. Returns a number for each slot, which is the same for
-// line ends that share a verse and a letter, and 0 for any other.
-internal fn add_schemes(edit lyric: Lyric, stage: Stage) -> List<u32> {
+// A group is the line ends that share a verse and a letter, so a refrain can be in several. Each
+// slot's are in a linked list, from the highest number down. Member 0 ends every list.
+internal type Groups { heads: List<u32>, members: List<Member> }
+
+data Member { group: u32 = 0, next: u32 = 0 }
+
+fn Groups.new(slot_count: Size, line_count: Size) -> Groups {
+  var members = List<Member>()
+  members.reserve_exact(line_count + 1)
+  members.push(Member {})
+  Groups { heads: List.filled(slot_count, u32(0)), members }
+}
+
+// Groups are numbered from 1, and a later verse's have higher numbers.
+fn Groups.add(edit self, slot: u32, group: u32) {
+  @members.push(Member { group, next: @heads[slot] })
+  @heads[slot] = u32(@members.size - 1)
+}
+
+// Says whether any verse gives these two slots' lines the same letter.
+internal inline fn Groups.share_a_letter(self, slot: u32, other: u32) -> Bool {
+  var a = @members[@heads[slot]], b = @members[@heads[other]]
+  while min(a.group, b.group) != 0 {
+    if a.group == b.group { return true }
+    if a.group > b.group { a = @members[a.next] } else { b = @members[b.next] }
+  }
+
+  false
+}
+
+// Fills in the lyric's letters and schemes.
+internal fn add_schemes(edit lyric: Lyric, stage: Stage) -> Groups {
   claim lyric.is_cut_like(old lyric)
 
   ends = ends_of(lyric.lines, stage.slots.line_ends, stage)
   var sounds = List.filled(ends.size, Sound {}), last_sung_in = List.filled(ends.size, -1)
-  var groups = List.filled(stage.slots.words.size, u32(0))
+  var groups = Groups.new(stage.slots.words.size, ends.size)
   for index in 0..lyric.verses.size {
     (start, end) = (lyric.verses[index].lines.start, lyric.verses[index].lines.end)
     if lyric.verses[index].repeat_of is some(original) {
@@ -43,9 +72,7 @@ internal fn add_schemes(edit lyric: Lyric, stage: Stage) -> List<u32> {
         line.letter,
         replace(edit last_sung_in[line.repeat_of else at], index) != index,
       )
-      if line.repeat_of is none and line.letter is some(letter) {
-        groups[ends[at].slot] = u32(start + letter + 1)
-      }
+      if line.letter is some(letter) { groups.add(ends[at].slot, u32(start + letter + 1)) }
     }
   }
 

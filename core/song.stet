@@ -8,7 +8,7 @@ import ./lyric { Indexes, Line, Lyric, Verse, lines_are_sound }
 import ./painting { Link, Paint, Side, Span, color_of, is_linked, paint_words, spans_of }
 import ./rules { Options }
 import ./runs { Chain, Stage }
-import ./scheme { add_schemes }
+import ./scheme { Groups, add_schemes }
 import ./scores { perfect }
 import ./words { Range, Word, are_in_order }
 
@@ -140,9 +140,9 @@ fn find_links(edit lyric: Lyric, dictionary: Dictionary, options: Options) -> Li
   chains.map(chain => link_of(chain, stage, groups))
 }
 
-// A rhyme is firm if it's perfect or long, or its verse's scheme shows it.
-inline fn link_of(chain: Chain, stage: Stage, groups: [u32]) -> Link {
-  is_in_scheme = (groups[chain.earlier] != 0) & (groups[chain.earlier] == groups[chain.later])
+// A rhyme is firm if it's perfect or long, or any verse's scheme shows it.
+inline fn link_of(chain: Chain, stage: Stage, groups: Groups) -> Link {
+  is_in_scheme = groups.share_a_letter(chain.earlier, chain.later)
   is_perfect = chain.total == perfect * Int(chain.syllables)
   Link {
     earlier: side_of(chain, chain.earlier, stage),

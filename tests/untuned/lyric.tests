@@ -59,10 +59,6 @@ pub fn Lyric.line_of(self, word: Size) -> Size {
   @lines.partition_point(line => line.words.end <= word)
 }
 
-pub fn Lyric.verse_of(self, line: Size) -> Size {
-  @verses.partition_point(verse => verse.lines.end <= line)
-}
-
 // Returns the text from the first of these words to the last.
 pub fn Lyric.range_of(self, words: Indexes) -> Range {
   Range { start: @words[words.start].range.start, end: @words[words.end - 1].range.end }

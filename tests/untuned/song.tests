@@ -54,7 +54,7 @@ fn words_of(lyric: Lyric, choices: [Size]) -> List<Word> {
   })
 }
 
-// A rhyme is firm if it's perfect or long, or its verse's scheme shows it.
+// A rhyme is firm if it's perfect or long, or any verse's scheme shows it.
 fn link_of(chain: Chain, track: Track, lyric: Lyric, letters: [Size?], options: Options) -> Link {
   earlier = track.words_up_to(chain.earlier, chain.syllables)
   later = track.words_up_to(chain.later, chain.syllables)
@@ -67,7 +67,11 @@ fn link_of(chain: Chain, track: Track, lyric: Lyric, letters: [Size?], options: 
 
 fn share_a_letter(word: Size, other_word: Size, lyric: Lyric, letters: [Size?]) -> Bool {
   (a, b) = (lyric.line_of(word), lyric.line_of(other_word))
-  letters[a] == letters[b] and lyric.verse_of(a) == lyric.verse_of(b)
+  lyric.verses.any(verse => {
+    lines = List.filled_by(verse.lines.end - verse.lines.start, at => verse.lines.start + at)
+    x = lines.find_where(line => lyric.original(line) == a) else return false
+    lines.any(line => lyric.original(line) == b and letters[line] == letters[lines[x]])
+  })
 }
 
 fn rhyme_of(chain: Chain, track: Track, lyric: Lyric, paints: [Paint?]) -> Rhyme {
