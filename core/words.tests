@@ -47,6 +47,8 @@ test shown {
   "'thin rock"                  => "'thin? rock"
   "thin' 'rock"                 => "thin'? 'rock?"
   "'thin rock' ‘ray,’"          => "thin rock ray"
+  "'cause thin'"                => "'cause thin'?"
+  "'thin runnin'"               => "'thin? runnin'"
   "'thin don't"                 => "'thin? don't"
   "'runnin' 'rock-thin' 'blue'" => "runnin' rock thin blue?"
 }
