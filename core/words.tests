@@ -76,3 +76,29 @@ test "words are in order, apart, and cover every letter" (pieces: List<Piece>) {
 
   expect not line[at..].char_list().any(unicode.is_letter)
 }
+
+// A word that the list has just as it's written, and one that it doesn't have that way.
+type Listed = cause | running | both_ends | inner | curly | first_part | last_part
+type Unlisted = clipped_start | clipped_end | quoted | after_comma | hyphenated | bare
+
+// Returns the words of a line, and whether each is listed, but for those from `start` up to `end`.
+fn words_outside(line: Str, start: Int, end: Int) -> List<(Text, Bool)> {
+  words = words_of(line, Dictionary.parse(list, Sounds.english())).all
+  words
+    .filter(word => word.range.end <= start or word.range.start >= end)
+    .map(word => ("{line[word.range.start..word.range.end]}", word.pronunciation is not none))
+}
+
+test "a listed word never changes how the rest of its line is read" (
+  before: List<Unlisted>,
+  word: Listed,
+  after: List<Unlisted>,
+) {
+  listed: List<Str> = ["'cause", "runnin'", "'n'", "don't", "‘CAUSE", "'cause-rock", "rock-runnin’"]
+  unlisted: List<Str> = ["'thin ", "thin' ", "'thin' ", "ray,’ ", "‘x-ray-thin’ ", "blue "]
+  (left, right) =
+    (before.map(w => "{unlisted[Int(w)]}").join(""), after.map(w => "{unlisted[Int(w)]}").join(""))
+  added = listed[Int(word)]
+  expect words_outside("{left}{added} {right}", left.size, left.size + added.size)
+    == words_outside("{left}{right}", 0, 0)
+}
