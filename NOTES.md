@@ -40,7 +40,8 @@ SPEC.md is a brief, so these were decided without the owner.
   hyphenated word that isn't in the list is looked up by its parts. An entry with other punctuation,
   such as "a.m.", is accepted and never matched.
 - An apostrophe at a word's edge is part of it, so "thin'" isn't read as "thin". It's a quotation
-  mark only if the list doesn't have the word with it, and it has a partner on the same line.
+  mark only if the list doesn't have the word with it, and it has a partner on the same line. The
+  apostrophe of a listed word, such as "'cause", is no partner.
 - An unknown word, or one with no vowel such as "hmm", breaks a chain.
 - A label is a whole line in one pair of square brackets. One with no lines under it makes no verse.
   Words in parentheses are sung like any others.

@@ -55,7 +55,7 @@ data Reading { range: Range, key: Text, entry: Entry? }
 // `wide` also takes in an apostrophe just before it, and one just after.
 data Stem { bare: Range, wide: Range }
 
-// The line's first apostrophe that could open a quotation, and the last that could close one.
+// The first place in a line where a quotation could open, and the last where one could close.
 data Quotes { first_opening: Size? = none, last_closing: Size? = none }
 
 const letters_and_digits = ascii_set_where(c => c is 'a'..='z' | 'A'..='Z' | '0'..='9')
@@ -153,7 +153,7 @@ fn Words.add_token(
     return
   }
 
-  stems = scan(text, token).0
+  stems = scan(text, token)
   for at, stem in stems {
     invariant @are_read_to(end_before(stems, at, token.start), entries)
       and @all.size >= (old self).all.size
@@ -216,11 +216,10 @@ fn is_mark(c: Char) -> Bool {
   Int(c) >= 128 and unicode.category(c) is :nonspacing_mark | :spacing_mark
 }
 
-fn scan(text: Str, range: Range) -> (List<Stem>, Quotes) {
-  claim are_apart(result.0, range.start, range.end)
+fn scan(text: Str, range: Range) -> List<Stem> {
+  claim are_apart(result, range.start, range.end)
 
-  var stems = List<Stem>(), quotes = Quotes {}
-  var previous = ' ', previous_start: Size = 0
+  var stems = List<Stem>(), previous = ' ', previous_start: Size = 0
   var end = range.start
   for c in text[range.start..range.end].chars {
     invariant end + _rest.size == range.end and are_apart(stems, range.start, end)
@@ -240,19 +239,42 @@ fn scan(text: Str, range: Range) -> (List<Stem>, Quotes) {
         stem.wide.end = end
       } else {
         wide_start = if is_apostrophe(previous) { previous_start } else { start }
-        if wide_start < start and quotes.first_opening is none { quotes.first_opening = wide_start }
         stems.push(Stem { bare: Range { start, end }, wide: Range { start: wide_start, end } })
       }
     } else if is_apostrophe(c) {
       if edit stems.last() is some(stem) and stem.bare.end == start { stem.wide.end = end }
-      is_before_word = text.bytes.decode_char(end) is some((next, _)) and is_word_char(next)
-      if not is_before_word { quotes.last_closing = start }
     }
 
     (previous, previous_start) = (c, start)
   }
 
-  (stems, quotes)
+  stems
+}
+
+// An apostrophe that belongs to a listed word, such as "'cause", is no quotation mark.
+fn quotes_in(text: Str, line: Range, entries: Entries) -> Quotes {
+  var quotes = Quotes {}, end = line.start
+  for stem in scan(text, line) {
+    if text[end..stem.wide.start].chars.any(is_apostrophe) { quotes.last_closing = end }
+    end = stem.wide.end
+    if stem.wide == stem.bare or is_listed(text, stem.wide, entries) { continue }
+
+    parts = split_at_hyphens(text, stem)
+    for part in parts {
+      if parts.size > 1 and is_listed(text, part.wide, entries) { continue }
+      if part.wide.end > part.bare.end { quotes.last_closing = part.bare.end }
+      if part.wide.start < part.bare.start and quotes.first_opening is none {
+        quotes.first_opening = part.wide.start
+      }
+    }
+  }
+
+  if text[end..line.end].chars.any(is_apostrophe) { quotes.last_closing = end }
+  quotes
+}
+
+fn is_listed(text: Str, range: Range, entries: Entries) -> Bool {
+  reading_at(text, range, entries).entry is not none
 }
 
 // An apostrophe at a word's edge stands for missing letters, so dropping it would be a guess:
@@ -262,15 +284,16 @@ fn look_up(text: Str, stem: Stem, line: Range, edit known: Quotes?, entries: Ent
   claim result.range.start == stem.wide.start or result.range.start == stem.bare.start
   claim result.range.end == stem.wide.end or result.range.end == stem.bare.end
 
-  if stem.wide == stem.bare { return reading_at(text, stem.bare, entries) }
+  whole = reading_at(text, stem.wide, entries)
+  if whole.entry is not none or stem.wide == stem.bare { return whole }
 
-  quotes = known else scan(text, line).1
+  quotes = known else quotes_in(text, line, entries)
   known = quotes
   may_open = quotes.last_closing is some(at) and at >= stem.bare.end
   may_close = quotes.first_opening is some(at) and at < stem.bare.start
   start = if may_open { stem.bare.start } else { stem.wide.start }
   end = if may_close { stem.bare.end } else { stem.wide.end }
-  for range in [stem.wide, Range { ..stem.wide, end }, Range { ..stem.wide, start }] {
+  for range in [Range { ..stem.wide, end }, Range { ..stem.wide, start }] {
     word = reading_at(text, range, entries)
     if word.entry is not none { return word }
   }

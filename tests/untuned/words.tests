@@ -12,15 +12,26 @@ pub data Word { range: Range, key: Text, entry: read Entry? }
 // `wide` also takes in an apostrophe just before it, and one just after.
 data Stem { bare: Range, wide: Range }
 
-// The line's first apostrophe that could open a quotation, and the last that could close one.
-data Quotes { first_opening: Size? = none, last_closing: Size? = none }
+// The line's apostrophes that could open a quotation, and those that could close one.
+data Quotes { openings: List<Size> = [], closings: List<Size> = [] }
 
 // `offset` is where the line starts in the lyric's text.
 pub fn add_words(edit words: List<Word>, line: Str, offset: Size, dictionary: Dictionary) {
   from dictionary
 
   first = words.size
-  (stems, quotes) = scan(line)
+  (stems, apostrophes) = scan(line)
+
+  // An apostrophe that belongs to a listed word, such as "'cause", is no quotation mark.
+  var quotes = apostrophes
+  for stem in stems {
+    for part in [stem] + split_at_hyphens(line, stem) {
+      if word_at(line, part.wide, dictionary).entry is none { continue }
+      quotes.openings.retain(at => not (part.wide.start <= at < part.wide.end))
+      quotes.closings.retain(at => not (part.wide.start <= at < part.wide.end))
+    }
+  }
+
   for stem in stems {
     whole = look_up(line, stem, quotes, dictionary)
     if whole.entry is not none {
@@ -59,13 +70,13 @@ fn scan(line: Str) -> (List<Stem>, Quotes) {
         stem.wide.end = end
       } else {
         wide_start = if is_apostrophe(previous) { previous_start } else { start }
-        if wide_start < start and quotes.first_opening is none { quotes.first_opening = wide_start }
+        if wide_start < start { quotes.openings.push(wide_start) }
         stems.push(Stem { bare: Range { start, end }, wide: Range { start: wide_start, end } })
       }
     } else if is_apostrophe(c) {
       if edit stems.last() is some(stem) and stem.bare.end == start { stem.wide.end = end }
       is_before_word = line.bytes.decode_char(end) is some((next, _)) and is_word_char(next)
-      if not is_before_word { quotes.last_closing = start }
+      if not is_before_word { quotes.closings.push(start) }
     }
 
     (previous, previous_start) = (c, start)
@@ -78,10 +89,12 @@ fn scan(line: Str) -> (List<Stem>, Quotes) {
 // "thin'" isn't "thin". It's only left out if the list doesn't have the word with it, and it has a
 // partner on the line that makes it a quotation mark.
 fn look_up(line: Str, stem: Stem, quotes: Quotes, dictionary: Dictionary) -> Word {
+  from dictionary
+
   if stem.wide == stem.bare { return word_at(line, stem.bare, dictionary) }
 
-  may_open = quotes.last_closing is some(at) and at >= stem.bare.end
-  may_close = quotes.first_opening is some(at) and at < stem.bare.start
+  may_open = quotes.closings.any(at => at >= stem.bare.end)
+  may_close = quotes.openings.any(at => at < stem.bare.start)
   start = if may_open { stem.bare.start } else { stem.wide.start }
   end = if may_close { stem.bare.end } else { stem.wide.end }
   for range in [stem.wide, Range { ..stem.wide, end }, Range { ..stem.wide, start }] {
