@@ -80,6 +80,13 @@ test "unknown words are listed with all their places, and never guessed" {
     == [(0, 6), (20, 26), (34, 40)]
 }
 
+test "ß isn't ss, and an unknown word is reported in its own letters" {
+  dictionary = Dictionary.parse("masse M AA1 S AH0\nkasse K AA1 S AH0", Sounds.english())
+  song = highlight("Maße\nKasse\nΛόγος", dictionary)
+  expect song.rhymes.is_empty()
+  expect song.unknown_words.map(unknown => unknown.word) == ["maße", "λόγος"]
+}
+
 // Shows which pronunciation each word has. The first of "read" is "reed", and of "lead", "led".
 fn choices_in(text: Str) -> Text {
   song_of(text).words.map(word => word.pronunciation.map(n => "{n}") else "?").join("")
