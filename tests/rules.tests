@@ -206,3 +206,38 @@ test "a list and a table mean the same however an editor saved them" (seed: u64)
   text = world.write(seed).text
   expect rhymes.highlight(text, dictionary, world.options) == world.highlight(text)
 }
+
+// Letters that a reader of German, Greek, Turkish or French tells apart, and ways to type each. A
+// sigma has a form of its own at the end of a word.
+const letters: List<List<Str>> = [
+  ["s", "S"],
+  ["ss", "SS"],
+  ["ß", "ẞ"],
+  ["i", "I"],
+  ["ı"],
+  ["e", "E"],
+  ["é", "É", "e\u{301}"],
+  ["fi", "ﬁ"],
+  ["α", "Α"],
+  ["αι", "ΑΙ"],
+  ["ᾳ", "α\u{345}"],
+  ["ασα", "ΑΣΑ"],
+]
+
+test "a word is found however it's typed, and otherwise reported as it's spelled" (seed: u64) {
+  var rng = random.new(seed), spellings = List<Text>(), text = ""
+  for _ in 0..40 {
+    var chosen = List.filled_by(1 + rng.below(2), _ => letters[rng.below(letters.size)])
+    if rng.below(4) == 0 { chosen.push(["ος", "ΟΣ", "οσ"]) }
+    spellings.push(chosen.map(ways => ways[0]).join(""))
+    text.add("{chosen.map(ways => ways[rng.below(ways.size)]).join("")} ")
+  }
+
+  listed = spellings[..20]
+  list = listed.map(word => "{word} AA1\n").join("")
+  song = rhymes.highlight(text, Dictionary.parse(list, Sounds.english()))
+  expect song.words.map(word => word.pronunciation is not none)
+    == spellings.map(word => listed.has(word))
+  expect song.unknown_words.map(unknown => unknown.word)
+    == Set.of(spellings.filter(word => not listed.has(word))).keys()
+}
