@@ -11,15 +11,21 @@ pub fn is_hyphen(c: Char) -> Bool { c is '-' | '\u{2010}' | '\u{2011}' }
 pub fn is_invisible(c: Char) -> Bool { c is '\u{ad}' | '\u{200c}' | '\u{200d}' | '\u{2060}' }
 
 // Returns the form that a word is looked up by. Accents count, but case doesn't, and nor does the
-// way that an accent, an apostrophe or a hyphen was typed.
+// way that an accent, an apostrophe, a hyphen or a ligature was typed. It's in lower case and not
+// case folded, which would make "Maße" and "Masse" one word.
 pub fn key(word: Str) -> Text {
   if word.is_ascii() { return word.lower_ascii() }
 
   var plain = ""
   for c in word.chars {
     if is_invisible(c) { continue }
-    plain.push_char(if is_apostrophe(c) { '\'' } else if is_hyphen(c) { '-' } else { c })
+    match c {
+      // `lower` then gives each sigma the form that its place calls for.
+      'σ' | 'ς' => plain.push_char('Σ')
+      'ﬀ'..='ﬆ' => plain.add(unicode.nfkd("{c}"))
+      else => plain.push_char(if is_apostrophe(c) { '\'' } else if is_hyphen(c) { '-' } else { c })
+    }
   }
 
-  unicode.name_key(plain)
+  unicode.nfc(unicode.lower(unicode.trim(plain)))
 }
