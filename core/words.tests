@@ -53,6 +53,15 @@ test shown {
   "'runnin' 'rock-thin' 'blue'" => "runnin' rock thin blue?"
 }
 
+// The first is how Bengali writes "RAB", with a joiner before a mark.
+test "an invisible character doesn't cut a word in two" {
+  word = each("র\u{200d}\u{9cd}য\u{9be}ব", "ro\u{ad}\u{ad}ck", "don\u{2060}'t", "x-\u{2060}ray")
+  dictionary = Dictionary.parse("{list}\nর\u{200d}\u{9cd}য\u{9be}ব R AE1 B", Sounds.english())
+  expect dictionary.pronunciation_count(word) == 1
+  expect words_of(word, dictionary).all
+    == [Word { range: Range { start: 0, end: word.size }, pronunciation: 0 }]
+}
+
 type Piece = letter | accent | apostrophe | curly | hyphen | soft_hyphen | space | emoji | word
 
 test "words are in order, apart, and cover every letter" (pieces: List<Piece>) {
