@@ -1,3 +1,4 @@
+import random
 import ./dictionary { Dictionary }
 import ./lyric { Lyric }
 import ./sounds { Sounds }
@@ -84,6 +85,26 @@ test "words are in order, apart, and cover every letter" (pieces: List<Piece>) {
   }
 
   expect not line[at..].char_list().any(unicode.is_letter)
+}
+
+// Returns what a reader sees of each word, and whether it's listed.
+fn seen_in(line: Str) -> List<(Text, Bool)> {
+  words_of(line, Dictionary.parse(list, Sounds.english())).all.map(word => {
+    (spelling.key(line[word.range.start..word.range.end]), word.pronunciation is not none)
+  })
+}
+
+test "invisible characters change no word, wherever they are" (seed: u64) {
+  texts: List<Str> = ["rock", "thin", "cause", "x-ray", "cafe", "\u{301}", "'", "’", "-", " ", ","]
+  invisibles: List<Str> = ["\u{ad}", "\u{200c}", "\u{200d}", "\u{2060}"]
+  var rng = random.new(seed), line = "", padded = ""
+  for _ in 0..rng.below(30) { line.add(texts[rng.below(texts.size)]) }
+  for c in "{line} ".chars {
+    while rng.below(4) == 0 { padded.add(invisibles[rng.below(invisibles.size)]) }
+    padded.push_char(c)
+  }
+
+  expect seen_in(padded) == seen_in(line)
 }
 
 // A word that the list has just as it's written, and one that it doesn't have that way.
