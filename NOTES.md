@@ -39,6 +39,7 @@ SPEC.md is a brief, so these were decided without the owner.
 - A word is letters and digits, with single apostrophes or hyphens between them. Accents count. A
   hyphenated word that isn't in the list is looked up by its parts. An entry with other punctuation,
   such as "a.m.", is accepted and never matched.
+- Soft hyphens and zero-width joiners are passed over, wherever they are in a word.
 - Words are compared in Unicode's lower case. So "Maße" isn't "Masse", and "STRASSE" isn't "Straße".
   Turkish capitals aren't known: I is always i, and İ matches neither i nor ı.
 - An apostrophe at a word's edge is part of it, so "thin'" isn't read as "thin". It's a quotation

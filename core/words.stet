@@ -221,28 +221,33 @@ fn scan(text: Str, range: Range) -> List<Stem> {
 
   var stems = List<Stem>(), previous = ' ', previous_start: Size = 0
   var end = range.start
+
+  // How many visible characters have come since the last stem.
+  var gap: Size = 0
   for c in text[range.start..range.end].chars {
     invariant end + _rest.size == range.end and are_apart(stems, range.start, end)
     invariant if is_apostrophe(previous) {
       range.start <= previous_start <= end
-        and (end_before(stems, stems.size, range.start) <= previous_start
-          or stems.last()?.bare.end == previous_start)
+        and (end_before(stems, stems.size, range.start) <= previous_start or gap == 1)
     }
 
     start = end
     end += c.utf8_size()
-    if is_word_char(c) or (is_mark(c) and stems.last()?.bare.end == start) {
-      is_joint = is_apostrophe(previous) or is_hyphen(previous) or is_invisible(previous)
-      joins_at = if is_joint { previous_start } else { start }
-      if edit stems.last() is some(stem) and stem.bare.end == joins_at {
+    if is_invisible(c) { continue }
+
+    if is_word_char(c) or (is_mark(c) and gap == 0 and not stems.is_empty()) {
+      is_joined = gap == 0 or (gap == 1 and (is_apostrophe(previous) or is_hyphen(previous)))
+      gap = 0
+      if is_joined and edit stems.last() is some(stem) {
         stem.bare.end = end
         stem.wide.end = end
       } else {
         wide_start = if is_apostrophe(previous) { previous_start } else { start }
         stems.push(Stem { bare: Range { start, end }, wide: Range { start: wide_start, end } })
       }
-    } else if is_apostrophe(c) {
-      if edit stems.last() is some(stem) and stem.bare.end == start { stem.wide.end = end }
+    } else {
+      if gap == 0 and is_apostrophe(c) and edit stems.last() is some(stem) { stem.wide.end = end }
+      gap += 1
     }
 
     (previous, previous_start) = (c, start)

@@ -58,28 +58,33 @@ fn is_mark(c: Char) -> Bool {
 }
 
 fn scan(line: Str) -> (List<Stem>, Quotes) {
-  var stems = List<Stem>(), quotes = Quotes {}
-  var previous = ' ', previous_start: Size = 0
+  var stems = List<Stem>(), quotes = Quotes {}, visible = List<(Char, Range)>()
   for (start, c) in unicode.char_indices(line) {
-    end = start + c.utf8_size()
-    if is_word_char(c) or (is_mark(c) and stems.last()?.bare.end == start) {
-      is_joint = is_apostrophe(previous) or is_hyphen(previous) or is_invisible(previous)
-      joins_at = if is_joint { previous_start } else { start }
-      if edit stems.last() is some(stem) and stem.bare.end == joins_at {
-        stem.bare.end = end
-        stem.wide.end = end
+    if not is_invisible(c) {
+      visible.push((c, Range { start, end: start + c.utf8_size() }))
+    }
+  }
+
+  for at, (c, range) in visible {
+    previous = visible.get(at - 1).map(other => other.0) else ' '
+    touches = at > 0 and stems.last()?.bare.end == visible[at - 1].1.end
+    if is_word_char(c) or (is_mark(c) and touches) {
+      is_joined = (is_apostrophe(previous) or is_hyphen(previous))
+        and at > 1
+        and stems.last()?.bare.end == visible[at - 2].1.end
+      if (touches or is_joined) and edit stems.last() is some(stem) {
+        stem.bare.end = range.end
+        stem.wide.end = range.end
       } else {
-        wide_start = if is_apostrophe(previous) { previous_start } else { start }
-        if wide_start < start { quotes.openings.push(wide_start) }
-        stems.push(Stem { bare: Range { start, end }, wide: Range { start: wide_start, end } })
+        start = if is_apostrophe(previous) { visible[at - 1].1.start } else { range.start }
+        if start < range.start { quotes.openings.push(start) }
+        stems.push(Stem { bare: range, wide: Range { ..range, start } })
       }
     } else if is_apostrophe(c) {
-      if edit stems.last() is some(stem) and stem.bare.end == start { stem.wide.end = end }
-      is_before_word = line.bytes.decode_char(end) is some((next, _)) and is_word_char(next)
-      if not is_before_word { quotes.closings.push(start) }
+      if touches and edit stems.last() is some(stem) { stem.wide.end = range.end }
+      is_before_word = visible.get(at + 1) is some((next, _)) and is_word_char(next)
+      if not is_before_word { quotes.closings.push(range.start) }
     }
-
-    (previous, previous_start) = (c, start)
   }
 
   (stems, quotes)
