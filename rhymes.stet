@@ -36,7 +36,8 @@ pub type Range = words.Range
 pub type Indexes = lyric.Indexes
 pub type Rgb = palette.Rgb
 
-// Finds the rhymes in a lyric. Any text is accepted. The time grows with the square of its length.
+// Finds the rhymes in a lyric. Any text is accepted. For a given `word_reach`, the time grows with
+// the square of its length.
 pub fn highlight(text: Str, pronunciations: Dictionary, options: Options = Options {}) -> Song {
   claim never_overlap(result.spans, text.size)
   claim every span in result.spans { is_whole_words(span, result.words) }
