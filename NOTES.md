@@ -8,6 +8,22 @@ SPEC.md is a brief, so these were decided without the owner.
   and it says which verse it repeats. It has the colors of its first appearance, and adds no rhymes.
 - **Can a span cover part of a word?** No. A pronunciation list doesn't say which letters make which
   syllable, so that would be a guess. A rhyme says how many syllables it has.
+- **Is it a guess to pronounce a word by its pieces?** Today "f**k", "a.m.", "don´t" and "lo-o-ove"
+  are cut at their punctuation, and each piece that's listed is sung, so "f**k" rhymes with "day".
+  The alternative is to look each up whole, and otherwise report it as unknown. That would lose
+  "rock-solid" and "yeah,yeah".
+- **Should single quotes ever be dropped?** They can't always be told from clipped words. In
+  `'cat' thin'` and `'bout thin'`, "thin'" is read as "thin", unless "'bout" is listed. The alternative
+  is to report every such word as unknown, quoted ones included.
+- **Is a line with an ad lib or a "(x2)" a repeat?** Today it's a new line, whose rhymes count again,
+  and the words in parentheses are its end. The alternative is to leave those words out.
+- **Does a label reach over a blank line?** Today it does, so a "[Chorus]" that stands for the whole
+  chorus names the next verse, if that has no label. Otherwise a label with a blank line under it
+  would be lost.
+- **Should every rhyme that a reader can see have one color?** Rule 6 is kept for the rhymes that are
+  returned. A scheme can show one with a distant refrain that has no color, and "cold" and "gold" can
+  differ inside "cold time" and "gold mine". The alternative for the first counts a repeat as a new
+  rhyme, and for the second it merges more colors.
 
 ## Rules that must always hold
 1. A span points at exactly the words that rhyme, in the text as I gave it, and never overlaps
@@ -20,6 +36,9 @@ SPEC.md is a brief, so these were decided without the owner.
    and a word that ends a rhyme always shares its color with one that it rhymes with.
 
 ## Other rules
+- A lyric's line ends at LF, CR LF or CR, and a list's or a table's at LF or CR LF. Other breaks, such
+  as U+2028 or a vertical tab, are like spaces in a lyric. Any of the three may begin with a byte
+  order mark.
 - Two lines are the same if they have the same words in the same order, and two verses if they have
   the same lines. A chorus with one line changed isn't a repeat, but its other lines are.
 - Repeated lines don't count toward the distance between two words or lines, except in a scheme. So a
