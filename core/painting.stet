@@ -185,6 +185,7 @@ inline fn paint_repeats(
     original = lines[line.repeat_of else continue].words
     spec before = paints
     for offset in 0..original.end - original.start {
+      // The line's first `offset` words have been copied, and nothing else has changed.
       invariant every word in 0..paints.size {
         paints[word]
           == if line.words.start <= word < line.words.start + offset {

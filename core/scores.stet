@@ -91,6 +91,7 @@ internal fn Scorer.new(take sounds: Sounds, take inventory: Inventory) -> Scorer
   side = min(inventory.ending_count(), if has_rare_vowels { rare_ending } else { tabled_endings })
   var ending_pairs = List<Points>.filled(side * side, 35)
   for a in 0..side {
+    // This is what lets the vectors take 35 as the most that a rare ending could score.
     invariant every points in ending_pairs { 0 <= points <= 35 }
 
     if inventory.common_count <= a < rare_ending { continue }

@@ -66,6 +66,8 @@ internal simd fn Slots.new(lyric: Lyric, listed: Entries) -> Slots {
 
     add_words(edit words, edit entries, lyric.words.ids[..line.words.start], start)
     start = line.words.end
+
+    // The words that were skipped are in no other line.
     prove every word in line.words.start..start { not is_heard(word, lyric.lines) }
   }
 
