@@ -12,9 +12,9 @@ SPEC.md is a brief, so these were decided without the owner.
   are cut at their punctuation, and each piece that's listed is sung, so "f**k" rhymes with "day".
   The alternative is to look each up whole, and otherwise report it as unknown. That would lose
   "rock-solid" and "yeah,yeah".
-- **Should single quotes ever be dropped?** They can't always be told from clipped words. In
-  `'cat' thin'` and `'bout thin'`, "thin'" is read as "thin", unless "'bout" is listed. The alternative
-  is to report every such word as unknown, quoted ones included.
+- **Should single quotes ever be dropped?** They can't always be told from clipped words. Today
+  "thin'" is read as "thin" in `'cat' thin'`, and in `'bout thin'` if "'bout" isn't listed. The
+  alternative is to report every such word as unknown, quoted ones included.
 - **Is a line with an ad lib or a "(x2)" a repeat?** Today it's a new line, whose rhymes count again,
   and the words in parentheses are its end. The alternative is to leave those words out.
 - **Does a label reach over a blank line?** Today it does, so a "[Chorus]" that stands for the whole
@@ -37,8 +37,8 @@ SPEC.md is a brief, so these were decided without the owner.
 
 ## Other rules
 - A lyric's line ends at LF, CR LF or CR, and a list's or a table's at LF or CR LF. Other breaks, such
-  as U+2028 or a vertical tab, are like spaces in a lyric. Any of the three may begin with a byte
-  order mark.
+  as U+2028 or a vertical tab, are like spaces in a lyric. A lyric, a list or a table may begin with
+  a byte order mark.
 - Two lines are the same if they have the same words in the same order, and two verses if they have
   the same lines. A chorus with one line changed isn't a repeat, but its other lines are.
 - Repeated lines don't count toward the distance between two words or lines, except in a scheme. So a
