@@ -1,0 +1,146 @@
+// Words with marks inside them, such as "f**k", "R&B" and "a.m.", as a caller sees them.
+
+import rhymes { Dictionary, Range, Song, Sounds }
+
+// Like CMU's list, it has letters of the alphabet as words.
+const list = """
+  a EY1
+  a.m. EY2 EH1 M
+  all AO1 L
+  b B IY1
+  day D EY1
+  don D AA1 N
+  don't D OW1 N T
+  f EH1 F
+  go G OW1
+  k K EY1
+  l EH1 L
+  luck L AH1 K
+  m EH1 M
+  may M EY1
+  no N OW1
+  r AA1 R
+  rock R AA1 K
+  see S IY1
+  solid S AA1 L AH0 D
+  t T IY1
+  them DH EH1 M
+  won't W OW1 N T
+  """
+
+fn song_of(text: Str, more_entries: Str = "") -> Song {
+  rhymes.highlight(text, Dictionary.parse("{list}\n{more_entries}", Sounds.english()))
+}
+
+fn shown(range: Range) -> Text { "{range.start}..{range.end}" }
+
+fn schemes(song: Song) -> Text { song.verses.map(verse => verse.scheme).join(" ") }
+
+fn spans(song: Song) -> List<Text> {
+  song.spans.map(span => "{shown(span.range)} in {span.color}")
+}
+
+fn unknown(song: Song) -> List<Text> {
+  song.unknown_words.map(word => "{word.word} at {word.ranges.map(shown).join(" ")}")
+}
+
+// Shows the text of each word, with a ? after those that the list doesn't have.
+fn words_in(text: Str) -> Text {
+  words = song_of(text).words.map(word => {
+    "{text[word.range.start..word.range.end]}{if word.pronunciation is none { "?" } else { "" }}"
+  })
+
+  words.join(" ")
+}
+
+test "a masked word is reported whole, unless it's listed" {
+  song = song_of("f**k\nall day")
+  expect schemes(song) == "?A" and song.rhymes.is_empty() and unknown(song) == ["f**k at 0..4"]
+
+  listed = song_of("f**k\nluck", "f**k F AH1 K")
+  expect schemes(listed) == "AA" and spans(listed) == ["0..4 in 0", "5..9 in 0"]
+}
+
+test "a word with a symbol in it doesn't rhyme by its last letter" {
+  song = song_of("sh!t R&B Ke$ha\nsee")
+  expect schemes(song) == "?A" and song.rhymes.is_empty()
+  expect unknown(song) == ["sh!t at 0..4", "r&b at 5..8", "ke$ha at 9..14"]
+}
+
+test "a word that's masked to its end still ends its line" {
+  song = song_of("day f***\nmay ****")
+  expect schemes(song) == "??" and unknown(song) == ["f*** at 4..8", "**** at 13..17"]
+  expect song.rhymes.map(r => (shown(r.earlier.range), shown(r.later.range), r.is_end_rhyme))
+    == [("0..3", "9..12", false)]
+}
+
+test "a line with no real letter or digit ends a verse" {
+  song = song_of("day\n{each("* * *", "$$$", "*!* '*' *-*", "*\u{2bc}*")}\nmay")
+  expect schemes(song) == "A A" and song.words.size == 2 and song.unknown_words.is_empty()
+}
+
+test "an acute accent and a backtick are apostrophes" {
+  song = song_of("don´t\nwon`t")
+  expect schemes(song) == "AA" and spans(song) == ["0..6 in 0", "7..12 in 0"]
+  expect song.rhymes.map(rhyme => (rhyme.is_perfect(), rhyme.is_end_rhyme)) == [(true, true)]
+  expect schemes(song_of("can't\nshan’t", "can`t K AE1 N T\nshan´t SH AE1 N T")) == "AA"
+}
+
+test "a word with a full stop inside it finds the entry with a closing one" {
+  song = song_of("a.m.\nthem")
+  expect schemes(song) == "AA" and spans(song) == ["0..3 in 0", "5..9 in 0"]
+  expect song.unknown_words.is_empty()
+  expect schemes(song_of("a.m\nthem")) == "AA"
+}
+
+test "the entry that's spelled the same comes first" {
+  expect schemes(song_of("{each("a.m", "a.m.")}\nthem\nday", "a.m EY1")) == "ABA"
+}
+
+test "a word with no full stop inside it never finds an entry with one" {
+  expect schemes(song_of("a.\nthem\nday", "a. EH1 M")) == "ABA"
+  expect unknown(song_of("Mr. x&y.", "mr. M IH1 S T ER0\nx&y. EY1"))
+    == ["mr at 0..2", "x&y at 4..7"]
+}
+
+test "initials that aren't listed are reported whole" {
+  song = song_of("L.A.\nday")
+  expect schemes(song) == "?A" and unknown(song) == ["l.a at 0..3"]
+  expect unknown(song_of("L.A.'s")) == ["l.a.'s at 0..6"]
+}
+
+test "a hyphenated word is read by its parts, each with its marks" {
+  expect unknown(song_of("rock-f**k *day*")) == ["f**k at 5..9", "*day* at 10..15"]
+}
+
+test words_in {
+  "go...no,go! rock-solid day." => "go no go rock solid day"
+  "rock-f**k *day*"             => "rock f**k? *day*?"
+  "L.A.'s"                      => "L.A.'s?"
+  "f!#%&@_k f*#$ *.* $5 5% $"   => "f!#%&@_k? f*#$? *.*? $5? 5? $?"
+  "* 5"                         => "*? 5?"
+  "* 歌"                        => "*? 歌?"
+  "#go _no_ @day & go! !no"     => "go no day go no"
+  "go!.no go.!no go..no go/no"  => "go no go no go no go no"
+  "go.-no go-.no go!-no go—no"  => "go no go no go no go no"
+  "go'.no"                      => "go'? no"
+  "go!'no"                      => "go 'no?"
+  "go.''no"                     => "go 'no?"
+  "'a.m.' `go` ´no´"            => "a.m go no"
+  "all-a.m. a.m.-day"           => "all a.m a.m day"
+}
+
+fn count_of(word: Str) -> Int {
+  dictionary = Dictionary.parse("{list}\nmr. M IH1 S T ER0\nx.. EY1", Sounds.english())
+  dictionary.pronunciation_count(word)
+}
+
+test count_of {
+  "A.M"   => 1
+  "a.m."  => 1
+  "mr."   => 1
+  "mr"    => 0
+  "x."    => 0
+  "don`t" => 1
+  ""      => 0
+}
