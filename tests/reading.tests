@@ -26,6 +26,8 @@ const stems: List<Str> = [
   "\u{212a}",
   "k",
   "歌",
+  "*",
+  "$",
 ]
 
 const joints: List<Str> = [
@@ -42,6 +44,15 @@ const joints: List<Str> = [
   "--",
   "''",
   ".",
+  ".",
+  ".’",
+  "'.",
+  "..",
+  "´",
+  "`",
+  "!",
+  "#%&@_",
+  "!\u{ad}!",
 ]
 
 const gaps: List<Str> = [

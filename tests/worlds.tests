@@ -94,6 +94,8 @@ fn any_spelling(edit rng: Rng, number: Int, is_listed: Bool) -> Text {
     3 if is_listed => "'t{number}"
     4 if is_listed => "x-r{number}"
     5 | 6 => "w{number}".pad_end(pick(edit rng, [7, 8, 9, 15, 16, 17, 30]), 'o')
+    7 => "w{number}{["**", "$", "!", "&_"][number % 4]}w0"
+    8 => "w{number}.{["w0", "'s"][number % 2]}"
     else => "w{number}"
   }
 }
@@ -199,6 +201,7 @@ pub fn World.table_text(self) -> Text {
   text
 }
 
+// An abbreviation such as "w7.w0" is listed with a closing full stop.
 pub fn World.list_text(self) -> Text {
   var text = ""
   for n in 0..@unsung_words {
@@ -206,8 +209,9 @@ pub fn World.list_text(self) -> Text {
   }
 
   for word in @vocabulary {
+    closing = if word.spelling.ends_with(".w0") { "." } else { "" }
     for syllables in word.pronunciations {
-      text.add("{word.spelling} onset")
+      text.add("{word.spelling}{closing} onset")
       for syllable in syllables {
         text.add(" v{syllable.vowel}_{syllable.stress}")
         for consonant in syllable.ending { text.add(" c{consonant}") }
