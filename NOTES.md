@@ -8,10 +8,6 @@ SPEC.md is a brief, so these were decided without the owner.
   and it says which verse it repeats. It has the colors of its first appearance, and adds no rhymes.
 - **Can a span cover part of a word?** No. A pronunciation list doesn't say which letters make which
   syllable, so that would be a guess. A rhyme says how many syllables it has.
-- **Is it a guess to pronounce a word by its pieces?** Today "f**k", "a.m.", "don´t" and "lo-o-ove"
-  are cut at their punctuation, and each piece that's listed is sung, so "f**k" rhymes with "day".
-  The alternative is to look each up whole, and otherwise report it as unknown. That would lose
-  "rock-solid" and "yeah,yeah".
 - **Should single quotes ever be dropped?** They can't always be told from clipped words. Today
   "thin'" is read as "thin" in `'cat' thin'`, and in `'bout thin'` if "'bout" isn't listed. The
   alternative is to report every such word as unknown, quoted ones included.
@@ -34,6 +30,8 @@ SPEC.md is a brief, so these were decided without the owner.
 5. Repeating a line or a chorus never adds a rhyme.
 6. A perfect rhyme, a long chain or a rhyme that the scheme shows ends in one color on both sides,
    and a word that ends a rhyme always shares its color with one that it rhymes with.
+7. A word is pronounced whole from my list or reported whole. It's never sung in pieces, except at
+   its hyphens.
 
 ## Other rules
 - A lyric's line ends at LF, CR LF or CR, and a list's or a table's at LF or CR LF. Other breaks, such
@@ -55,12 +53,22 @@ SPEC.md is a brief, so these were decided without the owner.
   words are weighed, each by the fewest syllables that make it a rhyme.
 - Pronunciations are settled from the first word to the last. An earlier word is heard as it was
   settled, and a later one in any of its ways.
-- A word is letters and digits, with single apostrophes or hyphens between them. Accents count. A
-  hyphenated word that isn't in the list is looked up by its parts. An entry with other punctuation,
-  such as "a.m.", is accepted and never matched.
+- A word is letters and digits, and accents count. `*` and `$` are letters wherever they stand, but a
+  line with no real letter or digit, such as `* * *`, has no words.
+- Between two letters or digits, a word may have one apostrophe, one hyphen, a run of any of
+  `! # % & @ _`, or one full stop, alone or followed by one apostrophe. Anything else separates
+  words, even a mixture of those, so "L.A.-based" is "L.A" and "based".
+- A hyphenated word that isn't in the list is looked up by its parts.
+- A closing full stop isn't part of a word. A word with a full stop inside it finds the entry that's
+  spelled the same, or else the one that also has a closing full stop. So do `pronunciation_count`
+  and a table's weak words. Any other entry that isn't a word, such as "mr." or "(paren", is accepted
+  and never sung.
+- The curly quotes ‘ and ’, the letter ʼ, the acute accent ´ and the backtick are apostrophes, in a
+  lyric and in a list.
 - Soft hyphens and zero-width joiners are passed over, wherever they are in a word.
 - Words are compared in Unicode's lower case. So "Maße" isn't "Masse", and "STRASSE" isn't "Straße".
-  Turkish capitals aren't known: I is always i, and İ matches neither i nor ı.
+  Turkish capitals aren't known: I is always i, and İ matches neither i nor ı. Nor does Unicode take `*`
+  for a letter, so a Greek sigma beside one may be reported in its other form.
 - An apostrophe at a word's edge is part of it, so "thin'" isn't read as "thin". It's a quotation
   mark only if the list doesn't have the word with it, and it has a partner on the same line. The
   apostrophe of a listed word, such as "'cause", is no partner.

@@ -73,7 +73,16 @@ fn hash_of_short(low: u64, high: u64) -> u64 {
   (sum ^ (sum >> 32)) *% 0x9e37_79b9_7f4a_7c15
 }
 
+// A closing full stop is never part of a word, so "a.m" also finds "a.m.". That takes a full stop
+// inside the word, or else "a" would find "a.".
 internal fn Entries.find(self, key: [u8]) -> Entry? {
+  if @find_exactly(key) is some(entry) { return entry }
+
+  has_inner_stop = key.size > 2 and key[1..key.size - 1].has('.')
+  if has_inner_stop { @find_exactly(concat([key, "."])) } else { none }
+}
+
+inline fn Entries.find_exactly(self, key: [u8]) -> Entry? {
   slot = @slots[@position_of(key, hash_of(key))]
   if slot == 0 { none } else { slot & @entry_bits }
 }

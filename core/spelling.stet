@@ -2,10 +2,20 @@
 
 import unicode
 
-// Word processors turn a typed apostrophe into either curly quote.
-pub fn is_apostrophe(c: Char) -> Bool { c is '\'' | '\u{2018}' | '\u{2019}' | '\u{2bc}' }
+// Word processors turn a typed apostrophe into either curly quote, and some people type an accent.
+pub fn is_apostrophe(c: Char) -> Bool {
+  c is '\'' | '\u{2018}' | '\u{2019}' | '\u{2bc}' | '\u{b4}' | '`'
+}
 
 pub fn is_hyphen(c: Char) -> Bool { c is '-' | '\u{2010}' | '\u{2011}' }
+
+// These count as letters wherever they stand, as in "f**k" and "Ke$ha".
+pub inline fn is_stand_in(c: Char) -> Bool { (c == '*') | (c == '$') }
+
+// A run of these is part of a word if it's between two letters, as in "sh!t" and "R&B".
+pub inline fn is_symbol(c: Char) -> Bool {
+  (c == '!') | (c == '#') | (c == '%') | (c == '&') | (c == '@') | (c == '_')
+}
 
 // A soft hyphen or a joiner, which can sit inside a word without showing.
 pub fn is_invisible(c: Char) -> Bool { c is '\u{ad}' | '\u{200c}' | '\u{200d}' | '\u{2060}' }
@@ -14,12 +24,14 @@ pub fn is_invisible(c: Char) -> Bool { c is '\u{ad}' | '\u{200c}' | '\u{200d}' |
 // way that an accent, an apostrophe, a hyphen or a ligature was typed. It's in lower case and not
 // case folded, which would make "Maße" and "Masse" one word.
 pub fn key(word: Str) -> Text {
-  if word.is_ascii() { return word.lower_ascii() }
+  if word.is_ascii() and not word.has('`') { return word.lower_ascii() }
 
   var plain = ""
+  plain.reserve(word.size)
   for c in word.chars {
     if is_invisible(c) { continue }
     match c {
+      'a'..='z' => plain.push_char(c)  // This only saves time.
       // `lower` then gives each sigma the form that its place calls for.
       'σ' | 'ς' => plain.push_char('Σ')
       'ﬀ'..='ﬆ' => plain.add(unicode.nfkd("{c}"))
@@ -30,9 +42,8 @@ pub fn key(word: Str) -> Text {
   unicode.nfc(unicode.lower(unicode.trim(plain)))
 }
 
-// Says whether a key is ASCII, and would be read as exactly one word wherever it stood by itself.
-// That's letters and digits, with single apostrophes or hyphens between them and perhaps an
-// apostrophe at each end.
+// Says whether a key is ASCII letters and digits, with single apostrophes or hyphens between them
+// and perhaps an apostrophe at each end. By itself, such a key is always exactly one word.
 pub fn is_plain(key: [u8]) -> Bool {
   var is_after_letter = false
   for byte in key.strip_prefix("'") else key {
@@ -65,7 +76,7 @@ pub inline fn write_key(word: Str, edit out: List<u8>) {
   var all_bits: u8 = 0
   for edit byte in out {
     all_bits |= byte
-    byte = byte.lower_ascii()
+    byte = if byte == '`' { '\'' } else { byte.lower_ascii() }
   }
 
   if all_bits >= 128 { out = key(word).into_bytes() }
@@ -74,6 +85,7 @@ pub inline fn write_key(word: Str, edit out: List<u8>) {
 test key {
   "Night"         => "night"
   "DON’T"         => "don't"
+  "Don`t"         => "don't"
   "Cafe\u{301}"   => "café"
   "to\u{ad}night" => "tonight"
   "X\u{2011}ray"  => "x-ray"

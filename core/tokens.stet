@@ -1,12 +1,14 @@
 // Cuts a text into lines and tokens, 64 bytes at a time, and looks up the tokens that are plain
 // words.
 //
-// A token is a run of ASCII letters, digits, apostrophes and hyphens, and of anything that isn't
-// ASCII. No word crosses a token's edge, and most tokens are exactly one word.
+// A token is a run of ASCII letters, digits, stand-ins, apostrophes and hyphens, and of anything
+// that isn't ASCII, with any symbols and full stops that could join them. No word crosses a token's
+// edge, and most tokens are exactly one word.
 
 import masks
 import ./bits { a_part_has_fewer, bits_come_in_order, nth_bit, what_is_left, without_first }
 import ./entries { Entries, Entry }
+import ./spelling { is_stand_in, is_symbol }
 
 // Tokens are looked up in batches of about this many bytes, so that their cache misses overlap.
 const batch_size = 4096
@@ -93,7 +95,7 @@ simd fn Batch.cut(edit self, text: [u8], start: Size, end: Size) -> Size {
     prove (at - start) % 64 == 0 and (whole_end - start) % 64 == 0
     text.prefetch(at + 1024)
     block = if at < whole_end { text[at..at + 64] } else { last_block[..] }
-    inside = masks.bitmask_x64(k => is_in_token(block[k]))
+    inside = token_bytes(block, carry)
     edges = inside ^ ((inside <<% 1) | carry)
     carry = inside >> 63
 
@@ -201,6 +203,37 @@ inline fn write_positions(
   proof what_is_left(mask, end)
 }
 
-inline fn is_in_token(byte: u8) -> Bool {
-  ((byte | 0x20) -% 'a' < 26) | (byte -% '0' < 10) | (byte == '\'') | (byte == '-') | (byte >= 128)
+// Marks a block's bytes that are in tokens. `carry` is 1 if the byte before the block is in one.
+//
+// Closing punctuation is left out, so that the word before it gets the quick lookup. But the byte
+// after the block is taken to be in a token, since a token that's too long is only slower.
+inline fn token_bytes(block: [u8], carry: u64) -> u64 {
+  require block.size == 64
+
+  // The zeros that pad the last block are in no token.
+  claim every k in 0..64 {
+    if block[k] == 0 { not has_bit(result, k) }
+  }
+
+  sure = masks.bitmask_x64(k => is_always_in_token(block[k]))
+  symbols = masks.bitmask_x64(k => is_symbol(Char(block[k])))
+  stops = masks.bitmask_x64(k => block[k] == '.')
+  before_token = (sure >> 1) | (u64(1) << 63)
+  var inside = sure | (stops & before_token & ((sure <<% 1) | carry))
+
+  // Runs of symbols are taken in from their ends.
+  var joined = symbols & before_token
+  while joined != 0 {
+    invariant ((inside | joined) & ~(sure | stops | symbols)) == 0
+
+    inside |= joined
+    joined = symbols & (joined >> 1)
+  }
+
+  inside
+}
+
+inline fn is_always_in_token(byte: u8) -> Bool {
+  counts_as_letter = ((byte | 0x20) -% 'a' < 26) | (byte -% '0' < 10) | is_stand_in(Char(byte))
+  counts_as_letter | (byte == '\'') | (byte == '`') | (byte == '-') | (byte >= 128)
 }

@@ -2,7 +2,7 @@
 
 import unicode
 import ./entries { Entries, Entry }
-import ./spelling { is_apostrophe, is_hyphen, is_invisible }
+import ./spelling { is_apostrophe, is_hyphen, is_invisible, is_stand_in, is_symbol }
 import ./tokens { Batch }
 
 // Byte offsets into the lyric's text, so that `text[start..end]` is what's meant.
@@ -51,9 +51,23 @@ internal spec fn Words.are_read_to(self, end: Int, entries: Entries) -> Bool {
 // What some text turned out to be. `entry` is none if the list doesn't have the key.
 data Reading { range: Range, key: Text, entry: Entry? }
 
-// A stem is a run of letters and digits, with any single apostrophes and hyphens between them.
+// A stem is a run of letters, digits and stand-ins, with any gaps between them that aren't `apart`.
 // `wide` also takes in an apostrophe just before it, and one just after.
 data Stem { bare: Range, wide: Range }
+
+// What has come since a stem's last letter. A `link` is a hyphen, or an apostrophe that may have a
+// full stop before it.
+type Gap = empty | full_stop | link | symbols | apart
+
+fn Gap.followed_by(self, c: Char) -> Gap {
+  match self {
+    :empty if c == '.' => :full_stop
+    :empty if is_hyphen(c) => :link
+    :empty | :full_stop if is_apostrophe(c) => :link
+    :empty | :symbols if is_symbol(c) => :symbols
+    else => :apart
+  }
+}
 
 // The first place in a line where a quotation could open, and the last where one could close.
 data Quotes { first_opening: Size? = none, last_closing: Size? = none }
@@ -91,6 +105,8 @@ internal inline fn Words.add_line(
   claim progress.next <= end <= progress.unfound and result == @all.size + end - progress.next
   claim result >= (old self).all.size + min(end, old progress.unfound) - old progress.next
 
+  // Stand-ins alone, as in "* * *", make no words. A token that was found has a real letter.
+  has_words = progress.unfound >= end or has_letter_or_digit(text[line.start..line.end])
   var quotes: Quotes? = none
   while progress.unfound < end {
     invariant @all.size + min(end, progress.unfound) - progress.next
@@ -98,13 +114,8 @@ internal inline fn Words.add_line(
 
     token = progress.unfound
     @add_found(batch, progress.next, token)
-    @add_token(
-      text,
-      Range { start: batch.edges[2 * token], end: batch.edges[2 * token + 1] },
-      line,
-      edit quotes,
-      entries,
-    )
+    range = Range { start: batch.edges[2 * token], end: batch.edges[2 * token + 1] }
+    if has_words { @add_token(text, range, line, edit quotes, entries) }
     progress = Progress.at(token + 1, batch)
   }
 
@@ -148,8 +159,11 @@ fn Words.add_token(
   proved require @are_read_to(token.start, entries) and token.start <= token.end
   claim @are_read_to(token.end, entries) and @all.size >= (old self).all.size
 
+  // Most tokens that get here are unknown words, whose keys need only lower case.
   if text.bytes.skip(token.start, letters_and_digits) >= token.end {
-    @add(reading_at(text, token, entries), entries)
+    key = text[token.start..token.end].lower_ascii()
+    entry = entries.find(key)
+    @add(Reading { range: token, key, entry }, entries)
     return
   }
 
@@ -206,7 +220,9 @@ fn Words.add(edit self, reading: Reading, entries: Entries) {
   @ids.push(entries.limit() + u32(number))
 }
 
-fn is_word_char(c: Char) -> Bool {
+fn has_letter_or_digit(line: Str) -> Bool { line.chars.any(is_letter_or_digit) }
+
+fn is_letter_or_digit(c: Char) -> Bool {
   if Int(c) < 128 { return c is 'a'..='z' | 'A'..='Z' | '0'..='9' }
   not is_apostrophe(c) and (unicode.is_letter(c) or unicode.category(c) is :decimal_number)
 }
@@ -220,34 +236,34 @@ fn scan(text: Str, range: Range) -> List<Stem> {
   claim are_apart(result, range.start, range.end)
 
   var stems = List<Stem>(), previous = ' ', previous_start: Size = 0
-  var end = range.start
-
-  // How many visible characters have come since the last stem.
-  var gap: Size = 0
+  var end = range.start, gap = Gap.apart
   for c in text[range.start..range.end].chars {
     invariant end + _rest.size == range.end and are_apart(stems, range.start, end)
     invariant if is_apostrophe(previous) {
       range.start <= previous_start <= end
-        and (end_before(stems, stems.size, range.start) <= previous_start or gap == 1)
+        and (end_before(stems, stems.size, range.start) <= previous_start or gap is :link)
     }
 
     start = end
     end += c.utf8_size()
     if is_invisible(c) { continue }
 
-    if is_word_char(c) or (is_mark(c) and gap == 0 and not stems.is_empty()) {
-      is_joined = gap == 0 or (gap == 1 and (is_apostrophe(previous) or is_hyphen(previous)))
-      gap = 0
-      if is_joined and edit stems.last() is some(stem) {
+    if is_letter_or_digit(c) or is_stand_in(c) or (is_mark(c) and gap is :empty) {
+      if gap is not :apart and edit stems.last() is some(stem) {
         stem.bare.end = end
         stem.wide.end = end
       } else {
         wide_start = if is_apostrophe(previous) { previous_start } else { start }
         stems.push(Stem { bare: Range { start, end }, wide: Range { start: wide_start, end } })
       }
+
+      gap = :empty
     } else {
-      if gap == 0 and is_apostrophe(c) and edit stems.last() is some(stem) { stem.wide.end = end }
-      gap += 1
+      if gap is :empty and is_apostrophe(c) and edit stems.last() is some(stem) {
+        stem.wide.end = end
+      }
+
+      gap = gap.followed_by(c)
     }
 
     (previous, previous_start) = (c, start)

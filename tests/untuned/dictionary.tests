@@ -14,7 +14,7 @@ pub type Ending = u32
 pub data Syllable { vowel: Phone, ending: Ending, stress: Stress }
 
 // Each word has its own `id`. A pronunciation has no syllables if it has no vowel, as in "hmm".
-pub data Entry { id: Size, is_weak: Bool, pronunciations: List<List<Syllable>> = [] }
+pub data Entry { id: Size, is_weak: Bool = false, pronunciations: List<List<Syllable>> = [] }
 
 pub type Dictionary {
   pub readonly sounds: Sounds,
@@ -29,6 +29,12 @@ pub fn Dictionary.parse(text: Str, take sounds: Sounds) -> Dictionary fails Pars
     dictionary.add_line(line) catch problem { fail ParseError { line: index + 1, problem } }
   }
 
+  for key in dictionary.sounds.weak_words.keys() {
+    if edit dictionary.entries.get(dictionary.listed_as(key)) is some(entry) {
+      entry.is_weak = true
+    }
+  }
+
   dictionary
 }
 
@@ -38,7 +44,13 @@ pub fn Dictionary.pronunciation_count(self, word: Str) -> Int {
   entry.pronunciations.size
 }
 
-pub fn Dictionary.find(self, key: Str) -> read Entry? { @entries.get(key) }
+pub fn Dictionary.find(self, key: Str) -> read Entry? { @entries.get(@listed_as(key)) }
+
+// "a.m" is listed as "a.m." unless it has an entry of its own, but "a" never is as "a.".
+fn Dictionary.listed_as(self, key: Str) -> Text {
+  has_inner_stop = key.size > 2 and key.bytes[1..key.size - 1].has('.')
+  if has_inner_stop and not @entries.has(key) { "{key}." } else { key }
+}
 
 pub fn Dictionary.consonants(self, ending: Ending) -> [Phone] { @endings[ending] }
 
@@ -59,7 +71,7 @@ fn Dictionary.add_line(edit self, line: Str) fails Problem {
 
   syllables = @cut_into_syllables(sounds)
   key = spelling.key(without_number(word))
-  new_entry = Entry { id: @entries.size, is_weak: @sounds.is_weak(key) }
+  new_entry = Entry { id: @entries.size }
   @entries.get_or_insert(key, new_entry).pronunciations.push(syllables)
 }
 

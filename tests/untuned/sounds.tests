@@ -10,7 +10,7 @@ pub type Phone = u32
 pub type Sounds {
   phones: Map<Text, Phone> = Map(),
   traits: List<Traits> = [],
-  weak_words: Set<Text> = Set(),
+  pub readonly weak_words: Set<Text> = Set(),
 }
 
 // `likeness` has an item for every phone.
@@ -57,8 +57,6 @@ fn Sounds.declare(edit self, name: Str, is_vowel: Bool) {
 pub fn Sounds.find(self, name: Str) -> Phone? { @phones.get(name) }
 
 pub fn Sounds.is_vowel(self, phone: Phone) -> Bool { @traits[phone].is_vowel }
-
-pub fn Sounds.is_weak(self, key: Str) -> Bool { @weak_words.has(key) }
 
 pub fn Sounds.likeness(self, a: Phone, b: Phone) -> Percent { @traits[a].likeness[b] }
 

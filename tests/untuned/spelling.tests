@@ -2,8 +2,10 @@
 
 import unicode
 
-// Word processors turn a typed apostrophe into either curly quote.
-pub fn is_apostrophe(c: Char) -> Bool { c is '\'' | '\u{2018}' | '\u{2019}' | '\u{2bc}' }
+// Word processors turn a typed apostrophe into either curly quote, and some people type an accent.
+pub fn is_apostrophe(c: Char) -> Bool {
+  c is '\'' | '\u{2018}' | '\u{2019}' | '\u{2bc}' | '\u{b4}' | '`'
+}
 
 pub fn is_hyphen(c: Char) -> Bool { c is '-' | '\u{2010}' | '\u{2011}' }
 
@@ -14,7 +16,7 @@ pub fn is_invisible(c: Char) -> Bool { c is '\u{ad}' | '\u{200c}' | '\u{200d}' |
 // way that an accent, an apostrophe, a hyphen or a ligature was typed. It's in lower case and not
 // case folded, which would make "Maße" and "Masse" one word.
 pub fn key(word: Str) -> Text {
-  if word.is_ascii() { return word.lower_ascii() }
+  if word.is_ascii() and not word.has('`') { return word.lower_ascii() }
 
   var plain = ""
   for c in word.chars {

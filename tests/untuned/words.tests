@@ -8,7 +8,7 @@ import ./spelling { is_apostrophe, is_hyphen, is_invisible }
 // `entry` is none if the list doesn't have the word.
 pub data Word { range: Range, key: Text, entry: read Entry? }
 
-// A stem is a run of letters and digits, with any single apostrophes and hyphens between them.
+// A stem is a run of letters and digits, with any joints between them.
 // `wide` also takes in an apostrophe just before it, and one just after.
 data Stem { bare: Range, wide: Range }
 
@@ -18,6 +18,8 @@ data Quotes { openings: List<Size> = [], closings: List<Size> = [] }
 // `offset` is where the line starts in the lyric's text.
 pub fn add_words(edit words: List<Word>, line: Str, offset: Size, dictionary: Dictionary) {
   from dictionary
+
+  if not line.char_list().any(is_letter_or_digit) { return }
 
   first = words.size
   (stems, apostrophes) = scan(line)
@@ -47,7 +49,9 @@ pub fn add_words(edit words: List<Word>, line: Str, offset: Size, dictionary: Di
   }
 }
 
-fn is_word_char(c: Char) -> Bool {
+fn is_word_char(c: Char) -> Bool { is_letter_or_digit(c) or c is '*' | '$' }
+
+fn is_letter_or_digit(c: Char) -> Bool {
   if Int(c) < 128 { return c is 'a'..='z' | 'A'..='Z' | '0'..='9' }
   not is_apostrophe(c) and (unicode.is_letter(c) or unicode.category(c) is :decimal_number)
 }
@@ -55,6 +59,15 @@ fn is_word_char(c: Char) -> Bool {
 // A mark, such as an accent, belongs to what it follows. So the one in a red heart isn't a word.
 fn is_mark(c: Char) -> Bool {
   Int(c) >= 128 and unicode.category(c) is :nonspacing_mark | :spacing_mark
+}
+
+// Says whether these are part of a word, when they're all that stands between two of its letters.
+fn is_joint(between: [Char]) -> Bool {
+  between.all(c => c is '!' | '#' | '%' | '&' | '@' | '_') or match between {
+    [c] => is_apostrophe(c) or is_hyphen(c) or c == '.'
+    ['.', c] => is_apostrophe(c)
+    else => false
+  }
 }
 
 fn scan(line: Str) -> (List<Stem>, Quotes) {
@@ -65,14 +78,12 @@ fn scan(line: Str) -> (List<Stem>, Quotes) {
     }
   }
 
+  var between = List<Char>()
   for at, (c, range) in visible {
     previous = visible.get(at - 1).map(other => other.0) else ' '
     touches = at > 0 and stems.last()?.bare.end == visible[at - 1].1.end
     if is_word_char(c) or (is_mark(c) and touches) {
-      is_joined = (is_apostrophe(previous) or is_hyphen(previous))
-        and at > 1
-        and stems.last()?.bare.end == visible[at - 2].1.end
-      if (touches or is_joined) and edit stems.last() is some(stem) {
+      if (touches or is_joint(between)) and edit stems.last() is some(stem) {
         stem.bare.end = range.end
         stem.wide.end = range.end
       } else {
@@ -80,7 +91,13 @@ fn scan(line: Str) -> (List<Stem>, Quotes) {
         if start < range.start { quotes.openings.push(start) }
         stems.push(Stem { bare: range, wide: Range { ..range, start } })
       }
-    } else if is_apostrophe(c) {
+
+      between.clear()
+      continue
+    }
+
+    between.push(c)
+    if is_apostrophe(c) {
       if touches and edit stems.last() is some(stem) { stem.wide.end = range.end }
       is_before_word = visible.get(at + 1) is some((next, _)) and is_word_char(next)
       if not is_before_word { quotes.closings.push(range.start) }
