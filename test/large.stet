@@ -105,6 +105,14 @@ fn main() {
     rounds: 200,
   )
   time("a song with no word in the list", song.replace("w", "я"), dictionary, rounds: 200)
+  time("a song with every word masked", song.replace("w", "w*!"), dictionary, rounds: 200)
+  time(
+    "one word with 4 million marks",
+    "w{"!".repeat(2_000_000)}{"w.".repeat(2_000_000)}",
+    dictionary,
+  )
+  time("a line of a million asterisks and no word", "* ".repeat(1_000_000), dictionary)
+  time("a line of a million asterisks and a word", "{"* ".repeat(1_000_000)}w1", dictionary)
   time("a song where every word is in reach", song, dictionary, 200, Options { word_reach: 1000 })
   time("a song where any syllable is a long chain", song, dictionary, 200, Options {
     long_chain: 1,

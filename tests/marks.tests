@@ -144,3 +144,10 @@ test count_of {
   "don`t" => 1
   ""      => 0
 }
+
+// The text is read in blocks of 64 bytes, and the last few words are looked up another way.
+test "marks are read alike wherever they fall in a block" {
+  line = "go.no go!&no a.m. go.'no go..no go!! no. go{"_".repeat(130)}no go{"_".repeat(130)} no!"
+  expect words_in("{" ".repeat(each(0..64))}{line}{" ".repeat(each(0, 16))}")
+    == "go.no? go!&no? a.m go.'no? go no go no go{"_".repeat(130)}no? go no"
+}
