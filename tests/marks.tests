@@ -130,6 +130,13 @@ test words_in {
   "all-a.m. a.m.-day"           => "all a.m a.m day"
 }
 
+test "the limits that README.md gives" {
+  expect words_in("*day*") == "*day*?"
+  expect words_in("f#@!") == "f"
+  expect words_in("no-o-o f--k") == "no o? o? f k"
+  expect words_in("'go' rock'") == "go rock"
+}
+
 fn count_of(word: Str) -> Int {
   dictionary = Dictionary.parse("{list}\nmr. M IH1 S T ER0\nx.. EY1", Sounds.english())
   dictionary.pronunciation_count(word)
