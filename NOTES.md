@@ -1,26 +1,5 @@
 # Notes
 
-## Open questions
-SPEC.md is a brief, so these were decided without the owner.
-- **Does a chain run on over a line break?** "Chains across lines" is taken to mean that a phrase
-  in one line matches a phrase in another. Each phrase stays inside its own line.
-- **How is a repeated chorus "treated separately"?** It's a verse of its own, with its own scheme,
-  and it says which verse it repeats. It has the colors of its first appearance, and adds no rhymes.
-- **Can a span cover part of a word?** No. A pronunciation list doesn't say which letters make which
-  syllable, so that would be a guess. A rhyme says how many syllables it has.
-- **Should single quotes ever be dropped?** They can't always be told from clipped words. Today
-  "thin'" is read as "thin" in `'cat' thin'`, and in `'bout thin'` if "'bout" isn't listed. The
-  alternative is to report every such word as unknown, quoted ones included.
-- **Is a line with an ad lib or a "(x2)" a repeat?** Today it's a new line, whose rhymes count again,
-  and the words in parentheses are its end. The alternative is to leave those words out.
-- **Does a label reach over a blank line?** Today it does, so a "[Chorus]" that stands for the whole
-  chorus names the next verse, if that has no label. Otherwise a label with a blank line under it
-  would be lost.
-- **Should every rhyme that a reader can see have one color?** Rule 6 is kept for the rhymes that are
-  returned. A scheme can show one with a distant refrain that has no color, and "cold" and "gold" can
-  differ inside "cold time" and "gold mine". The alternative for the first counts a repeat as a new
-  rhyme, and for the second it merges more colors.
-
 ## Rules that must always hold
 1. A span points at exactly the words that rhyme, in the text as I gave it, and never overlaps
    another span.
@@ -38,7 +17,9 @@ SPEC.md is a brief, so these were decided without the owner.
   as U+2028 or a vertical tab, are like spaces in a lyric. A lyric, a list or a table may begin with
   a byte order mark.
 - Two lines are the same if they have the same words in the same order, and two verses if they have
-  the same lines. A chorus with one line changed isn't a repeat, but its other lines are.
+  the same lines. A chorus with one line changed isn't a repeat, but its other lines are. A line
+  with an ad lib or a "(x2)" added is a new line, whose rhymes count again.
+- A repeated chorus is a verse of its own, with its own scheme.
 - Repeated lines don't count toward the distance between two words or lines, except in a scheme. So a
   scheme can show a near rhyme with a refrain whose first appearance is too far away to be colored.
 - A repeated line keeps the pronunciations of its first appearance, whatever is next to it.
@@ -47,7 +28,8 @@ SPEC.md is a brief, so these were decided without the owner.
   before it, and the nearest if there's a tie. That leaves out a rhyme whose two sounds each end two
   different words of the verse: "time, line, rhyme, mine" is ABAB.
 - A looser near rhyme than those of rule 6 doesn't merge two colors. A word inside a chain keeps its
-  own color if it also ends a rhyme.
+  own color if it also ends a rhyme. Rule 6 is about the rhymes that are returned, so "cold" and
+  "gold" can differ inside "cold time" and "gold mine".
 - In choosing a pronunciation, an end rhyme beats an internal one. Then the higher mean score wins,
   then the nearer word, and then the pronunciation that's listed first. Only rhymes between single
   words are weighed, each by the fewest syllables that make it a rhyme.
@@ -61,17 +43,19 @@ SPEC.md is a brief, so these were decided without the owner.
 - A hyphenated word that isn't in the list is looked up by its parts.
 - A closing full stop isn't part of a word. A word with a full stop inside it finds the entry that's
   spelled the same, or else the one that also has a closing full stop. So do `pronunciation_count`
-  and a table's weak words. Any other entry that isn't a word, such as "mr." or "(paren", is accepted
-  and never sung.
+  and a table's weak words. Any other entry that isn't a word, such as "mr." or "(paren", is
+  accepted and never sung.
 - The curly quotes ‘ and ’, the letter ʼ, the acute accent ´ and the backtick are apostrophes, in a
   lyric and in a list.
 - Soft hyphens and zero-width joiners are passed over, wherever they are in a word.
 - Words are compared in Unicode's lower case. So "Maße" isn't "Masse", and "STRASSE" isn't "Straße".
-  Turkish capitals aren't known: I is always i, and İ matches neither i nor ı. Nor does Unicode take `*`
-  for a letter, so a Greek sigma beside one may be reported in its other form.
+  Turkish capitals aren't known: I is always i, and İ matches neither i nor ı. Nor does Unicode take
+  `*` for a letter, so a Greek sigma beside one may be reported in its other form.
 - An apostrophe at a word's edge is part of it, so "thin'" isn't read as "thin". It's a quotation
   mark only if the list doesn't have the word with it, and it has a partner on the same line. The
   apostrophe of a listed word, such as "'cause", is no partner.
 - An unknown word, or one with no vowel such as "hmm", breaks a chain.
 - A label is a whole line in one pair of square brackets. One with no lines under it makes no verse.
-  Words in parentheses are sung like any others.
+  It reaches over blank lines, so a "[Chorus]" that stands for the whole chorus names the next
+  verse, if that has no label.
+- Words in parentheses are sung like any others, and can end a line.
