@@ -54,6 +54,7 @@ internal simd fn Slots.new(lyric: Lyric, listed: Entries) -> Slots {
   // Words are copied from `start` on, when a repeat or the end of the lyric is reached.
   var start: Size = 0
   for at, line in lyric.lines {
+    // The heard words before `start` have been copied, and all those from there on are heard.
     invariant start <= words_before(lyric.lines, at) and are_the_heard(words, start, lyric.lines)
     invariant every word in start..words_before(lyric.lines, at) { is_heard(word, lyric.lines) }
     invariant entries.size == words.size
