@@ -1,5 +1,9 @@
 # Notes
 
+## Open questions
+- Should `[Chorus]:` and `(Chorus):` be labels on a sheet? Only asides may follow a label, so today
+  each is an aside and a colon, and its line is passed over. So is `[Chorus] - x2`.
+
 ## Rules that must always hold
 1. A span points at exactly the words that rhyme, in the text as I gave it, and never overlaps
    another span.
@@ -11,14 +15,18 @@
    and a word that ends a rhyme always shares its color with one that it rhymes with.
 7. A word is pronounced whole from my list or reported whole. It's never sung in pieces, except at
    its hyphens.
+8. On a sheet, adding an aside before, between or after a sung line's words changes no rhyme, color,
+   pronunciation, scheme or repeat. Only positions move, and spans part around it.
+9. With the sheet option off, every answer is as it was before there was one, and as fast. With it
+   on, a sheet takes about as long as its stripped text.
 
 ## Other rules
 - A lyric's line ends at LF, CR LF or CR, and a list's or a table's at LF or CR LF. Other breaks, such
   as U+2028 or a vertical tab, are like spaces in a lyric. A lyric, a list or a table may begin with
   a byte order mark.
 - Two lines are the same if they have the same words in the same order, and two verses if they have
-  the same lines. A chorus with one line changed isn't a repeat, but its other lines are. A line
-  with an ad lib or a "(x2)" added is a new line, whose rhymes count again.
+  the same lines. A chorus with one line changed isn't a repeat, but its other lines are. Except
+  on a sheet, a line with an ad lib or a "(x2)" added is a new line, whose rhymes count again.
 - A repeated chorus is a verse of its own, with its own scheme.
 - Repeated lines don't count toward the distance between two words or lines, except in a scheme. So a
   scheme can show a near rhyme with a refrain whose first appearance is too far away to be colored.
@@ -55,7 +63,34 @@
   mark only if the list doesn't have the word with it, and it has a partner on the same line. The
   apostrophe of a listed word, such as "'cause", is no partner.
 - An unknown word, or one with no vowel such as "hmm", breaks a chain.
-- A label is a whole line in one pair of square brackets. One with no lines under it makes no verse.
-  It reaches over blank lines, so a "[Chorus]" that stands for the whole chorus names the next
-  verse, if that has no label.
-- Words in parentheses are sung like any others, and can end a line.
+- Except on a sheet, a label is a whole line in one pair of square brackets, and words in parentheses
+  are sung like any others, and can end a line.
+- A label with no lines under it makes no verse, and one reaches over blank lines to name the next
+  verse, if that has no label. A recall on a sheet is the exception to both.
+
+## Other rules, on a sheet
+- Reading a line from the left, an aside runs from `(` or `[` to the bracket of that kind that
+  balances it on that line. A bracket with no partner is punctuation.
+- A repeat mark is `x`, `X` or `×` directly before or after digits, with a space, an aside or the
+  line's edge on each side. It's an aside if no sung word follows it on its line. So the "x2" of
+  "day x2!" is a word, until a space or an aside comes before the "!".
+- Spaces and digits are those of any script, so a no-break space counts.
+- An aside separates words as a space does, and nothing in it is sung. Its words aren't among the
+  song's, aren't reported as unknown, and don't count toward line ends, distances or repeats.
+- A chain runs on across an aside, and its phrase still goes from first word to last. But no span
+  covers an aside: the words on either side get spans of their own.
+- A line with asides and no other words is passed over, unless it's a label. It doesn't end a verse.
+- A label, and anything inside it, isn't among the song's asides. Asides may follow any label.
+- A label's name is its text before any colon, ignoring case, spaces and asides. A colon in an aside
+  doesn't count, and a repeat mark may stand right before the colon, as in "Chorus x2:".
+- A line in square brackets is a label unless its name is empty, so `[x2]` is an aside.
+- A line in round brackets, or one that closes with a colon, is a label if its name is a section
+  word, with or without a number in digits after it. Its range leaves out the brackets, or the
+  closing colon and any leading spaces.
+- A label recalls the latest earlier verse that has its name and has lines, in either of two cases:
+  no sung line comes before the next label or the text's end, or a blank line comes before the next
+  sung line and none came under that verse's own label. Any line that ends a verse by having no
+  words counts as blank.
+- A recall is a verse in its place, with its own label, no lines of its own, and the recalled verse's
+  scheme. It's marked as repeating the first verse with those lines. It adds no words, spans or
+  rhymes, and doesn't name the next verse.
