@@ -49,3 +49,6 @@ weak at by for from in of on to with
 weak i me my you your he him his she her it its we us our they them their
 weak am is are was were be been has have had do does did can could will would shall should
 weak i'm i'll i've i'd you're you'll you've it's he's she's we're we'll we've they're
+
+# Words that make labels on a sheet, as in "Verse 2:" and "(Chorus)".
+section intro verse pre-chorus prechorus chorus post-chorus hook refrain bridge outro

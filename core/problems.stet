@@ -16,7 +16,8 @@ pub type Problem =
 ParseError is Shown {
   fn text(self) -> Text {
     reason: Text = match @problem {
-      :unknown_keyword(word) => "{word} isn't vowels, consonants, similar, droppable or weak"
+      :unknown_keyword(word) =>
+        "{word} isn't vowels, consonants, similar, droppable, weak or section"
       :bad_percent(word) => "{word} isn't a whole number from 0 to 100"
       :declared_twice(sound) => "{sound} has already been declared"
       :unknown_sound(sound) => "{sound} hasn't been declared as a vowel or a consonant"

@@ -14,6 +14,7 @@ pub type Sounds {
   phones: Map<Text, Phone> = Map(),
   traits: List<Traits> = [],
   internal readonly weak_words: Set<Text> = Set(),
+  internal readonly section_words: Set<Text> = Set(),
 }
 
 // `likeness` has an item for every phone.
@@ -31,6 +32,7 @@ pub fn Sounds.english() -> Sounds {
 //     similar 80 M N       any two of these are 80% alike
 //     droppable 60 S       S is 60% like having no consonant there
 //     weak a the           these words have no stress, unless they end a line
+//     section verse hook   on a sheet, these words make labels such as "Verse 2:" and "(Hook)"
 //
 // If a pair is given twice, the higher figure counts, so groups may overlap.
 pub fn Sounds.parse(text: Str) -> Sounds fails ParseError {
@@ -50,6 +52,7 @@ fn Sounds.add_line(edit self, keyword: Str, fields: [Str]) fails Problem {
   match keyword {
     "vowels" | "consonants" => for name in fields { @declare(name, keyword == "vowels") }
     "weak" => for word in fields { @weak_words.add(spelling.key(word)) }
+    "section" => for word in fields { @section_words.add(spelling.key(word)) }
     "similar" => {
       if fields.size < 3 { fail :too_few_sounds }
       percent = parse_percent(fields[0])

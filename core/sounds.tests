@@ -31,6 +31,13 @@ test "weak words are kept by their keys" {
   expect sounds.weak_words.keys() == ["the", "i'm"]
 }
 
+test "so are section words" {
+  sounds = Sounds.parse("section Refra\u{303}o PRE\u{2011}chorus\nsection verse # not this")
+  expect sounds.section_words.keys() == ["refrão", "pre-chorus", "verse"]
+  expect Sounds.english().section_words.keys().join(" ")
+    == "intro verse pre-chorus prechorus chorus post-chorus hook refrain bridge outro"
+}
+
 fn refusal(line: Str) -> Text {
   _ = Sounds.parse("vowels A E\nconsonants M N\n\n{line}") catch e { return "{e}" }
   "accepted"
@@ -38,7 +45,7 @@ fn refusal(line: Str) -> Text {
 
 test refusal {
   "similar 0 A E"    => "accepted"
-  "alike 50 A E"     => "line 4: alike isn't vowels, consonants, similar, droppable or weak"
+  "alike 50 A E"     => "line 4: alike isn't vowels, consonants, similar, droppable, weak or section"
   "similar 101 A E"  => "line 4: 101 isn't a whole number from 0 to 100"
   "similar -1 A E"   => "line 4: -1 isn't a whole number from 0 to 100"
   "droppable half M" => "line 4: half isn't a whole number from 0 to 100"

@@ -11,6 +11,7 @@ pub type Sounds {
   phones: Map<Text, Phone> = Map(),
   traits: List<Traits> = [],
   pub readonly weak_words: Set<Text> = Set(),
+  pub readonly section_words: Set<Text> = Set(),
 }
 
 // `likeness` has an item for every phone.
@@ -30,6 +31,7 @@ fn Sounds.add_line(edit self, keyword: Str, fields: [Str]) {
   match keyword {
     "vowels" | "consonants" => for name in fields { @declare(name, keyword == "vowels") }
     "weak" => for word in fields { @weak_words.add(spelling.key(word)) }
+    "section" => for word in fields { @section_words.add(spelling.key(word)) }
     else => {
       percent = fields[0].to_int() else panic("the table is valid")
       group = fields[1..].map(name => @phones[name])
