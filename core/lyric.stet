@@ -3,6 +3,7 @@
 import unicode
 import ./entries { Entries }
 import ./originals { Originals, hash_of }
+import ./sheet { Sheet }
 import ./tokens { Batch }
 import ./words { Progress, Range, Words }
 
@@ -21,7 +22,8 @@ pub data Verse {
   repeat_of: Size?,
 }
 
-// A line that has words. Blank lines and labels aren't among a song's lines.
+// A line that has words. Blank lines, labels and a sheet's lines of asides aren't among a song's
+// lines.
 pub data Line {
   // All of it but its line break.
   range: Range,
@@ -92,10 +94,14 @@ internal spec fn are_cut_like(lines: [Line], others: [Line]) -> Bool {
 }
 
 // A verse ends at a line with no words, or at a label such as "[Chorus]", which names the next one.
-internal fn Lyric.parse(text: Str, entries: Entries) -> Lyric {
-  claim result.words.are_read_to(text.size, entries)
+// If the text is a sheet, `sheet` says which parts of it are sung.
+internal fn Lyric.parse(typed: Str, entries: Entries, sheet: Sheet? = none) -> Lyric {
+  proved require if sheet is some(it) { it.sung.size == typed.size }
+  claim result.words.are_read_to(typed.size, entries)
   claim lines_are_sound(result.lines, result.words.all.size)
 
+  text = if sheet is some(it) { it.sung[..] } else { typed }
+  var label_count: Size = 0
   var words = Words {}, lines = List<Line>(), verses = List<Verse>()
   var batch = Batch.new(), start: Size = 0, label: Range? = none, is_in_verse = false
   while start < text.size {
@@ -119,7 +125,8 @@ internal fn Lyric.parse(text: Str, entries: Entries) -> Lyric {
       range = Range { start, end: line_break.at }
       first = replace(edit first_token, line_break.tokens)
       start = line_break.at + 1
-      if label_in(text, range) is some(found) {
+      if label_of(text, range, sheet, label_count) is some(found) {
+        label_count += 1
         words.add_found(batch, progress.next, first)
         progress = Progress.at(line_break.tokens, batch)
         label = found
@@ -130,7 +137,8 @@ internal fn Lyric.parse(text: Str, entries: Entries) -> Lyric {
       first_word = words.all.size + first - progress.next
       end_word = words.add_line(text, range, line_break.tokens, batch, edit progress, entries)
       if end_word == first_word {
-        if not is_inside_cr_lf(text, range) { is_in_verse = false }
+        has_aside = text[range.start..range.end] != typed[range.start..range.end]
+        if not has_aside and not is_inside_cr_lf(text, range) { is_in_verse = false }
         continue
       }
 
@@ -161,6 +169,12 @@ internal fn Lyric.range_of(self, words: Indexes) -> Range {
 // A line ends at LF, CR LF or CR, so there's no line between a CR and an LF.
 fn is_inside_cr_lf(text: [u8], range: Range) -> Bool {
   range.start == range.end and text.get(range.start - 1) == '\r' and text.get(range.start) == '\n'
+}
+
+// Returns the line's label, if it has one. `count` labels come before the line.
+inline fn label_of(text: Str, line: Range, sheet: Sheet?, count: Size) -> Range? {
+  labels = sheet?.labels else return label_in(text, line)
+  if labels.get(count) is some(next) and next.start < line.end { next } else { none }
 }
 
 // If the whole line is in one pair of square brackets, returns what's between them.

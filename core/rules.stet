@@ -19,6 +19,8 @@ pub data Options {
   line_reach: Size = 4,
   // A chain of this many syllables, or more, is heard at any distance.
   long_chain: ChainLength = 4,
+  // The text is a lyric sheet, with ad libs, repeat marks and section headings that aren't sung.
+  is_sheet: Bool = false,
 }
 
 // A chain starts on a stress, though between line ends one side's is enough, as in "be" and

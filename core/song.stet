@@ -10,6 +10,7 @@ import ./rules { Options }
 import ./runs { Chain, Stage }
 import ./scheme { Groups, add_schemes }
 import ./scores { perfect }
+import ./sheet { Sheet }
 import ./words { Range, Word, are_in_order }
 
 // Each list is in the order of the text. Rhymes go by where their later phrases end.
@@ -20,6 +21,8 @@ pub data Song {
   words: List<Word>,
   rhymes: List<Rhyme>,
   unknown_words: List<UnknownWord>,
+  // A sheet's ad libs and repeat marks, with their brackets. Any other text has none.
+  asides: List<Range> = [],
 }
 
 // Two phrases whose last `syllables` syllables match, pair by pair. Both are in lines that aren't
@@ -98,7 +101,9 @@ pub fn analyze(text: Str, dictionary: Dictionary, options: Options) -> Song {
   claim every span in result.spans { is_whole_words(span, result.words) }
   claim result.colors_just_its_rhymes() and result.has_exact_phrases()
 
-  var lyric = Lyric.parse(text, dictionary.entries)
+  sheet: Sheet? = if options.is_sheet { Sheet.read(text) } else { none }
+  var lyric = Lyric.parse(text, dictionary.entries, sheet)
+  asides = sheet?.asides else []
   links = find_links(edit lyric, dictionary, options)
   prove are_in_order(lyric.words.all, text.size)
     and lines_are_sound(lyric.lines, lyric.words.all.size)
@@ -124,7 +129,7 @@ pub fn analyze(text: Str, dictionary: Dictionary, options: Options) -> Song {
     unknown_words.push(UnknownWord { word, ranges })
   }
 
-  Song { spans, verses, lines, words: words.all, rhymes, unknown_words }
+  Song { spans, verses, lines, words: words.all, rhymes, unknown_words, asides }
 }
 
 // Also fills in the lyric's pronunciations, letters and schemes.

@@ -74,7 +74,7 @@ internal fn Batch.expected_in(self, text: [u8], count: Size) -> Size {
   if size == text.size { count + 16 } else { (count + count / 8) * text.size.ceil_div(size) }
 }
 
-const line_breaks = ascii_set("\r\n")
+internal const line_breaks = ascii_set("\r\n")
 
 // Returns the number of tokens.
 simd fn Batch.cut(edit self, text: [u8], start: Size, end: Size) -> Size {

@@ -36,6 +36,18 @@ test "odd spellings" (seed: u64) {
   expect_same(any_lyric(edit rng, rng.below(200)), list, english, Options {})
 }
 
+// A sheet is made of these, run together.
+const sheet_pieces = "(|(|)|)|[|[|]|]| | | | |\n|\n|\n\n|\r\n|\r|\u{a0}|\u{feff}|:|,|*|'|é"
+  + "|cold|gold|night|light| cold night| gold light|(oh)|[oh]|\n[Solo]|\n[ SOLO: Ann]"
+
+test "odd sheets" (seed: u64) {
+  set_time_limit(120s)
+  var rng = random.new(seed)
+  pieces = sheet_pieces.split('|').list()
+  text = List.filled_by(rng.below(300), _ => pieces[rng.below(pieces.size)]).join("")
+  expect_same(text, real_list, english, Options { is_sheet: true })
+}
+
 // Each sound is like the next few, and some consonants can be dropped.
 fn any_table(edit rng: Rng, vowels: Int, consonants: Int) -> Text {
   var table = "weak w0 w1 w2\n"

@@ -3,6 +3,7 @@
 import rhymes { Indexes, Range }
 import unicode
 import ./dictionary { Dictionary }
+import ./sheet { SheetLine }
 import ./words { Word, add_words }
 
 const line_breaks = ascii_set("\r\n")
@@ -14,25 +15,38 @@ pub data Line { range: Range, words: Indexes, repeat_of: Size? }
 // A verse has at least one line.
 pub data Verse { label: Range?, lines: Indexes, repeat_of: Size? }
 
-pub data Lyric { words: List<Word> = [], lines: List<Line> = [], verses: List<Verse> = [] }
+pub data Lyric {
+  words: List<Word> = [],
+  lines: List<Line> = [],
+  verses: List<Verse> = [],
+  asides: List<Range> = [],
+}
 
 // A verse ends at a line with no words, or at a label such as "[Chorus]", which names the next one.
-pub fn Lyric.parse(text: Str, dictionary: Dictionary) -> Lyric {
+pub fn Lyric.parse(text: Str, dictionary: Dictionary, is_sheet: Bool = false) -> Lyric {
   from dictionary
 
-  var words = List<Word>(), lines = List<Line>(), verses = List<Verse>()
+  var words = List<Word>(), lines = List<Line>(), verses = List<Verse>(), asides = List<Range>()
   var first_lines = Map<Text, Size>(), label: Range? = none, is_in_verse = false
   for range in line_ranges(text) {
-    if label_in(text, range) is some(found) {
-      label = found
+    typed = text[range.start..range.end]
+    line = if is_sheet {
+      SheetLine.read(typed)
+    } else {
+      SheetLine { sung: typed, asides: [], label: label_in(typed) }
+    }
+
+    asides.append(line.asides.map(aside => moved(aside, range.start)))
+    if line.label is some(found) {
+      label = moved(found, range.start)
       is_in_verse = false
       continue
     }
 
     start = words.size
-    add_words(edit words, text[range.start..range.end], range.start, dictionary)
+    add_words(edit words, line.sung, range.start, dictionary)
     if words.size == start {
-      is_in_verse = false
+      if line.asides.is_empty() { is_in_verse = false }
       continue
     }
 
@@ -49,7 +63,11 @@ pub fn Lyric.parse(text: Str, dictionary: Dictionary) -> Lyric {
   }
 
   mark_repeated_verses(edit verses, lines)
-  Lyric { words, lines, verses }
+  Lyric { words, lines, verses, asides }
+}
+
+fn moved(range: Range, offset: Size) -> Range {
+  Range { start: range.start + offset, end: range.end + offset }
 }
 
 // Returns the first line that has the same words as this one, which may be the line itself.
@@ -77,12 +95,11 @@ fn line_ranges(text: Str) -> List<Range> {
 }
 
 // If the whole line is in one pair of square brackets, returns what's between them.
-fn label_in(text: Str, range: Range) -> Range? {
-  line = text[range.start..range.end]
+fn label_in(line: Str) -> Range? {
   inside = try (try unicode.trim(line.trim_prefix("\u{feff}")).strip_prefix("[")).strip_suffix("]")
   if inside.has(']') { return none }
 
-  start = range.start + line.find_or_end('[') + 1
+  start = line.find_or_end('[') + 1
   Range { start, end: start + inside.size }
 }
 

@@ -12,7 +12,7 @@ import ./scheme
 import ./track { Track }
 
 pub fn analyze(text: Str, dictionary: Dictionary, options: Options) -> Song {
-  lyric = Lyric.parse(text, dictionary)
+  lyric = Lyric.parse(text, dictionary, options.is_sheet)
   choices = choose_pronunciations(lyric, dictionary, options)
   track = Track.new(lyric, choices)
   grid = Grid.new(track.beats.map(beat => beat.syllable), dictionary)
@@ -28,6 +28,7 @@ pub fn analyze(text: Str, dictionary: Dictionary, options: Options) -> Song {
     words: words_of(lyric, choices),
     rhymes: found.map(chain => rhyme_of(chain, track, lyric, paints)),
     unknown_words: unknown_words(lyric),
+    asides: lyric.asides,
   }
 }
 

@@ -1,0 +1,100 @@
+// Lyric sheets, with their asides and labels, as a caller sees them.
+
+import rhymes { Dictionary, Options, Range, Song, Sounds }
+
+const list = """
+  baby B EY1 B IY0
+  cold K OW1 L D
+  day D EY1
+  gold G OW1 L D
+  light L AY1 T
+  may M EY1
+  maybe M EY1 B IY0
+  night N AY1 T
+  oh OW1
+  yeah Y AE1
+  """
+
+fn song_of(text: Str, options: Options = Options { is_sheet: true }) -> Song {
+  rhymes.highlight(text, Dictionary.parse(list, Sounds.english()), options)
+}
+
+fn shown(range: Range) -> Text { "{range.start}..{range.end}" }
+
+fn text_at(text: Str, range: Range) -> Str { text[range.start..range.end] }
+
+fn schemes(song: Song) -> Text { song.verses.map(verse => verse.scheme).join(" ") }
+
+fn spans(song: Song) -> List<Text> {
+  song.spans.map(span => "{shown(span.range)} in {span.color}")
+}
+
+fn asides(song: Song) -> Text { song.asides.map(shown).join(" ") }
+
+test "ad libs don't end their lines" {
+  text = "baby (yeah)\nmaybe (oh)\nnight (oh)\nlight (yeah)"
+  song = song_of(text)
+  expect song.words.size == 4 and schemes(song) == "AABB"
+  expect song.rhymes.map(r => r.is_perfect() and r.is_end_rhyme) == [true, true]
+  expect spans(song) == ["0..4 in 0", "12..17 in 0", "23..28 in 1", "34..39 in 1"]
+  expect asides(song) == "5..11 18..22 29..33 40..46"
+
+  plain = song_of(text, Options {})
+  expect schemes(plain) == "ABBA" and plain.asides.is_empty()
+}
+
+test "a bracket with no partner on its line is punctuation" {
+  text = "x2 day (oh\nmay"
+  song = song_of(text)
+  expect song == song_of(text, Options {}) and song.asides.is_empty() and schemes(song) == "AB"
+  expect song.rhymes.map(r => (shown(r.earlier.range), shown(r.later.range), r.is_end_rhyme))
+    == [("3..6", "11..14", false)]
+  expect song.unknown_words.map(word => (word.word, word.ranges.map(shown))) == [("x2", ["0..2"])]
+}
+
+// Shows the text of each word, and of each aside in < and >.
+fn parts_of(text: Str) -> Text {
+  song = song_of(text)
+  words = song.words.map(word => (word.range.start, "{text_at(text, word.range)}"))
+  others = song.asides.map(aside => (aside.start, "<{text_at(text, aside)}>"))
+  (words + others).sorted().map(part => part.1).join(" ")
+}
+
+test parts_of {
+  "day (oh (oh) yeah) may" => "day <(oh (oh) yeah)> may"
+  "[oh] day [oh]"          => "<[oh]> day <[oh]>"
+  "day(oh)light()[]"       => "day <(oh)> light <()> <[]>"
+  "((oh) day"              => "<(oh)> day"
+  "day) (oh))"             => "day <(oh)>"
+  "(oh [oh) day]"          => "<(oh [oh)> day"
+  "[day ([) may]"          => "day <([)> may"
+  "[day [oh]"              => "day <[oh]>"
+  "(day]"                  => "day"
+  "day (oh\ryeah) may"     => "day oh yeah may"
+  "day (ça 🎸) may"        => "day <(ça 🎸)> may"
+  "'day (oh')"             => "'day <(oh')>"
+  "'day (oh) may'"         => "day <(oh)> may"
+  "** (oh)"                => "<(oh)>"
+}
+
+// Shows each verse as its label in < and >, its scheme, and =N if it repeats verse N.
+fn verses_of(text: Str) -> Text {
+  verses = song_of(text).verses.map(verse => {
+    label = verse.label.map(range => "<{text_at(text, range)}>") else ""
+    "{label}{verse.scheme}{verse.repeat_of.map(n => "={n}") else ""}"
+  })
+
+  verses.join(" ")
+}
+
+test "a line of asides doesn't end a verse" {
+  line = each("(oh)", "(oh) [yeah]", "* (oh)!", "[]", "[ (oh) ]", "[: Ann]", "[Hook]:")
+  expect verses_of("day{each("\n", "\r\n")}{line}\r\nmay") == "AA"
+  expect verses_of("day\n{line}\n\nmay") == "A A"
+}
+
+test "a line in square brackets is a label, and asides may follow it" {
+  text = "day\n\u{feff} [Solo [Ann] (live)] (oh) [yeah]\u{a0}\nmay"
+  expect verses_of(text) == "A <Solo [Ann] (live)>A"
+  expect parts_of(text) == "day <(oh)> <[yeah]> may"
+}
