@@ -8,9 +8,9 @@ import ./lyric { Line, lines_are_apart, lines_are_sound, words_before }
 import ./tails { block_size }
 import ./words { Range, Word, are_in_order, words_are_apart }
 
-// Whole words of one line, and what lies between them. Colors are numbered from 0, in the order
-// that they first appear. `is_repeat` says that the line is a repeat, and has its original's
-// colors.
+// Whole words of one line, and what lies between them, which is never an aside. Colors are numbered
+// from 0, in the order that they first appear. `is_repeat` says that the line is a repeat, and has
+// its original's colors.
 pub data Span { range: Range, color: Size, is_repeat: Bool }
 
 // The first and last words of one side of a rhyme.
@@ -232,6 +232,15 @@ inline fn Families.join(edit self, a: u32, b: u32) {
 
 // Points a word at its family's first. That has to have been done for the earlier ones.
 inline fn Families.flatten(edit self, word: u32) { @parents[word] = @parents[@parents[word]] }
+
+// Ends a span at the last word before each aside, though its chain runs on.
+internal fn part_at_asides(edit paints: [Paint], words: [Word], asides: [Range]) {
+  var next: Size = 0
+  for aside in asides {
+    while next < words.size and words[next].range.start < aside.start { next += 1 }
+    if next > 0 { paints[next - 1] &= ~goes_on }
+  }
+}
 
 // The words of a chain make one span, as far as they have one color. No chain goes on over a line
 // break, so the lines needn't be looked at.

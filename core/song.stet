@@ -5,7 +5,9 @@ import ./coverage { covers, is_covered, is_whole_words, never_overlap }
 import ./dictionary { Dictionary }
 import ./layout { lay_out }
 import ./lyric { Indexes, Line, Lyric, Verse, lines_are_sound }
-import ./painting { Link, Paint, Side, Span, color_of, is_linked, paint_words, spans_of }
+import ./painting {
+  Link, Paint, Side, Span, color_of, is_linked, paint_words, part_at_asides, spans_of,
+}
 import ./rules { Options }
 import ./runs { Chain, Stage }
 import ./scheme { Groups, add_schemes }
@@ -107,7 +109,8 @@ pub fn analyze(text: Str, dictionary: Dictionary, options: Options) -> Song {
   links = find_links(edit lyric, dictionary, options)
   prove are_in_order(lyric.words.all, text.size)
     and lines_are_sound(lyric.lines, lyric.words.all.size)
-  paints = paint_words(lyric.words.all.size, links, lyric.lines)
+  var paints = paint_words(lyric.words.all.size, links, lyric.lines)
+  part_at_asides(edit paints, lyric.words.all, asides)
   rhymes = links.map(link => Rhyme {
     earlier: phrase_of(link.earlier, lyric, paints),
     later: phrase_of(link.later, lyric, paints),

@@ -43,6 +43,21 @@ test "ad libs don't end their lines" {
   expect schemes(plain) == "ABBA" and plain.asides.is_empty()
 }
 
+test "a chain runs on across an aside, and its spans part around it" {
+  song = song_of("cold (skrrt) night\ngold light")
+  expect schemes(song) == "AA" and song.unknown_words.is_empty()
+  [rhyme] = song.rhymes else panic("there's one rhyme")
+  expect rhyme.is_end_rhyme and rhyme.syllables == 2 and rhyme.score == 200
+  expect shown(rhyme.earlier.range) == "0..18" and shown(rhyme.later.range) == "19..29"
+  expect spans(song) == ["0..4 in 0", "13..18 in 0", "19..29 in 0"] and asides(song) == "5..12"
+}
+
+test "a repeated line's spans part at its own asides, and not at its original's" {
+  song = song_of("cold()night\ngold light\ncold night\ngold()light")
+  expect song.spans.map(span => shown(span.range)).join(" ")
+    == "0..4 6..11 12..22 23..33 34..38 40..45"
+}
+
 test "a bracket with no partner on its line is punctuation" {
   text = "x2 day (oh\nmay"
   song = song_of(text)

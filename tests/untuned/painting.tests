@@ -55,7 +55,7 @@ fn families_of(word_count: Size, best_first: [Link]) -> UnionFind {
   families
 }
 
-// The words of a chain make one span, as far as they have one color.
+// The words of a chain make one span, as far as they have one color and meet no aside.
 pub fn spans_of(lyric: Lyric, paints: [Paint?]) -> List<Span> {
   var spans = List<Span>()
   for index, line in lyric.lines {
@@ -64,7 +64,11 @@ pub fn spans_of(lyric: Lyric, paints: [Paint?]) -> List<Span> {
     for offset, slot in paints[original.start..original.end] {
       if slot is some(paint) {
         range = lyric.words[line.words.start + offset].range
-        if previous == Paint { color: paint.color, ends_rhyme: false } {
+        goes_on = previous == Paint { color: paint.color, ends_rhyme: false }
+          and not lyric.asides.any(
+            aside => spans[spans.size - 1].range.end <= aside.start < range.start
+          )
+        if goes_on {
           spans[spans.size - 1].range.end = range.end
         } else {
           spans.push(Span { range, color: paint.color, is_repeat: line.repeat_of is not none })

@@ -1,0 +1,111 @@
+// Adds asides to generated lyrics, to try rule 8 of NOTES.md.
+
+import random { Rng }
+import rhymes { Options, Range, Song }
+import ./plain { plain_rhymes }
+import ./plain_choices { plain_choices }
+import ./worlds { World }
+
+// A text with asides added, and where its words and asides now are.
+data Added { text: Text = "", words: List<Range> = [], asides: List<Range> = [] }
+
+fn as_sheet(world: World) -> World {
+  World { ..world, options: Options { ..world.options, is_sheet: true } }
+}
+
+// It has words of the language in it, which would rhyme, or marks that would mean something.
+fn any_aside(edit rng: Rng, world: World) -> Text {
+  word = world.vocabulary[rng.below(world.vocabulary.size)].spelling
+  insides: List<Text> = ["", word, "{word} ({word}) zzz", "'{word}", "{word}’", "Chorus:", "🎸 x2"]
+  inside = insides[rng.below(insides.size)]
+  if rng.below(2) == 0 { "({inside})" } else { "[{inside}]" }
+}
+
+// Asides go before and after words, and outside their quotation marks.
+fn add_asides(edit rng: Rng, world: World, text: Str, words: [Range]) -> Added {
+  var added = Added {}, at: Size = 0
+  for word in words {
+    is_quoted = text.get(word.start - 1) == '\''
+    (start, end) = (word.start - Int(is_quoted), word.end + Int(is_quoted))
+    added.text.add(text[at..start])
+    added.add_some(edit rng, world)
+    moved = added.text.size - start
+    added.words.push(Range { start: word.start + moved, end: word.end + moved })
+    added.text.add(text[start..end])
+    added.add_some(edit rng, world)
+    at = end
+  }
+
+  added.text.add(text[at..])
+  added
+}
+
+fn Added.add_some(edit self, edit rng: Rng, world: World) {
+  while rng.below(6) == 0 {
+    start = @text.size
+    @text.add(any_aside(edit rng, world))
+    @asides.push(Range { start, end: @text.size })
+    if rng.below(2) == 0 { @text.add(" ") }
+  }
+}
+
+// Returns all of a song but its positions and its asides, with a span for each colored word.
+fn without_positions(song: Song) -> Song {
+  nowhere = Range { start: 0, end: 0 }
+  var rest = Song { ..song, asides: [] }
+  rest.spans = List.filled_by(song.words.size, at => at).filter_map(at => {
+    word = song.words[at].range
+    span = try song.spans.first_where(s => s.range.start <= word.start and word.end <= s.range.end)
+    rhymes.Span { ..span, range: Range { start: at, end: at + 1 } }
+  })
+
+  for edit verse in rest.verses { verse.label = verse.label.map(_ => nowhere) }
+  for edit line in rest.lines { line.range = nowhere }
+  for edit word in rest.words { word.range = nowhere }
+  for edit unknown in rest.unknown_words { unknown.ranges.fill(nowhere) }
+  for edit rhyme in rest.rhymes {
+    rhyme.earlier.range = nowhere
+    rhyme.later.range = nowhere
+  }
+
+  rest
+}
+
+// Returns the first word of each span.
+fn first_words(song: Song) -> List<Int> {
+  song.spans.map(span => song.words.partition_point(word => word.range.start < span.range.start))
+}
+
+test "asides change nothing but positions, and spans part just at them" (seed: u64) {
+  set_time_limit(120s)
+  var rng = random.new(seed)
+  world = as_sheet(World.new(seed))
+  written = world.write(seed)
+  added = add_asides(edit rng, world, written.text, written.ranges)
+  (before, after) = (world.highlight(written.text), world.highlight(added.text))
+  expect after.words.map(word => word.range) == added.words and after.asides == added.asides
+  expect without_positions(after) == without_positions(before)
+
+  for span in after.spans {
+    expect after.asides.all(aside => aside.end <= span.range.start or span.range.end <= aside.start)
+  }
+
+  var starts = Set.of(first_words(before))
+  for aside in added.asides {
+    next = added.words.find_where(word => word.start >= aside.end) else continue
+    word = written.ranges[next]
+    if before.spans.any(span => span.range.start < word.start < span.range.end) { starts.add(next) }
+  }
+
+  expect first_words(after) == starts.keys().sorted()
+}
+
+test "a sheet has the rhymes that the plain version finds in its sung words" (seed: u64) {
+  set_time_limit(120s)
+  var rng = random.new(seed)
+  world = as_sheet(World.new(seed))
+  written = world.write(seed)
+  song = world.highlight(add_asides(edit rng, world, written.text, written.ranges).text)
+  expect song.rhymes.map(r => (Int(r.earlier.words.start), Int(r.later.words.start), Int(r.score)))
+    == plain_rhymes(world, plain_choices(world)).map(r => (r.earlier.0, r.later.0, r.score))
+}
