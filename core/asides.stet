@@ -1,6 +1,8 @@
-// Finds the parts of a sheet that aren't sung, such as "(yeah)".
+// Finds the parts of a sheet that aren't sung, such as "(yeah)" and "x2".
 
-import ./words { Range }
+import unicode
+import ./spelling { is_stand_in }
+import ./words { Range, has_letter_or_digit }
 
 const brackets_and_breaks = ascii_set("()[]\r\n")
 
@@ -33,6 +35,36 @@ internal fn bracketed_in(text: [u8]) -> List<Range> {
   }
 
   outermost
+}
+
+// Returns the repeat marks that no sung word follows, from a line that has had its brackets
+// blanked.
+internal fn closing_marks_in(text: Str, line: Range) -> List<Range> {
+  var marks = List<Range>(), after_stand_ins: Size? = none, rest = text[line.start..line.end]
+  while not rest.is_empty() {
+    (before, piece) = unicode.split_suffix_where(rest, c => not c.is_space())
+    if is_repeat_mark(piece) {
+      marks.push(Range { start: line.start + before.size, end: line.start + rest.size })
+    } else if has_letter_or_digit(piece) {
+      // Only now is it known that any "****" after this is a sung word.
+      marks.truncate(after_stand_ins else marks.size)
+      break
+    } else if after_stand_ins is none and piece.chars.any(is_stand_in) {
+      after_stand_ins = marks.size
+    }
+
+    rest = unicode.split_suffix_where(before, c => c.is_space()).0
+  }
+
+  marks.reverse()
+  marks
+}
+
+fn is_repeat_mark(piece: Str) -> Bool {
+  digits = unicode.trim_where(piece, c => c is 'x' | 'X' | '×')
+  not digits.is_empty()
+    and digits.chars.all(unicode.is_digit)
+    and piece.char_count() == digits.char_count() + 1
 }
 
 // Returns the text with spaces in place of the asides, so that everything else stays where it is.

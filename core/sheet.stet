@@ -1,7 +1,7 @@
 // Reads a text as a lyric sheet, telling its labels and asides from what's sung.
 
 import unicode
-import ./asides { blanked, bracketed_in }
+import ./asides { blanked, bracketed_in, closing_marks_in }
 import ./spelling
 import ./tokens { line_breaks }
 import ./words { Range }
@@ -13,20 +13,21 @@ internal fn Sheet.read(text: Str) -> Sheet {
   claim result.sung.size == text.size
 
   bracketed = bracketed_in(text)
-  sung = blanked(text, bracketed)
+  unbracketed = blanked(text, bracketed)
   var asides = List<Range>(), labels = List<Range>(), next: Size = 0, start: Size = 0
   while start < text.size {
     end = start + text.bytes[start..].find_in_or_end(line_breaks)
     line = Range { start: end - text[start..end].trim_prefix("\u{feff}").size, end }
     start = end + 1
 
-    var own = List<Range>()
+    var own = closing_marks_in(unbracketed, line)
     while next < bracketed.size and bracketed[next].start < end {
       own.push(bracketed[next])
       next += 1
     }
 
-    if label_in(text, sung, line, own) is some(label) {
+    own.sort_by(aside => aside.start)
+    if label_in(text, line, own) is some(label) {
       own.retain(aside => aside.start >= label.end)
       labels.push(label)
     }
@@ -34,12 +35,12 @@ internal fn Sheet.read(text: Str) -> Sheet {
     asides.append(own)
   }
 
-  Sheet { sung, asides, labels }
+  Sheet { sung: blanked(text, asides), asides, labels }
 }
 
 // `asides` are those that the line has if it isn't a label.
-fn label_in(text: Str, sung: Str, line: Range, asides: [Range]) -> Range? {
-  if not unicode.trim(sung[line.start..line.end]).is_empty() { return none }
+fn label_in(text: Str, line: Range, asides: [Range]) -> Range? {
+  if end_of_rest(text, line, asides) > line.start { return none }
 
   first = try asides.first()
   inside = Range { start: first.start + 1, end: first.end - 1 }
@@ -47,8 +48,21 @@ fn label_in(text: Str, sung: Str, line: Range, asides: [Range]) -> Range? {
   if is_label { inside } else { none }
 }
 
+// Returns where a line ends, less the spaces and asides that close it.
+fn end_of_rest(text: Str, line: Range, asides: [Range]) -> Size {
+  var end = line.end, count = asides.size
+  loop {
+    end -= unicode.split_suffix_where(text[line.start..end], c => c.is_space()).1.size
+    if count == 0 or asides[count - 1].end < end { return end }
+    count -= 1
+    end = asides[count].start
+  }
+}
+
 // A label's name is its text before any colon, ignoring case, spaces and asides.
 fn name_of(label: Str) -> Text {
   unbracketed = blanked(label, bracketed_in(label))
-  spelling.key(unicode.words(unbracketed.cut(':').0).join(""))
+  head = unbracketed.cut(':').0
+  unmarked = blanked(head, closing_marks_in(head, Range { start: 0, end: head.size }))
+  spelling.key(unicode.words(unmarked).join(""))
 }

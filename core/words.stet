@@ -220,7 +220,7 @@ fn Words.add(edit self, reading: Reading, entries: Entries) {
   @ids.push(entries.limit() + u32(number))
 }
 
-fn has_letter_or_digit(line: Str) -> Bool { line.chars.any(is_letter_or_digit) }
+internal fn has_letter_or_digit(line: Str) -> Bool { line.chars.any(is_letter_or_digit) }
 
 fn is_letter_or_digit(c: Char) -> Bool {
   if Int(c) < 128 { return c is 'a'..='z' | 'A'..='Z' | '0'..='9' }

@@ -21,7 +21,8 @@ fn any_aside(edit rng: Rng, world: World) -> Text {
   if rng.below(2) == 0 { "({inside})" } else { "[{inside}]" }
 }
 
-// Asides go before and after words, and outside their quotation marks.
+// Asides go before and after words, and outside their quotation marks. A repeat mark may close a
+// line.
 fn add_asides(edit rng: Rng, world: World, text: Str, words: [Range]) -> Added {
   var added = Added {}, at: Size = 0
   for word in words {
@@ -33,6 +34,11 @@ fn add_asides(edit rng: Rng, world: World, text: Str, words: [Range]) -> Added {
     added.words.push(Range { start: word.start + moved, end: word.end + moved })
     added.text.add(text[start..end])
     added.add_some(edit rng, world)
+    if (end == text.size or text[end] is '\r' | '\n') and rng.below(3) == 0 {
+      added.text.add(" ")
+      added.add(["x2", "×3", "10X"][rng.below(3)])
+    }
+
     at = end
   }
 
@@ -42,11 +48,14 @@ fn add_asides(edit rng: Rng, world: World, text: Str, words: [Range]) -> Added {
 
 fn Added.add_some(edit self, edit rng: Rng, world: World) {
   while rng.below(6) == 0 {
-    start = @text.size
-    @text.add(any_aside(edit rng, world))
-    @asides.push(Range { start, end: @text.size })
+    @add(any_aside(edit rng, world))
     if rng.below(2) == 0 { @text.add(" ") }
   }
+}
+
+fn Added.add(edit self, aside: Str) {
+  @asides.push(Range { start: @text.size, end: @text.size + aside.size })
+  @text.add(aside)
 }
 
 // Returns all of a song but its positions and its asides, with a span for each colored word.

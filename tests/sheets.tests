@@ -58,6 +58,15 @@ test "a repeated line's spans part at its own asides, and not at its original's"
     == "0..4 6..11 12..22 23..33 34..38 40..45"
 }
 
+test "a line with a repeat mark or an ad lib is still the same line" {
+  song = song_of("day [x2]\n(oh (oh) yeah)\n[x2]\nmay x2\nDay (yeah)")
+  expect schemes(song) == "AAa" and song.verses[0].label is none
+  expect song.lines.size == 3 and song.lines[2].repeat_of == 0
+  expect song.rhymes.size == 1 and song.unknown_words.is_empty()
+  expect spans(song) == ["0..3 in 0", "29..32 in 0", "36..39 in 0"]
+  expect asides(song) == "4..8 9..23 24..28 33..35 40..46"
+}
+
 test "a bracket with no partner on its line is punctuation" {
   text = "x2 day (oh\nmay"
   song = song_of(text)
@@ -76,20 +85,33 @@ fn parts_of(text: Str) -> Text {
 }
 
 test parts_of {
-  "day (oh (oh) yeah) may" => "day <(oh (oh) yeah)> may"
-  "[oh] day [oh]"          => "<[oh]> day <[oh]>"
-  "day(oh)light()[]"       => "day <(oh)> light <()> <[]>"
-  "((oh) day"              => "<(oh)> day"
-  "day) (oh))"             => "day <(oh)>"
-  "(oh [oh) day]"          => "<(oh [oh)> day"
-  "[day ([) may]"          => "day <([)> may"
-  "[day [oh]"              => "day <[oh]>"
-  "(day]"                  => "day"
-  "day (oh\ryeah) may"     => "day oh yeah may"
-  "day (ça 🎸) may"        => "day <(ça 🎸)> may"
-  "'day (oh')"             => "'day <(oh')>"
-  "'day (oh) may'"         => "day <(oh)> may"
-  "** (oh)"                => "<(oh)>"
+  "day (oh (oh) yeah) may"   => "day <(oh (oh) yeah)> may"
+  "[oh] day [oh]"            => "<[oh]> day <[oh]>"
+  "day(oh)light()[]"         => "day <(oh)> light <()> <[]>"
+  "((oh) day"                => "<(oh)> day"
+  "day) (oh))"               => "day <(oh)>"
+  "(oh [oh) day]"            => "<(oh [oh)> day"
+  "[day ([) may]"            => "day <([)> may"
+  "[day [oh]"                => "day <[oh]>"
+  "(day]"                    => "day"
+  "day (oh\ryeah) may"       => "day oh yeah may"
+  "day (ça 🎸) may"          => "day <(ça 🎸)> may"
+  "'day (oh')"               => "'day <(oh')>"
+  "'day (oh) may'"           => "day <(oh)> may"
+  "** (oh)"                  => "<(oh)>"
+
+  "day x2 X10 ×3 2x 2X 4×"   => "day <x2> <X10> <×3> <2x> <2X> <4×>"
+  "day(oh)x2[oh]x3 ..."      => "day <(oh)> <x2> <[oh]> <x3>"
+  "day\u{a0}x２\t"           => "day <x２>"
+  "\u{feff}x2"               => "<x2>"
+  "x2 day x2 may x2"         => "x2 day x2 may <x2>"
+  "day x2 zzz"               => "day x2 zzz"
+  "day x2 **** x2"           => "day x2 **** <x2>"
+  "x2 **** x2"               => "<x2> <x2>"
+  "day x2!"                  => "day x2"
+  "day x2(oh)!"              => "day <x2> <(oh)>"
+  "day,x2\nday x2x\nday xx2" => "day x2 day x2x day xx2"
+  "day x 2\nday x\nday 2x2"  => "day x 2 day x day 2x2"
 }
 
 // Shows each verse as its label in < and >, its scheme, and =N if it repeats verse N.
@@ -103,13 +125,23 @@ fn verses_of(text: Str) -> Text {
 }
 
 test "a line of asides doesn't end a verse" {
-  line = each("(oh)", "(oh) [yeah]", "* (oh)!", "[]", "[ (oh) ]", "[: Ann]", "[Hook]:")
+  line = each(
+    "(oh)",
+    "(oh) [yeah]",
+    "* (oh)!",
+    "[]",
+    "[ (oh) ]",
+    "[: Ann]",
+    "[Hook]:",
+    "x2",
+    "[ 2× (oh)]",
+  )
   expect verses_of("day{each("\n", "\r\n")}{line}\r\nmay") == "AA"
   expect verses_of("day\n{line}\n\nmay") == "A A"
 }
 
 test "a line in square brackets is a label, and asides may follow it" {
-  text = "day\n\u{feff} [Solo [Ann] (live)] (oh) [yeah]\u{a0}\nmay"
+  text = "day\n\u{feff} [Solo [Ann] (live)] (oh) [yeah]x2\u{a0}\nmay"
   expect verses_of(text) == "A <Solo [Ann] (live)>A"
-  expect parts_of(text) == "day <(oh)> <[yeah]> may"
+  expect parts_of(text) == "day <(oh)> <[yeah]> <x2> may"
 }

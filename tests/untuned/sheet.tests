@@ -3,6 +3,7 @@
 import rhymes { Range }
 import unicode
 import ./spelling
+import ./words { is_letter_or_digit, is_word_char }
 
 // Ranges are offsets into the line. `sung` is the line with spaces in place of its asides.
 pub data SheetLine { sung: Text, asides: List<Range>, label: Range? }
@@ -18,6 +19,35 @@ pub fn SheetLine.read(line: Str) -> SheetLine {
 }
 
 fn asides_in(line: Str) -> List<Range> {
+  bracketed = bracketed_in(line)
+  unbracketed = without(line, bracketed)
+  marks = marks_in(unbracketed)
+  rest = without(unbracketed, marks)
+  has_words = rest.char_list().any(is_letter_or_digit)
+  closing =
+    marks.filter(mark => not has_words or not rest[mark.end..].char_list().any(is_word_char))
+  (bracketed + closing).sorted_by(aside => aside.start)
+}
+
+fn marks_in(line: Str) -> List<Range> {
+  var marks = List<Range>(), start = line.size - line.trim_prefix("\u{feff}").size
+  for (end, c) in unicode.char_indices("{line} ") {
+    if not c.is_space() { continue }
+    if is_repeat_mark(line[start..end].char_list()) { marks.push(Range { start, end }) }
+    start = end + c.utf8_size()
+  }
+
+  marks
+}
+
+fn is_repeat_mark(chars: [Char]) -> Bool {
+  shape =
+    chars.map(c => if unicode.is_digit(c) { "9" } else if c is 'x' | 'X' | '×' { "x" } else { "?" })
+  digits = "9".repeat(max(1, chars.size - 1))
+  shape.join("") == "x{digits}" or shape.join("") == "{digits}x"
+}
+
+fn bracketed_in(line: Str) -> List<Range> {
   var asides = List<Range>(), start: Size = 0
   while start < line.size {
     if balanced_end(line, start) is some(end) {
@@ -61,12 +91,15 @@ fn label_in(line: Str, asides: [Range]) -> Range? {
   if not unicode.trim(without(line, asides).trim_prefix("\u{feff}")).is_empty() { return none }
 
   first = try asides.first()
+  if line[first.start] != '[' { return none }
+
   inside = Range { start: first.start + 1, end: first.end - 1 }
   name = name_of(line[inside.start..inside.end])
-  if line[first.start] == '[' and name != "" { inside } else { none }
+  if name != "" { inside } else { none }
 }
 
 fn name_of(label: Str) -> Text {
-  before_colon = without(label, asides_in(label)).cut(':').0.char_list()
-  spelling.key(Text.from_chars(before_colon.filter(c => not c.is_space())))
+  before_colon = label[..without(label, bracketed_in(label)).find_or_end(':')]
+  rest = without(before_colon, asides_in(before_colon)).char_list()
+  spelling.key(Text.from_chars(rest.filter(c => not c.is_space())))
 }

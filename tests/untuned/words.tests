@@ -49,9 +49,9 @@ pub fn add_words(edit words: List<Word>, line: Str, offset: Size, dictionary: Di
   }
 }
 
-fn is_word_char(c: Char) -> Bool { is_letter_or_digit(c) or c is '*' | '$' }
+pub fn is_word_char(c: Char) -> Bool { is_letter_or_digit(c) or c is '*' | '$' }
 
-fn is_letter_or_digit(c: Char) -> Bool {
+pub fn is_letter_or_digit(c: Char) -> Bool {
   if Int(c) < 128 { return c is 'a'..='z' | 'A'..='Z' | '0'..='9' }
   not is_apostrophe(c) and (unicode.is_letter(c) or unicode.category(c) is :decimal_number)
 }
