@@ -11,7 +11,8 @@ import ./words { Progress, Range, Words }
 pub data Indexes { start: Size, end: Size }
 
 pub data Verse {
-  // What's between the brackets of a line such as "[Chorus]" above it.
+  // What's between the brackets of a line such as "[Chorus]" above it. On a sheet, it may also be
+  // what's before the closing colon of a line such as "Verse 1:".
   label: Range?,
   // Indexes into the song's lines.
   lines: Indexes,

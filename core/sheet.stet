@@ -9,7 +9,7 @@ import ./words { Range }
 // `sung` is the text with spaces in place of its asides. The lists are in the order of the text.
 internal data Sheet { sung: Text, asides: List<Range>, labels: List<Range> }
 
-internal fn Sheet.read(text: Str) -> Sheet {
+internal fn Sheet.read(text: Str, section_words: Set<Text>) -> Sheet {
   claim result.sung.size == text.size
 
   bracketed = bracketed_in(text)
@@ -27,7 +27,7 @@ internal fn Sheet.read(text: Str) -> Sheet {
     }
 
     own.sort_by(aside => aside.start)
-    if label_in(text, line, own) is some(label) {
+    if label_in(text, line, own, section_words) is some(label) {
       own.retain(aside => aside.start >= label.end)
       labels.push(label)
     }
@@ -39,13 +39,39 @@ internal fn Sheet.read(text: Str) -> Sheet {
 }
 
 // `asides` are those that the line has if it isn't a label.
-fn label_in(text: Str, line: Range, asides: [Range]) -> Range? {
-  if end_of_rest(text, line, asides) > line.start { return none }
+fn label_in(text: Str, line: Range, asides: [Range], section_words: Set<Text>) -> Range? {
+  (style, range) = try heading_in(text, line, asides)
+  name = name_of(text[range.start..range.end])
+  is_label = not name.is_empty() and (style is :square or is_section(name, section_words))
+  if is_label { range } else { none }
+}
+
+// How a line is set off, if it has the shape of a label.
+type Style = square | round | colon
+
+fn heading_in(text: Str, line: Range, asides: [Range]) -> (Style, Range)? {
+  end = end_of_rest(text, line, asides)
+  if end > line.start {
+    if text[end - 1] != ':' { return none }
+
+    indent = unicode.split_prefix_where(text[line.start..end], c => c.is_space()).0
+    return (:colon, Range { start: line.start + indent.size, end: end - 1 })
+  }
 
   first = try asides.first()
   inside = Range { start: first.start + 1, end: first.end - 1 }
-  is_label = text[first.start] == '[' and not name_of(text[inside.start..inside.end]).is_empty()
-  if is_label { inside } else { none }
+  match text[first.start] {
+    '[' => (:square, inside)
+    '(' => (:round, inside)
+    else => none
+  }
+}
+
+// A section word may have a number after it.
+fn is_section(name: Str, section_words: Set<Text>) -> Bool {
+  section_words.any(
+    word => name.strip_prefix(word) is some(rest) and rest.chars.all(unicode.is_digit)
+  )
 }
 
 // Returns where a line ends, less the spaces and asides that close it.

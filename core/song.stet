@@ -103,7 +103,8 @@ pub fn analyze(text: Str, dictionary: Dictionary, options: Options) -> Song {
   claim every span in result.spans { is_whole_words(span, result.words) }
   claim result.colors_just_its_rhymes() and result.has_exact_phrases()
 
-  sheet: Sheet? = if options.is_sheet { Sheet.read(text) } else { none }
+  section_words = dictionary.scorer.sounds.section_words
+  sheet: Sheet? = if options.is_sheet { Sheet.read(text, section_words) } else { none }
   var lyric = Lyric.parse(text, dictionary.entries, sheet)
   asides = sheet?.asides else []
   links = find_links(edit lyric, dictionary, options)

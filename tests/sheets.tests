@@ -134,6 +134,7 @@ test "a line of asides doesn't end a verse" {
     "[: Ann]",
     "[Hook]:",
     "x2",
+    "×2",
     "[ 2× (oh)]",
   )
   expect verses_of("day{each("\n", "\r\n")}{line}\r\nmay") == "AA"
@@ -144,4 +145,45 @@ test "a line in square brackets is a label, and asides may follow it" {
   text = "day\n\u{feff} [Solo [Ann] (live)] (oh) [yeah]x2\u{a0}\nmay"
   expect verses_of(text) == "A <Solo [Ann] (live)>A"
   expect parts_of(text) == "day <(oh)> <[yeah]> <x2> may"
+}
+
+test "a section word in round brackets or before a colon is a label" {
+  song = song_of("Verse 1:\nday\nmay\n(Chorus) x2\nnight\nlight\nBaby:")
+  expect schemes(song) == "AA AAB" and song.unknown_words.is_empty()
+  expect song.verses.filter_map(verse => verse.label).map(shown) == ["0..7", "18..24"]
+  expect shown(song.lines[4].range) == "41..46" and asides(song) == "26..28"
+}
+
+// Shows the label that a line makes, or else what's sung in it, and then its asides.
+fn reading_of(line: Str) -> Text {
+  text = "{line}\nday"
+  label = song_of(text).verses[0].label.map(range => "label '{text_at(text, range)}' ") else ""
+  "{label}{parts_of(line)}".trim()
+}
+
+test reading_of {
+  "\u{feff} \tpre-chorus 12 : "     => "label 'pre-chorus 12 '"
+  "Pre Chorus:"                     => "label 'Pre Chorus'"
+  "( VERSE2: Ann )"                 => "label ' VERSE2: Ann '"
+  "Chorus: Ann:"                    => "label 'Chorus: Ann'"
+  "(oh) Hook (as: Ann) x2: (oh) x2" => "label '(oh) Hook (as: Ann) x2' <(oh)> <x2>"
+  "(Hook 2x)[Verse]"                => "label 'Hook 2x' <[Verse]>"
+  "Chorus"                          => "Chorus"
+  "Chorus (oh:)"                    => "Chorus <(oh:)>"
+  "Chorus:x2"                       => "Chorus x2"
+  "Verse two:"                      => "Verse two"
+  "1 Verse:"                        => "1 Verse"
+  "2:"                              => "2"
+  "(Solo)"                          => "<(Solo)>"
+  "(Chorus) may"                    => "<(Chorus)> may"
+  "(oh) [Chorus]"                   => "<(oh)> <[Chorus]>"
+}
+
+test "a table gives its own section words" {
+  sounds = Sounds.parse("vowels EY\nconsonants D\nsection refrão")
+  dictionary = Dictionary.parse("day D EY1", sounds)
+  song = rhymes.highlight("Refrão:\nday\nChorus:", dictionary, Options { is_sheet: true })
+  expect schemes(song) == "A?" and song.verses[0].label == Range { start: 0, end: 7 }
+  expect song.unknown_words.map(word => (word.word, word.ranges.map(shown)))
+    == [("chorus", ["13..19"])]
 }

@@ -39,7 +39,7 @@ test "odd spellings" (seed: u64) {
 // A sheet is made of these, run together.
 const sheet_pieces = "(|(|)|)|[|[|]|]| | | | |\n|\n|\n\n|\r\n|\r|\u{a0}|\u{feff}|:|,|*|'|é"
   + "|cold|gold|night|light| cold night| gold light|(oh)|[oh]|\n[Solo]|\n[ SOLO: Ann]"
-  + "|x|2|×|٣| x2| x2| 10X| ×3"
+  + "|x|2|×|٣| x2| x2| 10X| ×3|\nHook|\nHook:|\n(hook|\n(HOOK)|\n Verse 2|:\n|)\n"
 
 test "odd sheets" (seed: u64) {
   set_time_limit(120s)

@@ -31,7 +31,7 @@ pub fn Lyric.parse(text: Str, dictionary: Dictionary, is_sheet: Bool = false) ->
   for range in line_ranges(text) {
     typed = text[range.start..range.end]
     line = if is_sheet {
-      SheetLine.read(typed)
+      SheetLine.read(typed, dictionary.sounds.section_words)
     } else {
       SheetLine { sung: typed, asides: [], label: label_in(typed) }
     }

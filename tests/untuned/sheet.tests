@@ -8,9 +8,9 @@ import ./words { is_letter_or_digit, is_word_char }
 // Ranges are offsets into the line. `sung` is the line with spaces in place of its asides.
 pub data SheetLine { sung: Text, asides: List<Range>, label: Range? }
 
-pub fn SheetLine.read(line: Str) -> SheetLine {
+pub fn SheetLine.read(line: Str, section_words: Set<Text>) -> SheetLine {
   asides = asides_in(line)
-  label = label_in(line, asides)
+  label = label_in(line, asides, section_words)
   SheetLine {
     sung: without(line, asides),
     asides: asides.filter(aside => aside.start >= (label?.end else 0)),
@@ -87,15 +87,30 @@ fn without(line: Str, asides: [Range]) -> Text {
   rest
 }
 
-fn label_in(line: Str, asides: [Range]) -> Range? {
-  if not unicode.trim(without(line, asides).trim_prefix("\u{feff}")).is_empty() { return none }
+fn label_in(line: Str, asides: [Range], section_words: Set<Text>) -> Range? {
+  sung = without(line, asides)
+  rest = unicode.trim(sung.trim_prefix("\u{feff}"))
+  if rest.ends_with(":") {
+    start = try line.bytes.find_bytes(unicode.trim(line.trim_prefix("\u{feff}")))
+    end = try sung.find_last(':')
+    is_label = is_section(name_of(line[start..end]), section_words)
+    return if is_label { Range { start, end } } else { none }
+  }
 
   first = try asides.first()
-  if line[first.start] != '[' { return none }
+  if rest != "" or line[first.start] is not '[' | '(' { return none }
 
   inside = Range { start: first.start + 1, end: first.end - 1 }
   name = name_of(line[inside.start..inside.end])
-  if name != "" { inside } else { none }
+  is_label = if line[first.start] == '[' { name != "" } else { is_section(name, section_words) }
+  if is_label { inside } else { none }
+}
+
+fn is_section(name: Str, section_words: Set<Text>) -> Bool {
+  if section_words.has(name) { return true }
+
+  var shorter: Text = name
+  shorter.pop() is some(last) and unicode.is_digit(last) and is_section(shorter, section_words)
 }
 
 fn name_of(label: Str) -> Text {
