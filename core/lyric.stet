@@ -3,6 +3,7 @@
 import unicode
 import ./entries { Entries }
 import ./originals { Originals, hash_of }
+import ./outline { Label, Outline }
 import ./sheet { Sheet }
 import ./tokens { Batch }
 import ./words { Progress, Range, Words }
@@ -14,12 +15,13 @@ pub data Verse {
   // What's between the brackets of a line such as "[Chorus]" above it. On a sheet, it may also be
   // what's before the closing colon of a line such as "Verse 1:".
   label: Range?,
-  // Indexes into the song's lines.
+  // Indexes into the song's lines. There are none if it's a recall, which is a label on a sheet
+  // that stands for a whole verse.
   lines: Indexes,
   // Such as "ABAB". A line that repeats one of this verse is in lower case, and one whose last word
   // is unknown is "?". After Z come A1, B1 and so on.
   scheme: Text,
-  // The first verse with the same lines, if that's an earlier one.
+  // The first verse with the same lines, if that's an earlier one. A recall always has one.
   repeat_of: Size?,
 }
 
@@ -36,8 +38,7 @@ pub data Line {
   repeat_of: Size?,
 }
 
-// A verse has at least one line. Schemes, letters and the choice of pronunciation are filled in
-// later.
+// Schemes, letters and the choice of pronunciation are filled in later.
 internal data Lyric { words: Words = Words {}, lines: List<Line> = [], verses: List<Verse> = [] }
 
 // Each of `count` words is in exactly one line, and the lines are in order and not empty.
@@ -102,9 +103,8 @@ internal fn Lyric.parse(typed: Str, entries: Entries, sheet: Sheet? = none) -> L
   claim lines_are_sound(result.lines, result.words.all.size)
 
   text = if sheet is some(it) { it.sung[..] } else { typed }
-  var label_count: Size = 0
-  var words = Words {}, lines = List<Line>(), verses = List<Verse>()
-  var batch = Batch.new(), start: Size = 0, label: Range? = none, is_in_verse = false
+  var words = Words {}, lines = List<Line>(), outline = Outline.new()
+  var batch = Batch.new(), start: Size = 0, label_count: Size = 0
   while start < text.size {
     invariant words.are_read_to(min(start, text.size), entries) and share_out(lines, words.all.size)
 
@@ -126,12 +126,11 @@ internal fn Lyric.parse(typed: Str, entries: Entries, sheet: Sheet? = none) -> L
       range = Range { start, end: line_break.at }
       first = replace(edit first_token, line_break.tokens)
       start = line_break.at + 1
-      if label_of(text, range, sheet, label_count) is some(found) {
-        label_count += 1
+      if label_of(text, range, sheet, label_count) is some(label) {
         words.add_found(batch, progress.next, first)
         progress = Progress.at(line_break.tokens, batch)
-        label = found
-        is_in_verse = false
+        outline.add_label(label)
+        label_count += 1
         continue
       }
 
@@ -139,24 +138,19 @@ internal fn Lyric.parse(typed: Str, entries: Entries, sheet: Sheet? = none) -> L
       end_word = words.add_line(text, range, line_break.tokens, batch, edit progress, entries)
       if end_word == first_word {
         has_aside = text[range.start..range.end] != typed[range.start..range.end]
-        if not has_aside and not is_inside_cr_lf(text, range) { is_in_verse = false }
+        if not has_aside and not is_inside_cr_lf(text, range) { outline.add_blank_line() }
         continue
-      }
-
-      if not is_in_verse {
-        no_lines = Indexes { start: lines.size, end: lines.size }
-        verses.push(Verse { label: label.take(), lines: no_lines, scheme: "", repeat_of: none })
-        is_in_verse = true
       }
 
       own_words = Indexes { start: first_word, end: end_word }
       lines.push(Line { range, words: own_words, letter: none, repeat_of: none })
-      verses[verses.size - 1].lines.end = lines.size
+      outline.add_sung_line()
     }
 
     words.add_found(batch, progress.next, batch.found.size)
   }
 
+  var verses = outline.finish()
   mark_repeated_lines(edit lines, words.ids)
   mark_repeated_verses(edit verses, lines)
   Lyric { words, lines, verses }
@@ -173,9 +167,9 @@ fn is_inside_cr_lf(text: [u8], range: Range) -> Bool {
 }
 
 // Returns the line's label, if it has one. `count` labels come before the line.
-inline fn label_of(text: Str, line: Range, sheet: Sheet?, count: Size) -> Range? {
-  labels = sheet?.labels else return label_in(text, line)
-  if labels.get(count) is some(next) and next.start < line.end { next } else { none }
+inline fn label_of(text: Str, line: Range, sheet: Sheet?, count: Size) -> Label? {
+  labels = sheet?.labels else return Label { range: try label_in(text, line) }
+  if labels.get(count) is some(next) and next.range.start < line.end { next } else { none }
 }
 
 // If the whole line is in one pair of square brackets, returns what's between them.
@@ -213,6 +207,11 @@ fn mark_repeated_verses(edit verses: [Verse], lines: [Line]) {
   ids = List.filled_by(lines.size, line => u32(lines[line].repeat_of else line))
   var originals = Originals.new(verses.size)
   for index in 0..verses.size {
+    if verses[index].repeat_of is some(recalled) {
+      verses[index].repeat_of = verses[recalled].repeat_of else recalled
+      continue
+    }
+
     own = ids[verses[index].lines.start..verses[index].lines.end]
     verses[index].repeat_of = originals.find_or_add(
       index,

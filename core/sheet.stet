@@ -2,19 +2,20 @@
 
 import unicode
 import ./asides { blanked, bracketed_in, closing_marks_in }
+import ./outline { Label }
 import ./spelling
 import ./tokens { line_breaks }
 import ./words { Range }
 
 // `sung` is the text with spaces in place of its asides. The lists are in the order of the text.
-internal data Sheet { sung: Text, asides: List<Range>, labels: List<Range> }
+internal data Sheet { sung: Text, asides: List<Range>, labels: List<Label> }
 
 internal fn Sheet.read(text: Str, section_words: Set<Text>) -> Sheet {
   claim result.sung.size == text.size
 
   bracketed = bracketed_in(text)
   unbracketed = blanked(text, bracketed)
-  var asides = List<Range>(), labels = List<Range>(), next: Size = 0, start: Size = 0
+  var asides = List<Range>(), labels = List<Label>(), next: Size = 0, start: Size = 0
   while start < text.size {
     end = start + text.bytes[start..].find_in_or_end(line_breaks)
     line = Range { start: end - text[start..end].trim_prefix("\u{feff}").size, end }
@@ -28,7 +29,7 @@ internal fn Sheet.read(text: Str, section_words: Set<Text>) -> Sheet {
 
     own.sort_by(aside => aside.start)
     if label_in(text, line, own, section_words) is some(label) {
-      own.retain(aside => aside.start >= label.end)
+      own.retain(aside => aside.start >= label.range.end)
       labels.push(label)
     }
 
@@ -39,11 +40,11 @@ internal fn Sheet.read(text: Str, section_words: Set<Text>) -> Sheet {
 }
 
 // `asides` are those that the line has if it isn't a label.
-fn label_in(text: Str, line: Range, asides: [Range], section_words: Set<Text>) -> Range? {
+fn label_in(text: Str, line: Range, asides: [Range], section_words: Set<Text>) -> Label? {
   (style, range) = try heading_in(text, line, asides)
   name = name_of(text[range.start..range.end])
   is_label = not name.is_empty() and (style is :square or is_section(name, section_words))
-  if is_label { range } else { none }
+  if is_label { Label { range, name } } else { none }
 }
 
 // How a line is set off, if it has the shape of a label.

@@ -187,3 +187,45 @@ test "a table gives its own section words" {
   expect song.unknown_words.map(word => (word.word, word.ranges.map(shown)))
     == [("chorus", ["13..19"])]
 }
+
+fn outline(song: Song) -> List<Text> {
+  song.verses.map(verse => {
+    label = verse.label.map(shown) else "no label"
+    repeat = verse.repeat_of.map(n => ", repeats {n}") else ""
+    "{label}, {verse.scheme}, lines {verse.lines.start}..{verse.lines.end}{repeat}"
+  })
+}
+
+test "a label that stands for a whole verse recalls it, and doesn't name the next" {
+  song = song_of("[Chorus: Ann]\nnight\nlight\n\n[CHORUS x2]\n\nday\nmay\nChorus:")
+  expect song.lines.size == 4 and song.rhymes.size == 2 and song.asides.is_empty()
+  expect song.words.size == 4 and song.spans.size == 4
+  expect outline(song) == [
+    "1..12, AA, lines 0..2",
+    "28..37, AA, lines 2..2, repeats 0",
+    "no label, AA, lines 2..4",
+    "48..54, AA, lines 4..4, repeats 0",
+  ]
+}
+
+test "a blank line makes no recall if the earlier verse had one under its label too" {
+  song = song_of("[Hook]\n\nnight\n\n[Hook]\n\nday\n\n[Hook]\n[Solo]")
+  expect outline(song)
+    == ["1..5, A, lines 0..1", "16..20, A, lines 1..2", "29..33, A, lines 2..2, repeats 1"]
+}
+
+test verses_of {
+  "[Hook]\nday\n[Hook]\nnight"               => "<Hook>A <Hook>A"
+  "[Hook]\r\nday\r\n[Hook]\r\n(oh)\r\nnight" => "<Hook>A <Hook>A"
+  "[Hook]\n(oh)\nday\n[Hook]\n* * *\nnight"  => "<Hook>A <Hook>A=0 A"
+  "[Hook]\nday\n[Hook]\n(oh)\n[Hook]\n\n"    => "<Hook>A <Hook>A=0 <Hook>A=0"
+  "day\nmay\n[Hook]\nDay\nMay\n[Hook]"       => "AA <Hook>AA=0 <Hook>AA=0"
+  "[Hook]\nday\nmay\n\nnight\n[Hook]"        => "<Hook>AA A <Hook>AA=0"
+  "[Verse 1]\nday\n[Verse 2]\n[verse1]"      => "<Verse 1>A <verse1>A=0"
+  "[Hook]\n[Solo]\nday\n[Hook]\n\nnight"     => "<Solo>A <Hook>A"
+}
+
+test "only a sheet has recalls" {
+  song = song_of("[Hook]\nday\n[Hook]\n\nnight\n[Hook]", Options {})
+  expect outline(song) == ["1..5, A, lines 0..1", "12..16, A, lines 1..2"]
+}

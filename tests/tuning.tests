@@ -49,6 +49,15 @@ test "odd sheets" (seed: u64) {
   expect_same(text, real_list, english, Options { is_sheet: true })
 }
 
+test "sheets of a few labels and lines, in any order" (seed: u64) {
+  var rng = random.new(seed)
+  lines: List<Str> = [
+    "", "", "* *", "(oh)", "[Hook]", "hook x2:", "(Verse)", "[Solo]", "cold", "gold",
+  ]
+  chosen = List.filled_by(rng.below(40), _ => lines[rng.below(lines.size)])
+  expect_same(chosen.join(each("\n", "\r\n")), real_list, english, Options { is_sheet: true })
+}
+
 // Each sound is like the next few, and some consonants can be dropped.
 fn any_table(edit rng: Rng, vowels: Int, consonants: Int) -> Text {
   var table = "weak w0 w1 w2\n"

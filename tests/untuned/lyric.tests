@@ -3,7 +3,7 @@
 import rhymes { Indexes, Range }
 import unicode
 import ./dictionary { Dictionary }
-import ./sheet { SheetLine }
+import ./sheet { SheetLine, name_of }
 import ./words { Word, add_words }
 
 const line_breaks = ascii_set("\r\n")
@@ -12,8 +12,11 @@ const line_breaks = ascii_set("\r\n")
 // earlier one.
 pub data Line { range: Range, words: Indexes, repeat_of: Size? }
 
-// A verse has at least one line.
+// A verse has at least one line, unless it's a recall.
 pub data Verse { label: Range?, lines: Indexes, repeat_of: Size? }
+
+// What a line of the text is. Those that are passed over aren't kept.
+type Row = label(Range) | blank | sung
 
 pub data Lyric {
   words: List<Word> = [],
@@ -26,8 +29,8 @@ pub data Lyric {
 pub fn Lyric.parse(text: Str, dictionary: Dictionary, is_sheet: Bool = false) -> Lyric {
   from dictionary
 
-  var words = List<Word>(), lines = List<Line>(), verses = List<Verse>(), asides = List<Range>()
-  var first_lines = Map<Text, Size>(), label: Range? = none, is_in_verse = false
+  var words = List<Word>(), lines = List<Line>(), rows = List<Row>(), asides = List<Range>()
+  var first_lines = Map<Text, Size>()
   for range in line_ranges(text) {
     typed = text[range.start..range.end]
     line = if is_sheet {
@@ -38,32 +41,69 @@ pub fn Lyric.parse(text: Str, dictionary: Dictionary, is_sheet: Bool = false) ->
 
     asides.append(line.asides.map(aside => moved(aside, range.start)))
     if line.label is some(found) {
-      label = moved(found, range.start)
-      is_in_verse = false
+      rows.push(:label(moved(found, range.start)))
       continue
     }
 
     start = words.size
     add_words(edit words, line.sung, range.start, dictionary)
     if words.size == start {
-      if line.asides.is_empty() { is_in_verse = false }
+      if line.asides.is_empty() { rows.push(:blank) }
       continue
-    }
-
-    if not is_in_verse {
-      no_lines = Indexes { start: lines.size, end: lines.size }
-      verses.push(Verse { label: label.take(), lines: no_lines, repeat_of: none })
-      is_in_verse = true
     }
 
     first = first_lines.get_or_insert(wording(words[start..]), lines.size)
     repeat_of: Size? = if first < lines.size { first } else { none }
     lines.push(Line { range, words: Indexes { start, end: words.size }, repeat_of })
-    verses[verses.size - 1].lines.end = lines.size
+    rows.push(:sung)
   }
 
+  var verses = verses_of(text, rows, is_sheet)
   mark_repeated_verses(edit verses, lines)
   Lyric { words, lines, verses, asides }
+}
+
+// A recall is marked as repeating the verse that it recalls.
+fn verses_of(text: Str, rows: [Row], is_sheet: Bool) -> List<Verse> {
+  var verses = List<Verse>(), label: Range? = none, line_count: Size = 0
+  for at, row in rows {
+    no_lines = Indexes { start: line_count, end: line_count }
+    if row is :label(range) {
+      label = range
+      if is_sheet and recalled_by(range, text, rows, verses) is some(recalled) {
+        verses.push(Verse { label: label.take(), lines: no_lines, repeat_of: recalled })
+      }
+    } else if row is :sung {
+      if at == 0 or rows[at - 1] is not :sung {
+        verses.push(Verse { label: label.take(), lines: no_lines, repeat_of: none })
+      }
+
+      line_count += 1
+      verses[verses.size - 1].lines.end = line_count
+    }
+  }
+
+  verses
+}
+
+fn recalled_by(label: Range, text: Str, rows: [Row], earlier: [Verse]) -> Size? {
+  name = name_of(text[label.start..label.end])
+  latest = try earlier.find_last_where(verse => {
+    verse.lines.start < verse.lines.end
+      and verse.label is some(own)
+      and name_of(text[own.start..own.end]) == name
+  })
+
+  under = rows_under(label, rows)
+  has_no_lines = not under.has(:sung)
+  is_set_apart = under.first() == :blank and rows_under(try earlier[latest].label, rows)[0] is :sung
+  if has_no_lines or is_set_apart { latest } else { none }
+}
+
+// Returns the rows up to the next label.
+fn rows_under(label: Range, rows: [Row]) -> [Row] {
+  rest = rows[(rows.find(:label(label)) else panic("it's one of the rows")) + 1..]
+  rest[..rest.find_where(row => row is :label(_)) else rest.size]
 }
 
 fn moved(range: Range, offset: Size) -> Range {
@@ -111,13 +151,14 @@ fn wording(words: [Word]) -> Text {
 
 fn mark_repeated_verses(edit verses: [Verse], lines: [Line]) {
   var first_verses = Map<List<Size>, Size>()
-  for index, edit verse in verses {
+  for index in 0..verses.size {
+    verse = verses[verses[index].repeat_of else index]
     var originals = List<Size>()
     for line in verse.lines.start..verse.lines.end {
       originals.push(lines[line].repeat_of else line)
     }
 
     first = first_verses.get_or_insert(originals, index)
-    if first < index { verse.repeat_of = first }
+    if first < index { verses[index].repeat_of = first }
   }
 }

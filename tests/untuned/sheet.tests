@@ -113,7 +113,7 @@ fn is_section(name: Str, section_words: Set<Text>) -> Bool {
   shorter.pop() is some(last) and unicode.is_digit(last) and is_section(shorter, section_words)
 }
 
-fn name_of(label: Str) -> Text {
+pub fn name_of(label: Str) -> Text {
   before_colon = label[..without(label, bracketed_in(label)).find_or_end(':')]
   rest = without(before_colon, asides_in(before_colon)).char_list()
   spelling.key(Text.from_chars(rest.filter(c => not c.is_space())))

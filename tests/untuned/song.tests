@@ -33,11 +33,20 @@ pub fn analyze(text: Str, dictionary: Dictionary, options: Options) -> Song {
 }
 
 fn verses_of(lyric: Lyric, letters: [Size?]) -> List<Verse> {
-  lyric.verses.map(verse => Verse {
-    label: verse.label,
-    lines: verse.lines,
-    scheme: scheme.spell(letters[verse.lines.start..verse.lines.end], verse.lines, lyric),
-    repeat_of: verse.repeat_of,
+  lyric.verses.map(verse => {
+    is_recall = verse.lines.start == verse.lines.end
+    sung = if is_recall and verse.repeat_of is some(first) {
+      lyric.verses[first].lines
+    } else {
+      verse.lines
+    }
+
+    Verse {
+      label: verse.label,
+      lines: verse.lines,
+      scheme: scheme.spell(letters[sung.start..sung.end], sung, lyric),
+      repeat_of: verse.repeat_of,
+    }
   })
 }
 
