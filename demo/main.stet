@@ -2,20 +2,24 @@
 //
 //     demo                 uses the lyric and the pronunciations beside this file
 //     demo LYRIC LIST      uses your own, where LIST is in the CMU Pronouncing Dictionary's format
+//
+// With --sheet, it reads the lyric as a sheet, with ad libs, repeat marks and section headings.
 
 import io
-import rhymes { Dictionary, Range, Song, Sounds, Span }
+import rhymes { Dictionary, Options, Range, Song, Sounds, Span }
 import terminal
 
 const sample_lyric: Str = embed "lyric.txt"
 const sample_list: Str = embed "words.dict"
 
 fn main() -> u8 {
-  match Env.args() {
-    [] => show(sample_lyric, sample_list)
-    [lyric, list] => show(io.read_text("{lyric}"), io.read_text("{list}"))
+  args = Env.args()
+  options = Options { is_sheet: args.any(arg => arg == "--sheet") }
+  match args.filter(arg => arg != "--sheet") {
+    [] => show(sample_lyric, sample_list, options)
+    [lyric, list] => show(io.read_text("{lyric}"), io.read_text("{list}"), options)
     else => {
-      Log.line("usage: demo [LYRIC LIST]")
+      Log.line("usage: demo [--sheet] [LYRIC LIST]")
       return 2
     }
   }
@@ -23,9 +27,9 @@ fn main() -> u8 {
   0
 }
 
-fn show(text: Str, list: Str) {
+fn show(text: Str, list: Str, options: Options) {
   dictionary = Dictionary.parse(list, Sounds.english())
-  song = rhymes.highlight(text, dictionary)
+  song = rhymes.highlight(text, dictionary, options)
   print_verses(text, song, terminal.palette(:output) is :true_color | :ansi256)
 
   for rhyme in song.rhymes {
