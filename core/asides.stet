@@ -40,7 +40,12 @@ internal fn bracketed_in(text: [u8]) -> List<Range> {
 // Returns the repeat marks that no sung word follows, from a line that has had its brackets
 // blanked.
 internal fn closing_marks_in(text: Str, line: Range) -> List<Range> {
-  var marks = List<Range>(), after_stand_ins: Size? = none, rest = text[line.start..line.end]
+  var rest = text[line.start..line.end].trim_end()
+
+  // This only saves time.
+  if rest.bytes.last() is some(last) and last.is_letter() and last is not 'x' | 'X' { return [] }
+
+  var marks = List<Range>(), after_stand_ins: Size? = none
   while not rest.is_empty() {
     (before, piece) = unicode.split_suffix_where(rest, c => not c.is_space())
     if is_repeat_mark(piece) {

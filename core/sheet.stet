@@ -21,19 +21,19 @@ internal fn Sheet.read(text: Str, section_words: Set<Text>) -> Sheet {
     line = Range { start: end - text[start..end].trim_prefix("\u{feff}").size, end }
     start = end + 1
 
-    var own = closing_marks_in(unbracketed, line)
+    first = asides.size
+    asides.append(closing_marks_in(unbracketed, line))
     while next < bracketed.size and bracketed[next].start < end {
-      own.push(bracketed[next])
+      asides.push(bracketed[next])
       next += 1
     }
 
-    own.sort_by(aside => aside.start)
-    if label_in(text, line, own, section_words) is some(label) {
-      own.retain(aside => aside.start >= label.range.end)
+    asides[first..].sort_by(aside => aside.start)
+    if label_in(text, line, asides[first..], section_words) is some(label) {
+      inside = asides[first..].count(aside => aside.start < label.range.end)
+      asides.remove_range(first, first + inside)
       labels.push(label)
     }
-
-    asides.append(own)
   }
 
   Sheet { sung: blanked(text, asides), asides, labels }
@@ -42,7 +42,10 @@ internal fn Sheet.read(text: Str, section_words: Set<Text>) -> Sheet {
 // `asides` are those that the line has if it isn't a label.
 fn label_in(text: Str, line: Range, asides: [Range], section_words: Set<Text>) -> Label? {
   (style, range) = try heading_in(text, line, asides)
-  name = name_of(text[range.start..range.end])
+  heading = text[range.start..range.end]
+  if style is not :square and not may_be_section(heading, section_words) { return none }
+
+  name = name_of(heading)
   is_label = not name.is_empty() and (style is :square or is_section(name, section_words))
   if is_label { Label { range, name } } else { none }
 }
@@ -66,6 +69,15 @@ fn heading_in(text: Str, line: Range, asides: [Range]) -> (Style, Range)? {
     '(' => (:round, inside)
     else => none
   }
+}
+
+const ascii_letters = ascii_set_where(c => c is 'a'..='z' | 'A'..='Z')
+
+// Rules out most ad libs without making their names. A name begins with its label's opening
+// letters, but for the last, which could take an accent or begin a repeat mark.
+fn may_be_section(label: [u8], section_words: Set<Text>) -> Bool {
+  opening = label[..max(0, label.skip(0, ascii_letters) - 1)]
+  section_words.any(word => word.bytes.starts_with_no_case_ascii(opening))
 }
 
 // A section word may have a number after it.

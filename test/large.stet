@@ -80,6 +80,46 @@ fn time(
   )
 }
 
+// Adds a heading to each verse, and an aside to most lines.
+fn as_sheet(lyric: Str) -> Text {
+  endings: List<Str> = ["(yeah)", "", "(oh, oh)", "x2", "", "[yeah]", "\n(come on, come on)", ""]
+  var sheet = ""
+  for number, verse in lyric.trim_end().split_text("\n\n") {
+    sheet.add(if number % 2 == 0 { "[Verse {number}]\n" } else { "Chorus:\n" })
+    for at, line in verse.lines() { sheet.add("{line}{endings[at]}\n") }
+    sheet.add("\n")
+  }
+
+  sheet
+}
+
+fn time_sheets(edit rng: Rng, dictionary: Dictionary) {
+  options = Options { is_sheet: true }
+  for (lines, rounds) in [(64, 2000), (1000, 20), (10_000, 1)] {
+    lyric = any_lyric(edit rng, lines)
+    time("{lines} lines, stripped", lyric, dictionary, rounds)
+    time("{lines} lines, stripped and read as a sheet", lyric, dictionary, rounds, options)
+    time("{lines} lines of a sheet", as_sheet(lyric), dictionary, rounds, options)
+  }
+
+  // Each of these would take hours if it were read again from every bracket, mark or label.
+  million = 1_000_000
+  odd_sheets: List<(Str, Text)> = [
+    ("a million brackets with no partners", "([".repeat(million / 2)),
+    (
+      "a million brackets inside each other",
+      "{"[(".repeat(million / 2)}{")]".repeat(million / 2)}",
+    ),
+    ("a line of a million asides", "w1{"(oh)".repeat(million)}"),
+    ("a line of a million repeat marks and asides", "w1{" x2()".repeat(million / 2)}"),
+    ("a label with a million digits", "Verse {"1".repeat(million)}:"),
+    ("a million recalls", "[Hook]\nw1\n{"[Hook]\n".repeat(million)}"),
+    ("100,000 names", List.filled_by(100_000, n => "[Verse {n}]\nw1\n").join("")),
+  ]
+
+  for (name, text) in odd_sheets { time(name, text, dictionary, 1, options) }
+}
+
 fn main() {
   var rng = random.new(1)
   list = any_list(edit rng)
@@ -123,6 +163,8 @@ fn main() {
     List.filled_by(1000, n => "w{n} {"cat hat ".repeat(6)}\n").join(""),
     dictionary,
   )
+
+  time_sheets(edit rng, dictionary)
 
   small_start = Clock.monotonic()
   for _ in 0..1000 { _ = Dictionary.parse(planted, Sounds.english()) }

@@ -229,3 +229,10 @@ test "only a sheet has recalls" {
   song = song_of("[Hook]\nday\n[Hook]\n\nnight\n[Hook]", Options {})
   expect outline(song) == ["1..5, A, lines 0..1", "12..16, A, lines 1..2"]
 }
+
+test "a section word is found however it's typed, even if it ends in a digit" {
+  dictionary = Dictionary.parse("", Sounds.parse("section refrão припев part2"))
+  line = each("REFRA\u{303}O:", "(re\u{ad}frão)", "Припев ٢:", "(Part 2)", "part2 1:")
+  song = rhymes.highlight("{line}\nday", dictionary, Options { is_sheet: true })
+  expect song.lines.size == 1 and song.verses[0].label is not none
+}
