@@ -233,10 +233,19 @@ inline fn Families.join(edit self, a: u32, b: u32) {
 // Points a word at its family's first. That has to have been done for the earlier ones.
 inline fn Families.flatten(edit self, word: u32) { @parents[word] = @parents[@parents[word]] }
 
+// A word's paint is as it was, except that its span may no longer go on.
+spec fn is_kept(paint: Paint, before: Paint) -> Bool {
+  has_paint(paint) == has_paint(before) and color_of(paint) == color_of(before) and paint <= before
+}
+
 // Ends a span at the last word before each aside, though its chain runs on.
 internal fn part_at_asides(edit paints: [Paint], words: [Word], asides: [Range]) {
+  claim every at, paint in paints { is_kept(paint, (old paints)[at]) }
+
   var next: Size = 0
   for aside in asides {
+    invariant every at, paint in paints { is_kept(paint, (old paints)[at]) }
+
     while next < words.size and words[next].range.start < aside.start { next += 1 }
     if next > 0 { paints[next - 1] &= ~goes_on }
   }
