@@ -3,7 +3,7 @@
 
 pub module
 
-import ./core/coverage { is_whole_words, never_overlap }
+import ./core/coverage { is_whole_words, never_overlap, part_around }
 import ./core/dictionary
 import ./core/lyric
 import ./core/painting
@@ -41,6 +41,7 @@ pub type Rgb = palette.Rgb
 pub fn highlight(text: Str, pronunciations: Dictionary, options: Options = Options {}) -> Song {
   claim never_overlap(result.spans, text.size)
   claim every span in result.spans { is_whole_words(span, result.words) }
+  claim part_around(result.spans, result.asides, result.words)
   claim result.colors_just_its_rhymes() and result.has_exact_phrases()
 
   song.analyze(text, pronunciations, options)

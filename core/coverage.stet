@@ -1,7 +1,7 @@
 // The words that claims use for where spans lie.
 
 import ./painting { Span }
-import ./words { Word }
+import ./words { Range, Word }
 
 // No span is empty, each ends before any later one starts, and none goes past `end`.
 pub spec fn never_overlap(spans: [Span], end: Int) -> Bool {
@@ -18,6 +18,25 @@ pub spec fn is_whole_words(span: Span, words: [Word]) -> Bool {
     and every word in words {
       covers(span, word) or word.range.end <= span.range.start or span.range.end <= word.range.start
     }
+}
+
+// If an aside starts between two words, no span has them both.
+pub spec fn part_around(spans: [Span], asides: [Range], words: [Word]) -> Bool {
+  every aside in asides {
+    every at in 0..words.size {
+      if is_last_before(at, aside, words) { is_parted_after(at, spans, words) }
+    }
+  }
+}
+
+pub spec fn is_last_before(at: Int, aside: Range, words: [Word]) -> Bool {
+  0 <= at < words.size - 1 and words[at].range.start < aside.start <= words[at + 1].range.start
+}
+
+pub spec fn is_parted_after(at: Int, spans: [Span], words: [Word]) -> Bool {
+  0 <= at < words.size - 1 and every span in spans {
+    not (covers(span, words[at]) and covers(span, words[at + 1]))
+  }
 }
 
 pub spec fn covers(span: Span, word: Word) -> Bool {

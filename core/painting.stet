@@ -3,7 +3,9 @@
 part proofs/painting
 
 import masks
-import ./coverage { covers, is_covered, is_whole_words, never_overlap }
+import ./coverage {
+  covers, is_covered, is_last_before, is_parted_after, is_whole_words, never_overlap,
+}
 import ./lyric { Line, lines_are_apart, lines_are_sound, words_before }
 import ./tails { block_size }
 import ./words { Range, Word, are_in_order, words_are_apart }
@@ -238,15 +240,35 @@ spec fn is_kept(paint: Paint, before: Paint) -> Bool {
   has_paint(paint) == has_paint(before) and color_of(paint) == color_of(before) and paint <= before
 }
 
+spec fn may_go_on(paints: [Paint], word: Int) -> Bool {
+  0 <= word < paints.size and (paints[word] & goes_on) != 0
+}
+
+spec fn stop_before(paints: [Paint], asides: [Range], words: [Word]) -> Bool {
+  every aside in asides {
+    every at in 0..words.size {
+      if is_last_before(at, aside, words) { not may_go_on(paints, at) }
+    }
+  }
+}
+
 // Ends a span at the last word before each aside, though its chain runs on.
-internal fn part_at_asides(edit paints: [Paint], words: [Word], asides: [Range]) {
+internal fn part_at_asides(
+  edit paints: [Paint],
+  words: [Word],
+  asides: [Range],
+  text_size: ProofOnly<Int>,
+) {
+  proved require are_in_order(words, text_size) and words.size <= paints.size
   claim every at, paint in paints { is_kept(paint, (old paints)[at]) }
+  claim stop_before(paints, asides, words)
 
-  var next: Size = 0
-  for aside in asides {
+  proof words_are_apart(words, text_size)
+  for number, aside in asides {
     invariant every at, paint in paints { is_kept(paint, (old paints)[at]) }
+    invariant stop_before(paints, asides[..number], words)
 
-    while next < words.size and words[next].range.start < aside.start { next += 1 }
+    next = words.partition_point(word => word.range.start < aside.start)
     if next > 0 { paints[next - 1] &= ~goes_on }
   }
 }
@@ -266,6 +288,10 @@ internal simd fn spans_of(words: [Word], paints: [Paint], text_size: ProofOnly<I
     }
   }
 
+  claim every at in 0..words.size - 1 {
+    may_go_on(paints, at) or is_parted_after(at, result, words)
+  }
+
   (starts, ends) = edges_of(words.size, paints)
   proof words_are_apart(words, text_size)
   spans = List.filled_by(starts.size, at => {
@@ -277,6 +303,18 @@ internal simd fn spans_of(words: [Word], paints: [Paint], text_size: ProofOnly<I
   // The words are in order, so a span covers just those from its first to its last.
   prove every at, span in spans {
     every number, word in words { covers(span, word) == (starts[at] <= number <= ends[at]) }
+  }
+
+  prove every at in 0..paints.size {
+    if joins_next(paints, at) { may_go_on(paints, at) }
+  } by {
+    if joins_next(paints, at) { joined_words_are_alike(paints, at) }
+  }
+
+  prove every span in spans {
+    every word in 0..words.size - 1 {
+      if covers(span, words[word]) and covers(span, words[word + 1]) { joins_next(paints, word) }
+    }
   }
 
   spans

@@ -1,7 +1,7 @@
 // What a caller gets back, and the steps that make it.
 
 import ./chains { find_chains }
-import ./coverage { covers, is_covered, is_whole_words, never_overlap }
+import ./coverage { covers, is_covered, is_whole_words, never_overlap, part_around }
 import ./dictionary { Dictionary }
 import ./layout { lay_out }
 import ./lyric { Indexes, Line, Lyric, Verse, lines_are_sound }
@@ -101,6 +101,7 @@ spec fn Song.is_exact(self, phrase: Phrase) -> Bool {
 pub fn analyze(text: Str, dictionary: Dictionary, options: Options) -> Song {
   claim never_overlap(result.spans, text.size)
   claim every span in result.spans { is_whole_words(span, result.words) }
+  claim part_around(result.spans, result.asides, result.words)
   claim result.colors_just_its_rhymes() and result.has_exact_phrases()
 
   section_words = dictionary.scorer.sounds.section_words
@@ -111,7 +112,7 @@ pub fn analyze(text: Str, dictionary: Dictionary, options: Options) -> Song {
   prove are_in_order(lyric.words.all, text.size)
     and lines_are_sound(lyric.lines, lyric.words.all.size)
   var paints = paint_words(lyric.words.all.size, links, lyric.lines)
-  part_at_asides(edit paints, lyric.words.all, asides)
+  part_at_asides(edit paints, lyric.words.all, asides, proof_only(text.size))
   rhymes = links.map(link => Rhyme {
     earlier: phrase_of(link.earlier, lyric, paints),
     later: phrase_of(link.later, lyric, paints),

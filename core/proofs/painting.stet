@@ -40,6 +40,7 @@ spec fn pair_off(starts: [Int], ends: [Int], end: Int, paints: [Paint]) -> Bool 
         and first < end
         and (at >= ends.size or last < end)
         and (every before in 0..at { ends[before] < first })
+        and (every word in first..min(last, end - 1) { joins_next(paints, word) })
         and every word in first..last + 1 { is_like(paints, word, first) }
     })
     and every word in 0..end {
@@ -49,13 +50,14 @@ spec fn pair_off(starts: [Int], ends: [Int], end: Int, paints: [Paint]) -> Bool 
     }
 }
 
-// The same once every span is closed: these stretches are in order, each is of one color, and
-// together they have all the painted words.
+// The same once every span is closed: these stretches are in order, each is of joined words of one
+// color, and together they have all the painted words.
 spec fn are_stretches(starts: [u32], ends: [u32], count: Int, paints: [Paint]) -> Bool {
   starts.size == ends.size
     and (every at, first in starts {
       first <= ends[at] < count
         and (every before in 0..at { ends[before] < first })
+        and (every word in first..ends[at] { joins_next(paints, word) })
         and every word in first..ends[at] + 1 { is_like(paints, word, first) }
     })
     and every word in 0..count {
@@ -74,7 +76,7 @@ spec fn is_like(paints: [Paint], word: Int, first: Int) -> Bool {
 proof fn joined_words_are_alike(paints: [Paint], word: Int) {
   require joins_next(paints, word)
   claim has_paint(paints[word]) == has_paint(paints[word + 1])
-  claim color_of(paints[word]) == color_of(paints[word + 1])
+  claim color_of(paints[word]) == color_of(paints[word + 1]) and may_go_on(paints, word)
 }
 
 proof fn edges_pair_off(end: Int, paints: [Paint]) {
