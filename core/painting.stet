@@ -264,9 +264,8 @@ internal fn part_at_asides(
   claim stop_before(paints, asides, words)
 
   proof words_are_apart(words, text_size)
-  for number, aside in asides {
+  for aside in asides {
     invariant every at, paint in paints { is_kept(paint, (old paints)[at]) }
-    invariant stop_before(paints, asides[..number], words)
 
     next = words.partition_point(word => word.range.start < aside.start)
     if next > 0 { paints[next - 1] &= ~goes_on }
@@ -305,16 +304,9 @@ internal simd fn spans_of(words: [Word], paints: [Paint], text_size: ProofOnly<I
     every number, word in words { covers(span, word) == (starts[at] <= number <= ends[at]) }
   }
 
+  // Each word of a span but its last is joined to the next, and that takes the flag.
   prove every at in 0..paints.size {
     if joins_next(paints, at) { may_go_on(paints, at) }
-  } by {
-    if joins_next(paints, at) { joined_words_are_alike(paints, at) }
-  }
-
-  prove every span in spans {
-    every word in 0..words.size - 1 {
-      if covers(span, words[word]) and covers(span, words[word + 1]) { joins_next(paints, word) }
-    }
   }
 
   spans

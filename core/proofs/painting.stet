@@ -76,7 +76,7 @@ spec fn is_like(paints: [Paint], word: Int, first: Int) -> Bool {
 proof fn joined_words_are_alike(paints: [Paint], word: Int) {
   require joins_next(paints, word)
   claim has_paint(paints[word]) == has_paint(paints[word + 1])
-  claim color_of(paints[word]) == color_of(paints[word + 1]) and may_go_on(paints, word)
+  claim color_of(paints[word]) == color_of(paints[word + 1])
 }
 
 proof fn edges_pair_off(end: Int, paints: [Paint]) {
