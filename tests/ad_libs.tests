@@ -1,7 +1,7 @@
 // Adds asides to generated lyrics, to try rule 8 of NOTES.md.
 
 import random { Rng }
-import rhymes { Options, Range, Song }
+import rhymes { Dictionary, Options, Range, Song, Sounds }
 import ./plain { plain_rhymes }
 import ./plain_choices { plain_choices }
 import ./worlds { World }
@@ -117,4 +117,23 @@ test "a sheet has the rhymes that the plain version finds in its sung words" (se
   song = world.highlight(add_asides(edit rng, world, written.text, written.ranges).text)
   expect song.rhymes.map(r => (Int(r.earlier.words.start), Int(r.later.words.start), Int(r.score)))
     == plain_rhymes(world, plain_choices(world)).map(r => (r.earlier.0, r.later.0, r.score))
+}
+
+test "an aside makes no label of a sung line, whatever brackets and colons it has" (seed: u64) {
+  var rng = random.new(seed)
+  pieces =
+    "(|)|[|]| | |:|:|\n|\n|\n|\n\n|*| Hook | Verse 1 | day | may |[Hook]|(oh)".split('|').list()
+  text = List.filled_by(rng.below(200), _ => pieces[rng.below(pieces.size)]).join("")
+  dictionary = Dictionary.parse("day D EY1\nmay M EY1\nhook HH UH1 K", Sounds.english())
+  before = rhymes.highlight(text, dictionary, Options { is_sheet: true })
+
+  asides: List<Str> = ["", "", "(oh)", "[oh]", "(Hook)", "[Hook]", "[Verse 1: Ann]"]
+  var longer: Text = text
+  for word in reverse before.words {
+    longer.insert(word.range.end, asides[rng.below(asides.size)])
+    longer.insert(word.range.start, asides[rng.below(asides.size)])
+  }
+
+  after = rhymes.highlight(longer, dictionary, Options { is_sheet: true })
+  expect without_positions(after) == without_positions(before)
 }

@@ -236,3 +236,10 @@ test "a section word is found however it's typed, even if it ends in a digit" {
   song = rhymes.highlight("{line}\nday", dictionary, Options { is_sheet: true })
   expect song.lines.size == 1 and song.verses[0].label is not none
 }
+
+test "the limits that the README gives" {
+  expect parts_of("(Hold me) all night") == "<(Hold me)> all night"
+  expect parts_of("day (oh\nyeah)") == "day oh yeah"
+  expect reading_of("Chorus: hold me") == "Chorus hold me"
+  expect verses_of("[Chorus]\nday\nmay\n\nnight\n[Chorus]") == "<Chorus>AA A <Chorus>AA=0"
+}
