@@ -15,9 +15,12 @@ const sample_list: Str = embed "words.dict"
 fn main() -> u8 {
   args = Env.args()
   options = Options { is_sheet: args.any(arg => arg == "--sheet") }
-  match args.filter(arg => arg != "--sheet") {
-    [] => show(sample_lyric, sample_list, options)
-    [lyric, list] => show(io.read_text("{lyric}"), io.read_text("{list}"), options)
+  match args {
+    [] | ["--sheet"] => show(sample_lyric, sample_list, options)
+    ["--sheet", lyric, list] | [lyric, list, "--sheet"] =>
+      show(io.read_text("{lyric}"), io.read_text("{list}"), options)
+    [lyric, list] if not options.is_sheet =>
+      show(io.read_text("{lyric}"), io.read_text("{list}"), options)
     else => {
       Log.line("usage: demo [--sheet] [LYRIC LIST]")
       return 2
