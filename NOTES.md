@@ -1,8 +1,11 @@
 # Notes
 
 ## Open questions
-- Should `[Chorus]:` and `(Chorus):` be labels on a sheet? Only asides may follow a label, so today
-  each is an aside and a colon, and its line is passed over. So is `[Chorus] - x2`.
+- Should a line and its repeats ever be sung differently? Today a pick in any of them sets that word
+  in all of them, even the first. A repeat has no rhymes of its own (rule 5), so it could only differ
+  by no longer being a repeat.
+- Should `[Chorus]:x2`, with no space, be a label as `[Chorus]x2` is? Today its "x2" is a sung word,
+  as in `Chorus:x2`. The line `:x2` is sung, and by rule 8 an aside before it can't change that.
 
 ## Rules that must always hold
 1. A span points at exactly the words that rhyme, in the text as I gave it, and never overlaps
@@ -19,6 +22,9 @@
    pronunciation, scheme or repeat. Only positions move, and spans part around it.
 9. With the sheet option off, every answer is as it was before there was one, and as fast. With it
    on, a sheet takes about as long as its stripped text.
+10. Every pick is either followed, so that the answer gives its word that pronunciation, or listed as
+    not followed. It's never both.
+11. With no picks, every answer is as it was before there were any, and as fast.
 
 ## Other rules
 - A lyric's line ends at LF, CR LF or CR, and a list's or a table's at LF or CR LF. Other breaks, such
@@ -42,7 +48,15 @@
   then the nearer word, and then the pronunciation that's listed first. Only rhymes between single
   words are weighed, each by the fewest syllables that make it a rhyme.
 - Pronunciations are settled from the first word to the last. An earlier word is heard as it was
-  settled, and a later one in any of its ways.
+  settled, and a later one in any of its ways. A picked word is only heard as it was picked, whether
+  it's earlier or later.
+- A pick's word takes that pronunciation, even if another would rhyme better. Any byte of the word
+  will do, but not the one after its end. Picks may come in any order, and several that agree may
+  fall on one word.
+- A pick in a line that's sung more than once is a pick for that word of every appearance.
+- A pick can't be followed if its position is in no sung word, its word has no such pronunciation, or
+  a pick given before it has set that word otherwise. It changes nothing, and is listed each time
+  that it's given, in that order. A negative position or number is listed like any other.
 - A word is letters and digits, and accents count. `*` and `$` are letters wherever they stand, but a
   line with no real letter or digit, such as `* * *`, has no words.
 - Between two letters or digits, a word may have one apostrophe, one hyphen, a run of any of
@@ -81,6 +95,8 @@
   covers an aside: the words on either side get spans of their own.
 - A line with asides and no other words is passed over, unless it's a label. It doesn't end a verse.
 - A label, and anything inside it, isn't among the song's asides. Asides may follow any label.
+- One colon may come directly after a label's closing bracket, and the line reads as it does without
+  it. That colon doesn't count as the space before a repeat mark.
 - A label's name is its text before any colon, ignoring case, spaces and asides. A colon in an aside
   doesn't count, and a repeat mark may stand right before the colon, as in "Chorus x2:".
 - A line in square brackets is a label unless its name is empty, so `[x2]` is an aside.
