@@ -55,7 +55,7 @@ type Style = square | round | colon
 
 fn heading_in(text: Str, line: Range, asides: [Range]) -> (Style, Range)? {
   end = end_of_rest(text, line, asides)
-  if end > line.start {
+  if end > line.start and not is_bracket_and_colon(text, Range { ..line, end }, asides) {
     if text[end - 1] != ':' { return none }
 
     indent = unicode.split_prefix_where(text[line.start..end], c => c.is_space()).0
@@ -69,6 +69,14 @@ fn heading_in(text: Str, line: Range, asides: [Range]) -> (Style, Range)? {
     '(' => (:round, inside)
     else => none
   }
+}
+
+// Says whether this much of a line is just its first aside and a colon, as in "[Chorus]:".
+fn is_bracket_and_colon(text: Str, part: Range, asides: [Range]) -> Bool {
+  first = asides.first() else return false
+  part.end == first.end + 1
+    and text[first.end] == ':'
+    and text[part.start..first.start].chars.all(c => c.is_space())
 }
 
 const ascii_letters = ascii_set_where(c => c is 'a'..='z' | 'A'..='Z')

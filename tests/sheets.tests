@@ -132,7 +132,11 @@ test "a line of asides doesn't end a verse" {
     "[]",
     "[ (oh) ]",
     "[: Ann]",
-    "[Hook]:",
+    "[Hook] :",
+    "[Hook]::",
+    "[Hook] - x2",
+    "(oh):",
+    "[x2]:",
     "x2",
     "×2",
     "[ 2× (oh)]",
@@ -177,6 +181,17 @@ test reading_of {
   "(Solo)"                          => "<(Solo)>"
   "(Chorus) may"                    => "<(Chorus)> may"
   "(oh) [Chorus]"                   => "<(oh)> <[Chorus]>"
+
+  "[Chorus]:"                       => "label 'Chorus'"
+  "\u{feff} (Chorus 2): "           => "label 'Chorus 2'"
+  "[Solo: Ann]:(oh) x2"             => "label 'Solo: Ann' <(oh)> <x2>"
+  "Hook (oh):"                      => "label 'Hook (oh)'"
+  "(Solo):"                         => "<(Solo)>"
+  "[Chorus]: may"                   => "<[Chorus]> may"
+  "may [Chorus]:"                   => "may <[Chorus]>"
+  "[Chorus](oh):"                   => "<[Chorus]> <(oh)>"
+  "[Chorus]: (oh):"                 => "<[Chorus]> <(oh)>"
+  "[Chorus];"                       => "<[Chorus]>"
 }
 
 test "a table gives its own section words" {
@@ -225,6 +240,26 @@ test verses_of {
   "[Hook]\n[Solo]\nday\n[Hook]\n\nnight"     => "<Solo>A <Hook>A"
 }
 
+test "a label with a colon after its bracket names a verse, or recalls one" {
+  words = "behind B IH0 HH AY1 N D\nwind W IH1 N D\nwind(2) W AY1 N D"
+  dictionary = Dictionary.parse(words, Sounds.english())
+  text = "[Hook]:\nwind\nbehind\n(Hook): x2"
+  song = rhymes.highlight(text, dictionary, Options { is_sheet: true })
+  expect outline(song) == ["1..5, AA, lines 0..2", "21..25, AA, lines 2..2, repeats 0"]
+  expect asides(song) == "28..30"
+}
+
+test "a label reads the same with a colon after its bracket" {
+  (label, rest) = (each("[Hook]", "( hook 2 )", "[Solo: Ann]", "(Solo)"), each("", " x2", "(oh)"))
+  expect song_of("{label}:{rest}\nday\nmay\n{label}:{rest}")
+    == song_of("{label} {rest}\nday\nmay\n{label} {rest}")
+}
+
+test "only a sheet's label may have a colon after it" {
+  song = song_of("[Hook]:\nday", Options {})
+  expect schemes(song) == "?A" and song.verses[0].label is none
+}
+
 test "only a sheet has recalls" {
   song = song_of("[Hook]\nday\n[Hook]\n\nnight\n[Hook]", Options {})
   expect outline(song) == ["1..5, A, lines 0..1", "12..16, A, lines 1..2"]
@@ -241,5 +276,7 @@ test "the limits that the README gives" {
   expect parts_of("(Hold me) all night") == "<(Hold me)> all night"
   expect parts_of("day (oh\nyeah)") == "day oh yeah"
   expect reading_of("Chorus: hold me") == "Chorus hold me"
+  expect reading_of("[Chorus] - x2") == "<[Chorus]> <x2>"
+  expect reading_of("[Chorus]:x2") == "<[Chorus]> x2"
   expect verses_of("[Chorus]\nday\nmay\n\nnight\n[Chorus]") == "<Chorus>AA A <Chorus>AA=0"
 }

@@ -53,6 +53,7 @@ test "sheets of a few labels and lines, in any order" (seed: u64) {
   var rng = random.new(seed)
   lines: List<Str> = [
     "", "", "* *", "(oh)", "[Hook]", "hook x2:", "(Verse)", "[Solo]", "cold", "gold",
+    "[Hook]:", "(Verse): x2",
   ]
   chosen = List.filled_by(rng.below(40), _ => lines[rng.below(lines.size)])
   expect_same(chosen.join(each("\n", "\r\n")), real_list, english, Options { is_sheet: true })

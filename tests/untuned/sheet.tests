@@ -90,7 +90,8 @@ fn without(line: Str, asides: [Range]) -> Text {
 fn label_in(line: Str, asides: [Range], section_words: Set<Text>) -> Range? {
   sung = without(line, asides)
   rest = unicode.trim(sung.trim_prefix("\u{feff}"))
-  if rest.ends_with(":") {
+  follows_bracket = rest == ":" and asides.first() is some(aside) and sung.find(':') == aside.end
+  if rest.ends_with(":") and not follows_bracket {
     start = try line.bytes.find_bytes(unicode.trim(line.trim_prefix("\u{feff}")))
     end = try sung.find_last(':')
     is_label = is_section(name_of(line[start..end]), section_words)
@@ -98,7 +99,7 @@ fn label_in(line: Str, asides: [Range], section_words: Set<Text>) -> Range? {
   }
 
   first = try asides.first()
-  if rest != "" or line[first.start] is not '[' | '(' { return none }
+  if (rest != "" and not follows_bracket) or line[first.start] is not '[' | '(' { return none }
 
   inside = Range { start: first.start + 1, end: first.end - 1 }
   name = name_of(line[inside.start..inside.end])
