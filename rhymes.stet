@@ -8,6 +8,7 @@ import ./core/dictionary
 import ./core/lyric
 import ./core/painting
 import ./core/palette
+import ./core/picks as picking
 import ./core/problems
 import ./core/rules
 import ./core/song
@@ -22,6 +23,7 @@ pub type Problem = problems.Problem
 pub type Options = rules.Options
 pub type Threshold = rules.Threshold
 pub type ChainLength = rules.ChainLength
+pub type Pick = picking.Pick
 
 // What comes out.
 pub type Song = song.Song
@@ -37,14 +39,20 @@ pub type Indexes = lyric.Indexes
 pub type Rgb = palette.Rgb
 
 // Finds the rhymes in a lyric. Any text is accepted. For a given `word_reach`, the time grows with
-// the square of its length.
-pub fn highlight(text: Str, pronunciations: Dictionary, options: Options = Options {}) -> Song {
+// the square of its length. Each pick says how one word is sung, and the song lists any that it
+// couldn't follow.
+pub fn highlight(
+  text: Str,
+  pronunciations: Dictionary,
+  options: Options = Options {},
+  picks: [Pick] = [],
+) -> Song {
   claim never_overlap(result.spans, text.size)
   claim every span in result.spans { is_whole_words(span, result.words) }
   claim part_around(result.spans, result.asides, result.words)
   claim result.colors_just_its_rhymes() and result.has_exact_phrases()
 
-  song.analyze(text, pronunciations, options)
+  song.analyze(text, pronunciations, options, picks)
 }
 
 // Returns a light background for a span's color number, if you have no palette of your own.

@@ -2,19 +2,22 @@
 //
 // Words are settled from first to last. Each takes the pronunciation that rhymes best with a word
 // within reach, which is heard as it was settled if it's earlier, and in any of its ways if it's
-// later. With no rhyme to go by, it takes the first in the list.
+// later. With no rhyme to go by, it takes the first in the list. A picked word is settled from the
+// start.
 
 import masks
 import ./dictionary { Dictionary }
 import ./entries { Entries, Header, Pronunciation, more_flag, syllable_count, weak_flag }
 import ./lyric { Lyric, is_heard, lines_are_apart, lines_are_sound }
+import ./picks { Picked }
 import ./rules { Options, has_opening_stress }
 import ./scores { kind_of }
 import ./slots { Slots }
 import ./tails { Minimums, Tail, bits_below, block_size, may_rhyme_alone, may_rhyme_longer }
 import ./ways { Ways, tail_of }
 
-// The pronunciations that aren't their word's first, in order. `slots` says whose each one is.
+// The pronunciations that aren't their word's first, in order. `slots` says whose each one is. A
+// picked word has none here.
 type Others { slots: List<u32>, ways: Ways }
 
 // One pronunciation of one slot's word.
@@ -51,6 +54,7 @@ spec fn is_reported(slot: Int, ways: Ways, slots: Slots, lyric: Lyric, entries: 
 // Returns each slot's pronunciation, and notes it on the lyric's word.
 internal simd fn choose_pronunciations(
   slots: Slots,
+  picked: Map<Size, Picked>,
   edit lyric: Lyric,
   dictionary: Dictionary,
   options: Options,
@@ -65,8 +69,14 @@ internal simd fn choose_pronunciations(
     is_reported(slot, result, slots, lyric, dictionary.entries)
   }
 
-  ways = Ways.new(copy slots.entries, slots.ends_line, dictionary.entries)
-  others = Others.new(slots, ways.headers, dictionary.entries)
+  var pronunciations = copy slots.entries
+  for slot, pick in picked {
+    pronunciations[slot] = pick.way
+    lyric.words.all[slots.words[slot]].pronunciation = pick.number
+  }
+
+  ways = Ways.new(pronunciations, slots.ends_line, dictionary.entries)
+  others = Others.new(slots, ways.headers, picked, dictionary.entries)
   minimums = Minimums.new(options, options.min_pair_score)
   var chooser = Chooser { slots, dictionary, options, minimums, ways, others }, first: Size = 0
   while first < chooser.others.slots.size {
@@ -132,7 +142,12 @@ spec fn follow_on(owners: [u32], ways: [Pronunciation], slots: Slots, entries: E
   }
 }
 
-inline fn Others.new(slots: Slots, headers: [Header], entries: Entries) -> Others {
+inline fn Others.new(
+  slots: Slots,
+  headers: [Header],
+  picked: Map<Size, Picked>,
+  entries: Entries,
+) -> Others {
   claim follow_on(result.slots, result.ways.pronunciations, slots, entries)
   claim result.ways.are_looked_up(
     result.slots.map(slot => slots.ends_line.get(slot) else false),
@@ -154,6 +169,8 @@ inline fn Others.new(slots: Slots, headers: [Header], entries: Entries) -> Other
   pronunciations.reserve(count + 8)
   for at, slot in undecided[..count] {
     invariant owners.last() is none or (at > 0 and owners[owners.size - 1] <= undecided[at - 1])
+
+    if picked.has(slot) { continue }
 
     var way = slots.entries[slot]
     while entries.next(way) is some(next) {

@@ -227,6 +227,13 @@ internal fn Entries.next(self, at: Pronunciation) -> Pronunciation? {
   if (header & more_flag) == 0 { none } else { at + 1 + syllable_count(header) }
 }
 
+// Returns a word's nth pronunciation, counting from 0, if it has that many.
+internal fn Entries.nth(self, entry: Entry, n: Size) -> Pronunciation? {
+  var way = entry
+  for _ in 0..n { way = try @next(way) }
+  way
+}
+
 internal fn Entries.pronunciations(self, entry: Entry) -> List<Pronunciation> {
   var all: List<Pronunciation> = [entry]
   while @next(all[all.size - 1]) is some(next) { all.push(next) }

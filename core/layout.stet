@@ -3,13 +3,19 @@
 import ./choices { choose_pronunciations }
 import ./dictionary { Dictionary }
 import ./lyric { Lyric, is_heard, lines_are_sound }
+import ./picks { Pick, picked_ways }
 import ./rules { Options }
 import ./slots { Slots }
 import ./syllables { silence }
 import ./track { Track, no_owner }
 
 // Also fills in the lyric's pronunciations, and uses up its ids.
-internal fn lay_out(edit lyric: Lyric, dictionary: Dictionary, options: Options) -> (Slots, Track) {
+internal fn lay_out(
+  edit lyric: Lyric,
+  dictionary: Dictionary,
+  options: Options,
+  picks: [Pick],
+) -> (Slots, Track) {
   proved require lyric.words.have_ids(dictionary.entries)
     and lines_are_sound(lyric.lines, lyric.words.all.size)
   claim lyric.is_cut_like(old lyric) and result.0.are_for(lyric)
@@ -39,7 +45,8 @@ internal fn lay_out(edit lyric: Lyric, dictionary: Dictionary, options: Options)
 
   slots = Slots.new(lyric, dictionary.entries)
   drop(lyric.words.ids.take())
-  ways = choose_pronunciations(slots, edit lyric, dictionary, options)
+  picked = picked_ways(picks, lyric, slots, dictionary.entries)
+  ways = choose_pronunciations(slots, picked, edit lyric, dictionary, options)
   track = Track.new(slots, ways, dictionary.entries)
   (slots, track)
 }

@@ -8,6 +8,7 @@ import ./lyric { Indexes, Line, Lyric, Verse, lines_are_sound }
 import ./painting {
   Link, Paint, Side, Span, color_of, is_linked, paint_words, part_at_asides, spans_of,
 }
+import ./picks { Pick, unfollowed }
 import ./rules { Options }
 import ./runs { Chain, Stage }
 import ./scheme { Groups, add_schemes }
@@ -25,6 +26,8 @@ pub data Song {
   unknown_words: List<UnknownWord>,
   // A sheet's ad libs and repeat marks, with their brackets. Any other text has none.
   asides: List<Range> = [],
+  // The picks that couldn't be followed. These alone are in the order that they were given.
+  unfollowed_picks: List<Pick> = [],
 }
 
 // Two phrases whose last `syllables` syllables match, pair by pair. Both are in lines that aren't
@@ -98,7 +101,7 @@ spec fn Song.is_exact(self, phrase: Phrase) -> Bool {
     }
 }
 
-pub fn analyze(text: Str, dictionary: Dictionary, options: Options) -> Song {
+pub fn analyze(text: Str, dictionary: Dictionary, options: Options, picks: [Pick]) -> Song {
   claim never_overlap(result.spans, text.size)
   claim every span in result.spans { is_whole_words(span, result.words) }
   claim part_around(result.spans, result.asides, result.words)
@@ -108,7 +111,7 @@ pub fn analyze(text: Str, dictionary: Dictionary, options: Options) -> Song {
   sheet: Sheet? = if options.is_sheet { Sheet.read(text, section_words) } else { none }
   var lyric = Lyric.parse(text, dictionary.entries, sheet)
   asides = sheet?.asides else []
-  links = find_links(edit lyric, dictionary, options)
+  links = find_links(edit lyric, dictionary, options, picks)
   prove are_in_order(lyric.words.all, text.size)
     and lines_are_sound(lyric.lines, lyric.words.all.size)
   var paints = paint_words(lyric.words.all.size, links, lyric.lines)
@@ -134,16 +137,22 @@ pub fn analyze(text: Str, dictionary: Dictionary, options: Options) -> Song {
     unknown_words.push(UnknownWord { word, ranges })
   }
 
-  Song { spans, verses, lines, words: words.all, rhymes, unknown_words, asides }
+  unfollowed_picks = unfollowed(picks, words.all)
+  Song { spans, verses, lines, words: words.all, rhymes, unknown_words, asides, unfollowed_picks }
 }
 
 // Also fills in the lyric's pronunciations, letters and schemes.
-fn find_links(edit lyric: Lyric, dictionary: Dictionary, options: Options) -> List<Link> {
+fn find_links(
+  edit lyric: Lyric,
+  dictionary: Dictionary,
+  options: Options,
+  picks: [Pick],
+) -> List<Link> {
   proved require lyric.words.have_ids(dictionary.entries)
     and lines_are_sound(lyric.lines, lyric.words.all.size)
   claim lyric.is_cut_like(old lyric)
 
-  (slots, track) = lay_out(edit lyric, dictionary, options)
+  (slots, track) = lay_out(edit lyric, dictionary, options, picks)
   stage = Stage { slots, track, scorer: dictionary.scorer, options }
   chains = find_chains(stage)
   groups = add_schemes(edit lyric, stage)

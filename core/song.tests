@@ -16,7 +16,7 @@ test "generated lyrics take the quick lookup and the slow one, and rhyme on rare
     slow += batch.found.count(entry => entry == 0)
 
     ids = Lyric.parse(text, entries).words.ids
-    song = analyze(text, dictionary, world.options)
+    song = analyze(text, dictionary, world.options, [])
     for word in Set.of(song.rhymes.map(rhyme => rhyme.later.words.end - 1)) {
       choice = song.words[word].pronunciation else panic("a word that rhymes is listed")
       syllables = entries.syllables(entries.pronunciations(ids[word])[choice])
