@@ -1,6 +1,8 @@
 // Picks of a pronunciation, as a caller sees them.
 
+import random
 import rhymes { Dictionary, Options, Pick, Range, Song, Sounds }
+import ./worlds { World }
 
 const list = """
   behind B IH0 HH AY1 N D
@@ -117,4 +119,48 @@ test "picks that disagree in a line and its repeat go by the order given" {
   expect choices(later_first) == "000" and listed(later_first) == [(0, 1)]
   earlier_first = song_of(text, [(0, 1), (12, 0)])
   expect choices(earlier_first) == "101" and listed(earlier_first) == [(12, 0)]
+}
+
+// The rest say what picks must never cost, without going by how they're followed.
+test "leaving out the picks that were listed, and shuffling the others, changes nothing" (
+  seed: u64,
+) {
+  world = World.new(seed)
+  written = world.write(seed)
+  picks = world.any_picks(written, seed)
+  song = world.highlight(written.text, picks)
+  var followed = picks.filter(pick => not song.unfollowed_picks.has(pick)), rng = random.new(seed)
+  rng.shuffle(edit followed)
+  expect world.highlight(written.text, followed) == Song { ..song, unfollowed_picks: [] }
+}
+
+test "picking every word as it's already sung changes nothing" (seed: u64) {
+  world = World.new(seed)
+  text = world.write(seed).text
+  song = world.highlight(text)
+  picks = song.words.filter_map(word => Pick {
+    position: word.range.end - 1,
+    pronunciation: try word.pronunciation,
+  })
+
+  expect world.highlight(text, picks) == song
+}
+
+test "a pick in a repeat does just what it would in the line's first appearance" (seed: u64) {
+  once = World.new(seed)
+  world = World { ..once, lines: once.lines + [[]] + once.lines }
+  written = world.write(seed)
+  (spellings, half) = (once.lines.flatten(), written.ranges.size / 2)
+  var rng = random.new(seed), in_first = List<Pick>(), in_repeat = List<Pick>()
+  for _ in 0..half / 4 {
+    word = rng.below(half)
+    pronunciation = rng.below(1 + world.vocabulary[spellings[word]].pronunciations.size)
+    in_first.push(Pick { position: written.ranges[word].start, pronunciation })
+    in_repeat.push(Pick { position: written.ranges[half + word].start, pronunciation })
+  }
+
+  (first, repeat) =
+    (world.highlight(written.text, in_first), world.highlight(written.text, in_repeat))
+  expect first.unfollowed_picks.size == repeat.unfollowed_picks.size
+  expect Song { ..first, unfollowed_picks: [] } == Song { ..repeat, unfollowed_picks: [] }
 }

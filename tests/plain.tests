@@ -1,6 +1,7 @@
 // The plain version: README.md's rules, tried on every pair of syllables, one at a time. It calls
 // nothing of the package's, and has to stay that way. So do the other plain_ files.
 
+import rhymes { Rhyme }
 import ./plain_choices { plain_choices }
 import ./worlds { Syllable, World }
 
@@ -146,17 +147,19 @@ fn best_pairing(world: World, a: [Int], b: [Int]) -> Int {
   max(paired, max(without_a, without_b))
 }
 
-test "the rhymes and their scores are the plain version's" (seed: u64) {
-  set_time_limit(120s)
-  world = World.new(seed)
-  song = world.highlight(world.write(seed).text)
-  found = song.rhymes.map(rhyme => PlainRhyme {
+pub fn as_plain(rhyme: Rhyme) -> PlainRhyme {
+  PlainRhyme {
     earlier: (rhyme.earlier.words.start, rhyme.earlier.words.end - 1),
     later: (rhyme.later.words.start, rhyme.later.words.end - 1),
     syllables: rhyme.syllables,
     score: rhyme.score,
     is_end_rhyme: rhyme.is_end_rhyme,
-  })
+  }
+}
 
-  expect found == plain_rhymes(world, plain_choices(world))
+test "the rhymes and their scores are the plain version's" (seed: u64) {
+  set_time_limit(120s)
+  world = World.new(seed)
+  song = world.highlight(world.write(seed).text)
+  expect song.rhymes.map(as_plain) == plain_rhymes(world, plain_choices(world))
 }

@@ -4,24 +4,28 @@ import ./plain { plain_rhymes, plain_score }
 import ./worlds { Syllable, World }
 
 // A word of a line that isn't a repeat. `line` counts only those lines.
-data Heard { spelling: Int, line: Int, ends_line: Bool }
+data Heard { spelling: Int, line: Int, ends_line: Bool, pick: Int? }
+
+// A word of a line, in every appearance of that line.
+pub data Place { line: List<Int>, at: Int }
 
 // Whether it's an end rhyme, its mean score, and how near it is. A higher one is a better reason.
 type Reason = (Bool, Int, Int)
 
 // Returns the pronunciation of each word of the text, or none if it isn't listed.
-pub fn plain_choices(world: World) -> List<Int?> {
+pub fn plain_choices(world: World, picked: Map<Place, Int> = Map()) -> List<Int?> {
   lines = Set.of(world.lines.filter(line => not line.is_empty())).keys()
   var heard = List<Heard>()
   for line, spellings in lines {
     for at, spelling in spellings {
-      heard.push(Heard { spelling, line, ends_line: at == spellings.size - 1 })
+      pick = picked.get(Place { line: spellings, at })
+      heard.push(Heard { spelling, line, ends_line: at == spellings.size - 1, pick })
     }
   }
 
   var settled = List<Int?>(), choices_of = Map<List<Int>, List<Int?>>()
   for word in heard {
-    choice = best_choice(world, heard, settled)
+    choice = word.pick else best_choice(world, heard, settled)
     settled.push(choice)
     choices_of.get_or_insert(lines[word.line], []).push(choice)
   }
@@ -49,6 +53,7 @@ fn best_choice(world: World, heard: [Heard], settled: [Int?]) -> Int? {
 
     for other_way, other_syllables in world.vocabulary[other.spelling].pronunciations {
       if other_at < at and settled[other_at] != other_way { continue }
+      if other.pick is some(number) and number != other_way { continue }
       for way, syllables in ways {
         mean = mean_score(world, syllables, other_syllables, at_ends) else continue
         reasons.push(((at_ends, mean, -distance), way))

@@ -12,8 +12,7 @@ type Sound = unknown | hum(Int) | tail(List<(Int, List<Int>)>)
 data End { word: Int, spelling: Int, sound: Sound }
 
 // Returns each verse's scheme, and each line's letter. A repeated verse is worked out afresh.
-fn plain_schemes(world: World) -> (List<Text>, List<Int?>) {
-  choices = plain_choices(world)
+pub fn plain_schemes(world: World, choices: [Int?]) -> (List<Text>, List<Int?>) {
   unlimited = World { ..world, options: Options { ..world.options, line_reach: world.lines.size } }
   end_rhymes = plain_rhymes(unlimited, choices).filter(rhyme => rhyme.is_end_rhyme)
   scores = Map.of(end_rhymes, rhyme => ((rhyme.earlier.1, rhyme.later.1), rhyme.score))
@@ -77,14 +76,15 @@ fn name_of(letter: Int?) -> Text {
   if number < 26 { initial } else { "{initial}{number / 26}" }
 }
 
-fn schemes_of(song: Song) -> (List<Text>, List<Int?>) {
+pub fn schemes_of(song: Song) -> (List<Text>, List<Int?>) {
   (song.verses.map(verse => verse.scheme), song.lines.map(line => line.letter.map(n => Int(n))))
 }
 
 test "each verse has the plain version's scheme" (seed: u64) {
   set_time_limit(120s)
   world = World.new(seed)
-  expect schemes_of(world.highlight(world.write(seed).text)) == plain_schemes(world)
+  expect schemes_of(world.highlight(world.write(seed).text))
+    == plain_schemes(world, plain_choices(world))
 }
 
 // Returns a world with one verse of short lines, none of which is a repeat.
@@ -97,7 +97,8 @@ fn one_long_verse(seed: u64) -> World {
 test "so has one long verse" (seed: u64) {
   set_time_limit(120s)
   world = one_long_verse(seed)
-  expect schemes_of(world.highlight(world.write(seed).text)) == plain_schemes(world)
+  expect schemes_of(world.highlight(world.write(seed).text))
+    == plain_schemes(world, plain_choices(world))
 }
 
 // This goes by the song's own rhymes, and not by how a letter is chosen.

@@ -3,7 +3,7 @@
 // what it read.
 
 import random { Rng }
-import rhymes { Dictionary, Options, Range, Song, Sounds }
+import rhymes { Dictionary, Options, Pick, Range, Song, Sounds }
 
 // Vowels and consonants are each numbered from 0. `stress` is CMU's digit.
 pub data Syllable { vowel: Int, stress: Int, ending: List<Int> }
@@ -179,7 +179,31 @@ pub fn World.dictionary(self) -> Dictionary {
   Dictionary.parse(@list_text(), Sounds.parse(@table_text()))
 }
 
-pub fn World.highlight(self, text: Str) -> Song { rhymes.highlight(text, @dictionary(), @options) }
+pub fn World.highlight(self, text: Str, picks: [Pick] = []) -> Song {
+  rhymes.highlight(text, @dictionary(), @options, picks)
+}
+
+// Most are in a word that has a choice. Some fall just outside a word, or just outside its choices.
+pub fn World.any_picks(self, written: Written, seed: u64) -> List<Pick> {
+  var rng = random.new(seed), picks = List<Pick>()
+  rarity = pick(edit rng, [2, 4, 20])
+  for at, spelling in @lines.flatten() {
+    (range, count) = (written.ranges[at], @vocabulary[spelling].pronunciations.size)
+    while rng.below(if count > 1 { rarity } else { 20 }) == 0 {
+      picks.push(Pick {
+        position: range.start - 1 + rng.below(range.end - range.start + 2),
+        pronunciation: if rng.below(8) == 0 {
+          pick(edit rng, [-1, count])
+        } else {
+          rng.below(max(1, count))
+        },
+      })
+    }
+  }
+
+  rng.shuffle(edit picks)
+  picks
+}
 
 pub fn World.table_text(self) -> Text {
   var text = "consonants onset\n"
