@@ -1,7 +1,7 @@
 // Compares everything in a song with what the package answered before it was tuned.
 
 import random { Rng }
-import rhymes { Dictionary, Options, Sounds }
+import rhymes { Dictionary, Options, Pick, Sounds }
 import ./reading { any_list, any_lyric }
 import ./untuned/dictionary as untuned_dictionary
 import ./untuned/song as untuned_song
@@ -12,10 +12,10 @@ const english: Str = embed "../core/english.txt"
 const real_list: Str = embed "../demo/words.dict"
 const real_lyric: Str = embed "../demo/lyric.txt"
 
-fn expect_same(text: Str, list: Str, table: Str, options: Options) {
+fn expect_same(text: Str, list: Str, table: Str, options: Options, picks: [Pick] = []) {
   untuned = untuned_dictionary.Dictionary.parse(list, untuned_sounds.Sounds.parse(table))
-  expected = untuned_song.analyze(text, untuned, options)
-  found = rhymes.highlight(text, Dictionary.parse(list, Sounds.parse(table)), options)
+  expected = untuned_song.analyze(text, untuned, options, picks)
+  found = rhymes.highlight(text, Dictionary.parse(list, Sounds.parse(table)), options, picks)
   expect found.words == expected.words
   expect found.rhymes == expected.rhymes
   expect found == expected
@@ -27,6 +27,14 @@ test "small languages" (seed: u64) {
   set_time_limit(120s)
   world = World.new(seed)
   expect_same(world.write(seed).text, world.list_text(), world.table_text(), world.options)
+}
+
+test "small languages, with picks" (seed: u64) {
+  set_time_limit(120s)
+  world = World.new(seed)
+  written = world.write(seed)
+  picks = world.any_picks(written, seed)
+  expect_same(written.text, world.list_text(), world.table_text(), world.options, picks)
 }
 
 test "odd spellings" (seed: u64) {
@@ -47,6 +55,20 @@ test "odd sheets" (seed: u64) {
   pieces = sheet_pieces.split('|').list()
   text = List.filled_by(rng.below(300), _ => pieces[rng.below(pieces.size)]).join("")
   expect_same(text, real_list, english, Options { is_sheet: true })
+}
+
+test "odd sheets, with picks at any byte" (seed: u64) {
+  set_time_limit(120s)
+  var rng = random.new(seed)
+  pieces = sheet_pieces.split('|').list()
+  text = List.filled_by(rng.below(300), _ => pieces[rng.below(pieces.size)]).join("")
+  list = "{real_list}\ncold K AY1 T\ngold G EY1\nnight N OW1 L D\nhook HH UH1 K\nhook HH EY1"
+  picks = List.filled_by(text.size / 4, _ => Pick {
+    position: rng.below(text.size + 1),
+    pronunciation: rng.below(3),
+  })
+
+  expect_same(text, list, english, Options { is_sheet: true }, picks)
 }
 
 test "sheets of a few labels and lines, in any order" (seed: u64) {

@@ -2,9 +2,10 @@
 //
 // Words are settled from first to last. Each takes the pronunciation that rhymes best with a word
 // within reach, which is heard as it was settled if it's earlier, and in any of its ways if it's
-// later. With no rhyme to go by, it takes the first in the list.
+// later. With no rhyme to go by, it takes the first in the list. A picked word is settled from the
+// start.
 
-import rhymes { Options }
+import rhymes { Options, Pick }
 import ./dictionary { Dictionary }
 import ./lyric { Lyric }
 import ./rules { can_open }
@@ -20,8 +21,38 @@ data Support { is_end_rhyme: Bool, mean_score: Int, nearness: Int }
 
 Support is Ordered
 
+// Returns each word's picked pronunciation, and the picks that can't be followed. A pick in a
+// repeat goes to the line's first appearance.
+pub fn follow_picks(picks: [Pick], lyric: Lyric) -> (List<Size?>, List<Pick>) {
+  var picked = List<Size?>.filled(lyric.words.size, none), unfollowed = List<Pick>()
+  for pick in picks {
+    if word_for(pick, lyric) is some(word)
+        and (picked[word] is none or picked[word] == pick.pronunciation) {
+      picked[word] = pick.pronunciation
+    } else {
+      unfollowed.push(pick)
+    }
+  }
+
+  (picked, unfollowed)
+}
+
+fn word_for(pick: Pick, lyric: Lyric) -> Size? {
+  at = try lyric.words.find_where(word => word.range.start <= pick.position < word.range.end)
+  entry = try lyric.words[at].entry
+  if not (0 <= pick.pronunciation < entry.pronunciations.size) { return none }
+
+  line = lyric.line_of(at)
+  lyric.lines[lyric.original(line)].words.start + at - lyric.lines[line].words.start
+}
+
 // Returns an index into each word's pronunciations, or 0 if it has none.
-pub fn choose_pronunciations(lyric: Lyric, dictionary: Dictionary, options: Options) -> List<Size> {
+pub fn choose_pronunciations(
+  lyric: Lyric,
+  picked: [Size?],
+  dictionary: Dictionary,
+  options: Options,
+) -> List<Size> {
   var slots = List<Slot>(), line_ends = List<Size>()
   for line in lyric.lines {
     if line.repeat_of is not none { continue }
@@ -33,18 +64,28 @@ pub fn choose_pronunciations(lyric: Lyric, dictionary: Dictionary, options: Opti
   }
 
   var choices = List.filled(lyric.words.size, Size(0))
+  for edit slot in slots {
+    choice = picked[slot.word] else continue
+    choices[slot.word] = choice
+    slot.settle(choice)
+  }
+
   for at in 0..slots.size {
     if slots[at].ways.size < 2 { continue }
 
     partners = partners_of(at, line_ends, slots.size, options)
     choice = best_way(at, partners, slots, dictionary, options)
     choices[slots[at].word] = choice
-    slots[at].ways.swap(0, choice)
-    slots[at].ways.truncate(1)
+    slots[at].settle(choice)
   }
 
   copy_to_repeats(edit choices, lyric)
   choices
+}
+
+fn Slot.settle(edit self, choice: Size) {
+  @ways.swap(0, choice)
+  @ways.truncate(1)
 }
 
 fn slot_for(word: Size, is_last_word: Bool, lyric: Lyric) -> Slot {

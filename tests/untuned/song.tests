@@ -1,9 +1,9 @@
 // The package as it was before it was tuned, less its vector code. This folder uses the package's
 // public types, and none of its code.
 
-import rhymes { Indexes, Line, Options, Phrase, Range, Rhyme, Song, UnknownWord, Verse, Word }
+import rhymes { Indexes, Line, Options, Phrase, Pick, Range, Rhyme, Song, UnknownWord, Verse, Word }
 import ./chains { Chain, find_chains }
-import ./choices { choose_pronunciations }
+import ./choices { choose_pronunciations, follow_picks }
 import ./dictionary { Dictionary }
 import ./grid { Grid }
 import ./lyric { Lyric }
@@ -11,9 +11,10 @@ import ./painting { Link, Paint, paint_words, spans_of }
 import ./scheme
 import ./track { Track }
 
-pub fn analyze(text: Str, dictionary: Dictionary, options: Options) -> Song {
+pub fn analyze(text: Str, dictionary: Dictionary, options: Options, picks: [Pick]) -> Song {
   lyric = Lyric.parse(text, dictionary, options.is_sheet)
-  choices = choose_pronunciations(lyric, dictionary, options)
+  (picked, unfollowed_picks) = follow_picks(picks, lyric)
+  choices = choose_pronunciations(lyric, picked, dictionary, options)
   track = Track.new(lyric, choices)
   grid = Grid.new(track.beats.map(beat => beat.syllable), dictionary)
   found = find_chains(track, grid, options)
@@ -29,6 +30,7 @@ pub fn analyze(text: Str, dictionary: Dictionary, options: Options) -> Song {
     rhymes: found.map(chain => rhyme_of(chain, track, lyric, paints)),
     unknown_words: unknown_words(lyric),
     asides: lyric.asides,
+    unfollowed_picks,
   }
 }
 
