@@ -2,7 +2,7 @@
 // lyrics where everything rhymes. It fails if a rhyme that was planted at both ends isn't found.
 
 import random { Rng }
-import rhymes { Dictionary, Options, Sounds }
+import rhymes { Dictionary, Options, Pick, Sounds }
 
 const list_size = 135_000
 const vowels = "AH AH IH IH IY IY EH AE AY EY OW AA AO UW ER AW UH OY"
@@ -63,11 +63,12 @@ fn time(
   dictionary: Dictionary,
   rounds: Int = 1,
   options: Options = Options {},
+  picks: [Pick] = [],
 ) {
   text = "first\n{middle}\nlast"
   start = Clock.monotonic()
   for _ in 0..rounds {
-    song = rhymes.highlight(text, dictionary, options)
+    song = rhymes.highlight(text, dictionary, options, picks)
 
     // With other options, the last word may also rhyme with nearer ones.
     rhyme = song.rhymes.last_where(r => options == Options {} or r.earlier.range.start == 0)
@@ -120,6 +121,26 @@ fn time_sheets(edit rng: Rng, dictionary: Dictionary) {
   for (name, text) in odd_sheets { time(name, text, dictionary, 1, options) }
 }
 
+// The picks fall anywhere, so many are in no word or ask for a pronunciation that it hasn't.
+fn time_picks(edit rng: Rng, dictionary: Dictionary) {
+  (song, catalog) = (any_lyric(edit rng, 64), any_lyric(edit rng, 10_000))
+  loads: List<(Str, Text, Int, Int)> = [
+    ("a song", song, 0, 2000),
+    ("a song", song, 10, 2000),
+    ("a catalog", catalog, 1_000_000, 1),
+    ("a line that's sung a million times", "w10 w20\n".repeat(1_000_000), 1_000_000, 1),
+  ]
+
+  for (name, text, count, rounds) in loads {
+    picks = List.filled_by(count, _ => Pick {
+      position: rng.below(text.size),
+      pronunciation: rng.below(3),
+    })
+
+    time("{name}, with {count.with_commas()} picks", text, dictionary, rounds, picks: picks)
+  }
+}
+
 fn main() {
   var rng = random.new(1)
   list = any_list(edit rng)
@@ -165,6 +186,7 @@ fn main() {
   )
 
   time_sheets(edit rng, dictionary)
+  time_picks(edit rng, dictionary)
 
   small_start = Clock.monotonic()
   for _ in 0..1000 { _ = Dictionary.parse(planted, Sounds.english()) }
