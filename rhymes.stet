@@ -8,7 +8,7 @@ import ./core/dictionary
 import ./core/lyric
 import ./core/painting
 import ./core/palette
-import ./core/picks as picking
+import ./core/picks as picking { is_followed }
 import ./core/problems
 import ./core/rules
 import ./core/song
@@ -51,6 +51,7 @@ pub fn highlight(
   claim every span in result.spans { is_whole_words(span, result.words) }
   claim part_around(result.spans, result.asides, result.words)
   claim result.colors_just_its_rhymes() and result.has_exact_phrases()
+  claim result.unfollowed_picks == picks.filter(pick => not is_followed(pick, result.words))
 
   song.analyze(text, pronunciations, options, picks)
 }

@@ -9,7 +9,7 @@ import masks
 import ./dictionary { Dictionary }
 import ./entries { Entries, Header, Pronunciation, more_flag, syllable_count, weak_flag }
 import ./lyric { Lyric, is_heard, lines_are_apart, lines_are_sound }
-import ./picks { Picked }
+import ./picks { Picked, are_listed }
 import ./rules { Options, has_opening_stress }
 import ./scores { kind_of }
 import ./slots { Slots }
@@ -64,6 +64,7 @@ internal simd fn choose_pronunciations(
     slots.entries[slot] == 0 or lyric.words.all[word].pronunciation == 0
   }
 
+  proved require are_listed(picked, slots, dictionary.entries)
   claim lyric.is_cut_like(old lyric) and result.are_looked_up(slots.ends_line, dictionary.entries)
   claim every slot in 0..slots.words.size {
     is_reported(slot, result, slots, lyric, dictionary.entries)

@@ -229,8 +229,15 @@ internal fn Entries.next(self, at: Pronunciation) -> Pronunciation? {
 
 // Returns a word's nth pronunciation, counting from 0, if it has that many.
 internal fn Entries.nth(self, entry: Entry, n: Size) -> Pronunciation? {
+  claim if result is some(found) { found == @nth_way(entry, n) }
+
   var way = entry
-  for _ in 0..n { way = try @next(way) }
+  for done in 0..n {
+    invariant way == @nth_way(entry, done)
+
+    way = try @next(way)
+  }
+
   way
 }
 

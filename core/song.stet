@@ -8,7 +8,7 @@ import ./lyric { Indexes, Line, Lyric, Verse, lines_are_sound }
 import ./painting {
   Link, Paint, Side, Span, color_of, is_linked, paint_words, part_at_asides, spans_of,
 }
-import ./picks { Pick, unfollowed }
+import ./picks { Pick, is_followed, unfollowed }
 import ./rules { Options }
 import ./runs { Chain, Stage }
 import ./scheme { Groups, add_schemes }
@@ -106,6 +106,7 @@ pub fn analyze(text: Str, dictionary: Dictionary, options: Options, picks: [Pick
   claim every span in result.spans { is_whole_words(span, result.words) }
   claim part_around(result.spans, result.asides, result.words)
   claim result.colors_just_its_rhymes() and result.has_exact_phrases()
+  claim result.unfollowed_picks == picks.filter(pick => not is_followed(pick, result.words))
 
   section_words = dictionary.scorer.sounds.section_words
   sheet: Sheet? = if options.is_sheet { Sheet.read(text, section_words) } else { none }
@@ -137,7 +138,7 @@ pub fn analyze(text: Str, dictionary: Dictionary, options: Options, picks: [Pick
     unknown_words.push(UnknownWord { word, ranges })
   }
 
-  unfollowed_picks = unfollowed(picks, words.all)
+  unfollowed_picks = unfollowed(picks, words.all, proof_only(text.size))
   Song { spans, verses, lines, words: words.all, rhymes, unknown_words, asides, unfollowed_picks }
 }
 
