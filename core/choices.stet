@@ -70,6 +70,12 @@ internal simd fn choose_pronunciations(
     is_reported(slot, result, slots, lyric, dictionary.entries)
   }
 
+  claim every slot, pick in picked {
+    lyric.words.all[slots.words[slot]].pronunciation == pick.number
+  }
+
+  claim lyric.sings_repeats_alike()
+
   var pronunciations = copy slots.entries
   for slot, pick in picked {
     pronunciations[slot] = pick.way
@@ -85,6 +91,10 @@ internal simd fn choose_pronunciations(
       and chooser.ways.are_looked_up(slots.ends_line, dictionary.entries)
     invariant every slot in 0..slots.words.size {
       is_reported(slot, chooser.ways, slots, lyric, dictionary.entries)
+    }
+
+    invariant every slot, pick in picked {
+      lyric.words.all[slots.words[slot]].pronunciation == pick.number
     }
 
     invariant first == 0 or chooser.others.slots.get(first) != chooser.others.slots[first - 1]
@@ -150,6 +160,7 @@ inline fn Others.new(
   entries: Entries,
 ) -> Others {
   claim follow_on(result.slots, result.ways.pronunciations, slots, entries)
+  claim every slot in result.slots { not picked.has(slot) }
   claim result.ways.are_looked_up(
     result.slots.map(slot => slots.ends_line.get(slot) else false),
     entries,
@@ -321,7 +332,7 @@ fn Chooser.support_of(self, a: Way, b: Way) -> Int {
 // A repeated line is sung as it was the first time.
 fn copy_to_repeats(edit lyric: Lyric) {
   proved require lines_are_sound(lyric.lines, lyric.words.all.size)
-  claim lyric.is_cut_like(old lyric)
+  claim lyric.is_cut_like(old lyric) and lyric.sings_repeats_alike()
   claim every at, word in lyric.words.all {
     if is_heard(at, lyric.lines) { word == (old lyric).words.all[at] }
   }

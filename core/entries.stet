@@ -53,6 +53,10 @@ internal spec fn Entries.nth_way(self, entry: Entry, n: Int) -> Int {
 
 internal spec fn Entries.way_after(self, at: Int) -> Int { at + 1 + syllable_count(@unit(at)) }
 
+internal spec fn Entries.has_way(self, entry: Entry, n: Int) -> Bool {
+  n >= 0 and every before in 0..n { (@unit(@nth_way(entry, before)) & more_flag) != 0 }
+}
+
 // These bits are left out of a hash, so that a word in capitals needn't be changed first.
 const case_bits: u64 = 0x2020_2020_2020_2020
 
@@ -228,12 +232,15 @@ internal fn Entries.next(self, at: Pronunciation) -> Pronunciation? {
 }
 
 // Returns a word's nth pronunciation, counting from 0, if it has that many.
-internal fn Entries.nth(self, entry: Entry, n: Size) -> Pronunciation? {
+internal fn Entries.nth(self, entry: Entry, n: Int) -> Pronunciation? {
+  claim (result is not none) == @has_way(entry, n)
   claim if result is some(found) { found == @nth_way(entry, n) }
+
+  if n < 0 { return none }
 
   var way = entry
   for done in 0..n {
-    invariant way == @nth_way(entry, done)
+    invariant way == @nth_way(entry, done) and @has_way(entry, done)
 
     way = try @next(way)
   }

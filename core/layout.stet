@@ -3,7 +3,7 @@
 import ./choices { choose_pronunciations }
 import ./dictionary { Dictionary }
 import ./lyric { Lyric, is_heard, lines_are_sound }
-import ./picks { Pick, picked_ways }
+import ./picks { Pick, is_first_to_set, picked_ways }
 import ./rules { Options }
 import ./slots { Slots }
 import ./syllables { silence }
@@ -15,8 +15,9 @@ internal fn lay_out(
   dictionary: Dictionary,
   options: Options,
   picks: [Pick],
+  text_size: ProofOnly<Int>,
 ) -> (Slots, Track) {
-  proved require lyric.words.have_ids(dictionary.entries)
+  proved require lyric.words.are_read_to(text_size, dictionary.entries)
     and lines_are_sound(lyric.lines, lyric.words.all.size)
   claim lyric.is_cut_like(old lyric) and result.0.are_for(lyric)
 
@@ -43,9 +44,19 @@ internal fn lay_out(
     }
   }
 
+  // The first pick that can set a word does so, in its line and in every repeat of it.
+  claim lyric.sings_repeats_alike()
+  claim every at, pick in picks {
+    every slot, word in result.0.words {
+      if is_first_to_set(at, picks, slot, old lyric, result.0, dictionary.entries) {
+        lyric.words.all[word].pronunciation == pick.pronunciation
+      }
+    }
+  }
+
   slots = Slots.new(lyric, dictionary.entries)
   drop(lyric.words.ids.take())
-  picked = picked_ways(picks, lyric, slots, dictionary.entries)
+  picked = picked_ways(picks, lyric, slots, dictionary.entries, text_size)
   ways = choose_pronunciations(slots, picked, edit lyric, dictionary, options)
   track = Track.new(slots, ways, dictionary.entries)
   (slots, track)

@@ -6,7 +6,7 @@ import ./originals { Originals, hash_of }
 import ./outline { Label, Outline }
 import ./sheet { Sheet }
 import ./tokens { Batch }
-import ./words { Progress, Range, Words }
+import ./words { Progress, Range, Word, Words }
 
 // The items of a list from `start` up to, but not including, `end`.
 pub data Indexes { start: Size, end: Size }
@@ -79,6 +79,21 @@ internal spec fn lines_are_sound(lines: [Line], count: Int) -> Bool {
 internal spec fn is_heard(word: Int, lines: [Line]) -> Bool {
   any line in lines {
     line.repeat_of is none and line.words.start <= word < line.words.end
+  }
+}
+
+// Each word of a repeated line has the pronunciation of the word that it repeats.
+internal spec fn Lyric.sings_repeats_alike(self) -> Bool {
+  every at in 0..@lines.size { is_sung_as_first(at, @lines, @words.all) }
+}
+
+internal spec fn is_sung_as_first(at: Int, lines: [Line], words: [Word]) -> Bool {
+  line = lines.get(at) else return false
+  original = line.repeat_of else return true
+  first = lines.get(original) else return false
+  every word in line.words.start..line.words.end {
+    same = first.words.start + word - line.words.start
+    0 <= same < word < words.size and words[word].pronunciation == words[same].pronunciation
   }
 }
 

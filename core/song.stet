@@ -112,7 +112,7 @@ pub fn analyze(text: Str, dictionary: Dictionary, options: Options, picks: [Pick
   sheet: Sheet? = if options.is_sheet { Sheet.read(text, section_words) } else { none }
   var lyric = Lyric.parse(text, dictionary.entries, sheet)
   asides = sheet?.asides else []
-  links = find_links(edit lyric, dictionary, options, picks)
+  links = find_links(edit lyric, dictionary, options, picks, proof_only(text.size))
   prove are_in_order(lyric.words.all, text.size)
     and lines_are_sound(lyric.lines, lyric.words.all.size)
   var paints = paint_words(lyric.words.all.size, links, lyric.lines)
@@ -148,12 +148,13 @@ fn find_links(
   dictionary: Dictionary,
   options: Options,
   picks: [Pick],
+  text_size: ProofOnly<Int>,
 ) -> List<Link> {
-  proved require lyric.words.have_ids(dictionary.entries)
+  proved require lyric.words.are_read_to(text_size, dictionary.entries)
     and lines_are_sound(lyric.lines, lyric.words.all.size)
   claim lyric.is_cut_like(old lyric)
 
-  (slots, track) = lay_out(edit lyric, dictionary, options, picks)
+  (slots, track) = lay_out(edit lyric, dictionary, options, picks, text_size)
   stage = Stage { slots, track, scorer: dictionary.scorer, options }
   chains = find_chains(stage)
   groups = add_schemes(edit lyric, stage)

@@ -12,8 +12,9 @@ test "the vectors miss no rhyme, and let through no common pair that scores too 
   set_time_limit(120s)
   world = World.new(seed)
   (dictionary, options) = (world.dictionary(), world.options)
-  var lyric = Lyric.parse(world.write(seed).text, dictionary.entries), follower = Follower.new()
-  (slots, track) = lay_out(edit lyric, dictionary, options, [])
+  text = world.write(seed).text
+  var lyric = Lyric.parse(text, dictionary.entries), follower = Follower.new()
+  (slots, track) = lay_out(edit lyric, dictionary, options, [], proof_only(text.size))
   stage = Stage { slots, track, scorer: dictionary.scorer, options }
   least = if seed % 2 == 0 { options.min_pair_score } else { 100 }
   minimums = Minimums.new(options, least)
