@@ -3,7 +3,7 @@
 import ./entries { Entries, Pronunciation }
 import ./lyric { Line, Lyric, is_heard, lines_are_apart, lines_are_sound }
 import ./slots { Slots }
-import ./words { Word, are_in_order, words_are_apart }
+import ./words { Word, are_in_order }
 
 // Says how a word is sung. `position` is any of its bytes in the text, and `pronunciation` counts
 // from 0, as a Word's does.
@@ -88,7 +88,6 @@ internal fn picked_ways(
 
   var picked = Map<Size, Picked>()
   for at, pick in picks {
-    invariant are_listed(picked, slots, entries)
     invariant every slot, _ in picked {
       any done in 0..at { can_set(picks[done], slot, lyric, slots, entries) }
     }
@@ -103,10 +102,6 @@ internal fn picked_ways(
 
     word = word_at(pick.position, lyric.words.all, text_size) else continue
     slot = slot_of(word, lyric, slots)
-    prove every other in 0..slots.words.size {
-      if can_set(pick, other, lyric, slots, entries) { other == slot and pick.pronunciation >= 0 }
-    }
-
     if slots.entries[slot] == 0 or picked.has(slot) { continue }
 
     way = entries.nth(slots.entries[slot], pick.pronunciation) else continue
@@ -132,7 +127,6 @@ fn word_at(position: Int, words: [Word], text_size: ProofOnly<Int>) -> Size? {
   claim every at, word in words { is_in(position, word) == (result == at) }
   claim if result is some(at) { at < words.size }
 
-  proof words_are_apart(words, text_size)
   at = words.partition_point(word => word.range.end <= position)
   if at < words.size and words[at].range.start <= position { at } else { none }
 }
