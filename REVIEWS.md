@@ -66,3 +66,58 @@ All through a caller of the built package, which isn't committed.
 - Large input: a million repeated lines, a million brackets, 300,000 labels or asides, a word of
   200,000 accents, 500,000 picks, and extreme options. Nothing panicked. The slowest was 10 s, for
   31,000 copies of one word in lines of different lengths, which no song has.
+
+## 2027-01-09, at 810fdc9
+The code is as the review above found it, so its two bugs stand. This one looked at other tables and
+languages, lists, options, choices, colors and the demo. One more bug was seen.
+
+### Bug
+1. **A table of more than 15 vowels can take minutes where a second would do.** The answers are right.
+   - Input: the list and lyrics of test/large.stet, with the default options. The table is
+     core/english.txt with `vowels a b c d e f g h i j k l m n o` as its first line. No word uses those.
+   - Right answer: about the time that it takes with that line last, since the sounds, the lyric and
+     the whole answer are the same. README.md offers tables "for any language", and gives 20 ms for
+     10,000 lines. It speaks of rare vowels, but nothing tells a user that their number or order matters.
+   - What it did, on four cores with AVX-512:
+
+     | Lines | With that line last | With it first |
+     |-|-|-|
+     | 64 | 0.13 ms | 1.5 ms |
+     | 10,000 | 27 ms | 6.4 s |
+     | 40,000, which is 1.4 MB | 0.2 s | 104 s |
+
+   - Five such vowels, for 20 in all, take a like text of 10,000 lines from 27 ms to 1.3 s.
+   - It happens with no unused vowels too. Take 36 vowels, as for Mandarin's finals, none of them
+     similar, and 3,000 words of one stressed syllable with no ending. 30,000 lines of eight random
+     words take 43 s. With 15 vowels they take 0.24 s, and have more than twice the rhymes.
+
+### For the owner to decide
+These were all seen, and follow README.md or NOTES.md as they stand. None gives a warning. They use the
+English table, the default options and CMU's pronunciations, with "read" and "lead" as in the ticket.
+- **A new line's rhyme with a refrain is lost if the refrain was first sung far away.** Put five
+  different lines of 20 words in all after `need`, and then the verse `read⏎need`. That verse is AB with
+  no rhyme, though by itself it's a perfect AA. With `time` and `line⏎time` it's AA, but has no color.
+  NOTES.md names the second case, and not the first.
+- **A word can be settled for a rhyme that's then not sung.** In `read lead⏎need`, "read" is R EH1 D to
+  suit "lead", which then becomes L IY1 D. So "read" has no rhyme, though its other pronunciation rhymes
+  with both. README.md says that a word takes "the one that rhymes best nearby".
+- **Some marks inside a word have it sung in pieces,** which rule 7 forbids and a later rule allows.
+  `don′t⏎see`, with a prime, is AA by "t / see", where `don't⏎see` is AB. U+FF07 and U+201B do the
+  same. A zero-width space or a left-to-right mark makes "to" and "night" of "tonight".
+- **A heading for music with no words can bring back a verse.** As a sheet,
+  `day⏎may⏎⏎[Solo]⏎⏎night⏎light⏎⏎[Solo]` has three verses, since the second solo recalls "night⏎light".
+- **Colors that are 21 apart look the same.** `rgb_of` gives (255, 190, 229) for 2 and (255, 190, 233)
+  for 23. A made-up song of 64 lines had 56 colors.
+
+### What else was tried, with nothing found
+All through a caller of the built package, or the demo. The caller isn't committed.
+- 8,000 random languages against a separate model of rhymes, scores, choices and schemes, and against
+  the first half of rule 6. It takes the program's side on bug 2 of the first review. They had IPA and
+  SAMPA symbols, up to 34 vowels and 320 consonants, five scripts, scattered pronunciations, and options
+  at their edges. So did 20 lyrics of 6,000 to 29,000 words, of which 11 were searched on several cores.
+- 601 of those again under valgrind, which hides AVX-512.
+- 6,000 damaged lists and tables. None panicked, and each list was refused at the right line or
+  rightly accepted.
+- 6,000 jumbles of words and marks, moved to other byte offsets and with their accents taken apart.
+- Nearly every Unicode character, in and beside a word, and nearly every letter in a list's word.
+- The demo on empty, missing, swapped, piped and Latin-1 files, and on a folder.
