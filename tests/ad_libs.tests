@@ -21,13 +21,14 @@ fn any_aside(edit rng: Rng, world: World) -> Text {
   if rng.below(2) == 0 { "({inside})" } else { "[{inside}]" }
 }
 
-// Asides go before and after words, and outside their quotation marks. A repeat mark may close a
-// line.
+// Asides go before and after words, on either side of their quotation marks. A repeat mark may
+// close a line.
 fn add_asides(edit rng: Rng, world: World, text: Str, words: [Range]) -> Added {
   var added = Added {}, at: Size = 0
   for word in words {
     is_quoted = text.get(word.start - 1) == '\''
-    (start, end) = (word.start - Int(is_quoted), word.end + Int(is_quoted))
+    start = word.start - rng.below(1 + Int(is_quoted))
+    end = word.end + rng.below(1 + Int(is_quoted))
     added.text.add(text[at..start])
     added.add_some(edit rng, world)
     moved = added.text.size - start
@@ -119,12 +120,11 @@ test "a sheet has the rhymes that the plain version finds in its sung words" (se
     == plain_rhymes(world, plain_choices(world)).map(r => (r.earlier.0, r.later.0, r.score))
 }
 
-test "an aside makes no label of a sung line, whatever brackets and colons it has" (seed: u64) {
+// Makes a sheet of these pieces, and then adds asides right against its words.
+fn expect_asides_to_change_nothing(seed: u64, pieces: [Str], list: Str) {
   var rng = random.new(seed)
-  pieces =
-    "(|)|[|]| | |:|:|\n|\n|\n|\n\n|*| Hook | Verse 1 | day | may |[Hook]|(oh)".split('|').list()
   text = List.filled_by(rng.below(200), _ => pieces[rng.below(pieces.size)]).join("")
-  dictionary = Dictionary.parse("day D EY1\nmay M EY1\nhook HH UH1 K", Sounds.english())
+  dictionary = Dictionary.parse(list, Sounds.english())
   before = rhymes.highlight(text, dictionary, Options { is_sheet: true })
 
   asides: List<Str> = ["", "", "(oh)", "[oh]", "(Hook)", "[Hook]", "[Verse 1: Ann]"]
@@ -136,4 +136,16 @@ test "an aside makes no label of a sung line, whatever brackets and colons it ha
 
   after = rhymes.highlight(longer, dictionary, Options { is_sheet: true })
   expect without_positions(after) == without_positions(before)
+}
+
+test "an aside makes no label of a sung line, whatever brackets and colons it has" (seed: u64) {
+  pieces =
+    "(|)|[|]| | |:|:|\n|\n|\n|\n\n|*| Hook | Verse 1 | day | may |[Hook]|(oh)".split('|').list()
+  expect_asides_to_change_nothing(seed, pieces, "day D EY1\nmay M EY1\nhook HH UH1 K")
+}
+
+test "an aside changes no word, whatever apostrophes its line has" (seed: u64) {
+  pieces = "'|'|’| '|' | | |\n|...|-|day|may|cause|runnin|n".split('|').list()
+  list = "day D EY1\nmay M EY1\n'cause K AH1 Z\ncause K AA1 Z\nrunnin' R AH1 N IH0 N\n'n' AH0 N"
+  expect_asides_to_change_nothing(seed, pieces, list)
 }

@@ -1,5 +1,6 @@
 // Single quotation marks, which are typed just as apostrophes are, as a caller sees them.
 
+import random { Rng }
 import rhymes { Dictionary, Options, Range, Song, Sounds }
 
 const list = """
@@ -44,4 +45,26 @@ test "a quotation that opens with punctuation keeps its last word" {
 
 test "an apostrophe in an aside, after the word or on another line opens no quotation" {
   expect unknown(song_of(each("('oh) thin'", "(') thin'", "thin' '", "'\nthin'"))) == ["thin'"]
+}
+
+fn pick(edit rng: Rng, choices: [Str]) -> Str { choices[rng.below(choices.size)] }
+
+test "a quotation has just its own words, whatever stands inside its marks" (seed: u64) {
+  words: List<Str> = ["cold", "gold", "light", "night", "thin", "zzz"]
+  marks: List<Str> = ["'", "‘", "’", "`"]
+  fillers: List<Str> = ["", "", "", " ", "...", "…", "“", "”", "—", "-", "?", "🎸", "(oh)", "[o']"]
+  var rng = random.new(seed), text = "", written = List<Range>()
+  for _ in 0..rng.below(12) {
+    text.add("{pick(edit rng, marks)}{pick(edit rng, fillers)}{pick(edit rng, fillers)}")
+    for at in 0..=rng.below(3) {
+      if at > 0 { text.add(" ") }
+      start = text.size
+      text.add(pick(edit rng, words))
+      written.push(Range { start, end: text.size })
+    }
+
+    text.add("{pick(edit rng, fillers)}{pick(edit rng, marks)}{pick(edit rng, [" ", "\n"])}")
+  }
+
+  expect song_of(text).words.map(word => word.range) == written
 }

@@ -101,6 +101,7 @@ fn scan(line: Str) -> (List<Stem>, Quotes) {
       if touches and edit stems.last() is some(stem) { stem.wide.end = range.end }
       is_before_word = visible.get(at + 1) is some((next, _)) and is_word_char(next)
       if not is_before_word { quotes.closings.push(range.start) }
+      if not is_before_word and not touches { quotes.openings.push(range.start) }
     }
   }
 
