@@ -19,12 +19,13 @@
 7. A word is pronounced whole from my list or reported whole. It's never sung in pieces, except at
    its hyphens.
 8. On a sheet, adding an aside before, between or after a sung line's words changes no rhyme, color,
-   pronunciation, scheme or repeat. Only positions move, and spans part around it.
-9. With the sheet option off, every answer is as it was before there was one, and as fast. With it
-   on, a sheet takes about as long as its stripped text.
+   pronunciation, scheme or repeat, even just inside a quotation mark. Only positions move, and spans
+   part around it.
+9. With the sheet option off, no rule for sheets changes an answer or costs any time. With it on, a
+   sheet takes about as long as its stripped text.
 10. Every pick is either followed, so that the answer gives its word that pronunciation, or listed as
     not followed. It's never both.
-11. With no picks, every answer is as it was before there were any, and as fast.
+11. With no picks, no rule for picks changes an answer or costs any time.
 
 ## Other rules
 - A lyric's line ends at LF, CR LF or CR, and a list's or a table's at LF or CR LF. Other breaks, such
@@ -75,7 +76,8 @@
   `*` for a letter, so a Greek sigma beside one may be reported in its other form.
 - An apostrophe at a word's edge is part of it, so "thin'" isn't read as "thin". It's a quotation
   mark only if the list doesn't have the word with it, and it has a partner on the same line. The
-  apostrophe of a listed word, such as "'cause", is no partner.
+  apostrophe of a listed word, such as "'cause", is no partner, and nor is one inside an aside. One
+  that touches no word is a partner both to those before it and to those after it.
 - An unknown word, or one with no vowel such as "hmm", breaks a chain.
 - Except on a sheet, a label is a whole line in one pair of square brackets, and words in parentheses
   are sung like any others, and can end a line.

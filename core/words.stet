@@ -276,7 +276,11 @@ fn scan(text: Str, range: Range) -> List<Stem> {
 fn quotes_in(text: Str, line: Range, entries: Entries) -> Quotes {
   var quotes = Quotes {}, end = line.start
   for stem in scan(text, line) {
-    if text[end..stem.wide.start].chars.any(is_apostrophe) { quotes.last_closing = end }
+    // One that touches no word could face either way.
+    if text[end..stem.wide.start].chars.any(is_apostrophe) {
+      quotes = Quotes { first_opening: quotes.first_opening else end, last_closing: end }
+    }
+
     end = stem.wide.end
     if stem.wide == stem.bare or is_listed(text, stem.wide, entries) { continue }
 
