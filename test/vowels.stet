@@ -1,0 +1,125 @@
+// Times the package on tables of many vowels. It fails if one takes more than three times as long
+// as a table of 15, or if an answer is wrong.
+
+import random { Rng }
+import rhymes { Dictionary, Song, Sounds }
+
+const english: Str = embed "../core/english.txt"
+const english_vowels = "AA AE AH AO AW AY EH ER EY IH IY OW OY UH UW"
+const unused_vowels = "vowels a b c d e f g h i j k l m n o"
+
+// The most that a table may take, as a multiple of the time for 15 vowels.
+const slowest = 3
+
+// What the package answered for 36 vowels when it took minutes over them.
+const expected_digest: u64 = 16988400055294360629
+
+type Fault = slow(Text) | wrong(Text)
+
+Fault is Shown {
+  fn text(self) -> Text {
+    match self {
+      :slow(name) => "{name} took more than {slowest} times as long as 15 vowels"
+      :wrong(name) => "{name} got the wrong answer"
+    }
+  }
+}
+
+data Load { name: Text, dictionary: Dictionary, text: Text }
+
+fn Load.new(name: Str, table: Str, list: Str, text: Str) -> Load {
+  Load { name, dictionary: Dictionary.parse(list, Sounds.parse(table)), text }
+}
+
+fn Load.song(self) -> Song { rhymes.highlight(@text, @dictionary) }
+
+fn Load.time(self) -> Duration {
+  start = Clock.monotonic()
+  _ = @song()
+  Clock.monotonic() - start
+}
+
+// The two take turns, and each one's best time counts, since other scripts share the machine.
+fn compare(usual: Load, load: Load) {
+  var usual_time = usual.time(), time = load.time()
+  for _ in 0..4 {
+    (usual_time, time) = (min(usual_time, usual.time()), min(time, load.time()))
+  }
+
+  Console.print("{load.name}: {time}, against {usual_time}")
+  if time > usual_time * slowest { fail Fault.slow(load.name) }
+}
+
+fn pick(edit rng: Rng, choices: [Str]) -> Str { choices[rng.below(choices.size)] }
+
+// Lines have eight of the first `words` words, and verses eight lines.
+fn any_lyric(edit rng: Rng, lines: Int, words: Int) -> Text {
+  var text = ""
+  for line in 1..=lines {
+    for _ in 0..8 { text.add("w{rng.below(words)} ") }
+    text.add(if line % 8 == 0 { "\n\n" } else { "\n" })
+  }
+
+  text
+}
+
+// Each word has up to three syllables, of which one is stressed.
+fn any_list(edit rng: Rng, words: Int, vowels: [Str], endings: [Str]) -> Text {
+  var list = ""
+  for word in 0..words {
+    list.add("\nw{word}")
+    size = 1 + rng.below(3)
+    stressed = rng.below(size)
+    for at in 0..size {
+      stress = if at == stressed { 1 } else if rng.below(5) == 0 { 2 } else { 0 }
+      list.add(" {pick(edit rng, vowels)}{stress} {pick(edit rng, endings)}")
+    }
+  }
+
+  list
+}
+
+fn time_unused_vowels() {
+  var rng = random.new(1)
+  endings = ",,,N,N,T,T,D,S,Z,L,R,M,K,P,NG,N D,S T".split(',').list()
+  list = any_list(edit rng, 5000, english_vowels.words().list(), endings)
+  text = any_lyric(edit rng, 10_000, 5000)
+  usual = Load("English", english, list, text)
+  for load in [
+    Load("English after 15 unused vowels", "{unused_vowels}\n{english}", list, text),
+    Load("English before 15 unused vowels", "{english}\n{unused_vowels}", list, text),
+  ] {
+    if load.song() != usual.song() { fail Fault.wrong(load.name) }
+    compare(usual, load)
+  }
+}
+
+// No vowel is like another, and each of 3,000 words is one of them alone.
+fn bare_vowels(count: Int, text: Str) -> Load {
+  table = List.filled_by(count, n => "vowels v{n}_\n").join("")
+  list = List.filled_by(3000, n => "w{n} v{n % count}_1\n").join("")
+  Load("{count} vowels with no endings", table, list, text)
+}
+
+fn digest_of(song: Song) -> u64 {
+  parts = song.rhymes.map(r => "{r}") + song.spans.map(s => "{s}") + song.verses.map(v => v.scheme)
+  var digest: u64 = 0
+  for byte in parts.join("").bytes {
+    digest = (digest.rotate_left(23) ^ u64(byte)) *% 0x9e37_79b9_7f4a_7c15
+  }
+
+  digest
+}
+
+fn time_bare_vowels() {
+  var rng = random.new(1)
+  text = any_lyric(edit rng, 30_000, 3000)
+  load = bare_vowels(36, text)
+  if digest_of(load.song()) != expected_digest { fail Fault.wrong(load.name) }
+  compare(bare_vowels(15, text), load)
+}
+
+fn main() {
+  time_unused_vowels()
+  time_bare_vowels()
+}
