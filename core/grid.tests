@@ -4,12 +4,16 @@ import ./lyric { Lyric }
 import ./slots { Slots }
 import ./sounds { Sounds }
 import ./syllables { ending_of, rare_ending }
+import ./tails { Minimums }
 import ./ways { Ways }
 
 // Makes a line of different words, each of one random syllable with up to `most` consonants.
 fn random_track(size: Size, most: Int) -> (Track, Scorer) {
+  track_in(Sounds.english(), "AA AO AH IH IY EH UW AY".words().list(), size, most)
+}
+
+fn track_in(sounds: Sounds, vowels: [Str], size: Size, most: Int) -> (Track, Scorer) {
   var rng = random.new(u64(size)), list = "", text = ""
-  vowels = "AA AO AH IH IY EH UW AY".words().list()
   consonants = "M N T D S Z K".words().list()
   for word in 0..size {
     list.add("\nw{word} {vowels[rng.below(vowels.size)]}{rng.below(3)}")
@@ -17,7 +21,7 @@ fn random_track(size: Size, most: Int) -> (Track, Scorer) {
     text.add("w{word} ")
   }
 
-  dictionary = Dictionary.parse(list, Sounds.english())
+  dictionary = Dictionary.parse(list, sounds)
   slots = Slots.new(Lyric.parse(text, dictionary.entries), dictionary.entries)
   (
     Track.new(
@@ -80,4 +84,32 @@ test "no pair with a rare ending is missed" {
   expect track.beats.any(beat => ending_of(beat) >= rare_ending)
   expect Set.of(found_runs(track, scorer, minimum, 1))
     .has_all(Set.of(plain_runs(track, scorer, minimum, 1)))
+}
+
+// Each pair that the vectors let through is followed by itself, so that's where a search's time
+// goes.
+test "with up to 63 vowels in any order, the vectors pass just the pairs that match" (seed: u64) {
+  set_time_limit(120s)
+  var rng = random.new(seed), table = "consonants M N T D S Z K\nsimilar 80 M N\n"
+  var vowels = List.filled_by(if seed % 4 == 0 { 63 } else { 1 + rng.below(63) }, n => "V{n}_")
+  table.add("vowels {vowels.join(" ")}\n")
+  for vowel in vowels {
+    table.add("similar {rng.below(101)} {vowel} {vowels[rng.below(vowels.size)]}\n")
+  }
+
+  rng.shuffle(edit vowels)
+  sung = vowels[..1 + rng.below(vowels.size)].map(vowel => vowel[..])
+  (track, scorer) = track_in(Sounds.parse(table), sung, 64, 1)
+  minimum = 1 + rng.below(100)
+  expect found_runs(track, scorer, minimum, 1) == plain_runs(track, scorer, minimum, 1)
+
+  minimums = Minimums.new(Options { min_total_score: 0 }, minimum)
+  for word, last in track.last_beats {
+    hopes = track.tails.hopes(track.tails.tail(word), 0, true, minimums, scorer)
+    for other, beat in track.last_beats {
+      (a, b) = (track.beats[last], track.beats[beat])
+      is_match = scorer.score(a, b) >= minimum and (is_stressed(a) or is_stressed(b))
+      expect ((hopes.alone >> other) & 1) == u64(is_match)
+    }
+  }
 }

@@ -6,6 +6,7 @@ import rhymes { Dictionary, Song, Sounds }
 
 const english: Str = embed "../core/english.txt"
 const english_vowels = "AA AE AH AO AW AY EH ER EY IH IY OW OY UH UW"
+const consonants = "consonants N T D S Z L R M K P NG\nsimilar 80 M N NG\ndroppable 60 S Z"
 const unused_vowels = "vowels a b c d e f g h i j k l m n o"
 
 // The most that a table may take, as a multiple of the time for 15 vowels.
@@ -64,7 +65,8 @@ fn any_lyric(edit rng: Rng, lines: Int, words: Int) -> Text {
 }
 
 // Each word has up to three syllables, of which one is stressed.
-fn any_list(edit rng: Rng, words: Int, vowels: [Str], endings: [Str]) -> Text {
+fn any_list(edit rng: Rng, words: Int, vowels: [Str]) -> Text {
+  endings = ",,,N,N,T,T,D,S,Z,L,R,M,K,P,NG,N D,S T".split(',').list()
   var list = ""
   for word in 0..words {
     list.add("\nw{word}")
@@ -81,8 +83,7 @@ fn any_list(edit rng: Rng, words: Int, vowels: [Str], endings: [Str]) -> Text {
 
 fn time_unused_vowels() {
   var rng = random.new(1)
-  endings = ",,,N,N,T,T,D,S,Z,L,R,M,K,P,NG,N D,S T".split(',').list()
-  list = any_list(edit rng, 5000, english_vowels.words().list(), endings)
+  list = any_list(edit rng, 5000, english_vowels.words().list())
   text = any_lyric(edit rng, 10_000, 5000)
   usual = Load("English", english, list, text)
   for load in [
@@ -119,7 +120,28 @@ fn time_bare_vowels() {
   compare(bare_vowels(15, text), load)
 }
 
+// Each vowel is like four others.
+fn full_language(count: Int, text: Str) -> Load {
+  var rng = random.new(1)
+  vowels = List.filled_by(count, n => "v{n}_")
+  var table = "vowels {vowels.join(" ")}\n"
+  for at, vowel in vowels {
+    table.add("similar 70 {vowel} {vowels[(at + 1) % count]}\n")
+    table.add("similar 50 {vowel} {vowels[(at + 7) % count]}\n")
+  }
+
+  list = any_list(edit rng, 5000, vowels.map(vowel => vowel[..]))
+  Load("{count} vowels with endings", table + consonants, list, text)
+}
+
+fn time_full_languages() {
+  var rng = random.new(1)
+  text = any_lyric(edit rng, 10_000, 5000)
+  for count in [16, 40, 63] { compare(full_language(15, text), full_language(count, text)) }
+}
+
 fn main() {
   time_unused_vowels()
   time_bare_vowels()
+  time_full_languages()
 }
