@@ -26,6 +26,7 @@
 10. Every pick is either followed, so that the answer gives its word that pronunciation, or listed as
     not followed. It's never both.
 11. With no picks, no rule for picks changes an answer or costs any time.
+12. The order in which a table declares its vowels changes no answer.
 
 ## Other rules
 - A lyric's line ends at LF, CR LF or CR, and a list's or a table's at LF or CR LF. Other breaks, such

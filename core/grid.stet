@@ -10,9 +10,9 @@
 
 import masks
 import ./rules { Options }
-import ./scores { Class, Points, Row, Scorer, is_common, kind_of }
+import ./scores { Class, Nucleus, NucleusRow, Points, Row, Scorer, is_common, kind_of }
 import ./syllables { Syllable, is_stressed, silence }
-import ./tails { ClassBlock, Classes, Code, block_size, decoded }
+import ./tails { ClassBlock, Classes, Code, NucleusBlock, block_size, decoded, spread_nuclei }
 import ./track { Track, lead_in, lead_out, no_owner }
 
 // Runs of four are rare enough that looking further back would cost more than it saves.
@@ -43,7 +43,7 @@ internal type Grid {
   columns: Classes,
   blocks: List<Block>,
   kinds: List<Code>,
-  nuclei_used: List<Class>,
+  nuclei_used: List<Nucleus>,
   endings_used: List<Class>,
   row_of: List<u16>,
   ends: List<End>,
@@ -79,13 +79,13 @@ internal simd fn Grid.new(track: Track, options: Options) -> Grid {
   columns = Classes.new(track.beats)
   var blocks = List<Block>(), ends = List<End>()
   blocks.reserve(track.beats.size / block_step)
-  codes = columns.codes()
-  var kinds = List.filled(min(track.beats.size, 64 * 64) + 2, Code(0))
-  var numbers = [u16(0); 64 * 64], count: Size = 1
+  (codes, code_limit) = (columns.codes(), 64 * (Int(columns.highest) + 1))
+  var kinds = List.filled(min(track.beats.size, code_limit) + 2, Code(0))
+  var numbers = List.filled(code_limit, u16(0)), count: Size = 1
   block_count = (track.beats.size - lead_out).ceil_div(block_step)
 
   // The row that each kind will have.
-  spec var rows = List.filled(64 * 64, 0)
+  spec var rows = List.filled(code_limit, 0)
   for block in reverse 0..block_count {
     invariant blocks.size == max(0, block_count - block)
       and are_numbered(rows, numbers, kinds, count)
@@ -117,16 +117,16 @@ internal simd fn Grid.new(track: Track, options: Options) -> Grid {
     blocks.push(Block.new(track, block * block_step, u16(count)))
   }
 
-  var nuclei: u64 = 0, endings: u64 = 0
+  var is_used = [false; 256], endings: u64 = 0
   for row in 1..count {
     invariant every done in 1..row {
       numbers[kinds[done]] == done
-        and has_bit(nuclei, kinds[done] / 64)
+        and is_used[kinds[done] / 64]
         and has_bit(endings, kinds[done] % 64)
     }
 
     numbers[kinds[row]] = u16(row)
-    nuclei |= u64(1) << (kinds[row] / 64)
+    is_used[kinds[row] / 64] = true
     endings |= u64(1) << (kinds[row] % 64)
   }
 
@@ -142,7 +142,7 @@ internal simd fn Grid.new(track: Track, options: Options) -> Grid {
     columns,
     blocks,
     kinds,
-    nuclei_used: classes_in(nuclei),
+    nuclei_used: nuclei_in(is_used[..code_limit / 64]),
     endings_used: classes_in(endings),
     row_of,
     ends,
@@ -154,13 +154,15 @@ internal simd fn Grid.new(track: Track, options: Options) -> Grid {
 
 // The kinds that have been seen are in the rows from 1 up to `count`, once each.
 spec fn are_numbered(rows: [Int], seen: [u16], kinds: [Code], count: Int) -> Bool {
-  rows.size == 64 * 64
-    and seen.size == 64 * 64
+  rows.size == seen.size
     and 1 <= count <= kinds.size + 1
     and (every row in 1..count {
-      row < kinds.size and seen[kinds[row]] != 0 and rows[kinds[row]] == row
+      row < kinds.size
+        and kinds[row] < seen.size
+        and seen[kinds[row]] != 0
+        and rows[kinds[row]] == row
     })
-    and every kind in 0..64 * 64 {
+    and every kind in 0..seen.size {
       seen[kind] == 0 or (1 <= rows[kind] < count and kinds[rows[kind]] == kind)
     }
 }
@@ -182,6 +184,20 @@ inline fn classes_in(set: u64) -> List<Class> {
   }
 
   classes
+}
+
+inline fn nuclei_in(is_used: [Bool]) -> List<Nucleus> {
+  claim every nucleus in 0..min(is_used.size, 256) {
+    if is_used[nucleus] { result.has(Nucleus(nucleus)) }
+  }
+
+  var nuclei = List<Nucleus>()
+  nuclei.reserve_exact(is_used.size)
+  for nucleus, is_in in is_used {
+    if is_in { nuclei.push(Nucleus(nucleus)) }
+  }
+
+  nuclei
 }
 
 inline fn Block.new(track: Track, start: Size, rows_needed: u16) -> Block {
@@ -233,11 +249,12 @@ internal fn Grid.find_runs(self, start: Size, end: Size, scorer: Scorer, visit: 
   if first == last { return }
 
   var rows = List.filled(@kinds.size, [u64.max_value(); tile_blocks]), found = List<RunEnd>()
+  var needs: NucleusParts = [[[0; block_size]; 2]; 256]
   for tile in 0..@blocks.size by tile_blocks {
     first += @ends[first..last].partition_point(other => other.far_end <= tile * block_step)
     if first == last { return }
 
-    @score_tile(tile, scorer, edit rows)
+    @score_tile(tile, scorer, edit rows, edit needs)
     for ends in @ends[first..last].chunks(batch_size) {
       found.clear()
       @follow_diagonals(tile, rows, ends, edit found)
@@ -251,10 +268,18 @@ type Parts = [u8; block_size]
 
 // Those of each class, against two blocks.
 type ClassParts = [[Parts; 2]; 64]
+type NucleusParts = [[Parts; 2]; 256]
 
 // `tile` is the number of its first block. A score is the sum of two parts, which each depend on a
 // class, so each class is first scored against the block. That's done for two blocks at once.
-simd fn Grid.score_tile(self, tile: Size, scorer: Scorer, edit rows: [TileRow]) {
+// `needs` is only room to work in, which is too large to clear for every tile.
+simd fn Grid.score_tile(
+  self,
+  tile: Size,
+  scorer: Scorer,
+  edit rows: [TileRow],
+  edit needs: NucleusParts,
+) {
   // A pair that reaches the minimum is always marked. Any other is only if it has a rare sound.
   claim every block in tile..min(tile + tile_blocks, @blocks.size) {
     every later in block * block_step..@blocks.size * block_step {
@@ -272,14 +297,13 @@ simd fn Grid.score_tile(self, tile: Size, scorer: Scorer, edit rows: [TileRow]) 
     }
   }
 
-  var needs: ClassParts = [[[0; block_size]; 2]; 64]
   var endings: ClassParts = [[[0; block_size]; 2]; 64]
   for pair in 0..(min(tile_blocks, @blocks.size - tile) + 1) / 2 {
     invariant every lane in 0..2 * pair { @is_lane_scored(rows, tile, lane, scorer) }
 
     start = (tile + 2 * pair) * block_step
     (first, second) = (@columns.block(start), @columns.block(start + block_step))
-    fill_needs(edit needs, @nuclei_used, first.0, second.0, @minimum, scorer)
+    fill_needs(edit needs, @nuclei_used, first.0, second.0, @columns.highest, @minimum, scorer)
     fill_endings(edit endings, @endings_used, first.1, second.1, scorer)
     count = @blocks[tile + 2 * pair].rows_needed
     mark_rows(edit rows, @kinds[..count], pair, endings, needs)
@@ -306,22 +330,34 @@ simd fn Grid.score_tile(self, tile: Size, scorer: Scorer, edit rows: [TileRow]) 
 }
 
 inline fn fill_needs(
-  edit needs: ClassParts,
-  classes: [Class],
-  first: ClassBlock,
-  second: ClassBlock,
+  edit needs: NucleusParts,
+  classes: [Nucleus],
+  first: NucleusBlock,
+  second: NucleusBlock,
+  highest: Nucleus,
   minimum: Minimum,
   scorer: Scorer,
 ) {
+  proved require every k in 0..block_size { max(first[k], second[k]) <= highest }
   claim every class in classes {
     are_needs(needs[class], scorer.nuclei[class], first, second, minimum)
   }
 
   for class in classes {
-    var row = [u8(0); block_size]
-    for k in 0..block_size { row[k] = need_for(scorer.nuclei[class][k], minimum) }
-    needs[class] = [look_up(row, first), look_up(row, second)]
+    row = scorer.nuclei[class]
+    needs[class] = [
+      needs_of(spread_nuclei(row, first, highest), minimum),
+      needs_of(spread_nuclei(row, second, highest), minimum),
+    ]
   }
+}
+
+inline fn needs_of(points: Row, minimum: Minimum) -> Parts {
+  claim every k in 0..block_size { result[k] == max(0, Int(minimum) - points[k]) }
+
+  var needs = [u8(0); block_size]
+  for k in 0..block_size { needs[k] = need_for(points[k], minimum) }
+  needs
 }
 
 inline fn look_up(row: Parts, classes: ClassBlock) -> Parts {
@@ -334,9 +370,9 @@ inline fn look_up(row: Parts, classes: ClassBlock) -> Parts {
 
 spec fn are_needs(
   needs: [Parts; 2],
-  row: Row,
-  first: ClassBlock,
-  second: ClassBlock,
+  row: NucleusRow,
+  first: NucleusBlock,
+  second: NucleusBlock,
   minimum: Int,
 ) -> Bool {
   every k in 0..block_size {
@@ -375,7 +411,7 @@ inline fn mark_rows(
   kinds: [Code],
   pair: Size,
   endings: ClassParts,
-  needs: ClassParts,
+  needs: NucleusParts,
 ) {
   require pair < tile_blocks / 2
   claim kinds.size <= rows.size

@@ -12,12 +12,12 @@ const sample_size = 2048
 // A usual line is shorter than this, so one mask shows where all its fields are.
 const window = 64
 
-// A usual syllable's code has a byte for its vowel and stress, with this flag, and below that a
-// byte for each of up to 6 consonants.
-const vowel_flag: u32 = 0x80
+// A usual syllable's code has this flag, then a byte for its vowel and stress, and below that a
+// byte for each of up to 5 consonants.
+const vowel_flag: u32 = 0x100
 const nucleus_bits: u32 = (1 << ending_shift) - 1
 
-// `symbols` maps a field such as "AE1" or "T" to its byte of a code, and `endings` maps a code
+// `symbols` maps a field such as "AE1" or "T" to its part of a code, and `endings` maps a code
 // without its vowel and stress to a syllable without them.
 internal type Reader {
   internal inventory: Inventory,
@@ -118,7 +118,7 @@ inline fn Reader.read_usual(edit self, list: Str, start: Size) -> Line? {
     if size > 7 { return none }
 
     symbol = try @symbols.get(bytes.load_le64(at) & ((u64(1) << (8 * size)) - 1))
-    is_vowel = symbol >> 7
+    is_vowel = symbol / vowel_flag
     count += is_vowel
     code = ((code <<% 8) & (u64(is_vowel) -% 1)) | u64(symbol)
     all_bits |= code
@@ -133,7 +133,7 @@ inline fn Reader.read_usual(edit self, list: Str, start: Size) -> Line? {
 }
 
 inline fn Reader.syllable_of(edit self, code: u64) -> Syllable {
-  shift = (63 - (code | 1).leading_zeros()) & 56
+  shift = (55 - (code | vowel_flag).leading_zeros()) & 56
   key = code & ~(u64(nucleus_bits) << shift)
   ending = @endings.get(key) else @add_ending(key, shift / 8)
   ending | (u32.wrap(code >> shift) & nucleus_bits)

@@ -12,19 +12,22 @@ internal type Points = i8 where -100 <= it <= 65
 internal const perfect = 100
 
 // A score is the sum of two parts. One depends on the syllables' nuclei, which are their vowels and
-// stress, and the other on their endings. Each has 64 classes, so that a row of its table is one
-// vector. Rare vowels and rare endings share a class, which has the most that any could score.
+// stress, and the other on their endings. Endings have 64 classes, so that a row of their table is
+// one vector. Nuclei have four times as many, of which English only uses the first vector's. Rare
+// vowels and rare endings share a class, which has the most that any could score.
 internal type Class = u8 where it < 64
 internal type Row = [Points; 64]
+internal type Nucleus = u8
+internal type NucleusRow = [Points; 256]
 
-internal fn nucleus_class(syllable: Syllable) -> Class { Class(syllable & 63) }
+internal fn nucleus_class(syllable: Syllable) -> Nucleus { u8(syllable & 255) }
 
 internal fn ending_class(syllable: Syllable) -> Class {
   Class(min(syllable >> ending_shift, rare_ending))
 }
 
 // What the vector code knows of a syllable.
-internal data Kind { nucleus: Class, ending: Class }
+internal data Kind { nucleus: Nucleus, ending: Class }
 
 internal spec fn kind_of(syllable: Syllable) -> Kind {
   Kind { nucleus: nucleus_class(syllable), ending: ending_class(syllable) }
@@ -42,17 +45,17 @@ const tabled_endings = 512
 internal type Scorer {
   internal readonly sounds: Sounds,
   internal readonly inventory: Inventory,
-  internal readonly nuclei: [Row; 64],
+  internal readonly nuclei: List<NucleusRow>,
   internal readonly endings: [Row; 64],
   ending_pairs: List<Points>,
   side: u16,
   tabled: Syllable,
-}
-  claim @side >= rare_ending and @tabled == Int(@side) * 64
+} where nuclei.size == 256
+  claim @side >= rare_ending and @tabled == Int(@side) * 256
   claim @ending_pairs.size == Int(@side) * Int(@side)
   claim every points in @ending_pairs { 0 <= points <= 35 }
-  claim every a in 0..64 {
-    every b in 0..64 {
+  claim every a in 0..256 {
+    every b in 0..256 {
       @nuclei[a][b] == nucleus_points(a, b, @sounds, @inventory.vowels)
     }
   }
@@ -77,7 +80,7 @@ spec fn nucleus_points(a: Int, b: Int, sounds: Sounds, vowels: [Phone]) -> Int {
 }
 
 spec fn is_nucleus(class: Int, vowels: [Phone]) -> Bool {
-  0 <= class < 64 and class % 4 != silence and (class / 4 < vowels.size or class / 4 == rare_vowel)
+  0 <= class < 256 and class % 4 != silence and (class / 4 < vowels.size or class / 4 == rare_vowel)
 }
 
 // The points for two classes of ending. A rare ending has them all.
@@ -119,17 +122,18 @@ internal fn Scorer.new(take sounds: Sounds, take inventory: Inventory) -> Scorer
   }
 }
 
-fn nucleus_table(sounds: Sounds, vowels: [Phone]) -> [Row; 64] {
-  claim every a in 0..64 {
-    every b in 0..64 { result[a][b] == nucleus_points(a, b, sounds, vowels) }
+fn nucleus_table(sounds: Sounds, vowels: [Phone]) -> List<NucleusRow> {
+  claim result.size == 256
+  claim every a in 0..256 {
+    every b in 0..256 { result[a][b] == nucleus_points(a, b, sounds, vowels) }
   }
 
-  var table: [Row; 64] = [[-100; 64]; 64]
-  for a in 0..64 {
+  var table = List<NucleusRow>.filled(256, [-100; 256])
+  for a in 0..256 {
     if a % 4 == silence or vowels.size <= a / 4 < rare_vowel { continue }
-    for b in 0..64 {
-      invariant every x in 0..64 {
-        every y in 0..64 {
+    for b in 0..256 {
+      invariant every x in 0..256 {
+        every y in 0..256 {
           table[x][y]
             == if x < a or (x == a and y < b) { nucleus_points(x, y, sounds, vowels) } else { -100 }
         }

@@ -6,18 +6,18 @@
 
 import ./sounds { Phone, Sounds }
 
-// The low 2 bits are the stress as CMU's digit, the next 4 are the vowel, and the rest are the
+// The low 2 bits are the stress as CMU's digit, the next 6 are the vowel, and the rest are the
 // ending's number. Two syllables sound the same exactly when they're equal.
 internal type Syllable = u32
 
 internal const stress_bits: Syllable = 3
-internal const ending_shift = 6
+internal const ending_shift = 8
 
 // Stands where there's no syllable. It has a stress that no syllable has.
 internal const silence: Syllable = 3
 
-// A table's first 15 vowels have numbers of their own. The others share this one.
-internal const rare_vowel = 15
+// A table's first 63 vowels have numbers of their own. The others share this one.
+internal const rare_vowel = 63
 
 // The endings that are numbered below this are the commonest ones, after vowels that aren't rare.
 internal const rare_ending = 63
@@ -67,7 +67,7 @@ internal fn Inventory.ending_count(self) -> Size { @endings.size }
 internal fn Inventory.ending(self, number: Size) -> read Ending { @endings[number] }
 
 internal fn Inventory.vowel_of(self, syllable: Syllable) -> Phone {
-  number = (syllable >> 2) & 15
+  number = (syllable >> 2) & 63
   if number != rare_vowel { return @vowels[number] }
   @endings[ending_of(syllable)].after else panic("a rare vowel is kept with its ending")
 }

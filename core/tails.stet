@@ -3,15 +3,22 @@
 
 import masks
 import ./rules { Options }
-import ./scores { Class, Kind, Row, Scorer, ending_class, kind_of, nucleus_class }
+import ./scores {
+  Class, Kind, Nucleus, NucleusRow, Row, Scorer, ending_class, kind_of, nucleus_class,
+}
 import ./syllables { Syllable, silence }
 
 // Syllables are scored in blocks of this many, and each block's result is the bits of one u64.
 internal const block_size = 64
 
-// The classes of some syllables, with a block of silence before them and another after.
-internal type Classes { nuclei: List<Class>, endings: List<Class> }
-  where nuclei.size == endings.size
+// The classes of some syllables, with a block of silence before them and another after. No nucleus
+// is above `highest`, so a language with few vowels doesn't pay for the room that others need.
+internal type Classes {
+  nuclei: List<Nucleus>,
+  endings: List<Class>,
+  internal readonly highest: Nucleus,
+} where nuclei.size == endings.size
+  claim every nucleus in @nuclei { nucleus <= @highest }
 
 // Returns the kind at any position, which is silence's outside the lists.
 internal spec fn Classes.kind_at(self, at: Int) -> Kind {
@@ -31,12 +38,14 @@ internal simd fn Classes.new(syllables: [Syllable]) -> Classes {
 
   var nuclei = List.filled(syllables.size + 2 * block_size, nucleus_class(silence))
   var endings = List.filled(syllables.size + 2 * block_size, ending_class(silence))
+  var highest = nucleus_class(silence)
   for at, syllable in syllables {
     nuclei[block_size + at] = nucleus_class(syllable)
     endings[block_size + at] = ending_class(syllable)
+    highest = max(highest, nucleus_class(syllable))
   }
 
-  Classes { nuclei, endings }
+  Classes { nuclei, endings, highest }
 }
 
 fn Classes.select(self, indexes: [u32]) -> Classes {
@@ -49,7 +58,7 @@ fn Classes.select(self, indexes: [u32]) -> Classes {
     endings[block_size + at] = @kind(index).ending
   }
 
-  Classes { nuclei, endings }
+  Classes { nuclei, endings, highest: max(@highest, nucleus_class(silence)) }
 }
 
 internal fn Classes.kind(self, at: Size) -> Kind {
@@ -64,37 +73,41 @@ inline fn Classes.set(edit self, at: Size, kind: Kind) {
 
   @nuclei[block_size + at] = kind.nucleus
   @endings[block_size + at] = kind.ending
+  @highest = max(@highest, kind.nucleus)
 }
 
 // A kind as one number, with its nucleus above its ending.
-internal type Code = u16 where it < 64 * 64
+internal type Code = u16 where it < 256 * 64
 
 internal spec fn decoded(code: Code) -> Kind {
-  Kind { nucleus: Class(code / 64), ending: Class(code % 64) }
+  Kind { nucleus: Nucleus(code / 64), ending: Class(code % 64) }
 }
 
 internal inline fn Classes.codes(self) -> List<Code> {
   claim result.size == @size()
-  claim every at, code in result { decoded(code) == @kind_at(at) }
+  claim every at, code in result { decoded(code) == @kind_at(at) and code / 64 <= @highest }
 
   (nuclei, endings) = (@nuclei[block_size..], @endings[block_size..])
   List.filled_by(nuclei.size - block_size, at => Code(u16(nuclei[at]) * 64 + endings[at]))
 }
 
 // Returns the nuclei and the endings of the block that begins at `start`.
-internal inline fn Classes.block(self, start: Int) -> (ClassBlock, ClassBlock) {
+internal inline fn Classes.block(self, start: Int) -> (NucleusBlock, ClassBlock) {
   claim every k in 0..block_size {
     result.0[k] == @kind_at(start + k).nucleus and result.1[k] == @kind_at(start + k).ending
   }
 
+  claim every k in 0..block_size { result.0[k] <= @highest }
+
   at = block_size + start
   (nuclei, endings) = (@nuclei[at..at + block_size], @endings[at..at + block_size])
-  var a: ClassBlock = [0; block_size], b: ClassBlock = [0; block_size]
+  var a: NucleusBlock = [0; block_size], b: ClassBlock = [0; block_size]
   for k in 0..block_size { a[k] = nuclei[k] }
   for k in 0..block_size { b[k] = endings[k] }
   (a, b)
 }
 
+internal type NucleusBlock = [Nucleus; block_size]
 internal type ClassBlock = [Class; block_size]
 
 // Returns a row's points against each of a block of classes.
@@ -106,12 +119,43 @@ inline fn spread(row: Row, classes: ClassBlock) -> Row {
   points
 }
 
+// The same for nuclei. A row of theirs is four vectors, which are only read as far as `highest`.
+internal inline fn spread_nuclei(row: NucleusRow, nuclei: NucleusBlock, highest: Nucleus) -> Row {
+  proved require every k in 0..block_size { nuclei[k] <= highest }
+  claim every k in 0..block_size { result[k] == row[nuclei[k]] }
+
+  var points = spread_quarter(row, 0, nuclei)
+  for quarter in 1..highest / 64 + 1 {
+    invariant every k in 0..block_size {
+      if nuclei[k] / 64 < quarter { points[k] == row[nuclei[k]] }
+    }
+
+    more = spread_quarter(row, quarter, nuclei)
+    for k in 0..block_size {
+      points[k] = if nuclei[k] >= u8(64 * quarter) { more[k] } else { points[k] }
+    }
+  }
+
+  points
+}
+
+// Takes each nucleus to be in this quarter of the row.
+inline fn spread_quarter(row: NucleusRow, quarter: Int, nuclei: NucleusBlock) -> Row {
+  require 0 <= quarter < 4
+  claim every k in 0..block_size { result[k] == row[64 * quarter + nuclei[k] % 64] }
+
+  var part: Row = [0; 64], classes: ClassBlock = [0; block_size]
+  for k in 0..64 { part[k] = row[64 * quarter + k] }
+  for k in 0..block_size { classes[k] = nuclei[k] % 64 }
+  spread(part, classes)
+}
+
 // Scores a syllable against a block of these.
 inline fn Classes.scores(self, own: Kind, start: Int, scorer: Scorer) -> [i8; block_size] {
   claim every k in 0..block_size { result[k] == scorer.kind_score(own, @kind_at(start + k)) }
 
   (nuclei, endings) = @block(start)
-  a = spread(scorer.nuclei[own.nucleus], nuclei)
+  a = spread_nuclei(scorer.nuclei[own.nucleus], nuclei, @highest)
   b = spread(scorer.endings[own.ending], endings)
   var sums = [i8(0); block_size]
   for k in 0..block_size { sums[k] = a[k] +% b[k] }

@@ -207,6 +207,21 @@ test "a list and a table mean the same however an editor saved them" (seed: u64)
   expect rhymes.highlight(text, dictionary, world.options) == world.highlight(text)
 }
 
+test "the order in which a table declares its vowels changes no answer" (seed: u64) {
+  set_time_limit(120s)
+  world = World.new(seed)
+  var rng = random.new(seed)
+  table = world.table_text()
+  var vowels = table.lines().filter(line => line.starts_with("vowels")).map(line => "{line}")
+  vowels.append(List.filled_by(rng.below(70), n => "vowels unused{n}_"))
+  rng.shuffle(edit vowels)
+  rest = table.lines().filter(line => not line.starts_with("vowels"))
+  sounds = Sounds.parse("{vowels.join("\n")}\n{rest.join("\n")}")
+  text = world.write(seed).text
+  expect rhymes.highlight(text, Dictionary.parse(world.list_text(), sounds), world.options)
+    == world.highlight(text)
+}
+
 // Letters that a reader of German, Greek, Turkish or French tells apart, and ways to type each. A
 // sigma has a form of its own at the end of a word.
 const letters: List<List<Str>> = [

@@ -105,7 +105,7 @@ fn any_sound(edit rng: Rng, count: Int) -> Int {
 test "languages with many vowels and endings, in long lyrics" (seed: u64) {
   set_time_limit(120s)
   var rng = random.new(seed), list = "", text = ""
-  vowels = [2, 15, 16, 17, 40][rng.below(5)]
+  vowels = [2, 15, 16, 17, 40, 63, 64, 65, 90][rng.below(9)]
   consonants = [4, 24, 300][rng.below(3)]
   for line in 0..200 {
     list.add("w{if line < 150 { line } else { rng.below(150) }} C0_")

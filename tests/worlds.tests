@@ -30,9 +30,9 @@ pub data Written { text: Text = "", ranges: List<Range> = [], labels: List<Range
 pub fn World.new(seed: u64) -> World {
   var rng = random.new(seed)
 
-  // The vectors tell 15 vowels and 63 endings apart, and the table for single pairs has 512
-  // endings.
-  vowels = pick(edit rng, [1, 2, 3, 4, 4, 15, 16, 17, 19])
+  // The vectors tell 63 vowels apart, 16 at a time, and 63 endings. The table for single pairs has
+  // 512 endings.
+  vowels = pick(edit rng, [1, 2, 3, 4, 4, 4, 15, 16, 17, 19, 34, 50, 64, 65, 67])
   unsung_words = if rng.below(30) == 0 { 520 } else { pick(edit rng, [0, 0, 58, 70]) }
   consonants = 1 + rng.below(3)
   vocabulary = List.filled_by(2 + rng.below(24), n => any_word(edit rng, n, vowels, consonants))

@@ -43,7 +43,7 @@ fn Load.time(self) -> Duration {
 // The two take turns, and each one's best time counts, since other scripts share the machine.
 fn compare(usual: Load, load: Load) {
   var usual_time = usual.time(), time = load.time()
-  for _ in 0..4 {
+  for _ in 0..9 {
     (usual_time, time) = (min(usual_time, usual.time()), min(time, load.time()))
   }
 
