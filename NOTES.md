@@ -46,6 +46,8 @@
 - A looser near rhyme than those of rule 6 doesn't merge two colors. A word inside a chain keeps its
   own color if it also ends a rhyme. Rule 6 is about the rhymes that are returned, so "cold" and
   "gold" can differ inside "cold time" and "gold mine".
+- Every color of `rgb_of` has a channel at 255 and none under 110. Consecutive ones differ by at least
+  60 in some channel, and the first 360 are all different.
 - In choosing a pronunciation, an end rhyme beats an internal one. Then the higher mean score wins,
   then the nearer word, and then the pronunciation that's listed first. Only rhymes between single
   words are weighed, each by the fewest syllables that make it a rhyme.

@@ -56,5 +56,6 @@ pub fn highlight(
   song.analyze(text, pronunciations, options, picks)
 }
 
-// Returns a light background for a span's color number, if you have no palette of your own.
+// Returns a light background for a span's color number, if you have no palette of your own. The
+// first 60 can be told apart, and each later one looks like the one 60 before it.
 pub fn rgb_of(color: Size) -> Rgb { palette.rgb_of(color) }

@@ -195,7 +195,7 @@ test "letters go on past Z" {
   expect song.verses[0].scheme == "ABCDEFGHIJKLMNOPQRSTUVWXYZA1B1a1"
 }
 
-expect rgb_of(1) == Rgb { red: 150, green: 243, blue: 255 }
+expect rgb_of(1) == Rgb { red: 145, green: 215, blue: 255 }
 
 test "colors that are 21 apart can be told apart" {
   color = each(0, 2)
