@@ -86,6 +86,27 @@ test "an acute accent and a backtick are apostrophes" {
   expect schemes(song_of("can't\nshan’t", "can`t K AE1 N T\nshan´t SH AE1 N T")) == "AA"
 }
 
+test "a prime, a full-width apostrophe and a reversed quote are apostrophes" {
+  mark = each("′", "＇", "‛")
+  song = song_of("don{mark}t\nsee")
+  expect schemes(song) == "AB" and song.rhymes.is_empty() and song.unknown_words.is_empty()
+  expect shown(song.words[0].range) == "0..7"
+  expect schemes(song_of("can't\nshan’t", "can{mark}t K AE1 N T\nshan{mark}t SH AE1 N T")) == "AA"
+}
+
+const tonight = "light L AY1 T\nnight N AY1 T\nto T UW1\ntonight T AH0 N AY1 T"
+
+test "a direction mark is passed over inside a word" {
+  song = song_of("to{each("\u{200e}", "\u{200f}")}night\nlight", tonight)
+  expect schemes(song) == "AA" and song.words.size == 2
+  expect spans(song) == ["0..10 in 0", "11..16 in 0"]
+}
+
+test "a zero-width space separates words" {
+  song = song_of("to\u{200b}night\nlight", tonight)
+  expect song.words.size == 3 and spans(song) == ["5..10 in 0", "11..16 in 0"]
+}
+
 test "a word with a full stop inside it finds the entry with a closing one" {
   song = song_of("a.m.\nthem")
   expect schemes(song) == "AA" and spans(song) == ["0..3 in 0", "5..9 in 0"]
