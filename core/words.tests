@@ -97,7 +97,7 @@ fn seen_in(line: Str) -> List<(Text, Bool)> {
 test "invisible characters change no word, wherever they are" (seed: u64) {
   texts: List<Str> = ["rock", "thin", "cause", "x-ray", "cafe", "\u{301}", "'", "’", "-", " ", ","]
     + ["*", "!", ".", "`"]
-  invisibles: List<Str> = ["\u{ad}", "\u{200c}", "\u{200d}", "\u{2060}"]
+  invisibles: List<Str> = ["\u{ad}", "\u{200c}", "\u{200d}", "\u{200e}", "\u{200f}", "\u{2060}"]
   var rng = random.new(seed), line = "", padded = ""
   for _ in 0..rng.below(30) { line.add(texts[rng.below(texts.size)]) }
   for c in "{line} ".chars {

@@ -51,7 +51,7 @@ fn pick(edit rng: Rng, choices: [Str]) -> Str { choices[rng.below(choices.size)]
 
 test "a quotation has just its own words, whatever stands inside its marks" (seed: u64) {
   words: List<Str> = ["cold", "gold", "light", "night", "thin", "zzz"]
-  marks: List<Str> = ["'", "‘", "’", "`"]
+  marks: List<Str> = ["'", "‘", "’", "`", "′", "＇", "‛"]
   fillers: List<Str> = ["", "", "", " ", "...", "…", "“", "”", "—", "-", "?", "🎸", "(oh)", "[o']"]
   var rng = random.new(seed), text = "", written = List<Range>()
   for _ in 0..rng.below(12) {

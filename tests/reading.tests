@@ -50,6 +50,11 @@ const joints: List<Str> = [
   "..",
   "´",
   "`",
+  "′",
+  "＇",
+  "‛",
+  "\u{200e}",
+  "\u{200f}",
   "!",
   "#%&@_",
   "!\u{ad}!",
@@ -76,6 +81,7 @@ const gaps: List<Str> = [
   "—",
   "“",
   "\u{a0}",
+  "\u{200b}",
   "\u{301}",
   "🎸",
   "[",

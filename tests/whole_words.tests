@@ -8,13 +8,38 @@ import rhymes { Dictionary, Range, Song, Sounds, UnknownWord }
 const real_letters: List<Str> = ["b", "k", "7", "é"]
 const letters: List<Str> = real_letters + ["*", "$"]
 const symbols: List<Str> = ["!", "#", "%", "&", "@", "_"]
-const apostrophes: List<Str> = ["'", "‘", "’", "´", "`"]
+const apostrophes: List<Str> = ["'", "‘", "’", "‛", "ʼ", "´", "`", "′", "＇"]
+const invisibles: List<Str> = ["\u{ad}", "\u{200c}", "\u{200d}", "\u{200e}", "\u{200f}", "\u{2060}"]
 const sounds: List<Str> = ["EY1", "EY1 T", "AH1 K", "EH1 M", "IY1 AH0"]
 
 // No word of the list has a hyphen, so one separates words like the rest of these.
 const gaps: List<Str> = [
-  " ", " ", " ", "-", ",", "/", "—", "--", "..", "...", "…", "?", ". ", "! ", " #", " .", "_ _",
-  " & ", "!.", ".!", ".-", "-.", "!-", ".”", "!🎸",
+  " ",
+  " ",
+  " ",
+  "-",
+  ",",
+  "/",
+  "—",
+  "--",
+  "..",
+  "...",
+  "…",
+  "?",
+  ". ",
+  "! ",
+  " #",
+  " .",
+  "_ _",
+  " & ",
+  "!.",
+  ".!",
+  ".-",
+  "-.",
+  "!-",
+  ".”",
+  "!🎸",
+  "\u{200b}",
 ]
 
 const line_ends: List<Str> = ["\n", "\n", ".\n", "!\r\n", "\n@", "\n\n"]
@@ -38,6 +63,7 @@ fn any_word(edit rng: Rng) -> Text {
 fn as_typed(word: Str, edit rng: Rng) -> Text {
   var typed = ""
   for c in word.chars {
+    if not typed.is_empty() and rng.below(8) == 0 { typed.add(pick(edit rng, invisibles)) }
     typed.add(match c {
       '\'' => pick(edit rng, apostrophes)
       'é' => pick(edit rng, ["é", "É", "e\u{301}"])
