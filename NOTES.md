@@ -71,9 +71,10 @@
   spelled the same, or else the one that also has a closing full stop. So do `pronunciation_count`
   and a table's weak words. Any other entry that isn't a word, such as "mr." or "(paren", is
   accepted and never sung.
-- The curly quotes ‘ and ’, the letter ʼ, the acute accent ´ and the backtick are apostrophes, in a
-  lyric and in a list.
-- Soft hyphens and zero-width joiners are passed over, wherever they are in a word.
+- The curly quotes ‘, ’ and ‛, the letter ʼ, the acute accent ´, the backtick, the prime ′ and the
+  full-width ＇ are apostrophes, in a lyric and in a list.
+- Soft hyphens, joiners (U+200C, U+200D and U+2060) and direction marks (U+200E and U+200F) are passed
+  over, wherever they are in a word.
 - Words are compared in Unicode's lower case. So "Maße" isn't "Masse", and "STRASSE" isn't "Straße".
   Turkish capitals aren't known: I is always i, and İ matches neither i nor ı. Nor does Unicode take
   `*` for a letter, so a Greek sigma beside one may be reported in its other form.

@@ -2,9 +2,11 @@
 
 import unicode
 
-// Word processors turn a typed apostrophe into either curly quote, and some people type an accent.
+// Word processors turn a typed apostrophe into either curly quote, and some people type an accent,
+// a prime or a full-width one.
 pub fn is_apostrophe(c: Char) -> Bool {
-  c is '\'' | '\u{2018}' | '\u{2019}' | '\u{2bc}' | '\u{b4}' | '`'
+  c is '\'' | '\u{2018}' | '\u{2019}' | '\u{201b}' | '\u{2bc}' | '\u{b4}' | '`' | '\u{2032}'
+    | '\u{ff07}'
 }
 
 pub fn is_hyphen(c: Char) -> Bool { c is '-' | '\u{2010}' | '\u{2011}' }
@@ -17,8 +19,10 @@ pub inline fn is_symbol(c: Char) -> Bool {
   (c == '!') | (c == '#') | (c == '%') | (c == '&') | (c == '@') | (c == '_')
 }
 
-// A soft hyphen or a joiner, which can sit inside a word without showing.
-pub fn is_invisible(c: Char) -> Bool { c is '\u{ad}' | '\u{200c}' | '\u{200d}' | '\u{2060}' }
+// A soft hyphen, a joiner or a direction mark, which can sit inside a word without showing.
+pub fn is_invisible(c: Char) -> Bool {
+  c is '\u{ad}' | '\u{200c}' | '\u{200d}' | '\u{2060}' | '\u{200e}' | '\u{200f}'
+}
 
 // Returns the form that a word is looked up by. Accents count, but case doesn't, and nor does the
 // way that an accent, an apostrophe, a hyphen or a ligature was typed. It's in lower case and not
