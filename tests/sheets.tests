@@ -255,6 +255,23 @@ test "a label reads the same with a colon after its bracket" {
     == song_of("{label} {rest}\nday\nmay\n{label} {rest}")
 }
 
+test "a label's colon may come after spaces and asides" {
+  song = song_of("day\nmay\n[Hook] (x2):\nnight\nlight")
+  expect outline(song) == ["no label, AA, lines 0..2", "9..13, AA, lines 2..4"]
+  expect asides(song) == "15..19"
+
+  spaced = song_of("day\nmay\n[Hook] :\nnight\nlight")
+  expect outline(spaced) == outline(song) and spaced.asides.is_empty()
+  expect schemes(song_of("day\nmay\n[Hook] x2:\nnight\nlight")) == "AA?BB"
+}
+
+test "a label may be pasted with a character that doesn't show, sheet or not" {
+  (heading, label) = each(("[Hook]\u{200b}", "9..13"), ("\u{200e}[Hook]", "12..16"))
+  song = song_of("day\nmay\n{heading}\nnight\nlight", Options { is_sheet: each(false, true) })
+  expect outline(song) == ["no label, AA, lines 0..2", "{label}, AA, lines 2..4"]
+  expect song.asides.is_empty() and song.unknown_words.is_empty()
+}
+
 test "only a sheet's label may have a colon after it" {
   song = song_of("[Hook]:\nday", Options {})
   expect schemes(song) == "?A" and song.verses[0].label is none
