@@ -149,3 +149,20 @@ test "an aside changes no word, whatever apostrophes its line has" (seed: u64) {
   list = "day D EY1\nmay M EY1\n'cause K AH1 Z\ncause K AA1 Z\nrunnin' R AH1 N IH0 N\n'n' AH0 N"
   expect_asides_to_change_nothing(seed, pieces, list)
 }
+
+test "asides after a sung line change nothing, whatever doesn't show at its end" (seed: u64) {
+  var rng = random.new(seed)
+  pieces = "day|may| | | x2| x2|\u{200b}|\u{200b}|\u{ad}|!|*|(oh)|\n|\n".split('|').list()
+  text = List.filled_by(rng.below(100), _ => pieces[rng.below(pieces.size)]).join("")
+  dictionary = Dictionary.parse("day D EY1\nmay M EY1", Sounds.english())
+  before = rhymes.highlight(text, dictionary, Options { is_sheet: true })
+
+  asides: List<Str> = ["(oh)", " [oh]", " x3", " x3\u{200e}(oh)"]
+  var longer: Text = text
+  for line in reverse before.lines {
+    longer.insert(line.range.end, asides[rng.below(asides.size)])
+  }
+
+  after = rhymes.highlight(longer, dictionary, Options { is_sheet: true })
+  expect without_positions(after) == without_positions(before)
+}

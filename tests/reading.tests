@@ -90,6 +90,8 @@ const gaps: List<Str> = [
   "]\n",
   "\n\u{feff} [",
   "] \u{a0}\n",
+  "\n\u{200f}[",
+  "]\u{200b}\n",
   "@",
   "`",
   "\{",

@@ -1,5 +1,6 @@
 // Lyric sheets, with their asides and labels, as a caller sees them.
 
+import random
 import rhymes { Dictionary, Options, Range, Song, Sounds }
 
 const list = """
@@ -132,7 +133,8 @@ test "a line of asides doesn't end a verse" {
     "[]",
     "[ (oh) ]",
     "[: Ann]",
-    "[Hook] :",
+    ": [Hook]",
+    "[Hook]\u{200b}(oh)",
     "[Hook]::",
     "[Hook] - x2",
     "(oh):",
@@ -189,7 +191,7 @@ test reading_of {
   "(Solo):"                         => "<(Solo)>"
   "[Chorus]: may"                   => "<[Chorus]> may"
   "may [Chorus]:"                   => "may <[Chorus]>"
-  "[Chorus](oh):"                   => "<[Chorus]> <(oh)>"
+  "[Chorus](oh):"                   => "label 'Chorus' <(oh)>"
   "[Chorus]: (oh):"                 => "<[Chorus]> <(oh)>"
   "[Chorus];"                       => "<[Chorus]>"
 }
@@ -270,6 +272,37 @@ test "a label may be pasted with a character that doesn't show, sheet or not" {
   song = song_of("day\nmay\n{heading}\nnight\nlight", Options { is_sheet: each(false, true) })
   expect outline(song) == ["no label, AA, lines 0..2", "{label}, AA, lines 2..4"]
   expect song.asides.is_empty() and song.unknown_words.is_empty()
+}
+
+test "a colon reads as a space, anywhere among the spaces and asides after a label" (seed: u64) {
+  labels: List<Str> = ["[Hook]", "( hook 2 )", "[Solo: Ann]", "(Solo)", "[x2]"]
+  pieces: List<Str> = [" ", "\t", "\u{a0}", "(oh)", "[a: b]", "(x2)", " x2 ", " 3× "]
+  var rng = random.new(seed)
+  label = labels[rng.below(labels.size)]
+  [before, after] = List.filled_by(2, _ => {
+    List.filled_by(rng.below(4), _ => pieces[rng.below(pieces.size)]).join("")
+  }) else panic("there are two")
+
+  (heading, plain) = ("{label}{before}:{after}", "{label}{before} {after}")
+  expect song_of("day\n{heading}\nmay\n{heading}") == song_of("day\n{plain}\nmay\n{plain}")
+}
+
+test "a character that doesn't show reads as a space at either end of any line" (seed: u64) {
+  lines: List<Str> = ["", "day", "may x2", "x2", "(oh)", "[Hook]", "[Hook] x2", "(Hook):", "Hook:"]
+  blanks: List<Str> =
+    [" ", "\u{ad}", "\u{200b}", "\u{200c}", "\u{200d}", "\u{200e}", "\u{200f}"] + ["\u{2060}"]
+  var rng = random.new(seed), text: Text = if rng.below(2) == 0 { "" } else { "\u{feff}" }
+  for _ in 0..rng.below(20) {
+    for part in [lines[rng.below(lines.size)], "\n"] {
+      while rng.below(2) == 0 { text.add(blanks[rng.below(blanks.size)]) }
+      text.add(part)
+    }
+  }
+
+  var plain = copy text
+  for blank in blanks { plain = plain.replace(blank, " ".repeat(blank.size)) }
+  options = Options { is_sheet: each(false, true) }
+  expect song_of(text, options) == song_of(plain, options)
 }
 
 test "only a sheet's label may have a colon after it" {

@@ -48,6 +48,7 @@ test "odd spellings" (seed: u64) {
 const sheet_pieces = "(|(|)|)|[|[|]|]| | | | |\n|\n|\n\n|\r\n|\r|\u{a0}|\u{feff}|:|,|*|'|é"
   + "|cold|gold|night|light| cold night| gold light|(oh)|[oh]|\n[Solo]|\n[ SOLO: Ann]"
   + "|x|2|×|٣| x2| x2| 10X| ×3|\nHook|\nHook:|\n(hook|\n(HOOK)|\n Verse 2|:\n|)\n"
+  + "|\u{200b}|\u{200b}\n|\n\u{200e}|\u{ad}\n| x2\u{200d}| :"
 
 test "odd sheets" (seed: u64) {
   set_time_limit(120s)

@@ -4,6 +4,7 @@ import rhymes { Indexes, Range }
 import unicode
 import ./dictionary { Dictionary }
 import ./sheet { SheetLine, name_of }
+import ./spelling { with_plain_end, with_plain_start }
 import ./words { Word, add_words }
 
 const line_breaks = ascii_set("\r\n")
@@ -32,7 +33,7 @@ pub fn Lyric.parse(text: Str, dictionary: Dictionary, is_sheet: Bool = false) ->
   var words = List<Word>(), lines = List<Line>(), rows = List<Row>(), asides = List<Range>()
   var first_lines = Map<Text, Size>()
   for range in line_ranges(text) {
-    typed = text[range.start..range.end]
+    typed = with_plain_end(with_plain_start(text[range.start..range.end]))
     line = if is_sheet {
       SheetLine.read(typed, dictionary.sounds.section_words)
     } else {

@@ -9,7 +9,15 @@ import ./words { is_letter_or_digit, is_word_char }
 pub data SheetLine { sung: Text, asides: List<Range>, label: Range? }
 
 pub fn SheetLine.read(line: Str, section_words: Set<Text>) -> SheetLine {
-  asides = asides_in(line)
+  var asides = asides_in(line)
+
+  // A repeat mark that would close the line stays one when asides are put after it.
+  loop {
+    more = closing_marks_in(spelling.with_plain_end(without(line, asides)))
+    if more.is_empty() { break }
+    asides = (asides + more).sorted_by(aside => aside.start)
+  }
+
   label = label_in(line, asides, section_words)
   SheetLine {
     sung: without(line, asides),
@@ -20,13 +28,14 @@ pub fn SheetLine.read(line: Str, section_words: Set<Text>) -> SheetLine {
 
 fn asides_in(line: Str) -> List<Range> {
   bracketed = bracketed_in(line)
-  unbracketed = without(line, bracketed)
+  (bracketed + closing_marks_in(without(line, bracketed))).sorted_by(aside => aside.start)
+}
+
+fn closing_marks_in(unbracketed: Str) -> List<Range> {
   marks = marks_in(unbracketed)
   rest = without(unbracketed, marks)
   has_words = rest.char_list().any(is_letter_or_digit)
-  closing =
-    marks.filter(mark => not has_words or not rest[mark.end..].char_list().any(is_word_char))
-  (bracketed + closing).sorted_by(aside => aside.start)
+  marks.filter(mark => not has_words or not rest[mark.end..].char_list().any(is_word_char))
 }
 
 fn marks_in(line: Str) -> List<Range> {
@@ -90,7 +99,8 @@ fn without(line: Str, asides: [Range]) -> Text {
 fn label_in(line: Str, asides: [Range], section_words: Set<Text>) -> Range? {
   sung = without(line, asides)
   rest = unicode.trim(sung.trim_prefix("\u{feff}"))
-  follows_bracket = rest == ":" and asides.first() is some(aside) and sung.find(':') == aside.end
+  follows_bracket =
+    rest == ":" and asides.first() is some(aside) and sung.find_or_end(':') >= aside.end
   if rest.ends_with(":") and not follows_bracket {
     start = try line.bytes.find_bytes(unicode.trim(line.trim_prefix("\u{feff}")))
     end = try sung.find_last(':')

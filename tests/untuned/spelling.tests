@@ -16,6 +16,21 @@ pub fn is_invisible(c: Char) -> Bool {
   c is '\u{ad}' | '\u{200c}' | '\u{200d}' | '\u{2060}' | '\u{200e}' | '\u{200f}'
 }
 
+// Returns a line with spaces in place of the characters at its start that don't show.
+pub fn with_plain_start(line: Str) -> Text {
+  body = line.trim_prefix("\u{feff}")
+  (start, rest) = unicode.split_prefix_where(body, is_blank)
+  "{line[..line.size - body.size]}{" ".repeat(start.size)}{rest}"
+}
+
+// The same for those at its end.
+pub fn with_plain_end(line: Str) -> Text {
+  (rest, end) = unicode.split_suffix_where(line, is_blank)
+  "{rest}{" ".repeat(end.size)}"
+}
+
+fn is_blank(c: Char) -> Bool { c.is_space() or is_invisible(c) or c == '\u{200b}' }
+
 // Returns the form that a word is looked up by. Accents count, but case doesn't, and nor does the
 // way that an accent, an apostrophe, a hyphen or a ligature was typed. It's in lower case and not
 // case folded, which would make "Maße" and "Masse" one word.
