@@ -1,6 +1,8 @@
 # Notes
 
 ## Open questions
+- On a sheet, should `[Hook]` be a label if a zero-width space comes between it and an aside or a
+  colon? Today it's a line of asides, since such a character is only a space at a line's ends.
 - Should a line and its repeats ever be sung differently? Today a pick in any of them sets that word
   in all of them, even the first. A repeat has no rhymes of its own (rule 5), so it could only differ
   by no longer being a repeat.
@@ -32,6 +34,8 @@
 - A lyric's line ends at LF, CR LF or CR, and a list's or a table's at LF or CR LF. Other breaks, such
   as U+2028 or a vertical tab, are like spaces in a lyric. A lyric, a list or a table may begin with
   a byte order mark.
+- At either end of a lyric's line, sheet or not, zero-width spaces (U+200B), direction marks, soft
+  hyphens and joiners count as spaces.
 - Two lines are the same if they have the same words in the same order, and two verses if they have
   the same lines. A chorus with one line changed isn't a repeat, but its other lines are. Except
   on a sheet, a line with an ad lib or a "(x2)" added is a new line, whose rhymes count again.
@@ -94,6 +98,8 @@
 - A repeat mark is `x`, `X` or `×` directly before or after digits, with a space, an aside or the
   line's edge on each side. It's an aside if no sung word follows it on its line. So the "x2" of
   "day x2!" is a word, until a space or an aside comes before the "!".
+- The "x2" of "day x2" with a zero-width space after it stays a repeat mark if asides follow, by rule 8.
+  So it does with the other characters that count as spaces at a line's end.
 - Spaces and digits are those of any script, so a no-break space counts.
 - An aside separates words as a space does, and nothing in it is sung. Its words aren't among the
   song's, aren't reported as unknown, and don't count toward line ends, distances or repeats.
@@ -101,8 +107,8 @@
   covers an aside: the words on either side get spans of their own.
 - A line with asides and no other words is passed over, unless it's a label. It doesn't end a verse.
 - A label, and anything inside it, isn't among the song's asides. Asides may follow any label.
-- One colon may come directly after a label's closing bracket, and the line reads as it does without
-  it. That colon doesn't count as the space before a repeat mark.
+- One colon may stand anywhere among the spaces and asides that follow a label's closing bracket. It
+  doesn't count as the space before or after a repeat mark.
 - A label's name is its text before any colon, ignoring case, spaces and asides. A colon in an aside
   doesn't count, and a repeat mark may stand right before the colon, as in "Chorus x2:".
 - A line in square brackets is a label unless its name is empty, so `[x2]` is an aside.

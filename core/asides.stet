@@ -1,7 +1,7 @@
 // Finds the parts of a sheet that aren't sung, such as "(yeah)" and "x2".
 
 import unicode
-import ./spelling { is_stand_in }
+import ./spelling { is_margin, is_stand_in }
 import ./words { Range, has_letter_or_digit }
 
 const brackets_and_breaks = ascii_set("()[]\r\n")
@@ -37,18 +37,23 @@ internal fn bracketed_in(text: [u8]) -> List<Range> {
   outermost
 }
 
-// Returns the repeat marks that no sung word follows, from a line that has had its brackets
-// blanked.
-internal fn closing_marks_in(text: Str, line: Range) -> List<Range> {
+// Returns the repeat marks that no sung word follows, from a line or a label that has had its
+// brackets blanked. Adding an aside mustn't make a word of a mark, so at a line's end, what doesn't
+// show is a space even with asides after it.
+internal fn closing_marks_in(text: Str, line: Range, ends_line: Bool = false) -> List<Range> {
   var rest = text[line.start..line.end].trim_end()
 
   // This only saves time.
   if rest.bytes.last() is some(last) and last.is_letter() and last is not 'x' | 'X' { return [] }
 
-  var marks = List<Range>(), after_stand_ins: Size? = none
+  var marks = List<Range>(), after_stand_ins: Size? = none, is_at_end = ends_line
   while not rest.is_empty() {
+    rest =
+      unicode.split_suffix_where(rest, c => if is_at_end { is_margin(c) } else { c.is_space() }).0
     (before, piece) = unicode.split_suffix_where(rest, c => not c.is_space())
-    if is_repeat_mark(piece) {
+    is_mark = is_repeat_mark(piece)
+    is_at_end &= is_mark
+    if is_mark {
       marks.push(Range { start: line.start + before.size, end: line.start + rest.size })
     } else if has_letter_or_digit(piece) {
       // Only now is it known that any "****" after this is a sung word.
@@ -58,7 +63,7 @@ internal fn closing_marks_in(text: Str, line: Range) -> List<Range> {
       after_stand_ins = marks.size
     }
 
-    rest = unicode.split_suffix_where(before, c => c.is_space()).0
+    rest = before
   }
 
   marks.reverse()

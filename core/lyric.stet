@@ -1,12 +1,11 @@
 // Cuts a text into verses, lines and words, and finds the lines and verses that are repeats.
 
-import unicode
 import ./entries { Entries }
 import ./originals { Originals, hash_of }
 import ./outline { Label, Outline }
 import ./sheet { Sheet }
 import ./tokens { Batch }
-import ./words { Progress, Range, Word, Words }
+import ./words { Progress, Range, Word, Words, without_margins }
 
 // The items of a list from `start` up to, but not including, `end`.
 pub data Indexes { start: Size, end: Size }
@@ -189,14 +188,11 @@ inline fn label_of(text: Str, line: Range, sheet: Sheet?, count: Size) -> Label?
 
 // If the whole line is in one pair of square brackets, returns what's between them.
 fn label_in(text: Str, range: Range) -> Range? {
-  line = text[range.start..range.end]
-  if line.is_empty() or line.bytes[0].is_letter() { return none }
+  if range.start == range.end or text[range.start].is_letter() { return none }
 
-  inside = try (try unicode.trim(line.trim_prefix("\u{feff}")).strip_prefix("[")).strip_suffix("]")
-  if inside.has(']') { return none }
-
-  start = range.start + line.find_or_end('[') + 1
-  Range { start, end: start + inside.size }
+  line = without_margins(text, range)
+  inside = try (try text[line.start..line.end].strip_prefix("[")).strip_suffix("]")
+  if inside.has(']') { none } else { Range { start: line.start + 1, end: line.end - 1 } }
 }
 
 fn mark_repeated_lines(edit lines: [Line], ids: [u32]) {

@@ -5,7 +5,7 @@ import ./asides { blanked, bracketed_in, closing_marks_in }
 import ./outline { Label }
 import ./spelling
 import ./tokens { line_breaks }
-import ./words { Range }
+import ./words { Range, without_margins }
 
 // `sung` is the text with spaces in place of its asides. The lists are in the order of the text.
 internal data Sheet { sung: Text, asides: List<Range>, labels: List<Label> }
@@ -18,11 +18,11 @@ internal fn Sheet.read(text: Str, section_words: Set<Text>) -> Sheet {
   var asides = List<Range>(), labels = List<Label>(), next: Size = 0, start: Size = 0
   while start < text.size {
     end = start + text.bytes[start..].find_in_or_end(line_breaks)
-    line = Range { start: end - text[start..end].trim_prefix("\u{feff}").size, end }
+    line = without_margins(text, Range { start, end })
     start = end + 1
 
     first = asides.size
-    asides.append(closing_marks_in(unbracketed, line))
+    asides.append(closing_marks_in(unbracketed, line, ends_line: true))
     while next < bracketed.size and bracketed[next].start < end {
       asides.push(bracketed[next])
       next += 1
@@ -55,11 +55,11 @@ type Style = square | round | colon
 
 fn heading_in(text: Str, line: Range, asides: [Range]) -> (Style, Range)? {
   end = end_of_rest(text, line, asides)
-  if end > line.start and not is_bracket_and_colon(text, Range { ..line, end }, asides) {
+  if end > line.start {
     if text[end - 1] != ':' { return none }
 
-    indent = unicode.split_prefix_where(text[line.start..end], c => c.is_space()).0
-    return (:colon, Range { start: line.start + indent.size, end: end - 1 })
+    heading = Range { ..line, end: end - 1 }
+    if not is_just_asides(text, heading, asides) { return (:colon, heading) }
   }
 
   first = try asides.first()
@@ -71,12 +71,10 @@ fn heading_in(text: Str, line: Range, asides: [Range]) -> (Style, Range)? {
   }
 }
 
-// Says whether this much of a line is just its first aside and a colon, as in "[Chorus]:".
-fn is_bracket_and_colon(text: Str, part: Range, asides: [Range]) -> Bool {
-  first = asides.first() else return false
-  part.end == first.end + 1
-    and text[first.end] == ':'
-    and text[part.start..first.start].chars.all(c => c.is_space())
+// Says whether the start of a line has asides, and nothing else but spaces.
+fn is_just_asides(text: Str, part: Range, asides: [Range]) -> Bool {
+  own = asides[..asides.partition_point(aside => aside.start < part.end)]
+  not own.is_empty() and end_of_rest(text, part, own) == part.start
 }
 
 const ascii_letters = ascii_set_where(c => c is 'a'..='z' | 'A'..='Z')

@@ -24,6 +24,9 @@ pub fn is_invisible(c: Char) -> Bool {
   c is '\u{ad}' | '\u{200c}' | '\u{200d}' | '\u{2060}' | '\u{200e}' | '\u{200f}'
 }
 
+// At either end of a line, a character that doesn't show counts as a space.
+pub fn is_margin(c: Char) -> Bool { c.is_space() or is_invisible(c) or c == '\u{200b}' }
+
 // Returns the form that a word is looked up by. Accents count, but case doesn't, and nor does the
 // way that an accent, an apostrophe, a hyphen or a ligature was typed. It's in lower case and not
 // case folded, which would make "Maße" and "Masse" one word.

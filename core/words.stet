@@ -2,7 +2,7 @@
 
 import unicode
 import ./entries { Entries, Entry }
-import ./spelling { is_apostrophe, is_hyphen, is_invisible, is_stand_in, is_symbol }
+import ./spelling { is_apostrophe, is_hyphen, is_invisible, is_margin, is_stand_in, is_symbol }
 import ./tokens { Batch }
 
 // Byte offsets into the lyric's text, so that `text[start..end]` is what's meant.
@@ -218,6 +218,15 @@ fn Words.add(edit self, reading: Reading, entries: Entries) {
   number = @unknown.position_or_insert(reading.key, [])
   @unknown.value_at(number).push(reading.range)
   @ids.push(entries.limit() + u32(number))
+}
+
+// Returns a line less its margins, and any byte order mark before them.
+internal fn without_margins(text: Str, line: Range) -> Range {
+  rest = unicode.split_prefix_where(text[line.start..line.end].trim_prefix("\u{feff}"), is_margin).1
+  Range {
+    start: line.end - rest.size,
+    end: line.end - unicode.split_suffix_where(rest, is_margin).1.size,
+  }
 }
 
 internal fn has_letter_or_digit(line: Str) -> Bool { line.chars.any(is_letter_or_digit) }
