@@ -3,11 +3,6 @@
 ## Open questions
 - On a sheet, should `[Hook]` be a label if a zero-width space comes between it and an aside or a
   colon? Today it's a line of asides, since such a character is only a space at a line's ends.
-- Should a line and its repeats ever be sung differently? Today a pick in any of them sets that word
-  in all of them, even the first. A repeat has no rhymes of its own (rule 5), so it could only differ
-  by no longer being a repeat.
-- Should `[Chorus]:x2`, with no space, be a label as `[Chorus]x2` is? Today its "x2" is a sung word,
-  as in `Chorus:x2`. The line `:x2` is sung, and by rule 8 an aside before it can't change that.
 
 ## Rules that must always hold
 1. A span points at exactly the words that rhyme, in the text as I gave it, and never overlaps
@@ -22,7 +17,8 @@
    its hyphens.
 8. On a sheet, adding an aside before, between or after a sung line's words changes no rhyme, color,
    pronunciation, scheme or repeat, even just inside a quotation mark. Only positions move, and spans
-   part around it.
+   part around it. The one exception is an aside that parts a repeat mark from punctuation, as in
+   "day x2(oh)!", which makes a mark of what was a word.
 9. With the sheet option off, no rule for sheets changes an answer or costs any time. With it on, a
    sheet takes about as long as its stripped text.
 10. Every pick is either followed, so that the answer gives its word that pronunciation, or listed as
@@ -42,7 +38,8 @@
 - A repeated chorus is a verse of its own, with its own scheme.
 - Repeated lines don't count toward the distance between two words or lines, except in a scheme. So a
   scheme can show a near rhyme with a refrain whose first appearance is too far away to be colored.
-- A repeated line keeps the pronunciations of its first appearance, whatever is next to it.
+- A line and its repeats are always sung alike. A repeated line keeps the pronunciations of its first
+  appearance, whatever is next to it.
 - Lines of a verse that end in the same sounds, from the last word's last stress on, share a letter,
   even if it's the same word. Any other line takes the letter of its best rhyme within `line_reach`
   before it, and the nearest if there's a tie. That leaves out a rhyme whose two sounds each end two

@@ -35,6 +35,7 @@ test rhymes_in {
   "running\nsinging"                 => "running/singing 173"
   "running\nholding"                 => ""
   "be\neternity"                     => "be/eternity 85"
+  "city\neternity"                   => ""
   "sea eternity dog"                 => ""
   "low fellow mellow"                => "low/fellow 100, low/mellow 100, fellow/mellow 200"
 }
@@ -187,6 +188,17 @@ test "a repeated chorus is a verse of its own, with the same scheme and no new r
   expect song.lines[6].repeat_of == 1 and song.lines[6].letter == 0
   expect text_at(text, song.lines[6].range) == "gold light!"
   expect song.rhymes == song_of(once).rhymes
+}
+
+test "the rhymes that README.md says can be missed" {
+  expect song_of("read\nbed").verses[0].scheme == "AA"
+  expect song_of("bed\n{filler(20)}\nread\nbed").verses[1].scheme == "AB"
+  far = song_of("time\n{filler(20)}\nline\ntime")
+  expect far.verses[1].scheme == "AA" and far.spans.is_empty()
+
+  words = "lead L EH1 D\nlead L IY1 D\nneed N IY1 D\nread R EH1 D\nread R IY1 D"
+  song = highlight("read lead\nneed", Dictionary.parse(words, Sounds.english()))
+  expect song.words.map(word => word.pronunciation else -1) == [0, 1, 0] and song.rhymes.size == 1
 }
 
 test "letters go on past Z" {

@@ -23,8 +23,8 @@ pub data Options {
   is_sheet: Bool = false,
 }
 
-// A chain starts on a stress, though between line ends one side's is enough, as in "be" and
-// "eternity". It also takes two different words, which is for the caller to check.
+// A chain starts on a stress, though between the last syllables of two lines one side's is enough,
+// as in "be" and "eternity". It also takes two different words, which is for the caller to check.
 internal fn has_opening_stress(a: Syllable, b: Syllable, ends_both_lines: Bool) -> Bool {
   claim result == if ends_both_lines { a % 4 != 0 or b % 4 != 0 } else { a % 4 != 0 and b % 4 != 0 }
 

@@ -47,6 +47,10 @@ test "an apostrophe in an aside, after the word or on another line opens no quot
   expect unknown(song_of(each("('oh) thin'", "(') thin'", "thin' '", "'\nthin'"))) == ["thin'"]
 }
 
+test "quotation marks around two lines are no partners" {
+  expect unknown(song_of("'cold\nnight'\nlight")) == ["'cold", "night'"]
+}
+
 fn pick(edit rng: Rng, choices: [Str]) -> Str { choices[rng.below(choices.size)] }
 
 test "a quotation has just its own words, whatever stands inside its marks" (seed: u64) {

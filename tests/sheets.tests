@@ -328,5 +328,9 @@ test "the limits that the README gives" {
   expect reading_of("Chorus: hold me") == "Chorus hold me"
   expect reading_of("[Chorus] - x2") == "<[Chorus]> <x2>"
   expect reading_of("[Chorus]:x2") == "<[Chorus]> x2"
+  expect reading_of("[Chorus] x2:") == "<[Chorus]> x2"
+  expect reading_of("Hook: I told:") == "label 'Hook: I told'"
+  expect verses_of("day\n[?]\nmay") == "A <?>A"
+  expect verses_of("[Solo]\n\nnight\nlight\n\n[Solo]") == "<Solo>AA <Solo>AA=0"
   expect verses_of("[Chorus]\nday\nmay\n\nnight\n[Chorus]") == "<Chorus>AA A <Chorus>AA=0"
 }

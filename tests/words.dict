@@ -8,6 +8,7 @@ be B IY1
 bed B EH1 D
 blue B L UW1
 cat K AE1 T
+city S IH1 T IY0
 cold K OW1 L D
 day D EY1
 dog D AO1 G
