@@ -114,6 +114,10 @@ fn time_sheets(edit rng: Rng, dictionary: Dictionary) {
     ("a line of a million asides", "w1{"(oh)".repeat(million)}"),
     ("a line of a million repeat marks and asides", "w1{" x2()".repeat(million / 2)}"),
     ("a label with a million digits", "Verse {"1".repeat(million)}:"),
+    ("a label with a colon after a million asides", "[Hook]{" ()".repeat(million)}:"),
+    ("a label and a million zero-width spaces", "[Hook]{"\u{200b}".repeat(million)}"),
+    ("a million repeat marks and zero-width spaces", "w1{" x2\u{200b}".repeat(million / 2)}"),
+    ("a line of a million quotation marks", "'(oh) zz' ".repeat(million / 2)),
     ("a million recalls", "[Hook]\nw1\n{"[Hook]\n".repeat(million)}"),
     ("100,000 names", List.filled_by(100_000, n => "[Verse {n}]\nw1\n").join("")),
   ]
