@@ -327,6 +327,8 @@ test "the limits that the README gives" {
   expect parts_of("day (oh\nyeah)") == "day oh yeah"
   expect reading_of("Chorus: hold me") == "Chorus hold me"
   expect reading_of("[Chorus] - x2") == "<[Chorus]> <x2>"
+  expect reading_of("[Hook]\u{200b}(oh)") == "<[Hook]> <(oh)>"
+  expect reading_of("[Hook]\u{200b}:") == "<[Hook]>"
   expect reading_of("[Chorus]:x2") == "<[Chorus]> x2"
   expect reading_of("[Chorus] x2:") == "<[Chorus]> x2"
   expect reading_of("Hook: I told:") == "label 'Hook: I told'"
