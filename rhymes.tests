@@ -1,18 +1,8 @@
+import ./tests/helpers { choices, phrases, schemes, song_of, text_at }
+
 const list: Str = embed "tests/words.dict"
 
-fn song_of(text: Str, options: Options = Options {}) -> Song {
-  highlight(text, Dictionary.parse(list, Sounds.english()), options)
-}
-
-fn text_at(text: Str, range: Range) -> Str { text[range.start..range.end] }
-
-fn rhymes_with(text: Str, options: Options) -> Text {
-  shown = song_of(text, options).rhymes.map(rhyme => {
-    "{text_at(text, rhyme.earlier.range)}/{text_at(text, rhyme.later.range)} {rhyme.score}"
-  })
-
-  shown.join(", ")
-}
+fn rhymes_with(text: Str, options: Options) -> Text { phrases(text, song_of(list, text, options)) }
 
 fn rhymes_in(text: Str) -> Text { rhymes_with(text, Options {}) }
 
@@ -63,7 +53,7 @@ test "a long chain is heard at any distance" {
 }
 
 test "a rhyme says what kind it is" {
-  rhymes = song_of("time cold night\nmine dog gold light").rhymes
+  rhymes = song_of(list, "time cold night\nmine dog gold light").rhymes
   expect rhymes.map(r => (Int(r.syllables), r.is_perfect(), r.is_end_rhyme))
     == [(1, false, false), (2, true, true)]
 }
@@ -74,7 +64,7 @@ test "a repeated line adds no rhyme" {
 }
 
 test "unknown words are listed with all their places, and never guessed" {
-  song = song_of("Bright night\nnights bright\nnights bright")
+  song = song_of(list, "Bright night\nnights bright\nnights bright")
   expect song.rhymes.is_empty()
   expect song.unknown_words.map(unknown => unknown.word) == ["bright", "nights"]
   expect song.unknown_words[0].ranges.map(r => (Int(r.start), Int(r.end)))
@@ -89,9 +79,7 @@ test "ß isn't ss, and an unknown word is reported in its own letters" {
 }
 
 // Shows which pronunciation each word has. The first of "read" is "reed", and of "lead", "led".
-fn choices_in(text: Str) -> Text {
-  song_of(text).words.map(word => word.pronunciation.map(n => "{n}") else "?").join("")
-}
+fn choices_in(text: Str) -> Text { choices(song_of(list, text)) }
 
 test choices_in {
   "read zzz hmm"                   => "0?0"
@@ -109,8 +97,8 @@ test choices_in {
 
 test "a line's last word is heard as far as line ends reach" {
   options = Options { word_reach: 0 }
-  expect song_of("read\n{filler(3)}bed", options).words[0].pronunciation == 1
-  expect song_of("read\n{filler(4)}bed", options).words[0].pronunciation == 0
+  expect song_of(list, "read\n{filler(3)}bed", options).words[0].pronunciation == 1
+  expect song_of(list, "read\n{filler(4)}bed", options).words[0].pronunciation == 0
 }
 
 test "one occurrence doesn't rhyme in two ways" {
@@ -120,7 +108,7 @@ test "one occurrence doesn't rhyme in two ways" {
 // Puts each span in brackets after its color, or in parentheses if it's in a repeated line.
 fn painted(text: Str) -> Text {
   var out = "", at = 0
-  for span in song_of(text).spans {
+  for span in song_of(list, text).spans {
     inside = text_at(text, span.range)
     out.add("{text[at..span.range.start]}{span.color}")
     out.add(if span.is_repeat { "({inside})" } else { "[{inside}]" })
@@ -155,10 +143,10 @@ test "a scheme joins two families even if one of its lines is a refrain" {
 }
 
 test "a rhyme has the color of its spans" {
-  expect song_of("night cat\nhat light").rhymes.map(rhyme => Int(rhyme.later.color)) == [1, 0]
+  expect song_of(list, "night cat\nhat light").rhymes.map(rhyme => Int(rhyme.later.color)) == [1, 0]
 }
 
-fn schemes_in(text: Str) -> Text { song_of(text).verses.map(verse => verse.scheme).join(" ") }
+fn schemes_in(text: Str) -> Text { schemes(song_of(list, text)) }
 
 test schemes_in {
   ""                                => ""
@@ -181,19 +169,19 @@ test schemes_in {
 test "a repeated chorus is a verse of its own, with the same scheme and no new rhymes" {
   once = "[Chorus]\ncold night\ngold light\n\n[Verse]\ncat\nday\nhat\n"
   text = "{once}[Chorus 2]\nCold night,\ngold light!"
-  song = song_of(text)
+  song = song_of(list, text)
   expect song.verses.map(verse => verse.scheme) == ["AA", "ABA", "AA"]
   expect song.verses[0].repeat_of is none and song.verses[2].repeat_of == 0
   expect song.verses[2].label is some(label) and text_at(text, label) == "Chorus 2"
   expect song.lines[6].repeat_of == 1 and song.lines[6].letter == 0
   expect text_at(text, song.lines[6].range) == "gold light!"
-  expect song.rhymes == song_of(once).rhymes
+  expect song.rhymes == song_of(list, once).rhymes
 }
 
 test "the rhymes that README.md says can be missed" {
-  expect song_of("read\nbed").verses[0].scheme == "AA"
-  expect song_of("bed\n{filler(20)}\nread\nbed").verses[1].scheme == "AB"
-  far = song_of("time\n{filler(20)}\nline\ntime")
+  expect song_of(list, "read\nbed").verses[0].scheme == "AA"
+  expect song_of(list, "bed\n{filler(20)}\nread\nbed").verses[1].scheme == "AB"
+  far = song_of(list, "time\n{filler(20)}\nline\ntime")
   expect far.verses[1].scheme == "AA" and far.spans.is_empty()
 
   words = "lead L EH1 D\nlead L IY1 D\nneed N IY1 D\nread R EH1 D\nread R IY1 D"

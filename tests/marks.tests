@@ -1,6 +1,7 @@
 // Words with marks inside them, such as "f**k", "R&B" and "a.m.", as a caller sees them.
 
-import rhymes { Dictionary, Range, Song, Sounds }
+import rhymes { Dictionary, Song, Sounds }
+import ./helpers { schemes, shown, song_of, spans }
 
 // Like CMU's list, it has letters of the alphabet as words.
 const list = """
@@ -28,25 +29,13 @@ const list = """
   won't W OW1 N T
   """
 
-fn song_of(text: Str, more_entries: Str = "") -> Song {
-  rhymes.highlight(text, Dictionary.parse("{list}\n{more_entries}", Sounds.english()))
-}
-
-fn shown(range: Range) -> Text { "{range.start}..{range.end}" }
-
-fn schemes(song: Song) -> Text { song.verses.map(verse => verse.scheme).join(" ") }
-
-fn spans(song: Song) -> List<Text> {
-  song.spans.map(span => "{shown(span.range)} in {span.color}")
-}
-
 fn unknown(song: Song) -> List<Text> {
   song.unknown_words.map(word => "{word.word} at {word.ranges.map(shown).join(" ")}")
 }
 
 // Shows the text of each word, with a ? after those that the list doesn't have.
 fn words_in(text: Str) -> Text {
-  words = song_of(text).words.map(word => {
+  words = song_of(list, text).words.map(word => {
     "{text[word.range.start..word.range.end]}{if word.pronunciation is none { "?" } else { "" }}"
   })
 
@@ -54,84 +43,85 @@ fn words_in(text: Str) -> Text {
 }
 
 test "a masked word is reported whole, unless it's listed" {
-  song = song_of("f**k\nall day")
+  song = song_of(list, "f**k\nall day")
   expect schemes(song) == "?A" and song.rhymes.is_empty() and unknown(song) == ["f**k at 0..4"]
 
-  listed = song_of("f**k\nluck", "f**k F AH1 K")
+  listed = song_of("{list}\nf**k F AH1 K", "f**k\nluck")
   expect schemes(listed) == "AA" and spans(listed) == ["0..4 in 0", "5..9 in 0"]
 }
 
 test "a word with a symbol in it doesn't rhyme by its last letter" {
-  song = song_of("sh!t R&B Ke$ha\nsee")
+  song = song_of(list, "sh!t R&B Ke$ha\nsee")
   expect schemes(song) == "?A" and song.rhymes.is_empty()
   expect unknown(song) == ["sh!t at 0..4", "r&b at 5..8", "ke$ha at 9..14"]
 }
 
 test "a word that's masked to its end still ends its line" {
-  song = song_of("day f***\nmay ****")
+  song = song_of(list, "day f***\nmay ****")
   expect schemes(song) == "??" and unknown(song) == ["f*** at 4..8", "**** at 13..17"]
   expect song.rhymes.map(r => (shown(r.earlier.range), shown(r.later.range), r.is_end_rhyme))
     == [("0..3", "9..12", false)]
 }
 
 test "a line with no real letter or digit ends a verse" {
-  song = song_of("day\n{each("* * *", "$$$", "*!* '*' *-*", "*\u{2bc}*")}\nmay")
+  song = song_of(list, "day\n{each("* * *", "$$$", "*!* '*' *-*", "*\u{2bc}*")}\nmay")
   expect schemes(song) == "A A" and song.words.size == 2 and song.unknown_words.is_empty()
 }
 
 test "an acute accent and a backtick are apostrophes" {
-  song = song_of("don´t\nwon`t")
+  song = song_of(list, "don´t\nwon`t")
   expect schemes(song) == "AA" and spans(song) == ["0..6 in 0", "7..12 in 0"]
   expect song.rhymes.map(rhyme => (rhyme.is_perfect(), rhyme.is_end_rhyme)) == [(true, true)]
-  expect schemes(song_of("can't\nshan’t", "can`t K AE1 N T\nshan´t SH AE1 N T")) == "AA"
+  expect schemes(song_of("{list}\ncan`t K AE1 N T\nshan´t SH AE1 N T", "can't\nshan’t")) == "AA"
 }
 
 test "a prime, a full-width apostrophe and a reversed quote are apostrophes" {
   mark = each("′", "＇", "‛")
-  song = song_of("don{mark}t\nsee")
+  song = song_of(list, "don{mark}t\nsee")
   expect schemes(song) == "AB" and song.rhymes.is_empty() and song.unknown_words.is_empty()
   expect shown(song.words[0].range) == "0..7"
-  expect schemes(song_of("can't\nshan’t", "can{mark}t K AE1 N T\nshan{mark}t SH AE1 N T")) == "AA"
+  expect schemes(song_of("{list}\ncan{mark}t K AE1 N T\nshan{mark}t SH AE1 N T", "can't\nshan’t"))
+    == "AA"
 }
 
-const tonight = "light L AY1 T\nnight N AY1 T\nto T UW1\ntonight T AH0 N AY1 T"
+const with_tonight = list + "\nlight L AY1 T\nnight N AY1 T\nto T UW1\ntonight T AH0 N AY1 T"
 
 test "a direction mark is passed over inside a word" {
-  song = song_of("to{each("\u{200e}", "\u{200f}")}night\nlight", tonight)
+  song = song_of(with_tonight, "to{each("\u{200e}", "\u{200f}")}night\nlight")
   expect schemes(song) == "AA" and song.words.size == 2
   expect spans(song) == ["0..10 in 0", "11..16 in 0"]
 }
 
 test "a zero-width space separates words" {
-  song = song_of("to\u{200b}night\nlight", tonight)
+  song = song_of(with_tonight, "to\u{200b}night\nlight")
   expect song.words.size == 3 and spans(song) == ["5..10 in 0", "11..16 in 0"]
 }
 
 test "a word with a full stop inside it finds the entry with a closing one" {
-  song = song_of("a.m.\nthem")
+  song = song_of(list, "a.m.\nthem")
   expect schemes(song) == "AA" and spans(song) == ["0..3 in 0", "5..9 in 0"]
   expect song.unknown_words.is_empty()
-  expect schemes(song_of("a.m\nthem")) == "AA"
+  expect schemes(song_of(list, "a.m\nthem")) == "AA"
 }
 
 test "the entry that's spelled the same comes first" {
-  expect schemes(song_of("{each("a.m", "a.m.")}\nthem\nday", "a.m EY1")) == "ABA"
+  expect schemes(song_of("{list}\na.m EY1", "{each("a.m", "a.m.")}\nthem\nday")) == "ABA"
 }
 
 test "a word with no full stop inside it never finds an entry with one" {
-  expect schemes(song_of("a.\nthem\nday", "a. EH1 M")) == "ABA"
-  expect unknown(song_of("Mr. x&y.", "mr. M IH1 S T ER0\nx&y. EY1"))
+  expect schemes(song_of("{list}\na. EH1 M", "a.\nthem\nday")) == "ABA"
+  expect unknown(song_of("{list}\nmr. M IH1 S T ER0\nx&y. EY1", "Mr. x&y."))
     == ["mr at 0..2", "x&y at 4..7"]
 }
 
 test "initials that aren't listed are reported whole" {
-  song = song_of("L.A.\nday")
+  song = song_of(list, "L.A.\nday")
   expect schemes(song) == "?A" and unknown(song) == ["l.a at 0..3"]
-  expect unknown(song_of("L.A.'s")) == ["l.a.'s at 0..6"]
+  expect unknown(song_of(list, "L.A.'s")) == ["l.a.'s at 0..6"]
 }
 
 test "a hyphenated word is read by its parts, each with its marks" {
-  expect unknown(song_of("rock-f**k *day*")) == ["f**k at 5..9", "*day* at 10..15"]
+  expect unknown(song_of(list, "rock-f**k *day*")) == ["f**k at 5..9", "*day* at 10..15"]
 }
 
 test words_in {

@@ -1,7 +1,8 @@
 // Lyric sheets, with their asides and labels, as a caller sees them.
 
 import random
-import rhymes { Dictionary, Options, Range, Song, Sounds }
+import rhymes { Dictionary, Options, Range, Sounds }
+import ./helpers { asides, outline, schemes, sheet_of, shown, song_of, spans, text_at }
 
 const list = """
   baby B EY1 B IY0
@@ -16,36 +17,20 @@ const list = """
   yeah Y AE1
   """
 
-fn song_of(text: Str, options: Options = Options { is_sheet: true }) -> Song {
-  rhymes.highlight(text, Dictionary.parse(list, Sounds.english()), options)
-}
-
-fn shown(range: Range) -> Text { "{range.start}..{range.end}" }
-
-fn text_at(text: Str, range: Range) -> Str { text[range.start..range.end] }
-
-fn schemes(song: Song) -> Text { song.verses.map(verse => verse.scheme).join(" ") }
-
-fn spans(song: Song) -> List<Text> {
-  song.spans.map(span => "{shown(span.range)} in {span.color}")
-}
-
-fn asides(song: Song) -> Text { song.asides.map(shown).join(" ") }
-
 test "ad libs don't end their lines" {
   text = "baby (yeah)\nmaybe (oh)\nnight (oh)\nlight (yeah)"
-  song = song_of(text)
+  song = sheet_of(list, text)
   expect song.words.size == 4 and schemes(song) == "AABB"
   expect song.rhymes.map(r => r.is_perfect() and r.is_end_rhyme) == [true, true]
   expect spans(song) == ["0..4 in 0", "12..17 in 0", "23..28 in 1", "34..39 in 1"]
   expect asides(song) == "5..11 18..22 29..33 40..46"
 
-  plain = song_of(text, Options {})
+  plain = song_of(list, text, Options {})
   expect schemes(plain) == "ABBA" and plain.asides.is_empty()
 }
 
 test "a chain runs on across an aside, and its spans part around it" {
-  song = song_of("cold (skrrt) night\ngold light")
+  song = sheet_of(list, "cold (skrrt) night\ngold light")
   expect schemes(song) == "AA" and song.unknown_words.is_empty()
   [rhyme] = song.rhymes else panic("there's one rhyme")
   expect rhyme.is_end_rhyme and rhyme.syllables == 2 and rhyme.score == 200
@@ -54,13 +39,13 @@ test "a chain runs on across an aside, and its spans part around it" {
 }
 
 test "a repeated line's spans part at its own asides, and not at its original's" {
-  song = song_of("cold()night\ngold light\ncold night\ngold()light")
+  song = sheet_of(list, "cold()night\ngold light\ncold night\ngold()light")
   expect song.spans.map(span => shown(span.range)).join(" ")
     == "0..4 6..11 12..22 23..33 34..38 40..45"
 }
 
 test "a line with a repeat mark or an ad lib is still the same line" {
-  song = song_of("day [x2]\n(oh (oh) yeah)\n[x2]\nmay x2\nDay (yeah)")
+  song = sheet_of(list, "day [x2]\n(oh (oh) yeah)\n[x2]\nmay x2\nDay (yeah)")
   expect schemes(song) == "AAa" and song.verses[0].label is none
   expect song.lines.size == 3 and song.lines[2].repeat_of == 0
   expect song.rhymes.size == 1 and song.unknown_words.is_empty()
@@ -70,8 +55,10 @@ test "a line with a repeat mark or an ad lib is still the same line" {
 
 test "a bracket with no partner on its line is punctuation" {
   text = "x2 day (oh\nmay"
-  song = song_of(text)
-  expect song == song_of(text, Options {}) and song.asides.is_empty() and schemes(song) == "AB"
+  song = sheet_of(list, text)
+  expect song == song_of(list, text, Options {})
+    and song.asides.is_empty()
+    and schemes(song) == "AB"
   expect song.rhymes.map(r => (shown(r.earlier.range), shown(r.later.range), r.is_end_rhyme))
     == [("3..6", "11..14", false)]
   expect song.unknown_words.map(word => (word.word, word.ranges.map(shown))) == [("x2", ["0..2"])]
@@ -79,7 +66,7 @@ test "a bracket with no partner on its line is punctuation" {
 
 // Shows the text of each word, and of each aside in < and >.
 fn parts_of(text: Str) -> Text {
-  song = song_of(text)
+  song = sheet_of(list, text)
   words = song.words.map(word => (word.range.start, "{text_at(text, word.range)}"))
   others = song.asides.map(aside => (aside.start, "<{text_at(text, aside)}>"))
   (words + others).sorted().map(part => part.1).join(" ")
@@ -117,7 +104,7 @@ test parts_of {
 
 // Shows each verse as its label in < and >, its scheme, and =N if it repeats verse N.
 fn verses_of(text: Str) -> Text {
-  verses = song_of(text).verses.map(verse => {
+  verses = sheet_of(list, text).verses.map(verse => {
     label = verse.label.map(range => "<{text_at(text, range)}>") else ""
     "{label}{verse.scheme}{verse.repeat_of.map(n => "={n}") else ""}"
   })
@@ -154,7 +141,7 @@ test "a line in square brackets is a label, and asides may follow it" {
 }
 
 test "a section word in round brackets or before a colon is a label" {
-  song = song_of("Verse 1:\nday\nmay\n(Chorus) x2\nnight\nlight\nBaby:")
+  song = sheet_of(list, "Verse 1:\nday\nmay\n(Chorus) x2\nnight\nlight\nBaby:")
   expect schemes(song) == "AA AAB" and song.unknown_words.is_empty()
   expect song.verses.filter_map(verse => verse.label).map(shown) == ["0..7", "18..24"]
   expect shown(song.lines[4].range) == "41..46" and asides(song) == "26..28"
@@ -163,7 +150,8 @@ test "a section word in round brackets or before a colon is a label" {
 // Shows the label that a line makes, or else what's sung in it, and then its asides.
 fn reading_of(line: Str) -> Text {
   text = "{line}\nday"
-  label = song_of(text).verses[0].label.map(range => "label '{text_at(text, range)}' ") else ""
+  label =
+    sheet_of(list, text).verses[0].label.map(range => "label '{text_at(text, range)}' ") else ""
   "{label}{parts_of(line)}".trim()
 }
 
@@ -205,16 +193,8 @@ test "a table gives its own section words" {
     == [("chorus", ["13..19"])]
 }
 
-fn outline(song: Song) -> List<Text> {
-  song.verses.map(verse => {
-    label = verse.label.map(shown) else "no label"
-    repeat = verse.repeat_of.map(n => ", repeats {n}") else ""
-    "{label}, {verse.scheme}, lines {verse.lines.start}..{verse.lines.end}{repeat}"
-  })
-}
-
 test "a label that stands for a whole verse recalls it, and doesn't name the next" {
-  song = song_of("[Chorus: Ann]\nnight\nlight\n\n[CHORUS x2]\n\nday\nmay\nChorus:")
+  song = sheet_of(list, "[Chorus: Ann]\nnight\nlight\n\n[CHORUS x2]\n\nday\nmay\nChorus:")
   expect song.lines.size == 4 and song.rhymes.size == 2 and song.asides.is_empty()
   expect song.words.size == 4 and song.spans.size == 4
   expect outline(song) == [
@@ -226,7 +206,7 @@ test "a label that stands for a whole verse recalls it, and doesn't name the nex
 }
 
 test "a blank line makes no recall if the earlier verse had one under its label too" {
-  song = song_of("[Hook]\n\nnight\n\n[Hook]\n\nday\n\n[Hook]\n[Solo]")
+  song = sheet_of(list, "[Hook]\n\nnight\n\n[Hook]\n\nday\n\n[Hook]\n[Solo]")
   expect outline(song)
     == ["1..5, A, lines 0..1", "16..20, A, lines 1..2", "29..33, A, lines 2..2, repeats 1"]
 }
@@ -253,23 +233,23 @@ test "a label with a colon after its bracket names a verse, or recalls one" {
 
 test "a label reads the same with a colon after its bracket" {
   (label, rest) = (each("[Hook]", "( hook 2 )", "[Solo: Ann]", "(Solo)"), each("", " x2", "(oh)"))
-  expect song_of("{label}:{rest}\nday\nmay\n{label}:{rest}")
-    == song_of("{label} {rest}\nday\nmay\n{label} {rest}")
+  expect sheet_of(list, "{label}:{rest}\nday\nmay\n{label}:{rest}")
+    == sheet_of(list, "{label} {rest}\nday\nmay\n{label} {rest}")
 }
 
 test "a label's colon may come after spaces and asides" {
-  song = song_of("day\nmay\n[Hook] (x2):\nnight\nlight")
+  song = sheet_of(list, "day\nmay\n[Hook] (x2):\nnight\nlight")
   expect outline(song) == ["no label, AA, lines 0..2", "9..13, AA, lines 2..4"]
   expect asides(song) == "15..19"
 
-  spaced = song_of("day\nmay\n[Hook] :\nnight\nlight")
+  spaced = sheet_of(list, "day\nmay\n[Hook] :\nnight\nlight")
   expect outline(spaced) == outline(song) and spaced.asides.is_empty()
-  expect schemes(song_of("day\nmay\n[Hook] x2:\nnight\nlight")) == "AA?BB"
+  expect schemes(sheet_of(list, "day\nmay\n[Hook] x2:\nnight\nlight")) == "AA?BB"
 }
 
 test "a label may be pasted with a character that doesn't show, sheet or not" {
   (heading, label) = each(("[Hook]\u{200b}", "9..13"), ("\u{200e}[Hook]", "12..16"))
-  song = song_of("day\nmay\n{heading}\nnight\nlight", Options { is_sheet: each(false, true) })
+  song = song_of(list, "day\nmay\n{heading}\nnight\nlight", Options { is_sheet: each(false, true) })
   expect outline(song) == ["no label, AA, lines 0..2", "{label}, AA, lines 2..4"]
   expect song.asides.is_empty() and song.unknown_words.is_empty()
 }
@@ -284,7 +264,8 @@ test "a colon reads as a space, anywhere among the spaces and asides after a lab
   }) else panic("there are two")
 
   (heading, plain) = ("{label}{before}:{after}", "{label}{before} {after}")
-  expect song_of("day\n{heading}\nmay\n{heading}") == song_of("day\n{plain}\nmay\n{plain}")
+  expect sheet_of(list, "day\n{heading}\nmay\n{heading}")
+    == sheet_of(list, "day\n{plain}\nmay\n{plain}")
 }
 
 test "a character that doesn't show reads as a space at either end of any line" (seed: u64) {
@@ -302,16 +283,16 @@ test "a character that doesn't show reads as a space at either end of any line" 
   var plain = copy text
   for blank in blanks { plain = plain.replace(blank, " ".repeat(blank.size)) }
   options = Options { is_sheet: each(false, true) }
-  expect song_of(text, options) == song_of(plain, options)
+  expect song_of(list, text, options) == song_of(list, plain, options)
 }
 
 test "only a sheet's label may have a colon after it" {
-  song = song_of("[Hook]:\nday", Options {})
+  song = song_of(list, "[Hook]:\nday", Options {})
   expect schemes(song) == "?A" and song.verses[0].label is none
 }
 
 test "only a sheet has recalls" {
-  song = song_of("[Hook]\nday\n[Hook]\n\nnight\n[Hook]", Options {})
+  song = song_of(list, "[Hook]\nday\n[Hook]\n\nnight\n[Hook]", Options {})
   expect outline(song) == ["1..5, A, lines 0..1", "12..16, A, lines 1..2"]
 }
 
