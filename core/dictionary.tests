@@ -1,4 +1,5 @@
 import ./entries { weak_flag }
+import ./helpers { consonants_of }
 import ./sounds { Phone }
 import ./syllables { Syllable, stress_of }
 
@@ -40,10 +41,10 @@ test "a syllable ends with the consonants before the next vowel" {
   inventory = dictionary.scorer.inventory
   [first, second] = pronunciations_of("water")[0] else panic("two syllables")
   expect inventory.vowel_of(first) == dictionary.scorer.sounds.find("AO") and stress_of(first) == 1
-  expect inventory.consonants_of(first).map(some_phone) == [dictionary.scorer.sounds.find("T")]
+  expect consonants_of(first, inventory).map(some_phone) == [dictionary.scorer.sounds.find("T")]
   expect inventory.vowel_of(second) == dictionary.scorer.sounds.find("ER")
     and stress_of(second) == 0
-  expect inventory.consonants_of(second).is_empty()
+  expect consonants_of(second, inventory).is_empty()
 }
 
 fn some_phone(phone: Phone) -> Phone? { phone }

@@ -1,11 +1,8 @@
 import random
 import ./dictionary { Dictionary }
-import ./lyric { Lyric }
+import ./helpers { laid_out }
 import ./rules { Options }
-import ./slots { Slots }
 import ./sounds { Sounds }
-import ./track { Track }
-import ./ways { Ways }
 
 const list: Str = embed "../tests/words.dict"
 
@@ -17,12 +14,7 @@ test "a lyric has the same rhymes however many parts it's searched in" (seed: u6
   }
 
   dictionary = Dictionary.parse(list, Sounds.english())
-  slots = Slots.new(Lyric.parse(text, dictionary.entries), dictionary.entries)
-  track = Track.new(
-    slots,
-    Ways.new(slots.entries, slots.ends_line, dictionary.entries),
-    dictionary.entries,
-  )
+  (slots, track) = laid_out(text, dictionary.entries)
   options = Options { long_chain: 1 + rng.below(4) }
   stage = Stage { slots, track, scorer: dictionary.scorer, options }
   expect find_in_parts(2 + rng.below(3), stage) == find_in_parts(1, stage)

@@ -1,11 +1,9 @@
 import random
 import ./dictionary { Dictionary }
-import ./lyric { Lyric }
-import ./slots { Slots }
+import ./helpers { laid_out }
 import ./sounds { Sounds }
 import ./syllables { ending_of, rare_ending }
 import ./tails { Minimums }
-import ./ways { Ways }
 
 // Makes a line of different words, each of one random syllable with up to `most` consonants.
 fn random_track(size: Size, most: Int) -> (Track, Scorer) {
@@ -22,15 +20,7 @@ fn track_in(sounds: Sounds, vowels: [Str], size: Size, most: Int) -> (Track, Sco
   }
 
   dictionary = Dictionary.parse(list, sounds)
-  slots = Slots.new(Lyric.parse(text, dictionary.entries), dictionary.entries)
-  (
-    Track.new(
-      slots,
-      Ways.new(slots.entries, slots.ends_line, dictionary.entries),
-      dictionary.entries,
-    ),
-    dictionary.scorer,
-  )
+  (laid_out(text, dictionary.entries).1, dictionary.scorer)
 }
 
 // Returns the pairs of beats that the grid says end a run of this size.

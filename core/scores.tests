@@ -1,4 +1,5 @@
 import ./dictionary { Dictionary }
+import ./helpers { consonants_of }
 import ./sounds { Sounds }
 
 fn english_score(a: Str, b: Str) -> Int {
@@ -41,7 +42,7 @@ test "an ending that the table has no room for is scored all the same" {
   a = all[each(0, 100, 999)]
   expect all.any(b => b >= scorer.tabled) and scorer.score(a, silence) < 0
   for b in all {
-    (x, y) = (scorer.inventory.consonants_of(a), scorer.inventory.consonants_of(b))
+    (x, y) = (consonants_of(a, scorer.inventory), consonants_of(b, scorer.inventory))
     expect scorer.score(a, b) == 65 + 35 * scorer.sounds.ending_likeness(x, y) / 100
   }
 }

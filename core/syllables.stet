@@ -71,7 +71,3 @@ internal fn Inventory.vowel_of(self, syllable: Syllable) -> Phone {
   if number != rare_vowel { return @vowels[number] }
   @endings[ending_of(syllable)].after else panic("a rare vowel is kept with its ending")
 }
-
-internal fn Inventory.consonants_of(self, syllable: Syllable) -> [Phone] {
-  @endings[ending_of(syllable)].consonants
-}

@@ -180,10 +180,6 @@ internal inline fn Tails.set(edit self, word: Size, tail: Tail) {
   @before.set(word, tail.before)
 }
 
-internal fn Tails.can_close(self, word: Size) -> Bool {
-  @last.kind(word).nucleus != nucleus_class(silence)
-}
-
 // Returns the tails of just these words.
 internal fn Tails.select(self, words: [u32]) -> Tails {
   claim every at, word in words { result.tail_at(at) == @tail_at(word) }
