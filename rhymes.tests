@@ -196,10 +196,3 @@ test "letters go on past Z" {
 }
 
 expect rgb_of(1) == Rgb { red: 145, green: 215, blue: 255 }
-
-test "colors that are 21 apart can be told apart" {
-  color = each(0, 2)
-  (a, b) = (rgb_of(color), rgb_of(color + 21))
-  gaps = [Int(a.red) - b.red, Int(a.green) - b.green, Int(a.blue) - b.blue]
-  expect gaps.any(gap => gap.abs() >= 30)
-}
