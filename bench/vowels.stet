@@ -3,6 +3,7 @@
 
 import random { Rng }
 import rhymes { Dictionary, Song, Sounds }
+import /tests/made_up { numbered_lyric, one_of }
 
 const english: Str = embed "../core/english.txt"
 const english_vowels = "AA AE AH AO AW AY EH ER EY IH IY OW OY UH UW"
@@ -51,19 +52,6 @@ fn compare(usual: Load, load: Load) {
   if time > usual_time * slowest { fail Fault.slow(load.name) }
 }
 
-fn pick(edit rng: Rng, choices: [Str]) -> Str { choices[rng.below(choices.size)] }
-
-// Lines have eight of the first `words` words, and verses eight lines.
-fn any_lyric(edit rng: Rng, lines: Int, words: Int) -> Text {
-  var text = ""
-  for line in 1..=lines {
-    for _ in 0..8 { text.add("w{rng.below(words)} ") }
-    text.add(if line % 8 == 0 { "\n\n" } else { "\n" })
-  }
-
-  text
-}
-
 // Each word has up to three syllables, of which one is stressed.
 fn any_list(edit rng: Rng, words: Int, vowels: [Str]) -> Text {
   endings = ",,,N,N,T,T,D,S,Z,L,R,M,K,P,NG,N D,S T".split(',').list()
@@ -74,7 +62,7 @@ fn any_list(edit rng: Rng, words: Int, vowels: [Str]) -> Text {
     stressed = rng.below(size)
     for at in 0..size {
       stress = if at == stressed { 1 } else if rng.below(5) == 0 { 2 } else { 0 }
-      list.add(" {pick(edit rng, vowels)}{stress} {pick(edit rng, endings)}")
+      list.add(" {one_of(edit rng, vowels)}{stress} {one_of(edit rng, endings)}")
     }
   }
 
@@ -84,7 +72,7 @@ fn any_list(edit rng: Rng, words: Int, vowels: [Str]) -> Text {
 fn time_unused_vowels() {
   var rng = random.new(1)
   list = any_list(edit rng, 5000, english_vowels.words().list())
-  text = any_lyric(edit rng, 10_000, 5000)
+  text = numbered_lyric(10_000, 8, () => rng.below(5000))
   usual = Load("English", english, list, text)
   for load in [
     Load("English after 15 unused vowels", "{unused_vowels}\n{english}", list, text),
@@ -114,7 +102,7 @@ fn digest_of(song: Song) -> u64 {
 
 fn time_bare_vowels() {
   var rng = random.new(1)
-  text = any_lyric(edit rng, 30_000, 3000)
+  text = numbered_lyric(30_000, 8, () => rng.below(3000))
   load = bare_vowels(36, text)
   if digest_of(load.song()) != expected_digest { fail Fault.wrong(load.name) }
   compare(bare_vowels(15, text), load)
@@ -136,7 +124,7 @@ fn full_language(count: Int, text: Str) -> Load {
 
 fn time_full_languages() {
   var rng = random.new(1)
-  text = any_lyric(edit rng, 10_000, 5000)
+  text = numbered_lyric(10_000, 8, () => rng.below(5000))
   for count in [16, 40, 63] { compare(full_language(15, text), full_language(count, text)) }
 }
 

@@ -6,6 +6,7 @@
 
 import random { Rng }
 import rhymes { Dictionary, Range, Song, Sounds }
+import /tests/made_up { one_of }
 
 const list_size = 135_000
 const song_count = 10_000
@@ -39,10 +40,8 @@ WrongAnswers is Shown {
   }
 }
 
-fn pick(edit rng: Rng, choices: [Str]) -> Str { choices[rng.below(choices.size)] }
-
-// Picks a position with a chance that's roughly inverse to it, as words are used.
-fn pick_rank(edit rng: Rng, count: Int) -> Int {
+// Returns a position with a chance that's roughly inverse to it, as words are used.
+fn any_rank(edit rng: Rng, count: Int) -> Int {
   rng.below(count >> rng.below(u64(count).bit_width()))
 }
 
@@ -51,8 +50,10 @@ fn any_sounds(edit rng: Rng, syllables: Int, parts: [List<Str>]) -> Text {
   stressed = rng.below(syllables)
   for at in 0..syllables {
     stress = if at == stressed { 1 } else if rng.below(5) == 0 { 2 } else { 0 }
-    sounds.add(" {pick(edit rng, parts[0])} {pick(edit rng, parts[1 + Int(stress == 0)])}{stress}")
-    sounds.add(" {pick(edit rng, parts[3 + Int(at == syllables - 1)])}")
+    sounds.add(
+      " {one_of(edit rng, parts[0])} {one_of(edit rng, parts[1 + Int(stress == 0)])}{stress}"
+    )
+    sounds.add(" {one_of(edit rng, parts[3 + Int(at == syllables - 1)])}")
   }
 
   sounds.words().list().join(" ")
@@ -97,16 +98,16 @@ fn any_language(edit rng: Rng) -> (Language, Text) {
 
 fn Language.rhyme_for(self, edit rng: Rng, word: Int) -> Int {
   family = @families[@family_of[word]]
-  family[pick_rank(edit rng, family.size)]
+  family[any_rank(edit rng, family.size)]
 }
 
 // Most lines rhyme with the last but one, and one in four has a rhyme inside it.
 fn Language.any_verse(self, edit rng: Rng, lines: Int) -> Text {
   var text = "", last_words = List<Int>()
   for line in 0..lines {
-    var words = List.filled_by(6 + rng.below(6), _ => pick_rank(edit rng, list_size))
+    var words = List.filled_by(6 + rng.below(6), _ => any_rank(edit rng, list_size))
     last = words.size - 1
-    words[last] = 20 + pick_rank(edit rng, 20_000)
+    words[last] = 20 + any_rank(edit rng, 20_000)
     if line % 4 >= 2 and rng.below(8) > 0 {
       words[last] = @rhyme_for(edit rng, last_words[line - 2])
     }
@@ -125,7 +126,7 @@ fn Language.any_verse(self, edit rng: Rng, lines: Int) -> Text {
       if at < last and rng.below(12) == 0 { text.add(",") }
     }
 
-    text.add(pick(edit rng, ["\n", "\n", ",\n", ".\n", "!\n", "?\n"]))
+    text.add(one_of(edit rng, ["\n", "\n", ",\n", ".\n", "!\n", "?\n"]))
   }
 
   text

@@ -3,6 +3,7 @@
 
 import random { Rng }
 import rhymes { Dictionary, Options, Pick, Sounds }
+import /tests/made_up { numbered_lyric }
 
 const list_size = 135_000
 const vowels = "AH AH IH IH IY IY EH AE AY EY OW AA AO UW ER AW UH OY"
@@ -46,15 +47,9 @@ fn any_list(edit rng: Rng) -> Text {
   list
 }
 
-// Lines have seven words, and verses eight lines.
+// The lower a word's number is, the more often it's sung.
 fn any_lyric(edit rng: Rng, lines: Int) -> Text {
-  var text = ""
-  for line in 1..=lines {
-    for _ in 0..7 { text.add("w{rng.below(2 << rng.below(16))} ") }
-    text.add(if line % 8 == 0 { "\n\n" } else { "\n" })
-  }
-
-  text
+  numbered_lyric(lines, 7, () => rng.below(2 << rng.below(16)))
 }
 
 fn time(

@@ -1,8 +1,9 @@
 // Single quotation marks, which are typed just as apostrophes are, as a caller sees them.
 
-import random { Rng }
+import random
 import rhymes { Options, Range, Song }
 import ./helpers { schemes, sheet_of, shown, song_of, spans }
+import ./made_up { one_of }
 
 const list = """
   cold K OW1 L D
@@ -41,23 +42,21 @@ test "quotation marks around two lines are no partners" {
   expect unknown(sheet_of(list, "'cold\nnight'\nlight")) == ["'cold", "night'"]
 }
 
-fn pick(edit rng: Rng, choices: [Str]) -> Str { choices[rng.below(choices.size)] }
-
 test "a quotation has just its own words, whatever stands inside its marks" (seed: u64) {
   words: List<Str> = ["cold", "gold", "light", "night", "thin", "zzz"]
   marks: List<Str> = ["'", "‘", "’", "`", "′", "＇", "‛"]
   fillers: List<Str> = ["", "", "", " ", "...", "…", "“", "”", "—", "-", "?", "🎸", "(oh)", "[o']"]
   var rng = random.new(seed), text = "", written = List<Range>()
   for _ in 0..rng.below(12) {
-    text.add("{pick(edit rng, marks)}{pick(edit rng, fillers)}{pick(edit rng, fillers)}")
+    text.add("{one_of(edit rng, marks)}{one_of(edit rng, fillers)}{one_of(edit rng, fillers)}")
     for at in 0..=rng.below(3) {
       if at > 0 { text.add(" ") }
       start = text.size
-      text.add(pick(edit rng, words))
+      text.add(one_of(edit rng, words))
       written.push(Range { start, end: text.size })
     }
 
-    text.add("{pick(edit rng, fillers)}{pick(edit rng, marks)}{pick(edit rng, [" ", "\n"])}")
+    text.add("{one_of(edit rng, fillers)}{one_of(edit rng, marks)}{one_of(edit rng, [" ", "\n"])}")
   }
 
   expect sheet_of(list, text).words.map(word => word.range) == written

@@ -2,6 +2,7 @@
 
 import random { Rng }
 import rhymes { Dictionary, Sounds }
+import ./made_up { one_of }
 import ./untuned/dictionary as untuned_dictionary
 import ./untuned/lyric { Lyric }
 import ./untuned/sounds as untuned_sounds
@@ -99,14 +100,15 @@ const gaps: List<Str> = [
   ":",
 ]
 
-fn pick(edit rng: Rng, choices: [Str]) -> Str { choices[rng.below(choices.size)] }
-
 fn any_word(edit rng: Rng) -> Text {
   var word = ""
-  if rng.below(8) == 0 { word.add(pick(edit rng, joints)) }
-  word.add(pick(edit rng, stems))
-  while rng.below(3) == 0 { word.add("{pick(edit rng, joints)}{pick(edit rng, stems)}") }
-  if rng.below(8) == 0 { word.add(pick(edit rng, joints)) }
+  if rng.below(8) == 0 { word.add(one_of(edit rng, joints)) }
+  word.add(one_of(edit rng, stems))
+  while rng.below(3) == 0 {
+    word.add("{one_of(edit rng, joints)}{one_of(edit rng, stems)}")
+  }
+
+  if rng.below(8) == 0 { word.add(one_of(edit rng, joints)) }
   word
 }
 
@@ -122,13 +124,13 @@ pub fn any_list(edit rng: Rng, mistake_rate: Int) -> Text {
   var list = "", word = "#a"
   for _ in 0..rng.below(120) {
     if rng.below(6) > 0 { word = any_word(edit rng) }
-    list.add("{word}{pick(edit rng, numbers)}")
-    if rng.below(mistake_rate) == 0 { list.add(" {pick(edit rng, mistakes)}") }
+    list.add("{word}{one_of(edit rng, numbers)}")
+    if rng.below(mistake_rate) == 0 { list.add(" {one_of(edit rng, mistakes)}") }
     for _ in 0..=rng.below(if rng.below(20) == 0 { 40 } else { 5 }) {
-      list.add("{pick(edit rng, spaces)}{pick(edit rng, phones)}")
+      list.add("{one_of(edit rng, spaces)}{one_of(edit rng, phones)}")
     }
 
-    list.add(pick(edit rng, ends))
+    list.add(one_of(edit rng, ends))
   }
 
   if rng.below(2) == 0 { list.trim_end() } else { list }
@@ -138,7 +140,7 @@ pub fn any_list(edit rng: Rng, mistake_rate: Int) -> Text {
 pub fn any_lyric(edit rng: Rng, words: Int) -> Text {
   var pieces = List<Text>()
   for _ in 0..words {
-    pieces.push("{any_word(edit rng)}{pick(edit rng, gaps)}")
+    pieces.push("{any_word(edit rng)}{one_of(edit rng, gaps)}")
     if rng.below(30) == 0 { pieces.append(copy pieces.last_items(rng.below(20))) }
   }
 

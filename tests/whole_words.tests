@@ -3,6 +3,7 @@
 
 import random { Rng }
 import rhymes { Dictionary, Range, Song, Sounds, UnknownWord }
+import ./made_up { one_of }
 
 // A word is made up in lower case, with straight apostrophes. None is a weak word, as "a" is.
 const real_letters: List<Str> = ["b", "k", "7", "é"]
@@ -44,30 +45,28 @@ const gaps: List<Str> = [
 
 const line_ends: List<Str> = ["\n", "\n", ".\n", "!\r\n", "\n@", "\n\n"]
 
-fn pick(edit rng: Rng, choices: [Str]) -> Str { choices[rng.below(choices.size)] }
-
 // Some runs of symbols are longer than the 64 bytes that are read at once.
 fn any_joint(edit rng: Rng) -> Text {
-  if rng.below(3) > 0 { return pick(edit rng, ["", "", "'", ".", ".", ".'"]) }
+  if rng.below(3) > 0 { return one_of(edit rng, ["", "", "'", ".", ".", ".'"]) }
 
   size = 1 + rng.below(if rng.below(10) == 0 { 140 } else { 2 })
-  List.filled_by(size, _ => pick(edit rng, symbols)).join("")
+  List.filled_by(size, _ => one_of(edit rng, symbols)).join("")
 }
 
 fn any_word(edit rng: Rng) -> Text {
-  var word: Text = pick(edit rng, letters)
-  for _ in 0..=rng.below(3) { word.add("{any_joint(edit rng)}{pick(edit rng, letters)}") }
+  var word: Text = one_of(edit rng, letters)
+  for _ in 0..=rng.below(3) { word.add("{any_joint(edit rng)}{one_of(edit rng, letters)}") }
   word
 }
 
 fn as_typed(word: Str, edit rng: Rng) -> Text {
   var typed = ""
   for c in word.chars {
-    if not typed.is_empty() and rng.below(8) == 0 { typed.add(pick(edit rng, invisibles)) }
+    if not typed.is_empty() and rng.below(8) == 0 { typed.add(one_of(edit rng, invisibles)) }
     typed.add(match c {
-      '\'' => pick(edit rng, apostrophes)
-      'é' => pick(edit rng, ["é", "É", "e\u{301}"])
-      'k' => pick(edit rng, ["k", "K"])
+      '\'' => one_of(edit rng, apostrophes)
+      'é' => one_of(edit rng, ["é", "É", "e\u{301}"])
+      'k' => one_of(edit rng, ["k", "K"])
       else => "{c}"
     })
   }
@@ -81,7 +80,7 @@ data Lists { marked: Text = "", plain: Text = "", is_listed: List<Bool> = [] }
 fn any_lists(edit rng: Rng, vocabulary: [Text]) -> Lists {
   var lists = Lists {}
   for number, word in vocabulary {
-    (exact, closed) = (pick(edit rng, sounds), pick(edit rng, sounds))
+    (exact, closed) = (one_of(edit rng, sounds), one_of(edit rng, sounds))
     has_exact = number < real_letters.size or rng.below(2) == 0
     has_closed = rng.below(2) == 0
     if has_closed { lists.marked.add("{as_typed(word, edit rng)}. {closed}\n") }
@@ -108,7 +107,7 @@ fn any_lyrics(edit rng: Rng, vocabulary: [Text]) -> Lyrics {
     line = lines[rng.below(lines.size)]
     is_sung = line.any(number => real_letters.any(letter => vocabulary[number].contains(letter)))
     for at, number in line {
-      if at > 0 { lyrics.marked.add(pick(edit rng, gaps)) }
+      if at > 0 { lyrics.marked.add(one_of(edit rng, gaps)) }
       start = lyrics.marked.size
       lyrics.marked.add(as_typed(vocabulary[number], edit rng))
       if is_sung {
@@ -117,7 +116,7 @@ fn any_lyrics(edit rng: Rng, vocabulary: [Text]) -> Lyrics {
       }
     }
 
-    line_end = pick(edit rng, line_ends)
+    line_end = one_of(edit rng, line_ends)
     lyrics.marked.add(line_end)
     lyrics.plain.add(line_end)
   }

@@ -4,6 +4,7 @@
 
 import random { Rng }
 import rhymes { Dictionary, Options, Pick, Range, Song, Sounds }
+import ./made_up { one_of }
 
 // Vowels and consonants are each numbered from 0. `stress` is CMU's digit.
 pub data Syllable { vowel: Int, stress: Int, ending: List<Int> }
@@ -32,11 +33,11 @@ pub fn World.new(seed: u64) -> World {
 
   // The vectors tell 63 vowels apart, 16 at a time, and 63 endings. The table for single pairs has
   // 512 endings.
-  vowels = pick(edit rng, [1, 2, 3, 4, 4, 4, 15, 16, 17, 19, 34, 50, 64, 65, 67])
-  unsung_words = if rng.below(30) == 0 { 520 } else { pick(edit rng, [0, 0, 58, 70]) }
+  vowels = one_of(edit rng, [1, 2, 3, 4, 4, 4, 15, 16, 17, 19, 34, 50, 64, 65, 67])
+  unsung_words = if rng.below(30) == 0 { 520 } else { one_of(edit rng, [0, 0, 58, 70]) }
   consonants = 1 + rng.below(3)
   vocabulary = List.filled_by(2 + rng.below(24), n => any_word(edit rng, n, vowels, consonants))
-  longest = pick(edit rng, [2, 6, 12, 70])
+  longest = one_of(edit rng, [2, 6, 12, 70])
   var lines = List<List<Int>>()
   for _ in 0..rng.below(240 / longest) {
     line: List<Int> = match rng.below(8) {
@@ -59,24 +60,22 @@ pub fn World.new(seed: u64) -> World {
   }
 }
 
-fn pick(edit rng: Rng, choices: [Int]) -> Int { choices[rng.below(choices.size)] }
-
 pub fn any_options(edit rng: Rng) -> Options {
   Options {
-    min_pair_score: pick(edit rng, [1, 50, 65, 85, 100]),
-    min_total_score: pick(edit rng, [0, 85, 100, 180]),
-    word_reach: pick(edit rng, [0, 1, 5, 60, 1 << 56]),
-    line_reach: pick(edit rng, [0, 1, 4, 30, 1 << 56]),
-    long_chain: pick(edit rng, [1, 2, 3, 4, 6, Int.max_value()]),
+    min_pair_score: one_of(edit rng, [1, 50, 65, 85, 100]),
+    min_total_score: one_of(edit rng, [0, 85, 100, 180]),
+    word_reach: one_of(edit rng, [0, 1, 5, 60, 1 << 56]),
+    line_reach: one_of(edit rng, [0, 1, 4, 30, 1 << 56]),
+    long_chain: one_of(edit rng, [1, 2, 3, 4, 6, Int.max_value()]),
   }
 }
 
 fn any_word(edit rng: Rng, number: Int, vowels: Int, consonants: Int) -> Word {
-  pronunciations = List.filled_by(pick(edit rng, [0, 1, 1, 1, 1, 1, 1, 1, 1, 2, 2, 3]), _ => {
-    List.filled_by(pick(edit rng, [0, 1, 1, 1, 1, 1, 1, 1, 2, 2, 2, 2, 3, 4]), _ => Syllable {
+  pronunciations = List.filled_by(one_of(edit rng, [0, 1, 1, 1, 1, 1, 1, 1, 1, 2, 2, 3]), _ => {
+    List.filled_by(one_of(edit rng, [0, 1, 1, 1, 1, 1, 1, 1, 2, 2, 2, 2, 3, 4]), _ => Syllable {
       vowel: vowels - 1 - rng.below(if rng.below(8) == 0 { vowels } else { min(vowels, 4) }),
-      stress: pick(edit rng, [0, 0, 1, 1, 1, 2]),
-      ending: List.filled_by(pick(edit rng, [0, 1, 1, 2, 3]), _ => rng.below(consonants)),
+      stress: one_of(edit rng, [0, 0, 1, 1, 1, 2]),
+      ending: List.filled_by(one_of(edit rng, [0, 1, 1, 2, 3]), _ => rng.below(consonants)),
     })
   })
 
@@ -93,7 +92,7 @@ fn any_spelling(edit rng: Rng, number: Int, is_listed: Bool) -> Text {
     2 if is_listed => "w{number}in'"
     3 if is_listed => "'t{number}"
     4 if is_listed => "x-r{number}"
-    5 | 6 => "w{number}".pad_end(pick(edit rng, [7, 8, 9, 15, 16, 17, 30]), 'o')
+    5 | 6 => "w{number}".pad_end(one_of(edit rng, [7, 8, 9, 15, 16, 17, 30]), 'o')
     7 => "w{number}{["**", "$", "!", "&_"][number % 4]}w0"
     8 => "w{number}.{["w0", "'s"][number % 2]}"
     else => "w{number}"
@@ -104,7 +103,7 @@ fn any_likeness(edit rng: Rng, size: Int) -> List<List<Int>> {
   var likeness = List.filled(size, List.filled(size, 100))
   for a in 0..size {
     for b in 0..a {
-      percent = pick(edit rng, [0, 33, 70, 99, 100])
+      percent = one_of(edit rng, [0, 33, 70, 99, 100])
       likeness[a][b] = percent
       likeness[b][a] = percent
     }
@@ -186,14 +185,14 @@ pub fn World.highlight(self, text: Str, picks: [Pick] = []) -> Song {
 // Most are in a word that has a choice. Some fall just outside a word, or just outside its choices.
 pub fn World.any_picks(self, written: Written, seed: u64) -> List<Pick> {
   var rng = random.new(seed), picks = List<Pick>()
-  rarity = pick(edit rng, [2, 4, 20])
+  rarity = one_of(edit rng, [2, 4, 20])
   for at, spelling in @lines.flatten() {
     (range, count) = (written.ranges[at], @vocabulary[spelling].pronunciations.size)
     while rng.below(if count > 1 { rarity } else { 20 }) == 0 {
       picks.push(Pick {
         position: range.start - 1 + rng.below(range.end - range.start + 2),
         pronunciation: if rng.below(8) == 0 {
-          pick(edit rng, [-1, count])
+          one_of(edit rng, [-1, count])
         } else {
           rng.below(max(1, count))
         },
