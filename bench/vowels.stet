@@ -13,7 +13,7 @@ const unused_vowels = "vowels a b c d e f g h i j k l m n o"
 // The most that a table may take, as a multiple of the time for 15 vowels.
 const slowest = 3
 
-// What the package answered for 36 vowels when it took minutes over them.
+// A digest of the answer for 36 vowels. This changes only if a rule or the load does.
 const expected_digest: u64 = 16988400055294360629
 
 type Fault = slow(Text) | wrong(Text)

@@ -13,7 +13,7 @@ const song_count = 10_000
 const songs_per_book = 140
 const book_count = 5
 
-// What the package answered before it was tuned. This changes only if a rule or the load does.
+// A digest of every answer. This changes only if a rule or the load does.
 const expected_digest: u64 = 6981694775589845108
 
 // A sound is given more than once to make it more common.

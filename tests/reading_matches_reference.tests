@@ -1,11 +1,11 @@
-// Compares how lists and lyrics are read with the way that they were before the package was tuned.
+// Compares how lists and lyrics are read with the way that the slow reference reads them.
 
 import random { Rng }
 import rhymes { Dictionary, Sounds }
 import ./made_up { one_of }
-import ./untuned/dictionary as untuned_dictionary
-import ./untuned/lyric { Lyric }
-import ./untuned/sounds as untuned_sounds
+import ./slow_reference/dictionary as reference_dictionary
+import ./slow_reference/lyric { Lyric }
+import ./slow_reference/sounds as reference_sounds
 
 const english: Str = embed "../core/english.txt"
 
@@ -151,9 +151,9 @@ pub fn any_lyric(edit rng: Rng, words: Int) -> Text {
 test "a list is refused for the same reason, or has the same words" (seed: u64) {
   var rng = random.new(seed)
   list = any_list(edit rng, 100)
-  untuned = untuned_dictionary.Dictionary.parse(
+  reference = reference_dictionary.Dictionary.parse(
     list,
-    untuned_sounds.Sounds.parse(english),
+    reference_sounds.Sounds.parse(english),
   ) catch e {
     _ = Dictionary.parse(list, Sounds.english()) catch found {
       expect found == e
@@ -166,7 +166,7 @@ test "a list is refused for the same reason, or has the same words" (seed: u64) 
   dictionary = Dictionary.parse(list, Sounds.english())
   for field in list.words() {
     for word in [field, field.cut('(').0, field.cut_last('(').0] {
-      expect dictionary.pronunciation_count(word) == untuned.pronunciation_count(word)
+      expect dictionary.pronunciation_count(word) == reference.pronunciation_count(word)
     }
   }
 }
@@ -175,8 +175,8 @@ test "a lyric has the same words, lines and verses" (seed: u64) {
   var rng = random.new(seed)
   list = any_list(edit rng, 1 << 56)
   text = any_lyric(edit rng, rng.below(if rng.below(4) == 0 { 2000 } else { 200 }))
-  untuned = untuned_dictionary.Dictionary.parse(list, untuned_sounds.Sounds.parse(english))
-  lyric = Lyric.parse(text, untuned)
+  reference = reference_dictionary.Dictionary.parse(list, reference_sounds.Sounds.parse(english))
+  lyric = Lyric.parse(text, reference)
   song = rhymes.highlight(text, Dictionary.parse(list, Sounds.english()))
   expect song.words.map(word => (word.range, word.pronunciation is none))
     == lyric.words.map(word => (word.range, word.entry is none))

@@ -1,5 +1,5 @@
-// The package as it was before it was tuned, less its vector code. This folder uses the package's
-// public types, and none of its code.
+// The slow reference: the whole package, with all of today's rules, written to be easy to read.
+// This folder uses the package's public types and none of its code, and has to stay that way.
 
 import rhymes { Indexes, Line, Options, Phrase, Pick, Range, Rhyme, Song, UnknownWord, Verse, Word }
 import ./chains { Chain, find_chains }

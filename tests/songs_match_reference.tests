@@ -1,11 +1,11 @@
-// Compares everything in a song with what the package answered before it was tuned.
+// Compares everything in a song with what the slow reference answers.
 
 import random { Rng }
 import rhymes { Dictionary, Options, Pick, Sounds }
-import ./reading { any_list, any_lyric }
-import ./untuned/dictionary as untuned_dictionary
-import ./untuned/song as untuned_song
-import ./untuned/sounds as untuned_sounds
+import ./reading_matches_reference { any_list, any_lyric }
+import ./slow_reference/dictionary as reference_dictionary
+import ./slow_reference/song as reference_song
+import ./slow_reference/sounds as reference_sounds
 import ./worlds { World, any_options }
 
 const english: Str = embed "../core/english.txt"
@@ -13,8 +13,8 @@ const real_list: Str = embed "../demo/words.dict"
 const real_lyric: Str = embed "../demo/lyric.txt"
 
 fn expect_same(text: Str, list: Str, table: Str, options: Options, picks: [Pick] = []) {
-  untuned = untuned_dictionary.Dictionary.parse(list, untuned_sounds.Sounds.parse(table))
-  expected = untuned_song.analyze(text, untuned, options, picks)
+  reference = reference_dictionary.Dictionary.parse(list, reference_sounds.Sounds.parse(table))
+  expected = reference_song.analyze(text, reference, options, picks)
   found = rhymes.highlight(text, Dictionary.parse(list, Sounds.parse(table)), options, picks)
   expect found.words == expected.words
   expect found.rhymes == expected.rhymes
