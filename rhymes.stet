@@ -10,6 +10,7 @@ import ./core/painting
 import ./core/palette
 import ./core/picks as picking { is_followed }
 import ./core/problems
+import ./core/ranges
 import ./core/rules
 import ./core/song
 import ./core/sounds
@@ -34,7 +35,7 @@ pub type Word = words.Word
 pub type Rhyme = song.Rhyme
 pub type Phrase = song.Phrase
 pub type UnknownWord = song.UnknownWord
-pub type Range = words.Range
+pub type Range = ranges.Range
 pub type Indexes = lyric.Indexes
 pub type Rgb = palette.Rgb
 

@@ -1,8 +1,8 @@
 // Finds the parts of a sheet that aren't sung, such as "(yeah)" and "x2".
 
 import unicode
-import ./spelling { is_margin, is_stand_in }
-import ./words { Range, has_letter_or_digit }
+import ./ranges { Range }
+import ./spelling { has_letter_or_digit, is_margin, is_stand_in }
 
 const brackets_and_breaks = ascii_set("()[]\r\n")
 

@@ -1,7 +1,8 @@
 // The words that claims use for where spans lie.
 
 import ./painting { Span }
-import ./words { Range, Word }
+import ./ranges { Range }
+import ./words { Word }
 
 // No span is empty, each ends before any later one starts, and none goes past `end`.
 pub spec fn never_overlap(spans: [Span], end: Int) -> Bool {

@@ -3,9 +3,10 @@
 import ./entries { Entries }
 import ./originals { Originals, hash_of }
 import ./outline { Label, Outline }
+import ./ranges { Range, without_margins }
 import ./sheet { Sheet }
 import ./tokens { Batch }
-import ./words { Progress, Range, Word, Words, without_margins }
+import ./words { Progress, Word, Words }
 
 // The items of a list from `start` up to, but not including, `end`.
 pub data Indexes { start: Size, end: Size }

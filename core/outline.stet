@@ -2,7 +2,7 @@
 // one.
 
 import ./lyric { Indexes, Verse }
-import ./words { Range }
+import ./ranges { Range }
 
 // Only a sheet's labels have names, so no others recall a verse.
 internal data Label { range: Range, name: Text? = none }

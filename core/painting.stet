@@ -7,8 +7,9 @@ import ./coverage {
   covers, is_covered, is_last_before, is_parted_after, is_whole_words, never_overlap,
 }
 import ./lyric { Line, lines_are_apart, lines_are_sound, words_before }
+import ./ranges { Range }
 import ./tails { block_size }
-import ./words { Range, Word, are_in_order, words_are_apart }
+import ./words { Word, are_in_order, words_are_apart }
 
 // Whole words of one line, and what lies between them, which is never an aside. Colors are numbered
 // from 0, in the order that they first appear. `is_repeat` says that the line is a repeat, and has

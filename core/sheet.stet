@@ -3,9 +3,9 @@
 import unicode
 import ./asides { blanked, bracketed_in, closing_marks_in }
 import ./outline { Label }
+import ./ranges { Range, without_margins }
 import ./spelling
 import ./tokens { line_breaks }
-import ./words { Range, without_margins }
 
 // `sung` is the text with spaces in place of its asides. The lists are in the order of the text.
 internal data Sheet { sung: Text, asides: List<Range>, labels: List<Label> }

@@ -9,12 +9,13 @@ import ./painting {
   Link, Paint, Side, Span, color_of, is_linked, paint_words, part_at_asides, spans_of,
 }
 import ./picks { Pick, is_followed, unfollowed }
+import ./ranges { Range }
 import ./rules { Options }
 import ./runs { Chain, Stage }
 import ./scheme { Groups, add_schemes }
 import ./scores { perfect }
 import ./sheet { Sheet }
-import ./words { Range, Word, are_in_order }
+import ./words { Word, are_in_order }
 
 // Each list is in the order of the text. Rhymes go by where their later phrases end.
 pub data Song {

@@ -1,6 +1,18 @@
-// Decides when two spellings are the same word.
+// Says what part each character plays in a word, and when two spellings are the same word.
 
 import unicode
+
+pub fn has_letter_or_digit(line: Str) -> Bool { line.chars.any(is_letter_or_digit) }
+
+pub fn is_letter_or_digit(c: Char) -> Bool {
+  if Int(c) < 128 { return c is 'a'..='z' | 'A'..='Z' | '0'..='9' }
+  not is_apostrophe(c) and (unicode.is_letter(c) or unicode.category(c) is :decimal_number)
+}
+
+// A mark, such as an accent, belongs to what it follows. So the one in a red heart isn't a word.
+pub fn is_mark(c: Char) -> Bool {
+  Int(c) >= 128 and unicode.category(c) is :nonspacing_mark | :spacing_mark
+}
 
 // Word processors turn a typed apostrophe into either curly quote, and some people type an accent,
 // a prime or a full-width one.

@@ -1,12 +1,12 @@
 // Finds the words of a line, and looks them up.
 
-import unicode
 import ./entries { Entries, Entry }
-import ./spelling { is_apostrophe, is_hyphen, is_invisible, is_margin, is_stand_in, is_symbol }
+import ./ranges { Range }
+import ./spelling {
+  has_letter_or_digit, is_apostrophe, is_hyphen, is_invisible, is_letter_or_digit, is_mark,
+  is_stand_in, is_symbol,
+}
 import ./tokens { Batch }
-
-// Byte offsets into the lyric's text, so that `text[start..end]` is what's meant.
-pub data Range { start: Size, end: Size }
 
 // One occurrence of a word. `pronunciation` says which of the list's it has, counting from 0, and
 // is none if the list doesn't have the word.
@@ -218,27 +218,6 @@ fn Words.add(edit self, reading: Reading, entries: Entries) {
   number = @unknown.position_or_insert(reading.key, [])
   @unknown.value_at(number).push(reading.range)
   @ids.push(entries.limit() + u32(number))
-}
-
-// Returns a line less its margins, and any byte order mark before them.
-internal fn without_margins(text: Str, line: Range) -> Range {
-  rest = unicode.split_prefix_where(text[line.start..line.end].trim_prefix("\u{feff}"), is_margin).1
-  Range {
-    start: line.end - rest.size,
-    end: line.end - unicode.split_suffix_where(rest, is_margin).1.size,
-  }
-}
-
-internal fn has_letter_or_digit(line: Str) -> Bool { line.chars.any(is_letter_or_digit) }
-
-fn is_letter_or_digit(c: Char) -> Bool {
-  if Int(c) < 128 { return c is 'a'..='z' | 'A'..='Z' | '0'..='9' }
-  not is_apostrophe(c) and (unicode.is_letter(c) or unicode.category(c) is :decimal_number)
-}
-
-// A mark, such as an accent, belongs to what it follows. So the one in a red heart isn't a word.
-fn is_mark(c: Char) -> Bool {
-  Int(c) >= 128 and unicode.category(c) is :nonspacing_mark | :spacing_mark
 }
 
 fn scan(text: Str, range: Range) -> List<Stem> {

@@ -1,4 +1,5 @@
 import random
+import unicode
 import ./dictionary { Dictionary }
 import ./lyric { Lyric }
 import ./sounds { Sounds }
