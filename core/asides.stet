@@ -1,7 +1,7 @@
 // Finds the parts of a sheet that aren't sung, such as "(yeah)" and "x2".
 
 import unicode
-import ./ranges { Range }
+import ./ranges { Range, trim_end_where }
 import ./spelling { has_letter_or_digit, is_margin, is_stand_in }
 
 const brackets_and_breaks = ascii_set("()[]\r\n")
@@ -37,44 +37,73 @@ internal fn bracketed_in(text: [u8]) -> List<Range> {
   outermost
 }
 
-// Returns the repeat marks that no sung word follows, from a line or a label that has had its
-// brackets blanked. Adding an aside mustn't make a word of a mark, so at a line's end, what doesn't
-// show is a space even with asides after it.
-internal fn closing_marks_in(text: Str, line: Range, ends_line: Bool = false) -> List<Range> {
-  var rest = text[line.start..line.end].trim_end()
+// Returns a whole line's repeat marks, from last to first. Its brackets have to have been blanked.
+//
+// What doesn't show is a space at a line's end, and adding an aside mustn't make a word of a mark.
+// So it's also a space after each of the marks that the line ends with.
+internal fn marks_closing_line(text: Str, line: Range) -> List<Range> {
+  if not may_have_marks(text[line.start..line.end]) { return [] }
 
-  // This only saves time.
-  if rest.bytes.last() is some(last) and last.is_letter() and last is not 'x' | 'X' { return [] }
-
-  var marks = List<Range>(), after_stand_ins: Size? = none, is_at_end = ends_line
-  while not rest.is_empty() {
-    rest =
-      unicode.split_suffix_where(rest, c => if is_at_end { is_margin(c) } else { c.is_space() }).0
-    (before, piece) = unicode.split_suffix_where(rest, c => not c.is_space())
-    is_mark = is_repeat_mark(piece)
-    is_at_end &= is_mark
-    if is_mark {
-      marks.push(Range { start: line.start + before.size, end: line.start + rest.size })
-    } else if has_letter_or_digit(piece) {
-      // Only now is it known that any "****" after this is a sung word.
-      marks.truncate(after_stand_ins else marks.size)
-      break
-    } else if after_stand_ins is none and piece.chars.any(is_stand_in) {
-      after_stand_ins = marks.size
-    }
-
-    rest = before
+  var marks = List<Range>(), rest = line
+  loop {
+    rest = trim_end_where(text, rest, is_margin)
+    piece = last_piece(text, rest)
+    if not is_repeat_mark(text[piece.start..piece.end]) { break }
+    marks.push(piece)
+    rest.end = piece.start
   }
 
-  marks.reverse()
+  marks.append(closing_marks_in(text, rest))
   marks
 }
 
+// Returns the repeat marks that no sung word follows in part of a line, from last to first. Its
+// brackets have to have been blanked.
+internal fn closing_marks_in(text: Str, part: Range) -> List<Range> {
+  if not may_have_marks(text[part.start..part.end]) { return [] }
+
+  var marks = List<Range>(), rest = part
+  while rest.end > rest.start {
+    piece = last_piece(text, trim_end_where(text, rest, c => c.is_space()))
+    if is_repeat_mark(text[piece.start..piece.end]) {
+      marks.push(piece)
+    } else if has_letter_or_digit(text[piece.start..piece.end]) {
+      // The line has a real word, so any "****" after this one is sung too.
+      stand_in = text.bytes[piece.end..part.end].find_last_where(byte => is_stand_in(Char(byte)))
+      if stand_in is some(at) { marks.retain(mark => mark.start > piece.end + at) }
+      break
+    }
+
+    rest.end = piece.start
+  }
+
+  marks
+}
+
+// Rules out most lines without cutting them into pieces, which only saves time.
+inline fn may_have_marks(line: Str) -> Bool {
+  last = line.trim_end().bytes.last() else return false
+  if last.is_letter() {
+    last is 'x' | 'X'
+  } else {
+    line.has('x') or line.has('X') or line.contains("×")
+  }
+}
+
+// Returns what comes after a range's last space.
+inline fn last_piece(text: Str, range: Range) -> Range {
+  Range { ..range, start: trim_end_where(text, range, c => not c.is_space()).end }
+}
+
 fn is_repeat_mark(piece: Str) -> Bool {
-  digits = unicode.trim_where(piece, c => c is 'x' | 'X' | '×')
-  not digits.is_empty()
-    and digits.chars.all(unicode.is_digit)
-    and piece.char_count() == digits.char_count() + 1
+  digits = without_sign(piece, "x") else without_sign(piece, "X") else without_sign(piece, "×")
+  digits is some(it) and not it.is_empty() and it.chars.all(unicode.is_digit)
+}
+
+inline fn without_sign(piece: Str, sign: Str) -> Str? {
+  from piece
+
+  piece.strip_prefix(sign) else piece.strip_suffix(sign)
 }
 
 // Returns the text with spaces in place of the asides, so that everything else stays where it is.

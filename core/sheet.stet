@@ -1,7 +1,7 @@
 // Reads a text as a lyric sheet, telling its labels and asides from what's sung.
 
 import unicode
-import ./asides { blanked, bracketed_in, closing_marks_in }
+import ./asides { blanked, bracketed_in, closing_marks_in, marks_closing_line }
 import ./outline { Label }
 import ./ranges { Range, without_margins }
 import ./spelling
@@ -22,7 +22,7 @@ internal fn Sheet.read(text: Str, section_words: Set<Text>) -> Sheet {
     start = end + 1
 
     first = asides.size
-    asides.append(closing_marks_in(unbracketed, line, ends_line: true))
+    asides.append(marks_closing_line(unbracketed, line))
     while next < bracketed.size and bracketed[next].start < end {
       asides.push(bracketed[next])
       next += 1
