@@ -1,9 +1,10 @@
 // Cuts a text into verses, lines and words, and finds the lines and verses that are repeats.
 
 import ./entries { Entries }
+import ./labels { Label, plain_label_in }
 import ./originals { Originals, hash_of }
-import ./outline { Label, Outline }
-import ./ranges { Range, without_margins }
+import ./outline { Outline }
+import ./ranges { Range }
 import ./sheet { Sheet }
 import ./tokens { Batch }
 import ./words { Progress, Word, Words }
@@ -183,17 +184,8 @@ fn is_inside_cr_lf(text: [u8], range: Range) -> Bool {
 
 // Returns the line's label, if it has one. `count` labels come before the line.
 inline fn label_of(text: Str, line: Range, sheet: Sheet?, count: Size) -> Label? {
-  labels = sheet?.labels else return Label { range: try label_in(text, line) }
+  labels = sheet?.labels else return plain_label_in(text, line)
   if labels.get(count) is some(next) and next.range.start < line.end { next } else { none }
-}
-
-// If the whole line is in one pair of square brackets, returns what's between them.
-fn label_in(text: Str, range: Range) -> Range? {
-  if range.start == range.end or text[range.start].is_letter() { return none }
-
-  line = without_margins(text, range)
-  inside = try (try text[line.start..line.end].strip_prefix("[")).strip_suffix("]")
-  if inside.has(']') { none } else { Range { start: line.start + 1, end: line.end - 1 } }
 }
 
 fn mark_repeated_lines(edit lines: [Line], ids: [u32]) {

@@ -1,11 +1,8 @@
 // Groups lines into verses, and decides whether a label names the next verse or recalls an earlier
 // one.
 
+import ./labels { Label }
 import ./lyric { Indexes, Verse }
-import ./ranges { Range }
-
-// Only a sheet's labels have names, so no others recall a verse.
-internal data Label { range: Range, name: Text? = none }
 
 // `has_gap` says that a blank line came between a verse's label and its first line.
 data Named { verse: Size, has_gap: Bool }
