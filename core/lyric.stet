@@ -1,10 +1,10 @@
 // Cuts a text into verses, lines and words, and finds the lines and verses that are repeats.
 
 import ./entries { Entries }
-import ./labels { Label, plain_label_in }
 import ./originals { Originals, hash_of }
 import ./outline { Outline }
 import ./ranges { Range }
+import ./roles { Roles }
 import ./sheet { Sheet }
 import ./tokens { Batch }
 import ./words { Progress, Word, Words }
@@ -119,73 +119,77 @@ internal fn Lyric.parse(typed: Str, entries: Entries, sheet: Sheet? = none) -> L
   claim lines_are_sound(result.lines, result.words.all.size)
 
   text = if sheet is some(it) { it.sung[..] } else { typed }
-  var words = Words {}, lines = List<Line>(), outline = Outline.new()
-  var batch = Batch.new(), start: Size = 0, label_count: Size = 0
+  var lyric = Lyric {}, roles = Roles.new(text, sheet), outline = Outline.new()
+  var batch = Batch.new(), start: Size = 0
   while start < text.size {
-    invariant words.are_read_to(min(start, text.size), entries) and share_out(lines, words.all.size)
+    invariant lyric.words.are_read_to(min(start, text.size), entries)
+      and share_out(lyric.lines, lyric.words.all.size)
 
     batch.read(text, start, entries)
-    if start == 0 {
-      words.all.reserve_exact(batch.expected_in(text, batch.found.size))
-      words.ids.reserve_exact(batch.expected_in(text, batch.found.size))
-      lines.reserve_exact(batch.expected_in(text, batch.breaks.size))
-    }
-
-    var first_token: Size = 0, progress = Progress.at(0, batch)
-    for at, line_break in batch.breaks {
-      invariant first_token == (if at == 0 { 0 } else { batch.breaks[at - 1].tokens })
-      invariant at == 0 or start == batch.breaks[at - 1].at + 1
-      invariant progress.next <= first_token <= progress.unfound
-      invariant words.are_read_to(batch.start_of(progress.next), entries)
-      invariant share_out(lines, words.all.size + first_token - progress.next)
-
-      range = Range { start, end: line_break.at }
-      first = replace(edit first_token, line_break.tokens)
-      start = line_break.at + 1
-      if label_of(text, range, sheet, label_count) is some(label) {
-        words.add_found(batch, progress.next, first)
-        progress = Progress.at(line_break.tokens, batch)
-        outline.add_label(label)
-        label_count += 1
-        continue
-      }
-
-      first_word = words.all.size + first - progress.next
-      end_word = words.add_line(text, range, line_break.tokens, batch, edit progress, entries)
-      if end_word == first_word {
-        has_aside = text[range.start..range.end] != typed[range.start..range.end]
-        if not has_aside and not is_inside_cr_lf(text, range) { outline.add_blank_line() }
-        continue
-      }
-
-      own_words = Indexes { start: first_word, end: end_word }
-      lines.push(Line { range, words: own_words, letter: none, repeat_of: none })
-      outline.add_sung_line()
-    }
-
-    words.add_found(batch, progress.next, batch.found.size)
+    if start == 0 { lyric.reserve_for(text, batch) }
+    lyric.add_batch(text, start, batch, edit roles, edit outline, entries)
+    start = batch.end() + 1
   }
 
-  var verses = outline.finish()
-  mark_repeated_lines(edit lines, words.ids)
-  mark_repeated_verses(edit verses, lines)
-  Lyric { words, lines, verses }
+  lyric.verses = outline.finish()
+  mark_repeated_lines(edit lyric.lines, lyric.words.ids)
+  mark_repeated_verses(edit lyric.verses, lyric.lines)
+  lyric
+}
+
+inline fn Lyric.reserve_for(edit self, text: Str, first_batch: Batch) {
+  word_count = first_batch.expected_in(text, first_batch.found.size)
+  @words.all.reserve_exact(word_count)
+  @words.ids.reserve_exact(word_count)
+  @lines.reserve_exact(first_batch.expected_in(text, first_batch.breaks.size))
+}
+
+// Adds the lines of a batch that begins at `batch_start`, and the words of those that are sung.
+inline fn Lyric.add_batch(
+  edit self,
+  text: Str,
+  batch_start: Size,
+  batch: Batch,
+  edit roles: Roles,
+  edit outline: Outline,
+  entries: Entries,
+) {
+  proved require batch.is_in_order() and @words.are_read_to(batch.start_of(0), entries)
+  proved require share_out(@lines, @words.all.size)
+  claim @words.are_read_to(batch.end(), entries) and share_out(@lines, @words.all.size)
+
+  var start = batch_start, first_token: Size = 0, progress = Progress.at(0, batch)
+  for at, line_break in batch.breaks {
+    invariant first_token == (if at == 0 { 0 } else { batch.breaks[at - 1].tokens })
+    invariant progress.next <= first_token <= progress.unfound
+    invariant @words.are_read_to(batch.start_of(progress.next), entries)
+    invariant share_out(@lines, @words.all.size + first_token - progress.next)
+
+    range = Range { start, end: line_break.at }
+    role = roles.next(range)
+    if role is :sung {
+      first_word = @words.all.size + first_token - progress.next
+      end_word = @words.add_line(text, range, line_break.tokens, batch, edit progress, entries)
+      if end_word == first_word { panic("a letter or a digit is always part of a word") }
+
+      words = Indexes { start: first_word, end: end_word }
+      @lines.push(Line { range, words, letter: none, repeat_of: none })
+    } else if line_break.tokens > first_token {
+      // Its tokens are skipped, so those before them can't wait any longer.
+      @words.add_found(batch, progress.next, first_token)
+      progress = Progress.at(line_break.tokens, batch)
+    }
+
+    outline.add_line(role)
+    (start, first_token) = (line_break.at + 1, line_break.tokens)
+  }
+
+  @words.add_found(batch, progress.next, batch.found.size)
 }
 
 // Returns the text from the first of these words to the last.
 internal fn Lyric.range_of(self, words: Indexes) -> Range {
   Range { start: @words.all[words.start].range.start, end: @words.all[words.end - 1].range.end }
-}
-
-// A line ends at LF, CR LF or CR, so there's no line between a CR and an LF.
-fn is_inside_cr_lf(text: [u8], range: Range) -> Bool {
-  range.start == range.end and text.get(range.start - 1) == '\r' and text.get(range.start) == '\n'
-}
-
-// Returns the line's label, if it has one. `count` labels come before the line.
-inline fn label_of(text: Str, line: Range, sheet: Sheet?, count: Size) -> Label? {
-  labels = sheet?.labels else return plain_label_in(text, line)
-  if labels.get(count) is some(next) and next.range.start < line.end { next } else { none }
 }
 
 fn mark_repeated_lines(edit lines: [Line], ids: [u32]) {

@@ -3,6 +3,7 @@
 
 import ./labels { Label }
 import ./lyric { Indexes, Verse }
+import ./roles { Role }
 
 // `has_gap` says that a blank line came between a verse's label and its first line.
 data Named { verse: Size, has_gap: Bool }
@@ -20,19 +21,28 @@ internal type Outline {
 
 internal fn Outline.new() -> Outline { Outline {} }
 
-internal fn Outline.add_label(edit self, take label: Label) {
+internal inline fn Outline.add_line(edit self, take role: Role) {
+  match take role {
+    :sung => @add_sung_line()
+    :label(label) => @add_label(label)
+    :blank => @add_blank_line()
+    :passed_over => {}
+  }
+}
+
+fn Outline.add_label(edit self, take label: Label) {
   if @namesake() is some(named) { @recall(named.verse) }
   @label = label
   @has_gap = false
   @is_in_verse = false
 }
 
-internal fn Outline.add_blank_line(edit self) {
+fn Outline.add_blank_line(edit self) {
   @has_gap = true
   @is_in_verse = false
 }
 
-internal inline fn Outline.add_sung_line(edit self) {
+inline fn Outline.add_sung_line(edit self) {
   if not @is_in_verse { @start_verse() }
   @line_count += 1
   @verses[@verses.size - 1].lines.end = @line_count

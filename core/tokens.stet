@@ -33,7 +33,8 @@ internal spec fn Batch.is_in_order(self) -> Bool {
     and are_counted(@breaks, @found.size)
 }
 
-internal spec fn Batch.end(self) -> Int { @breaks.last()?.at else 0 }
+// Returns where the batch's last break is.
+internal fn Batch.end(self) -> Size { @breaks.last()?.at else 0 }
 
 // Returns where a token starts, or where the batch ends if there are no more.
 internal spec fn Batch.start_of(self, token: Int) -> Int {

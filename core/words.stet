@@ -3,7 +3,6 @@
 import ./entries { Entries }
 import ./quotes { Quotes, read_unquoted }
 import ./ranges { Range }
-import ./spelling { has_letter_or_digit }
 import ./stems { Reading, end_before, has_hyphen, split_at_hyphens, stems_in }
 import ./tokens { Batch }
 
@@ -61,8 +60,8 @@ internal inline fn Progress.at(token: Size, batch: Batch) -> Progress {
   }
 }
 
-// Goes on to the end of a line, which is at token `end`, and returns how many words there are by
-// then. Those that were found may be left for `add_found`, which is quicker with many at once.
+// Goes on to the end of a sung line, which is at token `end`, and returns how many words there are
+// by then. Those that were found may be left for `add_found`, which is quicker with many at once.
 internal inline fn Words.add_line(
   edit self,
   text: Str,
@@ -80,8 +79,6 @@ internal inline fn Words.add_line(
   claim progress.next <= end <= progress.unfound and result == @all.size + end - progress.next
   claim result >= (old self).all.size + min(end, old progress.unfound) - old progress.next
 
-  // Stand-ins alone, as in "* * *", make no words. A token that was found has a real letter.
-  has_words = progress.unfound >= end or has_letter_or_digit(text[line.start..line.end])
   var quotes: Quotes? = none
   while progress.unfound < end {
     invariant @all.size + min(end, progress.unfound) - progress.next
@@ -90,7 +87,7 @@ internal inline fn Words.add_line(
     token = progress.unfound
     @add_found(batch, progress.next, token)
     range = Range { start: batch.edges[2 * token], end: batch.edges[2 * token + 1] }
-    if has_words { @add_token(text, range, line, edit quotes, entries) }
+    @add_token(text, range, line, edit quotes, entries)
     progress = Progress.at(token + 1, batch)
   }
 

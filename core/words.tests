@@ -3,6 +3,7 @@ import unicode
 import ./dictionary { Dictionary }
 import ./lyric { Lyric }
 import ./sounds { Sounds }
+import ./spelling
 
 const list = """
   'cause K AH0 Z
@@ -86,6 +87,18 @@ test "words are in order, apart, and cover every letter" (pieces: List<Piece>) {
   }
 
   expect not line[at..].char_list().any(unicode.is_letter)
+}
+
+// A line is taken to be sung before its words are read, so the two have to agree on what's a
+// letter.
+test "a character by itself is a line and a word just if it's a letter or a digit" {
+  entries = Dictionary.parse(list, Sounds.english()).entries
+  for number in List.filled_by(0x3100, n => n) + List.filled_by(0x1100, n => 0xff * n) {
+    c = Char.of(u32(number)) else continue
+    lyric = Lyric.parse("{c}", entries)
+    count = Int(spelling.is_letter_or_digit(c))
+    expect lyric.lines.size == count and lyric.words.all.size == count
+  }
 }
 
 // Returns what a reader sees of each word, and whether it's listed.
