@@ -10,8 +10,8 @@
 
 import masks
 import ./rules { Options }
-import ./scores { Class, Nucleus, NucleusRow, Points, Row, Scorer, is_common, kind_of }
-import ./syllables { Syllable, is_stressed, silence }
+import ./scores { Class, NucleusRow, Points, Row, Scorer, is_common, kind_of }
+import ./syllables { Nucleus, Syllable, is_stressed, is_stressed_nucleus, nucleus_count, silence }
 import ./tails { ClassBlock, Classes, Code, NucleusBlock, block_size, decoded, spread_nuclei }
 import ./track { Track, lead_in, lead_out, no_owner }
 
@@ -117,7 +117,7 @@ internal simd fn Grid.new(track: Track, options: Options) -> Grid {
     blocks.push(Block.new(track, block * block_step, u16(count)))
   }
 
-  var is_used = [false; 256], endings: u64 = 0
+  var is_used = [false; nucleus_count], endings: u64 = 0
   for row in 1..count {
     invariant every done in 1..row {
       numbers[kinds[done]] == done
@@ -187,7 +187,7 @@ inline fn classes_in(set: u64) -> List<Class> {
 }
 
 inline fn nuclei_in(is_used: [Bool]) -> List<Nucleus> {
-  claim every nucleus in 0..min(is_used.size, 256) {
+  claim every nucleus in 0..min(is_used.size, nucleus_count) {
     if is_used[nucleus] { result.has(Nucleus(nucleus)) }
   }
 
@@ -249,7 +249,7 @@ internal fn Grid.find_runs(self, start: Size, end: Size, scorer: Scorer, visit: 
   if first == last { return }
 
   var rows = List.filled(@kinds.size, [u64.max_value(); tile_blocks]), found = List<RunEnd>()
-  var needs: NucleusParts = [[[0; block_size]; 2]; 256]
+  var needs: NucleusParts = [[[0; block_size]; 2]; nucleus_count]
   for tile in 0..@blocks.size by tile_blocks {
     first += @ends[first..last].partition_point(other => other.far_end <= tile * block_step)
     if first == last { return }
@@ -268,7 +268,7 @@ type Parts = [u8; block_size]
 
 // Those of each class, against two blocks.
 type ClassParts = [[Parts; 2]; 64]
-type NucleusParts = [[Parts; 2]; 256]
+type NucleusParts = [[Parts; 2]; nucleus_count]
 
 // `tile` is the number of its first block. A score is the sum of two parts, which each depend on a
 // class, so each class is first scored against the block. That's done for two blocks at once.
@@ -563,7 +563,8 @@ inline fn Grid.chain_runs(
   stresses: TileRow,
 ) -> TileRow {
   before = rows[@row_of[Int(end.beat) - run_size]]
-  own_stress = u64(0) -% u64((@columns.kind(Int(end.beat) + 1 - run_size).nucleus & 3) != 0)
+  own_stress =
+    u64(0) -% u64(is_stressed_nucleus(@columns.kind(Int(end.beat) + 1 - run_size).nucleus))
   any_start = u64(0) -% u64(@wants_short_runs)
   var runs = runs_of(end, rows, closers)
   for k in 0..tile_blocks {

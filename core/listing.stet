@@ -4,7 +4,7 @@ import masks
 import ./codes { Codes }
 import ./problems { Problem }
 import ./sounds { Phone, Sounds }
-import ./syllables { Inventory, Syllable, ending_of, ending_shift }
+import ./syllables { Inventory, Syllable, ending_of, nucleus_bits, nucleus_with }
 
 // Enough lines to tell which endings are common.
 const sample_size = 2048
@@ -15,7 +15,6 @@ const window = 64
 // A usual syllable's code has this flag, then a byte for its vowel and stress, and below that a
 // byte for each of up to 5 consonants.
 const vowel_flag: u32 = 0x100
-const nucleus_bits: u32 = (1 << ending_shift) - 1
 
 // `symbols` maps a field such as "AE1" or "T" to its part of a code, and `endings` maps a code
 // without its vowel and stress to a syllable without them.
@@ -68,7 +67,7 @@ fn symbols_of(sounds: Sounds, inventory: Inventory) -> Codes {
       code = field.bytes.load_le64_padded()
       if sound.stress is some(stress) {
         vowel = inventory.vowels.find(sound.phone) else continue
-        symbols.add(code, vowel_flag | u32(vowel << 2) | u32(stress))
+        symbols.add(code, vowel_flag | nucleus_with(vowel, stress))
       } else if sound.phone + 1 < vowel_flag {
         symbols.add(code, sound.phone + 1)
       }

@@ -3,7 +3,7 @@
 // A chain is a run of syllables that matches an earlier run, pair by pair. Each side stays in one
 // line and stops at the end of a word, and the two don't overlap. It's as long as it can be.
 
-import ./syllables { Syllable, is_stressed }
+import ./syllables { Syllable, is_stressed, stated_stress }
 
 pub type Threshold = Int where 1 <= it <= 100
 pub type ChainLength = Int where it >= 1
@@ -26,7 +26,15 @@ pub data Options {
 // A chain starts on a stress, though between the last syllables of two lines one side's is enough,
 // as in "be" and "eternity". It also takes two different words, which is for the caller to check.
 internal fn has_opening_stress(a: Syllable, b: Syllable, ends_both_lines: Bool) -> Bool {
-  claim result == if ends_both_lines { a % 4 != 0 or b % 4 != 0 } else { a % 4 != 0 and b % 4 != 0 }
+  spec is_a_stressed = stated_stress(a) != 0
+  spec is_b_stressed = stated_stress(b) != 0
+
+  claim result
+    == if ends_both_lines {
+      is_a_stressed or is_b_stressed
+    } else {
+      is_a_stressed and is_b_stressed
+    }
 
   Int(is_stressed(a)) + Int(is_stressed(b)) + Int(ends_both_lines) >= 2
 }

@@ -3,7 +3,9 @@
 
 import ./sounds { Percent, Phone, Sounds }
 import ./syllables {
-  Inventory, Syllable, ending_of, ending_shift, rare_ending, rare_vowel, silence, stress_of,
+  Inventory, Nucleus, Syllable, ending_of, first_with_ending, is_silent, nucleus_count, nucleus_of,
+  rare_ending, rare_vowel, silence, silent_stress, stated_stress, stated_vowel, stress_of,
+  vowel_number,
 }
 
 // One byte, so that a vector has room for many.
@@ -17,20 +19,17 @@ internal const perfect = 100
 // vowels and rare endings share a class, which has the most that any could score.
 internal type Class = u8 where it < 64
 internal type Row = [Points; 64]
-internal type Nucleus = u8
-internal type NucleusRow = [Points; 256]
-
-internal fn nucleus_class(syllable: Syllable) -> Nucleus { u8(syllable & 255) }
+internal type NucleusRow = [Points; nucleus_count]
 
 internal fn ending_class(syllable: Syllable) -> Class {
-  Class(min(syllable >> ending_shift, rare_ending))
+  Class(min(ending_of(syllable), rare_ending))
 }
 
 // What the vector code knows of a syllable.
 internal data Kind { nucleus: Nucleus, ending: Class }
 
 internal spec fn kind_of(syllable: Syllable) -> Kind {
-  Kind { nucleus: nucleus_class(syllable), ending: ending_class(syllable) }
+  Kind { nucleus: nucleus_of(syllable), ending: ending_class(syllable) }
 }
 
 // A rare vowel is always kept with a rare ending, so this is false for both.
@@ -50,12 +49,12 @@ internal type Scorer {
   ending_pairs: List<Points>,
   side: u16,
   tabled: Syllable,
-} where nuclei.size == 256
-  claim @side >= rare_ending and @tabled == Int(@side) * 256
+} where nuclei.size == nucleus_count
+  claim @side >= rare_ending and @tabled == Int(@side) * nucleus_count
   claim @ending_pairs.size == Int(@side) * Int(@side)
   claim every points in @ending_pairs { 0 <= points <= 35 }
-  claim every a in 0..256 {
-    every b in 0..256 {
+  claim every a in 0..nucleus_count {
+    every b in 0..nucleus_count {
       @nuclei[a][b] == nucleus_points(a, b, @sounds, @inventory.vowels)
     }
   }
@@ -70,17 +69,20 @@ internal spec fn Scorer.kind_score(self, a: Kind, b: Kind) -> Int {
   Int(@nuclei[a.nucleus][b.nucleus]) + Int(@endings[a.ending][b.ending])
 }
 
-// The points for two classes of nucleus, in README.md's figures. A rare vowel matches every vowel.
+// The points for two nuclei, in README.md's figures. A rare vowel matches every vowel.
 spec fn nucleus_points(a: Int, b: Int, sounds: Sounds, vowels: [Phone]) -> Int {
   if not is_nucleus(a, vowels) or not is_nucleus(b, vowels) { return -100 }
 
-  stress = if a % 4 == b % 4 { 15 } else { [0, 0, 5, 10, 0][a % 4 + b % 4] }
-  if max(a, b) / 4 == rare_vowel { return 50 + stress }
-  sounds.stated_likeness(vowels[a / 4], vowels[b / 4]) / 2 + stress
+  (x, y) = (stated_stress(a), stated_stress(b))
+  stress = if x == y { 15 } else { [0, 0, 5, 10, 0][x + y] }
+  if stated_vowel(max(a, b)) == rare_vowel { return 50 + stress }
+  sounds.stated_likeness(vowels[stated_vowel(a)], vowels[stated_vowel(b)]) / 2 + stress
 }
 
-spec fn is_nucleus(class: Int, vowels: [Phone]) -> Bool {
-  0 <= class < 256 and class % 4 != silence and (class / 4 < vowels.size or class / 4 == rare_vowel)
+spec fn is_nucleus(number: Int, vowels: [Phone]) -> Bool {
+  0 <= number < nucleus_count
+    and stated_stress(number) != silent_stress
+    and (stated_vowel(number) < vowels.size or stated_vowel(number) == rare_vowel)
 }
 
 // The points for two classes of ending. A rare ending has them all.
@@ -118,40 +120,50 @@ internal fn Scorer.new(take sounds: Sounds, take inventory: Inventory) -> Scorer
     endings,
     ending_pairs,
     side: u16(side),
-    tabled: u32(side << ending_shift),
+    tabled: first_with_ending(side),
   }
 }
 
 fn nucleus_table(sounds: Sounds, vowels: [Phone]) -> List<NucleusRow> {
-  claim result.size == 256
-  claim every a in 0..256 {
-    every b in 0..256 { result[a][b] == nucleus_points(a, b, sounds, vowels) }
+  claim result.size == nucleus_count
+  claim every a in 0..nucleus_count {
+    every b in 0..nucleus_count { result[a][b] == nucleus_points(a, b, sounds, vowels) }
   }
 
-  var table = List<NucleusRow>.filled(256, [-100; 256])
-  for a in 0..256 {
-    if a % 4 == silence or vowels.size <= a / 4 < rare_vowel { continue }
-    for b in 0..256 {
-      invariant every x in 0..256 {
-        every y in 0..256 {
+  var table = List<NucleusRow>.filled(nucleus_count, [-100; nucleus_count])
+  for a in 0..nucleus_count {
+    if not is_in_use(u8(a), vowels) { continue }
+    for b in 0..nucleus_count {
+      invariant every x in 0..nucleus_count {
+        every y in 0..nucleus_count {
           table[x][y]
             == if x < a or (x == a and y < b) { nucleus_points(x, y, sounds, vowels) } else { -100 }
         }
       }
 
-      if b % 4 == silence or vowels.size <= b / 4 < rare_vowel { continue }
+      if not is_in_use(u8(b), vowels) { continue }
 
-      likeness: Percent = if max(a, b) / 4 == rare_vowel {
-        100
-      } else {
-        sounds.likeness(vowels[a / 4], vowels[b / 4])
-      }
-
-      table[a][b] = share(50, likeness) + stress_points(a % 4, b % 4)
+      table[a][b] = best_points(u8(a), u8(b), sounds, vowels)
     }
   }
 
   table
+}
+
+inline fn is_in_use(nucleus: Nucleus, vowels: [Phone]) -> Bool {
+  not is_silent(nucleus) and not (vowels.size <= vowel_number(nucleus) < rare_vowel)
+}
+
+// Returns the most that two nuclei could score, which is exact unless one has a rare vowel.
+inline fn best_points(a: Nucleus, b: Nucleus, sounds: Sounds, vowels: [Phone]) -> Points {
+  (x, y) = (vowel_number(a), vowel_number(b))
+  likeness: Percent = if max(x, y) == rare_vowel {
+    100
+  } else {
+    sounds.likeness(vowels[x], vowels[y])
+  }
+
+  share(50, likeness) + stress_points(stress_of(a), stress_of(b))
 }
 
 // Anything scores below 0 against silence.
@@ -163,8 +175,7 @@ internal inline fn Scorer.score(self, a: Syllable, b: Syllable) -> Int {
 
   if max(a, b) >= @tabled { return @untabled_score(a, b) }
 
-  Int(@nuclei[nucleus_class(a)][nucleus_class(b)])
-    + @ending_pairs[ending_of(a) * @side + ending_of(b)]
+  Int(@nuclei[nucleus_of(a)][nucleus_of(b)]) + @ending_pairs[ending_of(a) * @side + ending_of(b)]
 }
 
 // The same for claims, which need an answer for any two numbers.
@@ -179,9 +190,9 @@ internal spec fn Scorer.stated_score(self, a: Syllable, b: Syllable) -> Int {
 fn Scorer.returned_score(self, a: Syllable, b: Syllable) -> Int? { @score(a, b) }
 
 fn Scorer.untabled_score(self, a: Syllable, b: Syllable) -> Int {
-  claim result <= Int(@nuclei[nucleus_class(a)][nucleus_class(b)]) + 35
+  claim result <= Int(@nuclei[nucleus_of(a)][nucleus_of(b)]) + 35
 
-  if stress_of(a) == silence or stress_of(b) == silence { return -100 }
+  if is_silent(a) or is_silent(b) { return -100 }
 
   likeness = @sounds.likeness(@inventory.vowel_of(a), @inventory.vowel_of(b))
   nucleus = share(50, likeness) + stress_points(stress_of(a), stress_of(b))

@@ -3,10 +3,10 @@
 
 import masks
 import ./rules { Options }
-import ./scores {
-  Class, Kind, Nucleus, NucleusRow, Row, Scorer, ending_class, kind_of, nucleus_class,
+import ./scores { Class, Kind, NucleusRow, Row, Scorer, ending_class, kind_of }
+import ./syllables {
+  Nucleus, Syllable, is_stressed_nucleus, nucleus_count, nucleus_of, silence, stated_stress,
 }
-import ./syllables { Syllable, silence }
 
 // Syllables are scored in blocks of this many, and each block's result is the bits of one u64.
 internal const block_size = 64
@@ -36,13 +36,13 @@ internal spec fn Classes.are_of(self, syllables: [Syllable]) -> Bool {
 internal simd fn Classes.new(syllables: [Syllable]) -> Classes {
   claim result.are_of(syllables)
 
-  var nuclei = List.filled(syllables.size + 2 * block_size, nucleus_class(silence))
+  var nuclei = List.filled(syllables.size + 2 * block_size, nucleus_of(silence))
   var endings = List.filled(syllables.size + 2 * block_size, ending_class(silence))
-  var highest = nucleus_class(silence)
+  var highest = nucleus_of(silence)
   for at, syllable in syllables {
-    nuclei[block_size + at] = nucleus_class(syllable)
+    nuclei[block_size + at] = nucleus_of(syllable)
     endings[block_size + at] = ending_class(syllable)
-    highest = max(highest, nucleus_class(syllable))
+    highest = max(highest, nucleus_of(syllable))
   }
 
   Classes { nuclei, endings, highest }
@@ -51,14 +51,14 @@ internal simd fn Classes.new(syllables: [Syllable]) -> Classes {
 fn Classes.select(self, indexes: [u32]) -> Classes {
   claim every at, index in indexes { result.kind_at(at) == @kind_at(index) }
 
-  var nuclei = List.filled(indexes.size + 2 * block_size, nucleus_class(silence))
+  var nuclei = List.filled(indexes.size + 2 * block_size, nucleus_of(silence))
   var endings = List.filled(indexes.size + 2 * block_size, ending_class(silence))
   for at, index in indexes {
     nuclei[block_size + at] = @kind(index).nucleus
     endings[block_size + at] = @kind(index).ending
   }
 
-  Classes { nuclei, endings, highest: max(@highest, nucleus_class(silence)) }
+  Classes { nuclei, endings, highest: max(@highest, nucleus_of(silence)) }
 }
 
 internal fn Classes.kind(self, at: Size) -> Kind {
@@ -77,7 +77,7 @@ inline fn Classes.set(edit self, at: Size, kind: Kind) {
 }
 
 // A kind as one number, with its nucleus above its ending.
-internal type Code = u16 where it < 256 * 64
+internal type Code = u16 where it < nucleus_count * 64
 
 internal spec fn decoded(code: Code) -> Kind {
   Kind { nucleus: Nucleus(code / 64), ending: Class(code % 64) }
@@ -208,7 +208,7 @@ internal spec fn may_rhyme_alone(
   minimums: Minimums,
   scorer: Scorer,
 ) -> Bool {
-  stresses = Int(own.last.nucleus % 4 != 0) + Int(other.last.nucleus % 4 != 0)
+  stresses = Int(stated_stress(own.last.nucleus) != 0) + Int(stated_stress(other.last.nucleus) != 0)
   scorer.kind_score(own.last, other.last) >= minimums.alone
     and stresses >= if ends_line { 1 } else { 2 }
 }
@@ -247,8 +247,8 @@ internal inline fn Tails.hopes(
   others = @last.block(start).0
 
   // A rhyme starts on two stresses, or perhaps on one if it ends a line.
-  own_stress = u64(0) -% u64((own.last.nucleus & 3) != 0)
-  stresses = masks.bitmask_x64(k => (others[k] & 3) != 0)
+  own_stress = u64(0) -% u64(is_stressed_nucleus(own.last.nucleus))
+  stresses = masks.bitmask_x64(k => is_stressed_nucleus(others[k]))
   may_open = (own_stress & stresses) | ((u64(0) -% u64(ends_line)) & (own_stress | stresses))
   Hopes {
     alone: masks.bitmask_x64(k => last[k] >= minimums.alone) & may_open,

@@ -2,9 +2,8 @@ import sim
 import ./dictionary { Dictionary }
 import ./helpers { laid_out }
 import ./lyric { Lyric }
-import ./scores { nucleus_class }
 import ./sounds { Sounds }
-import ./syllables { stress_of }
+import ./syllables { nucleus_of, stress_of }
 
 const list =
   "me M IY1\nwater W AO1 T ER0\nsea S IY1\nhmm HH M\nlong AA1 AA0 AA2 AA0 AA2 AA0 AA2 AA0 AA2"
@@ -12,7 +11,7 @@ const list =
 fn sample() -> Entries { Dictionary.parse(list, Sounds.english()).entries }
 
 fn can_close(track: Track, slot: Size) -> Bool {
-  track.tails.tail(slot).last.nucleus != nucleus_class(silence)
+  track.tails.tail(slot).last.nucleus != nucleus_of(silence)
 }
 
 // Shows each beat's stress, or a dot for silence.
