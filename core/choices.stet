@@ -8,10 +8,10 @@
 import masks
 import ./dictionary { Dictionary }
 import ./entries { Entries, Header, Pronunciation, more_flag, syllable_count, weak_flag }
+import ./kinds { kind_of }
 import ./lyric { Lyric, is_heard, lines_are_apart, lines_are_sound }
 import ./picks { Picked, are_listed }
 import ./rules { Options, has_opening_stress }
-import ./scores { kind_of }
 import ./slots { Slots }
 import ./tails { Minimums, Tail, bits_below, block_size, may_rhyme_alone, may_rhyme_longer }
 import ./ways { Ways, tail_of }
@@ -228,7 +228,7 @@ inline fn Chooser.best_support(self, own: Way, tail: Tail, next_other: Size) -> 
   (first, last) = partners_of(own.slot, @slots, @options)
   var best = 0, start = first
   while start <= last {
-    itself = u64(u64.wrap(own.slot - start) < 64) << ((own.slot - start) & 63)
+    itself = u64(u64.wrap(own.slot - start) < block_size) << ((own.slot - start) & (block_size - 1))
     var found = @hopes_in(@ways, start, own, tail) & bits_below(last + 1 - start) & ~itself
     while found != 0 {
       slot = start + masks.first_set_bit(found)

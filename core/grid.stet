@@ -9,10 +9,14 @@
 // has to follow each one that it's given.
 
 import masks
+import ./kinds {
+  EndingClass, PackedKind, ending_class_count, ending_in, is_common, kind_of, nucleus_in,
+  packed_limit, unpacked,
+}
 import ./rules { Options }
-import ./scores { Class, NucleusRow, Points, Row, Scorer, is_common, kind_of }
+import ./scores { EndingRow, NucleusRow, Points, Scorer }
 import ./syllables { Nucleus, Syllable, is_stressed, is_stressed_nucleus, nucleus_count, silence }
-import ./tails { ClassBlock, Classes, Code, NucleusBlock, block_size, decoded, spread_nuclei }
+import ./tails { BlockPoints, EndingBlock, Kinds, NucleusBlock, block_size, spread, spread_nuclei }
 import ./track { Track, lead_in, lead_out, no_owner }
 
 // Runs of four are rare enough that looking further back would cost more than it saves.
@@ -40,11 +44,11 @@ data Block { closers: u64, stresses: u64, rows_needed: u16 }
 // The syllables of one kind share a row. Row 0 matches everything, and stands in for the beats that
 // a shorter run doesn't need. The others are numbered from the end of the track.
 internal type Grid {
-  columns: Classes,
+  columns: Kinds,
   blocks: List<Block>,
-  kinds: List<Code>,
+  kinds: List<PackedKind>,
   nuclei_used: List<Nucleus>,
-  endings_used: List<Class>,
+  endings_used: List<EndingClass>,
   row_of: List<u16>,
   ends: List<End>,
   minimum: Minimum,
@@ -54,10 +58,10 @@ internal type Grid {
 }
   claim @columns.are_of(@beats) and @row_of.size == @beats.size
   claim @blocks.size * block_step <= max(0, @beats.size - block_size)
-  // Every row's two classes are scored against each block.
+  // Every row's nucleus and ending are scored against each block.
   claim every row in 1..@kinds.size {
-    @nuclei_used.has(decoded(@kinds[row]).nucleus)
-      and @endings_used.has(decoded(@kinds[row]).ending)
+    @nuclei_used.has(unpacked(@kinds[row]).nucleus)
+      and @endings_used.has(unpacked(@kinds[row]).ending)
   }
   // A block fills in the rows of all the beats from its start on.
   claim every block in 0..@blocks.size {
@@ -67,7 +71,7 @@ internal type Grid {
   }
   // A beat's row is for its own kind.
   claim every beat in 0..@blocks.size * block_step {
-    @row_of[beat] < @kinds.size and decoded(@kinds[@row_of[beat]]) == kind_of(@beats[beat])
+    @row_of[beat] < @kinds.size and unpacked(@kinds[@row_of[beat]]) == kind_of(@beats[beat])
   }
 
 internal simd fn Grid.new(track: Track, options: Options) -> Grid {
@@ -76,37 +80,37 @@ internal simd fn Grid.new(track: Track, options: Options) -> Grid {
   // The blocks reach every beat but the silence at the end.
   claim result.blocks.size * block_step >= track.beats.size - lead_out
 
-  columns = Classes.new(track.beats)
+  columns = Kinds.new(track.beats)
   var blocks = List<Block>(), ends = List<End>()
   blocks.reserve(track.beats.size / block_step)
-  (codes, code_limit) = (columns.codes(), 64 * (Int(columns.highest) + 1))
-  var kinds = List.filled(min(track.beats.size, code_limit) + 2, Code(0))
-  var numbers = List.filled(code_limit, u16(0)), count: Size = 1
+  (beat_kinds, kind_limit) = (columns.packed(), packed_limit(columns.highest))
+  var kinds = List.filled(min(track.beats.size, kind_limit) + 2, PackedKind(0))
+  var numbers = List.filled(kind_limit, u16(0)), count: Size = 1
   block_count = (track.beats.size - lead_out).ceil_div(block_step)
 
   // The row that each kind will have.
-  spec var rows = List.filled(code_limit, 0)
+  spec var rows = List.filled(kind_limit, 0)
   for block in reverse 0..block_count {
     invariant blocks.size == max(0, block_count - block)
       and are_numbered(rows, numbers, kinds, count)
     invariant every beat in block * block_step..block_count * block_step {
-      numbers[codes[beat]] != 0
+      numbers[beat_kinds[beat]] != 0
     }
 
     invariant every done in block..block_count {
       every beat in done * block_step..block_count * block_step {
-        rows[codes[beat]] < blocks[block_count - 1 - done].rows_needed
+        rows[beat_kinds[beat]] < blocks[block_count - 1 - done].rows_needed
       }
     }
 
     spec earlier_rows = rows
-    for at, kind in codes[block * block_step..(block + 1) * block_step] {
+    for at, kind in beat_kinds[block * block_step..(block + 1) * block_step] {
       invariant every beat in block * block_step..block * block_step + at {
-        numbers[codes[beat]] != 0
+        numbers[beat_kinds[beat]] != 0
       }
 
       invariant every beat in (block + 1) * block_step..block_count * block_step {
-        numbers[codes[beat]] != 0 and rows[codes[beat]] == earlier_rows[codes[beat]]
+        numbers[beat_kinds[beat]] != 0 and rows[beat_kinds[beat]] == earlier_rows[beat_kinds[beat]]
       }
 
       spec rows[kind] = if numbers[kind] == 0 { count } else { rows[kind] }
@@ -121,16 +125,16 @@ internal simd fn Grid.new(track: Track, options: Options) -> Grid {
   for row in 1..count {
     invariant every done in 1..row {
       numbers[kinds[done]] == done
-        and is_used[kinds[done] / 64]
-        and has_bit(endings, kinds[done] % 64)
+        and is_used[unpacked(kinds[done]).nucleus]
+        and has_bit(endings, unpacked(kinds[done]).ending)
     }
 
     numbers[kinds[row]] = u16(row)
-    is_used[kinds[row] / 64] = true
-    endings |= u64(1) << (kinds[row] % 64)
+    is_used[nucleus_in(kinds[row])] = true
+    endings |= u64(1) << ending_in(kinds[row])
   }
 
-  row_of = codes.map(kind => numbers[kind])
+  row_of = beat_kinds.map(kind => numbers[kind])
   blocks.reverse()
   ends.reserve_exact(blocks.sum(block => block.closers.count_ones()))
   kinds.truncate(count)
@@ -142,7 +146,7 @@ internal simd fn Grid.new(track: Track, options: Options) -> Grid {
     columns,
     blocks,
     kinds,
-    nuclei_used: nuclei_in(is_used[..code_limit / 64]),
+    nuclei_used: nuclei_in(is_used[..Int(columns.highest) + 1]),
     endings_used: classes_in(endings),
     row_of,
     ends,
@@ -153,7 +157,7 @@ internal simd fn Grid.new(track: Track, options: Options) -> Grid {
 }
 
 // The kinds that have been seen are in the rows from 1 up to `count`, once each.
-spec fn are_numbered(rows: [Int], seen: [u16], kinds: [Code], count: Int) -> Bool {
+spec fn are_numbered(rows: [Int], seen: [u16], kinds: [PackedKind], count: Int) -> Bool {
   rows.size == seen.size
     and 1 <= count <= kinds.size + 1
     and (every row in 1..count {
@@ -167,19 +171,19 @@ spec fn are_numbered(rows: [Int], seen: [u16], kinds: [Code], count: Int) -> Boo
     }
 }
 
-inline fn classes_in(set: u64) -> List<Class> {
-  claim every class in 0..64 {
-    if has_bit(set, class) { result.has(Class(class)) }
+inline fn classes_in(set: u64) -> List<EndingClass> {
+  claim every class in 0..ending_class_count {
+    if has_bit(set, class) { result.has(EndingClass(class)) }
   }
 
-  var classes = List<Class>(), bits = set
+  var classes = List<EndingClass>(), bits = set
   classes.reserve_exact(set.count_ones())
   while bits != 0 {
-    invariant every class in 0..64 {
-      if has_bit(set, class) { has_bit(bits, class) or classes.has(Class(class)) }
+    invariant every class in 0..ending_class_count {
+      if has_bit(set, class) { has_bit(bits, class) or classes.has(EndingClass(class)) }
     }
 
-    classes.push(Class(masks.first_set_bit(bits)))
+    classes.push(EndingClass(masks.first_set_bit(bits)))
     bits = masks.clear_first_set_bit(bits)
   }
 
@@ -249,7 +253,7 @@ internal fn Grid.find_runs(self, start: Size, end: Size, scorer: Scorer, visit: 
   if first == last { return }
 
   var rows = List.filled(@kinds.size, [u64.max_value(); tile_blocks]), found = List<RunEnd>()
-  var needs: NucleusParts = [[[0; block_size]; 2]; nucleus_count]
+  var needs: NeedsByNucleus = [[[0; block_size]; 2]; nucleus_count]
   for tile in 0..@blocks.size by tile_blocks {
     first += @ends[first..last].partition_point(other => other.far_end <= tile * block_step)
     if first == last { return }
@@ -263,22 +267,23 @@ internal fn Grid.find_runs(self, start: Size, end: Size, scorer: Scorer, visit: 
   }
 }
 
-// The points that one syllable's ending has against a block of others, or those that it needs.
-type Parts = [u8; block_size]
+// The points that an ending needs to reach the minimum against each of a block of others, given
+// those that the nuclei have. They can be up to 200, so these are unsigned.
+type Needs = [u8; block_size]
 
-// Those of each class, against two blocks.
-type ClassParts = [[Parts; 2]; 64]
-type NucleusParts = [[Parts; 2]; nucleus_count]
+// These are for each class of ending and each nucleus, against two blocks.
+type PointsByEnding = [[BlockPoints; 2]; ending_class_count]
+type NeedsByNucleus = [[Needs; 2]; nucleus_count]
 
-// `tile` is the number of its first block. A score is the sum of two parts, which each depend on a
-// class, so each class is first scored against the block. That's done for two blocks at once.
+// `tile` is the number of its first block. A score is the sum of a nucleus's part and an
+// ending's, so each of those is first scored against the block. That's done for two blocks at once.
 // `needs` is only room to work in, which is too large to clear for every tile.
 simd fn Grid.score_tile(
   self,
   tile: Size,
   scorer: Scorer,
   edit rows: [TileRow],
-  edit needs: NucleusParts,
+  edit needs: NeedsByNucleus,
 ) {
   // A pair that reaches the minimum is always marked. Any other is only if it has a rare sound.
   claim every block in tile..min(tile + tile_blocks, @blocks.size) {
@@ -297,7 +302,7 @@ simd fn Grid.score_tile(
     }
   }
 
-  var endings: ClassParts = [[[0; block_size]; 2]; 64]
+  var endings: PointsByEnding = [[[0; block_size]; 2]; ending_class_count]
   for pair in 0..(min(tile_blocks, @blocks.size - tile) + 1) / 2 {
     invariant every lane in 0..2 * pair { @is_lane_scored(rows, tile, lane, scorer) }
 
@@ -311,7 +316,7 @@ simd fn Grid.score_tile(
       @are_marks(rows[row][2 * pair], @kinds[row], tile + 2 * pair, scorer)
         and @are_marks(rows[row][2 * pair + 1], @kinds[row], tile + 2 * pair + 1, scorer)
     } by {
-      kind = decoded(@kinds[row])
+      kind = unpacked(@kinds[row])
       prove are_needs(needs[kind.nucleus], scorer.nuclei[kind.nucleus], first.0, second.0, @minimum)
       prove are_points(endings[kind.ending], scorer.endings[kind.ending], first.1, second.1)
       prove are_matches(rows[row][2 * pair], endings[kind.ending][0], needs[kind.nucleus][0])
@@ -330,8 +335,8 @@ simd fn Grid.score_tile(
 }
 
 inline fn fill_needs(
-  edit needs: NucleusParts,
-  classes: [Nucleus],
+  edit needs: NeedsByNucleus,
+  nuclei: [Nucleus],
   first: NucleusBlock,
   second: NucleusBlock,
   highest: Nucleus,
@@ -339,20 +344,20 @@ inline fn fill_needs(
   scorer: Scorer,
 ) {
   proved require every k in 0..block_size { max(first[k], second[k]) <= highest }
-  claim every class in classes {
-    are_needs(needs[class], scorer.nuclei[class], first, second, minimum)
+  claim every nucleus in nuclei {
+    are_needs(needs[nucleus], scorer.nuclei[nucleus], first, second, minimum)
   }
 
-  for class in classes {
-    row = scorer.nuclei[class]
-    needs[class] = [
+  for nucleus in nuclei {
+    row = scorer.nuclei[nucleus]
+    needs[nucleus] = [
       needs_of(spread_nuclei(row, first, highest), minimum),
       needs_of(spread_nuclei(row, second, highest), minimum),
     ]
   }
 }
 
-inline fn needs_of(points: Row, minimum: Minimum) -> Parts {
+inline fn needs_of(points: BlockPoints, minimum: Minimum) -> Needs {
   claim every k in 0..block_size { result[k] == max(0, Int(minimum) - points[k]) }
 
   var needs = [u8(0); block_size]
@@ -360,16 +365,8 @@ inline fn needs_of(points: Row, minimum: Minimum) -> Parts {
   needs
 }
 
-inline fn look_up(row: Parts, classes: ClassBlock) -> Parts {
-  claim every k in 0..block_size { result[k] == row[classes[k]] }
-
-  var parts = [u8(0); block_size]
-  for k in 0..block_size { parts[k] = row[classes[k]] }
-  parts
-}
-
 spec fn are_needs(
-  needs: [Parts; 2],
+  needs: [Needs; 2],
   row: NucleusRow,
   first: NucleusBlock,
   second: NucleusBlock,
@@ -382,10 +379,10 @@ spec fn are_needs(
 }
 
 inline fn fill_endings(
-  edit endings: ClassParts,
-  classes: [Class],
-  first: ClassBlock,
-  second: ClassBlock,
+  edit endings: PointsByEnding,
+  classes: [EndingClass],
+  first: EndingBlock,
+  second: EndingBlock,
   scorer: Scorer,
 ) {
   claim every class in classes {
@@ -393,13 +390,17 @@ inline fn fill_endings(
   }
 
   for class in classes {
-    var row = [u8(0); block_size]
-    for k in 0..block_size { row[k] = u8.wrap(scorer.endings[class][k]) }
-    endings[class] = [look_up(row, first), look_up(row, second)]
+    row = scorer.endings[class]
+    endings[class] = [spread(row, first), spread(row, second)]
   }
 }
 
-spec fn are_points(points: [Parts; 2], row: Row, first: ClassBlock, second: ClassBlock) -> Bool {
+spec fn are_points(
+  points: [BlockPoints; 2],
+  row: EndingRow,
+  first: EndingBlock,
+  second: EndingBlock,
+) -> Bool {
   every k in 0..block_size {
     points[0][k] == row[first[k]] and points[1][k] == row[second[k]]
   }
@@ -408,10 +409,10 @@ spec fn are_points(points: [Parts; 2], row: Row, first: ClassBlock, second: Clas
 // Fills in one pair of blocks, in each of these kinds' rows but row 0.
 inline fn mark_rows(
   edit rows: [TileRow],
-  kinds: [Code],
+  kinds: [PackedKind],
   pair: Size,
-  endings: ClassParts,
-  needs: NucleusParts,
+  endings: PointsByEnding,
+  needs: NeedsByNucleus,
 ) {
   require pair < tile_blocks / 2
   claim kinds.size <= rows.size
@@ -419,8 +420,8 @@ inline fn mark_rows(
     every half in 0..2 {
       are_matches(
         rows[row][2 * pair + half],
-        endings[kinds[row] % 64][half],
-        needs[kinds[row] / 64][half],
+        endings[unpacked(kinds[row]).ending][half],
+        needs[unpacked(kinds[row]).nucleus][half],
       )
     }
   }
@@ -431,13 +432,13 @@ inline fn mark_rows(
 
   edit needed = rows[1..kinds.size]
   for at, kind in kinds[1..] {
-    needed[at][2 * pair] = mark_matches(endings[kind % 64][0], needs[kind / 64][0])
-    needed[at][2 * pair + 1] = mark_matches(endings[kind % 64][1], needs[kind / 64][1])
+    needed[at][2 * pair] = mark_matches(endings[ending_in(kind)][0], needs[nucleus_in(kind)][0])
+    needed[at][2 * pair + 1] = mark_matches(endings[ending_in(kind)][1], needs[nucleus_in(kind)][1])
   }
 }
 
-spec fn are_matches(bits: u64, points: Parts, needs: Parts) -> Bool {
-  every k in 0..block_size { has_bit(bits, k) == (points[k] >= needs[k]) }
+spec fn are_matches(bits: u64, points: BlockPoints, needs: Needs) -> Bool {
+  every k in 0..block_size { has_bit(bits, k) == (u8.wrap(points[k]) >= needs[k]) }
 }
 
 spec fn Grid.is_lane_scored(self, rows: [TileRow], tile: Int, lane: Int, scorer: Scorer) -> Bool {
@@ -449,10 +450,10 @@ spec fn Grid.is_lane_scored(self, rows: [TileRow], tile: Int, lane: Int, scorer:
     }
 }
 
-spec fn Grid.are_marks(self, bits: u64, kind: Code, block: Int, scorer: Scorer) -> Bool {
+spec fn Grid.are_marks(self, bits: u64, kind: PackedKind, block: Int, scorer: Scorer) -> Bool {
   every k in 0..block_size {
     has_bit(bits, k)
-      == (scorer.kind_score(decoded(kind), @columns.kind_at(block * block_step + k)) >= @minimum)
+      == (scorer.kind_score(unpacked(kind), @columns.kind_at(block * block_step + k)) >= @minimum)
   }
 }
 
@@ -466,10 +467,11 @@ inline fn need_for(points: Points, minimum: Minimum) -> u8 {
   u8.wrap(i8(minimum) -% min(points, i8(minimum)))
 }
 
-inline fn mark_matches(points: Parts, needs: Parts) -> u64 {
+// An ending's points are never negative, so they can be compared as unsigned bytes too.
+inline fn mark_matches(points: BlockPoints, needs: Needs) -> u64 {
   claim are_matches(result, points, needs)
 
-  masks.bitmask_x64(k => points[k] >= needs[k])
+  masks.bitmask_x64(k => u8.wrap(points[k]) >= needs[k])
 }
 
 simd fn Grid.follow_diagonals(
@@ -538,7 +540,11 @@ inline fn far_closers(end: End, closers: TileRow, starts: [Int; tile_blocks]) ->
   var far = [u64(0); tile_blocks]
   for k in 0..tile_blocks {
     count = Int(end.far_end) -% starts[k]
-    far[k] = if count > 63 { closers[k] } else { closers[k] & ~(u64.max_value() <<% max(count, 0)) }
+    far[k] = if count >= block_size {
+      closers[k]
+    } else {
+      closers[k] & ~(u64.max_value() <<% max(count, 0))
+    }
   }
 
   far

@@ -1,6 +1,7 @@
 // Says how well two syllables rhyme, from 0 to 100: up to 50 points for their vowels, 35 for their
 // endings and 15 for their stress.
 
+import ./kinds { Kind, ending_class_count, is_common, kind_of }
 import ./sounds { Percent, Phone, Sounds }
 import ./syllables {
   Inventory, Nucleus, Syllable, ending_of, first_with_ending, is_silent, nucleus_count, nucleus_of,
@@ -13,27 +14,11 @@ internal type Points = i8 where -100 <= it <= 65
 
 internal const perfect = 100
 
-// A score is the sum of two parts. One depends on the syllables' nuclei, which are their vowels and
-// stress, and the other on their endings. Endings have 64 classes, so that a row of their table is
-// one vector. Nuclei have four times as many, of which English only uses the first vector's. Rare
-// vowels and rare endings share a class, which has the most that any could score.
-internal type Class = u8 where it < 64
-internal type Row = [Points; 64]
+// A score is the sum of two parts. One depends on the syllables' nuclei, and the other on their
+// endings. Each has a square table, with these rows. Rare vowels share a row, and so do rare
+// endings, and it has the most that any of them could score.
 internal type NucleusRow = [Points; nucleus_count]
-
-internal fn ending_class(syllable: Syllable) -> Class {
-  Class(min(ending_of(syllable), rare_ending))
-}
-
-// What the vector code knows of a syllable.
-internal data Kind { nucleus: Nucleus, ending: Class }
-
-internal spec fn kind_of(syllable: Syllable) -> Kind {
-  Kind { nucleus: nucleus_of(syllable), ending: ending_class(syllable) }
-}
-
-// A rare vowel is always kept with a rare ending, so this is false for both.
-internal spec fn is_common(syllable: Syllable) -> Bool { ending_of(syllable) < rare_ending }
+internal type EndingRow = [Points; ending_class_count]
 
 // One pair of syllables at a time is scored from a larger table, of this many endings. That's
 // nearly all that are ever sung, in a quarter of a megabyte.
@@ -45,7 +30,7 @@ internal type Scorer {
   internal readonly sounds: Sounds,
   internal readonly inventory: Inventory,
   internal readonly nuclei: List<NucleusRow>,
-  internal readonly endings: [Row; 64],
+  internal readonly endings: [EndingRow; ending_class_count],
   ending_pairs: List<Points>,
   side: u16,
   tabled: Syllable,
@@ -58,8 +43,8 @@ internal type Scorer {
       @nuclei[a][b] == nucleus_points(a, b, @sounds, @inventory.vowels)
     }
   }
-  claim every a in 0..64 {
-    every b in 0..64 {
+  claim every a in 0..ending_class_count {
+    every b in 0..ending_class_count {
       0 <= @endings[a][b] <= 35 and @endings[a][b] == class_points(a, b, @ending_pairs, @side)
     }
   }
@@ -107,7 +92,7 @@ internal fn Scorer.new(take sounds: Sounds, take inventory: Inventory) -> Scorer
     }
   }
 
-  var endings: [Row; 64] = [[35; 64]; 64]
+  var endings: [EndingRow; ending_class_count] = [[35; ending_class_count]; ending_class_count]
   for a in 0..rare_ending {
     endings[a][..rare_ending].copy_from(ending_pairs[a * side..a * side + rare_ending])
   }

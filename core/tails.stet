@@ -1,9 +1,12 @@
 // Scores the last two syllables of a word against those of 64 others at once, to find the few that
-// it may rhyme with. A rare class is scored generously, so each of those still has to be followed.
+// it may rhyme with. A rare sound is scored generously, so each of those still has to be followed.
 
 import masks
+import ./kinds {
+  EndingClass, Kind, PackedKind, ending_class, ending_class_count, kind_of, packed, unpacked,
+}
 import ./rules { Options }
-import ./scores { Class, Kind, NucleusRow, Row, Scorer, ending_class, kind_of }
+import ./scores { EndingRow, NucleusRow, Points, Scorer }
 import ./syllables {
   Nucleus, Syllable, is_stressed_nucleus, nucleus_count, nucleus_of, silence, stated_stress,
 }
@@ -11,29 +14,29 @@ import ./syllables {
 // Syllables are scored in blocks of this many, and each block's result is the bits of one u64.
 internal const block_size = 64
 
-// The classes of some syllables, with a block of silence before them and another after. No nucleus
+// The kinds of some syllables, with a block of silence before them and another after. No nucleus
 // is above `highest`, so a language with few vowels doesn't pay for the room that others need.
-internal type Classes {
+internal type Kinds {
   nuclei: List<Nucleus>,
-  endings: List<Class>,
+  endings: List<EndingClass>,
   internal readonly highest: Nucleus,
 } where nuclei.size == endings.size
   claim every nucleus in @nuclei { nucleus <= @highest }
 
 // Returns the kind at any position, which is silence's outside the lists.
-internal spec fn Classes.kind_at(self, at: Int) -> Kind {
+internal spec fn Kinds.kind_at(self, at: Int) -> Kind {
   if not (0 <= block_size + at < @nuclei.size) { return kind_of(silence) }
   Kind { nucleus: @nuclei[block_size + at], ending: @endings[block_size + at] }
 }
 
-internal spec fn Classes.size(self) -> Int { @nuclei.size - 2 * block_size }
+internal spec fn Kinds.size(self) -> Int { @nuclei.size - 2 * block_size }
 
-internal spec fn Classes.are_of(self, syllables: [Syllable]) -> Bool {
+internal spec fn Kinds.are_of(self, syllables: [Syllable]) -> Bool {
   @size() == syllables.size
     and every at, syllable in syllables { @kind_at(at) == kind_of(syllable) }
 }
 
-internal simd fn Classes.new(syllables: [Syllable]) -> Classes {
+internal simd fn Kinds.new(syllables: [Syllable]) -> Kinds {
   claim result.are_of(syllables)
 
   var nuclei = List.filled(syllables.size + 2 * block_size, nucleus_of(silence))
@@ -45,10 +48,10 @@ internal simd fn Classes.new(syllables: [Syllable]) -> Classes {
     highest = max(highest, nucleus_of(syllable))
   }
 
-  Classes { nuclei, endings, highest }
+  Kinds { nuclei, endings, highest }
 }
 
-fn Classes.select(self, indexes: [u32]) -> Classes {
+fn Kinds.select(self, indexes: [u32]) -> Kinds {
   claim every at, index in indexes { result.kind_at(at) == @kind_at(index) }
 
   var nuclei = List.filled(indexes.size + 2 * block_size, nucleus_of(silence))
@@ -58,14 +61,14 @@ fn Classes.select(self, indexes: [u32]) -> Classes {
     endings[block_size + at] = @kind(index).ending
   }
 
-  Classes { nuclei, endings, highest: max(@highest, nucleus_of(silence)) }
+  Kinds { nuclei, endings, highest: max(@highest, nucleus_of(silence)) }
 }
 
-internal fn Classes.kind(self, at: Size) -> Kind {
+internal fn Kinds.kind(self, at: Size) -> Kind {
   Kind { nucleus: @nuclei[block_size + at], ending: @endings[block_size + at] }
 }
 
-inline fn Classes.set(edit self, at: Size, kind: Kind) {
+inline fn Kinds.set(edit self, at: Size, kind: Kind) {
   claim @size() == (old self).size()
   claim every other: Int {
     @kind_at(other) == if other == at { kind } else { (old self).kind_at(other) }
@@ -76,23 +79,18 @@ inline fn Classes.set(edit self, at: Size, kind: Kind) {
   @highest = max(@highest, kind.nucleus)
 }
 
-// A kind as one number, with its nucleus above its ending.
-internal type Code = u16 where it < nucleus_count * 64
-
-internal spec fn decoded(code: Code) -> Kind {
-  Kind { nucleus: Nucleus(code / 64), ending: Class(code % 64) }
-}
-
-internal inline fn Classes.codes(self) -> List<Code> {
+internal inline fn Kinds.packed(self) -> List<PackedKind> {
   claim result.size == @size()
-  claim every at, code in result { decoded(code) == @kind_at(at) and code / 64 <= @highest }
+  claim every at, kind in result {
+    unpacked(kind) == @kind_at(at) and unpacked(kind).nucleus <= @highest
+  }
 
   (nuclei, endings) = (@nuclei[block_size..], @endings[block_size..])
-  List.filled_by(nuclei.size - block_size, at => Code(u16(nuclei[at]) * 64 + endings[at]))
+  List.filled_by(nuclei.size - block_size, at => packed(nuclei[at], endings[at]))
 }
 
 // Returns the nuclei and the endings of the block that begins at `start`.
-internal inline fn Classes.block(self, start: Int) -> (NucleusBlock, ClassBlock) {
+internal inline fn Kinds.block(self, start: Int) -> (NucleusBlock, EndingBlock) {
   claim every k in 0..block_size {
     result.0[k] == @kind_at(start + k).nucleus and result.1[k] == @kind_at(start + k).ending
   }
@@ -101,38 +99,48 @@ internal inline fn Classes.block(self, start: Int) -> (NucleusBlock, ClassBlock)
 
   at = block_size + start
   (nuclei, endings) = (@nuclei[at..at + block_size], @endings[at..at + block_size])
-  var a: NucleusBlock = [0; block_size], b: ClassBlock = [0; block_size]
+  var a: NucleusBlock = [0; block_size], b: EndingBlock = [0; block_size]
   for k in 0..block_size { a[k] = nuclei[k] }
   for k in 0..block_size { b[k] = endings[k] }
   (a, b)
 }
 
 internal type NucleusBlock = [Nucleus; block_size]
-internal type ClassBlock = [Class; block_size]
+internal type EndingBlock = [EndingClass; block_size]
 
-// Returns a row's points against each of a block of classes.
-inline fn spread(row: Row, classes: ClassBlock) -> Row {
-  claim every k in 0..block_size { result[k] == row[classes[k]] }
+// One syllable's points against each of a block of others.
+internal type BlockPoints = [Points; block_size]
 
-  var points: Row = [0; block_size]
-  for k in 0..block_size { points[k] = row[classes[k]] }
+// A vector looks up a whole block at once, in a row as long as an ending's.
+internal inline fn spread(row: EndingRow, endings: EndingBlock) -> BlockPoints {
+  claim every k in 0..block_size { result[k] == row[endings[k]] }
+
+  var points: BlockPoints = [0; block_size]
+  for k in 0..block_size { points[k] = row[endings[k]] }
   points
 }
 
-// The same for nuclei. A row of theirs is four vectors, which are only read as far as `highest`.
-internal inline fn spread_nuclei(row: NucleusRow, nuclei: NucleusBlock, highest: Nucleus) -> Row {
+// A nucleus's row is four times that long, so it's looked up a quarter at a time.
+const quarter_size = ending_class_count
+
+// Only the quarters up to `highest` are read, and English needs just the first.
+internal inline fn spread_nuclei(
+  row: NucleusRow,
+  nuclei: NucleusBlock,
+  highest: Nucleus,
+) -> BlockPoints {
   proved require every k in 0..block_size { nuclei[k] <= highest }
   claim every k in 0..block_size { result[k] == row[nuclei[k]] }
 
   var points = spread_quarter(row, 0, nuclei)
-  for quarter in 1..highest / 64 + 1 {
+  for quarter in 1..highest / quarter_size + 1 {
     invariant every k in 0..block_size {
-      if nuclei[k] / 64 < quarter { points[k] == row[nuclei[k]] }
+      if nuclei[k] / quarter_size < quarter { points[k] == row[nuclei[k]] }
     }
 
     more = spread_quarter(row, quarter, nuclei)
     for k in 0..block_size {
-      points[k] = if nuclei[k] >= u8(64 * quarter) { more[k] } else { points[k] }
+      points[k] = if nuclei[k] >= u8(quarter_size * quarter) { more[k] } else { points[k] }
     }
   }
 
@@ -140,18 +148,20 @@ internal inline fn spread_nuclei(row: NucleusRow, nuclei: NucleusBlock, highest:
 }
 
 // Takes each nucleus to be in this quarter of the row.
-inline fn spread_quarter(row: NucleusRow, quarter: Int, nuclei: NucleusBlock) -> Row {
-  require 0 <= quarter < 4
-  claim every k in 0..block_size { result[k] == row[64 * quarter + nuclei[k] % 64] }
+inline fn spread_quarter(row: NucleusRow, quarter: Int, nuclei: NucleusBlock) -> BlockPoints {
+  require 0 <= quarter < nucleus_count / quarter_size
+  claim every k in 0..block_size {
+    result[k] == row[quarter_size * quarter + nuclei[k] % quarter_size]
+  }
 
-  var part: Row = [0; 64], classes: ClassBlock = [0; block_size]
-  for k in 0..64 { part[k] = row[64 * quarter + k] }
-  for k in 0..block_size { classes[k] = nuclei[k] % 64 }
-  spread(part, classes)
+  var part: EndingRow = [0; quarter_size], places: EndingBlock = [0; block_size]
+  for k in 0..quarter_size { part[k] = row[quarter_size * quarter + k] }
+  for k in 0..block_size { places[k] = nuclei[k] % quarter_size }
+  spread(part, places)
 }
 
 // Scores a syllable against a block of these.
-inline fn Classes.scores(self, own: Kind, start: Int, scorer: Scorer) -> [i8; block_size] {
+inline fn Kinds.scores(self, own: Kind, start: Int, scorer: Scorer) -> [i8; block_size] {
   claim every k in 0..block_size { result[k] == scorer.kind_score(own, @kind_at(start + k)) }
 
   (nuclei, endings) = @block(start)
@@ -165,7 +175,7 @@ inline fn Classes.scores(self, own: Kind, start: Int, scorer: Scorer) -> [i8; bl
 // `last` is silence for a word that can't end a rhyme, and `before` if nothing leads into its last.
 internal data Tail { last: Kind, before: Kind }
 
-internal data Tails { last: Classes, before: Classes } where last.nuclei.size == before.nuclei.size
+internal data Tails { last: Kinds, before: Kinds } where last.nuclei.size == before.nuclei.size
 
 internal spec fn Tails.tail_at(self, word: Int) -> Tail {
   Tail { last: @last.kind_at(word), before: @before.kind_at(word) }

@@ -1,10 +1,10 @@
 // Lays out the syllables that are to be compared, in the order that they're sung.
 
 import ./entries { Entries, Header, Pronunciation, syllable_count, weak_flag }
-import ./scores { kind_of }
+import ./kinds { kind_of }
 import ./slots { Slots }
 import ./syllables { Syllable, silence, stress_bits }
-import ./tails { Classes, Tails }
+import ./tails { Kinds, Tails }
 import ./ways { Ways, sung_header }
 
 // The track starts with this much silence, so that the four beats before any word can be read.
@@ -150,7 +150,7 @@ internal simd fn Track.new(slots: Slots, take ways: Ways, entries: Entries) -> T
     at += steps[slot]
   }
 
-  before = Classes.new(last_beats.map(beat => beats[Int(beat) - 1]))
+  before = Kinds.new(last_beats.map(beat => beats[Int(beat) - 1]))
   Track { beats, owners, last_beats, tails: Tails { last: ways.tails.last, before } }
 }
 

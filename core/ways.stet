@@ -1,9 +1,9 @@
 // Looks up what the vector code needs to know of some words, each pronounced one way.
 
 import ./entries { Entries, Header, Pronunciation, syllable_count, weak_flag }
-import ./scores { kind_of }
+import ./kinds { kind_of }
 import ./syllables { silence }
-import ./tails { Classes, Tail, Tails }
+import ./tails { Kinds, Tail, Tails }
 
 // Every list has an item for each word.
 internal data Ways {
@@ -108,7 +108,7 @@ internal simd fn Ways.new(
   Ways {
     pronunciations,
     headers,
-    tails: Tails { last: Classes.new(last), before: Classes.new(before) },
+    tails: Tails { last: Kinds.new(last), before: Kinds.new(before) },
   }
 }
 
