@@ -81,73 +81,17 @@ internal simd fn Grid.new(track: Track, options: Options) -> Grid {
   claim result.blocks.size * block_step >= track.beats.size - lead_out
 
   columns = Kinds.new(track.beats)
-  var blocks = List<Block>(), ends = List<End>()
-  blocks.reserve(track.beats.size / block_step)
-  (beat_kinds, kind_limit) = (columns.packed(), packed_limit(columns.highest))
-  var kinds = List.filled(min(track.beats.size, kind_limit) + 2, PackedKind(0))
-  var numbers = List.filled(kind_limit, u16(0)), count: Size = 1
-  block_count = (track.beats.size - lead_out).ceil_div(block_step)
-
-  // The row that each kind will have.
-  spec var rows = List.filled(kind_limit, 0)
-  for block in reverse 0..block_count {
-    invariant blocks.size == max(0, block_count - block)
-      and are_numbered(rows, numbers, kinds, count)
-    invariant every beat in block * block_step..block_count * block_step {
-      numbers[beat_kinds[beat]] != 0
-    }
-
-    invariant every done in block..block_count {
-      every beat in done * block_step..block_count * block_step {
-        rows[beat_kinds[beat]] < blocks[block_count - 1 - done].rows_needed
-      }
-    }
-
-    spec earlier_rows = rows
-    for at, kind in beat_kinds[block * block_step..(block + 1) * block_step] {
-      invariant every beat in block * block_step..block * block_step + at {
-        numbers[beat_kinds[beat]] != 0
-      }
-
-      invariant every beat in (block + 1) * block_step..block_count * block_step {
-        numbers[beat_kinds[beat]] != 0 and rows[beat_kinds[beat]] == earlier_rows[beat_kinds[beat]]
-      }
-
-      spec rows[kind] = if numbers[kind] == 0 { count } else { rows[kind] }
-      kinds[count] = kind
-      count += Int(replace(edit numbers[kind], 1) == 0)
-    }
-
-    blocks.push(Block.new(track, block * block_step, u16(count)))
-  }
-
-  var is_used = [false; nucleus_count], endings: u64 = 0
-  for row in 1..count {
-    invariant every done in 1..row {
-      numbers[kinds[done]] == done
-        and is_used[unpacked(kinds[done]).nucleus]
-        and has_bit(endings, unpacked(kinds[done]).ending)
-    }
-
-    numbers[kinds[row]] = u16(row)
-    is_used[nucleus_in(kinds[row])] = true
-    endings |= u64(1) << ending_in(kinds[row])
-  }
-
-  row_of = beat_kinds.map(kind => numbers[kind])
-  blocks.reverse()
-  ends.reserve_exact(blocks.sum(block => block.closers.count_ones()))
-  kinds.truncate(count)
-  for at, block in blocks {
-    add_ends(edit ends, track, at * block_step, block.closers, row_of, options)
-  }
-
+  beat_kinds = columns.packed()
+  (blocks, kinds) = blocks_and_kinds(track, beat_kinds, packed_limit(columns.highest))
+  row_of = rows_of(beat_kinds, kinds, packed_limit(columns.highest))
+  (nuclei_used, endings_used) = sounds_in(kinds, columns.highest)
+  ends = ends_in(blocks, track, row_of, options)
   Grid {
     columns,
     blocks,
     kinds,
-    nuclei_used: nuclei_in(is_used[..Int(columns.highest) + 1]),
-    endings_used: classes_in(endings),
+    nuclei_used,
+    endings_used,
     row_of,
     ends,
     minimum: Minimum(options.min_pair_score),
@@ -156,19 +100,133 @@ internal simd fn Grid.new(track: Track, options: Options) -> Grid {
   }
 }
 
-// The kinds that have been seen are in the rows from 1 up to `count`, once each.
-spec fn are_numbered(rows: [Int], seen: [u16], kinds: [PackedKind], count: Int) -> Bool {
-  rows.size == seen.size
-    and 1 <= count <= kinds.size + 1
-    and (every row in 1..count {
-      row < kinds.size
-        and kinds[row] < seen.size
-        and seen[kinds[row]] != 0
-        and rows[kinds[row]] == row
-    })
-    and every kind in 0..seen.size {
-      seen[kind] == 0 or (1 <= rows[kind] < count and kinds[rows[kind]] == kind)
+// The kind is that of a row from 1 up to `end`.
+spec fn has_row_below(end: Int, kind: PackedKind, kinds: [PackedKind]) -> Bool {
+  any row in 1..min(end, kinds.size) { kinds[row] == kind }
+}
+
+// Returns the blocks, and each row's kind. A kind takes the next row when it's first seen, going
+// from the last block to the first, so a block only needs the rows that there are by its turn.
+inline fn blocks_and_kinds(
+  track: Track,
+  beat_kinds: [PackedKind],
+  kind_limit: Size,
+) -> (List<Block>, List<PackedKind>) {
+  claim result.0.size == max(0, (track.beats.size - lead_out).ceil_div(block_step))
+  claim every row in 1..result.1.size { result.1[row] < kind_limit }
+  claim every at, block in result.0 {
+    every beat in at * block_step..result.0.size * block_step {
+      beat < beat_kinds.size and has_row_below(block.rows_needed, beat_kinds[beat], result.1)
     }
+  }
+
+  var blocks = List<Block>(), is_seen = List.filled(kind_limit, false), count: Size = 1
+  blocks.reserve(track.beats.size / block_step)
+
+  // Besides row 0, there has to be room for `add_kinds` to write one too many.
+  var kinds = List.filled(min(beat_kinds.size, kind_limit) + 2, PackedKind(0))
+  block_count = (track.beats.size - lead_out).ceil_div(block_step)
+  for block in reverse 0..block_count {
+    invariant blocks.size == max(0, block_count - block) and are_seen(is_seen, kinds, count)
+    invariant every beat in block * block_step..block_count * block_step {
+      beat < beat_kinds.size and is_seen.get(beat_kinds[beat]) == true
+    }
+
+    invariant every done in block..block_count {
+      needed = blocks[block_count - 1 - done].rows_needed
+      needed <= count and every beat in done * block_step..block_count * block_step {
+        beat < beat_kinds.size and has_row_below(needed, beat_kinds[beat], kinds)
+      }
+    }
+
+    add_kinds(
+      edit kinds,
+      edit count,
+      edit is_seen,
+      beat_kinds[block * block_step..(block + 1) * block_step],
+    )
+    blocks.push(Block.new(track, block * block_step, u16(count)))
+  }
+
+  blocks.reverse()
+  kinds.truncate(count)
+  (blocks, kinds)
+}
+
+// Each kind that has been seen has a row below `count`.
+spec fn are_seen(is_seen: [Bool], kinds: [PackedKind], count: Int) -> Bool {
+  1 <= count
+    and (every row in 1..count { row < kinds.size and kinds[row] < is_seen.size })
+    and every kind in 0..is_seen.size {
+      not is_seen[kind] or any row in 1..count { row < kinds.size and kinds[row] == kind }
+    }
+}
+
+// New kinds come too irregularly for a branch, so each is written as if it were new.
+inline fn add_kinds(
+  edit kinds: [PackedKind],
+  edit count: Size,
+  edit is_seen: [Bool],
+  more: [PackedKind],
+) {
+  proved require are_seen(is_seen, kinds, count)
+  claim are_seen(is_seen, kinds, count) and count >= old count
+  claim every row in 1..old count { kinds[row] == (old kinds)[row] }
+  claim every kind, was_seen in old is_seen { not was_seen or is_seen[kind] }
+  claim every kind in more { is_seen.get(kind) == true }
+
+  for at, kind in more {
+    invariant are_seen(is_seen, kinds, count) and count >= old count
+    invariant every row in 1..old count { kinds[row] == (old kinds)[row] }
+    invariant every other, was_seen in old is_seen { not was_seen or is_seen[other] }
+    invariant every done in more[..at] { is_seen.get(done) == true }
+
+    kinds[count] = kind
+    count += Int(not replace(edit is_seen[kind], true))
+  }
+}
+
+// Returns each beat's row, given each row's kind.
+inline fn rows_of(beat_kinds: [PackedKind], kinds: [PackedKind], kind_limit: Size) -> List<u16> {
+  claim result.size == beat_kinds.size
+  claim every beat, kind in beat_kinds {
+    every row in 1..kinds.size {
+      if kinds[row] == kind { 1 <= result[beat] <= row and kinds[result[beat]] == kind }
+    }
+  }
+
+  var rows = List.filled(kind_limit, u16(0))
+  for row in reverse 1..kinds.size {
+    invariant every done in row..kinds.size {
+      kinds[done] < rows.size
+        and row <= rows[kinds[done]] <= done
+        and kinds[rows[kinds[done]]] == kinds[done]
+    }
+
+    rows[kinds[row]] = u16(row)
+  }
+
+  beat_kinds.map(kind => rows[kind])
+}
+
+// Returns the nuclei and the classes of ending that the rows have, but for row 0.
+inline fn sounds_in(kinds: [PackedKind], highest: Nucleus) -> (List<Nucleus>, List<EndingClass>) {
+  proved require every row in 1..kinds.size { unpacked(kinds[row]).nucleus <= highest }
+  claim every row in 1..kinds.size {
+    result.0.has(unpacked(kinds[row]).nucleus) and result.1.has(unpacked(kinds[row]).ending)
+  }
+
+  var is_used = [false; nucleus_count], endings: u64 = 0
+  for row in 1..kinds.size {
+    invariant every done in 1..row {
+      is_used[unpacked(kinds[done]).nucleus] and has_bit(endings, unpacked(kinds[done]).ending)
+    }
+
+    is_used[nucleus_in(kinds[row])] = true
+    endings |= u64(1) << ending_in(kinds[row])
+  }
+
+  (nuclei_in(is_used[..Int(highest) + 1]), classes_in(endings))
 }
 
 inline fn classes_in(set: u64) -> List<EndingClass> {
@@ -211,6 +269,16 @@ inline fn Block.new(track: Track, start: Size, rows_needed: u16) -> Block {
   word_ends = masks.bitmask_x64(k => (beats[k + 1] == silence) | (owners[k + 1] != owners[k]))
   closers = sung & word_ends & (u64.max_value() <<% lead_in)
   Block { closers, stresses: masks.bitmask_x64(k => is_stressed(beats[k])), rows_needed }
+}
+
+inline fn ends_in(blocks: [Block], track: Track, row_of: [u16], options: Options) -> List<End> {
+  var ends = List<End>()
+  ends.reserve_exact(blocks.sum(block => block.closers.count_ones()))
+  for at, block in blocks {
+    add_ends(edit ends, track, at * block_step, block.closers, row_of, options)
+  }
+
+  ends
 }
 
 // Adds those of a block's closers that have enough beats before them, and words that aren't nearby.
