@@ -32,11 +32,10 @@ internal inline fn packed_limit(highest: Nucleus) -> Size {
   (Int(highest) + 1) * ending_class_count
 }
 
-internal inline fn nucleus_in(kind: PackedKind) -> Nucleus { u8(kind / ending_class_count) }
+// These two return indexes, since narrowing them to bytes slows the grid's inner loop.
+internal inline fn nucleus_in(kind: PackedKind) -> Size { kind / ending_class_count }
 
-internal inline fn ending_in(kind: PackedKind) -> EndingClass {
-  EndingClass(kind % ending_class_count)
-}
+internal inline fn ending_in(kind: PackedKind) -> Size { kind % ending_class_count }
 
 // The same two for claims, so that they share no slip with the code.
 internal spec fn unpacked(kind: PackedKind) -> Kind {
