@@ -17,10 +17,10 @@ internal type Entry = Pronunciation
 const plain_padding: u8 = 0xff
 const other_padding: u8 = 0xfe
 
-// There are this many zeros at each end of the records, and free slots at the end of the table, so
+// There are this many zeros at each end of the records, and free cells at the end of the table, so
 // that a search can read a fixed amount.
 const record_margin = 20
-const slot_margin = 8
+const cell_margin = 8
 
 // How many tokens are looked at while one waits for memory.
 const lag = 32
@@ -33,9 +33,9 @@ internal const weak_flag: Header = 2
 // It's 0 if there's no vowel, as in "hmm".
 internal fn syllable_count(header: Header) -> u32 { header >> 2 }
 
-// `slots` is searched from a key's home onward. A slot is 0 if it's free, and otherwise has an
+// `cells` is searched from a key's home onward. A cell is 0 if it's free, and otherwise has an
 // entry in `entry_bits`, with some of its key's hash in the others.
-internal type Entries { records: List<u8>, slots: List<u32>, home_count: u32, entry_bits: u32 }
+internal type Entries { records: List<u8>, cells: List<u32>, home_count: u32, entry_bits: u32 }
   // Entry 0 stands for an unknown word, so it has no syllables and no other pronunciation.
   claim @records.size >= 4 and every at in 0..4 { @records[at] == 0 }
 
@@ -87,8 +87,8 @@ internal fn Entries.find(self, key: [u8]) -> Entry? {
 }
 
 inline fn Entries.find_exactly(self, key: [u8]) -> Entry? {
-  slot = @slots[@position_of(key, hash_of(key))]
-  if slot == 0 { none } else { slot & @entry_bits }
+  cell = @cells[@position_of(key, hash_of(key))]
+  if cell == 0 { none } else { cell & @entry_bits }
 }
 
 // Every entry is below this.
@@ -130,21 +130,21 @@ inline fn Entries.start_search(self, text: [u8], start: Size, end: Size) -> u64 
   (low, high) = hashed_bits[min(u64.wrap(end - start), 16)]
   bytes = text[start..start + 16]
   hash = hash_of_short(bytes.load_le64(0) & low, bytes.load_le64(8) & high)
-  @slots.prefetch(@home_of(hash))
-  @slots.prefetch(@home_of(hash) + slot_margin - 1)
+  @cells.prefetch(@home_of(hash))
+  @cells.prefetch(@home_of(hash) + cell_margin - 1)
   hash
 }
 
 // Returns the first entry near the hash's home that has its mark. If none has, it could be any.
 inline fn Entries.likely_entry(self, hash: u64) -> Entry {
-  slots = @slots[@home_of(hash)..@home_of(hash) + slot_margin]
+  cells = @cells[@home_of(hash)..@home_of(hash) + cell_margin]
   mark = @mark_of(hash)
   var marked: u8 = 0
-  for k in 0..slot_margin {
-    marked |= if (slots[k] ^ mark) <= @entry_bits { u8(1) << k } else { 0 }
+  for k in 0..cell_margin {
+    marked |= if (cells[k] ^ mark) <= @entry_bits { u8(1) << k } else { 0 }
   }
 
-  entry = slots[(marked | 0x80).trailing_zeros()] & @entry_bits
+  entry = cells[(marked | 0x80).trailing_zeros()] & @entry_bits
   @records.prefetch(4 * Int(entry) - 12)
   @records.prefetch(4 * Int(entry) + 19)
   entry
@@ -169,11 +169,11 @@ fn low_bytes(count: Int) -> u64 {
   if count == 8 { u64.max_value() } else { (u64(1) << (8 * count)) - 1 }
 }
 
-// Returns the key's slot, or the free one where it would go.
+// Returns the key's cell, or the free one where it would go.
 inline fn Entries.position_of(self, key: [u8], hash: u64) -> Size {
   var at = @home_of(hash)
-  while @slots[at] != 0 {
-    marked = @slots[at] ^ @mark_of(hash)
+  while @cells[at] != 0 {
+    marked = @cells[at] ^ @mark_of(hash)
     if marked <= @entry_bits and @has_key(marked, key) { break }
     at += 1
   }
@@ -279,7 +279,7 @@ internal fn Builder.new(lines: Size, bytes: Size) -> Builder {
   Builder {
     entries: Entries {
       records,
-      slots: List.filled(home_count + slot_margin, u32(0)),
+      cells: List.filled(home_count + cell_margin, u32(0)),
       home_count: u32(home_count),
       entry_bits: u32((1 << entry_width) - 1),
     },
@@ -289,7 +289,7 @@ internal fn Builder.new(lines: Size, bytes: Size) -> Builder {
 internal fn Builder.add(edit self, key: [u8], syllables: [Syllable]) {
   hash = hash_of(key)
   at = @entries.position_of(key, hash)
-  entry = @entries.slots[at] & @entries.entry_bits
+  entry = @entries.cells[at] & @entries.entry_bits
   if entry == 0 {
     @start_record(at, hash, key, syllables)
   } else if entry == @last_entry {
@@ -304,7 +304,7 @@ internal fn Builder.finish(take self, weak_words: Set<Text>) -> Entries {
   for key, later in replace(edit builder.late, Map()) {
     hash = hash_of(key)
     at = builder.entries.position_of(key, hash)
-    entry = builder.entries.slots[at] & builder.entries.entry_bits
+    entry = builder.entries.cells[at] & builder.entries.entry_bits
     all = builder.entries.pronunciations(entry).map(way => builder.entries.syllables(way)) + later
     builder.start_record(at, hash, key, all[0])
     for syllables in all[1..] { builder.add_to_last_record(syllables) }
@@ -327,10 +327,10 @@ inline fn Builder.start_record(edit self, at: Size, hash: u64, key: [u8], syllab
   records.extend(key)
   @add_pronunciation(syllables)
   @last_entry = @last_pronunciation
-  @entries.slots[at] = @entries.mark_of(hash) | @last_entry
+  @entries.cells[at] = @entries.mark_of(hash) | @last_entry
 
-  // Every search has to end at a free slot.
-  @entries.slots.grow_to(at + slot_margin, 0)
+  // Every search has to end at a free cell.
+  @entries.cells.grow_to(at + cell_margin, 0)
 }
 
 fn Builder.add_to_last_record(edit self, syllables: [Syllable]) {

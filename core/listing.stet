@@ -1,7 +1,7 @@
 // Reads the lines of a pronunciation list.
 
 import masks
-import ./codes { Codes }
+import ./number_map { NumberMap }
 import ./problems { Problem }
 import ./sounds { Phone, Sounds }
 import ./syllables { Inventory, Syllable, ending_of, nucleus_bits, nucleus_with }
@@ -20,8 +20,8 @@ const vowel_flag: u32 = 0x100
 // without its vowel and stress to a syllable without them.
 internal type Reader {
   internal inventory: Inventory,
-  symbols: Codes,
-  endings: Codes = Codes.new(),
+  symbols: NumberMap,
+  endings: NumberMap = NumberMap.new(),
   codes: [u64; window] = [0; window],
   // Those of the last line that was read.
   internal readonly syllables: List<Syllable> = [],
@@ -57,8 +57,8 @@ internal fn Reader.new(list: Str, sounds: Sounds) -> Reader {
   Reader { inventory: Inventory.new(sounds, commonest), symbols }
 }
 
-fn symbols_of(sounds: Sounds, inventory: Inventory) -> Codes {
-  var symbols = Codes.new()
+fn symbols_of(sounds: Sounds, inventory: Inventory) -> NumberMap {
+  var symbols = NumberMap.new()
   for name in sounds.names() {
     for field in [name, "{name}0", "{name}1", "{name}2"] {
       sound = parse_sound(sounds, field) catch _ { continue }

@@ -1,17 +1,17 @@
 // Finds the first of several items that are the same, such as a line and its repeats.
 
-// A slot is free if it's 0. Otherwise it has an item's number plus one, below half of its hash.
-internal type Originals { slots: List<u64> }
+// A cell is free if it's 0. Otherwise it has an item's number plus one, below half of its hash.
+internal type Originals { cells: List<u64> }
 
 // Says whether an item could be returned as another's original.
 internal spec fn Originals.has(self, item: Int) -> Bool {
-  any slot in @slots { slot != 0 and u32.wrap(slot) == item + 1 }
+  any cell in @cells { cell != 0 and u32.wrap(cell) == item + 1 }
 }
 
 internal fn Originals.new(items: Size) -> Originals {
   claim every item: Int { not result.has(item) }
 
-  Originals { slots: List.filled(2 << u64(items).bit_width(), u64(0)) }
+  Originals { cells: List.filled(2 << u64(items).bit_width(), u64(0)) }
 }
 
 // Returns the earlier item that `is_same` accepts. If there's none, it remembers this one.
@@ -27,14 +27,14 @@ internal inline fn Originals.find_or_add(
   }
 
   mark = hash >> 32
-  var at = Int(mark) & (@slots.size - 1)
-  while @slots[at] != 0 {
-    other = Int(u32.wrap(@slots[at])) - 1
-    if @slots[at] >> 32 == mark and is_same(other) { return other }
-    at = (at + 1) & (@slots.size - 1)
+  var at = Int(mark) & (@cells.size - 1)
+  while @cells[at] != 0 {
+    other = Int(u32.wrap(@cells[at])) - 1
+    if @cells[at] >> 32 == mark and is_same(other) { return other }
+    at = (at + 1) & (@cells.size - 1)
   }
 
-  @slots[at] = (mark << 32) | u64(u32(item + 1))
+  @cells[at] = (mark << 32) | u64(u32(item + 1))
   none
 }
 
