@@ -28,7 +28,7 @@ internal type Reader {
 }
 
 // A line has no word if it's blank or a comment. `next` is where the line after it starts.
-internal data Line { word: Str?, next: Size }
+internal data ListLine { word: Str?, next: Size }
 
 // Numbers the endings by how common they are in a sample of the list. That only affects speed.
 internal fn Reader.new(list: Str, sounds: Sounds) -> Reader {
@@ -61,7 +61,7 @@ fn symbols_of(sounds: Sounds, inventory: Inventory) -> NumberMap {
   var symbols = NumberMap.new()
   for name in sounds.names() {
     for field in [name, "{name}0", "{name}1", "{name}2"] {
-      sound = parse_sound(sounds, field) catch _ { continue }
+      sound = parse_phone(sounds, field) catch _ { continue }
       if field.size > 7 or field.has(0) { continue }
 
       code = field.bytes.load_le64_padded()
@@ -78,7 +78,7 @@ fn symbols_of(sounds: Sounds, inventory: Inventory) -> NumberMap {
 }
 
 // Reads the line that begins at `start`.
-internal simd fn Reader.read(edit self, list: Str, start: Size, sounds: Sounds) -> Line
+internal simd fn Reader.read(edit self, list: Str, start: Size, sounds: Sounds) -> ListLine
     fails Problem {
   from list
 
@@ -86,11 +86,11 @@ internal simd fn Reader.read(edit self, list: Str, start: Size, sounds: Sounds) 
   if @read_usual(list, start) is some(line) { return line }
 
   end = start + list.bytes[start..].find_or_end('\n')
-  Line { word: @read_any(list[start..end], sounds), next: end + 1 }
+  ListLine { word: @read_any(list[start..end], sounds), next: end + 1 }
 }
 
 // Returns none unless the line is short, and is just a word and some of `symbols`.
-inline fn Reader.read_usual(edit self, list: Str, start: Size) -> Line? {
+inline fn Reader.read_usual(edit self, list: Str, start: Size) -> ListLine? {
   from list
 
   if start + window + 8 > list.size { return none }
@@ -128,7 +128,7 @@ inline fn Reader.read_usual(edit self, list: Str, start: Size) -> Line? {
   if (all_bits >> 56) != 0 { return none }
 
   for at in 1..=count { @syllables.push(@syllable_of(@codes[at])) }
-  Line { word: without_number(word), next: start + masks.first_set_bit(breaks) + 1 }
+  ListLine { word: without_number(word), next: start + masks.first_set_bit(breaks) + 1 }
 }
 
 inline fn Reader.syllable_of(edit self, code: u64) -> Syllable {
@@ -154,10 +154,10 @@ fn Reader.read_any(edit self, line: Str, sounds: Sounds) -> Str? fails Problem {
   // CMU's list has words that begin with ; or #, such as #HASH-MARK.
   if word.starts_with(";;;") or word == "#" { return none }
 
-  var heard = List<Sound>()
+  var heard = List<ListedPhone>()
   while fields.next() is some(field) {
     if field.starts_with("#") { break }
-    heard.push(parse_sound(sounds, field))
+    heard.push(parse_phone(sounds, field))
   }
 
   if heard.is_empty() { fail :too_few_sounds }
@@ -178,18 +178,18 @@ fn without_number(word: Str) -> Str {
   if number is some(digits) and digits.to_u64() is not none { stem } else { word }
 }
 
-// A consonant has no stress.
-data Sound { phone: Phone, stress: Int? }
+// A vowel or a consonant, as a list gives it. A consonant has no stress.
+data ListedPhone { phone: Phone, stress: Int? }
 
-fn parse_sound(sounds: Sounds, field: Str) -> Sound fails Problem {
+fn parse_phone(sounds: Sounds, field: Str) -> ListedPhone fails Problem {
   if sounds.find(field) is some(phone) {
     if sounds.is_vowel(phone) { fail :missing_stress(field) }
-    return Sound { phone, stress: none }
+    return ListedPhone { phone, stress: none }
   }
 
   stress = field.bytes.last()?.to_digit(3) else fail :unknown_sound(field)
   name = field[..field.size - 1]
   phone = sounds.find(name) else fail :unknown_sound(name)
   if not sounds.is_vowel(phone) { fail :not_a_vowel(name) }
-  Sound { phone, stress }
+  ListedPhone { phone, stress }
 }

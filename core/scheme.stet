@@ -11,7 +11,7 @@ data LineEnd { slot: u32, entry: u32, last: Syllable, sound: u32 }
 
 // What's known of a sound in the verse that's being lettered. It has its own rhyme if two different
 // words end in it.
-data Sound { entry: u32 = 0, has_own_rhyme: Bool = false, letter: Size? = none }
+data EndSound { entry: u32 = 0, has_own_rhyme: Bool = false, letter: Size? = none }
 
 // A group is the line ends that share a verse and a letter, so a refrain can be in several. Each
 // slot's are in a linked list, from the highest number down. Member 0 ends every list.
@@ -48,7 +48,7 @@ internal fn add_schemes(edit lyric: Lyric, stage: Stage) -> Groups {
   claim lyric.is_cut_like(old lyric)
 
   ends = ends_of(lyric.lines, stage.slots.line_ends, stage)
-  var sounds = List.filled(ends.size, Sound {}), last_sung_in = List.filled(ends.size, -1)
+  var sounds = List.filled(ends.size, EndSound {}), last_sung_in = List.filled(ends.size, -1)
   var groups = Groups.new(stage.slots.words.size, ends.size)
   for index in 0..lyric.verses.size {
     (start, end) = (lyric.verses[index].lines.start, lyric.verses[index].lines.end)
@@ -82,10 +82,10 @@ internal fn add_schemes(edit lyric: Lyric, stage: Stage) -> Groups {
 // A line takes the letter of the first that ends in the same sound. Failing that, it takes the
 // letter of its best rhyme within reach. But two sounds that each make a rhyme of their own are
 // kept apart, so that "time, line, rhyme, mine" is ABAB.
-fn add_letters(edit lines: [Line], ends: [LineEnd], edit sounds: [Sound], stage: Stage) {
+fn add_letters(edit lines: [Line], ends: [LineEnd], edit sounds: [EndSound], stage: Stage) {
   claim are_cut_like(lines, old lines)
 
-  for end in ends { sounds[end.sound] = Sound { entry: end.entry } }
+  for end in ends { sounds[end.sound] = EndSound { entry: end.entry } }
   for end in ends {
     sounds[end.sound].has_own_rhyme |= end.entry != sounds[end.sound].entry
   }
@@ -122,10 +122,10 @@ fn add_letters(edit lines: [Line], ends: [LineEnd], edit sounds: [Sound], stage:
 
 // Adds a letter to a scheme such as "ABAB". After Z come A1, B1 and so on. A line that has already
 // been sung in this verse is in lower case, and one whose last word is unknown is a question mark.
-fn spell(edit scheme: Text, slot: Size?, is_new: Bool) {
-  letter = slot else return scheme.push('?')
-  scheme.push(u8(Int(if is_new { 'A' } else { 'a' }) + letter % 26))
-  if letter >= 26 { scheme.add_int(letter / 26) }
+fn spell(edit scheme: Text, letter: Size?, is_new: Bool) {
+  number = letter else return scheme.push('?')
+  scheme.push(u8(Int(if is_new { 'A' } else { 'a' }) + number % 26))
+  if number >= 26 { scheme.add_int(number / 26) }
 }
 
 fn ends_of(lines: [Line], line_ends: [u32], stage: Stage) -> List<LineEnd> {
@@ -140,24 +140,24 @@ fn ends_of(lines: [Line], line_ends: [u32], stage: Stage) -> List<LineEnd> {
     slot = line_ends[heard]
     heard += 1
     entry = stage.slots.entries[slot]
-    tail = tail_of(slot, stage)
+    part = rhyming_part_of(slot, stage)
 
     // A word with no vowel only sounds like itself.
-    var hash = mixed(1, if tail.is_empty() { entry } else { 0 })
-    for syllable in tail { hash = mixed(hash, unstressed(syllable)) }
+    var hash = mixed(1, if part.is_empty() { entry } else { 0 })
+    for syllable in part { hash = mixed(hash, unstressed(syllable)) }
     same = originals.find_or_add(at, hash, other => {
-      sound_alike(tail, tail_of(ends[other].slot, stage))
-        and (entry == ends[other].entry or not tail.is_empty())
+      sound_alike(part, rhyming_part_of(ends[other].slot, stage))
+        and (entry == ends[other].entry or not part.is_empty())
     })
 
-    ends.push(LineEnd { slot, entry, last: tail.last() else silence, sound: u32(same else at) })
+    ends.push(LineEnd { slot, entry, last: part.last() else silence, sound: u32(same else at) })
   }
 
   ends
 }
 
 // Returns a word's syllables from its last stress on, or all of them if it has none.
-fn tail_of(slot: u32, stage: Stage) -> [Syllable] {
+fn rhyming_part_of(slot: u32, stage: Stage) -> [Syllable] {
   (beats, owners) = (stage.track.beats[..], stage.track.owners[..])
   end = Int(stage.track.last_beats[slot]) + 1
   var start = end

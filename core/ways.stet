@@ -31,6 +31,7 @@ internal spec fn Ways.have_tails(self, entries: Entries) -> Bool {
   }
 }
 
+// A word's tail is the kinds of its last two syllables.
 internal spec fn tail_of(way: Pronunciation, header: Header, entries: Entries) -> Tail {
   Tail {
     last: kind_of(closing_syllable(way, header, entries)),
