@@ -12,6 +12,7 @@ import ./kinds { kind_of }
 import ./lyric { Lyric, is_heard, lines_are_apart, lines_are_sound }
 import ./picks { Picked, are_listed }
 import ./rules { Options, has_opening_stress }
+import ./scores { perfect }
 import ./slots { Slots }
 import ./tails { Minimums, Tail, bits_below, block_size, may_rhyme_alone, may_rhyme_longer }
 import ./ways { Ways, tail_of }
@@ -290,8 +291,8 @@ spec fn Chooser.has_hope(self, a: Way, b: Way) -> Bool {
 }
 
 // Says how good a reason the shortest rhyme between the ends of two words is, or returns 0 if there
-// isn't one. An end rhyme always wins, then the higher mean score, and then the nearer word. The
-// mean is used so that a pronunciation gains nothing by having more syllables.
+// isn't one. It goes by the mean score, so that a pronunciation gains nothing by having more
+// syllables.
 fn Chooser.support_of(self, a: Way, b: Way) -> Int {
   claim if result != 0 and @is_ready() { @has_hope(a, b) }
 
@@ -322,11 +323,23 @@ fn Chooser.support_of(self, a: Way, b: Way) -> Int {
 
     total += score
     if has_opening_stress(x, y, is_end_rhyme & (count == 1)) & (total >= @options.min_total_score) {
-      return (Int(is_end_rhyme) << 48) + ((total / count) << 32) - distance
+      return support_for(is_end_rhyme, total / count, distance)
     }
   }
 
   0
+}
+
+// Slots are numbered in 32 bits, so one point of a score is worth more than any distance. An end
+// rhyme is worth more than any score.
+const point_weight = 1 << 32
+const end_rhyme_weight = (perfect + 1) * point_weight
+
+// An end rhyme always wins, then the higher mean score, and then the nearer word. The three ranks
+// are one number so that `max` finds the best without a branch. A rhyme's mean is at least 1, so
+// this is above 0.
+inline fn support_for(is_end_rhyme: Bool, mean_score: Int, distance: Int) -> Int {
+  Int(is_end_rhyme) * end_rhyme_weight + mean_score * point_weight - distance
 }
 
 // A repeated line is sung as it was the first time.

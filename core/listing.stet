@@ -132,10 +132,19 @@ inline fn Reader.read_usual(edit self, list: Str, start: Size) -> ListLine? {
 }
 
 inline fn Reader.syllable_of(edit self, code: u64) -> Syllable {
-  shift = (55 - (code | vowel_flag).leading_zeros()) & 56
+  shift = consonant_width(code)
   key = code & ~(u64(nucleus_bits) << shift)
   ending = @endings.get(key) else @add_ending(key, shift / 8)
   ending | (u32.wrap(code >> shift) & nucleus_bits)
+}
+
+// Returns how many of a code's bits are its consonants'. Each consonant has moved `vowel_flag`,
+// which is the highest bit, up by a byte.
+inline fn consonant_width(code: u64) -> Int {
+  // The `|` and the `&` change nothing for a real code. They show the compiler that the answer is
+  // from 0 to 7 whole bytes, so that shifting by it needs no guard.
+  moved = u64(vowel_flag).leading_zeros() - (code | vowel_flag).leading_zeros()
+  moved & (7 * 8)
 }
 
 fn Reader.add_ending(edit self, key: u64, size: Int) -> Syllable {

@@ -77,6 +77,10 @@ internal fn Batch.expected_in(self, text: [u8], count: Size) -> Size {
 
 internal const line_breaks = ascii_set("\r\n")
 
+// An English word and the space after it come to about this many bytes. It's only used to guess how
+// much work there is, so other text is just a little slower.
+const usual_word_size = 5
+
 // Returns the number of tokens.
 simd fn Batch.cut(edit self, text: [u8], start: Size, end: Size) -> Size {
   proved require start <= end
@@ -84,7 +88,11 @@ simd fn Batch.cut(edit self, text: [u8], start: Size, end: Size) -> Size {
 
   @breaks.clear()
   @breaks.reserve((end - start) / 32)
-  @edges.grow_to(min(end - start, 2 * batch_size) * 2 / 5 + 64, 0)
+
+  // This is room for two edges a word, and for the whole block's worth that `add_edges` may write
+  // after them. It makes more if it has to, so one very long line gets no more than two batches
+  // would.
+  @edges.grow_to(2 * min(end - start, 2 * batch_size) / usual_word_size + 64, 0)
   var count: Size = 0, carry: u64 = 0, last_block = [u8(0); 64]
   whole_end = end - (end - start) % 64
   last_block[..end - whole_end].copy_from(text[whole_end..end])
@@ -163,17 +171,22 @@ inline fn add_edges(
   }
 }
 
-// Writes the positions of a mask's bits, in as few of three stages as will do.
+// A block of usual words has about 26 edges, and even one of three-letter words has only 32.
+const usual_edges = 28
+const many_edges = 40
+
+// Writes the positions of a mask's bits, in as few of three stages as will do. Each stage writes a
+// fixed number, which takes no branches, and most blocks only need the first.
 inline fn write_bits(edit out: [Size], mask: u64, at: Size) {
   require out.size == 64
   claim every n in 0..mask.count_ones() { out[n] == at + nth_bit(mask, n) }
 
   var left = mask
-  write_positions(edit out, 0, 28, edit left, at, proof_only(mask))
+  write_positions(edit out, 0, usual_edges, edit left, at, proof_only(mask))
   if left == 0 { return }
-  write_positions(edit out, 28, 40, edit left, at, proof_only(mask))
+  write_positions(edit out, usual_edges, many_edges, edit left, at, proof_only(mask))
   if left != 0 {
-    write_positions(edit out, 40, 64, edit left, at, proof_only(mask))
+    write_positions(edit out, many_edges, 64, edit left, at, proof_only(mask))
   }
 }
 
