@@ -128,10 +128,6 @@ inline fn blocks_and_kinds(
   block_count = (track.beats.size - lead_out).ceil_div(block_step)
   for block in reverse 0..block_count {
     invariant blocks.size == max(0, block_count - block) and are_seen(is_seen, kinds, count)
-    invariant every beat in block * block_step..block_count * block_step {
-      beat < beat_kinds.size and is_seen.get(beat_kinds[beat]) == true
-    }
-
     invariant every done in block..block_count {
       needed = blocks[block_count - 1 - done].rows_needed
       needed <= count and every beat in done * block_step..block_count * block_step {
@@ -175,12 +171,7 @@ inline fn add_kinds(
   claim every kind, was_seen in old is_seen { not was_seen or is_seen[kind] }
   claim every kind in more { is_seen.get(kind) == true }
 
-  for at, kind in more {
-    invariant are_seen(is_seen, kinds, count) and count >= old count
-    invariant every row in 1..old count { kinds[row] == (old kinds)[row] }
-    invariant every other, was_seen in old is_seen { not was_seen or is_seen[other] }
-    invariant every done in more[..at] { is_seen.get(done) == true }
-
+  for kind in more {
     kinds[count] = kind
     count += Int(not replace(edit is_seen[kind], true))
   }
