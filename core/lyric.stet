@@ -128,7 +128,7 @@ internal fn Lyric.parse(typed: Str, entries: Entries, sheet: Sheet? = none) -> L
     batch.read(text, start, entries)
     if start == 0 { lyric.reserve_for(text, batch) }
     lyric.add_batch(text, start, batch, edit roles, edit outline, entries)
-    start = batch.end() + 1
+    start = batch.last_break() + 1
   }
 
   lyric.verses = outline.finish()

@@ -33,8 +33,7 @@ internal spec fn Batch.is_in_order(self) -> Bool {
     and are_counted(@breaks, @found.size)
 }
 
-// Returns where the batch's last break is.
-internal fn Batch.end(self) -> Size { @breaks.last()?.at else 0 }
+internal spec fn Batch.end(self) -> Int { @breaks.last()?.at else 0 }
 
 // Returns where a token starts, or where the batch ends if there are no more.
 internal spec fn Batch.start_of(self, token: Int) -> Int {
@@ -69,9 +68,11 @@ internal fn Batch.read(edit self, text: [u8], start: Size, entries: Entries) {
   entries.find_plain_words(text, @edges[..2 * count], edit @found)
 }
 
+internal inline fn Batch.last_break(self) -> Size { @breaks[@breaks.size - 1].at }
+
 // Guesses generously how many of something the text has, if its first batch has `count`.
 internal fn Batch.expected_in(self, text: [u8], count: Size) -> Size {
-  size = @breaks[@breaks.size - 1].at
+  size = @last_break()
   if size == text.size { count + 16 } else { (count + count / 8) * text.size.ceil_div(size) }
 }
 
